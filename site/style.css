@@ -8,6 +8,12 @@
 .brand svg { color: var(--primary-text) }
 .short-form { max-width: 28rem }
 dialog.form-dialog { width: 34rem }
+.field-pair { display: grid; grid-template-columns: repeat(auto-fit, minmax(12rem, 1fr)); gap: 1rem; align-items: start }
+.two-lines { display: grid; justify-items: start }
+.two-lines small { color: var(--muted-foreground) }
+.facts { display: grid; grid-template-columns: repeat(auto-fill, minmax(10rem, 1fr)); gap: 1rem 1.5rem }
+.facts dt { color: var(--muted-foreground); font-size: 0.875rem; font-weight: normal }
+.facts dd { margin: 0; font-weight: 500; overflow-wrap: anywhere }
 
 /* Signing in */
 .lobby { margin-block-start: 8vh }

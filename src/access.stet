@@ -3,15 +3,17 @@
 // whole record.
 import calls
 import server/backend { User }
-import ./records { Gauge }
+import server/private_rows { Private }
+import ./records { Gauge, Valve }
 import ./roles
 import ./roles { Role }
 import ./state { State }
 
-pub type Action = keep_gauges | manage_people
+pub type Action = keep_valves | keep_gauges | manage_people
 
 // Returns why someone in this role may not do `action`, or none if they may.
 table refusal(role: Role, action: Action) -> Str? {
+  :technician | :keep_valves   => "Only the office can add or edit a valve."
   :technician | :keep_gauges   => "Only the office can add or edit a gauge."
   :technician | :manage_people => "Only the office can invite or disable people."
   _           | _              => none
@@ -24,6 +26,21 @@ pub fn allowed(user: User) -> List<Action> {
 
 pub fn permit(user: User, action: Action) {
   if refusal(roles.with_rank(user.role), action) is some(reason) { fail calls.forbidden(reason) }
+}
+
+// ## Valves
+
+// This is the only way to look inside a valve, and only someone who is signed in has a `User`.
+pub fn open_valve(_user: User, stored: Private<Valve>) -> Valve {
+  stored.read(private_rows.read_as(stored.owner)) else panic("the reader is the row's owner")
+}
+
+pub fn valves(db: State, user: User) -> Map<Text, Valve> {
+  Map.of(db.valves.all().to_list(), ((id, stored)) => (id, open_valve(user, stored)))
+}
+
+pub fn valve(db: State, user: User, id: Str) -> Valve {
+  open_valve(user, db.valves.get(id) else fail calls.not_found("There's no such valve."))
 }
 
 // ## Gauges

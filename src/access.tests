@@ -14,6 +14,8 @@ test "each route keeps users apart" with scenarios {
     :shared("/_calls/account/allowed"),
     :shared("/_calls/reset/*"),
     :shared("/_calls/gauges/list"),
+    :shared("/_calls/valves/list"),
+    :shared("/_calls/valves/one"),
   ])
 }
 
@@ -48,7 +50,11 @@ fn set_up_users(name: Str) -> Customer {
   Customer {
     people: [user],
     staff: [copy admin, copy clerk],  // They may see every user's data.
-    staff_only: ["/_calls/people/*", "/_calls/gauges/add"],
+    staff_only: [
+      "/_calls/people/*",
+      "/_calls/gauges/add",
+      "/_calls/valves/* except /_calls/valves/list /_calls/valves/one",
+    ],
     refused: [(signed_out, "/_calls/account/my_name"), (clerk, only_for_admins)],
     leavers: [(leaver, admin.new_call(Server.people.set_disabled(leaver_id, true)))],
   }

@@ -1,5 +1,6 @@
 // These tests break each rule in `State.rules` on purpose. The mutations never do, so nothing else
 // would notice if a rule were weakened or removed.
+import ./valves { details_of }
 
 // Ann and Bo are technicians, Olga is in the office, and Ada is an admin.
 table role_of(user_id: Str) -> Role {
@@ -8,8 +9,13 @@ table role_of(user_id: Str) -> Role {
   else   => :technician
 }
 
+fn sample_valve(serial: Str) -> Private<Valve> {
+  for_company(Valve { details: details_of(serial) })
+}
+
 fn sample_state() -> State {
   var sample = State {}
+  sample.valves.insert("v", sample_valve("V-1"))
   sample.gauges.insert("g", Gauge { serial: "G-1", model: "" })
   sample
 }
@@ -33,4 +39,15 @@ test "only the office adds or edits a gauge" {
   (id, gauge) = (each("g", "new"), Gauge { serial: "G-2", model: "" })
   expect is_allowed(each("olga", "ada"), current => current.gauges.put(id, gauge))
   expect not is_allowed("ann", current => current.gauges.put(id, gauge))
+}
+
+test "only the office adds or edits a valve" {
+  (id, valve) = (each("v", "new"), sample_valve("V-2"))
+  expect is_allowed(each("olga", "ada"), current => current.valves.put(id, valve))
+  expect not is_allowed("ann", current => current.valves.put(id, valve))
+}
+
+test "nobody deletes a valve or a gauge" {
+  expect not is_allowed("ada", current => current.valves.remove("v"))
+  expect not is_allowed("ada", current => current.gauges.remove("g"))
 }

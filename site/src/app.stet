@@ -8,6 +8,8 @@ import ./gauges_screen
 import ./people_screen
 import ./reset_screens
 import ./sign_in { SignInForm }
+import ./valve_screen
+import ./valves_screen
 
 // The page's settings, which an ordinary app leaves as they are.
 const config = site.Config {}

@@ -14,6 +14,7 @@ pub view Layout(children: view()) {
 
   // An invisible screen keeps its typing and its scroll position.
   <div class.signed-out={Server.session_ended}>children()</div>
+  <dialog.ConfirmDialog/>
   <toasts.ToastList/>
 
   // The last title wins, and the screen's may be private.
@@ -31,6 +32,7 @@ pub view Shell(children: view()) in Layout {
     <header>
       <a class="brand" href="/"><Icon name={icons.droplets}/>"Backflow"</a>
       <nav>
+        <NavLink section="valves" href="/valves"><Icon name={icons.droplet}/>"Valves"</NavLink>
         <NavLink section="" href="/"><Icon name={icons.gauge}/>"Gauges"</NavLink>
         if @allowed.has(:manage_people) {
           <NavLink section="people" href="/people"><Icon name={icons.users}/>"People"</NavLink>
@@ -85,3 +87,6 @@ pub view FormButtons(save: Str, on.cancel) {
     <button type="button" on.click={on.cancel()}>"Cancel"</button>
   </footer>
 }
+
+// One entry in a `<dl class="facts">`.
+pub view Fact(label: Str, children: view()) { <div><dt>{label}</dt><dd>children()</dd></div> }

@@ -1,0 +1,77 @@
+import test_tabs { css, role }
+import server/scenarios { TestClient, anonymous }
+import ../share/pressure { Pressure }
+import ./account { joined }
+import ./main { play }
+import ./people { invited }
+
+// A valve's customer is named after it, as in "Cafe V-1".
+pub fn details_of(serial: Str, minimum: Pressure = 2.0) -> ValveDetails {
+  ValveDetails {
+    serial,
+    customer: "Cafe {serial}",
+    address: "1 Mill Road",
+    kind: :reduced_pressure,
+    minimum,
+  }
+}
+
+pub fn add_valve(office: TestClient, serial: Str, minimum: Pressure = 2.0) -> Text {
+  office.send(Server.valves.add(details_of(serial, minimum)))
+}
+
+test "the office adds a valve with its kind's usual minimum, and edits it"
+    with scenarios, test_tabs {
+  play(() => {
+    tab = invited("olga", :office).0.open_tab("/valves")
+    expect tab.is_visible("The office hasn't added a valve yet.")
+    tab.click("Add a valve")
+    tab.type(role(:field, "Customer"), "Mill Cafe")
+    tab.type("Address", "1 Mill Road")
+    tab.type("Serial number", "V-1")
+    expect tab.value("Minimum (psi)") == "2.00"
+    tab.type("Kind", "Double check")
+    tab.click("Add valve")
+    expect tab.texts(css(".facts dd")) == ["Double check", "1.00 psi"]
+
+    tab.click("Edit")
+    tab.type("Minimum (psi)", "-1")
+    tab.click("Save")
+    expect tab.is_visible("Enter a pressure from 0 to 200 psi.")
+    tab.type("Minimum (psi)", "1.5")
+    tab.click("Save")
+    expect tab.texts(css(".facts dd")) == ["Double check", "1.50 psi"]
+  })
+}
+
+test "no two valves share a serial number, and an edit doesn't undo another" with scenarios {
+  play(() => {
+    (olga, _) = invited("olga", :office)
+    (first, _) = (add_valve(olga, "V-1"), add_valve(olga, "V-2"))
+    renaming = Edit.of(details_of("V-1"), details_of("v-2"))
+    expect olga.send(Server.valves.update(first, renaming)) fails e
+      and e.message == "Another valve has that serial number."
+
+    _ = olga.send(Server.valves.update(first, Edit.of(details_of("V-1"), details_of("V-1", 3.0))))
+    behind = Edit.of(details_of("V-1"), details_of("V-1", 1.0))
+    expect olga.send(Server.valves.update(first, behind)) fails e and e.code == "changed_elsewhere"
+  })
+}
+
+test "a technician can't change a valve, and a stranger can't see one" with scenarios, test_tabs {
+  play(() => {
+    (id, ann) = (add_valve(invited("olga", :office).0, "V-1"), joined("ann"))
+    tab = ann.open_tab("/valves")
+    expect not tab.is_visible("Add a valve")
+    tab.click("Cafe V-1")
+    expect tab.is_visible("2.00 psi")
+      and not tab.is_visible("Edit")
+      and not tab.is_visible("Retire")
+
+    lowering = Edit.of(details_of("V-1"), details_of("V-1", 0.5))
+    expect ann.send(Server.valves.update(id, lowering)) fails e and e.kind is :forbidden
+    expect ann.send(Server.valves.set_retired(id, true)) fails e and e.kind is :forbidden
+    expect add_valve(ann, "V-2") fails e and e.message == "Only the office can add or edit a valve."
+    expect anonymous().send(Server.valves.one(id)) fails e and e.kind is :signed_out
+  })
+}
