@@ -1,6 +1,8 @@
 // The rows that the server saves. A form shows the message that follows each `where`.
 import fields
+import time
 import ../share/pressure { Pressure }
+import ../share/results { CheckResult }
 import ../share/valve_kinds { ValveKind }
 
 pub type UserName = Text
@@ -13,6 +15,14 @@ pub type Line = Text where it.char_count() <= 200, "Keep this to 200 characters.
 
 pub type FilledLine = Text
   where not it.is_blank() and it.char_count() <= 200, "Fill this in, with up to 200 characters."
+
+pub type Reason = Text
+  where not it.is_blank() and it.char_count() <= 200, "Say why, in up to 200 characters."
+
+pub type Note = Text where it.char_count() <= 1_000, "Keep the note to 1,000 characters."
+
+// This catches a year that was typed with two digits.
+pub type Day = time.Date where it.year >= 2000, "Enter a date in 2000 or later."
 
 // ## Valves and gauges
 
@@ -31,3 +41,49 @@ pub ValveDetails is fields.Fields
 pub data Valve { details: ValveDetails, is_retired: Bool = false }
 
 pub data Gauge { serial: Serial, model: Line, is_retired: Bool = false }
+
+// ## Tests and checks
+// These are numbered together, in the order that they're recorded. `day` is when the work was done,
+// which may be earlier.
+
+pub data Test {
+  number: Int,
+  day: Day,
+  valve_id: Text,
+  gauge_id: Text,
+  technician_id: Text,
+  minimum: Pressure,  // as the valve had it when this was recorded
+  reading: Pressure,
+  note: Note = "",
+  recorded_at: Moment,
+  withdrawal: Withdrawal? = none,
+}
+
+// `error` is how far off the gauge was, in either direction.
+pub data Check {
+  number: Int,
+  day: Day,
+  gauge_id: Text,
+  result: CheckResult,
+  error: Pressure,
+  note: Note = "",
+  recorder_id: Text,
+  recorded_at: Moment,
+  withdrawal: Withdrawal? = none,
+}
+  where result is :good or error > 0
+
+// A record that was made in error stays on show, but counts for nothing.
+pub data Withdrawal { reason: Reason, by_id: Text, at: Moment }
+
+// Where a record comes in time. Of two on one day, the one that was recorded later counts as later.
+pub fn Test.place(self) -> (time.Date, Int) { (@day, @number) }
+pub fn Check.place(self) -> (time.Date, Int) { (@day, @number) }
+
+pub fn Check.is_good_for(self, gauge_id: Str) -> Bool {
+  @result is :good and @withdrawal is none and @gauge_id == gauge_id
+}
+
+pub fn Check.is_failure_of(self, gauge_id: Str) -> Bool {
+  @result is :failed and @withdrawal is none and @gauge_id == gauge_id
+}

@@ -1,0 +1,13 @@
+// The results that the server works out, and how the page words and colors them.
+
+// What a test counts for, given all that's known about its gauge. A pass that has been reexamined
+// either stands or is recalled.
+pub table Verdict | label: Str | tone: Literal {
+  passed | "Pass" | "success"
+  stands | "Pass stands" | "success"
+  recalled | "Pass recalled" | "danger"
+  failed | "Fail" | "warning"
+  withdrawn | "Withdrawn" | "muted"
+}
+
+pub type CheckResult = good | failed

@@ -1,0 +1,84 @@
+// Which tests a gauge's failure puts in doubt, and which of them stand. A verdict is never saved.
+// It's worked out from the tests and checks as they are now, so one that's entered late, corrected
+// or withdrawn can't leave another out of date.
+import ../share/pressure
+import ../share/results { Verdict }
+import ./records { Check, Test }
+
+// Whether `failure` has `test` reexamined. It reaches its gauge's tests in both directions, as far
+// as a good check, since a failed gauge may stay in use until its certificate arrives. `checks` may
+// be of any gauges, in any order.
+pub fn reaches(failure: Check, test: Test, checks: [Check]) -> Bool {
+  spec is_its_failure =
+    failure.gauge_id == test.gauge_id and failure.result is :failed and failure.withdrawal is none
+  spec has_good_check_since = any good in checks {
+    good.gauge_id == test.gauge_id
+      and good.result is :good
+      and good.withdrawal is none
+      and test.day < good.day
+      and (good.day < failure.day or (good.day == failure.day and good.number < failure.number))
+  }
+
+  claim if result { is_its_failure }
+  claim if test.day <= failure.day { result == (is_its_failure and not has_good_check_since) }
+
+  failure.is_failure_of(test.gauge_id)
+    and not checks.any(good => good.is_good_for(test.gauge_id) and separates(good, test, failure))
+}
+
+// Whether a good check surely came between the two. There are no times of day, and tests are often
+// entered late, so a test on the day of the last good check or of the failure is in doubt.
+fn separates(good: Check, test: Test, failure: Check) -> Bool {
+  if test.day <= failure.day {
+    test.day < good.day and good.place() < failure.place()
+  } else {
+    failure.place() < good.place() < test.place()
+  }
+}
+
+// Of the failures that reach `test`, returns the one with the largest error.
+pub fn worst_failure(test: Test, checks: [Check]) -> Check? {
+  claim if result is some(worst) { checks.has(worst) and reaches(worst, test, checks) }
+  claim every failure in checks {
+    if reaches(failure, test, checks) { result is some(worst) and worst.error >= failure.error }
+  }
+
+  checks.filter(failure => reaches(failure, test, checks)).max_by(failure => failure.error)
+}
+
+pub fn verdict(test: Test, checks: [Check]) -> Verdict {
+  spec is_pass = test.withdrawal is none and test.reading >= test.minimum
+  spec is_too_close = any failure in checks {
+    reaches(failure, test, checks) and test.reading - test.minimum <= failure.error
+  }
+
+  claim (result is :failed) == (test.withdrawal is none and test.reading < test.minimum)
+  claim (result is :recalled) == (is_pass and is_too_close)
+  claim (result is :passed | :stands) == (is_pass and not is_too_close)
+
+  if test.withdrawal is not none { return :withdrawn }
+  if not pressure.passes(test.reading, test.minimum) { return :failed }
+  failure = worst_failure(test, checks) else return :passed
+  if pressure.survives(test.reading, test.minimum, failure.error) { :stands } else { :recalled }
+}
+
+// ## The harm that must never happen
+
+// If nothing has vouched for a gauge since a test, and it's then found to be off, the test only
+// counts if the valve was above its minimum whatever the true pressure was.
+pub proof fn no_leaking_valve_keeps_its_pass(test: Test, checks: [Check], failure: Check) {
+  require checks.has(failure) and failure.is_failure_of(test.gauge_id)
+  require every good in checks { not good.is_good_for(test.gauge_id) or good.day < test.day }
+  require test.day <= failure.day
+
+  claim if verdict(test, checks) is :passed | :stands {
+    test.reading - failure.error > test.minimum
+  }
+}
+
+// Nobody is sent back to a customer over some other gauge's failure.
+pub proof fn a_sound_gauge_recalls_nothing(test: Test, checks: [Check]) {
+  require every check in checks { check.gauge_id != test.gauge_id or check.result is :good }
+
+  claim verdict(test, checks) is not :recalled
+}
