@@ -11,6 +11,11 @@ dialog.form-dialog { width: 34rem }
 .field-pair { display: grid; grid-template-columns: repeat(auto-fit, minmax(12rem, 1fr)); gap: 1rem; align-items: start }
 .two-lines { display: grid; justify-items: start }
 .two-lines small { color: var(--muted-foreground) }
+.cards { display: grid; grid-template-columns: repeat(auto-fill, minmax(18rem, 1fr)); gap: 1rem }
+.cards .facts { grid-template-columns: 1fr 1fr }
+a.card { color: inherit; text-decoration: none }
+a.card:hover { border-color: var(--primary) }
+.card-head { display: flex; justify-content: space-between; align-items: start; gap: 1rem }
 .facts { display: grid; grid-template-columns: repeat(auto-fill, minmax(10rem, 1fr)); gap: 1rem 1.5rem }
 .facts dt { color: var(--muted-foreground); font-size: 0.875rem; font-weight: normal }
 .facts dd { margin: 0; font-weight: 500; overflow-wrap: anywhere }

@@ -4,7 +4,7 @@
 import calls
 import server/backend { User }
 import server/private_rows { Private }
-import ./records { Gauge, Valve }
+import ./records { Check, Gauge, Valve }
 import ./roles
 import ./roles { Role }
 import ./state { State }
@@ -46,3 +46,11 @@ pub fn valve(db: State, user: User, id: Str) -> Valve {
 // ## Gauges
 
 pub fn gauges(db: State, _user: User) -> Map<Text, Gauge> { db.gauges.all().to_map() }
+
+pub fn gauge(db: State, _user: User, id: Str) -> Gauge {
+  db.gauges.get(id) else fail calls.not_found("There's no such gauge.")
+}
+
+// ## Checks
+
+pub fn checks(db: State, _user: User) -> List<Check> { db.checks.all().values() }

@@ -14,6 +14,7 @@ test "each route keeps users apart" with scenarios {
     :shared("/_calls/account/allowed"),
     :shared("/_calls/reset/*"),
     :shared("/_calls/gauges/list"),
+    :shared("/_calls/gauges/one"),
     :shared("/_calls/valves/list"),
     :shared("/_calls/valves/one"),
   ])
@@ -52,7 +53,7 @@ fn set_up_users(name: Str) -> Customer {
     staff: [copy admin, copy clerk],  // They may see every user's data.
     staff_only: [
       "/_calls/people/*",
-      "/_calls/gauges/add",
+      "/_calls/gauges/* except /_calls/gauges/list /_calls/gauges/one",
       "/_calls/valves/* except /_calls/valves/list /_calls/valves/one",
     ],
     refused: [(signed_out, "/_calls/account/my_name"), (clerk, only_for_admins)],

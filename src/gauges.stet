@@ -1,33 +1,90 @@
-// The office's gauges.
-import calls
-import server/backend { Tx, User }
+// The office's gauges, and whether each is fit to use.
+import calls { Edit }
+import time { Date }
+import server/backend { Now, ServerZone, Tx, User }
+import ../share/results { Condition }
 import ./access
-import ./records { Gauge, Line, Serial }
+import ./calendar
+import ./records { Check, Gauge }
 import ./state { State }
+import ./verdicts
 
-pub data GaugeDetails { serial: Serial, model: Line }
-pub data ListedGauge { key id: Text, details: GaugeDetails }
+pub type GaugeDetails = records.GaugeDetails
 
-export query list(user: User, db: State) -> List<ListedGauge> {
+pub data ShownGauge {
+  key id: Text,
+  details: GaugeDetails,
+  condition: Condition,
+  checked_on: Date?,
+  due_on: Date?,  // none unless the last check was good
+}
+
+fn shown(id: Str, gauge: Gauge, checks: [Check], today: Date) -> ShownGauge {
+  last = verdicts.last_check(id, checks, today)
+  ShownGauge {
+    id,
+    details: gauge.details,
+    condition: if gauge.is_retired { :retired } else { condition(last, today) },
+    checked_on: last?.day,
+    due_on: if last is some(check) and check.result is :good {
+      calendar.year_after(check.day)
+    } else {
+      none
+    },
+  }
+}
+
+fn condition(last: Check?, today: Date) -> Condition {
+  check = last else return :unchecked
+  if check.result is :failed { return :failed }
+  match calendar.timing(calendar.year_after(check.day), today) {
+    :in_date => :accurate
+    :due_soon => :due_soon
+    :overdue => :overdue
+  }
+}
+
+export query list(user: User, db: State, now: Now, zone: ServerZone) -> List<ShownGauge> {
+  (checks, today) = (access.checks(db, user), calendar.today(now, zone))
   access.gauges(db, user)
-    .map((id, gauge) => ListedGauge {
-      id,
-      details: GaugeDetails { serial: gauge.serial, model: gauge.model },
-    })
-    .sorted_by(gauge => state.serial_key(gauge.details.serial))
+    .map((id, gauge) => shown(id, gauge, checks, today))
+    .sorted_by(gauge => (gauge.condition is :retired, state.serial_key(gauge.details.serial)))
+}
+
+export query one(user: User, db: State, now: Now, zone: ServerZone, id: Text) -> ShownGauge {
+  shown(id, access.gauge(db, user, id), access.checks(db, user), calendar.today(now, zone))
 }
 
 export mutation add(user: User, edit db: State, edit tx: Tx, details: GaugeDetails) -> Text {
   access.permit(user, :keep_gauges)
   id = tx.new_id()
-  check_serial_is_free(db, id, details.serial)
-  db.gauges.insert(id, Gauge { serial: details.serial, model: details.model })
+  save(edit db, id, Gauge { details })
   id
 }
 
-fn check_serial_is_free(db: State, id: Str, serial: Str) {
-  (holder, _) = db.gauges.find(it => it.serial, state.serial_key(serial)) else return
-  if holder != id {
+export mutation update(
+  user: User,
+  edit db: State,
+  id: Text,
+  change: Edit<GaugeDetails>,
+) -> GaugeDetails {
+  access.permit(user, :keep_gauges)
+  var gauge = access.gauge(db, user, id)
+  gauge.details = change.over(gauge.details)
+  save(edit db, id, gauge)
+  gauge.details
+}
+
+export mutation set_retired(user: User, edit db: State, id: Text, is_retired: Bool) {
+  access.permit(user, :keep_gauges)
+  save(edit db, id, Gauge { ..access.gauge(db, user, id), is_retired })
+}
+
+fn save(edit db: State, id: Str, take gauge: Gauge) {
+  holder = db.gauges.find(it => it.serial, state.serial_key(gauge.details.serial))
+  if holder is some((holder_id, _)) and holder_id != id {
     fail calls.invalid("Another gauge has that serial number.", field: "serial")
   }
+
+  db.gauges.put(id, gauge)
 }

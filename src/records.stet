@@ -40,7 +40,8 @@ pub ValveDetails is fields.Fields
 
 pub data Valve { details: ValveDetails, is_retired: Bool = false }
 
-pub data Gauge { serial: Serial, model: Line, is_retired: Bool = false }
+pub data GaugeDetails { serial: Serial, model: Line = "" }
+pub data Gauge { details: GaugeDetails, is_retired: Bool = false }
 
 // ## Tests and checks
 // These are numbered together, in the order that they're recorded. `day` is when the work was done,
@@ -70,8 +71,7 @@ pub data Check {
   recorder_id: Text,
   recorded_at: Moment,
   withdrawal: Withdrawal? = none,
-}
-  where result is :good or error > 0
+} where result is :good or error > 0
 
 // A record that was made in error stays on show, but counts for nothing.
 pub data Withdrawal { reason: Reason, by_id: Text, at: Moment }

@@ -5,7 +5,7 @@ import server/members
 import server/private_rows { Private }
 import server/saved_state
 import server/store
-import ./records { Gauge, UserName, Valve }
+import ./records { Check, Gauge, UserName, Valve }
 import ./roles { Role }
 
 pub data ValveIndexes { serial: store.Index<Text> }
@@ -19,7 +19,9 @@ pub ValveIndexes is store.Indexes<Text, Private<Valve>> {
 pub data GaugeIndexes { serial: store.Index<Text> }
 
 pub GaugeIndexes is store.Indexes<Text, Gauge> {
-  fn add_keys(edit self, _id: Text, gauge: Gauge) { @serial.add_unique(serial_key(gauge.serial)) }
+  fn add_keys(edit self, _id: Text, gauge: Gauge) {
+    @serial.add_unique(serial_key(gauge.details.serial))
+  }
 }
 
 // Serial numbers that differ only in their capitals or spacing are the same.
@@ -33,6 +35,7 @@ pub type State {
   pub names: store.Table<Text, UserName> = store.Table(),
   pub valves: store.Table<Text, Private<Valve>, store.InMemory, ValveIndexes> = store.Table(),
   pub gauges: store.Table<Text, Gauge, store.InMemory, GaugeIndexes> = store.Table(),
+  pub checks: store.Table<Int, Check> = store.Table(),  // by number
 }
 
 pub State is store.Tables
@@ -56,7 +59,7 @@ pub State is saved_state.Stored {
   // This runs after every change, and nothing is saved if a rule is broken. A rule that's followed
   // by `proved require` is also proved for every mutation. state.tests breaks each on purpose.
   fn rules(before: State, after: State, edit tx: saved_state.Tx) {
-    State { names, valves, gauges } = after
+    State { names, valves, gauges, checks } = after
     is_office = tx.role >= Role.office.rank()
 
     only_own_name = names.all_changes(before.names, (member_id, _, _) => member_id == tx.user_id)
@@ -71,5 +74,9 @@ pub State is saved_state.Stored {
       office_keeps_stock,
     )
     proved require kept_stock
+
+    office_keeps_checks = checks.all_changes(before.checks, (_, _, _) => is_office)
+    kept_checks = tx.keeps_rule("only the office records gauge checks", office_keeps_checks)
+    proved require kept_checks
   }
 }

@@ -1,6 +1,8 @@
 // These tests break each rule in `State.rules` on purpose. The mutations never do, so nothing else
 // would notice if a rule were weakened or removed.
+import ./records { GaugeDetails }
 import ./valves { details_of }
+import ./verdicts { good_on }
 
 // Ann and Bo are technicians, Olga is in the office, and Ada is an admin.
 table role_of(user_id: Str) -> Role {
@@ -13,10 +15,12 @@ fn sample_valve(serial: Str) -> Private<Valve> {
   for_company(Valve { details: details_of(serial) })
 }
 
+fn sample_gauge(serial: Str) -> Gauge { Gauge { details: GaugeDetails { serial } } }
+
 fn sample_state() -> State {
   var sample = State {}
   sample.valves.insert("v", sample_valve("V-1"))
-  sample.gauges.insert("g", Gauge { serial: "G-1", model: "" })
+  sample.gauges.insert("g", sample_gauge("G-1"))
   sample
 }
 
@@ -36,7 +40,7 @@ test "only the office can set someone else's name" {
 }
 
 test "only the office adds or edits a gauge" {
-  (id, gauge) = (each("g", "new"), Gauge { serial: "G-2", model: "" })
+  (id, gauge) = (each("g", "new"), sample_gauge("G-2"))
   expect is_allowed(each("olga", "ada"), current => current.gauges.put(id, gauge))
   expect not is_allowed("ann", current => current.gauges.put(id, gauge))
 }
@@ -50,4 +54,10 @@ test "only the office adds or edits a valve" {
 test "nobody deletes a valve or a gauge" {
   expect not is_allowed("ada", current => current.valves.remove("v"))
   expect not is_allowed("ada", current => current.gauges.remove("g"))
+}
+
+test "only the office records gauge checks" {
+  check = Check { ..good_on(1, number: 9), recorder_id: each("olga", "ada", "ann") }
+  expect is_allowed(check.recorder_id, current => current.checks.put(9, check))
+    == (check.recorder_id != "ann")
 }

@@ -1,6 +1,7 @@
 // Which tests a gauge's failure puts in doubt, and which of them stand. A verdict is never saved.
 // It's worked out from the tests and checks as they are now, so one that's entered late, corrected
 // or withdrawn can't leave another out of date.
+import time { Date }
 import ../share/pressure
 import ../share/results { Verdict }
 import ./records { Check, Test }
@@ -60,6 +61,13 @@ pub fn verdict(test: Test, checks: [Check]) -> Verdict {
   if not pressure.passes(test.reading, test.minimum) { return :failed }
   failure = worst_failure(test, checks) else return :passed
   if pressure.survives(test.reading, test.minimum, failure.error) { :stands } else { :recalled }
+}
+
+// The gauge's latest check on or before `day`, leaving out any that's withdrawn.
+pub fn last_check(gauge_id: Str, checks: [Check], day: Date) -> Check? {
+  checks
+    .filter(check => check.gauge_id == gauge_id and check.withdrawal is none and check.day <= day)
+    .max_by(check => check.place())
 }
 
 // ## The harm that must never happen

@@ -1,8 +1,10 @@
 // All of the office's gauges.
 import icons { Icon }
 import ../../src/account
-import ../../src/gauges
-import ./layout { Field, FormButtons, FormDialog, Shell }
+import ../../src/gauges { ShownGauge }
+import ./gauge_form { NewGaugeDialog }
+import ./layout { Shell }
+import ./parts { Badge, Fact, date_or_dash }
 
 view GaugesScreen() at "/" in Shell {
   live all_gauges = await Server.gauges.list()
@@ -11,7 +13,10 @@ view GaugesScreen() at "/" in Shell {
 
   <title>"Gauges"</title>
   <header>
-    <h1>"Gauges"</h1>
+    <hgroup>
+      <h1>"Gauges"</h1>
+      <p>"Each is checked once a year. If one fails, its tests are reexamined."</p>
+    </hgroup>
     if @allowed.has(:keep_gauges) {
       <button class="primary" on.click={@is_adding = true}>
         <Icon name={icons.plus}/>"Add a gauge"
@@ -19,27 +24,24 @@ view GaugesScreen() at "/" in Shell {
     }
   </header>
   if @all_gauges.is_empty() { <p class="empty">"The office hasn't added a gauge yet."</p> }
-  <ul class="list">
-    for gauge in @all_gauges {
-      <li>
-        <div><strong>{gauge.details.serial}</strong><small>{gauge.details.model}</small></div>
-      </li>
-    }
-  </ul>
+  <div class="cards">
+    for gauge in @all_gauges { <GaugeCard gauge={gauge}/> }
+  </div>
   if @is_adding { <NewGaugeDialog on.close={@is_adding = false}/> }
 }
 
-view NewGaugeDialog(on.close) {
-  <FormDialog title="Add a gauge" on.close={on.close()}>
-    <form
-      on.submit={
-        _ = await Server.gauges.add(form)
-        on.close()
-      }
-    >
-      <Field label="Serial number" name="serial" required autocomplete="off"/>
-      <Field label="Make and model" name="model"/>
-      <FormButtons save="Add gauge" on.cancel={on.close()}/>
-    </form>
-  </FormDialog>
+view GaugeCard(gauge: ShownGauge) {
+  <a class="card stack" href="/gauges/{gauge.id}" aria-label="Gauge {gauge.details.serial}">
+    <div class="card-head">
+      <div class="two-lines">
+        <strong>{gauge.details.serial}</strong>
+        <small>{gauge.details.model}</small>
+      </div>
+      <Badge label={gauge.condition.label} tone={gauge.condition.tone}/>
+    </div>
+    <dl class="facts">
+      <Fact label="Last check">{date_or_dash(gauge.checked_on)}</Fact>
+      <Fact label="Next check">{date_or_dash(gauge.due_on)}</Fact>
+    </dl>
+  </a>
 }

@@ -87,6 +87,3 @@ pub view FormButtons(save: Str, on.cancel) {
     <button type="button" on.click={on.cancel()}>"Cancel"</button>
   </footer>
 }
-
-// One entry in a `<dl class="facts">`.
-pub view Fact(label: Str, children: view()) { <div><dt>{label}</dt><dd>children()</dd></div> }

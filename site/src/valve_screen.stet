@@ -1,8 +1,8 @@
 // One valve.
-import widgets/dialog
 import ../../src/account
 import ../../src/valves { ValveDetails }
-import ./layout { Fact, Shell }
+import ./layout { Shell }
+import ./parts { Fact, RetireButton }
 import ./valve_form { EditValveDialog }
 
 view ValveScreen(id: Text) at "/valves/{id}" in Shell {
@@ -18,28 +18,18 @@ view ValveScreen(id: Text) at "/valves/{id}" in Shell {
       <p>"Valve {@details.serial} · {@details.address}"</p>
     </hgroup>
     if @allowed.has(:keep_valves) {
-      <RetireButton id={id} is_retired={@valve.is_retired}/>
+      <RetireButton
+        is_retired={@valve.is_retired}
+        question="Retire this valve?"
+        detail="It keeps its history, but won't come due or be on the retest list."
+        on.change={await Server.valves.set_retired(id, value)}
+      />
       <button on.click={@is_editing = true}>"Edit"</button>
     }
   </header>
   <ValveFacts details={@details}/>
   if @is_editing {
     <EditValveDialog id={id} details={@details} on.close={@is_editing = false}/>
-  }
-}
-
-view RetireButton(id: Text, is_retired: Bool) {
-  fn retire() {
-    detail = "It keeps its history, but won't come due or be on the retest list."
-    if await dialog.confirm("Retire this valve?", detail: detail, accept: "Retire it") {
-      await Server.valves.set_retired(id, true)
-    }
-  }
-
-  if is_retired {
-    <button on.click={await Server.valves.set_retired(id, false)}>"Put back in service"</button>
-  } else {
-    <button class="ghost" on.click={await retire()}>"Retire"</button>
   }
 }
 

@@ -1,0 +1,29 @@
+// Small pieces that several screens draw.
+import locale
+import time { Date }
+import widgets/dialog
+
+pub fn date_or_dash(day: Date?) -> Text { day.map(it => locale.date(it)) else "—" }
+
+pub view Badge(label: Str, tone: Literal) { <span class="badge {tone}">{label}</span> }
+
+// One entry in a `<dl class="facts">`.
+pub view Fact(label: Str, children: view()) { <div><dt>{label}</dt><dd>children()</dd></div> }
+
+// `on.change` is told whether the valve or gauge should now be retired.
+pub view RetireButton(is_retired: Bool, question: Str, detail: Str, on.change: Bool) {
+  if is_retired {
+    <button on.click={await on.change(false)}>"Put back in service"</button>
+  } else {
+    <button
+      class="ghost"
+      on.click={
+        if await dialog.confirm(question, detail: detail, accept: "Retire it") {
+          await on.change(true)
+        }
+      }
+    >
+      "Retire"
+    </button>
+  }
+}
