@@ -5,10 +5,11 @@
 
 :root { --radius: 0.5rem }
 
-.brand svg { color: var(--primary-text) }
+.account-link { color: inherit; text-decoration: none }
 .short-form { max-width: 28rem }
 dialog.form-dialog { width: 34rem }
 .field-pair { display: grid; grid-template-columns: repeat(auto-fit, minmax(12rem, 1fr)); gap: 1rem; align-items: start }
+.choices { display: flex; gap: 1.5rem }
 .two-lines { display: grid; justify-items: start }
 .two-lines small { color: var(--muted-foreground) }
 .cards { display: grid; grid-template-columns: repeat(auto-fill, minmax(18rem, 1fr)); gap: 1rem }

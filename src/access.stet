@@ -9,12 +9,13 @@ import ./roles
 import ./roles { Role }
 import ./state { State }
 
-pub type Action = keep_valves | keep_gauges | manage_people
+pub type Action = keep_valves | keep_gauges | record_checks | manage_people
 
 // Returns why someone in this role may not do `action`, or none if they may.
 table refusal(role: Role, action: Action) -> Str? {
   :technician | :keep_valves   => "Only the office can add or edit a valve."
   :technician | :keep_gauges   => "Only the office can add or edit a gauge."
+  :technician | :record_checks => "Only the office records gauge checks."
   :technician | :manage_people => "Only the office can invite or disable people."
   _           | _              => none
 }
@@ -54,3 +55,7 @@ pub fn gauge(db: State, _user: User, id: Str) -> Gauge {
 // ## Checks
 
 pub fn checks(db: State, _user: User) -> List<Check> { db.checks.all().values() }
+
+pub fn check(db: State, _user: User, number: Int) -> Check {
+  db.checks.get(number) else fail calls.not_found("There's no such check.")
+}

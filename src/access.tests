@@ -2,6 +2,8 @@ import server/access_test { Customer }
 import server/scenarios { anonymous }
 import server/two_worlds
 import ./account { joined, signed_in }
+import ./checks { fail_gauge }
+import ./gauges { add_gauge }
 import ./main { play }
 import ./people { invited }
 
@@ -13,6 +15,9 @@ test "each route keeps users apart" with scenarios {
     :shared("/_calls/account/join"),
     :shared("/_calls/account/allowed"),
     :shared("/_calls/reset/*"),
+    :shared("/_calls/account/today"),
+    :shared("/_calls/checks/of_gauge"),
+    :shared("/_calls/checks/one"),
     :shared("/_calls/gauges/list"),
     :shared("/_calls/gauges/one"),
     :shared("/_calls/valves/list"),
@@ -48,11 +53,13 @@ fn set_up_users(name: Str) -> Customer {
   expect signed_out.post("/_calls/sign_out", "").status() == 204
   ((clerk, _), (leaver, leaver_id)) =
     (invited("clerk-{name}", :office), invited("left-{name}", :office))
+  _ = fail_gauge(clerk, add_gauge(clerk, "failed-{name}"), 50, 0.5)
   Customer {
     people: [user],
     staff: [copy admin, copy clerk],  // They may see every user's data.
     staff_only: [
       "/_calls/people/*",
+      "/_calls/checks/* except /_calls/checks/of_gauge /_calls/checks/one",
       "/_calls/gauges/* except /_calls/gauges/list /_calls/gauges/one",
       "/_calls/valves/* except /_calls/valves/list /_calls/valves/one",
     ],

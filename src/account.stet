@@ -1,10 +1,12 @@
 // Joining, signing in, and a user's own account.
 import calls
-import server/backend { Password, Session, User }
+import time { Date }
+import server/backend { Now, Password, ServerZone, Session, User }
 import ../share/joining { anyone_may_join }
 import ./access
 import ./access { Action }
 import ./account_mail
+import ./calendar
 import ./records
 import ./roles
 import ./roles { Role }
@@ -18,6 +20,9 @@ export query my_name(user: User, db: State) -> Text { name_of(db, user.id) }
 
 export query my_role(user: User) -> Role { roles.with_rank(user.role) }
 export query allowed(user: User) -> List<Action> { access.allowed(user) }
+
+// The office's date, which may not be the device's.
+export query today(_user: User, now: Now, zone: ServerZone) -> Date { calendar.today(now, zone) }
 
 // The page calls this twice: the first call mails a code, and the second brings it. Without that, a
 // stranger could take someone's address, and be given their records by staff who go by it. The

@@ -7,6 +7,7 @@ import server/saved_state
 import server/store
 import ./records { Check, Gauge, UserName, Valve }
 import ./roles { Role }
+import ./rules
 
 pub data ValveIndexes { serial: store.Index<Text> }
 
@@ -36,9 +37,16 @@ pub type State {
   pub valves: store.Table<Text, Private<Valve>, store.InMemory, ValveIndexes> = store.Table(),
   pub gauges: store.Table<Text, Gauge, store.InMemory, GaugeIndexes> = store.Table(),
   pub checks: store.Table<Int, Check> = store.Table(),  // by number
+  pub readonly last_number: Int = 0,
 }
 
 pub State is store.Tables
+
+// Returns the number for a new test or check.
+pub fn State.take_number(edit self) -> Int {
+  @last_number += 1
+  @last_number
+}
 
 pub const database = saved_state.Database<State>.new()
 
@@ -59,7 +67,7 @@ pub State is saved_state.Stored {
   // This runs after every change, and nothing is saved if a rule is broken. A rule that's followed
   // by `proved require` is also proved for every mutation. state.tests breaks each on purpose.
   fn rules(before: State, after: State, edit tx: saved_state.Tx) {
-    State { names, valves, gauges, checks } = after
+    State { names, valves, gauges, checks, last_number: _ } = after
     is_office = tx.role >= Role.office.rank()
 
     only_own_name = names.all_changes(before.names, (member_id, _, _) => member_id == tx.user_id)
@@ -78,5 +86,25 @@ pub State is saved_state.Stored {
     office_keeps_checks = checks.all_changes(before.checks, (_, _, _) => is_office)
     kept_checks = tx.keeps_rule("only the office records gauge checks", office_keeps_checks)
     proved require kept_checks
+
+    checks_stay = checks.all_changes(before.checks, (_, was, now) => rules.is_check_kept(was, now))
+    kept_old_checks =
+      tx.keeps_rule("a check can be withdrawn, but not deleted or rewritten", checks_stay)
+    proved require kept_old_checks
+
+    days_have_come =
+      checks.all_new_values(before.checks, check => check.day, day => rules.has_come(day, tx.now))
+    tx.guard_rule("nothing is dated in the future", days_have_come)
+  }
+
+  // These also run on all of the saved rows when a new release starts.
+  fn invariants(before: State, after: State, edit guards: saved_state.Checks) {
+    State { gauges, checks, .. } = after
+
+    has_gauge = checks.all_new_values(before.checks, check => check.gauge_id, id => gauges.has(id))
+    guards.guard_rule("a check's gauge exists", has_gauge)
+
+    is_numbered = checks.all_changes(before.checks, (number, _, check) => check?.number == number)
+    guards.guard_rule("a record is saved under its own number", is_numbered)
   }
 }

@@ -2,7 +2,7 @@
 // would notice if a rule were weakened or removed.
 import ./records { GaugeDetails }
 import ./valves { details_of }
-import ./verdicts { good_on }
+import ./verdicts { day, failed_on, good_on, withdrawn }
 
 // Ann and Bo are technicians, Olga is in the office, and Ada is an admin.
 table role_of(user_id: Str) -> Role {
@@ -21,6 +21,7 @@ fn sample_state() -> State {
   var sample = State {}
   sample.valves.insert("v", sample_valve("V-1"))
   sample.gauges.insert("g", sample_gauge("G-1"))
+  sample.checks.insert(2, failed_on(20, 0.5))
   sample
 }
 
@@ -28,7 +29,7 @@ fn sample_state() -> State {
 fn is_allowed(user_id: Str, make_edit: fn(edit State)) -> Bool {
   before = sample_state()
   var after = copy before
-  var tx = saved_state.fake_tx(user_id, Moment.epoch(), role_of(user_id).rank())
+  var tx = saved_state.fake_tx(user_id, day(60).start_of_day(), role_of(user_id).rank())
   make_edit(edit after)
   saved_state.run_rules(before, after, edit tx)
   tx.broken_rule is none
@@ -60,4 +61,21 @@ test "only the office records gauge checks" {
   check = Check { ..good_on(1, number: 9), recorder_id: each("olga", "ada", "ann") }
   expect is_allowed(check.recorder_id, current => current.checks.put(9, check))
     == (check.recorder_id != "ann")
+}
+
+test "a check can be withdrawn, but not deleted or rewritten" {
+  withdrawn_check = Check { ..failed_on(20, 0.5), withdrawal: withdrawn }
+  expect is_allowed("olga", current => current.checks.put(2, withdrawn_check))
+  expect not is_allowed("ann", current => current.checks.put(2, withdrawn_check))
+  expect not is_allowed("olga", current => current.checks.put(2, failed_on(20, 0.1)))
+  expect not is_allowed("olga", current => current.checks.remove(2))
+  expect not rules.is_check_kept(withdrawn_check, failed_on(20, 0.5))
+}
+
+test "a check has a real gauge, its own number and a date that has come" {
+  check = good_on(60, number: 9)
+  expect is_allowed("olga", current => current.checks.put(9, check))
+  expect not is_allowed("olga", current => current.checks.put(8, check))
+  expect not is_allowed("olga", current => current.checks.put(9, Check { ..check, gauge_id: "x" }))
+  expect not is_allowed("olga", current => current.checks.put(9, Check { ..check, day: day(61) }))
 }

@@ -4,6 +4,7 @@ import calls { CallError }
 import site
 import ./layout { Layout, LobbyFrame }
 import ./account_screen
+import ./check_screen
 import ./gauge_screen
 import ./gauges_screen
 import ./people_screen

@@ -38,7 +38,7 @@ pub view Shell(children: view()) in Layout {
           <NavLink section="people" href="/people"><Icon name={icons.users}/>"People"</NavLink>
         }
       </nav>
-      <a class="row" href="/account" aria-label="Your account">
+      <a class="row account-link" href="/account" aria-label="Your account">
         <Avatar name={@name}/>
         <span class="wide-only">{@name}</span>
       </a>

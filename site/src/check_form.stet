@@ -1,0 +1,42 @@
+// The dialog in which the office records a gauge's check.
+import editing { Draft }
+import router
+import time { Date }
+import ../../src/checks { NewCheck }
+import ../../src/gauges { ShownGauge }
+import ./layout { Field, FormButtons, FormDialog }
+
+pub view CheckDialog(gauge: ShownGauge, today: Date, on.close) {
+  var draft = Draft<NewCheck>.blank().preset((edit new) => new.day.set(today))
+  live has_failed = @draft.result.value() is some(:failed)
+
+  fn save(entry: NewCheck) {
+    number = await Server.checks.record(gauge.id, entry)
+    if entry.result is :failed { router.push("/checks/{number}") } else { await on.close() }
+  }
+
+  <FormDialog title="Record a check of {gauge.details.serial}" on.close={on.close()}>
+    <form edits={edit @draft} key={gauge.id} on.submit={await save(form)}>
+      <fieldset class="choices">
+        <legend>"Result"</legend>
+        <label>
+          <input type="radio" value="good" checked={edit @draft.result}/>"Good"
+        </label>
+        <label><input type="radio" value="failed" checked={edit @draft.result}/>"Failed"</label>
+      </fieldset>
+      <div class="field-pair">
+        <Field label="Date of the check" type="date" value={edit @draft.day} required/>
+        <Field label="Error found (psi)" inputmode="decimal" value={edit @draft.error}/>
+      </div>
+      <p class="muted">
+        if @has_failed {
+          "Enter the largest error, whether it read high or low. If the gauge has been repaired, record its good check after this one."
+        } else {
+          "If the gauge had to be adjusted before it passed, record that as a failed check first."
+        }
+      </p>
+      <Field label="Certificate or note" value={edit @draft.note}/>
+      <FormButtons save="Record check" on.cancel={on.close()}/>
+    </form>
+  </FormDialog>
+}

@@ -1,0 +1,41 @@
+// One gauge check.
+import locale
+import ../../src/account
+import ../../src/checks { ShownCheck }
+import ./layout { Shell }
+import ./parts { Fact }
+import ./withdrawing { WithdrawButton, WithdrawalNotice }
+
+view CheckScreen(number: Int) at "/checks/{number}" in Shell {
+  live check = await Server.checks.one(number)
+  live allowed = await Server.account.allowed()
+  live outcome = if @check.result is :good { "passed" } else { "failed" }
+
+  <title>"Check of {@check.gauge}"</title>
+  <header>
+    <hgroup>
+      <h1>"Gauge {@check.gauge} {@outcome} its check"</h1>
+      <p>
+        "Record {number}, entered by {@check.recorder} on {locale.moment_date(@check.recorded_at)}"
+      </p>
+    </hgroup>
+    if @allowed.has(:record_checks) and @check.withdrawal is none {
+      <WithdrawButton
+        noun="check"
+        detail="The gauge's tests will be judged as if this check had never been made."
+        on.withdraw={await Server.checks.withdraw(number, value)}
+      />
+    }
+  </header>
+  if @check.withdrawal is some(withdrawal) { <WithdrawalNotice withdrawal={withdrawal}/> }
+  <CheckFacts check={@check}/>
+}
+
+view CheckFacts(check: ShownCheck) {
+  <dl class="facts">
+    <Fact label="Gauge"><a href="/gauges/{check.gauge_id}">{check.gauge}</a></Fact>
+    <Fact label="Checked on">{locale.date(check.day)}</Fact>
+    <Fact label="Error found">"{check.error} psi"</Fact>
+    if not check.note.is_blank() { <Fact label="Certificate or note">{check.note}</Fact> }
+  </dl>
+}

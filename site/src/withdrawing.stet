@@ -1,0 +1,31 @@
+// Withdrawing a test or a check that was recorded in error.
+import locale
+import ../../src/checks { ShownWithdrawal }
+import ./layout { Field, FormDialog }
+
+// `noun` is "test" or "check", and `on.withdraw` is given the reason.
+pub view WithdrawButton(noun: Str, detail: Str, on.withdraw: Text) {
+  var is_asking = false
+
+  <button class="ghost" on.click={@is_asking = true}>"Withdraw"</button>
+  if @is_asking {
+    <FormDialog title="Withdraw this {noun}?" on.close={@is_asking = false}>
+      <form on.submit={await withdraw(form)}>
+        <p>"{detail} This can't be undone."</p>
+        <Field label="Reason" name="reason" required autocomplete="off"/>
+        <footer>
+          <button class="danger">"Withdraw {noun}"</button>
+          <button type="button" on.click={@is_asking = false}>"Cancel"</button>
+        </footer>
+      </form>
+    </FormDialog>
+  }
+
+  fn withdraw(reason: Text) { await on.withdraw(reason) }
+}
+
+pub view WithdrawalNotice(withdrawal: ShownWithdrawal) {
+  <p class="alert">
+    "{withdrawal.name} withdrew this on {locale.moment_date(withdrawal.at)}, so it counts for nothing: “{withdrawal.reason}”"
+  </p>
+}

@@ -1,0 +1,80 @@
+import test_tabs { BrowserTab, css }
+import server/scenarios { TestClient }
+import ./account { joined }
+import ./gauges { add_gauge }
+import ./main { play }
+import ./people { invited }
+import ./verdicts { day }
+
+// A scene starts on day 60, which is March 1, 2027.
+pub fn pass_gauge(office: TestClient, gauge_id: Str, count: Int) -> Int {
+  office.send(Server.checks.record(gauge_id, NewCheck {
+    day: day(count),
+    result: :good,
+    error: none,
+  }))
+}
+
+pub fn fail_gauge(office: TestClient, gauge_id: Str, count: Int, error: Pressure) -> Int {
+  office.send(Server.checks.record(gauge_id, NewCheck { day: day(count), result: :failed, error }))
+}
+
+fn gauge_facts(tab: BrowserTab) -> List<Text> { tab.texts(css(".facts dd")) }
+
+test "the office records a good check and a failure, and withdraws that" with scenarios, test_tabs {
+  play(() => {
+    (olga, _) = invited("olga", :office)
+    tab = olga.open_tab("/gauges/{add_gauge(olga, "G-1")}")
+    tab.click("Record a check")
+    tab.click("Good")
+    tab.type("Date of the check", "2027-01-10")
+    tab.click("Record check")
+    expect gauge_facts(tab) == ["Accurate", "Jan 10, 2027", "Jan 10, 2028"]
+
+    tab.click("Record a check")
+    tab.click("Failed")
+    tab.click("Record check")
+    expect tab.is_visible("Enter how far off the gauge was.")
+    tab.type("Error found (psi)", "0.4")
+    tab.click("Record check")
+    expect tab.is_visible("Gauge G-1 failed its check") and tab.is_visible("0.40 psi")
+    tab.click("G-1")
+    expect gauge_facts(tab) == ["Failed, don't use", "Mar 1, 2027", "—"]
+    expect tab.texts(css(".checks .badge")) == ["Failed, off by 0.40 psi", "Good"]
+
+    tab.click("Mar 1, 2027")
+    tab.click("Withdraw")
+    tab.type("Reason", "Wrong gauge")
+    tab.click("Withdraw check")
+    expect tab.has_text(css(".alert"), "olga withdrew this on Mar 1, 2027")
+    tab.click("G-1")
+    expect gauge_facts(tab) == ["Accurate", "Jan 10, 2027", "Jan 10, 2028"]
+    expect tab.texts(css(".checks .badge")) == ["Withdrawn", "Good"]
+  })
+}
+
+test "a technician can't record or withdraw a check" with scenarios, test_tabs {
+  play(() => {
+    ((olga, _), ann) = (invited("olga", :office), joined("ann"))
+    gauge = add_gauge(olga, "G-1")
+    failure = fail_gauge(olga, gauge, 50, 0.4)
+    expect not ann.open_tab("/gauges/{gauge}").is_visible("Record a check")
+    expect not ann.open_tab("/checks/{failure}").is_visible("Withdraw")
+    expect pass_gauge(ann, gauge, 55) fails e
+      and e.message == "Only the office records gauge checks."
+    expect ann.send(Server.checks.withdraw(failure, "It's fine")) fails e and e.kind is :forbidden
+  })
+}
+
+test "a check needs a real gauge and a date that has come, and is withdrawn once" with scenarios {
+  play(() => {
+    (olga, _) = invited("olga", :office)
+    gauge = add_gauge(olga, "G-1")
+    expect pass_gauge(olga, "other", 60) fails e and e.message == "There's no such gauge."
+    expect pass_gauge(olga, gauge, 61) fails e and e.message == "That date is in the future."
+
+    withdrawing = Server.checks.withdraw(pass_gauge(olga, gauge, 60), "Wrong gauge")
+    olga.send(withdrawing)
+    expect olga.send(withdrawing) fails e and e.message == "That check has already been withdrawn."
+  })
+}
