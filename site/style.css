@@ -20,6 +20,15 @@ a.card:hover { border-color: var(--primary) }
 .facts { display: grid; grid-template-columns: repeat(auto-fill, minmax(10rem, 1fr)); gap: 1rem 1.5rem }
 .facts dt { color: var(--muted-foreground); font-size: 0.875rem; font-weight: normal }
 .facts dd { margin: 0; font-weight: 500; overflow-wrap: anywhere }
+.note { white-space: pre-wrap; overflow-wrap: anywhere }
+
+/* Recording a test, and its report */
+.reading-field input { height: 3.5rem; font-size: 1.75rem; font-variant-numeric: tabular-nums }
+.outcome strong { font-size: 1.25rem }
+
+@media print {
+  main > header :is(button, .button) { display: none }
+}
 
 /* Signing in */
 .lobby { margin-block-start: 8vh }

@@ -4,15 +4,16 @@
 import calls
 import server/backend { User }
 import server/private_rows { Private }
-import ./records { Check, Gauge, Valve }
+import ./records { Check, Gauge, Test, Valve }
 import ./roles
 import ./roles { Role }
 import ./state { State }
 
-pub type Action = keep_valves | keep_gauges | record_checks | manage_people
+pub type Action = record_tests | keep_valves | keep_gauges | record_checks | manage_people
 
 // Returns why someone in this role may not do `action`, or none if they may.
 table refusal(role: Role, action: Action) -> Str? {
+  :office     | :record_tests  => "Only technicians record tests."
   :technician | :keep_valves   => "Only the office can add or edit a valve."
   :technician | :keep_gauges   => "Only the office can add or edit a gauge."
   :technician | :record_checks => "Only the office records gauge checks."
@@ -58,4 +59,18 @@ pub fn checks(db: State, _user: User) -> List<Check> { db.checks.all().values() 
 
 pub fn check(db: State, _user: User, number: Int) -> Check {
   db.checks.get(number) else fail calls.not_found("There's no such check.")
+}
+
+// ## Tests
+
+pub fn tests_of_valve(db: State, _user: User, valve_id: Str) -> List<Test> {
+  db.tests.all_with_key(it => it.valve, valve_id).values()
+}
+
+pub fn own_last_test(db: State, user: User) -> Test? {
+  db.tests.all_with_key(it => it.technician, user.id).reversed().limit(1).values().first()
+}
+
+pub fn test(db: State, _user: User, number: Int) -> Test {
+  db.tests.get(number) else fail calls.not_found("There's no such test.")
 }

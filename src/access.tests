@@ -6,6 +6,8 @@ import ./checks { fail_gauge }
 import ./gauges { add_gauge }
 import ./main { play }
 import ./people { invited }
+import ./valve_tests { Shop }
+import ./valves { add_valve }
 
 // This fails if a user can see or change what's another's, or use what's only for staff. It finds
 // each export by itself, so what everyone is meant to see is listed here.
@@ -20,6 +22,9 @@ test "each route keeps users apart" with scenarios {
     :shared("/_calls/checks/one"),
     :shared("/_calls/gauges/list"),
     :shared("/_calls/gauges/one"),
+    :shared("/_calls/valve_tests/of_valve"),
+    :shared("/_calls/valve_tests/record"),
+    :shared("/_calls/valve_tests/report"),
     :shared("/_calls/valves/list"),
     :shared("/_calls/valves/one"),
   ])
@@ -54,6 +59,14 @@ fn set_up_users(name: Str) -> Customer {
   ((clerk, _), (leaver, leaver_id)) =
     (invited("clerk-{name}", :office), invited("left-{name}", :office))
   _ = fail_gauge(clerk, add_gauge(clerk, "failed-{name}"), 50, 0.5)
+  shop = Shop {
+    olga: clerk,
+    ann: user,
+    gauge: add_gauge(clerk, name),
+    valve: add_valve(clerk, name),
+  }
+
+  _ = shop.record(55, 3.0)
   Customer {
     people: [user],
     staff: [copy admin, copy clerk],  // They may see every user's data.

@@ -17,8 +17,8 @@ import ./people
 import ./routes
 import ./state { database }
 
-// A customer's details can only be read for someone who is signed in.
-claim never uses private_rows.read_as except [access.open_valve]
+// A customer's details can only be read for someone who is signed in, or by the rules.
+claim never uses private_rows.read_as except [access.open_valve, state.State.rules]
 
 fn main() {
   system.private_file_modes()  // so that this machine's other users can't read what it saves

@@ -8,6 +8,7 @@ import ./gauges
 import ./people
 import ./reset
 import ./state { database }
+import ./valve_tests
 import ./valves
 
 // To keep one user from filling the server, add `calls_per_tenant` (`stet doc OVERLOAD`).
@@ -24,6 +25,7 @@ pub fn add(edit router: backend.Router) {
   gauges.add_routes(edit router)
   people.add_routes(edit router)
   reset.add_routes(edit router)
+  valve_tests.add_routes(edit router)
   valves.add_routes(edit router)
   backend.add_sign_out(edit router, database)
   router.background(() => account_mail.send_codes(database))

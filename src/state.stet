@@ -5,7 +5,7 @@ import server/members
 import server/private_rows { Private }
 import server/saved_state
 import server/store
-import ./records { Check, Gauge, UserName, Valve }
+import ./records { Check, Gauge, Test, UserName, Valve }
 import ./roles { Role }
 import ./rules
 
@@ -25,18 +25,30 @@ pub GaugeIndexes is store.Indexes<Text, Gauge> {
   }
 }
 
+pub data TestIndexes { valve: store.Index<Text>, technician: store.Index<Text> }
+
+pub TestIndexes is store.Indexes<Int, Test> {
+  fn add_keys(edit self, _number: Int, test: Test) {
+    @valve.add(test.valve_id)
+    @technician.add(test.technician_id)
+  }
+}
+
 // Serial numbers that differ only in their capitals or spacing are the same.
 pub fn serial_key(serial: Str) -> Text { unicode.name_key(serial) }
 
+const company = "company"
+
 // A valve has a customer's address and phone number, so it's private to the company's own people.
-pub fn for_company(take valve: Valve) -> Private<Valve> { Private("company", valve) }
+pub fn for_company(take valve: Valve) -> Private<Valve> { Private(company, valve) }
 
 pub type State {
   // By user id. Show these to others, and not email addresses.
   pub names: store.Table<Text, UserName> = store.Table(),
   pub valves: store.Table<Text, Private<Valve>, store.InMemory, ValveIndexes> = store.Table(),
   pub gauges: store.Table<Text, Gauge, store.InMemory, GaugeIndexes> = store.Table(),
-  pub checks: store.Table<Int, Check> = store.Table(),  // by number
+  pub checks: store.Table<Int, Check> = store.Table(),                             // by number
+  pub tests: store.Table<Int, Test, store.InMemory, TestIndexes> = store.Table(),  // by number
   pub readonly last_number: Int = 0,
 }
 
@@ -67,7 +79,7 @@ pub State is saved_state.Stored {
   // This runs after every change, and nothing is saved if a rule is broken. A rule that's followed
   // by `proved require` is also proved for every mutation. state.tests breaks each on purpose.
   fn rules(before: State, after: State, edit tx: saved_state.Tx) {
-    State { names, valves, gauges, checks, last_number: _ } = after
+    State { names, valves, gauges, checks, tests, last_number: _ } = after
     is_office = tx.role >= Role.office.rank()
 
     only_own_name = names.all_changes(before.names, (member_id, _, _) => member_id == tx.user_id)
@@ -92,19 +104,36 @@ pub State is saved_state.Stored {
       tx.keeps_rule("a check can be withdrawn, but not deleted or rewritten", checks_stay)
     proved require kept_old_checks
 
-    days_have_come =
-      checks.all_new_values(before.checks, check => check.day, day => rules.has_come(day, tx.now))
-    tx.guard_rule("nothing is dated in the future", days_have_come)
+    in_own_name = tests.all_new_values(
+      before.tests,
+      test => test.technician_id,
+      id => id == tx.user_id and tx.role != Role.office.rank(),
+    )
+    kept_own_name = tx.keeps_rule("a test is recorded by its own technician", in_own_name)
+    proved require kept_own_name
+
+    tests_stay = tests.all_old_rows(before.tests, _ => false)
+    kept_old_tests = tx.keeps_rule("a test isn't deleted or rewritten", tests_stay)
+    proved require kept_old_tests
+
+    tx.guard_rule("nothing is dated in the future", rules.days_have_come(before, after, tx.now))
+    tx.guard_rule("a gauge that has failed isn't used", rules.gauges_were_fit(before, after))
+
+    has_minimum = rules.minimums_are_copied(before, after, private_rows.read_as(company))
+    tx.guard_rule("a test is held to its valve's minimum", has_minimum)
   }
 
   // These also run on all of the saved rows when a new release starts.
   fn invariants(before: State, after: State, edit guards: saved_state.Checks) {
-    State { gauges, checks, .. } = after
+    State { valves, gauges, checks, tests, .. } = after
 
     has_gauge = checks.all_new_values(before.checks, check => check.gauge_id, id => gauges.has(id))
-    guards.guard_rule("a check's gauge exists", has_gauge)
+      and tests.all_new_values(before.tests, test => test.gauge_id, id => gauges.has(id))
+    has_valve = tests.all_new_values(before.tests, test => test.valve_id, id => valves.has(id))
+    guards.guard_rule("a record's gauge and valve exist", has_gauge and has_valve)
 
     is_numbered = checks.all_changes(before.checks, (number, _, check) => check?.number == number)
+      and tests.all_changes(before.tests, (number, _, test) => test?.number == number)
     guards.guard_rule("a record is saved under its own number", is_numbered)
   }
 }

@@ -2,7 +2,7 @@
 // would notice if a rule were weakened or removed.
 import ./records { GaugeDetails }
 import ./valves { details_of }
-import ./verdicts { day, failed_on, good_on, withdrawn }
+import ./verdicts { day, failed_on, good_on, test_on, withdrawn }
 
 // Ann and Bo are technicians, Olga is in the office, and Ada is an admin.
 table role_of(user_id: Str) -> Role {
@@ -21,7 +21,9 @@ fn sample_state() -> State {
   var sample = State {}
   sample.valves.insert("v", sample_valve("V-1"))
   sample.gauges.insert("g", sample_gauge("G-1"))
+  sample.gauges.insert("sound", sample_gauge("G-9"))
   sample.checks.insert(2, failed_on(20, 0.5))
+  sample.tests.insert(1, test_on(10, 2.2, number: 1))
   sample
 }
 
@@ -78,4 +80,33 @@ test "a check has a real gauge, its own number and a date that has come" {
   expect not is_allowed("olga", current => current.checks.put(8, check))
   expect not is_allowed("olga", current => current.checks.put(9, Check { ..check, gauge_id: "x" }))
   expect not is_allowed("olga", current => current.checks.put(9, Check { ..check, day: day(61) }))
+}
+
+fn may_add(user_id: Str, test: Test) -> Bool {
+  is_allowed(user_id, current => current.tests.put(50, test))
+}
+
+test "a test is recorded by its own technician" {
+  anns = test_on(15, 3.0)
+  expect may_add("ann", anns) and not may_add(each("bo", "olga", "ada"), anns)
+  expect may_add("ada", Test { ..anns, technician_id: "ada" })
+  expect not may_add("olga", Test { ..anns, technician_id: "olga" })
+}
+
+test "a test has a real valve and its minimum, a fit gauge and its own number" {
+  expect not may_add("ann", Test { ..test_on(15, 3.0), valve_id: "x" })
+  expect not may_add("ann", Test { ..test_on(15, 3.0), minimum: 1.0 })
+  expect not may_add("ann", Test { ..test_on(15, 3.0), gauge_id: "x" })
+  expect not may_add("ann", test_on(20, 3.0))
+  expect not may_add("ann", test_on(15, 3.0, number: 51))
+}
+
+test "a test isn't dated in the future" {
+  test = Test { ..test_on(each(60, 61), 3.0), gauge_id: "sound" }
+  expect may_add("ann", test) == (test.day == day(60))
+}
+
+test "a test isn't deleted or rewritten" {
+  expect not is_allowed(each("ann", "ada"), current => current.tests.remove(1))
+  expect not is_allowed("ann", current => current.tests.put(1, test_on(11, 2.2, number: 1)))
 }

@@ -70,6 +70,11 @@ pub fn last_check(gauge_id: Str, checks: [Check], day: Date) -> Check? {
     .max_by(check => check.place())
 }
 
+// Whether the gauge had failed by `day`, and hadn't passed again.
+pub fn had_failed(gauge_id: Str, checks: [Check], day: Date) -> Bool {
+  last_check(gauge_id, checks, day)?.result == :failed
+}
+
 // ## The harm that must never happen
 
 // If nothing has vouched for a gauge since a test, and it's then found to be off, the test only

@@ -8,6 +8,8 @@ import ./check_screen
 import ./gauge_screen
 import ./gauges_screen
 import ./people_screen
+import ./record_screen
+import ./report_screen
 import ./reset_screens
 import ./sign_in { SignInForm }
 import ./valve_screen

@@ -1,9 +1,19 @@
 // Small pieces that several screens draw.
+import icons { Icon }
 import locale
 import time { Date }
 import widgets/dialog
+import ../../share/pressure { Psi }
 
 pub fn date_or_dash(day: Date?) -> Text { day.map(it => locale.date(it)) else "—" }
+
+pub fn signed(psi: Psi) -> Text {
+  if psi < 0 { "−{psi.abs()}" } else { "+{psi}" }
+}
+
+pub view PrintButton() {
+  <button class="wide-only" on.click={Window.print()}><Icon name={icons.printer}/>"Print"</button>
+}
 
 pub view Badge(label: Str, tone: Literal) { <span class="badge {tone}">{label}</span> }
 

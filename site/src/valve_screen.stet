@@ -1,12 +1,17 @@
-// One valve.
+// One valve, with its tests.
+import icons { Icon }
+import extra/data_table
 import ../../src/account
+import ../../src/valve_tests { ListedTest }
 import ../../src/valves { ValveDetails }
 import ./layout { Shell }
 import ./parts { Fact, RetireButton }
+import ./test_table { TestCell, test_columns }
 import ./valve_form { EditValveDialog }
 
 view ValveScreen(id: Text) at "/valves/{id}" in Shell {
   live valve = await Server.valves.one(id)
+  live its_tests = await Server.valve_tests.of_valve(id)
   live allowed = await Server.account.allowed()
   live details = @valve.details
   var is_editing = false
@@ -26,8 +31,14 @@ view ValveScreen(id: Text) at "/valves/{id}" in Shell {
       />
       <button on.click={@is_editing = true}>"Edit"</button>
     }
+    if @allowed.has(:record_tests) and not @valve.is_retired {
+      <a class="button primary" href="/valves/{id}/record">
+        <Icon name={icons.clipboard_pen}/>"Record a test"
+      </a>
+    }
   </header>
   <ValveFacts details={@details}/>
+  <History tests={@its_tests}/>
   if @is_editing {
     <EditValveDialog id={id} details={@details} on.close={@is_editing = false}/>
   }
@@ -42,4 +53,19 @@ view ValveFacts(details: ValveDetails) {
       <Fact label="Phone"><a href="tel:{details.phone}">{details.phone}</a></Fact>
     }
   </dl>
+}
+
+view History(tests: List<ListedTest>) {
+  live columns = test_columns(except: "customer")
+  live table = data_table.table(tests, test => "{test.number}", @columns, is_paged: false)
+
+  <section>
+    <h2>"Tests"</h2>
+    <data_table.Table
+      table={@table}
+      label="Tests"
+      empty="This valve hasn't been tested yet."
+      cell={TestCell}
+    />
+  </section>
 }

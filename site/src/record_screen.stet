@@ -1,0 +1,97 @@
+// The form that a technician fills in at the valve.
+import editing { Draft }
+import router
+import ../../share/pressure { Pressure }
+import ../../src/account
+import ../../src/gauges { ShownGauge }
+import ../../src/valve_tests { NewTest }
+import ../../src/valves
+import ./layout { Field, FormButtons, Shell }
+
+// The scale of an ordinary test gauge ends here.
+const highest_likely_reading: Pressure = 15
+
+view RecordScreen(id: Text) at "/valves/{id}/record" in Shell {
+  live valve = await Server.valves.one(id)
+  live all_gauges = await Server.gauges.list()
+  live last_gauge = await Server.valve_tests.my_last_gauge()
+  live today = await Server.account.today()
+  live offered = @all_gauges.filter(gauge => gauge.condition is not :retired)
+  live usual = @offered.first_where(it => @last_gauge == it.id and it.condition is not :failed)
+  var draft = Draft<NewTest>.blank().preset((edit new) => {
+    new.day.set(@today)
+    if @usual is some(gauge) { new.gauge_id.set(gauge.id) }
+  })
+
+  live chosen = @offered.first_where(gauge => gauge.id == @draft.gauge_id.text())
+
+  <title>"Record a test"</title>
+  <hgroup>
+    <h1>"Record a test"</h1>
+    <p>"{@valve.details.customer} · Valve {@valve.details.serial} · {@valve.details.address}"</p>
+  </hgroup>
+  <form
+    class="card short-form"
+    edits={edit @draft}
+    key={id}
+    on.submit={
+      number = await Server.valve_tests.record(id, form)
+      router.replace("/tests/{number}")
+    }
+  >
+    <div class="reading-field">
+      <Field
+        label="Reading (psi)"
+        inputmode="decimal"
+        value={edit @draft.reading}
+        required
+        autofocus
+      />
+    </div>
+    <ReadingHint reading={@draft.reading.value()} minimum={@valve.details.minimum}/>
+    <div>
+      <label>
+        "Gauge"
+        <select value={edit @draft.gauge_id} required>
+          <option value="">"Choose a gauge"</option>
+          for gauge in @offered { <option value={gauge.id}>{option_label(gauge)}</option> }
+        </select>
+      </label>
+    </div>
+    if @chosen is some(gauge) and gauge.condition is :overdue | :unchecked {
+      <p class="alert warning">"This gauge has no good check in the last year. Tell the office."</p>
+    }
+    <Field label="Date of the test" type="date" value={edit @draft.day} required/>
+    <div><label>"Note" <textarea value={edit @draft.note}></textarea></label></div>
+    <FormButtons save="Record test" on.cancel={router.push("/valves/{id}")}/>
+  </form>
+}
+
+fn option_label(gauge: ShownGauge) -> Text {
+  serial = gauge.details.serial
+  if gauge.condition is :accurate | :due_soon {
+    "{serial}"
+  } else {
+    "{serial} ({gauge.condition.label})"
+  }
+}
+
+// Says what a reading would mean, as it's typed.
+pub view ReadingHint(reading: Pressure?, minimum: Pressure) {
+  <div class="hint" role="status">
+    if reading is some(psi) {
+      margin = pressure.margin(psi, minimum)
+      if psi > highest_likely_reading {
+        <p class="alert warning">
+          "That's more than most gauges can show. Check the decimal point."
+        </p>
+      } else if pressure.passes(psi, minimum) {
+        <p class="alert success">"Passes, with a margin of {margin} psi."</p>
+      } else {
+        <p class="alert danger">"Fails, {margin.abs()} psi below the minimum."</p>
+      }
+    } else {
+      <p class="alert">"This valve passes at {minimum} psi or more."</p>
+    }
+  </div>
+}

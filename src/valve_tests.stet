@@ -1,0 +1,132 @@
+// Recording a valve's test, and showing it with what it now counts for.
+import calls
+import fields
+import time { Date }
+import server/backend { Now, ServerZone, User }
+import ../share/pressure { Pressure, Psi }
+import ../share/results { Verdict }
+import ./access
+import ./account
+import ./calendar
+import ./checks { ShownCheck }
+import ./records { Check, Day, Note, Test }
+import ./state { State }
+import ./valves { ValveDetails }
+import ./verdicts
+
+pub data NewTest { gauge_id: Text, day: Day, reading: Pressure, note: Note = "" }
+
+pub data ListedTest {
+  key number: Int,
+  day: Date,
+  valve_id: Text,
+  valve: Text,
+  customer: Text,
+  gauge_id: Text,
+  gauge: Text,
+  technician: Text,
+  reading: Pressure,
+  minimum: Pressure,
+  margin: Psi,
+  verdict: Verdict,
+}
+
+pub ListedTest is fields.Fields
+
+pub data Report {
+  test: ListedTest,
+  valve: ValveDetails,
+  note: Text,
+  recorded_at: Moment,
+  good_through: Date,  // if it counts as a pass
+  gauge_checked_on: Date?,
+  failure: ShownCheck?,  // the worst that has had it reexamined
+}
+
+pub fn listed(db: State, user: User, test: Test, all_checks: [Check]) -> ListedTest {
+  valve = access.valve(db, user, test.valve_id).details
+  ListedTest {
+    number: test.number,
+    day: test.day,
+    valve_id: test.valve_id,
+    valve: valve.serial,
+    customer: valve.customer,
+    gauge_id: test.gauge_id,
+    gauge: access.gauge(db, user, test.gauge_id).details.serial,
+    technician: account.name_of(db, test.technician_id),
+    reading: test.reading,
+    minimum: test.minimum,
+    margin: pressure.margin(test.reading, test.minimum),
+    verdict: verdicts.verdict(test, all_checks),
+  }
+}
+
+// The newest comes first.
+export query of_valve(user: User, db: State, valve_id: Text) -> List<ListedTest> {
+  all_checks = access.checks(db, user)
+  newest_first =
+    access.tests_of_valve(db, user, valve_id).sorted_by(test => test.place()).reversed()
+  newest_first.map(test => listed(db, user, test, all_checks))
+}
+
+export query report(user: User, db: State, number: Int) -> Report {
+  (test, all_checks) = (access.test(db, user, number), access.checks(db, user))
+  good_checks = all_checks.filter(check => check.result is :good)
+  Report {
+    test: listed(db, user, test, all_checks),
+    valve: access.valve(db, user, test.valve_id).details,
+    note: test.note,
+    recorded_at: test.recorded_at,
+    good_through: calendar.year_after(test.day),
+    gauge_checked_on: verdicts.last_check(test.gauge_id, good_checks, test.day)?.day,
+    failure: verdicts.worst_failure(test, all_checks).map(check => checks.shown(db, user, check)),
+  }
+}
+
+// A technician mostly carries one gauge, so the form starts with the one that they used last.
+export query my_last_gauge(user: User, db: State) -> Text? {
+  access.own_last_test(db, user)?.gauge_id
+}
+
+export mutation record(
+  user: User,
+  edit db: State,
+  now: Now,
+  zone: ServerZone,
+  valve_id: Text,
+  entry: NewTest,
+) -> Int {
+  access.permit(user, :record_tests)
+  valve = access.valve(db, user, valve_id)
+  if valve.is_retired { fail calls.invalid("The office has retired this valve.") }
+  calendar.check_has_come(entry.day, calendar.today(now, zone))
+  check_gauge_was_fit(db, user, entry.gauge_id, entry.day)
+
+  number = db.take_number()
+  db.tests.insert(number, Test {
+    number,
+    day: entry.day,
+    valve_id,
+    gauge_id: entry.gauge_id,
+    technician_id: user.id,
+    minimum: valve.details.minimum,
+    reading: entry.reading,
+    note: entry.note,
+    recorded_at: now,
+  })
+
+  number
+}
+
+fn check_gauge_was_fit(db: State, user: User, gauge_id: Str, day: Date) {
+  if access.gauge(db, user, gauge_id).is_retired {
+    fail calls.invalid("The office has retired that gauge.", field: "gauge_id")
+  }
+
+  if verdicts.had_failed(gauge_id, access.checks(db, user), day) {
+    fail calls.invalid(
+      "That gauge had failed its check by then. Test the valve again with another.",
+      field: "gauge_id",
+    )
+  }
+}

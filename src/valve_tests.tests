@@ -1,0 +1,149 @@
+import test_tabs { BrowserTab, css }
+import server/scenarios { TestClient, anonymous, kill, start, wait }
+import ./account { joined }
+import ./checks { fail_gauge, pass_gauge }
+import ./gauges { add_gauge }
+import ./main { play }
+import ./people { invited }
+import ./valves { add_valve, details_of }
+import ./verdicts { day }
+
+// Olga is in the office, and Ann is a technician. There's a gauge G-1, and a valve V-1 whose
+// minimum is 2 psi.
+pub data Shop { olga: TestClient, ann: TestClient, gauge: Text, valve: Text }
+
+pub fn open_shop() -> Shop {
+  (olga, _) = invited("olga", :office)
+  (gauge, valve) = (add_gauge(olga, "G-1"), add_valve(olga, "V-1"))
+  Shop { olga, ann: joined("ann"), gauge, valve }
+}
+
+// Has Ann test a valve, which is V-1 with G-1 unless another is given.
+pub fn Shop.record(
+  self,
+  count: Int,
+  reading: Pressure,
+  valve: Text? = none,
+  gauge: Text? = none,
+) -> Int {
+  entry = NewTest { gauge_id: gauge else @gauge, day: day(count), reading }
+  @ann.send(Server.valve_tests.record(valve else @valve, entry))
+}
+
+pub fn Shop.verdict(self, number: Int) -> Verdict {
+  @olga.send(Server.valve_tests.report(number)).test.verdict
+}
+
+pub fn cells(tab: BrowserTab, column: Int, within: Str = "main") -> List<Text> {
+  tab.texts(css("{within} tbody tr > :nth-child({column})"))
+}
+
+test "a technician records a test, and gets its report" with scenarios, test_tabs {
+  play(() => {
+    shop = open_shop()
+    _ = pass_gauge(shop.olga, shop.gauge, 10)
+    tab = shop.ann.open_tab("/valves/{shop.valve}")
+    tab.click("Record a test")
+    tab.type("Reading (psi)", "1.9")
+    expect tab.is_visible("Fails, 0.10 psi below the minimum.")
+    tab.type("Reading (psi)", "24")
+    expect tab.has_text(css(".hint"), "Check the decimal point.")
+    tab.type("Reading (psi)", "2.4")
+    expect tab.is_visible("Passes, with a margin of 0.40 psi.")
+    tab.type("Gauge", "G-1")
+    tab.click("Record test")
+
+    expect tab.texts(css(".outcome strong, .outcome p")) == ["Pass", "Good through Mar 1, 2028."]
+    expect tab.texts(css(".stats dd")) == ["2.40 psi", "2.00 psi", "+0.40 psi"]
+    expect tab.texts(css(".facts dd"))[..4] == ["Mar 1, 2027", "ann", "G-1", "Jan 10, 2027"]
+  })
+}
+
+test "a valve lists its own tests by their dates, and each keeps its minimum"
+    with scenarios, test_tabs {
+  play(() => {
+    shop = open_shop()
+    _ = (
+      shop.record(20, 2.0),
+      shop.record(10, 1.5),
+      shop.record(30, 9.0, valve: add_valve(shop.olga, "V-2")),
+    )
+    _ = shop.olga.send(
+      Server.valves.update(shop.valve, calls.Edit.of(details_of("V-1"), details_of("V-1", 3.0)))
+    )
+    _ = shop.record(20, 2.5)
+
+    tab = shop.olga.open_tab("/valves/{shop.valve}")
+    expect cells(tab, 1) == ["Jan 20, 2027", "Jan 20, 2027", "Jan 10, 2027"]
+    expect cells(tab, 5) == ["−0.50", "+0.00", "−0.50"]
+      and cells(tab, 6) == ["Fail", "Pass", "Fail"]
+  })
+}
+
+test "a gauge that fails while the form is open is refused, and the reading stays"
+    with scenarios, test_tabs {
+  play(() => {
+    shop = open_shop()
+    _ = (shop.record(10, 3.0), add_gauge(shop.olga, "G-2"))
+    tab = shop.ann.open_tab("/valves/{shop.valve}/record")
+    expect tab.value("Gauge") == shop.gauge
+    tab.type("Reading (psi)", "2.4")
+    _ = fail_gauge(shop.olga, shop.gauge, 60, 0.2)
+    tab.click("Record test")
+    expect tab.has_text(css("form"), "That gauge had failed its check by then.")
+    tab.type("Gauge", "G-2 (Never checked)")
+    expect tab.has_text(css("form"), "This gauge has no good check in the last year.")
+    tab.click("Record test")
+    expect tab.is_visible("Pass") and tab.is_visible("2.40 psi")
+  })
+}
+
+test "a failed gauge takes late paperwork, and new tests once it's repaired" with scenarios {
+  play(() => {
+    shop = open_shop()
+    _ = (fail_gauge(shop.olga, shop.gauge, 40, 0.5), pass_gauge(shop.olga, shop.gauge, 50))
+    expect shop.verdict(shop.record(39, 2.5)) is :recalled
+    expect shop.record(each(40, 49), 2.5) fails e and e.message.contains("had failed its check")
+    expect shop.verdict(shop.record(50, 2.5)) is :passed
+  })
+}
+
+test "a test needs a technician, a date that has come, and nothing retired"
+    with scenarios, test_tabs {
+  play(() => {
+    shop = open_shop()
+    recording = Server.valve_tests.record(shop.valve, NewTest {
+      gauge_id: shop.gauge,
+      day: day(60),
+      reading: 3.0,
+    })
+
+    expect not shop.olga.open_tab("/valves/{shop.valve}").is_visible("Record a test")
+    expect shop.olga.send(recording) fails e and e.message == "Only technicians record tests."
+    expect anonymous().send(recording) fails e and e.kind is :signed_out
+    expect shop.record(61, 3.0) fails e and e.message == "That date is in the future."
+
+    shop.olga.send(Server.gauges.set_retired(shop.gauge, true))
+    expect shop.ann.send(recording) fails e and e.message == "The office has retired that gauge."
+    shop.olga.send(Server.valves.set_retired(shop.valve, true))
+    expect shop.ann.send(recording) fails e and e.message == "The office has retired this valve."
+    expect not shop.ann.open_tab("/valves/{shop.valve}").is_visible("Record a test")
+  })
+}
+
+test "a test is saved once whatever the network does, and lasts through a restart"
+    with scenarios, test_tabs {
+  play(() => {
+    shop = open_shop()
+    tab = shop.ann.open_tab("/valves/{shop.valve}/record")
+    tab.type("Reading (psi)", "2.4")
+    tab.type("Gauge", "G-1 (Never checked)")
+    tab.set_network(each(:lost_request(1), :lost_reply(1), :repeat(5s)))
+    tab.click("Record test")
+    wait(45s)
+    kill()
+    start([])
+    expect shop.ann.send(Server.valve_tests.of_valve(shop.valve)).map(it => it.number) == [1]
+    expect tab.address() == "/tests/1" and shop.record(60, 3.0) == 2
+  })
+}
