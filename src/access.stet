@@ -8,6 +8,7 @@ import ./records { Check, Gauge, Test, Valve }
 import ./roles
 import ./roles { Role }
 import ./state { State }
+import ./verdicts
 
 pub type Action = record_tests | keep_valves | keep_gauges | record_checks | manage_people
 
@@ -73,4 +74,36 @@ pub fn own_last_test(db: State, user: User) -> Test? {
 
 pub fn test(db: State, _user: User, number: Int) -> Test {
   db.tests.get(number) else fail calls.not_found("There's no such test.")
+}
+
+// To raise a reading is to correct it upward.
+pub type TestAction = correct | raise | withdraw
+
+// The first row that matches wins.
+table test_rules(action: TestAction, is_own: Bool, is_office: Bool, is_reexamined: Bool) -> Str? {
+  :correct or :raise | false | _     | _    => "Only the technician who took a reading can correct it."
+  :raise             | _     | _     | true => "Its gauge has failed, so this reading can only be lowered."
+  :withdraw          | false | false | _    => "Only its technician or the office can withdraw a test."
+  :withdraw          | _     | false | true => "Its gauge has failed, so only the office can withdraw this test."
+  _                  | _     | _     | _    => none
+}
+
+fn test_refusal(db: State, user: User, saved: Test, action: TestAction) -> Str? {
+  if saved.withdrawal is not none { return "That test has been withdrawn." }
+  test_rules(
+    action,
+    is_own: saved.technician_id == user.id,
+    is_office: user.role >= Role.office.rank(),
+    is_reexamined: verdicts.worst_failure(saved, checks(db, user)) is not none,
+  )
+}
+
+pub fn allowed_on_test(db: State, user: User, saved: Test) -> List<TestAction> {
+  TestAction.all.filter(action => test_refusal(db, user, saved, action) is none)
+}
+
+pub fn test_to_change(db: State, user: User, number: Int, action: TestAction) -> Test {
+  saved = test(db, user, number)
+  if test_refusal(db, user, saved, action) is some(reason) { fail calls.forbidden(reason) }
+  saved
 }

@@ -3,6 +3,7 @@ import server/scenarios { anonymous }
 import server/two_worlds
 import ./account { joined, signed_in }
 import ./checks { fail_gauge }
+import ./corrections { correcting, withdrawing }
 import ./gauges { add_gauge }
 import ./main { play }
 import ./people { invited }
@@ -66,7 +67,8 @@ fn set_up_users(name: Str) -> Customer {
     valve: add_valve(clerk, name),
   }
 
-  _ = shop.record(55, 3.0)
+  user.send(correcting(shop.record(55, 3.0), 3.0, 3.5))
+  user.send(withdrawing(shop.record(56, 3.0), 3.0))
   Customer {
     people: [user],
     staff: [copy admin, copy clerk],  // They may see every user's data.

@@ -57,8 +57,12 @@ pub data Test {
   reading: Pressure,
   note: Note = "",
   recorded_at: Moment,
+  corrections: List<Correction> = [],  // oldest first
   withdrawal: Withdrawal? = none,
 }
+
+// `was` is the reading that the correction replaced.
+pub data Correction { was: Pressure, reason: Reason, at: Moment }
 
 // `error` is how far off the gauge was, in either direction.
 pub data Check {

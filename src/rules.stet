@@ -1,7 +1,7 @@
 // The longer conditions of the rules in state.stet.
 import time
 import server/private_rows { Reader }
-import ./records { Check }
+import ./records { Check, Test }
 import ./state { State }
 import ./verdicts
 
@@ -11,6 +11,31 @@ pub fn is_check_kept(before: Check?, after: Check?) -> Bool {
   after is some(check)
     and check == Check { ..was, withdrawal: check.withdrawal }
     and (was.withdrawal is none or check == was)
+}
+
+pub fn is_test_kept(before: Test?, after: Test?) -> Bool {
+  was = before else return true
+  was.withdrawal is none and (is_only_withdrawn(was, after) or is_only_corrected(was, after))
+}
+
+pub fn is_only_withdrawn(was: Test, after: Test?) -> Bool {
+  after is some(test) and test == Test { ..was, withdrawal: test.withdrawal }
+}
+
+fn is_only_corrected(was: Test, after: Test?) -> Bool {
+  test = after else return false
+  test == Test { ..was, reading: test.reading, corrections: test.corrections }
+    and test.corrections.last() is some(latest)
+    and latest.was == was.reading
+    and test.corrections[..test.corrections.size - 1] == was.corrections
+}
+
+pub fn recalls_are_not_dodged(before: State, after: State, is_office: Bool) -> Bool {
+  after.tests.all_changes(before.tests, (_, old_test, new_test) => {
+    (some(was), some(test)) = (old_test, new_test) else return true
+    verdicts.worst_failure(was, before.checks.all().values()) is none
+      or (test.reading <= was.reading and (is_office or test.withdrawal == was.withdrawal))
+  })
 }
 
 // A rule can't know the server's time zone, so this goes by the one that's furthest ahead. The

@@ -112,9 +112,24 @@ pub State is saved_state.Stored {
     kept_own_name = tx.keeps_rule("a test is recorded by its own technician", in_own_name)
     proved require kept_own_name
 
-    tests_stay = tests.all_old_rows(before.tests, _ => false)
-    kept_old_tests = tx.keeps_rule("a test isn't deleted or rewritten", tests_stay)
+    // All that the office can do to someone else's test is withdraw it.
+    own_readings = tests.all_changes(before.tests, (_, was, now) => {
+      test = was else return true
+      test.technician_id == tx.user_id or (is_office and rules.is_only_withdrawn(test, now))
+    })
+
+    kept_readings = tx.keeps_rule("nobody alters another's reading", own_readings)
+    proved require kept_readings
+
+    tests_stay = tests.all_changes(before.tests, (_, was, now) => rules.is_test_kept(was, now))
+    kept_old_tests =
+      tx.keeps_rule("a test isn't deleted, and keeps its earlier readings", tests_stay)
     proved require kept_old_tests
+
+    tx.guard_rule(
+      "a reexamined reading isn't raised, and only the office withdraws it",
+      rules.recalls_are_not_dodged(before, after, is_office),
+    )
 
     tx.guard_rule("nothing is dated in the future", rules.days_have_come(before, after, tx.now))
     tx.guard_rule("a gauge that has failed isn't used", rules.gauges_were_fit(before, after))

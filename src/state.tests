@@ -1,6 +1,7 @@
 // These tests break each rule in `State.rules` on purpose. The mutations never do, so nothing else
 // would notice if a rule were weakened or removed.
-import ./records { GaugeDetails }
+import ../share/pressure { Pressure }
+import ./records { Correction, GaugeDetails }
 import ./valves { details_of }
 import ./verdicts { day, failed_on, good_on, test_on, withdrawn }
 
@@ -17,6 +18,9 @@ fn sample_valve(serial: Str) -> Private<Valve> {
 
 fn sample_gauge(serial: Str) -> Gauge { Gauge { details: GaugeDetails { serial } } }
 
+// Ann's other test, number 1, was made with gauge "g", which has failed since.
+fn sound_test() -> Test { Test { ..test_on(10, 2.2, number: 3), gauge_id: "sound" } }
+
 fn sample_state() -> State {
   var sample = State {}
   sample.valves.insert("v", sample_valve("V-1"))
@@ -24,6 +28,7 @@ fn sample_state() -> State {
   sample.gauges.insert("sound", sample_gauge("G-9"))
   sample.checks.insert(2, failed_on(20, 0.5))
   sample.tests.insert(1, test_on(10, 2.2, number: 1))
+  sample.tests.insert(3, sound_test())
   sample
 }
 
@@ -82,31 +87,61 @@ test "a check has a real gauge, its own number and a date that has come" {
   expect not is_allowed("olga", current => current.checks.put(9, Check { ..check, day: day(61) }))
 }
 
-fn may_add(user_id: Str, test: Test) -> Bool {
-  is_allowed(user_id, current => current.tests.put(50, test))
+fn may_save(user_id: Str, test: Test) -> Bool {
+  is_allowed(user_id, current => current.tests.put(test.number, test))
 }
 
 test "a test is recorded by its own technician" {
   anns = test_on(15, 3.0)
-  expect may_add("ann", anns) and not may_add(each("bo", "olga", "ada"), anns)
-  expect may_add("ada", Test { ..anns, technician_id: "ada" })
-  expect not may_add("olga", Test { ..anns, technician_id: "olga" })
+  expect may_save("ann", anns) and not may_save(each("bo", "olga", "ada"), anns)
+  expect may_save("ada", Test { ..anns, technician_id: "ada" })
+  expect not may_save("olga", Test { ..anns, technician_id: "olga" })
 }
 
 test "a test has a real valve and its minimum, a fit gauge and its own number" {
-  expect not may_add("ann", Test { ..test_on(15, 3.0), valve_id: "x" })
-  expect not may_add("ann", Test { ..test_on(15, 3.0), minimum: 1.0 })
-  expect not may_add("ann", Test { ..test_on(15, 3.0), gauge_id: "x" })
-  expect not may_add("ann", test_on(20, 3.0))
-  expect not may_add("ann", test_on(15, 3.0, number: 51))
+  expect not may_save("ann", Test { ..test_on(15, 3.0), valve_id: "x" })
+  expect not may_save("ann", Test { ..test_on(15, 3.0), minimum: 1.0 })
+  expect not may_save("ann", Test { ..test_on(15, 3.0), gauge_id: "x" })
+  expect not may_save("ann", test_on(20, 3.0))
+  expect not is_allowed("ann", current => current.tests.put(51, test_on(15, 3.0)))
 }
 
 test "a test isn't dated in the future" {
   test = Test { ..test_on(each(60, 61), 3.0), gauge_id: "sound" }
-  expect may_add("ann", test) == (test.day == day(60))
+  expect may_save("ann", test) == (test.day == day(60))
 }
 
-test "a test isn't deleted or rewritten" {
-  expect not is_allowed(each("ann", "ada"), current => current.tests.remove(1))
-  expect not is_allowed("ann", current => current.tests.put(1, test_on(11, 2.2, number: 1)))
+fn corrected(test: Test, reading: Pressure) -> Test {
+  Test {
+    ..test,
+    reading,
+    corrections: [Correction { was: test.reading, reason: "A slip", at: Moment.epoch() }],
+  }
+}
+
+test "nobody alters another's reading" {
+  expect may_save("ann", corrected(sound_test(), 3.0))
+  expect not may_save(each("bo", "olga", "ada"), corrected(sound_test(), 3.0))
+  expect not may_save("bo", Test { ..sound_test(), technician_id: "bo" })
+
+  withdrawn_test = Test { ..sound_test(), withdrawal: withdrawn }
+  expect may_save(each("ann", "olga"), withdrawn_test) and not may_save("bo", withdrawn_test)
+}
+
+test "a test isn't deleted, and keeps its earlier readings" {
+  expect not is_allowed(each("ann", "ada"), current => current.tests.remove(3))
+  expect not may_save("ann", Test { ..sound_test(), reading: 3.0 })
+  expect not may_save("ann", Test { ..corrected(sound_test(), 3.0), day: day(11) })
+
+  once = corrected(sound_test(), 3.0)
+  expect not rules.is_test_kept(once, corrected(once, 4.0))
+  expect not rules.is_test_kept(Test { ..once, withdrawal: withdrawn }, once)
+}
+
+test "a reexamined reading isn't raised, and only the office withdraws it" {
+  test = test_on(10, 2.2, number: 1)
+  expect may_save("ann", corrected(test, 2.1)) and not may_save("ann", corrected(test, 3.0))
+
+  withdrawn_test = Test { ..test, withdrawal: withdrawn }
+  expect may_save("olga", withdrawn_test) and not may_save("ann", withdrawn_test)
 }

@@ -6,9 +6,10 @@ import server/backend { Now, ServerZone, User }
 import ../share/pressure { Pressure, Psi }
 import ../share/results { Verdict }
 import ./access
+import ./access { TestAction }
 import ./account
 import ./calendar
-import ./checks { ShownCheck }
+import ./checks { ShownCheck, ShownWithdrawal }
 import ./records { Check, Day, Note, Test }
 import ./state { State }
 import ./valves { ValveDetails }
@@ -41,7 +42,12 @@ pub data Report {
   good_through: Date,  // if it counts as a pass
   gauge_checked_on: Date?,
   failure: ShownCheck?,  // the worst that has had it reexamined
+  corrections: List<ShownCorrection>,
+  withdrawal: ShownWithdrawal?,
+  allowed: List<TestAction>,
 }
+
+pub data ShownCorrection { was: Pressure, became: Pressure, reason: Text, at: Moment }
 
 pub fn listed(db: State, user: User, test: Test, all_checks: [Check]) -> ListedTest {
   valve = access.valve(db, user, test.valve_id).details
@@ -80,7 +86,25 @@ export query report(user: User, db: State, number: Int) -> Report {
     good_through: calendar.year_after(test.day),
     gauge_checked_on: verdicts.last_check(test.gauge_id, good_checks, test.day)?.day,
     failure: verdicts.worst_failure(test, all_checks).map(check => checks.shown(db, user, check)),
+    corrections: shown_corrections(test),
+    withdrawal: test.withdrawal.map(it => checks.shown_withdrawal(db, it)),
+    allowed: access.allowed_on_test(db, user, test),
   }
+}
+
+fn shown_corrections(test: Test) -> List<ShownCorrection> {
+  var shown = List<ShownCorrection>()
+  for i, correction in test.corrections {
+    became = test.corrections.get(i + 1)?.was else test.reading
+    shown.push(ShownCorrection {
+      was: correction.was,
+      became,
+      reason: correction.reason,
+      at: correction.at,
+    })
+  }
+
+  shown
 }
 
 // A technician mostly carries one gauge, so the form starts with the one that they used last.

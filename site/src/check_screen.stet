@@ -4,7 +4,7 @@ import ../../src/account
 import ../../src/checks { ShownCheck }
 import ./layout { Shell }
 import ./parts { Fact }
-import ./withdrawing { WithdrawButton, WithdrawalNotice }
+import ./withdrawing { WithdrawButton, withdrawal_text }
 
 view CheckScreen(number: Int) at "/checks/{number}" in Shell {
   live check = await Server.checks.one(number)
@@ -27,7 +27,7 @@ view CheckScreen(number: Int) at "/checks/{number}" in Shell {
       />
     }
   </header>
-  if @check.withdrawal is some(withdrawal) { <WithdrawalNotice withdrawal={withdrawal}/> }
+  if @check.withdrawal is some(withdrawal) { <p class="alert">{withdrawal_text(withdrawal)}</p> }
   <CheckFacts check={@check}/>
 }
 

@@ -2,8 +2,10 @@
 import icons { Icon }
 import locale
 import ../../src/valve_tests { Report }
+import ./correcting { CorrectionButtons, CorrectionList }
 import ./layout { Shell }
 import ./parts { Fact, PrintButton, signed }
+import ./withdrawing { withdrawal_text }
 
 view ReportScreen(number: Int) at "/tests/{number}" in Shell {
   live report = await Server.valve_tests.report(number)
@@ -15,6 +17,7 @@ view ReportScreen(number: Int) at "/tests/{number}" in Shell {
       <h1>"Backflow test report"</h1>
       <p>"Record {number}, entered on {locale.moment_date(@report.recorded_at)}"</p>
     </hgroup>
+    <CorrectionButtons report={@report}/>
     <PrintButton/>
   </header>
   <Outcome report={@report}/>
@@ -25,6 +28,7 @@ view ReportScreen(number: Int) at "/tests/{number}" in Shell {
   </dl>
   <section><h2>"The test"</h2><TestFacts report={@report}/></section>
   <section><h2>"The valve"</h2><SiteFacts report={@report}/></section>
+  if not @report.corrections.is_empty() { <CorrectionList corrections={@report.corrections}/> }
 }
 
 view Outcome(report: Report) {
@@ -43,7 +47,7 @@ view Outcome(report: Report) {
           :passed | :stands => "Good through {locale.date(report.good_through)}."
           :recalled => "This test no longer shows that the valve is sound."
           :failed => "The reading was below the minimum, so the valve needed repair."
-          :withdrawn => "This test was recorded in error."
+          :withdrawn => if report.withdrawal is some(withdrawal) { "{withdrawal_text(withdrawal)}" }
         }
       </p>
       if report.failure is some(failure) and @test.verdict is :stands | :recalled {

@@ -7,6 +7,8 @@ import ./layout { Field, FormDialog }
 pub view WithdrawButton(noun: Str, detail: Str, on.withdraw: Text) {
   var is_asking = false
 
+  fn withdraw(reason: Text) { await on.withdraw(reason) }
+
   <button class="ghost" on.click={@is_asking = true}>"Withdraw"</button>
   if @is_asking {
     <FormDialog title="Withdraw this {noun}?" on.close={@is_asking = false}>
@@ -20,12 +22,9 @@ pub view WithdrawButton(noun: Str, detail: Str, on.withdraw: Text) {
       </form>
     </FormDialog>
   }
-
-  fn withdraw(reason: Text) { await on.withdraw(reason) }
 }
 
-pub view WithdrawalNotice(withdrawal: ShownWithdrawal) {
-  <p class="alert">
-    "{withdrawal.name} withdrew this on {locale.moment_date(withdrawal.at)}, so it counts for nothing: “{withdrawal.reason}”"
-  </p>
+pub fn withdrawal_text(withdrawal: ShownWithdrawal) -> Text {
+  day = locale.moment_date(withdrawal.at)
+  "{withdrawal.name} withdrew this on {day}, so it counts for nothing: “{withdrawal.reason}”"
 }

@@ -1,0 +1,44 @@
+// Putting right a test that was recorded wrongly. What it said before stays on its report.
+import calls { Seen }
+import server/backend { Now, User }
+import ../share/pressure { Pressure }
+import ./access
+import ./records { Correction, Reason, Withdrawal }
+import ./state { State }
+
+// `seen` is the reading that was on the screen, which may since have been corrected elsewhere.
+export mutation correct(
+  user: User,
+  edit db: State,
+  now: Now,
+  number: Int,
+  seen: Seen<Pressure>,
+  reading: Pressure,
+  reason: Reason,
+) {
+  var test = access.test_to_change(db, user, number, :correct)
+  seen.check_unchanged(test.reading)
+  if reading == test.reading {
+    fail calls.invalid("That's the reading already.", field: "reading")
+  }
+
+  if reading > test.reading { _ = access.test_to_change(db, user, number, :raise) }
+
+  test.corrections.push(Correction { was: test.reading, reason, at: now })
+  test.reading = reading
+  db.tests.put(number, test)
+}
+
+export mutation withdraw(
+  user: User,
+  edit db: State,
+  now: Now,
+  number: Int,
+  seen: Seen<Pressure>,
+  reason: Reason,
+) {
+  var test = access.test_to_change(db, user, number, :withdraw)
+  seen.check_unchanged(test.reading)
+  test.withdrawal = Withdrawal { reason, by_id: user.id, at: now }
+  db.tests.put(number, test)
+}

@@ -1,0 +1,94 @@
+import calls { ExportCall }
+import tasks
+import test_tabs { css }
+import server/scenarios { TestClient }
+import ./account { joined, signed_in }
+import ./checks { fail_gauge }
+import ./main { play }
+import ./valve_tests { open_shop }
+
+pub fn correcting(number: Int, seen: Pressure, reading: Pressure) -> ExportCall<()> {
+  Server.corrections.correct(number, Seen.of(seen), reading, "A slip")
+}
+
+pub fn withdrawing(number: Int, seen: Pressure) -> ExportCall<()> {
+  Server.corrections.withdraw(number, Seen.of(seen), "Wrong valve")
+}
+
+test "a technician corrects their reading, and the report keeps each one"
+    with scenarios, test_tabs {
+  play(() => {
+    shop = open_shop()
+    tab = shop.ann.open_tab("/tests/{shop.record(50, 1.2)}")
+    for reading in ["2.1", "2.7"] {
+      tab.click("Correct the reading")
+      tab.type("Right reading (psi)", reading)
+      tab.type("Reason", "Misread my notes")
+      tab.click("Save correction")
+    }
+
+    expect tab.is_visible("Pass") and tab.texts(css(".stats dd"))[0] == "2.70 psi"
+    expect tab.texts(css(".corrections span")) == ["From 1.20 to 2.10 psi", "From 2.10 to 2.70 psi"]
+  })
+}
+
+test "nobody else can alter a reading, not even an admin" with scenarios, test_tabs {
+  play(() => {
+    (shop, bo) = (open_shop(), joined("bo"))
+    number = shop.record(50, 1.2)
+    for other in [copy bo, copy shop.olga, signed_in("admin")] {
+      expect not other.open_tab("/tests/{number}").is_visible("Correct the reading")
+      expect other.send(correcting(number, 1.2, 2.5)) fails e
+        and e.message == "Only the technician who took a reading can correct it."
+    }
+
+    expect not bo.open_tab("/tests/{number}").is_visible("Withdraw")
+    expect bo.send(withdrawing(number, 1.2)) fails e and e.kind is :forbidden
+    expect shop.verdict(number) is :failed
+  })
+}
+
+test "its technician or the office withdraws a test, which is then closed"
+    with scenarios, test_tabs {
+  play(() => {
+    shop = open_shop()
+    number = shop.record(50, 2.5)
+    tab = each(shop.ann, shop.olga).open_tab("/tests/{number}")
+    tab.click("Withdraw")
+    tab.type("Reason", "Wrong valve")
+    tab.click("Withdraw test")
+    expect tab.is_visible("Withdrawn") and tab.has_text(css("main"), "“Wrong valve”")
+    expect not tab.is_visible("Withdraw") and not tab.is_visible("Correct the reading")
+    expect shop.ann.send(correcting(number, 2.5, 3.0)) fails e
+      and e.message == "That test has been withdrawn."
+    expect shop.olga.send(withdrawing(number, 2.5)) fails e
+      and e.message == "That test has been withdrawn."
+  })
+}
+
+test "a technician can't raise or withdraw a reading once its gauge has failed" with scenarios {
+  play(() => {
+    shop = open_shop()
+    (close, clear) = (shop.record(40, 2.2), shop.record(41, 8.0))
+    _ = fail_gauge(shop.olga, shop.gauge, 50, 0.5)
+    expect shop.ann.send(correcting(close, 2.2, 3.0)) fails e
+      and e.message.contains("can only be lowered")
+    expect shop.ann.send(withdrawing(close, 2.2)) fails e and e.message.contains("only the office")
+
+    shop.ann.send(correcting(clear, 8.0, 2.3))
+    shop.olga.send(withdrawing(close, 2.2))
+    expect shop.verdict(clear) is :recalled and shop.verdict(close) is :withdrawn
+  })
+}
+
+test "of several corrections made at once from one reading, one is saved" with scenarios {
+  play(() => {
+    shop = open_shop()
+    number = shop.record(50, 2.5)
+    readings: List<Pressure> = [3.0, 4.0, 5.0]
+    replies = tasks.map_index(3, i => shop.ann.post_call(correcting(number, 2.5, readings[i])))
+    expect replies.count(reply => reply.status() == 200) == 1
+    expect shop.ann.send(Server.valve_tests.report(number)).corrections.size == 1
+    expect shop.olga.send(withdrawing(number, 2.5)) fails e and e.code == "changed_elsewhere"
+  })
+}
