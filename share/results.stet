@@ -20,3 +20,14 @@ pub table Condition | label: Str          | tone: Literal {
   accurate          | "Accurate"          | "success"
   retired           | "Retired"           | "muted"
 }
+
+// Where a valve stands today, with the most urgent first.
+pub table Status | label: Str     | tone: Literal {
+  retest         | "Needs retest" | "danger"
+  failed         | "Failed"       | "warning"
+  overdue        | "Overdue"      | "warning"
+  untested       | "Never tested" | "hue-4"
+  due_soon       | "Due soon"     | "primary"
+  in_date        | "In date"      | "success"
+  retired        | "Retired"      | "muted"
+}

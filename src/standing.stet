@@ -1,0 +1,86 @@
+// Where each valve stands, and which need retesting. Only a valve's latest test decides that.
+import time { Date }
+import ../share/results { Status }
+import ./calendar
+import ./records { Check, Test }
+import ./verdicts
+
+// Whether `test` is the last word on its valve.
+spec fn is_latest(test: Test, tests: [Test]) -> Bool {
+  tests.has(test) and test.withdrawal is none and every other in tests {
+    if other.valve_id == test.valve_id and other.withdrawal is none {
+      other.day < test.day or (other.day == test.day and other.number <= test.number)
+    }
+  }
+}
+
+// Each valve's latest test that hasn't been withdrawn, by the valve's id.
+pub fn latest_tests(tests: [Test]) -> Map<Text, Test> {
+  claim every valve_id, test in result { test.valve_id == valve_id and is_latest(test, tests) }
+  claim every test in tests { test.withdrawal is not none or result.has(test.valve_id) }
+
+  var latest = Map<Text, Test>()
+  for test in tests {
+    if test.withdrawal is not none { continue }
+    if latest.get(test.valve_id) is some(known) and known.place() >= test.place() { continue }
+    latest[test.valve_id] = test
+  }
+
+  latest
+}
+
+// The recalled passes that are still the last word on their valves, leaving out the retired valves.
+pub fn retest_list(tests: [Test], checks: [Check], retired: Set<Text>) -> List<Test> {
+  // Each valve is on the list once.
+  claim every i in 0..result.size {
+    every j in 0..i { result[i].valve_id != result[j].valve_id }
+  }
+
+  // Nobody is sent to a valve that doesn't need it.
+  claim every test in result {
+    is_latest(test, tests)
+      and verdicts.verdict(test, checks) is :recalled
+      and not retired.has(test.valve_id)
+  }
+
+  // No valve that needs it is left off.
+  claim every valve_id, test in latest_tests(tests) {
+    if verdicts.verdict(test, checks) is :recalled and not retired.has(valve_id) {
+      result.has(test)
+    }
+  }
+
+  latest = latest_tests(tests)
+  var list = List<Test>()
+  for valve_id, test in latest {
+    invariant every listed in list { not _rest.has(listed.valve_id) }
+
+    if verdicts.verdict(test, checks) is :recalled and not retired.has(valve_id) { list.push(test) }
+  }
+
+  list
+}
+
+// The status of a valve that's in service.
+pub fn status(latest: Test?, checks: [Check], today: Date) -> Status {
+  claim (result is :retest)
+    == (latest is some(test) and verdicts.verdict(test, checks) is :recalled)
+
+  // A valve is shown as safe just when its pass counts, and is no more than a year old.
+  claim (result is :in_date | :due_soon)
+    == (latest is some(test)
+      and verdicts.verdict(test, checks) is :passed | :stands
+      and today <= calendar.year_after(test.day))
+
+  test = latest else return :untested
+  match verdicts.verdict(test, checks) {
+    :withdrawn => :untested
+    :failed => :failed
+    :recalled => :retest
+    :passed | :stands => match calendar.timing(calendar.year_after(test.day), today) {
+      :in_date => :in_date
+      :due_soon => :due_soon
+      :overdue => :overdue
+    }
+  }
+}
