@@ -64,6 +64,8 @@ pub fn check(db: State, _user: User, number: Int) -> Check {
 
 // ## Tests
 
+pub fn tests(db: State, _user: User) -> List<Test> { db.tests.all().values() }
+
 pub fn tests_of_valve(db: State, _user: User, valve_id: Str) -> List<Test> {
   db.tests.all_with_key(it => it.valve, valve_id).values()
 }

@@ -1,26 +1,47 @@
-// The customers' valves.
+// The customers' valves, and when each is due.
 import calls { Edit }
 import fields
-import server/backend { Tx, User }
+import time { Date }
+import server/backend { Now, ServerZone, Tx, User }
+import ../share/results { Status }
 import ./access
-import ./records { Valve }
+import ./calendar
+import ./records { Check, Test, Valve }
+import ./standing
 import ./state { State }
 
 pub type ValveDetails = records.ValveDetails
 
-pub data ListedValve { key id: Text, details: ValveDetails, is_retired: Bool }
+pub data ListedValve {
+  key id: Text,
+  details: ValveDetails,
+  status: Status,
+  tested_on: Date?,
+  due_on: Date?,  // none unless it's in service, and has a pass that counts
+}
+
 pub ListedValve is fields.Fields
 
-fn listed(id: Str, valve: Valve) -> ListedValve {
-  ListedValve { id, details: valve.details, is_retired: valve.is_retired }
+fn listed(id: Str, valve: Valve, latest: Test?, checks: [Check], today: Date) -> ListedValve {
+  status = if valve.is_retired { Status.retired } else { standing.status(latest, checks, today) }
+  has_pass = status is :in_date | :due_soon | :overdue
+  due_on = if has_pass { latest.map(test => calendar.year_after(test.day)) } else { none }
+  ListedValve { id, details: valve.details, status, tested_on: latest?.day, due_on }
 }
 
-export query list(user: User, db: State) -> List<ListedValve> {
-  access.valves(db, user).map((id, valve) => listed(id, valve))
+pub fn all_listed(db: State, user: User, today: Date) -> List<ListedValve> {
+  (latest, checks) = (standing.latest_tests(access.tests(db, user)), access.checks(db, user))
+  access.valves(db, user).map((id, valve) => listed(id, valve, latest.get(id), checks, today))
 }
 
-export query one(user: User, db: State, id: Text) -> ListedValve {
-  listed(id, access.valve(db, user, id))
+export query list(user: User, db: State, now: Now, zone: ServerZone) -> List<ListedValve> {
+  all_listed(db, user, calendar.today(now, zone))
+}
+
+export query one(user: User, db: State, now: Now, zone: ServerZone, id: Text) -> ListedValve {
+  latest = standing.latest_tests(access.tests_of_valve(db, user, id))
+  today = calendar.today(now, zone)
+  listed(id, access.valve(db, user, id), latest.get(id), access.checks(db, user), today)
 }
 
 export mutation add(user: User, edit db: State, edit tx: Tx, details: ValveDetails) -> Text {

@@ -1,9 +1,12 @@
 import test_tabs { css, role }
-import server/scenarios { TestClient, anonymous }
+import server/scenarios { TestClient, anonymous, wait }
 import ../share/pressure { Pressure }
 import ./account { joined }
-import ./main { play }
+import ./checks { fail_gauge }
+import ./gauges { add_gauge }
+import ./main { play, play_in_zone }
 import ./people { invited }
+import ./valve_tests { Shop, cells, open_shop }
 
 // A valve's customer is named after it, as in "Cafe V-1".
 pub fn details_of(serial: Str, minimum: Pressure = 2.0) -> ValveDetails {
@@ -32,7 +35,7 @@ test "the office adds a valve with its kind's usual minimum, and edits it"
     expect tab.value("Minimum (psi)") == "2.00"
     tab.type("Kind", "Double check")
     tab.click("Add valve")
-    expect tab.texts(css(".facts dd")) == ["Double check", "1.00 psi"]
+    expect tab.texts(css(".facts dd")) == ["Never tested", "Now", "Double check", "1.00 psi"]
 
     tab.click("Edit")
     tab.type("Minimum (psi)", "-1")
@@ -40,7 +43,7 @@ test "the office adds a valve with its kind's usual minimum, and edits it"
     expect tab.is_visible("Enter a pressure from 0 to 200 psi.")
     tab.type("Minimum (psi)", "1.5")
     tab.click("Save")
-    expect tab.texts(css(".facts dd")) == ["Double check", "1.50 psi"]
+    expect tab.texts(css(".facts dd")) == ["Never tested", "Now", "Double check", "1.50 psi"]
   })
 }
 
@@ -73,5 +76,49 @@ test "a technician can't change a valve, and a stranger can't see one" with scen
     expect ann.send(Server.valves.set_retired(id, true)) fails e and e.kind is :forbidden
     expect add_valve(ann, "V-2") fails e and e.message == "Only the office can add or edit a valve."
     expect anonymous().send(Server.valves.one(id)) fails e and e.kind is :signed_out
+  })
+}
+
+// V-1 to V-7 are in date, due soon, overdue, failed, recalled, untested and retired.
+pub fn shop_with_every_status() -> Shop {
+  shop = open_shop()
+  ids = [2, 3, 4, 5, 6, 7].map(n => add_valve(shop.olga, "V-{n}"))
+  drifting = add_gauge(shop.olga, "G-2")
+  _ = shop.record(30, 2.0)
+  _ = shop.record(-305, 3.0, valve: ids[0])
+  _ = shop.record(-306, 3.0, valve: ids[1])
+  _ = (shop.record(5, 3.0, valve: ids[2]), shop.record(40, 1.0, valve: ids[2]))
+  _ = shop.record(45, 2.2, valve: ids[3], gauge: drifting)
+  _ = shop.record(45, 2.2, valve: ids[5], gauge: drifting)
+  shop.olga.send(Server.valves.set_retired(ids[5], true))
+  _ = fail_gauge(shop.olga, drifting, 50, 0.2)
+  shop
+}
+
+test "the list has each valve's status and dates, and can be narrowed" with scenarios, test_tabs {
+  play(() => {
+    tab = shop_with_every_status().ann.open_tab("/valves")
+    expect cells(tab, 6)
+      == ["In date", "Due soon", "Overdue", "Failed", "Needs retest", "Never tested", "Retired"]
+    expect cells(tab, 5)
+      == ["Jan 30, 2028", "Mar 1, 2027", "Feb 28, 2027", "Now", "Now", "Now", "—"]
+    expect cells(tab, 4)[3..6] == ["Feb 9, 2027", "Feb 14, 2027", "—"]
+
+    tab.visit("/valves?filter=status:retest")
+    expect cells(tab, 2) == ["V-5"]
+    tab.click("Cafe V-5")
+    expect tab.has_text(css(".alert"), "Test it again with a good gauge.")
+  })
+}
+
+test "a valve becomes overdue at midnight in the office's time zone" with scenarios {
+  play_in_zone("PST8", () => {
+    shop = open_shop()
+    _ = shop.record(-305, 3.0)
+    wait(22h)  // It's now March 2 in UTC, and 11 p.m. on March 1 in the office.
+    expect shop.ann.send(Server.valves.one(shop.valve)).status is :due_soon
+    expect shop.record(61, 3.0) fails e and e.message == "That date is in the future."
+    wait(1h)
+    expect shop.ann.send(Server.valves.one(shop.valve)).status is :overdue
   })
 }

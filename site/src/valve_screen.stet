@@ -3,11 +3,12 @@ import icons { Icon }
 import extra/data_table
 import ../../src/account
 import ../../src/valve_tests { ListedTest }
-import ../../src/valves { ValveDetails }
+import ../../src/valves { ListedValve }
 import ./layout { Shell }
-import ./parts { Fact, RetireButton }
+import ./parts { Badge, Fact, RetireButton }
 import ./test_table { TestCell, test_columns }
 import ./valve_form { EditValveDialog }
+import ./valve_table { due_text }
 
 view ValveScreen(id: Text) at "/valves/{id}" in Shell {
   live valve = await Server.valves.one(id)
@@ -24,28 +25,37 @@ view ValveScreen(id: Text) at "/valves/{id}" in Shell {
     </hgroup>
     if @allowed.has(:keep_valves) {
       <RetireButton
-        is_retired={@valve.is_retired}
+        is_retired={@valve.status is :retired}
         question="Retire this valve?"
         detail="It keeps its history, but won't come due or be on the retest list."
         on.change={await Server.valves.set_retired(id, value)}
       />
       <button on.click={@is_editing = true}>"Edit"</button>
     }
-    if @allowed.has(:record_tests) and not @valve.is_retired {
+    if @allowed.has(:record_tests) and @valve.status is not :retired {
       <a class="button primary" href="/valves/{id}/record">
         <Icon name={icons.clipboard_pen}/>"Record a test"
       </a>
     }
   </header>
-  <ValveFacts details={@details}/>
+  if @valve.status is :retest {
+    <p class="alert danger">
+      "The gauge that last passed this valve has failed a check, and the pass was too close to the minimum to stand. Test it again with a good gauge."
+    </p>
+  }
+  <ValveFacts valve={@valve}/>
   <History tests={@its_tests}/>
   if @is_editing {
     <EditValveDialog id={id} details={@details} on.close={@is_editing = false}/>
   }
 }
 
-view ValveFacts(details: ValveDetails) {
+view ValveFacts(valve: ListedValve) {
+  details = valve.details
+
   <dl class="facts">
+    <Fact label="Status"><Badge label={valve.status.label} tone={valve.status.tone}/></Fact>
+    <Fact label="Next test">{due_text(valve)}</Fact>
     <Fact label="Kind">{details.kind.label}</Fact>
     <Fact label="Minimum">"{details.minimum} psi"</Fact>
     if not details.location.is_blank() { <Fact label="Where on the site">{details.location}</Fact> }

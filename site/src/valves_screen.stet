@@ -1,10 +1,15 @@
 // Every valve, to search and sort.
 import icons { Icon }
-import extra/data_table { DataTable, Query, column }
+import extra/data_table { DataTable, FilterOption, Query, column }
+import ../../share/results { Status }
 import ../../src/account
 import ../../src/valves
 import ./layout { Shell }
 import ./valve_form { NewValveDialog }
+import ./valve_table { ValveCell }
+
+const status_options: List<FilterOption> =
+  Status.all.map(it => FilterOption { value: it.name, label: it.label })
 
 view ValvesScreen(
   edit search: Text = "",
@@ -18,6 +23,10 @@ view ValvesScreen(
   live columns = [
     column("details.customer", "Customer", also_shows: ["details.address"]),
     column("details.serial", "Valve", also_shows: ["details.location"]),
+    column("details.kind", "Kind", cell_class: "wide-only"),
+    column("tested_on", "Last test"),
+    column("due_on", "Next test"),
+    column("status", "Status", options: status_options, cell_class: "card-top"),
   ]
   live query = Query {
     search: @search,
@@ -46,21 +55,11 @@ view ValvesScreen(
       </button>
     }
   </header>
-  <DataTable table={@table} label="Valves" empty="The office hasn't added a valve yet.">
-    view cell(valve, field) {
-      details = valve.details
-      match field {
-        "details.customer" => <div class="two-lines">
-          <a class="row-link" href="/valves/{valve.id}">{details.customer}</a>
-          <small>{details.address}</small>
-        </div>
-        "details.serial" => <div class="two-lines">
-          <span>{details.serial}</span>
-          <small>{details.location}</small>
-        </div>
-        else => "{@table.cell_text(valve, field)}"
-      }
-    }
-  </DataTable>
+  <DataTable
+    table={@table}
+    label="Valves"
+    empty="The office hasn't added a valve yet."
+    cell={ValveCell}
+  />
   if @is_adding { <NewValveDialog on.close={@is_adding = false}/> }
 }
