@@ -42,6 +42,12 @@ pub fn valves(db: State, user: User) -> Map<Text, Valve> {
   Map.of(db.valves.all().to_list(), ((id, stored)) => (id, open_valve(user, stored)))
 }
 
+pub fn retired_valves(db: State, user: User) -> Set<Text> {
+  var all_valves = valves(db, user)
+  all_valves.retain((_, valve) => valve.is_retired)
+  Set.of(all_valves.keys())
+}
+
 pub fn valve(db: State, user: User, id: Str) -> Valve {
   open_valve(user, db.valves.get(id) else fail calls.not_found("There's no such valve."))
 }

@@ -23,6 +23,7 @@ test "each route keeps users apart" with scenarios {
     :shared("/_calls/checks/one"),
     :shared("/_calls/gauges/list"),
     :shared("/_calls/gauges/one"),
+    :shared("/_calls/reviews/of_check"),
     :shared("/_calls/valve_tests/of_valve"),
     :shared("/_calls/valve_tests/record"),
     :shared("/_calls/valve_tests/report"),
@@ -76,6 +77,7 @@ fn set_up_users(name: Str) -> Customer {
       "/_calls/people/*",
       "/_calls/checks/* except /_calls/checks/of_gauge /_calls/checks/one",
       "/_calls/gauges/* except /_calls/gauges/list /_calls/gauges/one",
+      "/_calls/reviews/preview",
       "/_calls/valves/* except /_calls/valves/list /_calls/valves/one",
     ],
     refused: [(signed_out, "/_calls/account/my_name"), (clerk, only_for_admins)],

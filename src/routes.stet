@@ -8,6 +8,7 @@ import ./corrections
 import ./gauges
 import ./people
 import ./reset
+import ./reviews
 import ./state { database }
 import ./valve_tests
 import ./valves
@@ -27,6 +28,7 @@ pub fn add(edit router: backend.Router) {
   gauges.add_routes(edit router)
   people.add_routes(edit router)
   reset.add_routes(edit router)
+  reviews.add_routes(edit router)
   valve_tests.add_routes(edit router)
   valves.add_routes(edit router)
   backend.add_sign_out(edit router, database)

@@ -2,8 +2,10 @@
 import editing { Draft }
 import router
 import time { Date }
+import ../../share/pressure { Pressure }
 import ../../src/checks { NewCheck }
 import ../../src/gauges { ShownGauge }
+import ../../src/reviews
 import ./layout { Field, FormButtons, FormDialog }
 
 pub view CheckDialog(gauge: ShownGauge, today: Date, on.close) {
@@ -35,8 +37,28 @@ pub view CheckDialog(gauge: ShownGauge, today: Date, on.close) {
           "If the gauge had to be adjusted before it passed, record that as a failed check first."
         }
       </p>
+      if @has_failed
+          and @draft.day.value() is some(day)
+          and @draft.error.value() is some(error)
+          and error > 0 {
+        <ImpactNotice gauge_id={gauge.id} day={day} error={error}/>
+      }
       <Field label="Certificate or note" value={edit @draft.note}/>
       <FormButtons save="Record check" on.cancel={on.close()}/>
     </form>
   </FormDialog>
+}
+
+view ImpactNotice(gauge_id: Text, day: Date, error: Pressure) {
+  live impact = Server.reviews.preview(gauge_id, day, error)
+
+  <p class="alert warning" role="status">
+    if @impact is some(impact) {
+      tests = impact.tests.with_noun("test", "tests")
+      valves = impact.valves_to_retest.with_noun("valve", "valves")
+      "This reexamines {tests}, and leaves {valves} to retest."
+    } else {
+      "Looking at its tests…"
+    }
+  </p>
 }

@@ -1,13 +1,16 @@
-// One gauge check.
+// One gauge check, and if it failed, what that means for the gauge's tests.
 import locale
 import ../../src/account
 import ../../src/checks { ShownCheck }
+import ../../src/reviews
 import ./layout { Shell }
-import ./parts { Fact }
+import ./parts { Fact, PrintButton }
+import ./review { Reexamination }
 import ./withdrawing { WithdrawButton, withdrawal_text }
 
 view CheckScreen(number: Int) at "/checks/{number}" in Shell {
   live check = await Server.checks.one(number)
+  live review = await Server.reviews.of_check(number)
   live allowed = await Server.account.allowed()
   live outcome = if @check.result is :good { "passed" } else { "failed" }
 
@@ -26,9 +29,11 @@ view CheckScreen(number: Int) at "/checks/{number}" in Shell {
         on.withdraw={await Server.checks.withdraw(number, value)}
       />
     }
+    <PrintButton/>
   </header>
   if @check.withdrawal is some(withdrawal) { <p class="alert">{withdrawal_text(withdrawal)}</p> }
   <CheckFacts check={@check}/>
+  if @review is some(review) { <Reexamination review={review} error={@check.error}/> }
 }
 
 view CheckFacts(check: ShownCheck) {

@@ -1,8 +1,16 @@
-// The cells of a table of tests, which several screens have.
+// The table of tests that several screens have.
 import locale
 import extra/data_table { Column, column }
 import ../../src/valve_tests { ListedTest }
 import ./parts { Badge, signed }
+
+// A whole list of tests, in the order given. `except` is a field that they all share.
+pub view TestTable(tests: List<ListedTest>, except: Str, label: Str, empty: Str = "") {
+  live columns = test_columns(except: except)
+  live table = data_table.table(tests, test => "{test.number}", @columns, is_paged: false)
+
+  <data_table.Table table={@table} label={label} empty={empty} cell={TestCell}/>
+}
 
 // Draws the column whose field is `field`.
 pub view TestCell(test: ListedTest, field: Text) {
@@ -19,7 +27,6 @@ pub view TestCell(test: ListedTest, field: Text) {
   }
 }
 
-// `except` is the field that all of the rows share, if any.
 pub fn test_columns(except: Str = "") -> List<Column> {
   columns: List<Column> = [
     column("day", "Tested on"),

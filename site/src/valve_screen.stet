@@ -1,12 +1,11 @@
 // One valve, with its tests.
 import icons { Icon }
-import extra/data_table
 import ../../src/account
-import ../../src/valve_tests { ListedTest }
+import ../../src/valve_tests
 import ../../src/valves { ListedValve }
 import ./layout { Shell }
 import ./parts { Badge, Fact, RetireButton }
-import ./test_table { TestCell, test_columns }
+import ./test_table { TestTable }
 import ./valve_form { EditValveDialog }
 import ./valve_table { due_text }
 
@@ -44,7 +43,15 @@ view ValveScreen(id: Text) at "/valves/{id}" in Shell {
     </p>
   }
   <ValveFacts valve={@valve}/>
-  <History tests={@its_tests}/>
+  <section>
+    <h2>"Tests"</h2>
+    <TestTable
+      tests={@its_tests}
+      except="customer"
+      label="Tests"
+      empty="This valve hasn't been tested yet."
+    />
+  </section>
   if @is_editing {
     <EditValveDialog id={id} details={@details} on.close={@is_editing = false}/>
   }
@@ -63,19 +70,4 @@ view ValveFacts(valve: ListedValve) {
       <Fact label="Phone"><a href="tel:{details.phone}">{details.phone}</a></Fact>
     }
   </dl>
-}
-
-view History(tests: List<ListedTest>) {
-  live columns = test_columns(except: "customer")
-  live table = data_table.table(tests, test => "{test.number}", @columns, is_paged: false)
-
-  <section>
-    <h2>"Tests"</h2>
-    <data_table.Table
-      table={@table}
-      label="Tests"
-      empty="This valve hasn't been tested yet."
-      cell={TestCell}
-    />
-  </section>
 }

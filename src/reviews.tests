@@ -1,0 +1,114 @@
+import test_tabs { BrowserTab, css }
+import server/scenarios { becomes_true }
+import ./checks { fail_gauge, pass_gauge }
+import ./corrections { withdrawing }
+import ./gauges { add_gauge }
+import ./main { play }
+import ./valve_tests { Shop, cells, open_shop }
+import ./valves { add_valve }
+import ./verdicts { day }
+
+// G-1 had a good check on January 10. If it's then found to be off by 0.3 psi:
+// - V-1 has two close passes, and V-2 has one whose margin is just the error.
+// - V-3's margin is just over the error, and V-4 failed.
+// - V-5 was tested before the good check, V-6 with another gauge, and V-7's test is withdrawn.
+pub fn busy_shop() -> Shop {
+  shop = open_shop()
+  ids = [2, 3, 4, 5, 6, 7].map(n => add_valve(shop.olga, "V-{n}"))
+  _ = pass_gauge(shop.olga, shop.gauge, 10)
+  _ = (shop.record(12, 2.1), shop.record(32, 2.0))
+  _ = shop.record(22, 2.3, valve: ids[0])
+  _ = shop.record(17, 2.31, valve: ids[1])
+  _ = shop.record(27, 1.0, valve: ids[2])
+  _ = shop.record(9, 2.1, valve: ids[3])
+  _ = shop.record(20, 2.1, valve: ids[4], gauge: add_gauge(shop.olga, "G-2"))
+  shop.ann.send(withdrawing(shop.record(20, 2.1, valve: ids[5]), 2.1))
+  shop
+}
+
+fn valves_in(tab: BrowserTab, section: Str) -> List<Text> {
+  tab.texts(css("{section} tbody small"))
+}
+
+test "a failure lists which results stand and which valves need retesting"
+    with scenarios, test_tabs {
+  play(() => {
+    shop = busy_shop()
+    tab = shop.ann.open_tab("/checks/{fail_gauge(shop.olga, shop.gauge, 50, 0.3)}")
+    expect tab.has_text(css(".lead"), "since its last good check, on Jan 10, 2027.")
+    expect tab.texts(css(".stats dd")) == ["5", "2", "3", "2"]
+    expect valves_in(tab, "#to-retest") == ["V-2", "V-1"]
+    expect valves_in(tab, "#standing") == ["V-3", "V-4"]
+    expect cells(tab, 6, within: "#standing") == ["Pass stands", "Fail"]
+    expect cells(tab, 1, within: "#closed") == ["Jan 12, 2027"]
+
+    tab.click("Jan 22, 2027")
+    expect tab.has_text(
+      css(".outcome"),
+      "The margin of 0.30 psi isn't more than the error of 0.30 psi.",
+    )
+  })
+}
+
+test "the chart puts each test at its date, and a close pass in the band"
+    with scenarios, test_tabs {
+  play(() => {
+    shop = busy_shop()
+    tab = shop.ann.open_tab("/checks/{fail_gauge(shop.olga, shop.gauge, 50, 0.5)}")
+    expect tab.attribute(css(".margin-chart rect"), "y") == "60%"
+    expect tab.attribute(css(".margin-chart rect"), "height") == "20%"
+
+    // The dots are for V-3, V-2 and V-1's later test, then V-4, and then V-1's earlier test.
+    dots = [1, 2, 3, 4, 5].map(n => css(".margin-chart circle:nth-of-type({n})"))
+    expect dots.map(dot => tab.attribute(dot, "cx") else "") == ["26%", "50%", "98%", "74%", "2%"]
+    expect dots.map(dot => tab.attribute(dot, "cy") else "")
+      == ["67.6%", "68%", "80%", "100%", "76%"]
+  })
+}
+
+test "an open review follows a repair, a retest and a worse failure" with scenarios, test_tabs {
+  play(() => {
+    shop = busy_shop()
+    tab = shop.olga.open_tab("/checks/{fail_gauge(shop.olga, shop.gauge, 50, 0.3)}")
+    _ = (pass_gauge(shop.olga, shop.gauge, 55), shop.record(56, 2.0))
+    expect becomes_true(15s, () => valves_in(tab, "#to-retest") == ["V-2"])
+    expect tab.has_text(css(".lead"), "until it passed on Feb 24, 2027.")
+
+    _ = fail_gauge(shop.olga, shop.gauge, 52, 0.4)
+    expect becomes_true(15s, () => valves_in(tab, "#to-retest") == ["V-3", "V-2"])
+    expect tab.has_text(css(".alert"), "Another check found this gauge off by 0.40 psi")
+  })
+}
+
+test "the office is told what a failure would do before recording it" with scenarios, test_tabs {
+  play(() => {
+    shop = busy_shop()
+    tab = shop.olga.open_tab("/gauges/{shop.gauge}")
+    tab.click("Record a check")
+    tab.click("Failed")
+    tab.type("Error found (psi)", "0.05")
+    expect becomes_true(
+      5s,
+      () => tab.is_visible("This reexamines 5 tests, and leaves 1 valve to retest."),
+    )
+    tab.type("Error found (psi)", "0.3")
+    expect becomes_true(
+      5s,
+      () => tab.is_visible("This reexamines 5 tests, and leaves 2 valves to retest."),
+    )
+    expect shop.ann.send(Server.valves.one(shop.valve)).status is :in_date
+    expect shop.ann.send(Server.reviews.preview(shop.gauge, day(60), 0.3)) fails e
+      and e.kind is :forbidden
+  })
+}
+
+test "withdrawing a failure restores the passes that it recalled" with scenarios {
+  play(() => {
+    shop = busy_shop()
+    failure = fail_gauge(shop.olga, shop.gauge, 50, 0.3)
+    expect shop.ann.send(Server.valves.one(shop.valve)).status is :retest
+    shop.olga.send(Server.checks.withdraw(failure, "Wrong gauge"))
+    expect shop.ann.send(Server.valves.one(shop.valve)).status is :in_date
+    expect shop.ann.send(Server.reviews.of_check(failure)) is none
+  })
+}
