@@ -8,6 +8,7 @@ import ./corrections
 import ./gauges
 import ./people
 import ./reset
+import ./retests
 import ./reviews
 import ./state { database }
 import ./valve_tests
@@ -28,6 +29,8 @@ pub fn add(edit router: backend.Router) {
   gauges.add_routes(edit router)
   people.add_routes(edit router)
   reset.add_routes(edit router)
+  retests.add_routes(edit router)
+  retests.add_download(edit router)
   reviews.add_routes(edit router)
   valve_tests.add_routes(edit router)
   valves.add_routes(edit router)

@@ -11,6 +11,7 @@ import ./people_screen
 import ./record_screen
 import ./report_screen
 import ./reset_screens
+import ./retests_screen
 import ./sign_in { SignInForm }
 import ./valve_screen
 import ./valves_screen

@@ -5,6 +5,7 @@ import router
 import widgets/dialog
 import widgets/toasts
 import ../../src/account
+import ../../src/retests
 import ./sign_in { SignInAgain }
 
 // Goes around every screen.
@@ -25,6 +26,7 @@ pub view Layout(children: view()) {
 pub view Shell(children: view()) in Layout {
   live name = await Server.account.my_name()
   live allowed = await Server.account.allowed()
+  live retest_count = await Server.retests.count()
 
   task live { await Server.follow_changes() }
 
@@ -32,6 +34,11 @@ pub view Shell(children: view()) in Layout {
     <header>
       <a class="brand" href="/"><Icon name={icons.droplets}/>"Backflow"</a>
       <nav>
+        <NavLink section="retests" href="/retests">
+          <Icon name={icons.rotate_ccw}/>
+          "Retests"
+          if @retest_count > 0 { <span class="badge danger">"{@retest_count}"</span> }
+        </NavLink>
         <NavLink section="valves" href="/valves"><Icon name={icons.droplet}/>"Valves"</NavLink>
         <NavLink section="" href="/"><Icon name={icons.gauge}/>"Gauges"</NavLink>
         if @allowed.has(:manage_people) {

@@ -1,0 +1,68 @@
+// The valves that are due again because the gauge that passed them has failed.
+import icons { Icon }
+import locale
+import extra/data_table { column }
+import ../../src/retests { Retest }
+import ./layout { Shell }
+import ./parts { PrintButton }
+import ./valve_table { CustomerCell, SerialCell }
+
+view RetestsScreen() at "/retests" in Shell {
+  live all_retests = await Server.retests.list()
+
+  <title>"Retest list"</title>
+  <header>
+    <hgroup>
+      <h1>"Retest list"</h1>
+      <p>
+        "These passed on a gauge that later failed, by too little to be sure. A new test clears each."
+      </p>
+    </hgroup>
+    if not @all_retests.is_empty() {
+      <a class="button wide-only" href="/retests.csv" download="">
+        <Icon name={icons.download}/>"Spreadsheet"
+      </a>
+      <PrintButton/>
+    }
+  </header>
+  <RetestTable retests={@all_retests}/>
+}
+
+pub view RetestTable(retests: List<Retest>) {
+  live columns = [
+    column("valve.customer", "Customer"),
+    column("valve.serial", "Valve"),
+    column("valve.phone", "Phone", sortable: false),
+    column("test.day", "Passed on"),
+    column("test.margin", "Why it's recalled", numeric: false),
+  ]
+  live table = data_table.table(retests, retest => retest.test.valve_id, @columns, is_paged: false)
+
+  <data_table.Table
+    table={@table}
+    label="Retest list"
+    empty="No valve needs retesting."
+    cell={RetestCell}
+  />
+}
+
+view RetestCell(retest: Retest, field: Text) {
+  test = retest.test
+
+  match field {
+    "valve.customer" => <CustomerCell id={test.valve_id} details={retest.valve}/>
+    "valve.serial" => <SerialCell details={retest.valve}/>
+    "valve.phone" => "{retest.valve.phone}"
+    "test.day" => <div class="two-lines">
+      <span>{locale.date(test.day)}</span><small>{test.technician}</small>
+    </div>
+    else => <div class="two-lines">
+      <span>"Margin {test.margin}, error {retest.error} psi"</span>
+      <small>
+        <a href="/checks/{retest.check_number}">
+          "{test.gauge} failed on {locale.date(retest.failed_on)}"
+        </a>
+      </small>
+    </div>
+  }
+}

@@ -1,0 +1,91 @@
+import tasks
+import test_tabs { css }
+import server/scenarios { anonymous, becomes_true, kill, start }
+import ./checks { NewCheck, fail_gauge }
+import ./main { play }
+import ./reviews { busy_shop }
+import ./valve_tests { NewTest, cells, open_shop }
+import ./valves { add_valve }
+import ./verdicts { day }
+
+test "the list has each valve once, however many failures reach it" with scenarios, test_tabs {
+  play(() => {
+    shop = busy_shop()
+    tab = shop.ann.open_tab("/retests")
+    expect tab.is_visible("No valve needs retesting.") and tab.count(css("nav .badge")) == 0
+
+    _ = (fail_gauge(shop.olga, shop.gauge, 50, 0.3), fail_gauge(shop.olga, shop.gauge, 52, 0.2))
+    expect becomes_true(15s, () => cells(tab, 2) == ["V-2", "V-1"])
+    expect tab.texts(css("tbody tr > :nth-child(5) :is(span, a)")) == [
+      "Margin 0.30, error 0.30 psi", "G-1 failed on Feb 19, 2027",
+      "Margin 0.00, error 0.30 psi", "G-1 failed on Feb 19, 2027",
+    ]
+    expect tab.texts(css("nav .badge")) == ["2"]
+  })
+}
+
+test "a valve leaves the list when it's retested or retired" with scenarios, test_tabs {
+  play(() => {
+    shop = busy_shop()
+    _ = fail_gauge(shop.olga, shop.gauge, 50, 0.3)
+    tab = shop.ann.open_tab("/retests")
+    tab.click("Cafe V-2")
+    tab.click("Record a test")
+    tab.type("Reading (psi)", each("2.0", "1.0"))
+    tab.type("Gauge", "G-2 (Never checked)")
+    tab.click("Record test")
+    tab.visit("/retests")
+    expect cells(tab, 2) == ["V-1"]
+
+    shop.olga.send(Server.valves.set_retired(shop.valve, true))
+    expect shop.ann.send(Server.retests.count()) == 0
+  })
+}
+
+test "the spreadsheet has the list, and isn't for strangers" with scenarios {
+  play(() => {
+    shop = busy_shop()
+    _ = fail_gauge(shop.olga, shop.gauge, 50, 0.3)
+    rows = csv.decode<SheetRow>(shop.ann.get("/retests.csv").body, ',')
+    expect rows.map(
+      row => "{row.customer} {row.tested_on} {row.reading} {row.minimum} {row.gauge_error}"
+    ) == ["Cafe V-2 2027-01-22 2.30 2.00 0.30", "Cafe V-1 2027-02-01 2.00 2.00 0.30"]
+    expect anonymous().get("/retests.csv").status() == 401
+  })
+}
+
+test "close passes that are sent just as their gauge fails are refused or recalled" with scenarios {
+  play(() => {
+    simulate(only: [], () => {
+      shop = open_shop()
+      ids = [2, 3, 4, 5].map(n => add_valve(shop.olga, "V-{n}"))
+      entry = NewTest { gauge_id: shop.gauge, day: day(60), reading: 2.1 }
+      failure = NewCheck { day: day(55), result: :failed, error: 0.5 }
+      replies = tasks.map_index(5, i => match ids.get(i) {
+        some(id) => shop.ann.post_call(Server.valve_tests.record(id, entry))
+        none => shop.olga.post_call(Server.checks.record(shop.gauge, failure))
+      })
+
+      expect replies[4].status() == 200
+      expect shop.ann.send(Server.retests.count()) == replies[..4].count(it => it.status() == 200)
+      expect shop.ann.send(Server.valves.list()).all(valve => valve.status is :retest | :untested)
+    })
+  })
+}
+
+test "a failure is saved once through a crash, and the list lasts through a restart"
+    with scenarios {
+  play(() => {
+    shop = open_shop()
+    _ = shop.record(40, 2.1)
+    recording =
+      Server.checks.record(shop.gauge, NewCheck { day: day(50), result: :failed, error: 0.5 })
+    same_call = shop.olga.with_header("idempotency-key", "the-failure")
+    _ = simulate(() => same_call.post_call(recording))
+    _ = same_call.send(recording)
+    kill()
+    start([])
+    expect shop.ann.send(Server.checks.of_gauge(shop.gauge)).size == 1
+    expect shop.ann.send(Server.retests.list()).map(it => it.test.valve) == ["V-1"]
+  })
+}
