@@ -22,6 +22,17 @@ a.card:hover { border-color: var(--primary) }
 .facts dd { margin: 0; font-weight: 500; overflow-wrap: anywhere }
 .note { white-space: pre-wrap; overflow-wrap: anywhere }
 
+/* The first screen */
+.tallies > div { position: relative }
+.tallies a { color: inherit; text-decoration: none }
+.tallies a::after { content: ""; position: absolute; inset: 0 }
+.tallies > div:hover dt { text-decoration: underline }
+.tallies .urgent :is(dt, dd) { color: var(--destructive) }
+.gauge-notices { --gap: 0.5rem 1.5rem; padding: 0; list-style: none }
+.gauge-notices li { display: flex; align-items: center; gap: 0.5rem; margin: 0 }
+.first-steps { display: grid; gap: 0.75rem; max-width: 36rem; padding-inline-start: 2.5rem }
+[role=option] .card-head { flex: 1; align-items: center }
+
 /* Recording a test, and its report */
 .reading-field input { height: 3.5rem; font-size: 1.75rem; font-variant-numeric: tabular-nums }
 .outcome strong { font-size: 1.25rem }

@@ -23,6 +23,7 @@ test "each route keeps users apart" with scenarios {
     :shared("/_calls/checks/one"),
     :shared("/_calls/gauges/list"),
     :shared("/_calls/gauges/one"),
+    :shared("/_calls/overview/get"),
     :shared("/_calls/retests/*"),
     :shared("/retests.csv"),
     :shared("/_calls/reviews/of_check"),

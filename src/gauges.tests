@@ -20,7 +20,7 @@ test "a gauge's condition follows its last check" {
 
 test "the office adds gauges, but not one serial number twice" with scenarios, test_tabs {
   play(() => {
-    tab = invited("olga", :office).0.open_tab("/")
+    tab = invited("olga", :office).0.open_tab("/gauges")
     expect tab.is_visible("The office hasn't added a gauge yet.")
     for serial in ["G-2", "G-1", " g-1"] {
       tab.click("Gauges")
@@ -53,7 +53,7 @@ test "the office edits a gauge, retires it and brings it back" with scenarios, t
 test "a technician can't change a gauge, and a stranger can't see any" with scenarios, test_tabs {
   play(() => {
     (id, ann) = (add_gauge(invited("olga", :office).0, "G-1"), joined("ann"))
-    tab = ann.open_tab("/")
+    tab = ann.open_tab("/gauges")
     expect not tab.is_visible("Add a gauge")
     tab.click("Gauge G-1")
     expect not tab.is_visible("Edit") and not tab.is_visible("Retire")

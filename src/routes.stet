@@ -6,6 +6,7 @@ import ./account_mail
 import ./checks
 import ./corrections
 import ./gauges
+import ./overview
 import ./people
 import ./reset
 import ./retests
@@ -27,6 +28,7 @@ pub fn add(edit router: backend.Router) {
   checks.add_routes(edit router)
   corrections.add_routes(edit router)
   gauges.add_routes(edit router)
+  overview.add_routes(edit router)
   people.add_routes(edit router)
   reset.add_routes(edit router)
   retests.add_routes(edit router)

@@ -13,6 +13,7 @@ import ./report_screen
 import ./reset_screens
 import ./retests_screen
 import ./sign_in { SignInForm }
+import ./today_screen
 import ./valve_screen
 import ./valves_screen
 
@@ -28,7 +29,7 @@ view ErrorPage(error: CallError) at else in Layout {
       <SignInForm/>
     } else {
       <h1>{error.message}</h1>
-      <a href="/">"Go to the first screen"</a>
+      <a href="/">"Go to today's work"</a>
     }
   </LobbyFrame>
 }

@@ -6,7 +6,7 @@ import ./gauge_form { NewGaugeDialog }
 import ./layout { Shell }
 import ./parts { Badge, Fact, date_or_dash }
 
-view GaugesScreen() at "/" in Shell {
+view GaugesScreen() at "/gauges" in Shell {
   live all_gauges = await Server.gauges.list()
   live allowed = await Server.account.allowed()
   var is_adding = false

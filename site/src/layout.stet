@@ -34,13 +34,14 @@ pub view Shell(children: view()) in Layout {
     <header>
       <a class="brand" href="/"><Icon name={icons.droplets}/>"Backflow"</a>
       <nav>
+        <NavLink section="" href="/"><Icon name={icons.calendar_check}/>"Today"</NavLink>
         <NavLink section="retests" href="/retests">
           <Icon name={icons.rotate_ccw}/>
           "Retests"
           if @retest_count > 0 { <span class="badge danger">"{@retest_count}"</span> }
         </NavLink>
         <NavLink section="valves" href="/valves"><Icon name={icons.droplet}/>"Valves"</NavLink>
-        <NavLink section="" href="/"><Icon name={icons.gauge}/>"Gauges"</NavLink>
+        <NavLink section="gauges" href="/gauges"><Icon name={icons.gauge}/>"Gauges"</NavLink>
         if @allowed.has(:manage_people) {
           <NavLink section="people" href="/people"><Icon name={icons.users}/>"People"</NavLink>
         }

@@ -1,0 +1,57 @@
+import test_tabs { css, role }
+import server/scenarios { becomes_true }
+import ./account { joined, signed_in }
+import ./main { play }
+import ./valve_tests { cells, open_shop }
+import ./valves { add_valve, shop_with_every_status }
+
+test "the first screen counts the valves, and lists the most urgent first"
+    with scenarios, test_tabs {
+  play(() => {
+    shop = shop_with_every_status()
+    _ = shop.record(-320, 3.0, valve: add_valve(shop.olga, "V-8"))
+    tab = shop.olga.open_tab("/")
+    expect tab.texts(css(".stats dt"))
+      == ["Needs retest", "Failed", "Overdue", "Never tested", "Due soon", "In date"]
+    expect tab.texts(css(".stats dd")) == ["1", "1", "2", "1", "1", "1"]
+    expect tab.texts(css(".gauge-notices .badge")) == ["Never checked", "Failed, don't use"]
+    expect cells(tab, 2, within: "#retests") == ["V-5"]
+    expect cells(tab, 2, within: "#due") == ["V-4", "V-8", "V-3", "V-6", "V-2"]
+    expect not tab.is_visible("Record a test")
+
+    tab.click(role(:link, "Overdue"))
+    expect cells(tab, 2) == ["V-3", "V-8"]
+  })
+}
+
+test "a long list of due valves is cut short, with a link to all of it" with scenarios, test_tabs {
+  play(() => {
+    shop = open_shop()
+    _ = shop.record(50, 3.0)
+    for n in 2..=13 { _ = add_valve(shop.olga, "V-{n}") }
+    tab = shop.ann.open_tab("/")
+    expect cells(tab, 2, within: "#due").size == 10
+    tab.click("See all 12")
+    expect cells(tab, 2).size == 12
+  })
+}
+
+test "a technician finds a valve in service by typing, to record its test"
+    with scenarios, test_tabs {
+  play(() => {
+    tab = shop_with_every_status().ann.open_tab("/")
+    tab.click("Record a test")
+    expect becomes_true(5s, () => tab.count(role(:option)) == 6)
+    expect tab.texts(css("[role=option] .two-lines span"))[0] == "Cafe V-5"
+    tab.type("Customer, address or serial number", "mill v-3")
+    tab.press("enter")
+    expect tab.is_visible("Cafe V-3 · Valve V-3 · 1 Mill Road")
+  })
+}
+
+test "a new office is told how to begin" with scenarios, test_tabs {
+  play(() => {
+    expect signed_in("admin").open_tab("/").is_visible("Add your gauges")
+    expect joined("ann").open_tab("/").has_text(css("main"), "Once the office has added valves")
+  })
+}
