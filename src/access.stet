@@ -76,6 +76,10 @@ pub fn tests_of_valve(db: State, _user: User, valve_id: Str) -> List<Test> {
   db.tests.all_with_key(it => it.valve, valve_id).values()
 }
 
+pub fn technician_ids(db: State, _user: User) -> List<Text> {
+  db.names.all().keys().filter(id => db.tests.count_by(it => it.technician, id) > 0)
+}
+
 pub fn own_last_test(db: State, user: User) -> Test? {
   db.tests.all_with_key(it => it.technician, user.id).reversed().limit(1).values().first()
 }

@@ -27,6 +27,7 @@ test "each route keeps users apart" with scenarios {
     :shared("/_calls/retests/*"),
     :shared("/retests.csv"),
     :shared("/_calls/reviews/of_check"),
+    :shared("/_calls/test_log/*"),
     :shared("/_calls/valve_tests/of_valve"),
     :shared("/_calls/valve_tests/record"),
     :shared("/_calls/valve_tests/report"),

@@ -19,7 +19,9 @@ pub fn fail_gauge(office: TestClient, gauge_id: Str, count: Int, error: Pressure
   office.send(Server.checks.record(gauge_id, NewCheck { day: day(count), result: :failed, error }))
 }
 
-fn gauge_facts(tab: BrowserTab) -> List<Text> { tab.texts(css(".facts dd")) }
+fn gauge_facts(tab: BrowserTab) -> List<Text> {
+  tab.texts(css(".facts dd")).filter(it => it != "See its tests")
+}
 
 test "the office records a good check and a failure, and withdraws that" with scenarios, test_tabs {
   play(() => {

@@ -12,6 +12,7 @@ import ./reset
 import ./retests
 import ./reviews
 import ./state { database }
+import ./test_log
 import ./valve_tests
 import ./valves
 
@@ -34,6 +35,7 @@ pub fn add(edit router: backend.Router) {
   retests.add_routes(edit router)
   retests.add_download(edit router)
   reviews.add_routes(edit router)
+  test_log.add_routes(edit router)
   valve_tests.add_routes(edit router)
   valves.add_routes(edit router)
   backend.add_sign_out(edit router, database)

@@ -13,6 +13,7 @@ import ./report_screen
 import ./reset_screens
 import ./retests_screen
 import ./sign_in { SignInForm }
+import ./tests_screen
 import ./today_screen
 import ./valve_screen
 import ./valves_screen

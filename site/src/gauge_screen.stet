@@ -42,6 +42,7 @@ view GaugeScreen(id: Text) at "/gauges/{id}" in Shell {
     </Fact>
     <Fact label="Last check">{date_or_dash(@gauge.checked_on)}</Fact>
     <Fact label="Next check">{date_or_dash(@gauge.due_on)}</Fact>
+    <Fact label="Tests"><a href="/tests?filter=gauge:{id}">"See its tests"</a></Fact>
   </dl>
   <section>
     <h2>"Checks"</h2>

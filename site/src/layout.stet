@@ -41,6 +41,7 @@ pub view Shell(children: view()) in Layout {
           if @retest_count > 0 { <span class="badge danger">"{@retest_count}"</span> }
         </NavLink>
         <NavLink section="valves" href="/valves"><Icon name={icons.droplet}/>"Valves"</NavLink>
+        <NavLink section="tests" href="/tests"><Icon name={icons.clipboard_list}/>"Tests"</NavLink>
         <NavLink section="gauges" href="/gauges"><Icon name={icons.gauge}/>"Gauges"</NavLink>
         if @allowed.has(:manage_people) {
           <NavLink section="people" href="/people"><Icon name={icons.users}/>"People"</NavLink>
