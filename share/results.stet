@@ -26,7 +26,7 @@ pub table Status | label: Str     | tone: Literal {
   retest         | "Needs retest" | "danger"
   failed         | "Failed"       | "warning"
   overdue        | "Overdue"      | "warning"
-  untested       | "Never tested" | "hue-4"
+  untested       | "Never tested" | "warning"
   due_soon       | "Due soon"     | "primary"
   in_date        | "In date"      | "success"
   retired        | "Retired"      | "muted"

@@ -6,39 +6,54 @@
 :root { --radius: 0.5rem }
 
 .account-link { color: inherit; text-decoration: none }
+main > :is(.alert, .lead) { max-width: none }
+main > :is(.alert, .lead, .facts, .tallies) + :is(dl, p, ul) { margin-block-start: 1.5rem }
 .short-form { max-width: 28rem }
 dialog.form-dialog { width: 34rem }
 .field-pair { display: grid; grid-template-columns: repeat(auto-fit, minmax(12rem, 1fr)); gap: 1rem; align-items: start }
 .choices { display: flex; gap: 1.5rem }
-.two-lines { display: grid; justify-items: start }
+.two-lines { display: grid; justify-items: start; min-width: 0; white-space: normal; overflow-wrap: break-word }
+.two-lines > * { max-width: 100% }
 .two-lines small { color: var(--muted-foreground) }
 .cards { display: grid; grid-template-columns: repeat(auto-fill, minmax(18rem, 1fr)); gap: 1rem }
 .cards .facts { grid-template-columns: 1fr 1fr }
 a.card { color: inherit; text-decoration: none }
 a.card:hover { border-color: var(--primary) }
 .card-head { display: flex; justify-content: space-between; align-items: start; gap: 1rem }
-.facts { display: grid; grid-template-columns: repeat(auto-fill, minmax(10rem, 1fr)); gap: 1rem 1.5rem }
+.facts { display: grid; grid-template-columns: repeat(auto-fill, minmax(9rem, 1fr)); gap: 1rem 1.5rem }
 .facts dt { color: var(--muted-foreground); font-size: 0.875rem; font-weight: normal }
 .facts dd { margin: 0; font-weight: 500; overflow-wrap: anywhere }
 .note { white-space: pre-wrap; overflow-wrap: anywhere }
 
 /* The first screen */
-.tallies > div { position: relative }
-.tallies a { color: inherit; text-decoration: none }
+.tallies { display: grid; grid-template-columns: repeat(6, 1fr); gap: 0.75rem }
+.tallies > div { position: relative; padding: 0.75rem 1rem; border: 1px solid var(--border); border-radius: var(--radius); background: var(--card) }
+.tallies > div:hover { border-color: var(--primary) }
+.tallies dt { font-weight: normal; white-space: nowrap }
+.tallies dd { margin: 0; font-size: 1.875rem; font-weight: 700; line-height: 1.2 }
+.tallies a { color: var(--muted-foreground); text-decoration: none }
 .tallies a::after { content: ""; position: absolute; inset: 0 }
-.tallies > div:hover dt { text-decoration: underline }
-.tallies .urgent :is(dt, dd) { color: var(--destructive) }
-.gauge-notices { --gap: 0.5rem 1.5rem; padding: 0; list-style: none }
+.gauge-notices { --gap: 0.5rem 2rem; padding: 0; list-style: none }
 .gauge-notices li { display: flex; align-items: center; gap: 0.5rem; margin: 0 }
+.valve-picker input { width: 100% }
+.valve-picker [role=listbox] { display: block }
+.valve-picker [role=option] { padding-block: 0.5rem }
 .first-steps { display: grid; gap: 0.75rem; max-width: 36rem; padding-inline-start: 2.5rem }
-[role=option] .card-head { flex: 1; align-items: center }
+.valve-picker .card-head { flex: 1; min-width: 0; align-items: center }
+
+@media (width < 70rem) {
+  .tallies { grid-template-columns: repeat(3, 1fr); gap: 0.5rem }
+  .tallies > div { padding: 0.5rem 0.75rem }
+}
 
 /* Recording a test, and its report */
 .reading-field input { height: 3.5rem; font-size: 1.75rem; font-variant-numeric: tabular-nums }
+.outcome > svg { width: 1.75rem; height: 1.75rem; margin: 0 }
 .outcome strong { font-size: 1.25rem }
+.outcome p { max-width: none; margin-block: 0.25rem 0 }
 
 @media print {
-  main > header :is(button, .button) { display: none }
+  .account-link, main > header :is(button, .button) { display: none }
 }
 
 /* Signing in */

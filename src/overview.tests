@@ -11,9 +11,9 @@ test "the first screen counts the valves, and lists the most urgent first"
     shop = shop_with_every_status()
     _ = shop.record(-320, 3.0, valve: add_valve(shop.olga, "V-8"))
     tab = shop.olga.open_tab("/")
-    expect tab.texts(css(".stats dt"))
+    expect tab.texts(css(".tallies dt"))
       == ["Needs retest", "Failed", "Overdue", "Never tested", "Due soon", "In date"]
-    expect tab.texts(css(".stats dd")) == ["1", "1", "2", "1", "1", "1"]
+    expect tab.texts(css(".tallies dd")) == ["1", "1", "2", "1", "1", "1"]
     expect tab.texts(css(".gauge-notices .badge")) == ["Never checked", "Failed, don't use"]
     expect cells(tab, 2, within: "#retests") == ["V-5"]
     expect cells(tab, 2, within: "#due") == ["V-4", "V-8", "V-3", "V-6", "V-2"]

@@ -58,7 +58,8 @@ pub view Shell(children: view()) in Layout {
 
 // `section` is the first segment of the addresses that the link stands for.
 view NavLink(section: Str, children: view(), ...a) {
-  live is_current = (router.segments().first() else "") == section
+  live first = router.segments().first() else ""
+  live is_current = @first == section or (@first == "checks" and section == "gauges")
 
   <a aria-current={if @is_current { "page" }} ...>
     children()

@@ -14,9 +14,7 @@ view RetestsScreen() at "/retests" in Shell {
   <header>
     <hgroup>
       <h1>"Retest list"</h1>
-      <p>
-        "These passed on a gauge that later failed, by too little to be sure. A new test clears each."
-      </p>
+      <p>"Each of these passed by no more than the error that was later found in its gauge."</p>
     </hgroup>
     if not @all_retests.is_empty() {
       <a class="button wide-only" href="/retests.csv" download="">
@@ -32,9 +30,9 @@ pub view RetestTable(retests: List<Retest>) {
   live columns = [
     column("valve.customer", "Customer"),
     column("valve.serial", "Valve"),
-    column("valve.phone", "Phone", sortable: false),
-    column("test.day", "Passed on"),
-    column("test.margin", "Why it's recalled", numeric: false),
+    column("valve.phone", "Phone", sortable: false, width: 130),
+    column("test.day", "Passed on", width: 130),
+    column("failed_on", "Why it's recalled"),
   ]
   live table = data_table.table(retests, retest => retest.test.valve_id, @columns, is_paged: false)
 

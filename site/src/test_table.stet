@@ -29,13 +29,13 @@ pub view TestCell(test: ListedTest, field: Text) {
 
 pub fn test_columns(except: Str = "") -> List<Column> {
   columns: List<Column> = [
-    column("day", "Tested on"),
+    column("day", "Tested on", width: 120),
     column("customer", "Valve", also_shows: ["valve"]),
-    column("technician", "Technician"),
-    column("gauge", "Gauge"),
-    column("reading", "Reading (psi)", numeric: true),
-    column("margin", "Margin", numeric: true),
-    column("verdict", "Result", cell_class: "card-top"),
+    column("technician", "Technician", width: 160),
+    column("gauge", "Gauge", width: 140),
+    column("reading", "Reading (psi)", width: 120, numeric: true),
+    column("margin", "Margin", width: 96, numeric: true),
+    column("verdict", "Result", width: 136, cell_class: "card-top"),
   ]
 
   columns.filter(it => it.field != except)

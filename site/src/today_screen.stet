@@ -1,4 +1,5 @@
 // The first screen, which has what needs doing.
+import icons { Icon }
 import locale
 import extra/data_table { column }
 import ../../src/account
@@ -38,11 +39,13 @@ view TodayScreen() at "/" in Shell {
 }
 
 view Tallies(tallies: List<Tally>) {
-  <dl class="stats tallies">
+  <dl class="tallies">
     for tally in tallies {
-      <div class.urgent={tally.status is :retest and tally.count > 0}>
+      <div>
         <dt><a href="/valves?filter=status:{tally.status.name}">{tally.status.label}</a></dt>
-        <dd>{tally.count.with_commas()}</dd>
+        <dd class={if tally.count > 0 { tally.status.tone } else { "muted" }}>
+          {tally.count.with_commas()}
+        </dd>
       </div>
     }
   </dl>
@@ -53,6 +56,7 @@ view GaugesToSeeTo(gauges: List<ShownGauge>) {
   <ul class="row gauge-notices" aria-label="Gauges that need attention">
     for gauge in gauges {
       <li>
+        <Icon name={icons.gauge}/>
         <a href="/gauges/{gauge.id}">"Gauge {gauge.details.serial}"</a>
         <Badge label={gauge.condition.label} tone={gauge.condition.tone}/>
       </li>
@@ -78,9 +82,9 @@ view DueValves(valves: List<ListedValve>, more: Int) {
   live columns = [
     column("details.customer", "Customer"),
     column("details.serial", "Valve"),
-    column("tested_on", "Last test"),
-    column("due_on", "Next test"),
-    column("status", "Status", cell_class: "card-top"),
+    column("tested_on", "Last test", width: 130),
+    column("due_on", "Next test", width: 130),
+    column("status", "Status", width: 260, cell_class: "card-top"),
   ]
   live table = data_table.table(valves, valve => valve.id, @columns, is_paged: false)
 

@@ -22,7 +22,7 @@ view ValvePicker(on.close) {
   var typed = ""
   live all_valves = Server.valves.list()
 
-  <dialog.Dialog class="form-dialog" aria-label="Which valve?" on.close={on.close()}>
+  <dialog.Dialog class="form-dialog valve-picker" aria-label="Which valve?" on.close={on.close()}>
     <h2>"Which valve?"</h2>
     <combobox.Combobox
       aria-label="Customer, address or serial number"
