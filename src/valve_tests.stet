@@ -11,6 +11,7 @@ import ./account
 import ./calendar
 import ./checks { ShownCheck, ShownWithdrawal }
 import ./records { Check, Day, Note, Test }
+import ./standing
 import ./state { State }
 import ./valves { ValveDetails }
 import ./verdicts
@@ -41,7 +42,8 @@ pub data Report {
   recorded_at: Moment,
   good_through: Date,  // if it counts as a pass
   gauge_checked_on: Date?,
-  failure: ShownCheck?,  // the worst that has had it reexamined
+  failure: ShownCheck?,     // the worst that has had it reexamined
+  later_test: ListedTest?,  // the valve's latest, if that came after this one
   corrections: List<ShownCorrection>,
   withdrawal: ShownWithdrawal?,
   allowed: List<TestAction>,
@@ -86,10 +88,17 @@ export query report(user: User, db: State, number: Int) -> Report {
     good_through: calendar.year_after(test.day),
     gauge_checked_on: verdicts.last_check(test.gauge_id, good_checks, test.day)?.day,
     failure: verdicts.worst_failure(test, all_checks).map(check => checks.shown(db, user, check)),
+    later_test: later_test(db, user, test).map(later => listed(db, user, later, all_checks)),
     corrections: shown_corrections(test),
     withdrawal: test.withdrawal.map(it => checks.shown_withdrawal(db, it)),
     allowed: access.allowed_on_test(db, user, test),
   }
+}
+
+fn later_test(db: State, user: User, test: Test) -> Test? {
+  latest_tests = standing.latest_tests(access.tests_of_valve(db, user, test.valve_id))
+  latest = try latest_tests.get(test.valve_id)
+  if latest.place() > test.place() { latest } else { none }
 }
 
 fn shown_corrections(test: Test) -> List<ShownCorrection> {

@@ -80,6 +80,18 @@ test "a valve lists its own tests by their dates, and each keeps its minimum"
   })
 }
 
+test "an old pass's report says so if the valve has failed since" with scenarios, test_tabs {
+  play(() => {
+    shop = open_shop()
+    (failure, old_pass) = (shop.record(30, 1.0), shop.record(10, 3.0))
+    tab = shop.olga.open_tab("/tests/{old_pass}")
+    expect tab.texts(css(".replaced"))
+      == ["This report has been replaced by the valve's test on Jan 30, 2027: Fail."]
+    tab.click("the valve's test on Jan 30, 2027")
+    expect tab.address() == "/tests/{failure}" and tab.count(css(".replaced")) == 0
+  })
+}
+
 test "a gauge that fails while the form is open is refused, and the reading stays"
     with scenarios, test_tabs {
   play(() => {

@@ -20,6 +20,15 @@ view ReportScreen(number: Int) at "/tests/{number}" in Shell {
     <CorrectionButtons report={@report}/>
     <PrintButton/>
   </header>
+  if @report.later_test is some(later) {
+    <p class="alert warning replaced">
+      <span>
+        "This report has been replaced by "
+        <a href="/tests/{later.number}">"the valve's test on {locale.date(later.day)}"</a>
+        ": {later.verdict.label}."
+      </span>
+    </p>
+  }
   <Outcome report={@report}/>
   <dl class="stats">
     <Fact label="Reading">"{@test.reading} psi"</Fact>
