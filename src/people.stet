@@ -4,10 +4,11 @@
 //
 // Nothing here sets a password or an address, since whoever can do that can sign in as anyone, and
 // read what's private to them. People choose their own passwords, by a link that's mailed to them.
+import calls { Edit }
+import fields
 import server/backend { After, Staff, Tx }
 import server/members
 import server/password_reset
-import ./account
 import ./account { UserName }
 import ./account_mail
 import ./roles
@@ -28,25 +29,52 @@ pub fn add_first_admin() {
 
 pub data Person {
   key id: Text,
-  name: Text,
+  name: UserName,
   email: Text,
   role: Role,
   is_invited: Bool,
   is_disabled: Bool,
   may_change: Bool,
+  may_rename: Bool,
 }
+
+pub Person is fields.Fields
 
 export query list(staff: Staff) -> List<Person> {
   database.members().list().items.map(member => Person {
     id: member.id,
-    name: account.name_of(database.state(), member.id),
+    name: database.state().names.get(member.id) else "Unnamed",
     email: member.name,
     role: roles.with_rank(member.role),
     is_invited: member.invited,
     is_disabled: member.disabled,
     may_change: member.role < staff.role
       or (member.role == staff.role and staff.role >= Role.admin.rank() and member.id != staff.id),
+    may_rename: may_rename(staff, member.id, member.role),
   })
+}
+
+fn may_rename(staff: Staff, id: Str, rank: Int) -> Bool {
+  rank < staff.role or id == staff.id or staff.role >= Role.admin.rank()
+}
+
+// Reports are signed with this name, so technicians can't choose their own.
+export mutation rename(
+  staff: Staff,
+  edit db: State,
+  edit tx: Tx,
+  id: Text,
+  change: Edit<UserName>,
+) -> UserName {
+  (some(member), some(saved)) =
+    (tx.members.get(id), db.names.get(id)) else fail calls.not_found("There's no such person.")
+  if not may_rename(staff, id, member.role) {
+    fail calls.forbidden("Only an admin can rename them.")
+  }
+
+  name = change.over(saved)
+  db.names.put(id, name)
+  name
 }
 
 // Adds a member, and mails them a link. Until they've used it, inviting them again sends a new one.

@@ -22,19 +22,22 @@ fn id_of(staff: TestClient, name: Str) -> Text {
 test "an admin invites someone to the office, demotes them, and disables them"
     with scenarios, test_tabs {
   play(() => {
-    (office, since) = (signed_in("admin").open_tab("/account"), checkpoint())
+    (office, since) = (signed_in("admin").open_tab("/"), checkpoint())
     office.click("People")
+    office.click("Invite someone")
     office.type("Their name", "ann")
     office.type("Their email", "ann@example.com")
-    office.type("Their role", "office")
+    office.type("Their role", "Office")
     office.click("Invite")
     anonymous().send(Server.reset.set_password(mailed_code("ann", since), "a-password"))
 
     ann = signed_in("ann")
     expect ann.send(Server.people.list()).size == 2
-    office.click("Make ann@example.com technician")
+    office.click("Change ann@example.com")
+    office.click("Change role to Technician")
     expect ann.send(Server.people.list()) fails e and e.kind is :forbidden
-    office.click("Disable ann@example.com")
+    office.click("Change ann@example.com")
+    office.click("Disable")
     expect ann.send(Server.people.list()) fails e and e.kind is :signed_out
   })
 }
@@ -56,5 +59,25 @@ test "an admin can disable another, even the first, but not themselves" with sce
     ann.send(Server.people.set_disabled(id_of(ann, "admin"), true))
     expect first.send(Server.people.list()) fails e and e.kind is :signed_out
     expect ann.send(Server.people.set_disabled(ann_id, true)) fails e and e.kind is :forbidden
+  })
+}
+
+test "the office renames a technician, but not an admin, and a technician renames nobody"
+    with scenarios, test_tabs {
+  play(() => {
+    ((olga, _), (ann, ann_id)) = (invited("olga", :office), invited("ann"))
+    tab = olga.open_tab("/people")
+    tab.click("Change ann@example.com")
+    tab.click("Rename")
+    tab.type("Name, as it's printed on reports", "Ann Lee")
+    tab.click("Save")
+    expect ann.send(Server.account.my_name()) == "Ann Lee"
+
+    expect not tab.is_visible("Change admin@example.com")
+      and not ann.open_tab("/").is_visible("People")
+    expect olga.send(Server.people.rename(id_of(olga, "admin"), Edit.of("Admin", "Bo"))) fails e
+      and e.message == "Only an admin can rename them."
+    expect ann.send(Server.people.rename(ann_id, Edit.of("Ann Lee", "Bo"))) fails e
+      and e.kind is :forbidden
   })
 }

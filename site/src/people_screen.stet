@@ -1,77 +1,98 @@
 // The office's list of accounts. For anyone else the query is refused, and they get the error page.
+import icons { Icon }
+import extra/data_table { column }
+import widgets/menus
 import ../../src/account
 import ../../src/people { Person }
 import ../../src/roles { Role }
-import ./layout { Field, Shell }
+import ./layout { Shell }
+import ./parts { Badge }
+import ./people_forms { InviteDialog, RenameDialog, role_label }
 
 view PeopleScreen() at "/people" in Shell {
   live everyone = await Server.people.list()
   live my_role = await Server.account.my_role()
-  live is_admin = @my_role is :admin
+  live columns = [
+    column("name", "Name"),
+    column("role", "Role"),
+    column("is_disabled", "Account", sortable: false),
+    data_table.actions_column("Actions"),
+  ]
+  live table = data_table.table(
+    @everyone,
+    person => person.id,
+    @columns,
+    default_sort: "name",
+    is_paged: false,
+  )
+  var is_inviting = false
+  var renaming: Text? = none
 
   <title>"People"</title>
-  <h1>"People"</h1>
-  <ul class="list">
-    for person in @everyone { <PersonRow person={person} is_admin={@is_admin}/> }
-  </ul>
-  <h2>"Invite someone"</h2>
-  <form
-    class="card short-form"
-    on.submit={
-      await Server.people.invite(form)
-      form.reset()
+  <header>
+    <hgroup>
+      <h1>"People"</h1>
+      <p>"Technicians record tests, and the office records gauge checks. An admin can do both."</p>
+    </hgroup>
+    <button class="primary" on.click={@is_inviting = true}>
+      <Icon name={icons.user_plus}/>"Invite someone"
+    </button>
+  </header>
+  <data_table.Table table={@table} label="People">
+    view cell(person, field) {
+      match field {
+        "name" => <div class="two-lines">
+          <span>{person.name}</span><small>{person.email}</small>
+        </div>
+        "role" => "{role_label(person.role)}"
+        "is_disabled" => <AccountBadge person={person}/>
+        else => <PersonMenu
+          person={person}
+          is_admin={@my_role is :admin}
+          on.rename={@renaming = person.id}
+        />
+      }
     }
-  >
-    <Field label="Their name" name="name" required autocomplete="off"/>
-    <Field label="Their email" name="email" type="email" required autocomplete="off"/>
-    <label>
-      "Their role"
-      <select name="role">
-        for role in Role.all.filter(it => @is_admin or it is :technician) key role {
-          <option value={role}>{role.name}</option>
-        }
-      </select>
-    </label>
-    if @is_admin {
-      <p class="muted">"An admin can demote or disable any other admin, including you."</p>
-    }
-    <button class="primary">"Invite"</button>
-  </form>
+  </data_table.Table>
+  if @is_inviting {
+    <InviteDialog is_admin={@my_role is :admin} on.close={@is_inviting = false}/>
+  }
+  if @everyone.first_where(it => @renaming == it.id) is some(person) {
+    <RenameDialog person={person} on.close={@renaming = none}/>
+  }
 }
 
-view PersonRow(person: Person, is_admin: Bool) {
-  <li tabindex="-1">
-    <div>
-      "{person.name} ({person.email})"
-      <small>
-        {person.role.name}
-        if person.is_invited { ", invited" }
-      </small>
-    </div>
+view AccountBadge(person: Person) {
+  if person.is_disabled {
+    <Badge label="Disabled" tone="muted"/>
+  } else if person.is_invited {
+    <Badge label="Invited" tone="primary"/>
+  } else {
+    <Badge label="Active" tone="success"/>
+  }
+}
+
+view PersonMenu(person: Person, is_admin: Bool, on.rename) {
+  if not person.may_rename { return }
+  <menus.Menu class="ghost icon" aria-label="Change {person.email}">
+    view label() { <Icon name={icons.ellipsis}/> }
+    <menus.MenuItem on.click={on.rename()}>"Rename"</menus.MenuItem>
     if person.may_change {
       for role in Role.all.filter(it => is_admin and it != person.role) key role {
-        <button
-          aria-label="Make {person.email} {role.name}"
-          on.click={await Server.people.set_role(person.id, role)}
-        >
-          "Make {role.name}"
-        </button>
+        <menus.MenuItem on.click={await Server.people.set_role(person.id, role)}>
+          "Change role to {role_label(role)}"
+        </menus.MenuItem>
       }
-      verb = if person.is_disabled { "Enable" } else { "Disable" }
-      <button
-        aria-label="{verb} {person.email}"
+      <menus.MenuItem
         on.click={await Server.people.set_disabled(person.id, not person.is_disabled)}
       >
-        {verb}
-      </button>
+        if person.is_disabled { "Enable" } else { "Disable" }
+      </menus.MenuItem>
       if person.is_invited {
-        <button
-          aria-label="Delete {person.email}"
-          on.click={await Server.people.withdraw(person.id)}
-        >
-          "Delete"
-        </button>
+        <menus.MenuItem on.click={await Server.people.withdraw(person.id)}>
+          "Withdraw the invitation"
+        </menus.MenuItem>
       }
     }
-  </li>
+  </menus.Menu>
 }
