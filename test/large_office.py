@@ -1,0 +1,105 @@
+#!/usr/bin/env python3
+"""Fills the built server with five years of a large office's work, and fails a gauge.
+
+The retest list has to match one that's worked out here, and each screen's query has to be quick.
+"""
+import datetime
+import http.client
+import json
+import os
+import subprocess
+import time
+from concurrent.futures import ThreadPoolExecutor
+
+VALVES, GAUGES, YEARS = 3000, 20, 5
+MOST_SECONDS = 5  # This is far more than they take, since the machine may be busy.
+PORT = int(os.environ["PORT"])
+ADMIN = {"email": "admin@example.com", "password": "a-long-password"}
+cookie = ""
+
+
+def send(path, arguments):
+    connection = http.client.HTTPConnection("127.0.0.1", PORT, timeout=60)
+    headers = {"content-type": "application/json", "cookie": cookie}
+    connection.request("POST", f"/_calls/{path}", json.dumps(arguments), headers)
+    reply = connection.getresponse()
+    body = reply.read()
+    connection.close()
+    assert reply.status == 200, (path, reply.status, body)
+    return reply, json.loads(body)
+
+
+def call(path, **arguments):
+    return send(path, arguments)[1]
+
+
+def sign_in():
+    global cookie
+    for _ in range(300):
+        try:
+            cookie = send("account/sign_in", ADMIN)[0].getheader("set-cookie").split(";")[0]
+            return
+        except ConnectionError:
+            time.sleep(0.1)
+    raise SystemExit("the server didn't start")
+
+
+def days_ago(count):
+    return str(datetime.date.today() - datetime.timedelta(days=count))
+
+
+def add_gauge(n):
+    gauge = call("gauges/add", details={"serial": f"G-{n}"})
+    for year in range(1, YEARS + 1):
+        call("checks/record", gauge_id=gauge, entry={"day": days_ago(365 * year), "result": "good"})
+    return gauge
+
+
+def margin_in_tenths(n):
+    return n % 7
+
+
+def add_valve(n, gauges):
+    details = {"serial": f"V-{n}", "customer": f"Cafe {n}", "address": f"{n} Mill Road"}
+    valve = call("valves/add", details={**details, "kind": "double_check", "minimum": 1})
+    for year in range(YEARS):
+        day, reading = days_ago(365 * year + 10 + n % 350), (10 + margin_in_tenths(n)) / 10
+        entry = {"gauge_id": gauges[n % GAUGES], "day": day, "reading": reading}
+        call("valve_tests/record", valve_id=valve, entry=entry)
+
+
+def timed(path, **arguments):
+    start = time.monotonic()
+    result = call(path, **arguments)
+    seconds = time.monotonic() - start
+    print(f"{path}: {seconds * 1000:.0f} ms")
+    assert seconds < MOST_SECONDS
+    return result
+
+
+def play():
+    sign_in()
+    gauges = [add_gauge(n) for n in range(GAUGES)]
+    with ThreadPoolExecutor(16) as pool:
+        list(pool.map(lambda n: add_valve(n, gauges), range(VALVES)))
+
+    failure = {"day": days_ago(2), "result": "failed", "error": 0.3}
+    number = call("checks/record", gauge_id=gauges[0], entry=failure)
+    expected = sorted(f"V-{n}" for n in range(0, VALVES, GAUGES) if margin_in_tenths(n) <= 3)
+    assert sorted(it["valve"]["serial"] for it in timed("retests/list")) == expected
+    assert timed("retests/count") == len(expected)
+    assert len(timed("reviews/of_check", number=number)["to_retest"]) == len(expected)
+    assert timed("overview/get")["tallies"][0]["count"] == len(expected)
+    assert len(timed("valves/list")) == VALVES
+    assert timed("test_log/page", query={})["total"] == VALVES * YEARS
+    assert timed("test_log/page", query={"search": "v-2999", "sort": "customer"})["total"] == YEARS
+
+
+settings = {"ADMIN_EMAIL": ADMIN["email"], "ADMIN_PASSWORD": ADMIN["password"], "DATA": "data"}
+with open("server.log", "w") as log:
+    server = subprocess.Popen(os.environ["PROGRAM"], env=os.environ | settings, stdout=log, stderr=log)
+    try:
+        play()
+    finally:
+        server.terminate()
+        server.wait()
