@@ -126,13 +126,18 @@ pub State is saved_state.Stored {
       tx.keeps_rule("a test isn't deleted, and keeps its earlier readings", tests_stay)
     proved require kept_old_tests
 
-    tx.guard_rule(
+    not_dodged = rules.recalls_are_not_dodged(before, after, is_office)
+    kept_recalls = tx.keeps_rule(
       "a reexamined reading isn't raised, and only the office withdraws it",
-      rules.recalls_are_not_dodged(before, after, is_office),
+      not_dodged,
     )
+    proved require kept_recalls
+
+    kept_fit =
+      tx.keeps_rule("a gauge that has failed isn't used", rules.gauges_were_fit(before, after))
+    proved require kept_fit
 
     tx.guard_rule("nothing is dated in the future", rules.days_have_come(before, after, tx.now))
-    tx.guard_rule("a gauge that has failed isn't used", rules.gauges_were_fit(before, after))
 
     has_minimum = rules.minimums_are_copied(before, after, private_rows.read_as(company))
     tx.guard_rule("a test is held to its valve's minimum", has_minimum)

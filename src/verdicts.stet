@@ -20,8 +20,16 @@ pub fn reaches(failure: Check, test: Test, checks: [Check]) -> Bool {
       and (good.day < failure.day or (good.day == failure.day and good.number < failure.number))
   }
 
-  claim if result { is_its_failure }
+  spec was_repaired_first = any good in checks {
+    good.gauge_id == test.gauge_id
+      and good.result is :good
+      and good.withdrawal is none
+      and (failure.day, failure.number) < (good.day, good.number)
+      and (good.day, good.number) < (test.day, test.number)
+  }
+
   claim if test.day <= failure.day { result == (is_its_failure and not has_good_check_since) }
+  claim if test.day > failure.day { result == (is_its_failure and not was_repaired_first) }
 
   failure.is_failure_of(test.gauge_id)
     and not checks.any(good => good.is_good_for(test.gauge_id) and separates(good, test, failure))
@@ -72,6 +80,18 @@ pub fn last_check(gauge_id: Str, checks: [Check], day: Date) -> Check? {
 
 // Whether the gauge had failed by `day`, and hadn't passed again.
 pub fn had_failed(gauge_id: Str, checks: [Check], day: Date) -> Bool {
+  claim if result {
+    any failure in checks { failure.is_failure_of(gauge_id) and failure.day <= day }
+  }
+
+  claim every failure in checks {
+    spec is_unrepaired = every good in checks {
+      not good.is_good_for(gauge_id) or good.place() < failure.place() or good.day > day
+    }
+
+    if failure.is_failure_of(gauge_id) and failure.day <= day and is_unrepaired { result }
+  }
+
   last_check(gauge_id, checks, day)?.result == :failed
 }
 

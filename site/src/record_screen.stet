@@ -77,7 +77,7 @@ fn option_label(gauge: ShownGauge) -> Text {
 }
 
 // Says what a reading would mean, as it's typed.
-pub view ReadingHint(reading: Pressure?, minimum: Pressure) {
+view ReadingHint(reading: Pressure?, minimum: Pressure) {
   <div class="hint" role="status">
     if reading is some(psi) {
       margin = pressure.margin(psi, minimum)
