@@ -21,7 +21,7 @@ Nobody joins without an invitation. Everyone who is signed in sees all the valve
 | Withdraw a test | their own | any | any |
 | Record or withdraw a gauge check | no | yes | yes |
 | Add, edit or retire valves and gauges | no | yes | yes |
-| See email addresses, and invite or disable technicians | no | yes | yes |
+| See email addresses, and invite, rename or disable technicians | no | yes | yes |
 | Give roles | no | no | yes |
 
 ### The record
@@ -50,5 +50,7 @@ Nobody joins without an invitation. Everyone who is signed in sees all the valve
 - A valve leaves the retest list when it has a newer test. If that one fails, the valve is listed as failed instead.
 - A withdrawn test or check counts for nothing, and can't be brought back. Withdrawing a failed check restores the passes that it recalled.
 - A correction changes only the reading. For the wrong valve, gauge or date, withdraw the test and record it again.
+- A report shows the valve's details and the technician's name as they are today, and says so if a later test has replaced it.
+- A failed check needs an error above zero.
 - No two valves share a serial number, and nor do two gauges, whatever the capitals.
 - A retired valve or gauge keeps its history, and takes no new tests. A retired valve is never due, and isn't on the retest list. A retired gauge can still be checked.
