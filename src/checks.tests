@@ -55,6 +55,24 @@ test "the office records a good check and a failure, and withdraws that" with sc
   })
 }
 
+test "each gauge shows its own checks, and the dates that follow from them"
+    with scenarios, test_tabs {
+  play(() => {
+    (olga, _) = invited("olga", :office)
+    (first, second) = (add_gauge(olga, "G-1"), add_gauge(olga, "G-2"))
+    _ = (
+      pass_gauge(olga, first, 10),
+      pass_gauge(olga, first, -400),
+      fail_gauge(olga, second, 20, 0.3),
+    )
+    tab = olga.open_tab("/gauges")
+    expect gauge_facts(tab) == ["Jan 10, 2027", "Jan 10, 2028", "Jan 20, 2027", "—"]
+    expect tab.texts(css(".card .badge")) == ["Accurate", "Failed, don't use"]
+    tab.click("Gauge G-1")
+    expect tab.texts(css(".checks a")) == ["Jan 10, 2027", "Nov 26, 2025"]
+  })
+}
+
 test "a technician can't record or withdraw a check" with scenarios, test_tabs {
   play(() => {
     ((olga, _), ann) = (invited("olga", :office), joined("ann"))

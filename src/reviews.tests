@@ -8,14 +8,14 @@ import ./valve_tests { Shop, cells, open_shop }
 import ./valves { add_valve }
 import ./verdicts { day }
 
-// G-1 had a good check on January 10. If it's then found to be off by 0.3 psi:
+// G-1 had its last good check on January 10. If it's then found to be off by 0.3 psi:
 // - V-1 has two close passes, and V-2 has one whose margin is just the error.
 // - V-3's margin is just over the error, and V-4 failed.
 // - V-5 was tested before the good check, V-6 with another gauge, and V-7's test is withdrawn.
 pub fn busy_shop() -> Shop {
   shop = open_shop()
   ids = [2, 3, 4, 5, 6, 7].map(n => add_valve(shop.olga, "V-{n}"))
-  _ = pass_gauge(shop.olga, shop.gauge, 10)
+  _ = (pass_gauge(shop.olga, shop.gauge, 10), pass_gauge(shop.olga, shop.gauge, 2))
   _ = (shop.record(12, 2.1), shop.record(32, 2.0))
   _ = shop.record(22, 2.3, valve: ids[0])
   _ = shop.record(17, 2.31, valve: ids[1])
@@ -70,7 +70,11 @@ test "an open review follows a repair, a retest and a worse failure" with scenar
   play(() => {
     shop = busy_shop()
     tab = shop.olga.open_tab("/checks/{fail_gauge(shop.olga, shop.gauge, 50, 0.3)}")
-    _ = (pass_gauge(shop.olga, shop.gauge, 55), shop.record(56, 2.0))
+    _ = (
+      pass_gauge(shop.olga, shop.gauge, 55),
+      shop.record(56, 2.0),
+      pass_gauge(shop.olga, shop.gauge, 58),
+    )
     expect becomes_true(15s, () => valves_in(tab, "#to-retest") == ["V-2"])
     expect tab.has_text(css(".lead"), "until it passed on Feb 24, 2027.")
 

@@ -92,6 +92,26 @@ test "an old pass's report says so if the valve has failed since" with scenarios
   })
 }
 
+test "a report has its gauge's last good check before the test, and not since" with scenarios {
+  play(() => {
+    shop = open_shop()
+    for count in [5, 10, 30] { _ = pass_gauge(shop.olga, shop.gauge, count) }
+    expect shop.ann.send(Server.valve_tests.report(shop.record(20, 3.0))).gauge_checked_on
+      == day(10)
+    expect shop.ann.send(Server.valve_tests.report(shop.record(4, 3.0))).gauge_checked_on is none
+  })
+}
+
+test "each technician is offered the gauge that they themselves used last" with scenarios {
+  play(() => {
+    shop = open_shop()
+    second = add_gauge(shop.olga, "G-2")
+    _ = (shop.record(10, 3.0), shop.record(11, 3.0, gauge: second))
+    expect shop.ann.send(Server.valve_tests.my_last_gauge()) == second
+    expect joined("bo").send(Server.valve_tests.my_last_gauge()) is none
+  })
+}
+
 test "a gauge that fails while the form is open is refused, and the reading stays"
     with scenarios, test_tabs {
   play(() => {
