@@ -38,6 +38,7 @@ pub view RetestTable(retests: List<Retest>) {
 
   <data_table.Table
     table={@table}
+    class="in-pane"
     label="Retest list"
     empty="No valve needs retesting."
     cell={RetestCell}

@@ -9,7 +9,7 @@ pub view TestTable(tests: List<ListedTest>, except: Str, label: Str, empty: Str 
   live columns = test_columns(except: except)
   live table = data_table.table(tests, test => "{test.number}", @columns, is_paged: false)
 
-  <data_table.Table table={@table} label={label} empty={empty} cell={TestCell}/>
+  <data_table.Table table={@table} class="in-pane" label={label} empty={empty} cell={TestCell}/>
 }
 
 // Draws the column whose field is `field`.

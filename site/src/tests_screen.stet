@@ -51,7 +51,13 @@ view TestsScreen(
     <h1>"Tests"</h1>
     if @allowed.has(:record_tests) { <RecordButton/> }
   </header>
-  <DataTable table={@table} label="Tests" empty="No test has been recorded yet." cell={TestCell}/>
+  <DataTable
+    table={@table}
+    class="in-pane"
+    label="Tests"
+    empty="No test has been recorded yet."
+    cell={TestCell}
+  />
 }
 
 fn with_filter(

@@ -99,6 +99,7 @@ view DueValves(valves: List<ListedValve>, more: Int) {
     </header>
     <data_table.Table
       table={@table}
+      class="in-pane"
       label="Due for a test"
       empty="No yearly test is due in the next 30 days."
       cell={ValveCell}

@@ -57,6 +57,7 @@ view ValvesScreen(
   </header>
   <DataTable
     table={@table}
+    class="in-pane"
     label="Valves"
     empty="The office hasn't added a valve yet."
     cell={ValveCell}
