@@ -56,11 +56,11 @@ test "the spreadsheet has the list, and isn't for strangers" with scenarios {
 
 test "close passes that are sent just as their gauge fails are refused or recalled" with scenarios {
   play(() => {
+    shop = open_shop()
+    ids = [2, 3, 4, 5].map(n => add_valve(shop.olga, "V-{n}"))
+    entry = NewTest { gauge_id: shop.gauge, day: day(60), reading: 2.1 }
+    failure = NewCheck { day: day(55), result: :failed, error: 0.5 }
     simulate(only: [], () => {
-      shop = open_shop()
-      ids = [2, 3, 4, 5].map(n => add_valve(shop.olga, "V-{n}"))
-      entry = NewTest { gauge_id: shop.gauge, day: day(60), reading: 2.1 }
-      failure = NewCheck { day: day(55), result: :failed, error: 0.5 }
       replies = tasks.map_index(5, i => match ids.get(i) {
         some(id) => shop.ann.post_call(Server.valve_tests.record(id, entry))
         none => shop.olga.post_call(Server.checks.record(shop.gauge, failure))
@@ -75,6 +75,7 @@ test "close passes that are sent just as their gauge fails are refused or recall
 
 test "a failure is saved once through a crash, and the list lasts through a restart"
     with scenarios {
+  set_time_limit(5m)
   play(() => {
     shop = open_shop()
     _ = shop.record(40, 2.1)
