@@ -1,12 +1,13 @@
 import test_tabs { BrowserTab, css }
 import server/scenarios { becomes_true }
 import ./checks { fail_gauge, pass_gauge }
-import ./corrections { withdrawing }
+import ./corrections { correcting, withdrawing }
 import ./gauges { add_gauge }
 import ./main { play }
 import ./valve_tests { Shop, cells, open_shop }
 import ./valves { add_valve }
 import ./verdicts { day }
+import ./retests
 
 // G-1 had its last good check on January 10. If it's then found to be off by 0.3 psi:
 // - V-1 has two close passes, and V-2 has one whose margin is just the error.
@@ -114,5 +115,112 @@ test "withdrawing a failure restores the passes that it recalled" with scenarios
     shop.olga.send(Server.checks.withdraw(failure, "Wrong gauge"))
     expect shop.ann.send(Server.valves.one(shop.valve)).status is :in_date
     expect shop.ann.send(Server.reviews.of_check(failure)) is none
+  })
+}
+
+// ## A good check and a failure on one day
+
+// G-1 had a good check on January 10. D was tested the day before, and A, B and C on January 20.
+// The shop's own valve is A.
+fn january_shop() -> Shop {
+  opened = open_shop()
+  shop = Shop { ..opened, valve: add_valve(opened.olga, "A") }
+  _ = pass_gauge(shop.olga, shop.gauge, 10)
+  _ = shop.record(9, 2.1, valve: add_valve(shop.olga, "D"))
+  _ = shop.record(20, 2.1)
+  _ = shop.record(20, 2.3, valve: add_valve(shop.olga, "B"))
+  _ = shop.record(20, 2.31, valve: add_valve(shop.olga, "C"))
+  shop
+}
+
+const february_19 = 50
+
+fn retest_serials(shop: Shop) -> List<Text> {
+  shop.ann.send(Server.retests.list()).map(it => it.test.valve)
+}
+
+test "a failure that's entered again with a larger error still reaches past that day's good check"
+    with scenarios, test_tabs {
+  play(() => {
+    shop = january_shop()
+    mistyped = fail_gauge(shop.olga, shop.gauge, february_19, 0.2)
+    _ = pass_gauge(shop.olga, shop.gauge, february_19)
+    expect retest_serials(shop) == ["A"]
+
+    shop.olga.send(Server.checks.withdraw(mistyped, "It says 0.30"))
+    tab = shop.olga.open_tab("/gauges/{shop.gauge}")
+    tab.click("Record a check")
+    tab.click("Failed")
+    tab.type("Date of the check", "2027-02-19")
+    tab.type("Error found (psi)", "0.3")
+    expect becomes_true(
+      5s,
+      () => tab.is_visible("This reexamines 3 tests, and leaves 2 valves to retest."),
+    )
+
+    tab.click("Record check")
+    expect retest_serials(shop) == ["A", "B"]
+    expect valves_in(tab, "#to-retest") == ["A", "B"] and valves_in(tab, "#standing") == ["C"]
+    expect cells(tab, 6, within: "#standing") == ["Pass stands"]
+    expect tab.texts(css(".stats dd")) == ["3", "1", "2", "2"]
+    expect tab.has_text(css(".lead"), "Jan 10, 2027.")
+  })
+}
+
+test "a good check that's entered before that day's failure clears neither valves nor the gauge"
+    with scenarios {
+  play(() => {
+    shop = january_shop()
+    _ = pass_gauge(shop.olga, shop.gauge, february_19)
+    _ = fail_gauge(shop.olga, shop.gauge, february_19, 0.3)
+    expect retest_serials(shop) == ["A", "B"]
+    expect shop.ann.send(Server.gauges.one(shop.gauge)).condition.label == "Failed, don't use"
+    expect shop.record(february_19 + 1, 2.1) fails e and e.message.contains("had failed its check")
+    test_of_a = shop.ann.send(Server.valve_tests.of_valve(shop.valve))[0]
+    expect shop.ann.send(correcting(test_of_a.number, 2.1, 3.0)) fails e
+      and e.message.contains("can only be lowered")
+
+    // Recording the good check again clears the gauge, and still no valve.
+    _ = pass_gauge(shop.olga, shop.gauge, february_19)
+    expect shop.ann.send(Server.gauges.one(shop.gauge)).condition.label == "Accurate"
+    expect retest_serials(shop) == ["A", "B"]
+    expect shop.verdict(shop.record(february_19 + 1, 2.1)) is :passed
+    expect retest_serials(shop) == ["B"]
+  })
+}
+
+test "the check that's entered last decides whether later days' tests are in doubt" with scenarios {
+  play(() => {
+    shop = january_shop()
+    _ = pass_gauge(shop.olga, shop.gauge, february_19)
+    _ = shop.record(february_19 + 3, 2.1, valve: add_valve(shop.olga, "E"))
+    _ = fail_gauge(shop.olga, shop.gauge, february_19, 0.3)
+    expect retest_serials(shop) == ["A", "B", "E"]
+    _ = pass_gauge(shop.olga, shop.gauge, february_19)
+    expect retest_serials(shop) == ["A", "B"]
+  })
+}
+
+test "a good check on the day before a failure clears the earlier tests" with scenarios, test_tabs {
+  play(() => {
+    shop = january_shop()
+    _ = pass_gauge(shop.olga, shop.gauge, february_19 - 1)
+    tab = shop.olga.open_tab("/checks/{fail_gauge(shop.olga, shop.gauge, february_19, 0.3)}")
+    expect tab.texts(css(".stats dd")) == ["0", "0", "0", "0"] and retest_serials(shop) == []
+    expect tab.has_text(css(".lead"), "Feb 18, 2027.")
+  })
+}
+
+test "with no good check on an earlier day, a failure reaches back to the first test"
+    with scenarios, test_tabs {
+  play(() => {
+    shop = january_shop()
+    january_check = shop.olga.send(Server.checks.of_gauge(shop.gauge))[0]
+    shop.olga.send(Server.checks.withdraw(january_check.number, "Wrong gauge"))
+    _ = pass_gauge(shop.olga, shop.gauge, february_19)
+    tab = shop.olga.open_tab("/checks/{fail_gauge(shop.olga, shop.gauge, february_19, 0.3)}")
+    expect retest_serials(shop) == ["D", "A", "B"]
+    expect tab.texts(css(".stats dd")) == ["4", "1", "3", "3"]
+    expect tab.has_text(css(".lead"), "this reexamines its tests from the first.")
   })
 }
