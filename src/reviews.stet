@@ -65,7 +65,7 @@ fn review(db: State, user: User, failure: Check, checks: [Check]) -> Review {
   good_checks = checks.filter(check => check.is_good_for(failure.gauge_id))
 
   var found = Review {
-    since: good_checks.filter(good => good.place() < failure.place()).map(good => good.day).max(),
+    since: verdicts.reaches_back_to(failure, checks),
     until: good_checks.filter(good => good.place() > failure.place()).map(good => good.day).min(),
     larger_error: reexamined
       .filter_map(test => verdicts.worst_failure(test, checks)?.error)

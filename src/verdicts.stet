@@ -16,8 +16,7 @@ pub fn reaches(failure: Check, test: Test, checks: [Check]) -> Bool {
     good.gauge_id == test.gauge_id
       and good.result is :good
       and good.withdrawal is none
-      and test.day < good.day
-      and (good.day < failure.day or (good.day == failure.day and good.number < failure.number))
+      and test.day < good.day < failure.day
   }
 
   spec was_repaired_first = any good in checks {
@@ -43,6 +42,27 @@ fn separates(good: Check, test: Test, failure: Check) -> Bool {
   } else {
     failure.place() < good.place() < test.place()
   }
+}
+
+// The day that `failure` reaches back to, or none if it reaches its gauge's first test.
+pub fn reaches_back_to(failure: Check, checks: [Check]) -> Date? {
+  claim if result is some(since) {
+    since < failure.day
+      and any good in checks { good.is_good_for(failure.gauge_id) and good.day == since }
+  }
+
+  // The date that a review gives is true of the tests that it lists.
+  claim every test: Test {
+    if failure.is_failure_of(test.gauge_id) and test.day <= failure.day {
+      reaches(failure, test, checks)
+        == (result is none or (result is some(since) and since <= test.day))
+    }
+  }
+
+  checks
+    .filter(good => good.is_good_for(failure.gauge_id) and good.place() < failure.place())
+    .map(good => good.day)
+    .max()
 }
 
 // Of the failures that reach `test`, returns the one with the largest error.
@@ -97,16 +117,55 @@ pub fn had_failed(gauge_id: Str, checks: [Check], day: Date) -> Bool {
 
 // ## The harm that must never happen
 
-// If nothing has vouched for a gauge since a test, and it's then found to be off, the test only
-// counts if the valve was above its minimum whatever the true pressure was.
+// If a gauge is found to be off, and no good check is known to have come between a test and that,
+// the test only counts if the valve was above its minimum whatever the true pressure was.
 pub proof fn no_leaking_valve_keeps_its_pass(test: Test, checks: [Check], failure: Check) {
   require checks.has(failure) and failure.is_failure_of(test.gauge_id)
-  require every good in checks { not good.is_good_for(test.gauge_id) or good.day < test.day }
+  require every good in checks {
+    not good.is_good_for(test.gauge_id) or good.day <= test.day or good.day >= failure.day
+  }
+
   require test.day <= failure.day
 
   claim if verdict(test, checks) is :passed | :stands {
     test.reading - failure.error > test.minimum
   }
+}
+
+// Whether each of `checks` is among `others`, though one that's dated after `day` may have been
+// entered at another time.
+spec fn are_among(checks: [Check], others: [Check], day: Date) -> Bool {
+  every check in checks {
+    any other in others {
+      other == Check { ..check, number: other.number, recorded_at: other.recorded_at }
+        and (check.day > day or other.number == check.number)
+    }
+  }
+}
+
+// No valve's retest depends on the order in which the office typed in the checks of later days.
+pub proof fn order_of_entry_changes_no_earlier_test(test: Test, checks: [Check], others: [Check]) {
+  require are_among(checks, others, test.day) and are_among(others, checks, test.day)
+
+  claim verdict(test, checks) == verdict(test, others)
+}
+
+// Withdrawing a failure, and entering it again with as large an error, restores no pass.
+pub proof fn a_larger_error_clears_no_valve(
+  test: Test,
+  before: [Check],
+  after: [Check],
+  first: Check,
+  again: Check,
+) {
+  require again.is_failure_of(first.gauge_id) and again.day == first.day
+  require again.number > first.number and again.error >= first.error
+  require after.has(again) and every check in before { check == first or after.has(check) }
+  require every check in after {
+    check == again or check.withdrawal is not none or before.has(check)
+  }
+
+  claim if verdict(test, before) is :recalled { verdict(test, after) is :recalled }
 }
 
 // Nobody is sent back to a customer over some other gauge's failure.

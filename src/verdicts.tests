@@ -96,8 +96,15 @@ type Tenths = Int where 0 <= it <= 4
 fn largest_error_by_walking(test: Test, checks: [Check]) -> Pressure? {
   in_order = checks.sorted_by(check => (check.day, check.number))
   var errors = List<Pressure>()
+  var vouched_on: Date? = none
   for check in in_order.filter(it => it.day >= test.day) {
-    if check.result is :failed { errors.push(check.error) } else if check.day > test.day { break }
+    // A good check only holds back the failures of later days.
+    if vouched_on is some(good_day) and good_day < check.day { break }
+    if check.result is :failed {
+      errors.push(check.error)
+    } else if check.day > test.day {
+      vouched_on = check.day
+    }
   }
 
   for check in in_order.reversed().filter(it => it.day <= test.day) {
