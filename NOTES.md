@@ -32,7 +32,8 @@ Nobody joins without an invitation. Everyone who is signed in sees all the valve
 
 ### Passing
 - A reading at or above the valve's minimum passes, and the pass lasts for a year.
-- When a gauge fails a check, every test that it made since its last good check is reexamined.
+- When a gauge fails a check, every test that it made since its last good check on an earlier day is reexamined, or from its first test if there's none. A good check on the failure's own day never shortens that.
+- The order in which one day's checks were entered never changes which tests from earlier days are recalled.
 - A pass survives only if its margin above the minimum is more than the error found. If they're equal, it's recalled.
 - A failed test never becomes a pass because of a gauge's error.
 - A valve is on the retest list if its latest test is a recalled pass, and it's on that list once.
@@ -44,7 +45,7 @@ Nobody joins without an invitation. Everyone who is signed in sees all the valve
 - Each valve has its own minimum, which the office sets. A test keeps the minimum that the valve had when it was recorded.
 - A pass is good through the same date a year later, or February 28 for one on February 29. A valve is "due soon" from 30 days before that. A gauge's check falls due in the same way.
 - "Today" is the date in the server's time zone.
-- Of two tests or two checks on one day, the one recorded later counts as later. So for a gauge that failed and was repaired on one day, record the failure first.
+- Of two tests on one day, the one recorded later counts as later.
 - A test can be entered late, for a day before its gauge failed. It's reexamined at once.
 - If several failed checks reach one test, it has to survive the largest error.
 - A valve leaves the retest list when it has a newer test. If that one fails, the valve is listed as failed instead.

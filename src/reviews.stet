@@ -12,8 +12,8 @@ import ./verdicts
 
 // Each reexamined test is in one of the three lists, oldest first.
 pub data Review {
-  since: Date?,  // the last good check before the failure
-  until: Date?,  // the first one after it
+  since: Date?,  // the last good check on a day before the failure's
+  until: Date?,  // the first good check after the failure
   to_retest: List<ListedTest> = [],
   standing: List<ListedTest> = [],  // passes that survive, and failures
   closed: List<ListedTest> = [],    // recalled, but the valve has a later test or is retired

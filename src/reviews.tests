@@ -36,7 +36,7 @@ test "a failure lists which results stand and which valves need retesting"
   play(() => {
     shop = busy_shop()
     tab = shop.ann.open_tab("/checks/{fail_gauge(shop.olga, shop.gauge, 50, 0.3)}")
-    expect tab.has_text(css(".lead"), "since its last good check, on Jan 10, 2027.")
+    expect tab.has_text(css(".lead"), "since its last good check on an earlier day, Jan 10, 2027.")
     expect tab.texts(css(".stats dd")) == ["5", "2", "3", "2"]
     expect valves_in(tab, "#to-retest") == ["V-2", "V-1"]
     expect valves_in(tab, "#standing") == ["V-3", "V-4"]

@@ -35,10 +35,11 @@ pub fn reaches(failure: Check, test: Test, checks: [Check]) -> Bool {
 }
 
 // Whether a good check surely came between the two. There are no times of day, and tests are often
-// entered late, so a test on the day of the last good check or of the failure is in doubt.
+// entered late, so a test on the day of the last good check or of the failure is in doubt. A good
+// check on the failure's own day may have followed a repair, so it vouches for no earlier test.
 fn separates(good: Check, test: Test, failure: Check) -> Bool {
   if test.day <= failure.day {
-    test.day < good.day and good.place() < failure.place()
+    test.day < good.day < failure.day
   } else {
     failure.place() < good.place() < test.place()
   }
@@ -60,7 +61,7 @@ pub fn reaches_back_to(failure: Check, checks: [Check]) -> Date? {
   }
 
   checks
-    .filter(good => good.is_good_for(failure.gauge_id) and good.place() < failure.place())
+    .filter(good => good.is_good_for(failure.gauge_id) and good.day < failure.day)
     .map(good => good.day)
     .max()
 }

@@ -68,6 +68,11 @@ test "a test on the day of a repair is in doubt if it was recorded before the re
   expect verdict(test_on(30, 2.1, number: 52), checks) is :passed
 }
 
+test "a good check that's entered before that day's failure vouches for no test" {
+  checks = [good_on(20, number: 2), failed_on(20, 0.5, number: 3)]
+  expect verdict(test_on(each(5, 20, 21), 2.1), checks) is :recalled
+}
+
 test "a repair on the day of the failure doesn't vouch for the tests up to that day" {
   checks = [failed_on(20, 0.5, number: 2), good_on(20, number: 3)]
   expect verdict(test_on(each(5, 20), 2.1), checks) is :recalled

@@ -83,11 +83,14 @@ def play():
     with ThreadPoolExecutor(16) as pool:
         list(pool.map(lambda n: add_valve(n, gauges), range(VALVES)))
 
+    # The certificate's good half is entered first, and mustn't hide the year before it.
+    call("checks/record", gauge_id=gauges[0], entry={"day": days_ago(2), "result": "good"})
+    impact = timed("reviews/preview", gauge_id=gauges[0], day=days_ago(2), error=0.3)
     failure = {"day": days_ago(2), "result": "failed", "error": 0.3}
     number = call("checks/record", gauge_id=gauges[0], entry=failure)
     expected = sorted(f"V-{n}" for n in range(0, VALVES, GAUGES) if margin_in_tenths(n) <= 3)
     assert sorted(it["valve"]["serial"] for it in timed("retests/list")) == expected
-    assert timed("retests/count") == len(expected)
+    assert timed("retests/count") == impact["valves_to_retest"] == len(expected)
     assert len(timed("reviews/of_check", number=number)["to_retest"]) == len(expected)
     assert timed("overview/get")["tallies"][0]["count"] == len(expected)
     assert len(timed("valves/list")) == VALVES

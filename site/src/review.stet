@@ -55,8 +55,9 @@ pub view Reexamination(review: Review, error: Pressure) {
 
 fn scope_text(review: Review) -> Text {
   start = match review.since {
-    some(day) => "This reexamines its tests since its last good check, on {locale.date(day)}"
-    none => "It had no good check before this, so this reexamines its tests from the first"
+    some(day) =>
+      "This reexamines its tests since its last good check on an earlier day, {locale.date(day)}"
+    none => "It had no good check on an earlier day, so this reexamines its tests from the first"
   }
 
   match review.until {
