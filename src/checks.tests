@@ -1,5 +1,5 @@
 import test_tabs { BrowserTab, css }
-import server/scenarios { TestClient }
+import server/scenarios { TestClient, becomes_true }
 import ./account { joined }
 import ./gauges { add_gauge }
 import ./main { play }
@@ -70,6 +70,49 @@ test "each gauge shows its own checks, and the dates that follow from them"
     expect tab.texts(css(".card .badge")) == ["Accurate", "Failed, don't use"]
     tab.click("Gauge G-1")
     expect tab.texts(css(".checks a")) == ["Jan 10, 2027", "Nov 26, 2025"]
+  })
+}
+
+pub fn warns_of_good_check(tab: BrowserTab) -> Bool {
+  tab.has_text(
+    css("form"),
+    "already has a good check on that day. If it came after the repair, record it again after this failure.",
+  )
+}
+
+test "the form warns of a good check on a failure's day, if it's that gauge's and it counts"
+    with scenarios, test_tabs {
+  play(() => {
+    (olga, _) = invited("olga", :office)
+    (gauge, other) = (add_gauge(olga, "G-1"), add_gauge(olga, "G-2"))
+    olga.send(Server.checks.withdraw(pass_gauge(olga, gauge, 10), "Wrong gauge"))
+    _ = (pass_gauge(olga, other, 11), fail_gauge(olga, gauge, 12, 0.3), pass_gauge(olga, gauge, 13))
+    tab = olga.open_tab("/gauges/{gauge}")
+    tab.click("Record a check")
+    tab.click("Failed")
+    for date in ["2027-01-10", "2027-01-11", "2027-01-12", "2027-01-14"] {
+      tab.type("Date of the check", date)
+      expect not warns_of_good_check(tab)
+    }
+
+    // It doesn't wait for the error to be typed.
+    tab.type("Date of the check", "2027-01-13")
+    expect warns_of_good_check(tab)
+    tab.click("Good")
+    expect not warns_of_good_check(tab)
+  })
+}
+
+test "the form warns of a good check that's recorded while it's open" with scenarios, test_tabs {
+  play(() => {
+    (olga, _) = invited("olga", :office)
+    gauge = add_gauge(olga, "G-1")
+    tab = olga.open_tab("/gauges/{gauge}")
+    tab.click("Record a check")
+    tab.click("Failed")
+    expect not warns_of_good_check(tab)
+    _ = pass_gauge(invited("omar", :office).0, gauge, 60)
+    expect becomes_true(15s, () => warns_of_good_check(tab))
   })
 }
 

@@ -1,6 +1,6 @@
 import test_tabs { BrowserTab, css }
 import server/scenarios { becomes_true }
-import ./checks { fail_gauge, pass_gauge }
+import ./checks { fail_gauge, pass_gauge, warns_of_good_check }
 import ./corrections { correcting, withdrawing }
 import ./gauges { add_gauge }
 import ./main { play }
@@ -139,6 +139,16 @@ fn retest_serials(shop: Shop) -> List<Text> {
   shop.ann.send(Server.retests.list()).map(it => it.test.valve)
 }
 
+// Has Olga fill in a failure of 0.3 psi for February 19, without saving it.
+fn type_february_failure(shop: Shop) -> BrowserTab {
+  tab = shop.olga.open_tab("/gauges/{shop.gauge}")
+  tab.click("Record a check")
+  tab.click("Failed")
+  tab.type("Date of the check", "2027-02-19")
+  tab.type("Error found (psi)", "0.3")
+  tab
+}
+
 test "a failure that's entered again with a larger error still reaches past that day's good check"
     with scenarios, test_tabs {
   play(() => {
@@ -148,16 +158,13 @@ test "a failure that's entered again with a larger error still reaches past that
     expect retest_serials(shop) == ["A"]
 
     shop.olga.send(Server.checks.withdraw(mistyped, "It says 0.30"))
-    tab = shop.olga.open_tab("/gauges/{shop.gauge}")
-    tab.click("Record a check")
-    tab.click("Failed")
-    tab.type("Date of the check", "2027-02-19")
-    tab.type("Error found (psi)", "0.3")
+    tab = type_february_failure(shop)
     expect becomes_true(
       5s,
       () => tab.is_visible("This reexamines 3 tests, and leaves 2 valves to retest."),
     )
 
+    expect warns_of_good_check(tab)
     tab.click("Record check")
     expect retest_serials(shop) == ["A", "B"]
     expect valves_in(tab, "#to-retest") == ["A", "B"] and valves_in(tab, "#standing") == ["C"]
@@ -205,7 +212,14 @@ test "a good check on the day before a failure clears the earlier tests" with sc
   play(() => {
     shop = january_shop()
     _ = pass_gauge(shop.olga, shop.gauge, february_19 - 1)
-    tab = shop.olga.open_tab("/checks/{fail_gauge(shop.olga, shop.gauge, february_19, 0.3)}")
+    tab = type_february_failure(shop)
+    expect becomes_true(
+      5s,
+      () => tab.is_visible("This reexamines 0 tests, and leaves 0 valves to retest."),
+    )
+
+    expect not warns_of_good_check(tab)
+    tab.click("Record check")
     expect tab.texts(css(".stats dd")) == ["0", "0", "0", "0"] and retest_serials(shop) == []
     expect tab.has_text(css(".lead"), "Feb 18, 2027.")
   })

@@ -3,14 +3,17 @@ import editing { Draft }
 import router
 import time { Date }
 import ../../share/pressure { Pressure }
-import ../../src/checks { NewCheck }
+import ../../src/checks { NewCheck, ShownCheck }
 import ../../src/gauges { ShownGauge }
 import ../../src/reviews
 import ./layout { Field, FormButtons, FormDialog }
 
-pub view CheckDialog(gauge: ShownGauge, today: Date, on.close) {
+pub view CheckDialog(gauge: ShownGauge, its_checks: List<ShownCheck>, today: Date, on.close) {
   var draft = Draft<NewCheck>.blank().preset((edit new) => new.day.set(today))
   live has_failed = @draft.result.value() is some(:failed)
+  live has_good_check_that_day = its_checks.any(check => {
+    check.result is :good and check.withdrawal is none and @draft.day.value() == check.day
+  })
 
   fn save(entry: NewCheck) {
     number = await Server.checks.record(gauge.id, entry)
@@ -42,6 +45,11 @@ pub view CheckDialog(gauge: ShownGauge, today: Date, on.close) {
           and @draft.error.value() is some(error)
           and error > 0 {
         <ImpactNotice gauge_id={gauge.id} day={day} error={error}/>
+      }
+      if @has_failed and @has_good_check_that_day {
+        <p class="alert warning" role="status">
+          "This gauge already has a good check on that day. If it came after the repair, record it again after this failure."
+        </p>
       }
       <Field label="Certificate or note" value={edit @draft.note}/>
       <FormButtons save="Record check" on.cancel={on.close()}/>
