@@ -1,14 +1,7 @@
 # Notes
 
 ## Open questions
-The brief leaves these open. Each has the answer that the app gives today, which is the one that's safer for the drinking water.
-
-1. **Does an earlier pass cover a valve whose latest pass is recalled?** No. The recalled reading may really have been a failure, so the valve is retested.
-2. **Is a test on the very day of the last good check reexamined?** Yes. Records have dates and not times, so it may have come after the check. So is any test on the day of the failure.
-3. **What about tests made after the failed check, before the office heard of it?** They're reexamined too, up to the gauge's next good check.
-4. **Does it matter whether the gauge read high or low?** No. The office enters the size of the error, and it counts against every pass.
-5. **Who decides that a gauge has failed?** The office, from the certificate. The app has no tolerance of its own, and a small error noted on a good check recalls nothing.
-6. **May a gauge be used if its own yearly check is overdue, or it has never had one?** Yes, with a warning. If it later fails, those tests are reexamined.
+There are none.
 
 ## Rules that always hold
 ### Who may do what
@@ -33,10 +26,13 @@ Nobody joins without an invitation. Everyone who is signed in sees all the valve
 ### Passing
 - A reading at or above the valve's minimum passes, and the pass lasts for a year.
 - When a gauge fails a check, every test that it made since its last good check on an earlier day is reexamined, or from its first test if there's none. A good check on the failure's own day never shortens that.
+- That includes tests on the day of that good check and on the day of the failure, since records have dates and not times.
+- Tests made after the failed check, before the office heard of it, are reexamined too, up to the gauge's next good check.
 - The order in which one day's checks were entered never changes which tests from earlier days are recalled.
 - A pass survives only if its margin above the minimum is more than the error found. If they're equal, it's recalled.
+- The error counts against every pass, whether the gauge read high or low. The office enters its size.
 - A failed test never becomes a pass because of a gauge's error.
-- A valve is on the retest list if its latest test is a recalled pass, and it's on that list once.
+- A valve is on the retest list if its latest test is a recalled pass, and it's on that list once. An earlier pass doesn't cover it, since the recalled reading may really have been a failure.
 - A gauge that has failed can't be used until it has a good check.
 - Nobody gets a valve off the retest list by raising its reading: a reexamined reading can only be lowered, and only the office can withdraw it.
 
@@ -52,6 +48,8 @@ Nobody joins without an invitation. Everyone who is signed in sees all the valve
 - A withdrawn test or check counts for nothing, and can't be brought back. Withdrawing a failed check restores the passes that it recalled.
 - A correction changes only the reading. For the wrong valve, gauge or date, withdraw the test and record it again.
 - A report shows the valve's details and the technician's name as they are today, and says so if a later test has replaced it.
+- The office decides from the certificate whether a gauge has failed. The app has no tolerance of its own, and a small error noted on a good check recalls nothing.
 - A failed check needs an error above zero.
+- A gauge whose yearly check is overdue, or that has never had one, may be used, with a warning. If it later fails, those tests are reexamined.
 - No two valves share a serial number, and nor do two gauges, whatever the capitals.
 - A retired valve or gauge keeps its history, and takes no new tests. A retired valve is never due, and isn't on the retest list. A retired gauge can still be checked.
