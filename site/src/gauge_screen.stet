@@ -52,7 +52,12 @@ view GaugeScreen(id: Text) at "/gauges/{id}" in Shell {
     </ul>
   </section>
   if @is_checking {
-    <CheckDialog gauge={@gauge} its_checks={@its_checks} today={@today} on.close={@is_checking = false}/>
+    <CheckDialog
+      gauge={@gauge}
+      its_checks={@its_checks}
+      today={@today}
+      on.close={@is_checking = false}
+    />
   }
   if @is_editing {
     <EditGaugeDialog id={id} details={@details} on.close={@is_editing = false}/>
