@@ -63,8 +63,19 @@ pub fn retest_list(tests: [Test], checks: [Check], retired: Set<Text>) -> List<T
 
 // The status of a valve that's in service.
 pub fn status(latest: Test?, checks: [Check], today: Date) -> Status {
-  claim (result is :retest)
-    == (latest is some(test) and verdicts.verdict(test, checks) is :recalled)
+  claim (result is :untested) == (latest is none or latest?.withdrawal is not none)
+  claim if latest is some(test) {
+    spec verdict = verdicts.verdict(test, checks)
+    (result is :retest) == (verdict is :recalled) and (result is :failed) == (verdict is :failed)
+  }
+
+  // A pass that counts is good for a year, and is due soon for the last 30 days of that.
+  claim if latest is some(test) and verdicts.verdict(test, checks) is :passed | :stands {
+    spec days_left = calendar.year_after(test.day).day_number() - today.day_number()
+    (result is :in_date) == (days_left > 30)
+      and (result is :due_soon) == (0 <= days_left <= 30)
+      and (result is :overdue) == (days_left < 0)
+  }
 
   // A valve is shown as safe just when its pass counts, and is no more than a year old.
   claim (result is :in_date | :due_soon)

@@ -9,6 +9,7 @@ import ./calendar
 import ./records { Check, Test, Valve }
 import ./standing
 import ./state { State }
+import ./verdicts
 
 pub type ValveDetails = records.ValveDetails
 
@@ -23,6 +24,21 @@ pub data ListedValve {
 pub ListedValve is fields.Fields
 
 fn listed(id: Str, valve: Valve, latest: Test?, checks: [Check], today: Date) -> ListedValve {
+  // A retired valve is never due, and one in service is due a year after a pass that counts.
+  claim if valve.is_retired {
+    result.status is :retired and result.due_on is none
+  } else {
+    result.status == standing.status(latest, checks, today)
+  }
+
+  claim if not valve.is_retired {
+    if latest is some(test) and verdicts.verdict(test, checks) is :passed | :stands {
+      result.due_on == calendar.year_after(test.day)
+    } else {
+      result.due_on is none
+    }
+  }
+
   status = if valve.is_retired { Status.retired } else { standing.status(latest, checks, today) }
   has_pass = status is :in_date | :due_soon | :overdue
   due_on = if has_pass { latest.map(test => calendar.year_after(test.day)) } else { none }

@@ -78,13 +78,16 @@ pub fn worst_failure(test: Test, checks: [Check]) -> Check? {
 
 pub fn verdict(test: Test, checks: [Check]) -> Verdict {
   spec is_pass = test.withdrawal is none and test.reading >= test.minimum
+  spec is_reexamined = any failure in checks { reaches(failure, test, checks) }
   spec is_too_close = any failure in checks {
     reaches(failure, test, checks) and test.reading - test.minimum <= failure.error
   }
 
+  claim (result is :withdrawn) == (test.withdrawal is not none)
   claim (result is :failed) == (test.withdrawal is none and test.reading < test.minimum)
   claim (result is :recalled) == (is_pass and is_too_close)
-  claim (result is :passed | :stands) == (is_pass and not is_too_close)
+  claim (result is :stands) == (is_pass and is_reexamined and not is_too_close)
+  claim (result is :passed) == (is_pass and not is_reexamined)
 
   if test.withdrawal is not none { return :withdrawn }
   if not pressure.passes(test.reading, test.minimum) { return :failed }
