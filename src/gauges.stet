@@ -20,6 +20,12 @@ pub data ShownGauge {
 }
 
 fn shown(id: Str, gauge: Gauge, checks: [Check], today: Date) -> ShownGauge {
+  // A gauge in service is shown as failed just when today's tests with it would be refused.
+  claim (result.condition is :retired) == gauge.is_retired
+  claim if not gauge.is_retired {
+    (result.condition is :failed) == verdicts.had_failed(id, checks, today)
+  }
+
   last = verdicts.last_check(id, checks, today)
   ShownGauge {
     id,
@@ -35,6 +41,15 @@ fn shown(id: Str, gauge: Gauge, checks: [Check], today: Date) -> ShownGauge {
 }
 
 fn condition(last: Check?, today: Date) -> Condition {
+  claim (result is :unchecked) == (last is none)
+  claim (result is :failed) == (last?.result == :failed)
+  claim if last is some(check) and check.result is :good {
+    spec days_left = calendar.year_after(check.day).day_number() - today.day_number()
+    (result is :accurate) == (days_left > 30)
+      and (result is :due_soon) == (0 <= days_left <= 30)
+      and (result is :overdue) == (days_left < 0)
+  }
+
   check = last else return :unchecked
   if check.result is :failed { return :failed }
   match calendar.timing(calendar.year_after(check.day), today) {

@@ -93,6 +93,14 @@ test "a withdrawn check, or one of another gauge, counts for nothing" {
   expect verdict(close_pass, [Check { ..good, gauge_id: "other" }, failure]) is :recalled
 }
 
+test "of one day's checks, the one that's entered last decides whether the gauge may be used" {
+  (failure, repair) = (failed_on(20, 0.5, number: 2), good_on(20, number: 3))
+  expect not had_failed("g", [repair, failure], day(each(19, 20, 21)))
+  expect had_failed("g", [repair, Check { ..failure, number: 4 }], day(each(20, 9_000)))
+  expect had_failed("g", [Check { ..repair, withdrawal: withdrawn }, failure], day(20))
+  expect not had_failed("g", [], day(20)) and not had_failed("other", [failure], day(20))
+}
+
 // The days are few, so that records often share one.
 type SomeDay = Int where 1 <= it <= 6
 type Tenths = Int where 0 <= it <= 4
