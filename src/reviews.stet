@@ -62,11 +62,10 @@ fn review(db: State, user: User, failure: Check, checks: [Check]) -> Review {
   retests = standing.retest_list(tests, checks, access.retired_valves(db, user))
   on_retest_list = Set.of(retests.map(test => test.number))
   reexamined = reexamined_by(failure, tests, checks)
-  good_checks = checks.filter(check => check.is_good_for(failure.gauge_id))
 
   var found = Review {
     since: verdicts.reaches_back_to(failure, checks),
-    until: good_checks.filter(good => good.place() > failure.place()).map(good => good.day).min(),
+    until: verdicts.reaches_on_to(failure, checks),
     larger_error: reexamined
       .filter_map(test => verdicts.worst_failure(test, checks)?.error)
       .filter(error => error > failure.error)

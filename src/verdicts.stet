@@ -66,6 +66,33 @@ pub fn reaches_back_to(failure: Check, checks: [Check]) -> Date? {
     .max()
 }
 
+// The day that `failure` reaches on to, or none if its gauge has had no good check since.
+pub fn reaches_on_to(failure: Check, checks: [Check]) -> Date? {
+  spec repairs = checks.filter(good => {
+    good.is_good_for(failure.gauge_id) and (failure.day, failure.number) < (good.day, good.number)
+  })
+
+  claim if result is some(until) {
+    any good in repairs { good.day == until }
+  }
+
+  claim every good in repairs { result is some(until) and until <= good.day }
+
+  // The date that a review gives is true of the tests that it lists. On that day itself, it depends
+  // on whether the test was recorded before the good check.
+  claim every test: Test {
+    if failure.is_failure_of(test.gauge_id) and test.day > failure.day and result != test.day {
+      reaches(failure, test, checks)
+        == (result is none or (result is some(until) and test.day < until))
+    }
+  }
+
+  checks
+    .filter(good => good.is_good_for(failure.gauge_id) and good.place() > failure.place())
+    .map(good => good.day)
+    .min()
+}
+
 // Of the failures that reach `test`, returns the one with the largest error.
 pub fn worst_failure(test: Test, checks: [Check]) -> Check? {
   claim if result is some(worst) { checks.has(worst) and reaches(worst, test, checks) }

@@ -79,6 +79,20 @@ test "a repair on the day of the failure doesn't vouch for the tests up to that 
   expect verdict(test_on(21, 2.1), checks) is :passed
 }
 
+test "a failure reaches on to its gauge's next good check that counts, even on its own day" {
+  failure = failed_on(20, 0.5, number: 5)
+  others = [
+    good_on(20, number: 4),
+    Check { ..good_on(22, number: 6), withdrawal: withdrawn },
+    Check { ..good_on(23, number: 7), gauge_id: "other" },
+    failed_on(24, 0.1, number: 8),
+  ]
+
+  expect reaches_on_to(failure, others) is none
+  expect reaches_on_to(failure, others + [good_on(40, number: 9), good_on(30)]) == day(30)
+  expect reaches_on_to(failure, others + [good_on(20, number: 9)]) == day(20)
+}
+
 test "a pass has to survive the largest error that reaches it" {
   checks = [failed_on(20, each(0.1, 0.6)), failed_on(25, 0.4, number: 3)]
   expect verdict(test_on(5, 2.3), checks) is :recalled
