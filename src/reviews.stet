@@ -4,8 +4,8 @@ import time { Date }
 import server/backend { Now, User }
 import ../share/pressure { Pressure }
 import ./access
-import ./records { Check, Day, Test }
-import ./standing
+import ./findings { Findings }
+import ./records { Check, Day }
 import ./state { State }
 import ./valve_tests { ListedTest }
 import ./verdicts
@@ -50,44 +50,26 @@ export query preview(
     recorded_at: now,
   }
 
-  found = review(db, user, failure, access.checks(db, user) + [failure])
-  Impact {
-    tests: found.to_retest.size + found.standing.size + found.closed.size,
-    valves_to_retest: found.to_retest.size,
-  }
+  found = findings_of(db, user, failure, access.checks(db, user) + [failure])
+  Impact { tests: found.size(), valves_to_retest: found.to_retest.size }
+}
+
+fn findings_of(db: State, user: User, failure: Check, checks: [Check]) -> Findings {
+  proved require checks.has(failure)
+
+  findings.of(failure, access.tests(db, user), checks, access.retired_valves(db, user))
 }
 
 fn review(db: State, user: User, failure: Check, checks: [Check]) -> Review {
-  tests = access.tests(db, user)
-  retests = standing.retest_list(tests, checks, access.retired_valves(db, user))
-  on_retest_list = Set.of(retests.map(test => test.number))
-  reexamined = reexamined_by(failure, tests, checks)
+  proved require checks.has(failure)
 
-  var found = Review {
+  found = findings_of(db, user, failure, checks)
+  Review {
     since: verdicts.reaches_back_to(failure, checks),
     until: verdicts.reaches_on_to(failure, checks),
-    larger_error: reexamined
-      .filter_map(test => verdicts.worst_failure(test, checks)?.error)
-      .filter(error => error > failure.error)
-      .max(),
+    to_retest: found.to_retest.map(test => valve_tests.listed(db, user, test, checks)),
+    standing: found.standing.map(test => valve_tests.listed(db, user, test, checks)),
+    closed: found.closed.map(test => valve_tests.listed(db, user, test, checks)),
+    larger_error: found.larger_error,
   }
-
-  for test in reexamined {
-    listed = valve_tests.listed(db, user, test, checks)
-    if on_retest_list.has(test.number) {
-      found.to_retest.push(listed)
-    } else if listed.verdict is :recalled {
-      found.closed.push(listed)
-    } else {
-      found.standing.push(listed)
-    }
-  }
-
-  found
-}
-
-fn reexamined_by(failure: Check, tests: [Test], checks: [Check]) -> List<Test> {
-  tests
-    .filter(test => test.withdrawal is none and verdicts.reaches(failure, test, checks))
-    .sorted_by(test => test.place())
 }
