@@ -43,9 +43,16 @@ pub fn valves(db: State, user: User) -> Map<Text, Valve> {
 }
 
 pub fn retired_valves(db: State, user: User) -> Set<Text> {
-  var all_valves = valves(db, user)
-  all_valves.retain((_, valve) => valve.is_retired)
-  Set.of(all_valves.keys())
+  claim every id: Text {
+    result.has(id) == (db.valves.row(id) is some(stored) and open_valve(user, stored).is_retired)
+  }
+
+  var retired = Set<Text>()
+  for id, stored in db.valves.all().to_map() {
+    if open_valve(user, stored).is_retired { retired.add(id) }
+  }
+
+  retired
 }
 
 pub fn valve(db: State, user: User, id: Str) -> Valve {
@@ -62,7 +69,11 @@ pub fn gauge(db: State, _user: User, id: Str) -> Gauge {
 
 // ## Checks
 
-pub fn checks(db: State, _user: User) -> List<Check> { db.checks.all().values() }
+pub fn checks(db: State, _user: User) -> List<Check> {
+  claim result == db.checks.entries().map(entry => entry.1)
+
+  db.checks.all().values()
+}
 
 pub fn check(db: State, _user: User, number: Int) -> Check {
   db.checks.get(number) else fail calls.not_found("There's no such check.")
@@ -70,9 +81,19 @@ pub fn check(db: State, _user: User, number: Int) -> Check {
 
 // ## Tests
 
-pub fn tests(db: State, _user: User) -> List<Test> { db.tests.all().values() }
+pub fn tests(db: State, _user: User) -> List<Test> {
+  claim result == db.tests.entries().map(entry => entry.1)
+
+  db.tests.all().values()
+}
 
 pub fn tests_of_valve(db: State, _user: User, valve_id: Str) -> List<Test> {
+  claim every test in result {
+    test.valve_id == valve_id and db.tests.all().values().has(test)
+  }
+
+  claim every test in db.tests.all().values() { test.valve_id != valve_id or result.has(test) }
+
   db.tests.all_with_key(it => it.valve, valve_id).values()
 }
 

@@ -40,6 +40,20 @@ fn recalled_tests(db: State, user: User) -> List<Test> {
 }
 
 fn all(db: State, user: User) -> List<Retest> {
+  // There's one row for each test on the retest list of all that's saved.
+  spec recalled = standing.retest_list(
+    access.tests(db, user),
+    access.checks(db, user),
+    access.retired_valves(db, user),
+  )
+  claim if succeeds {
+    result.size == recalled.size and every test in recalled {
+      any row in result {
+        row.test.number == test.number and row.test.valve_id == test.valve_id
+      }
+    }
+  }
+
   checks = access.checks(db, user)
   recalled_tests(db, user)
     .sorted_by(test => test.place())
@@ -47,6 +61,10 @@ fn all(db: State, user: User) -> List<Retest> {
 }
 
 fn describe(db: State, user: User, test: Test, checks: [Check]) -> Retest {
+  claim if succeeds {
+    result.test.number == test.number and result.test.valve_id == test.valve_id
+  }
+
   failure = verdicts.worst_failure(test, checks) else panic("only a failure recalls a pass")
   Retest {
     valve: access.valve(db, user, test.valve_id).details,

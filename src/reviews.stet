@@ -1,11 +1,12 @@
 // What a failed check means for the tests that its gauge made.
 import calls
 import time { Date }
-import server/backend { Now, User }
+import server/backend { Now, ServerZone, User }
 import ../share/pressure { Pressure }
 import ./access
+import ./checks { NewCheck }
 import ./findings { Findings }
-import ./records { Check, Day }
+import ./records { Check, Day, Test }
 import ./state { State }
 import ./valve_tests { ListedTest }
 import ./verdicts
@@ -22,8 +23,30 @@ pub data Review {
 
 pub data Impact { tests: Int, valves_to_retest: Int }
 
+spec fn shows(rows: [ListedTest], tests: [Test], checks: [Check]) -> Bool {
+  rows.size == tests.size and every i, test in tests {
+    rows[i].number == test.number and rows[i].verdict == verdicts.verdict(test, checks)
+  }
+}
+
 // This is none unless the check is a failure that counts.
 export query of_check(user: User, db: State, number: Int) -> Review? {
+  claim if succeeds and db.checks.row(number) is some(failure) {
+    (result is none) == (failure.result is :good or failure.withdrawal is not none)
+  }
+
+  claim if succeeds and result is some(shown) and db.checks.row(number) is some(failure) {
+    spec checks = access.checks(db, user)
+    spec found =
+      findings.of(failure, access.tests(db, user), checks, access.retired_valves(db, user))
+    shown.since == verdicts.reaches_back_to(failure, checks)
+      and shown.until == verdicts.reaches_on_to(failure, checks)
+      and shown.larger_error == found.larger_error
+      and shows(shown.to_retest, found.to_retest, checks)
+      and shows(shown.standing, found.standing, checks)
+      and shows(shown.closed, found.closed, checks)
+  }
+
   check = access.check(db, user, number)
   if not check.is_failure_of(check.gauge_id) { return none }
   review(db, user, check, access.checks(db, user))
@@ -67,9 +90,46 @@ fn review(db: State, user: User, failure: Check, checks: [Check]) -> Review {
   Review {
     since: verdicts.reaches_back_to(failure, checks),
     until: verdicts.reaches_on_to(failure, checks),
-    to_retest: found.to_retest.map(test => valve_tests.listed(db, user, test, checks)),
-    standing: found.standing.map(test => valve_tests.listed(db, user, test, checks)),
-    closed: found.closed.map(test => valve_tests.listed(db, user, test, checks)),
+    to_retest: listed(db, user, found.to_retest, checks),
+    standing: listed(db, user, found.standing, checks),
+    closed: listed(db, user, found.closed, checks),
     larger_error: found.larger_error,
   }
+}
+
+fn listed(db: State, user: User, tests: [Test], checks: [Check]) -> List<ListedTest> {
+  claim if succeeds { shows(result, tests, checks) }
+
+  tests.map(test => valve_tests.listed(db, user, test, checks))
+}
+
+// Nothing calls this. It proves that the counts before saving are those of the review that follows.
+pub fn preview_comes_true(
+  user: User,
+  edit db: State,
+  now: Now,
+  zone: ServerZone,
+  gauge_id: Text,
+  day: Day,
+  error: Pressure,
+) -> Bool {
+  proved require every number: Int { db.checks.row(number) is none or number <= db.last_number }
+
+  claim if succeeds { result }
+
+  impact = preview(user, db, now, gauge_id, day, error)
+  before = access.checks(db, user)
+  spec entries = db.checks.entries()
+  number =
+    checks.record(user, edit db, now, zone, gauge_id, NewCheck { day, result: :failed, error })
+
+  // The new check has the highest number, so it comes last, which is where the preview put it.
+  failure = access.check(db, user, number)
+  proof same_members_sorted(db.checks.entries(), entries + [(number, failure)], (a, b) => a.0 < b.0)
+  after = access.checks(db, user)
+  prove identical(after, before + [failure])
+
+  shown = of_check(user, db, number) else return false
+  impact.valves_to_retest == shown.to_retest.size
+    and impact.tests == shown.to_retest.size + shown.standing.size + shown.closed.size
 }
