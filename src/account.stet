@@ -1,5 +1,6 @@
 // Joining, signing in, and a user's own account.
 import calls
+import error
 import time { Date }
 import server/backend { Now, Password, ServerZone, Session, User }
 import ../share/joining { anyone_may_join }
@@ -40,6 +41,8 @@ export mutation join(
   if not anyone_may_join { fail calls.forbidden("You need an invitation to join.") }
   account_mail.check_can_send()
   backend.sign_up_with_code(edit session, email, password, code, database, (draft, user) => {
+    // The proof of the rule on names sees only what's tested inside the transaction.
+    if not anyone_may_join or user.id != draft.tx.user_id { fail error.forbidden() }
     draft.state.names.insert(user.id, name)
   })
 }

@@ -53,6 +53,21 @@ test "the office can't give a role, or change their equals or an admin" with sce
   })
 }
 
+test "the office can't rename their equals or an admin, even by inviting them again"
+    with scenarios {
+  play(() => {
+    ((olga, _), admin, role) =
+      (invited("olga", :office), signed_in("admin"), each(Role.office, :admin))
+    admin.send(Server.people.invite("Cy", "cy@example.com", role))
+    id = id_of(admin, "cy")
+    expect olga.send(Server.people.rename(id, Edit.of("Cy", "Bo"))) fails e and e.kind is :forbidden
+    expect olga.send(Server.people.invite("Bo", "cy@example.com", :technician)) fails e
+      and e.kind is :forbidden
+    expect olga.send(Server.people.withdraw(id)) fails e and e.kind is :forbidden
+    expect admin.send(Server.people.list()).any(it => it.name == "Cy" and it.role == role)
+  })
+}
+
 test "an admin can disable another, even the first, but not themselves" with scenarios {
   play(() => {
     ((ann, ann_id), first) = (invited("ann", :admin), signed_in("admin"))

@@ -5,6 +5,7 @@ import server/members
 import server/private_rows { Private }
 import server/saved_state
 import server/store
+import ../share/joining { anyone_may_join }
 import ./records { Check, Gauge, Test, UserName, Valve }
 import ./roles { Role }
 import ./rules
@@ -82,8 +83,13 @@ pub State is saved_state.Stored {
     State { names, valves, gauges, checks, tests, last_number: _ } = after
     is_office = tx.role >= Role.office.rank()
 
-    only_own_name = names.all_changes(before.names, (member_id, _, _) => member_id == tx.user_id)
-    tx.guard_rule("only the office can set someone else's name", only_own_name or is_office)
+    // Reports are signed with these names. Where people may join uninvited, they bring their first.
+    office_keeps_names = names.all_changes(before.names, (id, was, _) => {
+      is_office or (anyone_may_join and id == tx.user_id and was is none)
+    })
+
+    kept_names = tx.keeps_rule("only the office sets a name", office_keeps_names)
+    proved require kept_names
 
     office_keeps_stock = valves.all_changes(
       before.valves,

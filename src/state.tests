@@ -23,6 +23,7 @@ fn sound_test() -> Test { Test { ..test_on(10, 2.2, number: 3), gauge_id: "sound
 
 fn sample_state() -> State {
   var sample = State {}
+  sample.names.insert("ann", "Ann")
   sample.valves.insert("v", sample_valve("V-1"))
   sample.gauges.insert("g", sample_gauge("G-1"))
   sample.gauges.insert("sound", sample_gauge("G-9"))
@@ -42,9 +43,12 @@ fn is_allowed(user_id: Str, make_edit: fn(edit State)) -> Bool {
   tx.broken_rule is none
 }
 
-test "only the office can set someone else's name" {
-  expect is_allowed(each("ann", "olga"), current => current.names.put("ann", "Ann"))
-  expect not is_allowed("bo", current => current.names.put("ann", "Ann"))
+test "only the office sets a name, even a technician's own" {
+  user_id = each("olga", "ada", "ann", "bo")
+  is_office = user_id == "olga" or user_id == "ada"
+  expect is_allowed(user_id, current => current.names.put("ann", "Ann Lee")) == is_office
+  expect is_allowed(user_id, current => current.names.put("bo", "Bo")) == is_office
+  expect is_allowed(user_id, current => current.names.remove("ann")) == is_office
 }
 
 test "only the office adds or edits a gauge" {
