@@ -1,7 +1,7 @@
 // The longer conditions of the rules in state.stet.
 import time
-import server/private_rows { Reader }
-import ./records { Check, Test }
+import server/private_rows
+import ./records { Check, Test, Valve }
 import ./state { State }
 import ./verdicts
 
@@ -56,12 +56,26 @@ pub fn gauges_were_fit(before: State, after: State) -> Bool {
   )
 }
 
-pub fn minimums_are_copied(before: State, after: State, reader: Reader) -> Bool {
+// This looks only at new tests, so an old one can still be corrected or withdrawn.
+pub fn nothing_retired_is_used(before: State, after: State) -> Bool {
+  after.tests.all_new_values(
+    before.tests,
+    test => (test.valve_id, test.gauge_id),
+    ((valve_id, gauge_id)) => {
+      valve(after, valve_id)?.is_retired == false and after.gauges.get(gauge_id)?.is_retired == false
+    },
+  )
+}
+
+pub fn minimums_are_copied(before: State, after: State) -> Bool {
   after.tests.all_new_values(
     before.tests,
     test => (test.valve_id, test.minimum),
-    ((id, minimum)) => {
-      after.valves.get(id) is some(valve) and valve.read(reader)?.details.minimum == minimum
-    },
+    ((id, minimum)) => valve(after, id)?.details.minimum == minimum,
   )
+}
+
+fn valve(db: State, id: Str) -> Valve? {
+  stored = try db.valves.get(id)
+  copy try stored.read(private_rows.read_as(stored.owner))
 }

@@ -143,10 +143,15 @@ pub State is saved_state.Stored {
       tx.keeps_rule("a gauge that has failed isn't used", rules.gauges_were_fit(before, after))
     proved require kept_fit
 
-    tx.guard_rule("nothing is dated in the future", rules.days_have_come(before, after, tx.now))
+    in_service = rules.nothing_retired_is_used(before, after)
+    kept_in_service = tx.keeps_rule("a retired valve or gauge takes no new tests", in_service)
+    proved require kept_in_service
 
-    has_minimum = rules.minimums_are_copied(before, after, private_rows.read_as(company))
-    tx.guard_rule("a test is held to its valve's minimum", has_minimum)
+    has_minimum = rules.minimums_are_copied(before, after)
+    kept_minimum = tx.keeps_rule("a test is held to its valve's minimum", has_minimum)
+    proved require kept_minimum
+
+    tx.guard_rule("nothing is dated in the future", rules.days_have_come(before, after, tx.now))
   }
 
   // These also run on all of the saved rows when a new release starts.

@@ -21,15 +21,27 @@ fn sample_gauge(serial: Str) -> Gauge { Gauge { details: GaugeDetails { serial }
 // Ann's other test, number 1, was made with gauge "g", which has failed since.
 fn sound_test() -> Test { Test { ..test_on(10, 2.2, number: 3), gauge_id: "sound" } }
 
+// This test's valve and gauge have both been retired since.
+fn retired_test() -> Test {
+  Test { ..test_on(10, 2.2, number: 4), valve_id: "retired", gauge_id: "retired" }
+}
+
 fn sample_state() -> State {
   var sample = State {}
   sample.names.insert("ann", "Ann")
   sample.valves.insert("v", sample_valve("V-1"))
   sample.gauges.insert("g", sample_gauge("G-1"))
   sample.gauges.insert("sound", sample_gauge("G-9"))
+  sample.valves.insert("retired", for_company(Valve {
+    details: details_of("V-8"),
+    is_retired: true,
+  }))
+
+  sample.gauges.insert("retired", Gauge { ..sample_gauge("G-8"), is_retired: true })
   sample.checks.insert(2, failed_on(20, 0.5))
   sample.tests.insert(1, test_on(10, 2.2, number: 1))
   sample.tests.insert(3, sound_test())
+  sample.tests.insert(4, retired_test())
   sample
 }
 
@@ -148,4 +160,14 @@ test "a reexamined reading isn't raised, and only the office withdraws it" {
 
   withdrawn_test = Test { ..test, withdrawal: withdrawn }
   expect may_save("olga", withdrawn_test) and not may_save("ann", withdrawn_test)
+}
+
+test "a retired valve or gauge takes no new tests, but its record can still be kept" {
+  expect not may_save("ann", Test { ..test_on(15, 3.0), valve_id: "retired" })
+  expect not may_save("ann", Test { ..test_on(15, 3.0), gauge_id: "retired" })
+
+  expect may_save("ann", corrected(retired_test(), 3.0))
+  expect may_save("olga", Test { ..retired_test(), withdrawal: withdrawn })
+  check = Check { ..failed_on(30, 0.5, number: 9), gauge_id: "retired" }
+  expect is_allowed("olga", current => current.checks.put(9, check))
 }
