@@ -1,7 +1,7 @@
 // The longer conditions of the rules in state.stet.
 import time
 import server/private_rows
-import ./records { Check, Test, Valve }
+import ./records { Check, Test, Valve, Withdrawal }
 import ./state { State }
 import ./verdicts
 
@@ -28,6 +28,28 @@ fn is_only_corrected(was: Test, after: Test?) -> Bool {
     and test.corrections.last() is some(latest)
     and latest.was == was.reading
     and test.corrections[..test.corrections.size - 1] == was.corrections
+}
+
+pub fn are_signed(before: State, after: State, user_id: Str) -> Bool {
+  after.checks.all_new_values(before.checks, check => check.recorder_id, id => id == user_id)
+    and after.checks.all_new_values(
+      before.checks,
+      check => check.withdrawal,
+      it => is_by(it, user_id),
+    )
+    and after.tests.all_new_values(before.tests, test => test.withdrawal, it => is_by(it, user_id))
+}
+
+fn is_by(withdrawal: Withdrawal?, user_id: Str) -> Bool {
+  withdrawal is none or withdrawal?.by_id == user_id
+}
+
+// The numbers settle which of one day's records is the later, so a new one can't slip in earlier.
+pub fn numbers_rise(before: State, after: State) -> Bool {
+  (last, newest) = (before.last_number, after.last_number)
+  last <= newest
+    and after.checks.all_new_values(before.checks, check => check.number, it => last < it <= newest)
+    and after.tests.all_new_values(before.tests, test => test.number, it => last < it <= newest)
 }
 
 pub fn recalls_are_not_dodged(before: State, after: State, is_office: Bool) -> Bool {
@@ -62,7 +84,8 @@ pub fn nothing_retired_is_used(before: State, after: State) -> Bool {
     before.tests,
     test => (test.valve_id, test.gauge_id),
     ((valve_id, gauge_id)) => {
-      valve(after, valve_id)?.is_retired == false and after.gauges.get(gauge_id)?.is_retired == false
+      valve(after, valve_id)?.is_retired == false
+        and after.gauges.get(gauge_id)?.is_retired == false
     },
   )
 }

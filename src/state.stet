@@ -132,6 +132,16 @@ pub State is saved_state.Stored {
       tx.keeps_rule("a test isn't deleted, and keeps its earlier readings", tests_stay)
     proved require kept_old_tests
 
+    kept_signed = tx.keeps_rule(
+      "a check or a withdrawal names whoever made it",
+      rules.are_signed(before, after, tx.user_id),
+    )
+    proved require kept_signed
+
+    kept_order =
+      tx.keeps_rule("records are numbered in the order of entry", rules.numbers_rise(before, after))
+    proved require kept_order
+
     not_dodged = rules.recalls_are_not_dodged(before, after, is_office)
     kept_recalls = tx.keeps_rule(
       "a reexamined reading isn't raised, and only the office withdraws it",
@@ -156,7 +166,7 @@ pub State is saved_state.Stored {
 
   // These also run on all of the saved rows when a new release starts.
   fn invariants(before: State, after: State, edit guards: saved_state.Checks) {
-    State { valves, gauges, checks, tests, .. } = after
+    State { valves, gauges, checks, tests, last_number, .. } = after
 
     has_gauge = checks.all_new_values(before.checks, check => check.gauge_id, id => gauges.has(id))
       and tests.all_new_values(before.tests, test => test.gauge_id, id => gauges.has(id))
@@ -166,5 +176,9 @@ pub State is saved_state.Stored {
     is_numbered = checks.all_changes(before.checks, (number, _, check) => check?.number == number)
       and tests.all_changes(before.tests, (number, _, test) => test?.number == number)
     guards.guard_rule("a record is saved under its own number", is_numbered)
+
+    is_taken = checks.all_changes(before.checks, (number, _, _) => number <= last_number)
+      and tests.all_changes(before.tests, (number, _, _) => number <= last_number)
+    guards.guard_rule("a record's number has been taken", is_taken)
   }
 }

@@ -1,7 +1,7 @@
 // These tests break each rule in `State.rules` on purpose. The mutations never do, so nothing else
 // would notice if a rule were weakened or removed.
 import ../share/pressure { Pressure }
-import ./records { Correction, GaugeDetails }
+import ./records { Correction, GaugeDetails, Withdrawal }
 import ./valves { details_of }
 import ./verdicts { day, failed_on, good_on, test_on, withdrawn }
 
@@ -27,7 +27,7 @@ fn retired_test() -> Test {
 }
 
 fn sample_state() -> State {
-  var sample = State {}
+  var sample = State { last_number: 5 }
   sample.names.insert("ann", "Ann")
   sample.valves.insert("v", sample_valve("V-1"))
   sample.gauges.insert("g", sample_gauge("G-1"))
@@ -45,11 +45,14 @@ fn sample_state() -> State {
   sample
 }
 
+fn withdrawn_by(user_id: Str) -> Withdrawal { Withdrawal { ..withdrawn, by_id: user_id } }
+
 // Returns whether the rules let `user_id` make this edit to the sample.
 fn is_allowed(user_id: Str, make_edit: fn(edit State)) -> Bool {
   before = sample_state()
   var after = copy before
   var tx = saved_state.fake_tx(user_id, day(60).start_of_day(), role_of(user_id).rank())
+  after.last_number = 99  // so that the edit may use any number from 6 to this
   make_edit(edit after)
   saved_state.run_rules(before, after, edit tx)
   tx.broken_rule is none
@@ -89,7 +92,8 @@ test "only the office records gauge checks" {
 test "a check can be withdrawn, but not deleted or rewritten" {
   withdrawn_check = Check { ..failed_on(20, 0.5), withdrawal: withdrawn }
   expect is_allowed("olga", current => current.checks.put(2, withdrawn_check))
-  expect not is_allowed("ann", current => current.checks.put(2, withdrawn_check))
+  anns_withdrawal = Check { ..withdrawn_check, withdrawal: withdrawn_by("ann") }
+  expect not is_allowed("ann", current => current.checks.put(2, anns_withdrawal))
   expect not is_allowed("olga", current => current.checks.put(2, failed_on(20, 0.1)))
   expect not is_allowed("olga", current => current.checks.remove(2))
   expect not rules.is_check_kept(withdrawn_check, failed_on(20, 0.5))
@@ -105,6 +109,10 @@ test "a check has a real gauge, its own number and a date that has come" {
 
 fn may_save(user_id: Str, test: Test) -> Bool {
   is_allowed(user_id, current => current.tests.put(test.number, test))
+}
+
+fn may_withdraw(user_id: Str, test: Test) -> Bool {
+  may_save(user_id, Test { ..test, withdrawal: withdrawn_by(user_id) })
 }
 
 test "a test is recorded by its own technician" {
@@ -140,8 +148,7 @@ test "nobody alters another's reading" {
   expect not may_save(each("bo", "olga", "ada"), corrected(sound_test(), 3.0))
   expect not may_save("bo", Test { ..sound_test(), technician_id: "bo" })
 
-  withdrawn_test = Test { ..sound_test(), withdrawal: withdrawn }
-  expect may_save(each("ann", "olga"), withdrawn_test) and not may_save("bo", withdrawn_test)
+  expect may_withdraw(each("ann", "olga"), sound_test()) and not may_withdraw("bo", sound_test())
 }
 
 test "a test isn't deleted, and keeps its earlier readings" {
@@ -158,8 +165,7 @@ test "a reexamined reading isn't raised, and only the office withdraws it" {
   test = test_on(10, 2.2, number: 1)
   expect may_save("ann", corrected(test, 2.1)) and not may_save("ann", corrected(test, 3.0))
 
-  withdrawn_test = Test { ..test, withdrawal: withdrawn }
-  expect may_save("olga", withdrawn_test) and not may_save("ann", withdrawn_test)
+  expect may_withdraw("olga", test) and not may_withdraw("ann", test)
 }
 
 test "a retired valve or gauge takes no new tests, but its record can still be kept" {
@@ -167,7 +173,24 @@ test "a retired valve or gauge takes no new tests, but its record can still be k
   expect not may_save("ann", Test { ..test_on(15, 3.0), gauge_id: "retired" })
 
   expect may_save("ann", corrected(retired_test(), 3.0))
-  expect may_save("olga", Test { ..retired_test(), withdrawal: withdrawn })
+  expect may_withdraw("olga", retired_test())
   check = Check { ..failed_on(30, 0.5, number: 9), gauge_id: "retired" }
   expect is_allowed("olga", current => current.checks.put(9, check))
+}
+
+test "a check or a withdrawal names whoever made it" {
+  user_id = each("olga", "ada")
+  is_olga = user_id == "olga"
+  withdrawn_check = Check { ..failed_on(20, 0.5), withdrawal: withdrawn_by("olga") }
+  expect is_allowed(user_id, current => current.checks.put(9, good_on(1, number: 9))) == is_olga
+  expect is_allowed(user_id, current => current.checks.put(2, withdrawn_check)) == is_olga
+  expect may_save(user_id, Test { ..sound_test(), withdrawal: withdrawn_by("olga") }) == is_olga
+}
+
+test "records are numbered in the order of entry" {
+  number = each(0, 5, 6, 99, 100)
+  is_next = number == 6 or number == 99
+  expect may_save("ann", test_on(15, 3.0, number)) == is_next
+  expect is_allowed("olga", current => current.checks.put(number, good_on(1, number))) == is_next
+  expect not is_allowed("olga", current => { current.last_number = 4 })
 }
