@@ -28,6 +28,11 @@ pub fn allowed(user: User) -> List<Action> {
 }
 
 pub fn permit(user: User, action: Action) {
+  // An admin may do everything, a technician only records tests, and the office does the rest.
+  claim if user.role == Role.admin.rank() { succeeds }
+  claim if user.role == Role.technician.rank() { succeeds == (action is :record_tests) }
+  claim if user.role == Role.office.rank() { succeeds == (action is not :record_tests) }
+
   if refusal(roles.with_rank(user.role), action) is some(reason) { fail calls.forbidden(reason) }
 }
 

@@ -8,6 +8,7 @@ import ./access
 import ./account
 import ./calendar
 import ./records { Check, Day, Note, Reason, Withdrawal }
+import ./roles { Role }
 import ./state { State }
 
 // A good check may have found no error, so that can be left out.
@@ -72,6 +73,22 @@ export mutation record(
   gauge_id: Text,
   entry: NewCheck,
 ) -> Int {
+  spec is_valid = (old db).gauges.row(gauge_id) is not none
+    and entry.day <= calendar.today(now, zone)
+    and (entry.result is :good or (entry.error is some(found) and found > 0))
+
+  claim if user.role == Role.office.rank() or user.role == Role.admin.rank() {
+    succeeds == is_valid
+  }
+
+  claim if succeeds {
+    db.checks.row(result) is some(check)
+      and (check.gauge_id, check.day, check.result) == (gauge_id, entry.day, entry.result)
+      and (check.error, check.note) == (entry.error else 0, entry.note)
+      and check.withdrawal is none
+      and db.checks.differs_only_at((old db).checks, result)
+  }
+
   access.permit(user, :record_checks)
   _ = access.gauge(db, user, gauge_id)
   calendar.check_has_come(entry.day, calendar.today(now, zone))

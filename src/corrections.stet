@@ -16,6 +16,13 @@ export mutation correct(
   reading: Pressure,
   reason: Reason,
 ) {
+  claim if succeeds {
+    db.tests.row(number) is some(saved)
+      and saved.reading == reading
+      and saved.corrections.last()?.reason == reason
+      and db.tests.differs_only_at((old db).tests, number)
+  }
+
   var test = access.test_to_change(db, user, number, :correct)
   seen.check_unchanged(test.reading)
   if reading == test.reading {

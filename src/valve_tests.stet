@@ -11,6 +11,7 @@ import ./account
 import ./calendar
 import ./checks { ShownCheck, ShownWithdrawal }
 import ./records { Check, Day, Note, Test }
+import ./roles { Role }
 import ./standing
 import ./state { State }
 import ./valves { ValveDetails }
@@ -129,6 +130,25 @@ export mutation record(
   valve_id: Text,
   entry: NewTest,
 ) -> Int {
+  spec is_valid = (old db).valves.row(valve_id) is some(stored)
+    and not access.open_valve(user, stored).is_retired
+    and (old db).gauges.row(entry.gauge_id)?.is_retired == false
+    and not verdicts.had_failed(entry.gauge_id, access.checks(old db, user), entry.day)
+    and entry.day <= calendar.today(now, zone)
+
+  claim if user.role == Role.technician.rank() or user.role == Role.admin.rank() {
+    succeeds == is_valid
+  }
+
+  claim if succeeds {
+    db.tests.row(result) is some(test)
+      and (test.valve_id, test.gauge_id, test.day) == (valve_id, entry.gauge_id, entry.day)
+      and (test.reading, test.note) == (entry.reading, entry.note)
+      and test.corrections.is_empty()
+      and test.withdrawal is none
+      and db.tests.differs_only_at((old db).tests, result)
+  }
+
   access.permit(user, :record_tests)
   valve = access.valve(db, user, valve_id)
   if valve.is_retired { fail calls.invalid("The office has retired this valve.") }
