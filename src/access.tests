@@ -7,8 +7,10 @@ import ./corrections { correcting, withdrawing }
 import ./gauges { add_gauge }
 import ./main { play }
 import ./people { invited }
-import ./valve_tests { Shop }
+import ./valve_tests { NewTest, Shop }
 import ./valves { add_valve }
+import ./verdicts { day }
+import ./reviews
 
 // This fails if a user can see or change what's another's, or use what's only for staff. It finds
 // each export by itself, so what everyone is meant to see is listed here.
@@ -48,6 +50,24 @@ test "only the office can tell what a technician's email address is" with scenar
       () => admin.post_call(Server.people.invite("Ann", "ann@example.com", :technician)),
       () => admin.post_call(Server.people.invite("Ann", "amy@example.com", :technician)),
     )
+  })
+}
+
+test "neither a stranger nor someone who has left can tell what's in the record" with scenarios {
+  set_time_limit(5m)
+  two_worlds.run(play, worlds => {
+    (admin, (leaver, leaver_id)) = (signed_in("admin"), invited("bo", :office))
+    admin.send(Server.people.set_disabled(leaver_id, true))
+    gauge = add_gauge(admin, "G-1")
+    _ = worlds.secretly(owner: admin, outsiders: [leaver, anonymous()], () => {
+      _ = (fail_gauge(admin, gauge, 50, 0.5), add_gauge(admin, "G-2"))
+      entry = NewTest { gauge_id: gauge, day: day(40), reading: 2.1 }
+      admin.post_call(Server.valve_tests.record(add_valve(admin, "V-1"), entry))
+    })
+
+    previewing = Server.reviews.preview(gauge, day(55), 0.5)
+    expect leaver.post_call(previewing).status() == 401
+    expect anonymous().post_call(previewing).status() == 401
   })
 }
 
