@@ -49,6 +49,7 @@ test "the office records a good check and a failure, and withdraws that" with sc
     tab.type("Reason", "Wrong gauge")
     tab.click("Withdraw check")
     expect tab.has_text(css(".alert"), "olga withdrew this on Mar 1, 2027")
+    expect tab.has_text(css(".alert"), "“Wrong gauge”")
     tab.click("G-1")
     expect gauge_facts(tab) == ["Accurate", "Jan 10, 2027", "Jan 10, 2028"]
     expect tab.texts(css(".checks .badge")) == ["Withdrawn", "Good"]

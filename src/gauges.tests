@@ -50,6 +50,18 @@ test "the office edits a gauge, retires it and brings it back" with scenarios, t
   })
 }
 
+test "editing a retired gauge leaves it retired, and its serial number stays taken" with scenarios {
+  play(() => {
+    (olga, _) = invited("olga", :office)
+    id = add_gauge(olga, "G-1")
+    olga.send(Server.gauges.set_retired(id, true))
+    change = Edit.of(GaugeDetails { serial: "G-1" }, GaugeDetails { serial: "G-1", model: "Kit" })
+    _ = olga.send(Server.gauges.update(id, change))
+    expect olga.send(Server.gauges.one(id)).condition is :retired
+    expect add_gauge(olga, "g-1") fails e and e.message == "Another gauge has that serial number."
+  })
+}
+
 test "a technician can't change a gauge, and a stranger can't see any" with scenarios, test_tabs {
   play(() => {
     (id, ann) = (add_gauge(invited("olga", :office).0, "G-1"), joined("ann"))

@@ -96,3 +96,15 @@ test "the office renames a technician, but not an admin, and a technician rename
       and e.kind is :forbidden
   })
 }
+
+test "the office renames themselves, and an admin renames anyone" with scenarios {
+  play(() => {
+    ((olga, olga_id), (_, ada_id)) = (invited("olga", :office), invited("ada", :admin))
+    admin = signed_in("admin")
+    _ = olga.send(Server.people.rename(olga_id, Edit.of("olga", "Olga K")))
+    _ = admin.send(Server.people.rename(olga_id, Edit.of("Olga K", "Olga Kay")))
+    _ = admin.send(Server.people.rename(ada_id, Edit.of("ada", "Ada Lin")))
+    expect admin.send(Server.people.list()).map(it => it.name).sorted()
+      == ["Ada Lin", "Admin", "Olga Kay"]
+  })
+}

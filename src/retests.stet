@@ -62,7 +62,11 @@ fn all(db: State, user: User) -> List<Retest> {
 
 fn describe(db: State, user: User, test: Test, checks: [Check]) -> Retest {
   claim if succeeds {
-    result.test.number == test.number and result.test.valve_id == test.valve_id
+    result.test.number == test.number
+      and result.test.valve_id == test.valve_id
+      and verdicts.worst_failure(test, checks) is some(worst)
+      and (result.check_number, result.failed_on, result.error)
+        == (worst.number, worst.day, worst.error)
   }
 
   failure = verdicts.worst_failure(test, checks) else panic("only a failure recalls a pass")

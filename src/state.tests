@@ -135,6 +135,14 @@ test "a test isn't dated in the future" {
   expect may_save("ann", test) == (test.day == day(60))
 }
 
+test "a test can be dated today in the time zone that's furthest ahead, and no sooner" {
+  var after = sample_state()
+  after.tests.put(50, test_on(61, 3.0))
+  midnight_there = day(60).start_of_day() + 10h
+  expect rules.days_have_come(sample_state(), after, midnight_there)
+  expect not rules.days_have_come(sample_state(), after, midnight_there - 1s)
+}
+
 fn corrected(test: Test, reading: Pressure) -> Test {
   Test {
     ..test,
@@ -147,6 +155,7 @@ test "nobody alters another's reading" {
   expect may_save("ann", corrected(sound_test(), 3.0))
   expect not may_save(each("bo", "olga", "ada"), corrected(sound_test(), 3.0))
   expect not may_save("bo", Test { ..sound_test(), technician_id: "bo" })
+  expect not may_withdraw(each("olga", "ada"), Test { ..sound_test(), reading: 3.0 })
 
   expect may_withdraw(each("ann", "olga"), sound_test()) and not may_withdraw("bo", sound_test())
 }
@@ -155,6 +164,9 @@ test "a test isn't deleted, and keeps its earlier readings" {
   expect not is_allowed(each("ann", "ada"), current => current.tests.remove(3))
   expect not may_save("ann", Test { ..sound_test(), reading: 3.0 })
   expect not may_save("ann", Test { ..corrected(sound_test(), 3.0), day: day(11) })
+
+  expect not may_save("ann", corrected(Test { ..sound_test(), reading: 2.9 }, 3.0))
+  expect not may_withdraw("ann", Test { ..sound_test(), reading: 3.0 })
 
   once = corrected(sound_test(), 3.0)
   expect not rules.is_test_kept(once, corrected(once, 4.0))

@@ -102,6 +102,21 @@ test "a report has its gauge's last good check before the test, and not since" w
   })
 }
 
+test "a report has its note, names no failure as the gauge's check, and is replaced on its own day"
+    with scenarios {
+  play(() => {
+    shop = open_shop()
+    entry = NewTest { gauge_id: shop.gauge, day: day(20), reading: 3.0, note: "Seat cleaned" }
+    (first, second) =
+      (shop.ann.send(Server.valve_tests.record(shop.valve, entry)), shop.record(20, 1.0))
+    _ = (pass_gauge(shop.olga, shop.gauge, 10), fail_gauge(shop.olga, shop.gauge, 15, 0.2))
+    shown = shop.ann.send(Server.valve_tests.report(first))
+    expect shown.note == "Seat cleaned" and shown.gauge_checked_on == day(10)
+    expect shown.later_test?.number == second
+    expect shop.ann.send(Server.valve_tests.report(second)).later_test is none
+  })
+}
+
 test "each technician is offered the gauge that they themselves used last" with scenarios {
   play(() => {
     shop = open_shop()
@@ -160,6 +175,29 @@ test "a test needs a technician, a date that has come, and nothing retired"
     shop.olga.send(Server.valves.set_retired(shop.valve, true))
     expect shop.ann.send(recording) fails e and e.message == "The office has retired this valve."
     expect not shop.ann.open_tab("/valves/{shop.valve}").is_visible("Record a test")
+  })
+}
+
+// The page's types can't hold the bad values, so these calls are written out.
+fn status_of_recording(shop: Shop, date: Str, reading: Str) -> Int {
+  entry = "\{\"gauge_id\":\"{shop.gauge}\",\"day\":\"{date}\",\"reading\":{reading}}"
+  body = "\{\"valve_id\":\"{shop.valve}\",\"entry\":{entry}}"
+  shop.ann.post("/_calls/valve_tests/record", body).status()
+}
+
+test "the server takes pressures from 0 to 200 in hundredths, and dates from 2000" with scenarios {
+  play(() => {
+    shop = open_shop()
+    for reading in ["0", "2.01", "200"] {
+      expect status_of_recording(shop, "2000-01-01", reading) == 200
+    }
+
+    for reading in ["-0.01", "1.999", "200.01"] {
+      expect status_of_recording(shop, "2000-01-01", reading) == 400
+    }
+
+    expect status_of_recording(shop, "1999-12-31", "2") == 400
+    expect shop.ann.send(Server.valve_tests.of_valve(shop.valve)).size == 3
   })
 }
 

@@ -61,6 +61,17 @@ test "no two valves share a serial number, and an edit doesn't undo another" wit
   })
 }
 
+test "editing a retired valve leaves it retired" with scenarios {
+  play(() => {
+    shop = open_shop()
+    shop.olga.send(Server.valves.set_retired(shop.valve, true))
+    _ = shop.olga.send(
+      Server.valves.update(shop.valve, Edit.of(details_of("V-1"), details_of("V-2")))
+    )
+    expect shop.ann.send(Server.valves.one(shop.valve)).status is :retired
+  })
+}
+
 test "a technician can't change a valve, and a stranger can't see one" with scenarios, test_tabs {
   play(() => {
     (id, ann) = (add_valve(invited("olga", :office).0, "V-1"), joined("ann"))
