@@ -7,9 +7,11 @@ import ../share/results { CheckResult }
 import ./access
 import ./account
 import ./calendar
-import ./records { Check, Day, Note, Reason, Withdrawal }
+import ./records { Check, Day, Note, Withdrawal }
 import ./roles { Role }
 import ./state { State }
+
+pub type Reason = records.Reason
 
 // A good check may have found no error, so that can be left out.
 pub data NewCheck { day: Day, result: CheckResult, error: Pressure?, note: Note = "" }

@@ -66,6 +66,22 @@ test "its technician or the office withdraws a test, which is then closed"
   })
 }
 
+test "a blank or overlong reason gets a message, and withdraws no test or check"
+    with scenarios, test_tabs {
+  play(() => {
+    shop = open_shop()
+    (number, failure) = (shop.record(40, 2.5), fail_gauge(shop.olga, shop.gauge, 50, 0.5))
+    (path, button) =
+      each(("/tests/{number}", "Withdraw test"), ("/checks/{failure}", "Withdraw check"))
+    tab = shop.olga.open_tab(path)
+    tab.click("Withdraw")
+    tab.type("Reason", each(" ".repeat(2), "x".repeat(201)))
+    tab.click(button)
+    expect tab.is_visible("Say why, in up to 200 characters.")
+    expect shop.verdict(number) is :recalled
+  })
+}
+
 test "a technician can't raise or withdraw a reading once its gauge has failed" with scenarios {
   play(() => {
     shop = open_shop()

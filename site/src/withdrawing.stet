@@ -1,13 +1,13 @@
 // Withdrawing a test or a check that was recorded in error.
 import locale
-import ../../src/checks { ShownWithdrawal }
+import ../../src/checks { Reason, ShownWithdrawal }
 import ./layout { Field, FormDialog }
 
 // `noun` is "test" or "check", and `on.withdraw` is given the reason.
-pub view WithdrawButton(noun: Str, detail: Str, on.withdraw: Text) {
+pub view WithdrawButton(noun: Str, detail: Str, on.withdraw: Reason) {
   var is_asking = false
 
-  fn withdraw(reason: Text) { await on.withdraw(reason) }
+  fn withdraw(reason: Reason) { await on.withdraw(reason) }
 
   <button class="ghost" on.click={@is_asking = true}>"Withdraw"</button>
   if @is_asking {
