@@ -61,9 +61,34 @@ export query preview(
   day: Day,
   error: Pressure,
 ) -> Impact {
+  // `preview_comes_true`, below, rests on this.
+  claim if succeeds {
+    spec failure = next_failure(db, user, now, gauge_id, day, error)
+    spec found = findings.of(
+      failure,
+      access.tests(db, user),
+      access.checks(db, user) + [failure],
+      access.retired_valves(db, user),
+    )
+    result.tests == found.size() and result.valves_to_retest == found.to_retest.size
+  }
+
   access.permit(user, :record_checks)
   if error == 0 { fail calls.invalid("Enter how far off the gauge was.") }
-  failure = Check {
+  failure = next_failure(db, user, now, gauge_id, day, error)
+  found = findings_of(db, user, failure, access.checks(db, user) + [failure])
+  Impact { tests: found.size(), valves_to_retest: found.to_retest.size }
+}
+
+fn next_failure(
+  db: State,
+  user: User,
+  now: Now,
+  gauge_id: Str,
+  day: Day,
+  error: Pressure,
+) -> Check {
+  Check {
     number: db.last_number + 1,
     day,
     gauge_id,
@@ -72,9 +97,6 @@ export query preview(
     recorder_id: user.id,
     recorded_at: now,
   }
-
-  found = findings_of(db, user, failure, access.checks(db, user) + [failure])
-  Impact { tests: found.size(), valves_to_retest: found.to_retest.size }
 }
 
 fn findings_of(db: State, user: User, failure: Check, checks: [Check]) -> Findings {
