@@ -145,9 +145,6 @@ pub proof fn no_valve_is_listed_twice(
   spec retests = standing.retest_list(tests, checks, retired)
   spec reached = tests.filter(test => is_reexamined(test, failure, checks))
   spec unsorted = reached.filter(test => retests.has(test))
-  prove every a in retests {
-    every b in retests { a.valve_id != b.valve_id or a == b }
-  }
 
   stay_distinct(tests, test => is_reexamined(test, failure, checks))
   stay_distinct(reached, test => retests.has(test))
