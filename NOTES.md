@@ -1,7 +1,7 @@
 # Notes
 
 ## Open questions
-There are none.
+- Should a late test with a gauge that has since failed take a valve off the retest list? A recalled reading can't be raised, but a technician can record a higher one as a new test, dated from the recalled one's day up to the day before the failure. If its margin survives the error, the valve leaves the list, and both tests stay on show. That follows from the rules below on late tests and newer tests, so it's allowed for now. Refusing it would also refuse honest late paperwork.
 
 ## Rules that always hold
 ### Who may do what
@@ -21,6 +21,7 @@ Nobody joins without an invitation. Everyone who is signed in sees all the valve
 - Only the office records gauge checks.
 - Nobody can alter another person's reading, or record one in their name.
 - No test or check is ever deleted. A mistake is corrected or withdrawn, with a reason, and what it said before stays on show.
+- A check or a withdrawal names whoever made it.
 - Nothing is dated in the future.
 
 ### Passing
@@ -48,6 +49,7 @@ Nobody joins without an invitation. Everyone who is signed in sees all the valve
 - A withdrawn test or check counts for nothing, and can't be brought back. Withdrawing a failed check restores the passes that it recalled.
 - A correction changes only the reading. For the wrong valve, gauge or date, withdraw the test and record it again.
 - A report shows the valve's details and the technician's name as they are today, and says so if a later test has replaced it.
+- Technicians can't set their own names. Someone in the office can, and only an admin renames anyone else who isn't a technician.
 - The office decides from the certificate whether a gauge has failed. The app has no tolerance of its own, and a small error noted on a good check recalls nothing.
 - A failed check needs an error above zero.
 - A gauge whose yearly check is overdue, or that has never had one, may be used, with a warning. If it later fails, those tests are reexamined.
