@@ -5,7 +5,8 @@ import server/scenarios { TestClient }
 import ./account { joined, signed_in }
 import ./checks { fail_gauge }
 import ./main { play }
-import ./valve_tests { open_shop }
+import ./people { invited }
+import ./valve_tests { Shop, open_shop }
 
 pub fn correcting(number: Int, seen: Pressure, reading: Pressure) -> ExportCall<()> {
   Server.corrections.correct(number, Seen.of(seen), reading, "A slip")
@@ -45,6 +46,20 @@ test "nobody else can alter a reading, not even an admin" with scenarios, test_t
     expect not bo.open_tab("/tests/{number}").is_visible("Withdraw")
     expect bo.send(withdrawing(number, 1.2)) fails e and e.kind is :forbidden
     expect shop.verdict(number) is :failed
+  })
+}
+
+test "a technician who has moved to the office can withdraw their old test, but not correct it"
+    with scenarios, test_tabs {
+  play(() => {
+    (bo, bo_id) = invited("bo")
+    shop = Shop { ..open_shop(), ann: bo }
+    number = shop.record(50, 1.2)
+    signed_in("admin").send(Server.people.set_role(bo_id, :office))
+    expect bo.send(correcting(number, 1.2, each(2.5, 1.0))) fails e and e.kind is :forbidden
+    expect not bo.open_tab("/tests/{number}").is_visible("Correct the reading")
+    expect shop.verdict(number) is :failed
+    bo.send(withdrawing(number, 1.2))
   })
 }
 
