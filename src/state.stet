@@ -118,6 +118,16 @@ pub State is saved_state.Stored {
     kept_own_name = tx.keeps_rule("a test is recorded by its own technician", in_own_name)
     proved require kept_own_name
 
+    // This goes by the role that someone has now, and not the one they had when they took a
+    // reading.
+    may_set_readings = tests.all_new_values(
+      before.tests,
+      test => (test.reading, test.corrections.size),
+      _ => tx.role != Role.office.rank(),
+    )
+    kept_from_office = tx.keeps_rule("the office sets no reading", may_set_readings)
+    proved require kept_from_office
+
     // All that the office can do to someone else's test is withdraw it.
     own_readings = tests.all_changes(before.tests, (_, was, now) => {
       test = was else return true

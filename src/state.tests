@@ -49,9 +49,13 @@ fn withdrawn_by(user_id: Str) -> Withdrawal { Withdrawal { ..withdrawn, by_id: u
 
 // Returns whether the rules let `user_id` make this edit to the sample.
 fn is_allowed(user_id: Str, make_edit: fn(edit State)) -> Bool {
+  is_allowed_as(role_of(user_id), user_id, make_edit)
+}
+
+fn is_allowed_as(role: Role, user_id: Str, make_edit: fn(edit State)) -> Bool {
   before = sample_state()
   var after = copy before
-  var tx = saved_state.fake_tx(user_id, day(60).start_of_day(), role_of(user_id).rank())
+  var tx = saved_state.fake_tx(user_id, day(60).start_of_day(), role.rank())
   after.last_number = 99  // so that the edit may use any number from 6 to this
   make_edit(edit after)
   saved_state.run_rules(before, after, edit tx)
@@ -158,6 +162,14 @@ test "nobody alters another's reading" {
   expect not may_withdraw(each("olga", "ada"), Test { ..sound_test(), reading: 3.0 })
 
   expect may_withdraw(each("ann", "olga"), sound_test()) and not may_withdraw("bo", sound_test())
+}
+
+test "the office sets no reading, even one that they took in an earlier role" {
+  (role, test) = (each(Role.technician, :office, :admin), corrected(sound_test(), each(3.0, 1.0)))
+  expect is_allowed_as(role, "ann", current => current.tests.put(3, test)) == (role is not :office)
+
+  withdrawn_test = Test { ..sound_test(), withdrawal: withdrawn_by("ann") }
+  expect is_allowed_as(role, "ann", current => current.tests.put(3, withdrawn_test))
 }
 
 test "a test isn't deleted, and keeps its earlier readings" {
