@@ -128,9 +128,12 @@ table test_rules(action: TestAction, is_own: Bool, is_office: Bool, is_reexamine
 
 fn test_refusal(db: State, user: User, saved: Test, action: TestAction) -> Str? {
   if saved.withdrawal is not none { return "That test has been withdrawn." }
+
+  // A technician who moves to the office gives up their readings.
+  may_record = refusal(roles.with_rank(user.role), :record_tests) is none
   test_rules(
     action,
-    is_own: saved.technician_id == user.id,
+    is_own: saved.technician_id == user.id and may_record,
     is_office: user.role >= Role.office.rank(),
     is_reexamined: verdicts.worst_failure(saved, checks(db, user)) is not none,
   )
