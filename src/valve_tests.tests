@@ -7,6 +7,7 @@ import ./main { play }
 import ./people { invited }
 import ./valves { add_valve, details_of }
 import ./verdicts { day }
+import ./reviews
 
 // Olga is in the office, and Ann is a technician. There's a gauge G-1, and a valve V-1 whose
 // minimum is 2 psi.
@@ -99,6 +100,20 @@ test "a report has its gauge's last good check before the test, and not since" w
     expect shop.ann.send(Server.valve_tests.report(shop.record(20, 3.0))).gauge_checked_on
       == day(10)
     expect shop.ann.send(Server.valve_tests.report(shop.record(4, 3.0))).gauge_checked_on is none
+  })
+}
+
+test "a recalled pass's report doesn't give the repair as its gauge's last good check"
+    with scenarios {
+  play(() => {
+    shop = open_shop()
+    _ = pass_gauge(shop.olga, shop.gauge, 10)
+    number = shop.record(50, 2.1)
+    failure = fail_gauge(shop.olga, shop.gauge, each(50, 40), 0.3)
+    _ = pass_gauge(shop.olga, shop.gauge, 50)
+    expect shop.verdict(number) is :recalled
+    expect shop.ann.send(Server.reviews.of_check(failure))?.since == day(10)
+    expect shop.ann.send(Server.valve_tests.report(number)).gauge_checked_on == day(10)
   })
 }
 
