@@ -80,14 +80,13 @@ export query of_valve(user: User, db: State, valve_id: Text) -> List<ListedTest>
 
 export query report(user: User, db: State, number: Int) -> Report {
   (test, all_checks) = (access.test(db, user, number), access.checks(db, user))
-  good_checks = all_checks.filter(check => check.result is :good)
   Report {
     test: listed(db, user, test, all_checks),
     valve: access.valve(db, user, test.valve_id).details,
     note: test.note,
     recorded_at: test.recorded_at,
     good_through: calendar.year_after(test.day),
-    gauge_checked_on: verdicts.last_check(test.gauge_id, good_checks, test.day)?.day,
+    gauge_checked_on: verdicts.checked_on(test, all_checks),
     failure: verdicts.worst_failure(test, all_checks).map(check => checks.shown(db, user, check)),
     later_test: later_test(db, user, test).map(later => listed(db, user, later, all_checks)),
     corrections: shown_corrections(test),

@@ -153,6 +153,24 @@ pub fn last_check(gauge_id: Str, checks: [Check], day: Date) -> Check? {
     .max_by(check => check.place())
 }
 
+// The day of the gauge's last good check before `test`, which its report gives.
+pub fn checked_on(test: Test, checks: [Check]) -> Date? {
+  // A check that's no earlier than a failure vouches for none of the tests that it reexamines.
+  spec vouching = checks.filter(good => {
+    good.is_good_for(test.gauge_id) and good.day <= test.day and every failure in checks {
+      if reaches(failure, test, checks) { good.day < failure.day }
+    }
+  })
+
+  claim if result is some(day) {
+    any good in vouching { good.day == day }
+  }
+
+  claim every good in vouching { result is some(day) and good.day <= day }
+
+  last_check(test.gauge_id, checks.filter(check => check.result is :good), test.day)?.day
+}
+
 // Whether the gauge had failed by `day`, and hadn't passed again.
 pub fn had_failed(gauge_id: Str, checks: [Check], day: Date) -> Bool {
   claim if result {
