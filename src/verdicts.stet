@@ -168,7 +168,11 @@ pub fn checked_on(test: Test, checks: [Check]) -> Date? {
 
   claim every good in vouching { result is some(day) and good.day <= day }
 
-  last_check(test.gauge_id, checks.filter(check => check.result is :good), test.day)?.day
+  checks
+    .filter(good => good.is_good_for(test.gauge_id) and good.day <= test.day)
+    .filter(good => not checks.any(it => it.day <= good.day and reaches(it, test, checks)))
+    .map(good => good.day)
+    .max()
 }
 
 // Whether the gauge had failed by `day`, and hadn't passed again.
