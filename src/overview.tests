@@ -49,6 +49,21 @@ test "a technician finds a valve in service by typing, to record its test"
   })
 }
 
+test "typing a whole serial number picks that valve, though others begin with it"
+    with scenarios, test_tabs {
+  play(() => {
+    shop = open_shop()
+    _ = shop.record(20, 3.0)
+    for n in 10..20 { _ = add_valve(shop.olga, "V-{n}") }
+    tab = shop.ann.open_tab("/")
+    tab.click("Record a test")
+    expect becomes_true(5s, () => tab.count(role(:option)) == 8)
+    tab.type("Customer, address or serial number", "V-1")
+    tab.press("enter")
+    expect tab.texts(css("main hgroup p")) == ["Cafe V-1 · Valve V-1 · 1 Mill Road"]
+  })
+}
+
 test "a new office is told how to begin" with scenarios, test_tabs {
   play(() => {
     expect signed_in("admin").open_tab("/").is_visible("Add your gauges")
