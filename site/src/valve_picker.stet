@@ -46,7 +46,8 @@ view ValvePicker(on.close) {
   </dialog.Dialog>
 }
 
-// The most urgent come first, since they're the likeliest to have just been tested.
+// A valve whose whole serial number was typed comes first. Then come the most urgent, since they're
+// the likeliest to have just been tested.
 fn best_matches(all_valves: [ListedValve], typed: Str) -> List<ListedValve> {
   words = typed.split(' ').list()
   var found = all_valves.filter(valve => {
@@ -54,7 +55,12 @@ fn best_matches(all_valves: [ListedValve], typed: Str) -> List<ListedValve> {
     valve.status is not :retired and words.all(word => text_search.contains(text, word))
   })
 
-  found.sort_by(valve => Int(valve.status))
+  found.sort_by(valve => (-typed_size(valve.details.serial, typed), Int(valve.status)))
   found.truncate(most_offered)
   found
+}
+
+// This is 0 unless all of `serial` was typed. Its size lets "RP 3" come before "3".
+fn typed_size(serial: Str, typed: Str) -> Int {
+  if text_search.contains(" {typed} ", " {serial.trim()} ") { serial.trim().size } else { 0 }
 }
