@@ -122,6 +122,16 @@ test "the list has each valve's status and dates, and can be narrowed" with scen
   })
 }
 
+test "sorted by the next test, those that are due now come before those in date"
+    with scenarios, test_tabs {
+  play(() => {
+    shop = shop_with_every_status()
+    _ = shop.record(-300, 3.0, valve: shop.olga.send(Server.valves.list())[1].id)
+    expect cells(shop.ann.open_tab("/valves?sort=due_on"), 5)
+      == ["Feb 28, 2027", "Now", "Now", "Now", "Mar 6, 2027", "Jan 30, 2028", "—"]
+  })
+}
+
 test "a valve becomes overdue at midnight in the office's time zone" with scenarios {
   play_in_zone("PST8", () => {
     shop = open_shop()
