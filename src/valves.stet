@@ -35,8 +35,14 @@ fn listed(id: Str, valve: Valve, latest: Test?, checks: [Check], today: Date) ->
     if latest is some(test) and verdicts.verdict(test, checks) is :passed | :stands {
       result.due_on == calendar.year_after(test.day)
     } else {
-      result.due_on is none
+      result.due_on == today
     }
+  }
+
+  // The lists are sorted by this date, so no valve that needs a test waits behind one that's safe.
+  claim if result.status is not :retired {
+    result.due_on is some(day)
+      and if result.status is :in_date | :due_soon { day >= today } else { day <= today }
   }
 
   status = if valve.is_retired { Status.retired } else { standing.status(latest, checks, today) }
