@@ -18,7 +18,7 @@ pub data ListedValve {
   details: ValveDetails,
   status: Status,
   tested_on: Date?,
-  due_on: Date?,  // none unless it's in service, and has a pass that counts
+  due_on: Date?,  // today if it has no pass that counts, and none if it's retired
 }
 
 pub ListedValve is fields.Fields
@@ -46,8 +46,12 @@ fn listed(id: Str, valve: Valve, latest: Test?, checks: [Check], today: Date) ->
   }
 
   status = if valve.is_retired { Status.retired } else { standing.status(latest, checks, today) }
-  has_pass = status is :in_date | :due_soon | :overdue
-  due_on = if has_pass { latest.map(test => calendar.year_after(test.day)) } else { none }
+  due_on: Date? = match status {
+    :in_date | :due_soon | :overdue => latest.map(test => calendar.year_after(test.day))
+    :retest | :failed | :untested => today
+    :retired => none
+  }
+
   ListedValve { id, details: valve.details, status, tested_on: latest?.day, due_on }
 }
 
