@@ -47,6 +47,16 @@ test "the office adds a valve with its kind's usual minimum, and edits it"
   })
 }
 
+test "choosing a kind doesn't replace a minimum that was typed" with scenarios, test_tabs {
+  play(() => {
+    tab = invited("olga", :office).0.open_tab("/valves")
+    tab.click("Add a valve")
+    tab.type("Minimum (psi)", "5")
+    tab.type("Kind", "Double check")
+    expect tab.value("Minimum (psi)") == "5"
+  })
+}
+
 test "no two valves share a serial number, and an edit doesn't undo another" with scenarios {
   play(() => {
     (olga, _) = invited("olga", :office)
