@@ -1,6 +1,7 @@
 import test_tabs { css, role }
 import server/scenarios { TestClient, anonymous, wait }
 import ../share/pressure { Pressure }
+import ../share/valve_kinds { ValveKind }
 import ./account { joined }
 import ./checks { fail_gauge }
 import ./gauges { add_gauge }
@@ -54,6 +55,43 @@ test "choosing a kind doesn't replace a minimum that was typed" with scenarios, 
     tab.type("Minimum (psi)", "5")
     tab.type("Kind", "Double check")
     expect tab.value("Minimum (psi)") == "5"
+  })
+}
+
+type Entry = minimum(Text) | kind(ValveKind)
+
+test "a new valve's minimum is the last one typed, or else its kind's usual one"
+    with scenarios, test_tabs {
+  set_time_limit(2m)
+  play(() => {
+    tab = invited("olga", :office).0.open_tab("/valves")
+
+    // A minimum that's typed may be just what the form would have suggested.
+    entries: List<Entry> = [
+      :minimum("1.00"), :minimum("5.00"), :kind(:double_check), :kind(:reduced_pressure),
+    ]
+    for first in entries {
+      for second in entries {
+        tab.click("Add a valve")
+        var typed: Text? = none, usual = "2.00"
+        for entry in [copy first, copy second, :kind(:vacuum_breaker), :kind(:reduced_pressure)] {
+          match entry {
+            :minimum(text) => {
+              tab.type("Minimum (psi)", text)
+              typed = text
+            }
+            :kind(kind) => {
+              tab.type("Kind", kind.label)
+              usual = "{kind.usual_minimum}"
+            }
+          }
+
+          expect tab.value("Minimum (psi)") == (typed else usual)
+        }
+
+        tab.click("Cancel")
+      }
+    }
   })
 }
 
