@@ -39,7 +39,7 @@ Nobody joins without an invitation. Everyone who is signed in sees all the valve
 
 ## Other rules that a user would notice
 - Pressures are in psi, to two decimal places, from 0 to 200. Dates begin in 2000.
-- Each valve has its own minimum, which the office sets. A test keeps the minimum that the valve had when it was recorded.
+- Each valve has its own minimum, which the office sets. A new valve's form suggests its kind's usual one until one is typed. A test keeps the minimum that the valve had when it was recorded.
 - A pass is good through the same date a year later, or February 28 for one on February 29. A valve is "due soon" from 30 days before that. A gauge's check falls due in the same way.
 - A valve that's failed, recalled or never tested is due "Now", which sorts as today.
 - "Today" is the date in the server's time zone.

@@ -46,8 +46,10 @@ pub view EditValveDialog(id: Text, details: ValveDetails, on.close) {
 }
 
 view ValveFields(edit valve: Draft<ValveDetails>, suggests_minimum: Bool) {
+  var has_typed_minimum = false
+
   fn suggest_minimum() {
-    if suggests_minimum and @valve.kind.value() is some(kind) {
+    if suggests_minimum and not @has_typed_minimum and @valve.kind.value() is some(kind) {
       @valve.minimum.set(kind.usual_minimum)
     }
   }
@@ -66,6 +68,6 @@ view ValveFields(edit valve: Draft<ValveDetails>, suggests_minimum: Bool) {
         for kind in ValveKind.all { <option value={kind.name}>{kind.label}</option> }
       </select>
     </label>
-    <Field label="Minimum (psi)" inputmode="decimal" value={edit @valve.minimum} required/>
+    <Field label="Minimum (psi)" inputmode="decimal" value={edit @valve.minimum} required on.input={@has_typed_minimum = true}/>
   </div>
 }
