@@ -18,14 +18,14 @@ ADMIN = {"email": "admin@example.com", "password": "a-long-password"}
 cookie = ""
 
 
-def send(path, arguments):
+def send(path, arguments, status=200):
     connection = http.client.HTTPConnection("127.0.0.1", PORT, timeout=60)
     headers = {"content-type": "application/json", "cookie": cookie}
     connection.request("POST", f"/_calls/{path}", json.dumps(arguments), headers)
     reply = connection.getresponse()
     body = reply.read()
     connection.close()
-    assert reply.status == 200, (path, reply.status, body)
+    assert reply.status == status, (path, reply.status, body)
     return reply, json.loads(body)
 
 
@@ -68,9 +68,9 @@ def add_valve(n, gauges):
         call("valve_tests/record", valve_id=valve, entry=entry)
 
 
-def timed(path, **arguments):
+def timed(path, status=200, **arguments):
     start = time.monotonic()
-    result = call(path, **arguments)
+    result = send(path, arguments, status)[1]
     seconds = time.monotonic() - start
     print(f"{path}: {seconds * 1000:.0f} ms")
     assert seconds < MOST_SECONDS
@@ -96,6 +96,7 @@ def play():
     assert len(timed("valves/list")) == VALVES
     assert timed("test_log/page", query={})["total"] == VALVES * YEARS
     assert timed("test_log/page", query={"search": "v-2999", "sort": "customer"})["total"] == YEARS
+    timed("test_log/page", 400, query={"filter": ",".join(f"gauge:{n}" for n in range(100_000))})
 
 
 settings = {"ADMIN_EMAIL": ADMIN["email"], "ADMIN_PASSWORD": ADMIN["password"], "DATA": "data"}
