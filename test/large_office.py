@@ -77,6 +77,18 @@ def timed(path, status=200, **arguments):
     return result
 
 
+def try_long_queries(gauges):
+    """However long any text of the log's query is, it's quickly answered or refused."""
+    for count, status in [(2_500, 200), (10_000, 400), (100_000, 400)]:
+        for part, item in [("search", "w{} "), ("filter", "gauge:{},"), ("sort", "f{},")]:
+            text = "".join(item.format(n) for n in range(count))
+            timed("test_log/page", status, query={part: text})
+
+    # An office may tick every one of 600 gauges.
+    ticked = ",".join(f"gauge:{id}" for id in gauges + [f"{n:032}" for n in range(600 - GAUGES)])
+    assert timed("test_log/page", query={"filter": ticked})["total"] == VALVES * YEARS
+
+
 def play():
     sign_in()
     gauges = [add_gauge(n) for n in range(GAUGES)]
@@ -96,7 +108,7 @@ def play():
     assert len(timed("valves/list")) == VALVES
     assert timed("test_log/page", query={})["total"] == VALVES * YEARS
     assert timed("test_log/page", query={"search": "v-2999", "sort": "customer"})["total"] == YEARS
-    timed("test_log/page", 400, query={"filter": ",".join(f"gauge:{n}" for n in range(100_000))})
+    try_long_queries(gauges)
 
 
 settings = {"ADMIN_EMAIL": ADMIN["email"], "ADMIN_PASSWORD": ADMIN["password"], "DATA": "data"}
