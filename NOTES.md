@@ -56,4 +56,5 @@ Nobody joins without an invitation. Everyone who is signed in sees all the valve
 - A gauge whose yearly check is overdue, or that has never had one, may be used, with a warning. If it later fails, those tests are reexamined.
 - No two valves share a serial number, and nor do two gauges, whatever the capitals.
 - "Which valve?" offers eight at most: one whose whole serial number was typed, and then the most urgent.
+- The log of tests refuses a search and filters of over 30,000 bytes, which is more than 600 ticked boxes.
 - A retired valve or gauge keeps its history, and takes no new tests. A retired valve is never due, and isn't on the retest list. A retired gauge can still be checked.

@@ -1,4 +1,5 @@
 // Every test ever recorded. That grows by the year, so the page is sent one page of it at a time.
+import calls
 import text_search
 import extra/data_table { FilterOption, Query, ServerPage }
 import extra/text_order
@@ -8,7 +9,14 @@ import ./account
 import ./state { State }
 import ./valve_tests { ListedTest }
 
+// The work grows faster than the query does. This leaves room to tick 600 gauges or technicians.
+const most_query_bytes = 30_000
+
 export query page(user: User, db: State, query: Query) -> ServerPage<ListedTest> {
+  if query.search.size + query.filter.size + query.sort.size > most_query_bytes {
+    fail calls.invalid("That search is too long.")
+  }
+
   checks = access.checks(db, user)
   (gauge_ids, technician_ids) = (query.filter_values("gauge"), query.filter_values("technician"))
   (verdicts, words) = (query.filter_values("verdict"), query.search_words())
