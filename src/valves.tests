@@ -109,6 +109,20 @@ test "no two valves share a serial number, and an edit doesn't undo another" wit
   })
 }
 
+test "a phone number is a link just when a phone can dial it as it is" with scenarios, test_tabs {
+  play(() => {
+    (olga, _) = invited("olga", :office)
+    (phone, links) =
+      each(("+1 (555) 010-0100", 1), ("555-0100 ext. 44", 0), ("555-0100 or 555-0199", 0))
+    id = olga.send(Server.valves.add(ValveDetails { ..details_of("V-1"), phone }))
+    tab = olga.open_tab("/valves/{id}")
+    expect tab.is_visible(phone) and tab.count(css(".facts a")) == links
+    if links == 1 {
+      expect tab.attribute(css(".facts a"), "href") == "tel:+15550100100"
+    }
+  })
+}
+
 test "editing a retired valve leaves it retired" with scenarios {
   play(() => {
     shop = open_shop()
