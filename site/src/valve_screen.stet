@@ -67,7 +67,13 @@ view ValveFacts(valve: ListedValve) {
     <Fact label="Minimum">"{details.minimum} psi"</Fact>
     if not details.location.is_blank() { <Fact label="Where on the site">{details.location}</Fact> }
     if not details.phone.is_blank() {
-      <Fact label="Phone"><a href="tel:{details.phone}">{details.phone}</a></Fact>
+      <Fact label="Phone">
+        if Href.tel(details.phone) is some(link) {
+          <a href={link}>{details.phone}</a>
+        } else {
+          "{details.phone}"
+        }
+      </Fact>
     }
   </dl>
 }
