@@ -5,7 +5,7 @@ import ./checks { NewCheck, fail_gauge }
 import ./main { play }
 import ./reviews { busy_shop }
 import ./valve_tests { NewTest, cells, open_shop }
-import ./valves { add_valve }
+import ./valves { add_valve, details_of }
 import ./verdicts { day }
 
 test "the list has each valve once, however many failures reach it" with scenarios, test_tabs {
@@ -21,6 +21,16 @@ test "the list has each valve once, however many failures reach it" with scenari
       "Margin 0.00, error 0.30 psi", "G-1 failed on Feb 19, 2027",
     ]
     expect tab.texts(css("nav .badge")) == ["2"]
+  })
+}
+
+test "the list shows the whole of a customer's phone number" with scenarios, test_tabs {
+  play(() => {
+    shop = open_shop()
+    details = ValveDetails { ..details_of("V-2"), phone: "+1 (555) 010-0100" }
+    _ = shop.record(20, 2.1, valve: shop.olga.send(Server.valves.add(details)))
+    _ = fail_gauge(shop.olga, shop.gauge, 50, 0.3)
+    expect not shop.ann.open_tab("/retests").overflows_horizontally(css("tbody td"))
   })
 }
 
