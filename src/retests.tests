@@ -1,10 +1,13 @@
+import calls { Edit }
 import tasks
 import test_tabs { css }
 import server/scenarios { anonymous, becomes_true, kill, start }
 import ./checks { NewCheck, fail_gauge }
+import ./gauges { add_gauge }
 import ./main { play }
+import ./people { invited }
 import ./reviews { busy_shop }
-import ./valve_tests { NewTest, cells, open_shop }
+import ./valve_tests { NewTest, Shop, cells, open_shop }
 import ./valves { add_valve, details_of }
 import ./verdicts { day }
 
@@ -110,5 +113,33 @@ test "a failure is saved once through a crash, and the list lasts through a rest
     start([])
     expect shop.ann.send(Server.checks.of_gauge(shop.gauge)).size == 1
     expect shop.ann.send(Server.retests.list()).map(it => it.test.valve) == ["V-1"]
+  })
+}
+
+test "no table cuts off a name, a serial number or a phone number" with scenarios, test_tabs {
+  set_time_limit(2m)
+  play(() => {
+    (name, serial) = ("Maximiliana Featherstonehaugh-Montgomery", "0123456789".repeat(4))
+    (ann, ann_id) = invited("ann")
+    (olga, _) = invited("olga", :office)
+    _ = olga.send(Server.people.rename(ann_id, Edit.of("ann", name)))
+    details = ValveDetails {
+      ..details_of(serial),
+      customer: name,
+      location: name,
+      phone: "+1 (555) 010-0100 ext. 4412",
+    }
+
+    valve = olga.send(Server.valves.add(details))
+    shop = Shop { olga, ann, gauge: add_gauge(olga, serial), valve }
+    (_, failure) = (shop.record(20, 2.1), fail_gauge(shop.olga, shop.gauge, 50, 0.3))
+    tab = shop.olga.open_tab("/")
+    for path in ["/", "/retests", "/valves", "/valves/{valve}", "/tests", "/checks/{failure}"] {
+      tab.visit(path)
+      for width in [1280, 390] {
+        tab.resize(width, 800)
+        expect not tab.overflows_horizontally(css("tbody td"))
+      }
+    }
   })
 }
