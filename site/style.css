@@ -12,7 +12,8 @@ main > :is(.alert, .lead, .facts, .tallies) + :is(dl, p, ul) { margin-block-star
 dialog.form-dialog { width: 34rem }
 .field-pair { display: grid; grid-template-columns: repeat(auto-fit, minmax(12rem, 1fr)); gap: 1rem; align-items: start }
 .choices { display: flex; gap: 1.5rem }
-.two-lines { display: grid; justify-items: start; min-width: 0; white-space: normal; overflow-wrap: break-word }
+.in-pane td { white-space: normal; overflow-wrap: break-word }
+.two-lines { display: grid; grid-template-columns: minmax(0, 1fr); justify-items: start; min-width: 0; white-space: normal; overflow-wrap: break-word }
 .two-lines > * { max-width: 100% }
 .two-lines small { color: var(--muted-foreground) }
 .cards { display: grid; grid-template-columns: repeat(auto-fill, minmax(18rem, 1fr)); gap: 1rem }
