@@ -1,7 +1,7 @@
 import calls { ExportCall }
 import tasks
 import test_tabs { css }
-import server/scenarios { TestClient }
+import server/scenarios { TestClient, wait }
 import ./account { joined, signed_in }
 import ./checks { fail_gauge }
 import ./main { play }
@@ -109,6 +109,20 @@ test "a technician can't raise or withdraw a reading once its gauge has failed" 
     shop.ann.send(correcting(clear, 8.0, 2.3))
     shop.olga.send(withdrawing(close, 2.2))
     expect shop.verdict(clear) is :recalled and shop.verdict(close) is :withdrawn
+  })
+}
+
+test "an open correction doesn't blame the gauge when the test is withdrawn"
+    with scenarios, test_tabs {
+  play(() => {
+    shop = open_shop()
+    number = shop.record(40, 2.5)
+    tab = shop.ann.open_tab("/tests/{number}")
+    tab.click("Correct the reading")
+    shop.olga.send(withdrawing(number, 2.5))
+    wait(3s)
+    expect tab.has_text(css("main"), "olga withdrew this")
+    expect not tab.has_text(css("form"), "Its gauge has failed")
   })
 }
 
