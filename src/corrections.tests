@@ -126,6 +126,27 @@ test "an open correction doesn't blame the gauge when the test is withdrawn"
   })
 }
 
+test "whatever happens while a correction is open, it says that the gauge failed just if it did"
+    with scenarios, test_tabs {
+  play(() => {
+    (bo, bo_id) = invited("bo")
+    shop = Shop { ..open_shop(), ann: bo }
+    number = shop.record(40, 2.5)
+    tab = bo.open_tab("/tests/{number}")
+    tab.click("Correct the reading")
+
+    has_failed = each(false, true)
+    if each(false, true) {
+      signed_in("admin").send(Server.people.set_role(bo_id, :office))
+    }
+
+    if each(false, true) { shop.olga.send(withdrawing(number, 2.5)) }
+    if has_failed { _ = fail_gauge(shop.olga, shop.gauge, 50, 0.3) }
+    wait(3s)
+    expect tab.has_text(css("form"), "Its gauge has failed") == has_failed
+  })
+}
+
 test "of several corrections made at once from one reading, one is saved" with scenarios {
   play(() => {
     shop = open_shop()
