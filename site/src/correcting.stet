@@ -31,7 +31,7 @@ pub view CorrectionButtons(report: Report) {
       >
         <p>
           "It's recorded as {report.test.reading} psi, which will stay on the report."
-          if not report.allowed.has(:raise) { " Its gauge has failed, so it can only be lowered." }
+          if report.failure is not none { " Its gauge has failed, so it can only be lowered." }
         </p>
         <Field label="Right reading (psi)" name="reading" inputmode="decimal" required/>
         <Field label="Reason" name="reason" required autocomplete="off"/>
