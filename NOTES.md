@@ -1,7 +1,13 @@
 # Notes
 
 ## Open questions
-- Should a late test with a gauge that has since failed take a valve off the retest list? A recalled reading can't be raised, but a technician can record a higher one as a new test, dated from the recalled one's day up to the day before the failure. If its margin survives the error, the valve leaves the list, and both tests stay on show. That follows from the rules below on late tests and newer tests, so it's allowed for now. Refusing it would also refuse honest late paperwork.
+Each of these is what the app does today. The first three can leave an unsound valve shown as in date.
+
+1. **Should a late test with a gauge that has since failed take a valve off the retest list?** A recalled reading can't be raised, but any technician can record a higher one as a new test, dated from the recalled one's day up to the day before the failure. If its margin survives the error, the valve leaves the list, and both tests stay on show. Refusing it would also refuse honest late paperwork. The app could instead save it, and keep the valve on the list until the office accepts it or the valve is tested with a good gauge.
+2. **Should a reading stay locked once a failure has reexamined it?** If the office withdraws a mistyped failure and then enters it again, a technician can raise a recalled reading in between, and it then stands. Entering the right failure first avoids that. The app could instead keep the lock, but then a failure entered for the wrong gauge would lock sound readings for good.
+3. **Should a failing reading be saved if its gauge was out of use?** A test that's entered late, for the day of the failure or after it, is refused until the gauge's next good check, even if the valve failed. The technician is told to test again, but the valve stays in date on its earlier pass, and is on no list. The app could instead save the reading, and list the valve as failed.
+4. **May two people have the same name?** A report gives only the name. So someone in the office can invite a second address of their own as a technician called Ann, and record tests that read as Ann's. The app could refuse a name that's taken, which would make two real Anns add an initial, or it could print a tester's number too.
+5. **Should the spreadsheet mark every serial number as text?** It marks those that look like numbers, such as 007, but a spreadsheet may read one such as MAR12 as a date. Marking them all would show a ' before each in Excel.
 
 ## Rules that always hold
 ### Who may do what
@@ -16,6 +22,8 @@ Nobody joins without an invitation. Everyone who is signed in sees all the valve
 | Add, edit or retire valves and gauges | no | yes | yes |
 | See email addresses, and invite, rename or disable technicians | no | yes | yes |
 | Give roles | no | no | yes |
+
+This goes by someone's role today, so a technician who moves to the office can't correct their old readings.
 
 ### The record
 - Only the office records gauge checks.
@@ -44,6 +52,7 @@ Nobody joins without an invitation. Everyone who is signed in sees all the valve
 - A valve that's failed, recalled or never tested is due "Now", which sorts as today.
 - "Today" is the date in the server's time zone.
 - Of two tests on one day, the one recorded later counts as later.
+- If a gauge is repaired on a later day than it failed, a test on the repair's day is reexamined just if it was recorded before the good check was.
 - A test can be entered late, for a day before its gauge failed. It's reexamined at once.
 - If several failed checks reach one test, it has to survive the largest error.
 - A valve leaves the retest list when it has a newer test. If that one fails, the valve is listed as failed instead.

@@ -35,7 +35,7 @@ pub TestIndexes is store.Indexes<Int, Test> {
   }
 }
 
-// Serial numbers that differ only in their capitals or spacing are the same.
+// Serial numbers that differ only in their capitals, or in spaces at their ends, are the same.
 pub fn serial_key(serial: Str) -> Text { unicode.name_key(serial) }
 
 const company = "company"
