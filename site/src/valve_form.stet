@@ -68,6 +68,12 @@ view ValveFields(edit valve: Draft<ValveDetails>, suggests_minimum: Bool) {
         for kind in ValveKind.all { <option value={kind.name}>{kind.label}</option> }
       </select>
     </label>
-    <Field label="Minimum (psi)" inputmode="decimal" value={edit @valve.minimum} required on.input={@has_typed_minimum = true}/>
+    <Field
+      label="Minimum (psi)"
+      inputmode="decimal"
+      value={edit @valve.minimum}
+      required
+      on.input={@has_typed_minimum = true}
+    />
   </div>
 }
