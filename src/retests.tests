@@ -55,18 +55,6 @@ test "a valve leaves the list when it's retested or retired" with scenarios, tes
   })
 }
 
-// NOTES.md asks whether this should stay so.
-test "a late test with the failed gauge takes a valve off the list if its pass survives"
-    with scenarios {
-  play(() => {
-    shop = open_shop()
-    (recalled, _) = (shop.record(20, 2.1), fail_gauge(shop.olga, shop.gauge, 50, 0.3))
-    expect shop.ann.send(Server.retests.count()) == 1
-    expect shop.verdict(shop.record(each(20, 49), 3.0)) is :stands
-    expect shop.ann.send(Server.retests.count()) == 0 and shop.verdict(recalled) is :recalled
-  })
-}
-
 test "the spreadsheet has the list, and isn't for strangers" with scenarios {
   play(() => {
     shop = busy_shop()

@@ -1,0 +1,152 @@
+// What can and can't be done to a valve once its gauge has failed. Each scene starts from `recall`.
+import test_tabs { css }
+import time
+import server/scenarios { TestClient, move_clock }
+import ../share/pressure { Pressure }
+import ../share/results { Status, Verdict }
+import ./account { joined, signed_in }
+import ./checks { NewCheck }
+import ./corrections { correcting }
+import ./gauges { add_gauge }
+import ./main { play }
+import ./people { invited }
+import ./records { Day }
+import ./valve_tests { NewTest }
+import ./valves { add_valve }
+import ./retests
+
+// A day of 2026, such as "07-01".
+fn date(month_and_day: Str) -> Day {
+  time.Date.parse("2026-{month_and_day}") else panic("that's a date")
+}
+
+fn record(by: TestClient, valve: Str, gauge_id: Str, on: Str, reading: Pressure) -> Int {
+  by.send(Server.valve_tests.record(valve, NewTest { gauge_id, day: date(on), reading }))
+}
+
+// The check is a good one unless it has an error.
+fn check(by: TestClient, gauge: Str, on: Str, error: Pressure? = none) -> Int {
+  entry = NewCheck { day: date(on), result: if error is none { :good } else { :failed }, error }
+  by.send(Server.checks.record(gauge, entry))
+}
+
+data Recall {
+  olga: TestClient,
+  ann: TestClient,
+  bo: TestClient,
+  a: Text,
+  b: Text,
+  g: Text,
+  h: Text,
+  recalled: Int,
+  failure: Int,
+}
+
+// It's October 1, and gauges G and H had good checks on June 1. Ann read 2.10 on valve A with G on
+// July 1, and G failed on September 1 by 0.30. Valve B has never been tested. Each minimum is 2.
+fn recall() -> Recall {
+  move_clock(date("10-01").start_of_day() - time.date(Clock.now()).start_of_day())
+  ((olga, _), ann, bo) = (invited("olga", :office), joined("ann"), joined("bo"))
+  (a, b) = (add_valve(olga, "A"), add_valve(olga, "B"))
+  (g, h) = (add_gauge(olga, "G"), add_gauge(olga, "H"))
+  _ = (check(olga, g, "06-01"), check(olga, h, "06-01"))
+  (recalled, failure) = (record(ann, a, g, "07-01", 2.1), check(olga, g, "09-01", error: 0.3))
+  shop = Recall { olga, ann, bo, a, b, g, h, recalled, failure }
+  expect shop.olga.send(Server.account.today()) == date("10-01") and shop.retest_list() == ["A"]
+  shop
+}
+
+fn Recall.retest_list(self) -> List<Text> {
+  @olga.send(Server.retests.list()).map(it => it.test.valve)
+}
+
+fn Recall.status(self, valve: Str) -> Status { @olga.send(Server.valves.one(valve)).status }
+
+fn Recall.verdict(self, number: Int) -> Verdict {
+  @olga.send(Server.valve_tests.report(number)).test.verdict
+}
+
+// ## Late passes
+
+const retest_first =
+  "This valve needs a retest with a sound gauge. This paperwork can be entered afterwards."
+
+test "nobody's late pass with the failed gauge takes a valve off the list" with scenarios {
+  play(() => {
+    shop = recall()
+    (on, reading): (Str, Pressure) = (each("07-01", "08-31"), each(3.0, 2.0))
+    for by in [copy shop.ann, copy shop.bo, signed_in("admin")] {
+      expect record(by, shop.a, shop.g, on, reading) fails e and e.message == retest_first
+    }
+
+    expect shop.retest_list() == ["A"]
+    expect shop.olga.send(Server.valve_tests.of_valve(shop.a)).size == 1
+  })
+}
+
+test "a late pass is saved if it isn't the latest, or its valve isn't recalled or failed"
+    with scenarios {
+  play(() => {
+    shop = recall()
+    _ = record(shop.bo, shop.a, shop.g, "06-15", 3.0)
+    expect shop.verdict(record(shop.bo, shop.b, shop.g, "08-31", 3.0)) is :stands
+    expect shop.status(shop.b) is :in_date and shop.retest_list() == ["A"]
+  })
+}
+
+test "lowering a recalled pass to a failure doesn't let a late pass in" with scenarios {
+  play(() => {
+    shop = recall()
+    shop.ann.send(correcting(shop.recalled, 2.1, 1.99))
+    expect record(shop.ann, shop.a, shop.g, "08-31", 3.0) fails e and e.message == retest_first
+  })
+}
+
+test "a failed valve takes a late pass only once it has been retested" with scenarios {
+  play(() => {
+    shop = recall()
+    _ = record(shop.bo, shop.a, shop.g, "08-01", 1.5)
+    expect shop.status(shop.a) is :failed
+    expect record(shop.bo, shop.a, shop.g, "08-02", 3.0) fails e and e.message == retest_first
+    _ = record(shop.bo, shop.a, shop.h, "09-02", 2.1)
+    expect shop.status(shop.a) is :in_date
+    expect shop.verdict(record(shop.bo, shop.a, shop.g, "08-02", 3.0)) is :stands
+  })
+}
+
+test "a gauge that's repaired on the day it failed can retest a valve that day" with scenarios {
+  play(() => {
+    shop = recall()
+    _ = check(shop.olga, shop.g, "09-01")
+    expect record(shop.ann, shop.a, shop.g, "08-31", 3.0) fails e and e.message == retest_first
+    expect shop.verdict(record(shop.ann, shop.a, shop.g, "09-01", 3.0)) is :stands
+    expect shop.retest_list().is_empty()
+  })
+}
+
+test "another gauge's late pass waits just if that gauge's own failure reexamines it"
+    with scenarios {
+  play(() => {
+    shop = recall()
+    _ = (check(shop.olga, shop.h, "08-01"), check(shop.olga, shop.h, "09-20", error: 0.1))
+    expect record(shop.bo, shop.a, shop.h, "08-01", 3.0) fails e and e.message == retest_first
+    expect shop.verdict(record(shop.bo, shop.a, shop.h, "07-31", 3.0)) is :passed
+  })
+}
+
+test "the form says that a late pass has to wait, and then takes the retest"
+    with scenarios, test_tabs {
+  play(() => {
+    shop = recall()
+    tab = shop.bo.open_tab("/valves/{shop.a}/record")
+    tab.type("Reading (psi)", "3.00")
+    tab.type("Gauge", "G (Failed, don't use)")
+    tab.type("Date of the test", "2026-08-31")
+    tab.click("Record test")
+    expect tab.has_text(css("form"), retest_first)
+    tab.type("Gauge", "H")
+    tab.type("Date of the test", "2026-10-01")
+    tab.click("Record test")
+    expect tab.is_visible("Pass") and shop.retest_list().is_empty()
+  })
+}
