@@ -106,6 +106,15 @@ fn Model.needs_retest(self, reading: Reading) -> Bool {
   @status(reading.valve) is :retest and @latest(reading.valve) == reading
 }
 
+fn Model.has_to_wait(self, new: Reading) -> Bool {
+  if_saved = Model { ..self, readings: @readings + [new] }
+  later_failures = @history(new.gauge).filter(it => it.error > 0 and it.day > new.day)
+  @status(new.valve) is :retest | :failed
+    and new.tenths >= minimum
+    and if_saved.latest(new.valve) == new
+    and later_failures.any(it => if_saved.reexamined_by(it).has(new))
+}
+
 // ## The steps
 
 data Office { people: List<TestClient>, valves: List<Text>, gauges: List<Text> }
@@ -137,6 +146,7 @@ fn record_test(office: Office, edit model: Model, edit rng: Rng) {
     and not model.retired_valves[reading.valve]
     and not model.retired_gauges[reading.gauge]
     and not model.is_out_of_use(reading.gauge, reading.day)
+    and not model.has_to_wait(reading)
   entry = NewTest {
     gauge_id: office.gauges[reading.gauge],
     day: day(reading.day),

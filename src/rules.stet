@@ -2,6 +2,7 @@
 import time
 import server/private_rows
 import ./records { Check, Test, Valve, Withdrawal }
+import ./standing
 import ./state { State }
 import ./verdicts
 
@@ -57,6 +58,14 @@ pub fn recalls_are_not_dodged(before: State, after: State, is_office: Bool) -> B
     (some(was), some(test)) = (old_test, new_test) else return true
     verdicts.worst_failure(was, before.checks.all().values()) is none
       or (test.reading <= was.reading and (is_office or test.withdrawal == was.withdrawal))
+  })
+}
+
+pub fn late_passes_wait(before: State, after: State) -> Bool {
+  after.tests.all_changes(before.tests, (_, old_test, new_test) => {
+    (none, some(test)) = (old_test, new_test) else return true
+    saved = before.tests.all_with_key(it => it.valve, test.valve_id).values()
+    not standing.must_wait_for_retest(test, saved, before.checks.all().values())
   })
 }
 

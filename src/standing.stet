@@ -1,5 +1,6 @@
 // Where each valve stands, and which need retesting. Only a valve's latest test decides that.
 import time { Date }
+import ../share/pressure
 import ../share/results { Status }
 import ./calendar
 import ./records { Check, Test }
@@ -93,5 +94,56 @@ pub fn status(latest: Test?, checks: [Check], today: Date) -> Status {
       :due_soon => :due_soon
       :overdue => :overdue
     }
+  }
+}
+
+// Whether a new test has to wait for its valve's retest. `tests` are those that are saved already.
+// A failure on the test's own day doesn't hold it up, since the gauge may have been repaired first.
+pub fn must_wait_for_retest(test: Test, tests: [Test], checks: [Check]) -> Bool {
+  // No other late paperwork is held up.
+  claim if result {
+    test.reading >= test.minimum
+      and is_recalled_or_failed(test.valve_id, tests, checks)
+      and is_reexamined_by_a_later_day(test, checks)
+      and every saved in tests {
+        saved.valve_id != test.valve_id or saved.withdrawal is not none or saved.day <= test.day
+      }
+  }
+
+  latest_by_valve = latest_tests(tests)
+  latest = latest_by_valve.get(test.valve_id) else return false
+  pressure.passes(test.reading, test.minimum)
+    and latest.day <= test.day
+    and verdicts.verdict(latest, checks) is :recalled | :failed
+    and checks.any(failure => failure.day > test.day and verdicts.reaches(failure, test, checks))
+}
+
+spec fn is_recalled_or_failed(valve_id: Str, tests: [Test], checks: [Check]) -> Bool {
+  latest_tests(tests).get(valve_id) is some(latest)
+    and verdicts.verdict(latest, checks) is :recalled | :failed
+}
+
+spec fn is_reexamined_by_a_later_day(test: Test, checks: [Check]) -> Bool {
+  any failure in checks {
+    test.day < failure.day and verdicts.reaches(failure, test, checks)
+  }
+}
+
+// ## The harm that must never happen
+
+// No test that a later day's failure already reexamines is let in to clear a recalled or failed
+// valve, whatever its day and its reading.
+pub proof fn late_paperwork_clears_no_valve(
+  test: Test,
+  before: [Test],
+  after: [Test],
+  checks: [Check],
+) {
+  require after == before + [test] and before.all_distinct(saved => saved.number)
+  require test.withdrawal is none and is_reexamined_by_a_later_day(test, checks)
+  require not must_wait_for_retest(test, before, checks)
+
+  claim if is_recalled_or_failed(test.valve_id, before, checks) {
+    is_recalled_or_failed(test.valve_id, after, checks)
   }
 }

@@ -159,6 +159,12 @@ pub State is saved_state.Stored {
     )
     proved require kept_recalls
 
+    kept_waiting = tx.keeps_rule(
+      "a pass that a later day's failure reexamines clears no recalled or failed valve",
+      rules.late_passes_wait(before, after),
+    )
+    proved require kept_waiting
+
     kept_fit =
       tx.keeps_rule("a gauge that has failed isn't used", rules.gauges_were_fit(before, after))
     proved require kept_fit

@@ -53,7 +53,10 @@ fn is_allowed(user_id: Str, make_edit: fn(edit State)) -> Bool {
 }
 
 fn is_allowed_as(role: Role, user_id: Str, make_edit: fn(edit State)) -> Bool {
-  before = sample_state()
+  is_allowed_from(sample_state(), role, user_id, make_edit)
+}
+
+fn is_allowed_from(before: State, role: Role, user_id: Str, make_edit: fn(edit State)) -> Bool {
   var after = copy before
   var tx = saved_state.fake_tx(user_id, day(60).start_of_day(), role.rank())
   after.last_number = 99  // so that the edit may use any number from 6 to this
@@ -190,6 +193,15 @@ test "a reexamined reading isn't raised, and only the office withdraws it" {
   expect may_save("ann", corrected(test, 2.1)) and not may_save("ann", corrected(test, 3.0))
 
   expect may_withdraw("olga", test) and not may_withdraw("ann", test)
+}
+
+test "a pass that a later day's failure reexamines clears no recalled or failed valve" {
+  var before = sample_state()
+  latest = test_on(12, each(1.9, 2.5, 2.6), number: 5)
+  before.tests.insert(5, latest)
+  late = test_on(each(11, 12, 19), each(1.9, 2.0, 3.0))
+  expect is_allowed_from(before, :technician, "ann", current => current.tests.put(50, late))
+    == (latest.reading == 2.6 or late.day == day(11) or late.reading == 1.9)
 }
 
 test "a retired valve or gauge takes no new tests, but its record can still be kept" {
