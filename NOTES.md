@@ -3,7 +3,6 @@
 ## Open questions
 Each of these is what the app does today. The first three can leave an unsound valve shown as in date.
 
-1. **Should a late test with a gauge that has since failed take a valve off the retest list?** A recalled reading can't be raised, but any technician can record a higher one as a new test, dated from the recalled one's day up to the day before the failure. If its margin survives the error, the valve leaves the list, and both tests stay on show. Refusing it would also refuse honest late paperwork. The app could instead save it, and keep the valve on the list until the office accepts it or the valve is tested with a good gauge.
 2. **Should a reading stay locked once a failure has reexamined it?** If the office withdraws a mistyped failure and then enters it again, a technician can raise a recalled reading in between, and it then stands. Entering the right failure first avoids that. The app could instead keep the lock, but then a failure entered for the wrong gauge would lock sound readings for good.
 3. **Should a failing reading be saved if its gauge was out of use?** A test that's entered late, for the day of the failure or after it, is refused until the gauge's next good check, even if the valve failed. The technician is told to test again, but the valve stays in date on its earlier pass, and is on no list. The app could instead save the reading, and list the valve as failed.
 4. **May two people have the same name?** A report gives only the name. So someone in the office can invite a second address of their own as a technician called Ann, and record tests that read as Ann's. The app could refuse a name that's taken, which would make two real Anns add an initial, or it could print a tester's number too.
@@ -42,6 +41,7 @@ This goes by someone's role today, so a technician who moves to the office can't
 - The error counts against every pass, whether the gauge read high or low. The office enters its size.
 - A failed test never becomes a pass because of a gauge's error.
 - A valve is on the retest list if its latest test is a recalled pass, and it's on that list once. An earlier pass doesn't cover it, since the recalled reading may really have been a failure.
+- While a valve needs a retest or is failed, a pass that would become its latest test is refused if a failure dated after that pass's day would reexamine it. This binds admins too. The paperwork can be entered once the valve has been retested.
 - A gauge that has failed can't be used until it has a good check.
 - Nobody gets a valve off the retest list by raising its reading: a reexamined reading can only be lowered, and only the office can withdraw it.
 
@@ -53,7 +53,7 @@ This goes by someone's role today, so a technician who moves to the office can't
 - "Today" is the date in the server's time zone.
 - Of two tests on one day, the one recorded later counts as later.
 - If a gauge is repaired on a later day than it failed, a test on the repair's day is reexamined just if it was recorded before the good check was.
-- A test can be entered late, for a day before its gauge failed. It's reexamined at once.
+- A test can be entered late, for a day before its gauge failed, unless it's a pass that has to wait for a retest. It's reexamined at once.
 - If several failed checks reach one test, it has to survive the largest error.
 - A valve leaves the retest list when it has a newer test. If that one fails, the valve is listed as failed instead.
 - A withdrawn test or check counts for nothing, and can't be brought back. Withdrawing a failed check restores the passes that it recalled.

@@ -10,7 +10,7 @@ import ./access { TestAction }
 import ./account
 import ./calendar
 import ./checks { ShownCheck, ShownWithdrawal }
-import ./records { Check, Day, Note, Test }
+import ./records { Check, Day, Note, Test, Valve }
 import ./roles { Role }
 import ./standing
 import ./state { State }
@@ -134,6 +134,11 @@ export mutation record(
     and (old db).gauges.row(entry.gauge_id)?.is_retired == false
     and not verdicts.had_failed(entry.gauge_id, access.checks(old db, user), entry.day)
     and entry.day <= calendar.today(now, zone)
+    and not must_wait_for_retest(
+      old db,
+      user,
+      next_test(old db, user, now, valve_id, access.open_valve(user, stored), entry),
+    )
 
   claim if user.role == Role.technician.rank() or user.role == Role.admin.rank() {
     succeeds == is_valid
@@ -154,9 +159,21 @@ export mutation record(
   calendar.check_has_come(entry.day, calendar.today(now, zone))
   check_gauge_was_fit(db, user, entry.gauge_id, entry.day)
 
+  test = next_test(db, user, now, valve_id, valve, entry)
+  if must_wait_for_retest(db, user, test) {
+    fail calls.invalid(
+      "This valve needs a retest with a sound gauge. This paperwork can be entered afterwards."
+    )
+  }
+
   number = db.take_number()
-  db.tests.insert(number, Test {
-    number,
+  db.tests.insert(number, test)
+  number
+}
+
+fn next_test(db: State, user: User, now: Now, valve_id: Str, valve: Valve, entry: NewTest) -> Test {
+  Test {
+    number: db.last_number + 1,
     day: entry.day,
     valve_id,
     gauge_id: entry.gauge_id,
@@ -165,9 +182,12 @@ export mutation record(
     reading: entry.reading,
     note: entry.note,
     recorded_at: now,
-  })
+  }
+}
 
-  number
+fn must_wait_for_retest(db: State, user: User, test: Test) -> Bool {
+  saved = access.tests_of_valve(db, user, test.valve_id)
+  standing.must_wait_for_retest(test, saved, access.checks(db, user))
 }
 
 fn check_gauge_was_fit(db: State, user: User, gauge_id: Str, day: Date) {
