@@ -1,12 +1,12 @@
 // What can and can't be done to a valve once its gauge has failed. Each scene starts from `recall`.
 import test_tabs { css }
 import time
-import server/scenarios { TestClient, move_clock }
+import server/scenarios { TestClient, kill, move_clock, start }
 import ../share/pressure { Pressure }
 import ../share/results { Status, Verdict }
 import ./account { joined, signed_in }
 import ./checks { NewCheck }
-import ./corrections { correcting }
+import ./corrections { correcting, withdrawing }
 import ./gauges { add_gauge }
 import ./main { play }
 import ./people { invited }
@@ -148,5 +148,70 @@ test "the form says that a late pass has to wait, and then takes the retest"
     tab.type("Date of the test", "2026-10-01")
     tab.click("Record test")
     expect tab.is_visible("Pass") and shop.retest_list().is_empty()
+  })
+}
+
+// ## Withdrawn failures
+
+const record_again = "The office can withdraw the test, so that it can be recorded again."
+
+fn Recall.withdraw_failure(self) { @olga.send(Server.checks.withdraw(@failure, "Mistyped")) }
+
+test "withdrawing a failure restores its passes, and keeps them locked" with scenarios {
+  play(() => {
+    shop = recall()
+    shop.withdraw_failure()
+    expect shop.status(shop.a) is :in_date
+    for call in [correcting(shop.recalled, 2.1, 3.0), withdrawing(shop.recalled, 2.1)] {
+      expect shop.ann.send(call) fails e
+        and e.message.contains(record_again)
+        and not e.message.contains("fail")
+    }
+
+    shop.ann.send(correcting(shop.recalled, 2.1, 2.05))
+    shop.ann.send(correcting(record(shop.ann, shop.b, shop.g, "08-01", 2.1), 2.1, 2.5))
+    _ = check(shop.olga, shop.g, "09-01", error: 0.4)
+    expect shop.retest_list() == ["A"]
+  })
+}
+
+test "a correction says how to get past a withdrawn failure's lock, and that works"
+    with scenarios, test_tabs {
+  play(() => {
+    shop = recall()
+    shop.withdraw_failure()
+    tab = shop.ann.open_tab("/tests/{shop.recalled}")
+    expect not tab.is_visible("Withdraw")
+    tab.click("Correct the reading")
+    expect tab.has_text(css("form"), record_again) and not tab.screen().contains("fail")
+
+    each(shop.olga, signed_in("admin")).send(withdrawing(shop.recalled, 2.1))
+    expect shop.verdict(record(shop.ann, shop.a, shop.g, "07-01", 3.0)) is :passed
+  })
+}
+
+test "a failure that's entered again is the reason for the lock" with scenarios {
+  play(() => {
+    shop = recall()
+    shop.withdraw_failure()
+    _ = check(shop.olga, shop.g, "09-01", error: 0.4)
+    expect shop.ann.send(correcting(shop.recalled, 2.1, 3.0)) fails e
+      and e.message == "Its gauge has failed, so this reading can only be lowered."
+  })
+}
+
+test "a withdrawn failure locks just what was recorded before, whatever the server's clock does"
+    with scenarios {
+  play(() => {
+    (shop, admin, step) = (recall(), signed_in("admin"), each(0s, -30s, -1h))
+    earlier = record(admin, shop.b, shop.g, "08-01", 2.1)
+    move_clock(step)
+    shop.withdraw_failure()
+    move_clock(step)
+    later = record(admin, shop.b, shop.g, "08-01", 2.1)
+    kill()
+    start([])
+    expect admin.send(correcting(earlier, 2.1, 3.0)) fails e and e.message.contains(record_again)
+    admin.send(correcting(later, 2.1, 3.0))
   })
 }
