@@ -36,7 +36,14 @@ data Reading {
 }
 
 // A good check has an error of 0.
-data Certificate { number: Int, day: Int, gauge: Int, error: Int, counts: Bool = true }
+data Certificate {
+  number: Int,
+  day: Int,
+  gauge: Int,
+  error: Int,
+  counts: Bool = true,
+  readings_when_withdrawn: List<Int> = [],  // their numbers
+}
 
 data Model {
   readings: List<Reading> = [],
@@ -79,6 +86,14 @@ fn Model.reexamined_by(self, failure: Certificate) -> List<Reading> {
 fn Model.worst_error(self, reading: Reading) -> Int {
   failures = @history(reading.gauge).filter(it => it.error > 0 and @reexamined_by(it).has(reading))
   failures.map(it => it.error).max() else 0
+}
+
+fn Model.is_locked(self, reading: Reading) -> Bool {
+  @certificates.any(it => {
+    it.error > 0
+      and @reexamined_by(it).has(reading)
+      and (it.counts or it.readings_when_withdrawn.has(reading.number))
+  })
 }
 
 fn Model.verdict(self, reading: Reading) -> Verdict {
@@ -186,14 +201,17 @@ fn withdraw_check(office: Office, edit model: Model, edit rng: Rng) {
   is_valid = by is :olga and model.certificates[at].counts
   call = Server.checks.withdraw(model.certificates[at].number, "Wrong gauge")
   expect_answer(office.client(by).post_call(call), is_valid)
-  if is_valid { model.certificates[at].counts = false }
+  if is_valid {
+    model.certificates[at].counts = false
+    model.certificates[at].readings_when_withdrawn = numbers(model.readings)
+  }
 }
 
 fn change_test(office: Office, edit model: Model, edit rng: Rng) {
   if model.readings.is_empty() { return }
   (at, by, tenths) = (rng.below(model.readings.size), pick(edit rng, Person.all), 19 + rng.below(6))
   was = copy model.readings[at]
-  is_free = by == was.by and model.worst_error(was) == 0
+  is_free = by == was.by and not model.is_locked(was)
   if rng.below(3) == 0 {
     is_valid = was.counts and (by is :olga or is_free)
     expect_answer(office.client(by).post_call(withdrawing(was.number, psi(was.tenths))), is_valid)

@@ -77,8 +77,16 @@ pub data Check {
   withdrawal: Withdrawal? = none,
 } where result is :good or error > 0
 
-// A record that was made in error stays on show, but counts for nothing.
-pub data Withdrawal { reason: Reason, by_id: Text, at: Moment }
+// A record that was made in error stays on show, but counts toward no verdict.
+pub data Withdrawal {
+  reason: Reason,
+  by_id: Text,
+  at: Moment,
+
+  // The newest record's number at the time, which says what came first even if the clock is set
+  // back. Earlier releases didn't save it.
+  last_number: Int? = none,
+}
 
 // Where a record comes in time. Of two on one day, the one that was recorded later counts as later.
 pub fn Test.place(self) -> (time.Date, Int) { (@day, @number) }

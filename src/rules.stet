@@ -53,10 +53,19 @@ pub fn numbers_rise(before: State, after: State) -> Bool {
     and after.tests.all_new_values(before.tests, test => test.number, it => last < it <= newest)
 }
 
+// A withdrawn failure goes by this number to tell which tests it still locks.
+pub fn withdrawals_are_placed(before: State, after: State) -> Bool {
+  after.checks.all_new_values(
+    before.checks,
+    check => check.withdrawal,
+    it => it is none or it?.last_number == before.last_number,
+  )
+}
+
 pub fn recalls_are_not_dodged(before: State, after: State, is_office: Bool) -> Bool {
   after.tests.all_changes(before.tests, (_, old_test, new_test) => {
     (some(was), some(test)) = (old_test, new_test) else return true
-    verdicts.worst_failure(was, before.checks.all().values()) is none
+    verdicts.lock(was, before.checks.all().values()) is :unlocked
       or (test.reading <= was.reading and (is_office or test.withdrawal == was.withdrawal))
   })
 }

@@ -152,11 +152,15 @@ pub State is saved_state.Stored {
       tx.keeps_rule("records are numbered in the order of entry", rules.numbers_rise(before, after))
     proved require kept_order
 
-    not_dodged = rules.recalls_are_not_dodged(before, after, is_office)
-    kept_recalls = tx.keeps_rule(
-      "a reexamined reading isn't raised, and only the office withdraws it",
-      not_dodged,
+    kept_placed = tx.keeps_rule(
+      "a check's withdrawal says which records came before it",
+      rules.withdrawals_are_placed(before, after),
     )
+    proved require kept_placed
+
+    not_dodged = rules.recalls_are_not_dodged(before, after, is_office)
+    kept_recalls =
+      tx.keeps_rule("a locked reading isn't raised, and only the office withdraws it", not_dodged)
     proved require kept_recalls
 
     kept_waiting = tx.keeps_rule(

@@ -45,7 +45,9 @@ fn sample_state() -> State {
   sample
 }
 
-fn withdrawn_by(user_id: Str) -> Withdrawal { Withdrawal { ..withdrawn, by_id: user_id } }
+fn withdrawn_by(user_id: Str) -> Withdrawal {
+  Withdrawal { ..withdrawn, by_id: user_id, last_number: 5 }
+}
 
 // Returns whether the rules let `user_id` make this edit to the sample.
 fn is_allowed(user_id: Str, make_edit: fn(edit State)) -> Bool {
@@ -97,7 +99,7 @@ test "only the office records gauge checks" {
 }
 
 test "a check can be withdrawn, but not deleted or rewritten" {
-  withdrawn_check = Check { ..failed_on(20, 0.5), withdrawal: withdrawn }
+  withdrawn_check = Check { ..failed_on(20, 0.5), withdrawal: withdrawn_by("olga") }
   expect is_allowed("olga", current => current.checks.put(2, withdrawn_check))
   anns_withdrawal = Check { ..withdrawn_check, withdrawal: withdrawn_by("ann") }
   expect not is_allowed("ann", current => current.checks.put(2, anns_withdrawal))
@@ -193,6 +195,22 @@ test "a reexamined reading isn't raised, and only the office withdraws it" {
   expect may_save("ann", corrected(test, 2.1)) and not may_save("ann", corrected(test, 3.0))
 
   expect may_withdraw("olga", test) and not may_withdraw("ann", test)
+}
+
+test "a withdrawn failure still locks the readings that were recorded before" {
+  var before = sample_state()
+  before.checks.put(2, Check { ..failed_on(20, 0.5), withdrawal: withdrawn_by("olga") })
+  test = test_on(10, 2.2, number: each(5, 6))
+  before.tests.insert(test.number, test)
+  changed = each(corrected(test, 3.0), Test { ..test, withdrawal: withdrawn_by("ann") })
+  expect is_allowed_from(before, :technician, "ann", it => it.tests.put(test.number, changed))
+    == (test.number == 6)
+}
+
+test "a check's withdrawal says which records came before it" {
+  last_number: Int? = each(none, 4, 5, 6)
+  check = Check { ..failed_on(20, 0.5), withdrawal: Withdrawal { ..withdrawn, last_number } }
+  expect is_allowed("olga", current => current.checks.put(2, check)) == (last_number == 5)
 }
 
 test "a pass that a later day's failure reexamines clears no recalled or failed valve" {

@@ -4,7 +4,7 @@
 import time { Date }
 import ../share/pressure
 import ../share/results { Verdict }
-import ./records { Check, Test }
+import ./records { Check, Test, Withdrawal }
 
 // Whether `failure` has `test` reexamined. It reaches its gauge's tests in both directions, as far
 // as a good check, since a failed gauge may stay in use until its certificate arrives. `checks` may
@@ -199,6 +199,37 @@ pub fn had_failed(gauge_id: Str, checks: [Check], day: Date) -> Bool {
   last_check(gauge_id, checks, day)?.result == :failed
 }
 
+// What locks a test, so that its reading can't be raised and only the office can withdraw it.
+pub type Lock = unlocked | failure | withdrawn_failure
+
+pub fn lock(test: Test, checks: [Check]) -> Lock {
+  claim (result is :failure) == (any failure in checks { reaches(failure, test, checks) })
+
+  // A withdrawn failure locks no test that it never reached, or that was recorded afterwards.
+  claim if result is :withdrawn_failure {
+    any failure in checks {
+      failure.withdrawal is some(withdrawal)
+        and test.number <= (withdrawal.last_number else test.number)
+        and reaches(Check { ..failure, withdrawal: none }, test, checks)
+    }
+  }
+
+  if worst_failure(test, checks) is not none { return :failure }
+  is_still_locked = checks.any(check => {
+    was_withdrawn_after(check, test) and reaches(Check { ..check, withdrawal: none }, test, checks)
+  })
+
+  if is_still_locked { :withdrawn_failure } else { :unlocked }
+}
+
+fn was_withdrawn_after(check: Check, test: Test) -> Bool {
+  withdrawal = check.withdrawal else return false
+  match withdrawal.last_number {
+    some(last) => test.number <= last
+    none => test.number < check.number or test.recorded_at <= withdrawal.at
+  }
+}
+
 // ## The harm that must never happen
 
 // If a gauge is found to be off, and no good check is known to have come between a test and that,
@@ -250,6 +281,22 @@ pub proof fn a_larger_error_clears_no_valve(
   }
 
   claim if verdict(test, before) is :recalled { verdict(test, after) is :recalled }
+}
+
+// Withdrawing a check unlocks no test that had been recorded by then.
+pub proof fn a_withdrawal_unlocks_nothing(
+  test: Test,
+  before: [Check],
+  after: [Check],
+  was: Check,
+  withdrawal: Withdrawal,
+) {
+  require was.withdrawal is none and withdrawal.last_number is some(last) and test.number <= last
+  require after.has(Check { ..was, withdrawal })
+  require every check in before { check == was or after.has(check) }
+  require every check in after { check == Check { ..was, withdrawal } or before.has(check) }
+
+  claim if lock(test, before) is not :unlocked { lock(test, after) is not :unlocked }
 }
 
 // No pass that's dated while its gauge was out of use escapes reexamination, however it came to be
