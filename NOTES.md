@@ -3,7 +3,6 @@
 ## Open questions
 Each of these is what the app does today. The first three can leave an unsound valve shown as in date.
 
-2. **Should a reading stay locked once a failure has reexamined it?** If the office withdraws a mistyped failure and then enters it again, a technician can raise a recalled reading in between, and it then stands. Entering the right failure first avoids that. The app could instead keep the lock, but then a failure entered for the wrong gauge would lock sound readings for good.
 3. **Should a failing reading be saved if its gauge was out of use?** A test that's entered late, for the day of the failure or after it, is refused until the gauge's next good check, even if the valve failed. The technician is told to test again, but the valve stays in date on its earlier pass, and is on no list. The app could instead save the reading, and list the valve as failed.
 4. **May two people have the same name?** A report gives only the name. So someone in the office can invite a second address of their own as a technician called Ann, and record tests that read as Ann's. The app could refuse a name that's taken, which would make two real Anns add an initial, or it could print a tester's number too.
 5. **Should the spreadsheet mark every serial number as text?** It marks those that look like numbers, such as 007, but a spreadsheet may read one such as MAR12 as a date. Marking them all would show a ' before each in Excel.
@@ -43,7 +42,8 @@ This goes by someone's role today, so a technician who moves to the office can't
 - A valve is on the retest list if its latest test is a recalled pass, and it's on that list once. An earlier pass doesn't cover it, since the recalled reading may really have been a failure.
 - While a valve needs a retest or is failed, a pass that would become its latest test is refused if a failure dated after that pass's day would reexamine it. This binds admins too. The paperwork can be entered once the valve has been retested.
 - A gauge that has failed can't be used until it has a good check.
-- Nobody gets a valve off the retest list by raising its reading: a reexamined reading can only be lowered, and only the office can withdraw it.
+- Nobody gets a valve off the retest list by raising its reading: a reexamined reading can only be lowered, and only the office or an admin can withdraw it. Such a test is *locked*.
+- Withdrawing a failure never lets anyone raise a reading that it had locked. It still locks the tests that it reaches, apart from those recorded after the withdrawal.
 
 ## Other rules that a user would notice
 - Pressures are in psi, to two decimal places, from 0 to 200. Dates begin in 2000.
@@ -56,7 +56,9 @@ This goes by someone's role today, so a technician who moves to the office can't
 - A test can be entered late, for a day before its gauge failed, unless it's a pass that has to wait for a retest. It's reexamined at once.
 - If several failed checks reach one test, it has to survive the largest error.
 - A valve leaves the retest list when it has a newer test. If that one fails, the valve is listed as failed instead.
-- A withdrawn test or check counts for nothing, and can't be brought back. Withdrawing a failed check restores the passes that it recalled.
+- A withdrawn test or check counts toward no result, and can't be brought back. Withdrawing a failed check restores the passes that it recalled.
+- A withdrawn failure reaches as far as it would if it still counted, so a good check that's entered or withdrawn later moves its lock too.
+- Where only a withdrawn failure locks a test, the app doesn't say that its gauge has failed, but that the office can withdraw the test so that it can be recorded again. That's so even if the failure was entered for the wrong gauge.
 - A correction changes only the reading. For the wrong valve, gauge or date, withdraw the test and record it again.
 - A report shows the valve's details and the technician's name as they are today, and says so if a later test has replaced it.
 - Technicians can't set their own names. Someone in the office can, and only an admin renames anyone else who isn't a technician.

@@ -8,7 +8,7 @@ import ./records { Check, Gauge, Test, Valve }
 import ./roles
 import ./roles { Role }
 import ./state { State }
-import ./verdicts
+import ./verdicts { Lock }
 
 pub type Action = record_tests | keep_valves | keep_gauges | record_checks | manage_people
 
@@ -118,12 +118,14 @@ pub fn test(db: State, _user: User, number: Int) -> Test {
 pub type TestAction = correct | raise | withdraw
 
 // The first row that matches wins.
-table test_rules(action: TestAction, is_own: Bool, is_office: Bool, is_reexamined: Bool) -> Str? {
-  :correct or :raise | false | _     | _    => "Only the technician who took a reading can correct it."
-  :raise             | _     | _     | true => "Its gauge has failed, so this reading can only be lowered."
-  :withdraw          | false | false | _    => "Only its technician or the office can withdraw a test."
-  :withdraw          | _     | false | true => "Its gauge has failed, so only the office can withdraw this test."
-  _                  | _     | _     | _    => none
+table test_rules(action: TestAction, is_own: Bool, is_office: Bool, lock: Lock) -> Str? {
+  :correct or :raise | false | _     | _                  => "Only the technician who took a reading can correct it."
+  :raise             | _     | _     | :failure           => "Its gauge has failed, so this reading can only be lowered."
+  :raise             | _     | _     | :withdrawn_failure => "A withdrawn check still locks this reading, so it can only be lowered. The office can withdraw the test, so that it can be recorded again."
+  :withdraw          | false | false | _                  => "Only its technician or the office can withdraw a test."
+  :withdraw          | _     | false | :failure           => "Its gauge has failed, so only the office can withdraw this test."
+  :withdraw          | _     | false | :withdrawn_failure => "A withdrawn check still locks this reading. The office can withdraw the test, so that it can be recorded again."
+  _                  | _     | _     | _                  => none
 }
 
 fn test_refusal(db: State, user: User, saved: Test, action: TestAction) -> Str? {
@@ -135,7 +137,7 @@ fn test_refusal(db: State, user: User, saved: Test, action: TestAction) -> Str? 
     action,
     is_own: saved.technician_id == user.id and may_record,
     is_office: user.role >= Role.office.rank(),
-    is_reexamined: verdicts.worst_failure(saved, checks(db, user)) is not none,
+    lock: verdicts.lock(saved, checks(db, user)),
   )
 }
 

@@ -120,6 +120,6 @@ export mutation withdraw(user: User, edit db: State, now: Now, number: Int, reas
   access.permit(user, :record_checks)
   var check = access.check(db, user, number)
   if check.withdrawal is not none { fail calls.invalid("That check has already been withdrawn.") }
-  check.withdrawal = Withdrawal { reason, by_id: user.id, at: now }
+  check.withdrawal = Withdrawal { reason, by_id: user.id, at: now, last_number: db.last_number }
   db.checks.put(number, check)
 }

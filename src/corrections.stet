@@ -46,6 +46,6 @@ export mutation withdraw(
 ) {
   var test = access.test_to_change(db, user, number, :withdraw)
   seen.check_unchanged(test.reading)
-  test.withdrawal = Withdrawal { reason, by_id: user.id, at: now }
+  test.withdrawal = Withdrawal { reason, by_id: user.id, at: now, last_number: db.last_number }
   db.tests.put(number, test)
 }

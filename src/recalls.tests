@@ -190,6 +190,17 @@ test "a correction says how to get past a withdrawn failure's lock, and that wor
   })
 }
 
+test "the office is told that a failure's tests stay locked, before withdrawing it"
+    with scenarios, test_tabs {
+  play(() => {
+    shop = recall()
+    number = each(shop.failure, check(shop.olga, shop.h, "09-01"))
+    tab = shop.olga.open_tab("/checks/{number}")
+    tab.click("Withdraw")
+    expect tab.has_text(css("form"), "stay locked") == (number == shop.failure)
+  })
+}
+
 test "a failure that's entered again is the reason for the lock" with scenarios {
   play(() => {
     shop = recall()

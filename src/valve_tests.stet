@@ -15,7 +15,7 @@ import ./roles { Role }
 import ./standing
 import ./state { State }
 import ./valves { ValveDetails }
-import ./verdicts
+import ./verdicts { Lock }
 
 pub data NewTest { gauge_id: Text, day: Day, reading: Pressure, note: Note = "" }
 
@@ -47,6 +47,7 @@ pub data Report {
   later_test: ListedTest?,  // the valve's latest, if that came after this one
   corrections: List<ShownCorrection>,
   withdrawal: ShownWithdrawal?,
+  lock: Lock,
   allowed: List<TestAction>,
 }
 
@@ -91,6 +92,7 @@ export query report(user: User, db: State, number: Int) -> Report {
     later_test: later_test(db, user, test).map(later => listed(db, user, later, all_checks)),
     corrections: shown_corrections(test),
     withdrawal: test.withdrawal.map(it => checks.shown_withdrawal(db, it)),
+    lock: verdicts.lock(test, all_checks),
     allowed: access.allowed_on_test(db, user, test),
   }
 }

@@ -13,6 +13,7 @@ view CheckScreen(number: Int) at "/checks/{number}" in Shell {
   live review = await Server.reviews.of_check(number)
   live allowed = await Server.account.allowed()
   live outcome = if @check.result is :good { "passed" } else { "failed" }
+  live lock_notice = if @check.result is :good { "" } else { " Those it reexamined stay locked." }
 
   <title>"Check of {@check.gauge}"</title>
   <header>
@@ -25,7 +26,7 @@ view CheckScreen(number: Int) at "/checks/{number}" in Shell {
     if @allowed.has(:record_checks) and @check.withdrawal is none {
       <WithdrawButton
         noun="check"
-        detail="The gauge's tests will be judged as if this check had never been made."
+        detail="The gauge's tests will be judged as if this check had never been made.{@lock_notice}"
         on.withdraw={await Server.checks.withdraw(number, value)}
       />
     }

@@ -31,7 +31,11 @@ pub view CorrectionButtons(report: Report) {
       >
         <p>
           "It's recorded as {report.test.reading} psi, which will stay on the report."
-          if report.failure is not none { " Its gauge has failed, so it can only be lowered." }
+          if report.lock is :failure { " Its gauge has failed, so it can only be lowered." }
+          if report.lock is :withdrawn_failure and report.withdrawal is none {
+            " A withdrawn check still locks it, so it can only be lowered."
+            " The office can withdraw the test, so that it can be recorded again."
+          }
         </p>
         <Field label="Right reading (psi)" name="reading" inputmode="decimal" required/>
         <Field label="Reason" name="reason" required autocomplete="off"/>
