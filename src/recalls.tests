@@ -226,3 +226,46 @@ test "a withdrawn failure locks just what was recorded before, whatever the serv
     admin.send(correcting(later, 2.1, 3.0))
   })
 }
+
+// ## Failing readings
+
+test "a gauge that's out of use can fail a valve, but not pass it" with scenarios, test_tabs {
+  play(() => {
+    shop = recall()
+    _ = record(shop.ann, shop.b, shop.h, "07-01", 3.0)
+    tab = shop.ann.open_tab("/valves/{shop.b}/record")
+    tab.type("Reading (psi)", "2.00")
+    tab.type("Gauge", "G (Failed, don't use)")
+    tab.type("Date of the test", each("2026-09-02", "2026-09-01"))
+    tab.click("Record test")
+    expect tab.has_text(css("form"), "That gauge had failed its check by then.")
+    tab.type("Reading (psi)", "1.99")
+    tab.click("Record test")
+    expect tab.is_visible("Fail") and tab.is_visible("1.99 psi")
+    expect shop.status(shop.b) is :failed and shop.retest_list() == ["A"]
+    tab.visit("/gauges/{shop.g}")
+    expect tab.is_visible("Failed, don't use")
+
+    number = shop.ann.send(Server.valve_tests.of_valve(shop.b))[0].number
+    for call in [correcting(number, 1.99, 3.0), withdrawing(number, 1.99)] {
+      expect shop.ann.send(call) fails e and e.message.starts_with("Its gauge has failed")
+    }
+
+    shop.olga.send(Server.gauges.set_retired(shop.g, true))
+    expect record(shop.ann, shop.b, shop.g, "09-02", 1.99) fails e
+      and e.message == "The office has retired that gauge."
+  })
+}
+
+test "a failing reading is one below its own valve's minimum, and a retired valve takes none"
+    with scenarios {
+  play(() => {
+    shop = recall()
+    (low, high) = (add_valve(shop.olga, "Low", 1.0), add_valve(shop.olga, "High", 5.0))
+    expect record(shop.ann, low, shop.g, "09-02", 1.2) fails e and e.message.contains("had failed")
+    expect shop.verdict(record(shop.ann, high, shop.g, "09-02", 4.99)) is :failed
+    shop.olga.send(Server.valves.set_retired(high, true))
+    expect record(shop.ann, high, shop.g, "09-02", 1.2) fails e
+      and e.message == "The office has retired this valve."
+  })
+}
