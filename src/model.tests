@@ -160,7 +160,7 @@ fn record_test(office: Office, edit model: Model, edit rng: Rng) {
     and reading.day <= today
     and not model.retired_valves[reading.valve]
     and not model.retired_gauges[reading.gauge]
-    and not model.is_out_of_use(reading.gauge, reading.day)
+    and (reading.tenths < minimum or not model.is_out_of_use(reading.gauge, reading.day))
     and not model.has_to_wait(reading)
   entry = NewTest {
     gauge_id: office.gauges[reading.gauge],

@@ -86,12 +86,13 @@ pub fn days_have_come(before: State, after: State, now: Moment) -> Bool {
     and after.tests.all_new_values(before.tests, test => test.day, day => day <= latest)
 }
 
-pub fn gauges_were_fit(before: State, after: State) -> Bool {
+// This covers a failing reading that's corrected to a pass, as well as a new pass.
+pub fn passes_had_fit_gauges(before: State, after: State) -> Bool {
   after.tests.all_new_values(
     before.tests,
-    test => (test.gauge_id, test.day),
-    ((gauge_id, day)) => {
-      not verdicts.had_failed(gauge_id, after.checks.all().values(), day)
+    test => (test.gauge_id, test.day, test.reading < test.minimum),
+    ((gauge_id, day, is_failing)) => {
+      is_failing or not verdicts.had_failed(gauge_id, after.checks.all().values(), day)
     },
   )
 }

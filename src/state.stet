@@ -169,8 +169,10 @@ pub State is saved_state.Stored {
     )
     proved require kept_waiting
 
-    kept_fit =
-      tx.keeps_rule("a gauge that has failed isn't used", rules.gauges_were_fit(before, after))
+    kept_fit = tx.keeps_rule(
+      "a gauge that has failed passes no valve",
+      rules.passes_had_fit_gauges(before, after),
+    )
     proved require kept_fit
 
     in_service = rules.nothing_retired_is_used(before, after)

@@ -139,6 +139,16 @@ test "a test has a real valve and its minimum, a fit gauge and its own number" {
   expect not is_allowed("ann", current => current.tests.put(51, test_on(15, 3.0)))
 }
 
+test "a gauge that has failed passes no valve, by a new test or by a correction" {
+  failing = test_on(each(20, 21), 1.99)
+  expect may_save("ann", failing) and not may_save("ann", Test { ..failing, reading: 2.0 })
+
+  var before = sample_state(), after = sample_state()
+  before.tests.insert(50, failing)
+  after.tests.insert(50, corrected(failing, 2.0))
+  expect not rules.passes_had_fit_gauges(before, after)
+}
+
 test "a test isn't dated in the future" {
   test = Test { ..test_on(each(60, 61), 3.0), gauge_id: "sound" }
   expect may_save("ann", test) == (test.day == day(60))

@@ -134,7 +134,8 @@ export mutation record(
   spec is_valid = (old db).valves.row(valve_id) is some(stored)
     and not access.open_valve(user, stored).is_retired
     and (old db).gauges.row(entry.gauge_id)?.is_retired == false
-    and not verdicts.had_failed(entry.gauge_id, access.checks(old db, user), entry.day)
+    and (entry.reading < access.open_valve(user, stored).details.minimum
+      or not verdicts.had_failed(entry.gauge_id, access.checks(old db, user), entry.day))
     and entry.day <= calendar.today(now, zone)
     and not must_wait_for_retest(
       old db,

@@ -205,6 +205,9 @@ pub type Lock = unlocked | failure | withdrawn_failure
 pub fn lock(test: Test, checks: [Check]) -> Lock {
   claim (result is :failure) == (any failure in checks { reaches(failure, test, checks) })
 
+  // So a failing reading from a gauge that was out of use can't be raised to a pass.
+  claim if had_failed(test.gauge_id, checks, test.day) { result is :failure }
+
   // A withdrawn failure locks no test that it never reached, or that was recorded afterwards.
   claim if result is :withdrawn_failure {
     any failure in checks {
