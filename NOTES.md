@@ -1,9 +1,8 @@
 # Notes
 
 ## Open questions
-Each of these is what the app does today. The first three can leave an unsound valve shown as in date.
+Each of these is what the app does today.
 
-3. **Should a failing reading be saved if its gauge was out of use?** A test that's entered late, for the day of the failure or after it, is refused until the gauge's next good check, even if the valve failed. The technician is told to test again, but the valve stays in date on its earlier pass, and is on no list. The app could instead save the reading, and list the valve as failed.
 4. **May two people have the same name?** A report gives only the name. So someone in the office can invite a second address of their own as a technician called Ann, and record tests that read as Ann's. The app could refuse a name that's taken, which would make two real Anns add an initial, or it could print a tester's number too.
 5. **Should the spreadsheet mark every serial number as text?** It marks those that look like numbers, such as 007, but a spreadsheet may read one such as MAR12 as a date. Marking them all would show a ' before each in Excel.
 
@@ -41,7 +40,7 @@ This goes by someone's role today, so a technician who moves to the office can't
 - A failed test never becomes a pass because of a gauge's error.
 - A valve is on the retest list if its latest test is a recalled pass, and it's on that list once. An earlier pass doesn't cover it, since the recalled reading may really have been a failure.
 - While a valve needs a retest or is failed, a pass that would become its latest test is refused if a failure dated after that pass's day would reexamine it. This binds admins too. The paperwork can be entered once the valve has been retested.
-- A gauge that has failed can't be used until it has a good check.
+- A gauge that has failed is out of use until it has a good check. No pass is accepted from it for those days, and no failing reading is refused for that reason. Such a reading is a failed test like any other, and is reexamined.
 - Nobody gets a valve off the retest list by raising its reading: a reexamined reading can only be lowered, and only the office or an admin can withdraw it. Such a test is *locked*.
 - Withdrawing a failure never lets anyone raise a reading that it had locked. It still locks the tests that it reaches, apart from those recorded after the withdrawal.
 

@@ -20,7 +20,7 @@ pub data ShownGauge {
 }
 
 fn shown(id: Str, gauge: Gauge, checks: [Check], today: Date) -> ShownGauge {
-  // A gauge in service is shown as failed just when today's tests with it would be refused.
+  // A gauge in service is shown as failed just when today's passes with it would be refused.
   claim (result.condition is :retired) == gauge.is_retired
   claim if not gauge.is_retired {
     (result.condition is :failed) == verdicts.had_failed(id, checks, today)

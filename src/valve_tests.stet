@@ -160,9 +160,9 @@ export mutation record(
   valve = access.valve(db, user, valve_id)
   if valve.is_retired { fail calls.invalid("The office has retired this valve.") }
   calendar.check_has_come(entry.day, calendar.today(now, zone))
-  check_gauge_was_fit(db, user, entry.gauge_id, entry.day)
 
   test = next_test(db, user, now, valve_id, valve, entry)
+  check_gauge_was_fit(db, user, test)
   if must_wait_for_retest(db, user, test) {
     fail calls.invalid(
       "This valve needs a retest with a sound gauge. This paperwork can be entered afterwards."
@@ -193,12 +193,14 @@ fn must_wait_for_retest(db: State, user: User, test: Test) -> Bool {
   standing.must_wait_for_retest(test, saved, access.checks(db, user))
 }
 
-fn check_gauge_was_fit(db: State, user: User, gauge_id: Str, day: Date) {
-  if access.gauge(db, user, gauge_id).is_retired {
+fn check_gauge_was_fit(db: State, user: User, test: Test) {
+  if access.gauge(db, user, test.gauge_id).is_retired {
     fail calls.invalid("The office has retired that gauge.", field: "gauge_id")
   }
 
-  if verdicts.had_failed(gauge_id, access.checks(db, user), day) {
+  // Refusing a failing reading would leave its valve in date.
+  if not pressure.passes(test.reading, test.minimum) { return }
+  if verdicts.had_failed(test.gauge_id, access.checks(db, user), test.day) {
     fail calls.invalid(
       "That gauge had failed its check by then. Test the valve again with another.",
       field: "gauge_id",
