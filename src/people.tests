@@ -1,4 +1,5 @@
-import test_tabs { open_tab }
+import tasks
+import test_tabs { css, open_tab }
 import server/scenarios { TestClient, anonymous, checkpoint }
 import ./account { mailed_code, signed_in }
 import ./main { play }
@@ -106,5 +107,84 @@ test "the office renames themselves, and an admin renames anyone" with scenarios
     _ = admin.send(Server.people.rename(ada_id, Edit.of("ada", "Ada Lin")))
     expect admin.send(Server.people.list()).map(it => it.name).sorted()
       == ["Ada Lin", "Admin", "Olga Kay"]
+  })
+}
+
+// ## Names
+
+const name_is_taken = "Someone else has that name. Add an initial, so that reports tell them apart."
+
+test "nobody is given another's name, whether they're active, disabled or invited" with scenarios {
+  play(() => {
+    ((olga, _), (_, ann_id), (_, bo_id)) = (invited("olga", :office), invited("ann"), invited("bo"))
+    olga.send(Server.people.invite("Élise", "elise@example.com", :technician))
+    if each(false, true) { olga.send(Server.people.set_disabled(ann_id, true)) }
+    staff = each(olga, signed_in("admin"))
+    names: List<UserName> = [" ANN ", "ann", "éLISE"]
+    for name in names {
+      expect staff.send(Server.people.invite(name, "new@example.com", :technician)) fails e
+        and e.message == name_is_taken
+      expect staff.send(Server.people.rename(bo_id, Edit.of("bo", name))) fails e
+        and e.message == name_is_taken
+    }
+
+    expect olga.send(Server.people.list()).size == 5
+    expect olga.send(Server.people.rename(ann_id, Edit.of("ann", "ANN"))) == "ANN"
+  })
+}
+
+test "an invitation can be sent again, but not under another's name" with scenarios {
+  play(() => {
+    ((olga, _), _) = (invited("olga", :office), invited("ann"))
+    var code = ""
+    for _ in 0..2 {
+      since = checkpoint()
+      olga.send(Server.people.invite("Ann B", "annb@example.com", :technician))
+      code = mailed_code("annb", since)
+    }
+
+    expect olga.send(Server.people.invite("Ann", "annb@example.com", :technician)) fails e
+      and e.message == name_is_taken
+    anonymous().send(Server.reset.set_password(code, "a-password"))
+    expect signed_in("annb").send(Server.account.my_name()) == "Ann B"
+  })
+}
+
+test "of several invitations at once under one name, one holds it until it's withdrawn"
+    with scenarios {
+  play(() => {
+    admin = signed_in("admin")
+    replies = tasks.map_index(3, i => {
+      admin.post_call(Server.people.invite("Cy", "cy{i}@example.com", :technician))
+    })
+
+    expect replies.map(reply => reply.status()).sorted() == [200, 400, 400]
+    first = replies.find_where(reply => reply.status() == 200) else panic("one was saved")
+    admin.send(Server.people.withdraw(id_of(admin, "cy{first}")))
+    admin.send(Server.people.invite("Cy", "cy@example.com", :technician))
+  })
+}
+
+test "both forms suggest an initial, and then take one" with scenarios, test_tabs {
+  play(() => {
+    ((olga, _), _, _) = (invited("olga", :office), invited("ann"), invited("bo"))
+    tab = olga.open_tab("/people")
+    tab.click("Invite someone")
+    tab.type("Their name", " ANN ")
+    tab.type("Their email", "annb@example.com")
+    tab.click("Invite")
+    expect tab.has_text(css("form"), name_is_taken)
+    tab.type("Their name", "Ann B")
+    tab.click("Invite")
+
+    tab.click("Change bo@example.com")
+    tab.click("Rename")
+    tab.type("Name, as it's printed on reports", "ann b")
+    tab.click("Save")
+    expect tab.has_text(css("form"), name_is_taken)
+    tab.type("Name, as it's printed on reports", "Ann C")
+    tab.click("Save")
+    expect olga.send(Server.people.list()).map(it => it.name).sorted()
+      == ["Admin", "Ann B", "Ann C", "ann", "olga"]
   })
 }
