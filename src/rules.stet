@@ -1,5 +1,6 @@
 // The longer conditions of the rules in state.stet.
 import time
+import unicode
 import server/private_rows
 import ./records { Check, Test, Valve, Withdrawal }
 import ./standing
@@ -29,6 +30,17 @@ fn is_only_corrected(was: Test, after: Test?) -> Bool {
     and test.corrections.last() is some(latest)
     and latest.was == was.reading
     and test.corrections[..test.corrections.size - 1] == was.corrections
+}
+
+// A name that's shared already may stay so. An admin who is added at start-up sets their own first
+// name, which is never refused.
+pub fn names_stay_apart(before: State, after: State, user_id: Str) -> Bool {
+  after.names.all_changes(before.names, (id, was, now) => {
+    key = unicode.name_key(now else return true)
+    is_exempt = if was is some(name) { unicode.name_key(name) == key } else { id == user_id }
+    is_exempt
+      or after.names.all().to_list().all(((holder, name)) => holder == id or unicode.name_key(name) != key)
+  })
 }
 
 pub fn are_signed(before: State, after: State, user_id: Str) -> Bool {

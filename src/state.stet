@@ -91,6 +91,12 @@ pub State is saved_state.Stored {
     kept_names = tx.keeps_rule("only the office sets a name", office_keeps_names)
     proved require kept_names
 
+    kept_apart = tx.keeps_rule(
+      "nobody is given another's name",
+      rules.names_stay_apart(before, after, tx.user_id),
+    )
+    proved require kept_apart
+
     office_keeps_stock = valves.all_changes(
       before.valves,
       (id, _, _) => is_office and valves.has(id),

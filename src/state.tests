@@ -75,6 +75,21 @@ test "only the office sets a name, even a technician's own" {
   expect is_allowed(user_id, current => current.names.remove("ann")) == is_office
 }
 
+test "nobody is given another's name, apart from an admin who is added at start-up" {
+  expect not is_allowed(each("olga", "ada"), current => current.names.put("bo", " ANN "))
+  expect is_allowed("ada", current => current.names.put("ada", "Ann"))
+}
+
+test "a name that's shared already stays, and blocks nothing else" {
+  var before = sample_state()
+  before.names.insert("second", "ann")
+  before.names.insert("olga", "Olga")
+  name: UserName = each("ANN", "Ann B")
+  id = each("ann", "second", "olga", "new")
+  is_fair = name == "Ann B" or id == "ann" or id == "second"
+  expect is_allowed_from(before, :office, "olga", current => current.names.put(id, name)) == is_fair
+}
+
 test "only the office adds or edits a gauge" {
   (id, gauge) = (each("g", "new"), sample_gauge("G-2"))
   expect is_allowed(each("olga", "ada"), current => current.gauges.put(id, gauge))
