@@ -3,7 +3,6 @@
 ## Open questions
 Each of these is what the app does today.
 
-4. **May two people have the same name?** A report gives only the name. So someone in the office can invite a second address of their own as a technician called Ann, and record tests that read as Ann's. The app could refuse a name that's taken, which would make two real Anns add an initial, or it could print a tester's number too.
 5. **Should the spreadsheet mark every serial number as text?** It marks those that look like numbers, such as 007, but a spreadsheet may read one such as MAR12 as a date. Marking them all would show a ' before each in Excel.
 
 ## Rules that always hold
@@ -25,6 +24,7 @@ This goes by someone's role today, so a technician who moves to the office can't
 ### The record
 - Only the office records gauge checks.
 - Nobody can alter another person's reading, or record one in their name.
+- No invitation or renaming gives someone another person's name, whatever the capitals or the spaces at its ends. Invited and disabled people count, and the refusal suggests adding an initial.
 - No test or check is ever deleted. A mistake is corrected or withdrawn, with a reason, and what it said before stays on show.
 - A check or a withdrawal names whoever made it.
 - Nothing is dated in the future.
@@ -61,6 +61,7 @@ This goes by someone's role today, so a technician who moves to the office can't
 - A correction changes only the reading. For the wrong valve, gauge or date, withdraw the test and record it again.
 - A report shows the valve's details and the technician's name as they are today, and says so if a later test has replaced it.
 - Technicians can't set their own names. Someone in the office can, and only an admin renames anyone else who isn't a technician.
+- Names that are already shared stay, and block nothing else, such as sending an invitation again. Adding an admin at start-up is never refused over a name. Withdrawing an invitation frees its name.
 - The office decides from the certificate whether a gauge has failed. The app has no tolerance of its own, and a small error noted on a good check recalls nothing.
 - A failed check needs an error above zero.
 - A gauge whose yearly check is overdue, or that has never had one, may be used, with a warning. If it later fails, those tests are reexamined.

@@ -6,6 +6,7 @@
 // read what's private to them. People choose their own passwords, by a link that's mailed to them.
 import calls { Edit }
 import fields
+import unicode
 import server/backend { After, Staff, Tx }
 import server/members
 import server/password_reset
@@ -73,8 +74,22 @@ export mutation rename(
   }
 
   name = change.over(saved)
-  db.names.put(id, name)
+  set_name(edit db, id, name)
   name
+}
+
+// Someone who shares a name already may keep it.
+fn set_name(edit db: State, id: Str, name: UserName) {
+  key = unicode.name_key(name)
+  is_theirs = db.names.get(id) is some(own) and unicode.name_key(own) == key
+  if not is_theirs
+      and db.names.all().to_list().any(((_, other)) => unicode.name_key(other) == key) {
+    fail calls.invalid(
+      "Someone else has that name. Add an initial, so that reports tell them apart."
+    )
+  }
+
+  db.names.put(id, name)
 }
 
 // Adds a member, and mails them a link. Until they've used it, inviting them again sends a new one.
@@ -92,7 +107,7 @@ Invitation is backend.Change {
     if @role is not :technician { roles.check_at_least(staff.role, :admin) }
     member = password_reset.invite(edit tx, @email, members.as_staff(staff), database)
     members.set_role(edit tx, member.id, @role.rank(), members.as_staff(staff), database)
-    db.names.put(member.id, @name)
+    set_name(edit db, member.id, @name)
   }
 }
 
