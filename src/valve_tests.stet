@@ -134,10 +134,8 @@ export mutation record(
   spec is_valid = (old db).valves.row(valve_id) is some(stored)
     and not access.open_valve(user, stored).is_retired
     and (old db).gauges.row(entry.gauge_id)?.is_retired == false
-    and (entry.reading < access.open_valve(user, stored).details.minimum
-      or not verdicts.had_failed(entry.gauge_id, access.checks(old db, user), entry.day))
     and entry.day <= calendar.today(now, zone)
-    and not must_wait_for_retest(
+    and not is_refused_pass(
       old db,
       user,
       next_test(old db, user, now, valve_id, access.open_valve(user, stored), entry),
@@ -172,6 +170,12 @@ export mutation record(
   number = db.take_number()
   db.tests.insert(number, test)
   number
+}
+
+spec fn is_refused_pass(db: State, user: User, test: Test) -> Bool {
+  test.reading >= test.minimum
+    and (verdicts.had_failed(test.gauge_id, access.checks(db, user), test.day)
+      or must_wait_for_retest(db, user, test))
 }
 
 fn next_test(db: State, user: User, now: Now, valve_id: Str, valve: Valve, entry: NewTest) -> Test {
