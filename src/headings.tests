@@ -35,3 +35,40 @@ test "a valve, a gauge and a report show a long serial number whole" with scenar
     }
   })
 }
+
+test "no screen or dialog that names a valve or a gauge runs off a phone"
+    with scenarios, test_tabs {
+  set_time_limit(2m)
+  play(() => {
+    shop = wide_shop()
+    (number, failure) = (shop.record(20, 2.1), fail_gauge(shop.olga, shop.gauge, 50, 0.3))
+    (valve, gauge) = ("/valves/{shop.valve}", "/gauges/{shop.gauge}")
+    tab = shop.olga.open_tab("/")
+    tab.resize(390, 800)
+    for path in [
+      "{valve}/record",
+      "/checks/{failure}",
+      "/tests/{number}",
+      "/",
+      "/gauges",
+      "/valves",
+      "/retests",
+      "/tests",
+    ] {
+      tab.visit(path)
+      expect_to_fit(tab)
+    }
+
+    for (path, button) in [
+      (copy valve, "Edit"),
+      (copy gauge, "Edit"),
+      (copy gauge, "Record a check"),
+    ] {
+      tab.visit(path)
+      tab.click(button)
+      expect tab.has_text(css("dialog[open] h2"), widest_serial)
+      expect_to_fit(tab)
+      tab.click("Cancel")
+    }
+  })
+}
