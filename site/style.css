@@ -5,6 +5,7 @@
 
 :root { --radius: 0.5rem }
 
+h1, h2, hgroup, .gauge-notices a { overflow-wrap: anywhere }
 .account-link { color: inherit; text-decoration: none }
 main > :is(.alert, .lead) { max-width: none }
 main > :is(.alert, .lead, .facts, .tallies) + :is(dl, p, ul) { margin-block-start: 1.5rem }
