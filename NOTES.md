@@ -3,7 +3,8 @@
 ## Open questions
 Each of these is what the app does today.
 
-5. **Should the spreadsheet mark every serial number as text?** It marks those that look like numbers, such as 007, but a spreadsheet may read one such as MAR12 as a date. Marking them all would show a ' before each in Excel.
+1. **Should a late pass count if the retest that let it in is withdrawn?** A technician can record a retest with a sound gauge, enter the late pass, and then withdraw their own retest. The valve is then in date on the late pass, with all three tests on show. Only entering a pass is refused. The app could instead leave such a withdrawal to the office.
+2. **Should names that only look alike be refused?** Names are compared without their capitals and the spaces at their ends, so "Ann B" with two spaces in the middle is another name. The app could also ignore repeated spaces, or print a tester's number.
 
 ## Rules that always hold
 ### Who may do what
