@@ -89,6 +89,16 @@ def try_long_queries(gauges):
     assert timed("test_log/page", query={"filter": ticked})["total"] == VALVES * YEARS
 
 
+def try_late_changes(gauge, failure):
+    """Each of these looks through the record before it answers."""
+    test = call("retests/list")[0]["test"]
+    for age, reading, status in [(3, 5, 400), (1, 5, 400), (1, 0.5, 200)]:
+        entry = {"gauge_id": gauge, "day": days_ago(age), "reading": reading}
+        timed("valve_tests/record", status, valve_id=test["valve_id"], entry=entry)
+    timed("checks/withdraw", number=failure, reason="Mistyped")
+    assert timed("valve_tests/report", number=test["number"])["lock"] == "withdrawn_failure"
+
+
 def play():
     sign_in()
     gauges = [add_gauge(n) for n in range(GAUGES)]
@@ -109,6 +119,7 @@ def play():
     assert timed("test_log/page", query={})["total"] == VALVES * YEARS
     assert timed("test_log/page", query={"search": "v-2999", "sort": "customer"})["total"] == YEARS
     try_long_queries(gauges)
+    try_late_changes(gauges[0], number)
 
 
 settings = {"ADMIN_EMAIL": ADMIN["email"], "ADMIN_PASSWORD": ADMIN["password"], "DATA": "data"}
