@@ -14,6 +14,7 @@ dialog.form-dialog { width: 34rem }
 .field-pair { display: grid; grid-template-columns: repeat(auto-fit, minmax(12rem, 1fr)); gap: 1rem; align-items: start }
 .choices { display: flex; gap: 1.5rem }
 .in-pane td { white-space: normal; overflow-wrap: break-word }
+@media (width < 48rem) { .in-pane td { overflow-wrap: anywhere } }
 .two-lines { display: grid; grid-template-columns: minmax(0, 1fr); justify-items: start; min-width: 0; white-space: normal; overflow-wrap: break-word }
 .two-lines > * { max-width: 100% }
 .two-lines small { color: var(--muted-foreground) }
