@@ -136,9 +136,11 @@ export mutation record(
     and (old db).gauges.row(entry.gauge_id)?.is_retired == false
     and entry.day <= calendar.today(now, zone)
     and not is_refused_pass(
-      old db,
-      user,
-      next_test(old db, user, now, valve_id, access.open_valve(user, stored), entry),
+      valve_id,
+      access.open_valve(user, stored),
+      entry,
+      access.tests_of_valve(old db, user, valve_id),
+      access.checks(old db, user),
     )
 
   claim if user.role == Role.technician.rank() or user.role == Role.admin.rank() {
@@ -159,28 +161,9 @@ export mutation record(
   if valve.is_retired { fail calls.invalid("The office has retired this valve.") }
   calendar.check_has_come(entry.day, calendar.today(now, zone))
 
-  test = next_test(db, user, now, valve_id, valve, entry)
-  check_gauge_was_fit(db, user, test)
-  if must_wait_for_retest(db, user, test) {
-    fail calls.invalid(
-      "This valve needs a retest with a sound gauge. This paperwork can be entered afterwards."
-    )
-  }
-
   number = db.take_number()
-  db.tests.insert(number, test)
-  number
-}
-
-spec fn is_refused_pass(db: State, user: User, test: Test) -> Bool {
-  test.reading >= test.minimum
-    and (verdicts.had_failed(test.gauge_id, access.checks(db, user), test.day)
-      or must_wait_for_retest(db, user, test))
-}
-
-fn next_test(db: State, user: User, now: Now, valve_id: Str, valve: Valve, entry: NewTest) -> Test {
-  Test {
-    number: db.last_number + 1,
+  test = Test {
+    number,
     day: entry.day,
     valve_id,
     gauge_id: entry.gauge_id,
@@ -190,6 +173,39 @@ fn next_test(db: State, user: User, now: Now, valve_id: Str, valve: Valve, entry
     note: entry.note,
     recorded_at: now,
   }
+
+  check_gauge_was_fit(db, user, test)
+  if must_wait_for_retest(db, user, test) {
+    fail calls.invalid(
+      "This valve needs a retest with a sound gauge. This paperwork can be entered afterwards."
+    )
+  }
+
+  db.tests.insert(number, test)
+  number
+}
+
+spec fn is_refused_pass(
+  valve_id: Str,
+  valve: Valve,
+  entry: NewTest,
+  tests: [Test],
+  all_checks: [Check],
+) -> Bool {
+  would_clear_valve = standing.latest_tests(tests).get(valve_id) is some(latest)
+    and latest.day <= entry.day
+    and verdicts.verdict(latest, all_checks) is :recalled | :failed
+  is_reexamined_later = any failure in all_checks {
+    failure.is_failure_of(entry.gauge_id)
+      and entry.day < failure.day
+      and not any good in all_checks {
+        good.is_good_for(entry.gauge_id) and entry.day < good.day < failure.day
+      }
+  }
+
+  was_out_of_use = verdicts.had_failed(entry.gauge_id, all_checks, entry.day)
+  entry.reading >= valve.details.minimum
+    and (was_out_of_use or (would_clear_valve and is_reexamined_later))
 }
 
 fn must_wait_for_retest(db: State, user: User, test: Test) -> Bool {
@@ -203,8 +219,8 @@ fn check_gauge_was_fit(db: State, user: User, test: Test) {
   }
 
   // Refusing a failing reading would leave its valve in date.
-  if not pressure.passes(test.reading, test.minimum) { return }
-  if verdicts.had_failed(test.gauge_id, access.checks(db, user), test.day) {
+  is_pass = pressure.passes(test.reading, test.minimum)
+  if is_pass and verdicts.had_failed(test.gauge_id, access.checks(db, user), test.day) {
     fail calls.invalid(
       "That gauge had failed its check by then. Test the valve again with another.",
       field: "gauge_id",
