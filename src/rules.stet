@@ -39,7 +39,9 @@ pub fn names_stay_apart(before: State, after: State, user_id: Str) -> Bool {
     key = unicode.name_key(now else return true)
     is_exempt = if was is some(name) { unicode.name_key(name) == key } else { id == user_id }
     is_exempt
-      or after.names.all().to_list().all(((holder, name)) => holder == id or unicode.name_key(name) != key)
+      or after.names.all()
+        .to_list()
+        .all(((holder, name)) => holder == id or unicode.name_key(name) != key)
   })
 }
 
