@@ -1,10 +1,7 @@
 # Notes
 
 ## Open questions
-Each of these is what the app does today.
-
-1. **Should a late pass count if the retest that let it in is withdrawn?** A technician can record a retest with a sound gauge, enter the late pass, and then withdraw their own retest. The valve is then in date on the late pass, with all three tests on show. Only entering a pass is refused. The app could instead leave such a withdrawal to the office.
-2. **Should names that only look alike be refused?** Names are compared without their capitals and the spaces at their ends, so "Ann B" with two spaces in the middle is another name. The app could also ignore repeated spaces, or print a tester's number.
+There are none.
 
 ## Rules that always hold
 ### Who may do what
@@ -13,10 +10,10 @@ Nobody joins without an invitation. Everyone who is signed in sees all the valve
 | | Technician | Office | Admin |
 |-|-|-|-|
 | Record a test, in their own name | yes | no | yes |
-| Correct a reading | their own | no | their own |
+| Correct a test's readings | their own | no | their own |
 | Withdraw a test | their own | any | any |
 | Record or withdraw a gauge check | no | yes | yes |
-| Add, edit or retire valves and gauges | no | yes | yes |
+| Add, edit or retire valves and gauges, and set a valve's parts | no | yes | yes |
 | See email addresses, and invite, rename or disable technicians | no | yes | yes |
 | Give roles | no | no | yes |
 
@@ -27,27 +24,46 @@ This goes by someone's role today, so a technician who moves to the office can't
 - Nobody can alter another person's reading, or record one in their name.
 - No invitation or renaming gives someone another person's name, whatever the capitals or the spaces at its ends. Invited and disabled people count, and the refusal suggests adding an initial.
 - No test or check is ever deleted. A mistake is corrected or withdrawn, with a reason, and what it said before stays on show.
+- A correction is saved whole or not at all. It can't blank a reading, or leave a blank in a test with no failing reading.
 - A check or a withdrawal names whoever made it.
 - Nothing is dated in the future.
 
+### Parts
+- A valve has one to four parts, in order. Each has its own minimum, and a name of 1 to 40 characters that no other part of that valve has, whatever the capitals or the spaces at its ends.
+- A test has one gauge, one date and a reading for each of its valve's parts. It keeps the names and minimums that it was recorded with.
+- Only a test with a failing reading may leave others blank, which are shown as "Not taken".
+- A reading that was typed for one part is never saved for another.
+- Changing a valve's parts changes no saved test's result, and takes no valve off the retest list.
+
 ### Passing
-- A reading at or above the valve's minimum passes, and the pass lasts for a year.
+- A test passes only if every one of its parts was read, and was at or above its minimum. The pass lasts for a year.
+- A test's *closest reading* is the one with the lowest margin above its minimum, or the first in order on a tie. That margin is the test's.
 - When a gauge fails a check, every test that it made since its last good check on an earlier day is reexamined, or from its first test if there's none. A good check on the failure's own day never shortens that.
 - That includes tests on the day of that good check and on the day of the failure, since records have dates and not times.
 - Tests made after the failed check, before the office heard of it, are reexamined too, up to the gauge's next good check.
 - The order in which one day's checks were entered never changes which tests from earlier days are recalled.
-- A pass survives only if its margin above the minimum is more than the error found. If they're equal, it's recalled.
+- A pass survives only if every one of its margins is more than the error found. If one is equal, it's recalled.
 - The error counts against every pass, whether the gauge read high or low. The office enters its size.
 - A failed test never becomes a pass because of a gauge's error.
 - A valve is on the retest list if its latest test is a recalled pass, and it's on that list once. An earlier pass doesn't cover it, since the recalled reading may really have been a failure.
 - While a valve needs a retest or is failed, a pass that would become its latest test is refused if a failure dated after that pass's day would reexamine it. This binds admins too. The paperwork can be entered once the valve has been retested.
-- A gauge that has failed is out of use until it has a good check. No pass is accepted from it for those days, and no failing reading is refused for that reason. Such a reading is a failed test like any other, and is reexamined.
-- Nobody gets a valve off the retest list by raising its reading: a reexamined reading can only be lowered, and only the office or an admin can withdraw it. Such a test is *locked*.
-- Withdrawing a failure never lets anyone raise a reading that it had locked. It still locks the tests that it reaches, apart from those recorded after the withdrawal.
+- A gauge that has failed is out of use until it has a good check. No pass is accepted from it for those days, and no test with a failing reading is refused for that reason. It's a failed test like any other, and is reexamined.
+- Nobody gets a valve off the retest list by raising a reading. A reexamined test is *locked*: none of its readings can be raised, even one that isn't the closest, no blank can be filled, and only the office or an admin can withdraw it.
+- Withdrawing a failure never lets anyone raise or fill in a reading that it had locked. It still locks the tests that it reaches, apart from those recorded after the withdrawal.
 
 ## Other rules that a user would notice
 - Pressures are in psi, to two decimal places, from 0 to 200. Dates begin in 2000.
-- Each valve has its own minimum, which the office sets. A new valve's form suggests its kind's usual one until one is typed. A test keeps the minimum that the valve had when it was recorded.
+- A new valve's form suggests its kind's usual parts until one is typed in, added, removed or moved. When editing a valve, a button fills them in, and choosing a kind doesn't.
+  - Reduced pressure: Check 1 at 5.00, Check 2 at 1.00, Relief valve at 2.00.
+  - Double check: Check 1 at 1.00, Check 2 at 1.00.
+  - Vacuum breaker: Air inlet at 1.00, Check at 1.00.
+- A valve or a test that was saved before there were parts has one, named "Reading", with the minimum that it had.
+- A part is known by its name, whatever the capitals or the spaces at its ends. So a part that's given another name is a new part.
+- If the office changes the parts while a test's form is open, what was typed stays with its part's name. A reading whose part has gone stays on the form, which says that it won't be saved. A test that's sent with such a part is refused.
+- A test is held to the parts and minimums that its valve has when it's saved, even if it's entered late.
+- While a valve's latest test is a pass that counts, its screen warns of each of today's parts that the test lacks or that read below today's minimum, even if the valve is overdue or retired. Its status stays as it is.
+- A report marks each part that failed, and each other whose margin is no more than the error that reexamines the test, even if the test failed. No error reexamines a withdrawn test.
+- Tables, their sorting, the chart, the retest list and the spreadsheet use a test's closest reading, and name its part. Counts are of tests and valves.
 - A pass is good through the same date a year later, or February 28 for one on February 29. A valve is "due soon" from 30 days before that. A gauge's check falls due in the same way.
 - A valve that's failed, recalled or never tested is due "Now", which sorts as today.
 - "Today" is the date in the server's time zone.
@@ -59,7 +75,7 @@ This goes by someone's role today, so a technician who moves to the office can't
 - A withdrawn test or check counts toward no result, and can't be brought back. Withdrawing a failed check restores the passes that it recalled.
 - A withdrawn failure reaches as far as it would if it still counted, so a good check that's entered or withdrawn later moves its lock too.
 - Where only a withdrawn failure locks a test, the app doesn't say that its gauge has failed, but that the office can withdraw the test so that it can be recorded again. That's so even if the failure was entered for the wrong gauge.
-- A correction changes only the reading. For the wrong valve, gauge or date, withdraw the test and record it again.
+- A correction changes only the readings, with one reason for them all. For the wrong valve, gauge or date, withdraw the test and record it again.
 - A report shows the valve's details and the technician's name as they are today, and says so if a later test has replaced it.
 - Technicians can't set their own names. Someone in the office can, and only an admin renames anyone else who isn't a technician.
 - Names that are already shared stay, and block nothing else, such as sending an invitation again. Adding an admin at start-up is never refused over a name. Withdrawing an invitation frees its name.
