@@ -1,0 +1,50 @@
+// A valve's parts, and what a test read at each.
+import ./pressure { Pressure, Psi }
+
+pub const most_parts = 4
+
+pub type PartName = Text
+  where not it.is_blank() and it.char_count() <= 40, "Enter a name of up to 40 characters."
+
+pub data Part { name: PartName, minimum: Pressure }
+
+// `part` is as the valve had it when the test was recorded. `psi` is none if it wasn't taken.
+pub data Reading { part: Part, psi: Pressure? }
+
+// A test's readings, in its parts' order.
+pub type Readings = List<Reading> where 1 <= it.size <= most_parts and are_enough(it)
+
+pub fn Reading.margin(self) -> Psi? { pressure.margin(try @psi, @part.minimum) }
+
+pub fn Reading.is_failing(self) -> Bool {
+  @psi is some(psi) and not pressure.passes(psi, @part.minimum)
+}
+
+// Technicians often stop at the first failure, so only then may a part be left out.
+pub fn are_enough(readings: [Reading]) -> Bool {
+  readings.all(it => it.psi is not none) or readings.any(it => it.is_failing())
+}
+
+pub fn pass(readings: [Reading]) -> Bool {
+  claim result == every it in readings { it.psi is some(psi) and psi >= it.part.minimum }
+
+  readings.all(it => it.psi is some(psi) and pressure.passes(psi, it.part.minimum))
+}
+
+// The reading with the lowest margin, or the first of them on a tie.
+pub fn closest(readings: Readings) -> (Part, Pressure) {
+  spec least = result.1 - result.0.minimum
+
+  claim every it in readings {
+    if it.psi is some(psi) { least <= psi - it.part.minimum }
+  }
+
+  claim any at, found in readings {
+    found.part == result.0 and found.psi == result.1 and every i in 0..at {
+      if readings[i].psi is some(psi) { least < psi - readings[i].part.minimum }
+    }
+  }
+
+  found = readings.min_by(it => (it.psi is none, it.margin() else 0)) else never
+  (found.part, found.psi else never)
+}
