@@ -25,6 +25,8 @@ pub fn are_enough(readings: [Reading]) -> Bool {
   readings.all(it => it.psi is not none) or readings.any(it => it.is_failing())
 }
 
+pub fn parts_of(readings: [Reading]) -> List<Part> { readings.map(it => it.part) }
+
 pub fn pass(readings: [Reading]) -> Bool {
   claim result == every it in readings { it.psi is some(psi) and psi >= it.part.minimum }
 
@@ -47,4 +49,14 @@ pub fn closest(readings: Readings) -> (Part, Pressure) {
 
   found = readings.min_by(it => (it.psi is none, it.margin() else 0)) else never
   (found.part, found.psi else never)
+}
+
+// Whether any reading is higher than it was, or was blank and has been filled in.
+pub fn are_raised(was: [Reading], now: [Reading]) -> Bool {
+  for i, reading in now {
+    psi = reading.psi else continue
+    if psi > (was.get(i)?.psi else return true) { return true }
+  }
+
+  false
 }

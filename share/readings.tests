@@ -32,3 +32,10 @@ test "the closest reading has the lowest margin, and is the first on a tie" {
   expect closest(usual([5.0, 1.0, 2.0])) == (usual_parts[0], 5.0)
   expect closest(usual([none, 0.5, 1.0])) == (usual_parts[2], 1.0)
 }
+
+test "readings are raised if any one is higher, or fills a blank" {
+  was = usual([4.0, 1.5, none])
+  expect not are_raised(was, was) and not are_raised(was, usual([3.0, 1.0, none]))
+  expect are_raised(was, usual([3.0, 1.51, none]))
+  expect are_raised(was, usual([4.0, 1.5, 0.0]))
+}

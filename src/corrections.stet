@@ -2,6 +2,7 @@
 import calls { Seen }
 import server/backend { Now, User }
 import ../share/pressure { Pressure }
+import ../share/readings { Reading }
 import ./access
 import ./records { Correction, Reason, Withdrawal }
 import ./state { State }
@@ -18,21 +19,22 @@ export mutation correct(
 ) {
   claim if succeeds {
     db.tests.row(number) is some(saved)
-      and saved.reading == reading
+      and saved.readings[0].psi == reading
       and saved.corrections.last()?.reason == reason
       and db.tests.differs_only_at((old db).tests, number)
   }
 
   var test = access.test_to_change(db, user, number, :correct)
-  seen.check_unchanged(test.reading)
-  if reading == test.reading {
+  (part, was) = readings.closest(test.readings)
+  seen.check_unchanged(was)
+  if reading == was {
     fail calls.invalid("That's the reading already.", field: "reading")
   }
 
-  if reading > test.reading { _ = access.test_to_change(db, user, number, :raise) }
+  if reading > was { _ = access.test_to_change(db, user, number, :raise) }
 
-  test.corrections.push(Correction { was: test.reading, reason, at: now })
-  test.reading = reading
+  test.corrections.push(Correction { was: test.readings, reason, at: now })
+  test.readings = [Reading { part, psi: reading }]
   db.tests.put(number, test)
 }
 
@@ -45,7 +47,7 @@ export mutation withdraw(
   reason: Reason,
 ) {
   var test = access.test_to_change(db, user, number, :withdraw)
-  seen.check_unchanged(test.reading)
+  seen.check_unchanged(readings.closest(test.readings).1)
   test.withdrawal = Withdrawal { reason, by_id: user.id, at: now, last_number: db.last_number }
   db.tests.put(number, test)
 }

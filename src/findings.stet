@@ -93,7 +93,10 @@ pub proof fn no_doubtful_pass_stands(
   require checks.has(failure)
 
   claim every test in of(failure, tests, checks, retired).standing {
-    test.reading < test.minimum or test.reading - failure.error > test.minimum
+    spec has_failed = any it in test.readings { it.psi is some(psi) and psi < it.part.minimum }
+    has_failed or every it in test.readings {
+      it.psi is some(psi) and psi - failure.error > it.part.minimum
+    }
   }
 }
 

@@ -5,7 +5,10 @@ import ./account { joined }  // so that stet eval has it
 // Starts the server and runs a scene.
 pub fn play(scene: fn()) { play_in_zone("UTC0", scene) }
 
-pub fn play_in_zone(zone: Str, scene: fn()) {
+pub fn play_in_zone(zone: Str, scene: fn()) { play_with(zone, [], scene) }
+
+// `files` are on the disk when the server first starts.
+pub fn play_with(zone: Str, files: [(Str, [u8])], scene: fn()) {
   settings: [Str] = [
     "TZ={zone}",
     "ADMIN_EMAIL=admin@example.com",
@@ -15,5 +18,5 @@ pub fn play_in_zone(zone: Str, scene: fn()) {
     "SITE_URL=https://app.example",
   ]
 
-  scenarios.run(main, settings: settings, scene)
+  scenarios.run(main, settings: settings, files: files, scene)
 }

@@ -1,7 +1,9 @@
 // The rows that the server saves. A form shows the message that follows each `where`.
 import fields
 import time
+import server/store
 import ../share/pressure { Pressure }
+import ../share/readings { Part, Reading, Readings }
 import ../share/results { CheckResult }
 import ../share/valve_kinds { ValveKind }
 
@@ -53,16 +55,15 @@ pub data Test {
   valve_id: Text,
   gauge_id: Text,
   technician_id: Text,
-  minimum: Pressure,  // as the valve had it when this was recorded
-  reading: Pressure,
+  readings: Readings,
   note: Note = "",
   recorded_at: Moment,
   corrections: List<Correction> = [],  // oldest first
   withdrawal: Withdrawal? = none,
 }
 
-// `was` is the reading that the correction replaced.
-pub data Correction { was: Pressure, reason: Reason, at: Moment }
+// `was` has all of the test's readings as they were before the correction.
+pub data Correction { was: Readings, reason: Reason, at: Moment }
 
 // `error` is how far off the gauge was, in either direction.
 pub data Check {
@@ -98,4 +99,50 @@ pub fn Check.is_good_for(self, gauge_id: Str) -> Bool {
 
 pub fn Check.is_failure_of(self, gauge_id: Str) -> Bool {
   @result is :failed and @withdrawal is none and @gauge_id == gauge_id
+}
+
+// ## What earlier releases saved
+// They had one reading for each test, and no parts.
+
+pub fn only_part(minimum: Pressure) -> Part { Part { name: "Reading", minimum } }
+
+data TestV1 {
+  number: Int,
+  day: Day,
+  valve_id: Text,
+  gauge_id: Text,
+  technician_id: Text,
+  minimum: Pressure,
+  reading: Pressure,
+  note: Note = "",
+  recorded_at: Moment,
+  corrections: List<CorrectionV1> = [],
+  withdrawal: Withdrawal? = none,
+}
+
+data CorrectionV1 { was: Pressure, reason: Reason, at: Moment }
+
+pub TestV1 is store.Row
+
+pub Test is store.Row {
+  version = 2
+  fn upgrade(take old: TestV1) -> Test {
+    part = only_part(old.minimum)
+    Test {
+      number: old.number,
+      day: old.day,
+      valve_id: old.valve_id,
+      gauge_id: old.gauge_id,
+      technician_id: old.technician_id,
+      readings: [Reading { part, psi: old.reading }],
+      note: old.note,
+      recorded_at: old.recorded_at,
+      corrections: old.corrections.map(it => Correction {
+        was: [Reading { part, psi: it.was }],
+        reason: it.reason,
+        at: it.at,
+      }),
+      withdrawal: old.withdrawal,
+    }
+  }
 }

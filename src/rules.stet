@@ -2,6 +2,7 @@
 import time
 import unicode
 import server/private_rows
+import ../share/readings
 import ./records { Check, Test, Valve, Withdrawal }
 import ./standing
 import ./state { State }
@@ -26,9 +27,10 @@ pub fn is_only_withdrawn(was: Test, after: Test?) -> Bool {
 
 fn is_only_corrected(was: Test, after: Test?) -> Bool {
   test = after else return false
-  test == Test { ..was, reading: test.reading, corrections: test.corrections }
+  test == Test { ..was, readings: test.readings, corrections: test.corrections }
+    and readings.parts_of(test.readings) == readings.parts_of(was.readings)
     and test.corrections.last() is some(latest)
-    and latest.was == was.reading
+    and latest.was == was.readings
     and test.corrections[..test.corrections.size - 1] == was.corrections
 }
 
@@ -80,7 +82,8 @@ pub fn recalls_are_not_dodged(before: State, after: State, is_office: Bool) -> B
   after.tests.all_changes(before.tests, (_, old_test, new_test) => {
     (some(was), some(test)) = (old_test, new_test) else return true
     verdicts.lock(was, before.checks.all().values()) is :unlocked
-      or (test.reading <= was.reading and (is_office or test.withdrawal == was.withdrawal))
+      or (not readings.are_raised(was.readings, test.readings)
+        and (is_office or test.withdrawal == was.withdrawal))
   })
 }
 
@@ -104,7 +107,7 @@ pub fn days_have_come(before: State, after: State, now: Moment) -> Bool {
 pub fn passes_had_fit_gauges(before: State, after: State) -> Bool {
   after.tests.all_new_values(
     before.tests,
-    test => (test.gauge_id, test.day, test.reading < test.minimum),
+    test => (test.gauge_id, test.day, not readings.pass(test.readings)),
     ((gauge_id, day, is_failing)) => {
       is_failing or not verdicts.had_failed(gauge_id, after.checks.all().values(), day)
     },
@@ -126,8 +129,9 @@ pub fn nothing_retired_is_used(before: State, after: State) -> Bool {
 pub fn minimums_are_copied(before: State, after: State) -> Bool {
   after.tests.all_new_values(
     before.tests,
-    test => (test.valve_id, test.minimum),
-    ((id, minimum)) => valve(after, id)?.details.minimum == minimum,
+    test => (test.valve_id, readings.parts_of(test.readings)),
+    ((id, parts)) => valve(after, id) is some(it)
+      and parts == [records.only_part(it.details.minimum)],
   )
 }
 

@@ -1,6 +1,6 @@
 // Where each valve stands, and which need retesting. Only a valve's latest test decides that.
 import time { Date }
-import ../share/pressure
+import ../share/readings
 import ../share/results { Status }
 import ./calendar
 import ./records { Check, Test }
@@ -102,7 +102,7 @@ pub fn status(latest: Test?, checks: [Check], today: Date) -> Status {
 pub fn must_wait_for_retest(test: Test, tests: [Test], checks: [Check]) -> Bool {
   // No other late paperwork is held up.
   claim if result {
-    test.reading >= test.minimum
+    readings.pass(test.readings)
       and is_recalled_or_failed(test.valve_id, tests, checks)
       and is_reexamined_by_a_later_day(test, checks)
       and every saved in tests {
@@ -112,7 +112,7 @@ pub fn must_wait_for_retest(test: Test, tests: [Test], checks: [Check]) -> Bool 
 
   latest_by_valve = latest_tests(tests)
   latest = latest_by_valve.get(test.valve_id) else return false
-  pressure.passes(test.reading, test.minimum)
+  readings.pass(test.readings)
     and latest.day <= test.day
     and verdicts.verdict(latest, checks) is :recalled | :failed
     and checks.any(failure => failure.day > test.day and verdicts.reaches(failure, test, checks))
@@ -132,7 +132,7 @@ spec fn is_reexamined_by_a_later_day(test: Test, checks: [Check]) -> Bool {
 // ## The harm that must never happen
 
 // No test that a later day's failure already reexamines is let in to clear a recalled or failed
-// valve, whatever its day and its reading.
+// valve, whatever its day and its readings.
 pub proof fn late_paperwork_clears_no_valve(
   test: Test,
   before: [Test],

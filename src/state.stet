@@ -128,7 +128,7 @@ pub State is saved_state.Stored {
     // reading.
     may_set_readings = tests.all_new_values(
       before.tests,
-      test => (test.reading, test.corrections.size),
+      test => (test.readings, test.corrections.size),
       _ => tx.role != Role.office.rank(),
     )
     kept_from_office = tx.keeps_rule("the office sets no reading", may_set_readings)
@@ -165,8 +165,10 @@ pub State is saved_state.Stored {
     proved require kept_placed
 
     not_dodged = rules.recalls_are_not_dodged(before, after, is_office)
-    kept_recalls =
-      tx.keeps_rule("a locked reading isn't raised, and only the office withdraws it", not_dodged)
+    kept_recalls = tx.keeps_rule(
+      "a locked reading isn't raised or filled in, and only the office withdraws it",
+      not_dodged,
+    )
     proved require kept_recalls
 
     kept_waiting = tx.keeps_rule(

@@ -3,7 +3,7 @@
 import ../share/pressure { Pressure }
 import ./records { Correction, GaugeDetails, Withdrawal }
 import ./valves { details_of }
-import ./verdicts { day, failed_on, good_on, test_on, withdrawn }
+import ./verdicts { day, failed_on, good_on, only_reading, test_on, withdrawn }
 
 // Ann and Bo are technicians, Olga is in the office, and Ada is an admin.
 table role_of(user_id: Str) -> Role {
@@ -148,7 +148,7 @@ test "a test is recorded by its own technician" {
 
 test "a test has a real valve and its minimum, a fit gauge and its own number" {
   expect not may_save("ann", Test { ..test_on(15, 3.0), valve_id: "x" })
-  expect not may_save("ann", Test { ..test_on(15, 3.0), minimum: 1.0 })
+  expect not may_save("ann", Test { ..test_on(15, 3.0), readings: only_reading(3.0, minimum: 1.0) })
   expect not may_save("ann", Test { ..test_on(15, 3.0), gauge_id: "x" })
   expect not may_save("ann", test_on(20, 3.0))
   expect not is_allowed("ann", current => current.tests.put(51, test_on(15, 3.0)))
@@ -156,7 +156,8 @@ test "a test has a real valve and its minimum, a fit gauge and its own number" {
 
 test "a gauge that has failed passes no valve, by a new test or by a correction" {
   failing = test_on(each(20, 21), 1.99)
-  expect may_save("ann", failing) and not may_save("ann", Test { ..failing, reading: 2.0 })
+  expect may_save("ann", failing)
+    and not may_save("ann", Test { ..failing, readings: only_reading(2.0) })
 
   var before = sample_state(), after = sample_state()
   before.tests.insert(50, failing)
@@ -180,8 +181,8 @@ test "a test can be dated today in the time zone that's furthest ahead, and no s
 fn corrected(test: Test, reading: Pressure) -> Test {
   Test {
     ..test,
-    reading,
-    corrections: [Correction { was: test.reading, reason: "A slip", at: Moment.epoch() }],
+    readings: only_reading(reading),
+    corrections: [Correction { was: test.readings, reason: "A slip", at: Moment.epoch() }],
   }
 }
 
@@ -189,7 +190,7 @@ test "nobody alters another's reading" {
   expect may_save("ann", corrected(sound_test(), 3.0))
   expect not may_save(each("bo", "olga", "ada"), corrected(sound_test(), 3.0))
   expect not may_save("bo", Test { ..sound_test(), technician_id: "bo" })
-  expect not may_withdraw(each("olga", "ada"), Test { ..sound_test(), reading: 3.0 })
+  expect not may_withdraw(each("olga", "ada"), Test { ..sound_test(), readings: only_reading(3.0) })
 
   expect may_withdraw(each("ann", "olga"), sound_test()) and not may_withdraw("bo", sound_test())
 }
@@ -204,11 +205,11 @@ test "the office sets no reading, even one that they took in an earlier role" {
 
 test "a test isn't deleted, and keeps its earlier readings" {
   expect not is_allowed(each("ann", "ada"), current => current.tests.remove(3))
-  expect not may_save("ann", Test { ..sound_test(), reading: 3.0 })
+  expect not may_save("ann", Test { ..sound_test(), readings: only_reading(3.0) })
   expect not may_save("ann", Test { ..corrected(sound_test(), 3.0), day: day(11) })
 
-  expect not may_save("ann", corrected(Test { ..sound_test(), reading: 2.9 }, 3.0))
-  expect not may_withdraw("ann", Test { ..sound_test(), reading: 3.0 })
+  expect not may_save("ann", corrected(Test { ..sound_test(), readings: only_reading(2.9) }, 3.0))
+  expect not may_withdraw("ann", Test { ..sound_test(), readings: only_reading(3.0) })
 
   once = corrected(sound_test(), 3.0)
   expect not rules.is_test_kept(once, corrected(once, 4.0))
@@ -244,7 +245,7 @@ test "a pass that a later day's failure reexamines clears no recalled or failed 
   before.tests.insert(5, latest)
   late = test_on(each(11, 12, 19), each(1.9, 2.0, 3.0))
   expect is_allowed_from(before, :technician, "ann", current => current.tests.put(50, late))
-    == (latest.reading == 2.6 or late.day == day(11) or late.reading == 1.9)
+    == (latest.readings[0].psi == 2.6 or late.day == day(11) or late.readings[0].psi == 1.9)
 }
 
 test "a retired valve or gauge takes no new tests, but its record can still be kept" {

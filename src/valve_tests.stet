@@ -4,6 +4,7 @@ import fields
 import time { Date }
 import server/backend { Now, ServerZone, User }
 import ../share/pressure { Pressure, Psi }
+import ../share/readings { Reading }
 import ../share/results { Verdict }
 import ./access
 import ./access { TestAction }
@@ -28,6 +29,7 @@ pub data ListedTest {
   gauge_id: Text,
   gauge: Text,
   technician: Text,
+  part: Text,  // whose reading is the closest, as given by the next three
   reading: Pressure,
   minimum: Pressure,
   margin: Psi,
@@ -55,6 +57,7 @@ pub data ShownCorrection { was: Pressure, became: Pressure, reason: Text, at: Mo
 
 pub fn listed(db: State, user: User, test: Test, all_checks: [Check]) -> ListedTest {
   valve = access.valve(db, user, test.valve_id).details
+  (part, reading) = readings.closest(test.readings)
   ListedTest {
     number: test.number,
     day: test.day,
@@ -64,9 +67,10 @@ pub fn listed(db: State, user: User, test: Test, all_checks: [Check]) -> ListedT
     gauge_id: test.gauge_id,
     gauge: access.gauge(db, user, test.gauge_id).details.serial,
     technician: account.name_of(db, test.technician_id),
-    reading: test.reading,
-    minimum: test.minimum,
-    margin: pressure.margin(test.reading, test.minimum),
+    part: part.name,
+    reading,
+    minimum: part.minimum,
+    margin: pressure.margin(reading, part.minimum),
     verdict: verdicts.verdict(test, all_checks),
   }
 }
@@ -106,10 +110,10 @@ fn later_test(db: State, user: User, test: Test) -> Test? {
 fn shown_corrections(test: Test) -> List<ShownCorrection> {
   var shown = List<ShownCorrection>()
   for i, correction in test.corrections {
-    became = test.corrections.get(i + 1)?.was else test.reading
+    became = test.corrections.get(i + 1)?.was else test.readings
     shown.push(ShownCorrection {
-      was: correction.was,
-      became,
+      was: readings.closest(correction.was).1,
+      became: readings.closest(became).1,
       reason: correction.reason,
       at: correction.at,
     })
@@ -150,7 +154,7 @@ export mutation record(
   claim if succeeds {
     db.tests.row(result) is some(test)
       and (test.valve_id, test.gauge_id, test.day) == (valve_id, entry.gauge_id, entry.day)
-      and (test.reading, test.note) == (entry.reading, entry.note)
+      and (test.readings[0].psi, test.note) == (entry.reading, entry.note)
       and test.corrections.is_empty()
       and test.withdrawal is none
       and db.tests.differs_only_at((old db).tests, result)
@@ -168,8 +172,7 @@ export mutation record(
     valve_id,
     gauge_id: entry.gauge_id,
     technician_id: user.id,
-    minimum: valve.details.minimum,
-    reading: entry.reading,
+    readings: [Reading { part: records.only_part(valve.details.minimum), psi: entry.reading }],
     note: entry.note,
     recorded_at: now,
   }
@@ -219,7 +222,7 @@ fn check_gauge_was_fit(db: State, user: User, test: Test) {
   }
 
   // Refusing a failing reading would leave its valve in date.
-  is_pass = pressure.passes(test.reading, test.minimum)
+  is_pass = readings.pass(test.readings)
   if is_pass and verdicts.had_failed(test.gauge_id, access.checks(db, user), test.day) {
     fail calls.invalid(
       "That gauge had failed its check by then. Test the valve again with another.",

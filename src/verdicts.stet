@@ -3,6 +3,7 @@
 // or withdrawn can't leave another out of date.
 import time { Date }
 import ../share/pressure
+import ../share/readings
 import ../share/results { Verdict }
 import ./records { Check, Test, Withdrawal }
 
@@ -104,22 +105,30 @@ pub fn worst_failure(test: Test, checks: [Check]) -> Check? {
 }
 
 pub fn verdict(test: Test, checks: [Check]) -> Verdict {
-  spec is_pass = test.withdrawal is none and test.reading >= test.minimum
+  spec meets_each_minimum = every it in test.readings {
+    it.psi is some(psi) and psi >= it.part.minimum
+  }
+
+  spec misses_a_minimum = any it in test.readings { it.psi is some(psi) and psi < it.part.minimum }
+  spec is_pass = test.withdrawal is none and meets_each_minimum
   spec is_reexamined = any failure in checks { reaches(failure, test, checks) }
   spec is_too_close = any failure in checks {
-    reaches(failure, test, checks) and test.reading - test.minimum <= failure.error
+    reaches(failure, test, checks) and any it in test.readings {
+      it.psi is some(psi) and psi - it.part.minimum <= failure.error
+    }
   }
 
   claim (result is :withdrawn) == (test.withdrawal is not none)
-  claim (result is :failed) == (test.withdrawal is none and test.reading < test.minimum)
+  claim (result is :failed) == (test.withdrawal is none and misses_a_minimum)
   claim (result is :recalled) == (is_pass and is_too_close)
   claim (result is :stands) == (is_pass and is_reexamined and not is_too_close)
   claim (result is :passed) == (is_pass and not is_reexamined)
 
   if test.withdrawal is not none { return :withdrawn }
-  if not pressure.passes(test.reading, test.minimum) { return :failed }
+  if not readings.pass(test.readings) { return :failed }
   failure = worst_failure(test, checks) else return :passed
-  if pressure.survives(test.reading, test.minimum, failure.error) { :stands } else { :recalled }
+  (part, psi) = readings.closest(test.readings)
+  if pressure.survives(psi, part.minimum, failure.error) { :stands } else { :recalled }
 }
 
 spec fn counts_by(check: Check, gauge_id: Str, day: Date) -> Bool {
@@ -199,7 +208,8 @@ pub fn had_failed(gauge_id: Str, checks: [Check], day: Date) -> Bool {
   last_check(gauge_id, checks, day)?.result == :failed
 }
 
-// What locks a test, so that its reading can't be raised and only the office can withdraw it.
+// What locks a test, so that no reading can be raised or filled in, and only the office can
+// withdraw it.
 pub type Lock = unlocked | failure | withdrawn_failure
 
 pub fn lock(test: Test, checks: [Check]) -> Lock {
@@ -236,7 +246,8 @@ fn was_withdrawn_after(check: Check, test: Test) -> Bool {
 // ## The harm that must never happen
 
 // If a gauge is found to be off, and no good check is known to have come between a test and that,
-// the test only counts if the valve was above its minimum whatever the true pressure was.
+// the test only counts if each part was read, and was above its minimum whatever the true pressure
+// was.
 pub proof fn no_leaking_valve_keeps_its_pass(test: Test, checks: [Check], failure: Check) {
   require checks.has(failure) and failure.is_failure_of(test.gauge_id)
   require every good in checks {
@@ -246,7 +257,9 @@ pub proof fn no_leaking_valve_keeps_its_pass(test: Test, checks: [Check], failur
   require test.day <= failure.day
 
   claim if verdict(test, checks) is :passed | :stands {
-    test.reading - failure.error > test.minimum
+    every it in test.readings {
+      it.psi is some(psi) and psi - failure.error > it.part.minimum
+    }
   }
 }
 

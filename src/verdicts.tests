@@ -1,5 +1,6 @@
 import time
 import ../share/pressure { Pressure }
+import ../share/readings { Reading, Readings, usual }
 import ./records { Day, Withdrawal }
 
 // Days are counted from New Year's Eve, so day 1 is January 1, 2027.
@@ -9,7 +10,11 @@ pub fn day(count: Int) -> Day {
 
 pub const withdrawn = Withdrawal { reason: "A mistake", by_id: "olga", at: Moment.epoch() }
 
-// A test of valve "v" with gauge "g", whose minimum is 2.
+pub fn only_reading(psi: Pressure, minimum: Pressure = 2.0) -> Readings {
+  [Reading { part: records.only_part(minimum), psi }]
+}
+
+// A test with gauge "g" of valve "v", which has one part whose minimum is 2.
 pub fn test_on(count: Int, reading: Pressure, number: Int = 50) -> Test {
   Test {
     number,
@@ -17,8 +22,7 @@ pub fn test_on(count: Int, reading: Pressure, number: Int = 50) -> Test {
     valve_id: "v",
     gauge_id: "g",
     technician_id: "ann",
-    minimum: 2.0,
-    reading,
+    readings: only_reading(reading),
     recorded_at: Moment.epoch(),
   }
 }
@@ -49,6 +53,21 @@ test "a pass survives only if its margin is more than the error" {
   expect verdict(test_on(5, 2.31), checks) is :stands
   expect verdict(test_on(5, each(2.3, 2.29, 2.0)), checks) is :recalled
   expect verdict(test_on(5, 1.9), checks) is :failed
+}
+
+test "a test fails by any one part, and is recalled by any one margin" {
+  cases: List<(Readings, Verdict)> = [
+    (usual([5.31, 1.31, 2.31]), :stands),
+    (usual([5.3, 2.0, 3.0]), :recalled),
+    (usual([9.0, 1.3, 3.0]), :recalled),
+    (usual([9.0, 2.0, 2.3]), :recalled),
+    (usual([9.0, 0.99, 4.0]), :failed),
+    (usual([none, none, 1.99]), :failed),
+  ]
+
+  for (taken, expected) in cases {
+    expect verdict(Test { ..test_on(5, 2.0), readings: taken }, [failed_on(9, 0.3)]) == expected
+  }
 }
 
 test "a failure reaches back to the day of the last good check, and on to the next" {

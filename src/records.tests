@@ -1,0 +1,58 @@
+// test/before_parts is a data folder that the last release with no parts wrote. In it, in 2026:
+// - Gauges G and H had good checks on June 1, and G failed on September 1 by 0.30.
+// - Valve D's minimum is 2. Test 3, with G on July 1, was corrected from 2.20 to 2.10.
+// - Valve E had tests 5 to 7 with H, which read 0.90, 1.20 and 5.00, and the last was withdrawn.
+//   Its minimum was then raised from 1 to 1.50.
+// Ann recorded the tests, and Olga is in the office. It was written in a scene, so its passwords
+// only work in one.
+import test_tabs { css }
+import server/scenarios { kill, start }
+import ./account { signed_in }
+import ./corrections { correcting }
+import ./main { play_with }
+import ./retests
+import ./valve_tests
+
+const header: [u8] = embed "../test/before_parts/state.0"
+const journal: [u8] = embed "../test/before_parts/state.1"
+const ending: [u8] = embed "../test/before_parts/state.end"
+
+fn play_on_old_data(scene: fn()) {
+  play_with(
+    "UTC0",
+    [("data/state.0", header), ("data/state.1", journal), ("data/state.end", ending)],
+    scene,
+  )
+}
+
+test "an old test has one part, with the minimum and the result that it had" with scenarios {
+  play_on_old_data(() => {
+    ann = signed_in("ann")
+    tests = [3, 5, 6, 7].map(number => ann.send(Server.valve_tests.report(number)).test)
+    expect tests.map(
+      it => "{it.valve} {it.gauge} {it.day} {it.part} {it.reading} {it.minimum} {it.verdict.name}"
+    )
+      == [
+        "D G 2026-07-01 Reading 2.10 2.00 recalled",
+        "E H 2026-07-01 Reading 0.90 1.00 failed",
+        "E H 2026-07-02 Reading 1.20 1.00 passed",
+        "E H 2026-07-03 Reading 5.00 1.00 withdrawn",
+      ]
+  })
+}
+
+test "an old recalled pass is on the list, locked, and has its correction on show"
+    with scenarios, test_tabs {
+  play_on_old_data(() => {
+    ann = signed_in("ann")
+    expect ann.send(Server.retests.list()).map(it => it.test.valve) == ["D"]
+    expect ann.send(correcting(3, 2.1, 3.0)) fails e and e.message.contains("can only be lowered")
+
+    ann.send(correcting(3, 2.1, 2.05))
+    kill()
+    start([])
+    tab = ann.open_tab("/tests/3")
+    expect tab.texts(css(".corrections span")) == ["From 2.20 to 2.10 psi", "From 2.10 to 2.05 psi"]
+    expect tab.is_visible("Seat cleaned")
+  })
+}

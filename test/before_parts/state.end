@@ -1,0 +1,2 @@
+
+2003505389 18327 32 2 5037
