@@ -1,4 +1,5 @@
 // A valve's parts, and what a test read at each.
+import unicode
 import ./pressure { Pressure, Psi }
 
 pub const most_parts = 4
@@ -7,6 +8,10 @@ pub type PartName = Text
   where not it.is_blank() and it.char_count() <= 40, "Enter a name of up to 40 characters."
 
 pub data Part { name: PartName, minimum: Pressure }
+
+// Names that differ only in their capitals, or in spaces at their ends, are the same.
+pub fn Part.name_key(self) -> Text { unicode.name_key(@name) }
+pub fn Part.is_named(self, name: Str) -> Bool { @name_key() == unicode.name_key(name) }
 
 // `part` is as the valve had it when the test was recorded. `psi` is none if it wasn't taken.
 pub data Reading { part: Part, psi: Pressure? }
@@ -26,6 +31,7 @@ pub fn are_enough(readings: [Reading]) -> Bool {
 }
 
 pub fn parts_of(readings: [Reading]) -> List<Part> { readings.map(it => it.part) }
+pub fn pressures(readings: [Reading]) -> List<Pressure?> { readings.map(it => it.psi) }
 
 pub fn pass(readings: [Reading]) -> Bool {
   claim result == every it in readings { it.psi is some(psi) and psi >= it.part.minimum }
@@ -56,6 +62,15 @@ pub fn are_raised(was: [Reading], now: [Reading]) -> Bool {
   for i, reading in now {
     psi = reading.psi else continue
     if psi > (was.get(i)?.psi else return true) { return true }
+  }
+
+  false
+}
+
+// Whether any reading that had been taken is now blank.
+pub fn are_blanked(was: [Reading], now: [Reading]) -> Bool {
+  for i, reading in was {
+    if reading.psi is not none and now.get(i)?.psi is none { return true }
   }
 
   false

@@ -8,12 +8,18 @@ import ./main { play }
 import ./people { invited }
 import ./valve_tests { Shop, open_shop }
 
+// These two are for a test whose only part is named "Reading".
 pub fn correcting(number: Int, seen: Pressure, reading: Pressure) -> ExportCall<()> {
-  Server.corrections.correct(number, Seen.of(seen), reading, "A slip")
+  Server.corrections.correct(
+    number,
+    Seen.of([some(seen)]),
+    [NewReading { part: "Reading", psi: reading }],
+    "A slip",
+  )
 }
 
 pub fn withdrawing(number: Int, seen: Pressure) -> ExportCall<()> {
-  Server.corrections.withdraw(number, Seen.of(seen), "Wrong valve")
+  Server.corrections.withdraw(number, Seen.of([some(seen)]), "Wrong valve")
 }
 
 test "a technician corrects their reading, and the report keeps each one"
@@ -22,14 +28,43 @@ test "a technician corrects their reading, and the report keeps each one"
     shop = open_shop()
     tab = shop.ann.open_tab("/tests/{shop.record(50, 1.2)}")
     for reading in ["2.1", "2.7"] {
-      tab.click("Correct the reading")
-      tab.type("Right reading (psi)", reading)
+      tab.click("Correct the readings")
+      tab.type("Reading (psi)", reading)
       tab.type("Reason", "Misread my notes")
       tab.click("Save correction")
     }
 
     expect tab.is_visible("Pass") and tab.texts(css(".stats dd"))[0] == "2.70 psi"
-    expect tab.texts(css(".corrections span")) == ["From 1.20 to 2.10 psi", "From 2.10 to 2.70 psi"]
+    expect tab.texts(css(".corrections span"))
+      == ["Reading: 1.20 psi → 2.10 psi", "Reading: 2.10 psi → 2.70 psi"]
+  })
+}
+
+test "a correction has to change something, and can't blank a reading" with scenarios, test_tabs {
+  play(() => {
+    shop = open_shop()
+    tab = shop.ann.open_tab("/tests/{shop.record(50, 1.2)}")
+    tab.click("Correct the readings")
+    tab.type("Reason", "Misread my notes")
+    tab.click("Save correction")
+    expect tab.is_visible("Those are the readings already.")
+    tab.type("Reading (psi)", "")
+    tab.click("Save correction")
+    expect tab.is_visible("A correction can't blank a reading.")
+  })
+}
+
+test "a correction names each of its test's parts at most once, and no other" with scenarios {
+  play(() => {
+    shop = open_shop()
+    number = shop.record(50, 1.2)
+    typed = [
+      NewReading { part: "Reading", psi: 2.5 },
+      NewReading { part: each("Bypass", " reading"), psi: 1.0 },
+    ]
+    expect shop.ann.send(
+      Server.corrections.correct(number, Seen.of([some(1.2)]), typed, "A slip")
+    ) fails e and e.message == "Those aren't this test's parts."
   })
 }
 
@@ -38,7 +73,7 @@ test "nobody else can alter a reading, not even an admin" with scenarios, test_t
     (shop, bo) = (open_shop(), joined("bo"))
     number = shop.record(50, 1.2)
     for other in [copy bo, copy shop.olga, signed_in("admin")] {
-      expect not other.open_tab("/tests/{number}").is_visible("Correct the reading")
+      expect not other.open_tab("/tests/{number}").is_visible("Correct the readings")
       expect other.send(correcting(number, 1.2, 2.5)) fails e
         and e.message == "Only the technician who took a reading can correct it."
     }
@@ -57,7 +92,7 @@ test "a technician who has moved to the office can withdraw their old test, but 
     number = shop.record(50, 1.2)
     signed_in("admin").send(Server.people.set_role(bo_id, :office))
     expect bo.send(correcting(number, 1.2, each(2.5, 1.0))) fails e and e.kind is :forbidden
-    expect not bo.open_tab("/tests/{number}").is_visible("Correct the reading")
+    expect not bo.open_tab("/tests/{number}").is_visible("Correct the readings")
     expect shop.verdict(number) is :failed
     bo.send(withdrawing(number, 1.2))
   })
@@ -73,7 +108,7 @@ test "its technician or the office withdraws a test, which is then closed"
     tab.type("Reason", "Wrong valve")
     tab.click("Withdraw test")
     expect tab.is_visible("Withdrawn") and tab.has_text(css("main"), "“Wrong valve”")
-    expect not tab.is_visible("Withdraw") and not tab.is_visible("Correct the reading")
+    expect not tab.is_visible("Withdraw") and not tab.is_visible("Correct the readings")
     expect shop.ann.send(correcting(number, 2.5, 3.0)) fails e
       and e.message == "That test has been withdrawn."
     expect shop.olga.send(withdrawing(number, 2.5)) fails e
@@ -118,7 +153,7 @@ test "an open correction doesn't blame the gauge when the test is withdrawn"
     shop = open_shop()
     number = shop.record(40, 2.5)
     tab = shop.ann.open_tab("/tests/{number}")
-    tab.click("Correct the reading")
+    tab.click("Correct the readings")
     shop.olga.send(withdrawing(number, 2.5))
     wait(3s)
     expect tab.has_text(css("main"), "olga withdrew this")
@@ -133,7 +168,7 @@ test "whatever happens while a correction is open, it says that the gauge failed
     shop = Shop { ..open_shop(), ann: bo }
     number = shop.record(40, 2.5)
     tab = bo.open_tab("/tests/{number}")
-    tab.click("Correct the reading")
+    tab.click("Correct the readings")
 
     has_failed = each(false, true)
     if each(false, true) {

@@ -182,7 +182,7 @@ test "a correction says how to get past a withdrawn failure's lock, and that wor
     shop.withdraw_failure()
     tab = shop.ann.open_tab("/tests/{shop.recalled}")
     expect not tab.is_visible("Withdraw")
-    tab.click("Correct the reading")
+    tab.click("Correct the readings")
     expect tab.has_text(css("form"), record_again) and not tab.screen().contains("fail")
 
     each(shop.olga, signed_in("admin")).send(withdrawing(shop.recalled, 2.1))
@@ -207,7 +207,8 @@ test "a failure that's entered again is the reason for the lock" with scenarios 
     shop.withdraw_failure()
     _ = check(shop.olga, shop.g, "09-01", error: 0.4)
     expect shop.ann.send(correcting(shop.recalled, 2.1, 3.0)) fails e
-      and e.message == "Its gauge has failed, so this reading can only be lowered."
+      and e.message
+        == "Its gauge has failed, so its readings can only be lowered, and no blank can be filled."
   })
 }
 

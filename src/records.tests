@@ -52,7 +52,8 @@ test "an old recalled pass is on the list, locked, and has its correction on sho
     kill()
     start([])
     tab = ann.open_tab("/tests/3")
-    expect tab.texts(css(".corrections span")) == ["From 2.20 to 2.10 psi", "From 2.10 to 2.05 psi"]
+    expect tab.texts(css(".corrections span"))
+      == ["Reading: 2.20 psi → 2.10 psi", "Reading: 2.10 psi → 2.05 psi"]
     expect tab.is_visible("Seat cleaned")
   })
 }

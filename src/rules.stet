@@ -29,6 +29,7 @@ fn is_only_corrected(was: Test, after: Test?) -> Bool {
   test = after else return false
   test == Test { ..was, readings: test.readings, corrections: test.corrections }
     and readings.parts_of(test.readings) == readings.parts_of(was.readings)
+    and not readings.are_blanked(was.readings, test.readings)
     and test.corrections.last() is some(latest)
     and latest.was == was.readings
     and test.corrections[..test.corrections.size - 1] == was.corrections

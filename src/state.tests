@@ -1,6 +1,7 @@
 // These tests break each rule in `State.rules` on purpose. The mutations never do, so nothing else
 // would notice if a rule were weakened or removed.
 import ../share/pressure { Pressure }
+import ../share/readings { Readings, usual }
 import ./records { Correction, GaugeDetails, Withdrawal }
 import ./valves { details_of }
 import ./verdicts { day, failed_on, good_on, only_reading, test_on, withdrawn }
@@ -178,12 +179,35 @@ test "a test can be dated today in the time zone that's furthest ahead, and no s
   expect not rules.days_have_come(sample_state(), after, midnight_there - 1s)
 }
 
-fn corrected(test: Test, reading: Pressure) -> Test {
+fn corrected(test: Test, reading: Pressure) -> Test { corrected_to(test, only_reading(reading)) }
+
+fn corrected_to(test: Test, readings: Readings) -> Test {
   Test {
     ..test,
-    readings: only_reading(reading),
+    readings,
     corrections: [Correction { was: test.readings, reason: "A slip", at: Moment.epoch() }],
   }
+}
+
+// Whether Ann may correct a test that read 4.00, 1.50 and a blank.
+fn may_correct(gauge_id: Str, readings: Readings) -> Bool {
+  var before = sample_state()
+  test = Test { ..test_on(10, 2.2, number: 5), gauge_id, readings: usual([4.0, 1.5, none]) }
+  before.tests.insert(5, test)
+  is_allowed_from(before, :technician, "ann", it => it.tests.put(5, corrected_to(test, readings)))
+}
+
+test "a correction blanks no reading, and changes no part" {
+  expect may_correct("sound", usual([6.0, 1.5, 2.5]))
+  expect not may_correct("sound", usual([4.0, none, none]))
+  expect not may_correct("sound", usual([4.0, 1.5]))
+  expect not may_save("ann", corrected_to(sound_test(), only_reading(2.2, minimum: 1.0)))
+}
+
+test "no reading of a locked test is raised or filled in, even one that isn't the closest" {
+  expect may_correct("g", usual([3.0, 1.4, none]))
+  expect not may_correct("g", usual([3.0, 1.51, none]))
+  expect not may_correct("g", usual([4.0, 1.5, 0.0]))
 }
 
 test "nobody alters another's reading" {

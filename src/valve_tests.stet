@@ -4,7 +4,7 @@ import fields
 import time { Date }
 import server/backend { Now, ServerZone, User }
 import ../share/pressure { Pressure, Psi }
-import ../share/readings { Reading }
+import ../share/readings { Reading, Readings }
 import ../share/results { Verdict }
 import ./access
 import ./access { TestAction }
@@ -40,6 +40,7 @@ pub ListedTest is fields.Fields
 
 pub data Report {
   test: ListedTest,
+  readings: Readings,
   valve: ValveDetails,
   note: Text,
   recorded_at: Moment,
@@ -53,7 +54,7 @@ pub data Report {
   allowed: List<TestAction>,
 }
 
-pub data ShownCorrection { was: Pressure, became: Pressure, reason: Text, at: Moment }
+pub data ShownCorrection { was: Readings, became: Readings, reason: Text, at: Moment }
 
 pub fn listed(db: State, user: User, test: Test, all_checks: [Check]) -> ListedTest {
   valve = access.valve(db, user, test.valve_id).details
@@ -87,6 +88,7 @@ export query report(user: User, db: State, number: Int) -> Report {
   (test, all_checks) = (access.test(db, user, number), access.checks(db, user))
   Report {
     test: listed(db, user, test, all_checks),
+    readings: test.readings,
     valve: access.valve(db, user, test.valve_id).details,
     note: test.note,
     recorded_at: test.recorded_at,
@@ -112,8 +114,8 @@ fn shown_corrections(test: Test) -> List<ShownCorrection> {
   for i, correction in test.corrections {
     became = test.corrections.get(i + 1)?.was else test.readings
     shown.push(ShownCorrection {
-      was: readings.closest(correction.was).1,
-      became: readings.closest(became).1,
+      was: correction.was,
+      became,
       reason: correction.reason,
       at: correction.at,
     })

@@ -1,14 +1,16 @@
 // Correcting or withdrawing a test, from its report.
 import calls
 import locale
+import ../../share/readings { Reading }
 import ../../src/corrections
 import ../../src/valve_tests { Report, ShownCorrection }
 import ./layout { Field, FormButtons, FormDialog }
+import ./parts { reading_text }
 import ./withdrawing { WithdrawButton }
 
 pub view CorrectionButtons(report: Report) {
   live number = report.test.number
-  live decision = calls.deciding_on(report.test.reading)
+  live decision = calls.deciding_on(readings.pressures(report.readings))
   var is_correcting = false
 
   if report.allowed.has(:withdraw) {
@@ -19,10 +21,10 @@ pub view CorrectionButtons(report: Report) {
     />
   }
   if report.allowed.has(:correct) {
-    <button on.click={@is_correcting = true}>"Correct the reading"</button>
+    <button on.click={@is_correcting = true}>"Correct the readings"</button>
   }
   if @is_correcting {
-    <FormDialog title="Correct the reading" on.close={@is_correcting = false}>
+    <FormDialog title="Correct the readings" on.close={@is_correcting = false}>
       <form
         on.submit={
           await Server.corrections.correct(@number, @decision.seen, form)
@@ -30,14 +32,25 @@ pub view CorrectionButtons(report: Report) {
         }
       >
         <p>
-          "It's recorded as {report.test.reading} psi, which will stay on the report."
-          if report.lock is :failure { " Its gauge has failed, so it can only be lowered." }
+          "What each part says now will stay on the report."
+          if report.lock is :failure {
+            " Its gauge has failed, so its readings can only be lowered, and no blank can be filled."
+          }
           if report.lock is :withdrawn_failure and report.withdrawal is none {
-            " A withdrawn check still locks it, so it can only be lowered."
+            " A withdrawn check still locks its readings, so they can only be lowered, and no blank can be filled."
             " The office can withdraw the test, so that it can be recorded again."
           }
         </p>
-        <Field label="Right reading (psi)" name="reading" inputmode="decimal" required/>
+        for i, reading in report.readings key i {
+          <input type="hidden" name="typed[{i}].part" value={reading.part.name}/>
+          <Field
+            label="{reading.part.name} (psi)"
+            name="typed[{i}].psi"
+            value={reading.psi.map(it => "{it}") else ""}
+            placeholder="Not taken"
+            inputmode="decimal"
+          />
+        }
         <Field label="Reason" name="reason" required autocomplete="off"/>
         <FormButtons save="Save correction" on.cancel={@is_correcting = false}/>
       </form>
@@ -52,11 +65,18 @@ pub view CorrectionList(corrections: List<ShownCorrection>) {
       for i, correction in corrections key i {
         <li>
           <div>
-            <span>"From {correction.was} to {correction.became} psi"</span>
+            for at, was in correction.was key at {
+              <span>{change_text(was, correction.became[at])}</span>
+            }
             <small>"{locale.moment_date(correction.at)} · {correction.reason}"</small>
           </div>
         </li>
       }
     </ul>
   </section>
+}
+
+fn change_text(was: Reading, became: Reading) -> Text {
+  if was == became { return "{was.part.name}: {reading_text(was.psi)}, unchanged" }
+  "{was.part.name}: {reading_text(was.psi)} → {reading_text(became.psi)}"
 }

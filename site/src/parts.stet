@@ -3,13 +3,15 @@ import icons { Icon }
 import locale
 import time { Date }
 import widgets/dialog
-import ../../share/pressure { Psi }
+import ../../share/pressure { Pressure, Psi }
 
 pub fn date_or_dash(day: Date?) -> Text { day.map(it => locale.date(it)) else "—" }
 
 pub fn signed(psi: Psi) -> Text {
   if psi < 0 { "−{psi.abs()}" } else { "+{psi}" }
 }
+
+pub fn reading_text(psi: Pressure?) -> Text { psi.map(it => "{it} psi") else "Not taken" }
 
 pub view PrintButton() {
   <button class="wide-only" on.click={Window.print()}><Icon name={icons.printer}/>"Print"</button>

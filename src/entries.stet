@@ -1,0 +1,39 @@
+// The readings that a form sends. Each names its part, since the office may have changed the parts
+// while the form was open.
+import calls
+import ../share/pressure { Pressure }
+import ../share/readings { Part, PartName, Reading, Readings }
+
+pub data NewReading { part: PartName, psi: Pressure? }
+
+// Whether each reading that was typed is saved under its own part's name, and no other is saved.
+pub spec fn are_saved_as(typed: [NewReading], saved: [Reading]) -> Bool {
+  spec none_is_lost = every new in typed {
+    any it in saved { it.part.is_named(new.part) and it.psi == new.psi }
+  }
+
+  none_is_lost and every it in saved {
+    it.psi is none or any new in typed { it.part.is_named(new.part) and it.psi == new.psi }
+  }
+}
+
+// Whether each reading names one of `parts`, and no part is named twice.
+pub fn fit(typed: [NewReading], parts: [Part]) -> Bool {
+  typed.all(it => parts.any(part => part.is_named(it.part)))
+    and parts.all(part => typed.count(it => part.is_named(it.part)) <= 1)
+}
+
+// A part that isn't named is blank.
+pub fn place(typed: [NewReading], parts: [Part]) -> List<Reading> {
+  parts.map(part => Reading { part, psi: typed.first_where(it => part.is_named(it.part))?.psi })
+}
+
+// Refuses a blank in a test with no failing reading.
+pub fn whole_test(placed: List<Reading>) -> Readings {
+  Readings.of(placed) else {
+    blanks = placed.filter(it => it.psi is none).map(it => it.part.name).join(", ")
+    fail calls.invalid(
+      "Enter a reading for {blanks}. Only a test with a failing reading may leave a blank."
+    )
+  }
+}
