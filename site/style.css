@@ -50,6 +50,7 @@ a.card:hover { border-color: var(--primary) }
 }
 
 /* Recording a test, and its report */
+.reading-field { display: grid; gap: 0.5rem }
 .reading-field input { height: 3.5rem; font-size: 1.75rem; font-variant-numeric: tabular-nums }
 .corrections span { display: block; overflow-wrap: anywhere }
 .outcome > svg { width: 1.75rem; height: 1.75rem; margin: 0 }

@@ -7,7 +7,7 @@ import ./corrections { correcting, withdrawing }
 import ./gauges { add_gauge }
 import ./main { play }
 import ./people { invited }
-import ./valve_tests { NewTest, Shop }
+import ./valve_tests { Shop, recording }
 import ./valves { add_valve }
 import ./verdicts { day }
 import ./reviews
@@ -44,12 +44,17 @@ test "only the office can tell what a technician's email address is" with scenar
   set_time_limit(5m)
   two_worlds.run(play, worlds => {
     (admin, (bo, _)) = (signed_in("admin"), invited("bo"))
+    (valve, gauge) = (add_valve(admin, "V-1"), add_gauge(admin, "G-1"))
     _ = worlds.secretly_either(
       owner: admin,
       outsiders: [bo, anonymous()],
       () => admin.post_call(Server.people.invite("Ann", "ann@example.com", :technician)),
       () => admin.post_call(Server.people.invite("Ann", "amy@example.com", :technician)),
     )
+
+    calls = (recording(valve, gauge, day(40), 2.1), Server.reviews.preview(gauge, day(55), 0.5))
+    expect bo.post_call(calls.0).status() == 200 and anonymous().post_call(calls.0).status() == 401
+    expect bo.post_call(calls.1).status() == 403 and anonymous().post_call(calls.1).status() == 401
   })
 }
 
@@ -61,8 +66,7 @@ test "neither a stranger nor someone who has left can tell what's in the record"
     gauge = add_gauge(admin, "G-1")
     _ = worlds.secretly(owner: admin, outsiders: [leaver, anonymous()], () => {
       _ = (fail_gauge(admin, gauge, 50, 0.5), add_gauge(admin, "G-2"))
-      entry = NewTest { gauge_id: gauge, day: day(40), reading: 2.1 }
-      admin.post_call(Server.valve_tests.record(add_valve(admin, "V-1"), entry))
+      admin.post_call(recording(add_valve(admin, "V-1"), gauge, day(40), 2.1))
     })
 
     previewing = Server.reviews.preview(gauge, day(55), 0.5)

@@ -17,6 +17,20 @@ pub spec fn are_saved_as(typed: [NewReading], saved: [Reading]) -> Bool {
   }
 }
 
+pub spec fn has_a_failure(typed: [NewReading], parts: [Part]) -> Bool {
+  any part in parts {
+    any it in typed {
+      part.is_named(it.part) and it.psi is some(psi) and psi < part.minimum
+    }
+  }
+}
+
+pub spec fn has_every_part(typed: [NewReading], parts: [Part]) -> Bool {
+  every part in parts {
+    any it in typed { part.is_named(it.part) and it.psi is not none }
+  }
+}
+
 // Whether each reading names one of `parts`, and no part is named twice.
 pub fn fit(typed: [NewReading], parts: [Part]) -> Bool {
   typed.all(it => parts.any(part => part.is_named(it.part)))

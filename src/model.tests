@@ -10,7 +10,7 @@ import ./corrections { correcting, withdrawing }
 import ./gauges { add_gauge }
 import ./main { play }
 import ./people { invited }
-import ./valve_tests { NewTest }
+import ./valve_tests { recording }
 import ./valves { add_valve }
 import ./verdicts { day }
 import ./overview
@@ -162,13 +162,12 @@ fn record_test(office: Office, edit model: Model, edit rng: Rng) {
     and not model.retired_gauges[reading.gauge]
     and (reading.tenths < minimum or not model.is_out_of_use(reading.gauge, reading.day))
     and not model.has_to_wait(reading)
-  entry = NewTest {
-    gauge_id: office.gauges[reading.gauge],
-    day: day(reading.day),
-    reading: psi(reading.tenths),
-  }
-
-  call = Server.valve_tests.record(office.valves[reading.valve], entry)
+  call = recording(
+    office.valves[reading.valve],
+    office.gauges[reading.gauge],
+    day(reading.day),
+    psi(reading.tenths),
+  )
   expect_answer(office.client(reading.by).post_call(call), is_valid)
   if is_valid { model.readings.push(reading) }
 }

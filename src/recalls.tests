@@ -11,7 +11,7 @@ import ./gauges { add_gauge }
 import ./main { play }
 import ./people { invited }
 import ./records { Day }
-import ./valve_tests { NewTest }
+import ./valve_tests { recording }
 import ./valves { add_valve }
 import ./retests
 
@@ -21,7 +21,7 @@ fn date(month_and_day: Str) -> Day {
 }
 
 fn record(by: TestClient, valve: Str, gauge_id: Str, on: Str, reading: Pressure) -> Int {
-  by.send(Server.valve_tests.record(valve, NewTest { gauge_id, day: date(on), reading }))
+  by.send(recording(valve, gauge_id, date(on), reading))
 }
 
 // The check is a good one unless it has an error.

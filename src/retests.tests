@@ -7,7 +7,7 @@ import ./gauges { add_gauge }
 import ./main { play }
 import ./people { invited }
 import ./reviews { busy_shop }
-import ./valve_tests { NewTest, Shop, cells, open_shop }
+import ./valve_tests { Shop, cells, open_shop, recording }
 import ./valves { add_valve, details_of }
 import ./verdicts { day }
 
@@ -71,11 +71,10 @@ test "close passes that are sent just as their gauge fails are refused or recall
   play(() => {
     shop = open_shop()
     ids = [2, 3, 4, 5].map(n => add_valve(shop.olga, "V-{n}"))
-    entry = NewTest { gauge_id: shop.gauge, day: day(60), reading: 2.1 }
     failure = NewCheck { day: day(55), result: :failed, error: 0.5 }
     simulate(only: [], () => {
       replies = tasks.map_index(5, i => match ids.get(i) {
-        some(id) => shop.ann.post_call(Server.valve_tests.record(id, entry))
+        some(id) => shop.ann.post_call(recording(id, shop.gauge, day(60), 2.1))
         none => shop.olga.post_call(Server.checks.record(shop.gauge, failure))
       })
 
@@ -92,11 +91,11 @@ test "a failure is saved once through a crash, and the list lasts through a rest
   play(() => {
     shop = open_shop()
     _ = shop.record(40, 2.1)
-    recording =
+    failing =
       Server.checks.record(shop.gauge, NewCheck { day: day(50), result: :failed, error: 0.5 })
     same_call = shop.olga.with_header("idempotency-key", "the-failure")
-    _ = simulate(() => same_call.post_call(recording))
-    _ = same_call.send(recording)
+    _ = simulate(() => same_call.post_call(failing))
+    _ = same_call.send(failing)
     kill()
     start([])
     expect shop.ann.send(Server.checks.of_gauge(shop.gauge)).size == 1

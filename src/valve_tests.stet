@@ -4,13 +4,14 @@ import fields
 import time { Date }
 import server/backend { Now, ServerZone, User }
 import ../share/pressure { Pressure, Psi }
-import ../share/readings { Reading, Readings }
+import ../share/readings { Part, Readings }
 import ../share/results { Verdict }
 import ./access
 import ./access { TestAction }
 import ./account
 import ./calendar
 import ./checks { ShownCheck, ShownWithdrawal }
+import ./entries { NewReading }
 import ./records { Check, Day, Note, Test, Valve }
 import ./roles { Role }
 import ./standing
@@ -18,7 +19,7 @@ import ./state { State }
 import ./valves { ValveDetails }
 import ./verdicts { Lock }
 
-pub data NewTest { gauge_id: Text, day: Day, reading: Pressure, note: Note = "" }
+pub data NewTest { gauge_id: Text, day: Day, note: Note = "" }
 
 pub data ListedTest {
   key number: Int,
@@ -136,18 +137,21 @@ export mutation record(
   zone: ServerZone,
   valve_id: Text,
   entry: NewTest,
+  typed: List<NewReading>,
 ) -> Int {
   spec is_valid = (old db).valves.row(valve_id) is some(stored)
     and not access.open_valve(user, stored).is_retired
     and (old db).gauges.row(entry.gauge_id)?.is_retired == false
     and entry.day <= calendar.today(now, zone)
-    and not is_refused_pass(
-      valve_id,
-      access.open_valve(user, stored),
-      entry,
-      access.tests_of_valve(old db, user, valve_id),
-      access.checks(old db, user),
-    )
+    and entries.fit(typed, parts_of(access.open_valve(user, stored)))
+    and (entries.has_a_failure(typed, parts_of(access.open_valve(user, stored)))
+      or (entries.has_every_part(typed, parts_of(access.open_valve(user, stored)))
+        and not refuses_a_pass(
+          valve_id,
+          entry,
+          access.tests_of_valve(old db, user, valve_id),
+          access.checks(old db, user),
+        )))
 
   claim if user.role == Role.technician.rank() or user.role == Role.admin.rank() {
     succeeds == is_valid
@@ -156,7 +160,8 @@ export mutation record(
   claim if succeeds {
     db.tests.row(result) is some(test)
       and (test.valve_id, test.gauge_id, test.day) == (valve_id, entry.gauge_id, entry.day)
-      and (test.readings[0].psi, test.note) == (entry.reading, entry.note)
+      and entries.are_saved_as(typed, test.readings)
+      and test.note == entry.note
       and test.corrections.is_empty()
       and test.withdrawal is none
       and db.tests.differs_only_at((old db).tests, result)
@@ -166,7 +171,13 @@ export mutation record(
   valve = access.valve(db, user, valve_id)
   if valve.is_retired { fail calls.invalid("The office has retired this valve.") }
   calendar.check_has_come(entry.day, calendar.today(now, zone))
+  if not entries.fit(typed, parts_of(valve)) {
+    fail calls.invalid(
+      "The office has changed this valve's parts. Check each reading, and try again."
+    )
+  }
 
+  taken = entries.whole_test(entries.place(typed, parts_of(valve)))
   number = db.take_number()
   test = Test {
     number,
@@ -174,7 +185,7 @@ export mutation record(
     valve_id,
     gauge_id: entry.gauge_id,
     technician_id: user.id,
-    readings: [Reading { part: records.only_part(valve.details.minimum), psi: entry.reading }],
+    readings: taken,
     note: entry.note,
     recorded_at: now,
   }
@@ -190,13 +201,9 @@ export mutation record(
   number
 }
 
-spec fn is_refused_pass(
-  valve_id: Str,
-  valve: Valve,
-  entry: NewTest,
-  tests: [Test],
-  all_checks: [Check],
-) -> Bool {
+fn parts_of(valve: Valve) -> List<Part> { [records.only_part(valve.details.minimum)] }
+
+spec fn refuses_a_pass(valve_id: Str, entry: NewTest, tests: [Test], all_checks: [Check]) -> Bool {
   would_clear_valve = standing.latest_tests(tests).get(valve_id) is some(latest)
     and latest.day <= entry.day
     and verdicts.verdict(latest, all_checks) is :recalled | :failed
@@ -209,8 +216,7 @@ spec fn is_refused_pass(
   }
 
   was_out_of_use = verdicts.had_failed(entry.gauge_id, all_checks, entry.day)
-  entry.reading >= valve.details.minimum
-    and (was_out_of_use or (would_clear_valve and is_reexamined_later))
+  was_out_of_use or (would_clear_valve and is_reexamined_later)
 }
 
 fn must_wait_for_retest(db: State, user: User, test: Test) -> Bool {

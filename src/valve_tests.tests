@@ -1,3 +1,4 @@
+import calls { ExportCall }
 import test_tabs { BrowserTab, css }
 import server/scenarios { TestClient, anonymous, kill, start, wait }
 import ./account { joined }
@@ -19,6 +20,19 @@ pub fn open_shop() -> Shop {
   Shop { olga, ann: joined("ann"), gauge, valve }
 }
 
+// This is for a valve whose only part is named "Reading".
+pub fn recording(
+  valve: Str,
+  gauge_id: Str,
+  on: Day,
+  psi: Pressure,
+  note: Note = "",
+) -> ExportCall<Int> {
+  Server.valve_tests.record(valve, NewTest { gauge_id, day: on, note }, [
+    NewReading { part: "Reading", psi },
+  ])
+}
+
 // Has Ann test a valve, which is V-1 with G-1 unless another is given.
 pub fn Shop.record(
   self,
@@ -27,8 +41,7 @@ pub fn Shop.record(
   valve: Text? = none,
   gauge: Text? = none,
 ) -> Int {
-  entry = NewTest { gauge_id: gauge else @gauge, day: day(count), reading }
-  @ann.send(Server.valve_tests.record(valve else @valve, entry))
+  @ann.send(recording(valve else @valve, gauge else @gauge, day(count), reading))
 }
 
 pub fn Shop.verdict(self, number: Int) -> Verdict {
@@ -57,6 +70,24 @@ test "a technician records a test, and gets its report" with scenarios, test_tab
     expect tab.texts(css(".outcome strong, .outcome p")) == ["Pass", "Good through Mar 1, 2028."]
     expect tab.texts(css(".stats dd")) == ["2.40 psi", "2.00 psi", "+0.40 psi"]
     expect tab.texts(css(".facts dd"))[..4] == ["Mar 1, 2027", "ann", "G-1", "Jan 10, 2027"]
+  })
+}
+
+test "a blank or unreadable reading is refused, and what was typed lasts through a reload"
+    with scenarios, test_tabs {
+  play(() => {
+    shop = open_shop()
+    tab = shop.ann.open_tab("/valves/{shop.valve}/record")
+    tab.type("Gauge", "G-1 (Never checked)")
+    tab.click("Record test")
+    expect tab.has_text(css("form"), "Enter a reading for Reading.")
+    tab.type("Reading (psi)", "201")
+    tab.click("Record test")
+    expect tab.is_visible("Enter a pressure from 0 to 200 psi.")
+    tab.type("Reading (psi)", "2.4")
+    tab.reload()
+    expect tab.value("Reading (psi)") == "2.4"
+      and tab.is_visible("Passes, with a margin of 0.40 psi.")
   })
 }
 
@@ -121,9 +152,8 @@ test "a report has its note, names no failure as the gauge's check, and is repla
     with scenarios {
   play(() => {
     shop = open_shop()
-    entry = NewTest { gauge_id: shop.gauge, day: day(20), reading: 3.0, note: "Seat cleaned" }
-    (first, second) =
-      (shop.ann.send(Server.valve_tests.record(shop.valve, entry)), shop.record(20, 1.0))
+    with_note = recording(shop.valve, shop.gauge, day(20), 3.0, note: "Seat cleaned")
+    (first, second) = (shop.ann.send(with_note), shop.record(20, 1.0))
     _ = (pass_gauge(shop.olga, shop.gauge, 10), fail_gauge(shop.olga, shop.gauge, 15, 0.2))
     shown = shop.ann.send(Server.valve_tests.report(first))
     expect shown.note == "Seat cleaned" and shown.gauge_checked_on == day(10)
@@ -174,29 +204,25 @@ test "a test needs a technician, a date that has come, and nothing retired"
     with scenarios, test_tabs {
   play(() => {
     shop = open_shop()
-    recording = Server.valve_tests.record(shop.valve, NewTest {
-      gauge_id: shop.gauge,
-      day: day(60),
-      reading: 3.0,
-    })
-
+    call = recording(shop.valve, shop.gauge, day(60), 3.0)
     expect not shop.olga.open_tab("/valves/{shop.valve}").is_visible("Record a test")
-    expect shop.olga.send(recording) fails e and e.message == "Only technicians record tests."
-    expect anonymous().send(recording) fails e and e.kind is :signed_out
+    expect shop.olga.send(call) fails e and e.message == "Only technicians record tests."
+    expect anonymous().send(call) fails e and e.kind is :signed_out
     expect shop.record(61, 3.0) fails e and e.message == "That date is in the future."
 
     shop.olga.send(Server.gauges.set_retired(shop.gauge, true))
-    expect shop.ann.send(recording) fails e and e.message == "The office has retired that gauge."
+    expect shop.ann.send(call) fails e and e.message == "The office has retired that gauge."
     shop.olga.send(Server.valves.set_retired(shop.valve, true))
-    expect shop.ann.send(recording) fails e and e.message == "The office has retired this valve."
+    expect shop.ann.send(call) fails e and e.message == "The office has retired this valve."
     expect not shop.ann.open_tab("/valves/{shop.valve}").is_visible("Record a test")
   })
 }
 
 // The page's types can't hold the bad values, so these calls are written out.
 fn status_of_recording(shop: Shop, date: Str, reading: Str) -> Int {
-  entry = "\{\"gauge_id\":\"{shop.gauge}\",\"day\":\"{date}\",\"reading\":{reading}}"
-  body = "\{\"valve_id\":\"{shop.valve}\",\"entry\":{entry}}"
+  entry = "\{\"gauge_id\":\"{shop.gauge}\",\"day\":\"{date}\"}"
+  typed = "[\{\"part\":\"Reading\",\"psi\":{reading}}]"
+  body = "\{\"valve_id\":\"{shop.valve}\",\"entry\":{entry},\"typed\":{typed}}"
   shop.ann.post("/_calls/valve_tests/record", body).status()
 }
 

@@ -59,13 +59,17 @@ def margin_in_tenths(n):
     return n % 7
 
 
+def typed(reading):
+    return [{"part": "Reading", "psi": reading}]
+
+
 def add_valve(n, gauges):
     details = {"serial": f"V-{n}", "customer": f"Cafe {n}", "address": f"{n} Mill Road"}
     valve = call("valves/add", details={**details, "kind": "double_check", "minimum": 1})
     for year in range(YEARS):
         day, reading = days_ago(365 * year + 10 + n % 350), (10 + margin_in_tenths(n)) / 10
-        entry = {"gauge_id": gauges[n % GAUGES], "day": day, "reading": reading}
-        call("valve_tests/record", valve_id=valve, entry=entry)
+        entry = {"gauge_id": gauges[n % GAUGES], "day": day}
+        call("valve_tests/record", valve_id=valve, entry=entry, typed=typed(reading))
 
 
 def timed(path, status=200, **arguments):
@@ -93,8 +97,8 @@ def try_late_changes(gauge, failure):
     """Each of these looks through the record before it answers."""
     test = call("retests/list")[0]["test"]
     for age, reading, status in [(3, 5, 400), (1, 5, 400), (1, 0.5, 200)]:
-        entry = {"gauge_id": gauge, "day": days_ago(age), "reading": reading}
-        timed("valve_tests/record", status, valve_id=test["valve_id"], entry=entry)
+        entry = {"gauge_id": gauge, "day": days_ago(age)}
+        timed("valve_tests/record", status, valve_id=test["valve_id"], entry=entry, typed=typed(reading))
     timed("checks/withdraw", number=failure, reason="Mistyped")
     assert timed("valve_tests/report", number=test["number"])["lock"] == "withdrawn_failure"
 

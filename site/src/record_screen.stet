@@ -1,15 +1,13 @@
 // The form that a technician fills in at the valve.
 import editing { Draft }
 import router
-import ../../share/pressure { Pressure }
+import ../../share/readings { Part }
 import ../../src/account
 import ../../src/gauges { ShownGauge }
 import ../../src/valve_tests { NewTest }
 import ../../src/valves
 import ./layout { Field, FormButtons, Shell }
-
-// The scale of an ordinary test gauge ends here.
-const highest_likely_reading: Pressure = 15
+import ./reading_fields { ReadingFields }
 
 view RecordScreen(id: Text) at "/valves/{id}/record" in Shell {
   live valve = await Server.valves.one(id)
@@ -39,16 +37,7 @@ view RecordScreen(id: Text) at "/valves/{id}/record" in Shell {
       router.replace("/tests/{number}")
     }
   >
-    <div class="reading-field">
-      <Field
-        label="Reading (psi)"
-        inputmode="decimal"
-        value={edit @draft.reading}
-        required
-        autofocus
-      />
-    </div>
-    <ReadingHint reading={@draft.reading.value()} minimum={@valve.details.minimum}/>
+    <ReadingFields parts={[Part { name: "Reading", minimum: @valve.details.minimum }]}/>
     <div>
       <label>
         "Gauge"
@@ -74,24 +63,4 @@ fn option_label(gauge: ShownGauge) -> Text {
   } else {
     "{serial} ({gauge.condition.label})"
   }
-}
-
-// Says what a reading would mean, as it's typed.
-view ReadingHint(reading: Pressure?, minimum: Pressure) {
-  <div class="hint" role="status">
-    if reading is some(psi) {
-      margin = pressure.margin(psi, minimum)
-      if psi > highest_likely_reading {
-        <p class="alert warning">
-          "That's more than most gauges can show. Check the decimal point."
-        </p>
-      } else if pressure.passes(psi, minimum) {
-        <p class="alert success">"Passes, with a margin of {margin} psi."</p>
-      } else {
-        <p class="alert danger">"Fails, {margin.abs()} psi below the minimum."</p>
-      }
-    } else {
-      <p class="alert">"This valve passes at {minimum} psi or more."</p>
-    }
-  </div>
 }
