@@ -1,4 +1,5 @@
 // A valve's parts, and what a test read at each.
+import fields
 import unicode
 import ./pressure { Pressure, Psi }
 
@@ -8,10 +9,17 @@ pub type PartName = Text
   where not it.is_blank() and it.char_count() <= 40, "Enter a name of up to 40 characters."
 
 pub data Part { name: PartName, minimum: Pressure }
+pub Part is fields.Fields
+
+pub type Parts = List<Part> where 1 <= it.size <= most_parts, "A valve has one to four parts."
 
 // Names that differ only in their capitals, or in spaces at their ends, are the same.
 pub fn Part.name_key(self) -> Text { unicode.name_key(@name) }
 pub fn Part.is_named(self, name: Str) -> Bool { @name_key() == unicode.name_key(name) }
+
+pub fn are_named_apart(parts: [Part]) -> Bool {
+  parts.all(part => parts.count(other => part.is_named(other.name)) == 1)
+}
 
 // `part` is as the valve had it when the test was recorded. `psi` is none if it wasn't taken.
 pub data Reading { part: Part, psi: Pressure? }

@@ -12,6 +12,8 @@ main > :is(.alert, .lead, .facts, .tallies) + :is(dl, p, ul) { margin-block-star
 .short-form { max-width: 28rem }
 dialog.form-dialog { width: 34rem }
 .field-pair { display: grid; grid-template-columns: repeat(auto-fit, minmax(12rem, 1fr)); gap: 1rem; align-items: start }
+.part-row { flex: 1; display: grid; grid-template-columns: minmax(0, 1fr) 5.5rem auto; gap: 0.5rem; align-items: start }
+.part-row input { width: 100% }
 .choices { display: flex; gap: 1.5rem }
 .in-pane td { white-space: normal; overflow-wrap: break-word }
 @media (width < 48rem) { .in-pane td { overflow-wrap: anywhere } }
@@ -24,7 +26,7 @@ a.card { color: inherit; text-decoration: none }
 a.card:hover { border-color: var(--primary) }
 .card-head { display: flex; justify-content: space-between; align-items: start; gap: 1rem }
 .facts { display: grid; grid-template-columns: repeat(auto-fill, minmax(9rem, 1fr)); gap: 1rem 1.5rem }
-.facts dt { color: var(--muted-foreground); font-size: 0.875rem; font-weight: normal }
+.facts dt { color: var(--muted-foreground); font-size: 0.875rem; font-weight: normal; overflow-wrap: anywhere }
 .facts dd { margin: 0; font-weight: 500; overflow-wrap: anywhere }
 .note { white-space: pre-wrap; overflow-wrap: anywhere }
 

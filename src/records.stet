@@ -3,7 +3,7 @@ import fields
 import time
 import server/store
 import ../share/pressure { Pressure }
-import ../share/readings { Part, Reading, Readings }
+import ../share/readings { Part, Parts, Reading, Readings }
 import ../share/results { CheckResult }
 import ../share/valve_kinds { ValveKind }
 
@@ -35,7 +35,7 @@ pub data ValveDetails {
   phone: Line = "",
   location: Line = "",
   kind: ValveKind,
-  minimum: Pressure,
+  parts: Parts,
 }
 
 pub ValveDetails is fields.Fields
@@ -102,9 +102,36 @@ pub fn Check.is_failure_of(self, gauge_id: Str) -> Bool {
 }
 
 // ## What earlier releases saved
-// They had one reading for each test, and no parts.
+// They had one minimum for each valve and one reading for each test, and no parts.
 
 pub fn only_part(minimum: Pressure) -> Part { Part { name: "Reading", minimum } }
+
+data ValveDetailsV1 {
+  serial: Serial,
+  customer: FilledLine,
+  address: FilledLine,
+  phone: Line = "",
+  location: Line = "",
+  kind: ValveKind,
+  minimum: Pressure,
+}
+
+pub ValveDetailsV1 is store.Row
+
+pub ValveDetails is store.Row {
+  version = 2
+  fn upgrade(take old: ValveDetailsV1) -> ValveDetails {
+    ValveDetails {
+      serial: old.serial,
+      customer: old.customer,
+      address: old.address,
+      phone: old.phone,
+      location: old.location,
+      kind: old.kind,
+      parts: [only_part(old.minimum)],
+    }
+  }
+}
 
 data TestV1 {
   number: Int,

@@ -10,6 +10,7 @@ import server/scenarios { kill, start }
 import ./account { signed_in }
 import ./corrections { correcting }
 import ./main { play_with }
+import ./valves { details_of }
 import ./retests
 import ./valve_tests
 
@@ -23,6 +24,13 @@ fn play_on_old_data(scene: fn()) {
     [("data/state.0", header), ("data/state.1", journal), ("data/state.end", ending)],
     scene,
   )
+}
+
+test "an old valve has one part, with the minimum that it had" with scenarios {
+  play_on_old_data(() => {
+    expect signed_in("ann").send(Server.valves.list()).map(it => it.details)
+      == [details_of("D", 2.0), details_of("E", 1.5)]
+  })
 }
 
 test "an old test has one part, with the minimum and the result that it had" with scenarios {

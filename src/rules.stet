@@ -127,13 +127,18 @@ pub fn nothing_retired_is_used(before: State, after: State) -> Bool {
   )
 }
 
-pub fn minimums_are_copied(before: State, after: State) -> Bool {
+pub fn parts_are_copied(before: State, after: State) -> Bool {
   after.tests.all_new_values(
     before.tests,
     test => (test.valve_id, readings.parts_of(test.readings)),
-    ((id, parts)) => valve(after, id) is some(it)
-      and parts == [records.only_part(it.details.minimum)],
+    ((id, parts)) => valve(after, id)?.details.parts == parts,
   )
+}
+
+pub fn parts_are_named_apart(before: State, after: State) -> Bool {
+  after.valves.all_changes(before.valves, (id, _, _) => {
+    readings.are_named_apart((valve(after, id) else return true).details.parts)
+  })
 }
 
 fn valve(db: State, id: Str) -> Valve? {

@@ -187,9 +187,13 @@ pub State is saved_state.Stored {
     kept_in_service = tx.keeps_rule("a retired valve or gauge takes no new tests", in_service)
     proved require kept_in_service
 
-    has_minimum = rules.minimums_are_copied(before, after)
-    kept_minimum = tx.keeps_rule("a test is held to its valve's minimum", has_minimum)
-    proved require kept_minimum
+    has_parts = rules.parts_are_copied(before, after)
+    kept_parts = tx.keeps_rule("a test is held to its valve's parts and their minimums", has_parts)
+    proved require kept_parts
+
+    named_apart = rules.parts_are_named_apart(before, after)
+    kept_part_names = tx.keeps_rule("no two of a valve's parts share a name", named_apart)
+    proved require kept_part_names
 
     tx.guard_rule("nothing is dated in the future", rules.days_have_come(before, after, tx.now))
   }

@@ -1,8 +1,8 @@
 // These tests break each rule in `State.rules` on purpose. The mutations never do, so nothing else
 // would notice if a rule were weakened or removed.
 import ../share/pressure { Pressure }
-import ../share/readings { Readings, usual }
-import ./records { Correction, GaugeDetails, Withdrawal }
+import ../share/readings { Part, Readings, usual }
+import ./records { Correction, GaugeDetails, ValveDetails, Withdrawal }
 import ./valves { details_of }
 import ./verdicts { day, failed_on, good_on, only_reading, test_on, withdrawn }
 
@@ -103,6 +103,13 @@ test "only the office adds or edits a valve" {
   expect not is_allowed("ann", current => current.valves.put(id, valve))
 }
 
+test "no two of a valve's parts share a name" {
+  second = Part { name: each("Check", " reading "), minimum: 1.0 }
+  details = ValveDetails { ..details_of("V-1"), parts: [records.only_part(2.0), second] }
+  expect is_allowed("olga", current => current.valves.put("v", for_company(Valve { details })))
+    == (second.name == "Check")
+}
+
 test "nobody deletes a valve or a gauge" {
   expect not is_allowed("ada", current => current.valves.remove("v"))
   expect not is_allowed("ada", current => current.gauges.remove("g"))
@@ -147,9 +154,10 @@ test "a test is recorded by its own technician" {
   expect not may_save("olga", Test { ..anns, technician_id: "olga" })
 }
 
-test "a test has a real valve and its minimum, a fit gauge and its own number" {
+test "a test has a real valve and its parts, a fit gauge and its own number" {
   expect not may_save("ann", Test { ..test_on(15, 3.0), valve_id: "x" })
   expect not may_save("ann", Test { ..test_on(15, 3.0), readings: only_reading(3.0, minimum: 1.0) })
+  expect not may_save("ann", Test { ..test_on(15, 3.0), readings: usual([6.0, 2.0, 3.0]) })
   expect not may_save("ann", Test { ..test_on(15, 3.0), gauge_id: "x" })
   expect not may_save("ann", test_on(20, 3.0))
   expect not is_allowed("ann", current => current.tests.put(51, test_on(15, 3.0)))

@@ -4,7 +4,7 @@ import fields
 import time { Date }
 import server/backend { Now, ServerZone, User }
 import ../share/pressure { Pressure, Psi }
-import ../share/readings { Part, Readings }
+import ../share/readings { Readings }
 import ../share/results { Verdict }
 import ./access
 import ./access { TestAction }
@@ -12,7 +12,7 @@ import ./account
 import ./calendar
 import ./checks { ShownCheck, ShownWithdrawal }
 import ./entries { NewReading }
-import ./records { Check, Day, Note, Test, Valve }
+import ./records { Check, Day, Note, Test }
 import ./roles { Role }
 import ./standing
 import ./state { State }
@@ -143,9 +143,9 @@ export mutation record(
     and not access.open_valve(user, stored).is_retired
     and (old db).gauges.row(entry.gauge_id)?.is_retired == false
     and entry.day <= calendar.today(now, zone)
-    and entries.fit(typed, parts_of(access.open_valve(user, stored)))
-    and (entries.has_a_failure(typed, parts_of(access.open_valve(user, stored)))
-      or (entries.has_every_part(typed, parts_of(access.open_valve(user, stored)))
+    and entries.fit(typed, access.open_valve(user, stored).details.parts)
+    and (entries.has_a_failure(typed, access.open_valve(user, stored).details.parts)
+      or (entries.has_every_part(typed, access.open_valve(user, stored).details.parts)
         and not refuses_a_pass(
           valve_id,
           entry,
@@ -171,13 +171,13 @@ export mutation record(
   valve = access.valve(db, user, valve_id)
   if valve.is_retired { fail calls.invalid("The office has retired this valve.") }
   calendar.check_has_come(entry.day, calendar.today(now, zone))
-  if not entries.fit(typed, parts_of(valve)) {
+  if not entries.fit(typed, valve.details.parts) {
     fail calls.invalid(
       "The office has changed this valve's parts. Check each reading, and try again."
     )
   }
 
-  taken = entries.whole_test(entries.place(typed, parts_of(valve)))
+  taken = entries.whole_test(entries.place(typed, valve.details.parts))
   number = db.take_number()
   test = Test {
     number,
@@ -200,8 +200,6 @@ export mutation record(
   db.tests.insert(number, test)
   number
 }
-
-fn parts_of(valve: Valve) -> List<Part> { [records.only_part(valve.details.minimum)] }
 
 spec fn refuses_a_pass(valve_id: Str, entry: NewTest, tests: [Test], all_checks: [Check]) -> Bool {
   would_clear_valve = standing.latest_tests(tests).get(valve_id) is some(latest)

@@ -3,6 +3,7 @@ import calls { Edit }
 import fields
 import time { Date }
 import server/backend { Now, ServerZone, Tx, User }
+import ../share/readings
 import ../share/results { Status }
 import ./access
 import ./calendar
@@ -99,6 +100,10 @@ fn save(edit db: State, id: Str, take valve: Valve) {
   holder = db.valves.find(it => it.serial, state.serial_key(valve.details.serial))
   if holder is some((holder_id, _)) and holder_id != id {
     fail calls.invalid("Another valve has that serial number.", field: "serial")
+  }
+
+  if not readings.are_named_apart(valve.details.parts) {
+    fail calls.invalid("Give each part a name of its own.", field: "parts")
   }
 
   db.valves.put(id, state.for_company(valve))

@@ -1,6 +1,7 @@
-import test_tabs { css, role }
+import test_tabs { BrowserTab, css, role }
 import server/scenarios { TestClient, anonymous, wait }
 import ../share/pressure { Pressure }
+import ../share/readings { Part }
 import ../share/valve_kinds { ValveKind }
 import ./account { joined }
 import ./checks { fail_gauge }
@@ -9,14 +10,14 @@ import ./main { play, play_in_zone }
 import ./people { invited }
 import ./valve_tests { Shop, cells, open_shop }
 
-// A valve's customer is named after it, as in "Cafe V-1".
+// A valve's customer is named after it, as in "Cafe V-1". It has one part, named "Reading".
 pub fn details_of(serial: Str, minimum: Pressure = 2.0) -> ValveDetails {
   ValveDetails {
     serial,
     customer: "Cafe {serial}",
     address: "1 Mill Road",
     kind: :reduced_pressure,
-    minimum,
+    parts: [Part { name: "Reading", minimum }],
   }
 }
 
@@ -24,8 +25,21 @@ pub fn add_valve(office: TestClient, serial: Str, minimum: Pressure = 2.0) -> Te
   office.send(Server.valves.add(details_of(serial, minimum)))
 }
 
-test "the office adds a valve with its kind's usual minimum, and edits it"
-    with scenarios, test_tabs {
+// The parts in the valve's form, each as its name and its minimum.
+fn typed_parts(tab: BrowserTab) -> List<Text> {
+  List.filled_by(
+    tab.count(css(".part-row")),
+    i => "{tab.value("Name of part {i + 1}")} {tab.value("Minimum of part {i + 1}")}",
+  )
+}
+
+table usual_texts(kind: ValveKind) -> List<Text> {
+  :reduced_pressure => ["Check 1 5.00", "Check 2 1.00", "Relief valve 2.00"]
+  :double_check     => ["Check 1 1.00", "Check 2 1.00"]
+  :vacuum_breaker   => ["Air inlet 1.00", "Check 1.00"]
+}
+
+test "the office adds a valve with its kind's usual parts, and edits it" with scenarios, test_tabs {
   play(() => {
     tab = invited("olga", :office).0.open_tab("/valves")
     expect tab.is_visible("The office hasn't added a valve yet.")
@@ -33,34 +47,80 @@ test "the office adds a valve with its kind's usual minimum, and edits it"
     tab.type(role(:field, "Customer"), "Mill Cafe")
     tab.type("Address", "1 Mill Road")
     tab.type("Serial number", "V-1")
-    expect tab.value("Minimum (psi)") == "2.00"
+    expect typed_parts(tab) == usual_texts(:reduced_pressure)
     tab.type("Kind", "Double check")
     tab.click("Add valve")
-    expect tab.texts(css(".facts dd")) == ["Never tested", "Now", "Double check", "1.00 psi"]
+    expect tab.texts(css(".facts dt"))[3..] == ["Check 1", "Check 2"]
+    expect tab.texts(css(".facts dd"))
+      == ["Never tested", "Now", "Double check", "At least 1.00 psi", "At least 1.00 psi"]
 
     tab.click("Edit")
-    tab.type("Minimum (psi)", "-1")
+    tab.type("Minimum of part 2", "-1")
     tab.click("Save")
     expect tab.is_visible("Enter a pressure from 0 to 200 psi.")
-    tab.type("Minimum (psi)", "1.5")
+    tab.type("Minimum of part 2", "1.5")
     tab.click("Save")
-    expect tab.texts(css(".facts dd")) == ["Never tested", "Now", "Double check", "1.50 psi"]
+    expect tab.texts(css(".facts dd"))
+      == ["Never tested", "Now", "Double check", "At least 1.00 psi", "At least 1.50 psi"]
   })
 }
 
-test "choosing a kind doesn't replace a minimum that was typed" with scenarios, test_tabs {
+fn move_first_part_down(tab: BrowserTab) {
+  tab.click("Move part 1")
+  tab.press("arrowdown")
+  tab.press("enter")
+}
+
+test "the office adds, removes and moves parts, up to four and down to one"
+    with scenarios, test_tabs {
+  play(() => {
+    shop = open_shop()
+    tab = shop.olga.open_tab("/valves/{shop.valve}")
+    tab.click("Edit")
+    tab.type("Kind", "Double check")
+    tab.type("Kind", "Reduced pressure")
+    expect typed_parts(tab) == ["Reading 2.00"] and tab.is_disabled("Remove part 1")
+    tab.click("Use its kind's usual parts")
+    expect typed_parts(tab) == usual_texts(:reduced_pressure)
+
+    tab.click("Add a part")
+    tab.type("Name of part 4", " check 2 ")
+    tab.type("Minimum of part 4", "1.25")
+    expect tab.is_disabled("Add a part")
+    tab.click("Save")
+    expect tab.is_visible("Give each part a name of its own.")
+
+    tab.type("Name of part 4", "Bypass")
+    move_first_part_down(tab)
+    tab.double_click("Remove part 3")
+    tab.click("Save")
+    expect shop.ann.send(Server.valves.one(shop.valve)).details.parts
+        .map(it => "{it.name} {it.minimum}")
+      == ["Check 2 1.00", "Check 1 5.00", "Bypass 1.25"]
+  })
+}
+
+test "choosing a kind doesn't replace parts that were edited in any way" with scenarios, test_tabs {
   play(() => {
     tab = invited("olga", :office).0.open_tab("/valves")
     tab.click("Add a valve")
-    tab.type("Minimum (psi)", "5")
-    tab.type("Kind", "Double check")
-    expect tab.value("Minimum (psi)") == "5"
+    match each(0..5) {
+      0 => tab.type("Minimum of part 1", "6")
+      1 => tab.type("Name of part 2", "Second check")
+      2 => tab.click("Add a part")
+      3 => tab.click("Remove part 3")
+      else => move_first_part_down(tab)
+    }
+
+    edited = typed_parts(tab)
+    tab.type("Kind", "Vacuum breaker")
+    expect typed_parts(tab) == edited and edited != usual_texts(:reduced_pressure)
   })
 }
 
 type Entry = minimum(Text) | kind(ValveKind)
 
-test "a new valve's minimum is the last one typed, or else its kind's usual one"
+test "a new valve's parts are as they were last typed, or else its kind's usual ones"
     with scenarios, test_tabs {
   set_time_limit(2m)
   play(() => {
@@ -73,25 +133,51 @@ test "a new valve's minimum is the last one typed, or else its kind's usual one"
     for first in entries {
       for second in entries {
         tab.click("Add a valve")
-        var typed: Text? = none, usual = "2.00"
+        var has_typed = false, expected = usual_texts(:reduced_pressure)
         for entry in [copy first, copy second, :kind(:vacuum_breaker), :kind(:reduced_pressure)] {
           match entry {
             :minimum(text) => {
-              tab.type("Minimum (psi)", text)
-              typed = text
+              tab.type("Minimum of part 1", text)
+              has_typed = true
+              expected[0] = "Check 1 {text}"
             }
             :kind(kind) => {
               tab.type("Kind", kind.label)
-              usual = "{kind.usual_minimum}"
+              if not has_typed { expected = usual_texts(kind) }
             }
           }
 
-          expect tab.value("Minimum (psi)") == (typed else usual)
+          expect typed_parts(tab) == expected
         }
 
         tab.click("Cancel")
       }
     }
+  })
+}
+
+// The page's types can't hold the bad lists, so these calls are written out.
+fn status_of_adding(office: TestClient, serial: Str, names: [Text]) -> Int {
+  parts = names.map(name => "\{\"name\":\"{name}\",\"minimum\":1}").join(",")
+  others = `"customer":"Cafe","address":"1 Mill Road","kind":"double_check"`
+  body = "\{\"details\":\{\"serial\":\"{serial}\",{others},\"parts\":[{parts}]}}"
+  office.post("/_calls/valves/add", body).status()
+}
+
+test "a valve has one to four parts, each with its own name of 1 to 40 characters" with scenarios {
+  play(() => {
+    (olga, _) = invited("olga", :office)
+    refused: List<List<Text>> = [
+      [],
+      ["1", "2", "3", "4", "5"],
+      ["Check 2", "Check 1", " check 2 "],
+      ["É", "é"],
+      [""],
+      [" "],
+      ["é".repeat(41)],
+    ]
+    for names in refused { expect status_of_adding(olga, "V-1", names) == 400 }
+    expect status_of_adding(olga, "V-1", ["1", "2", "3", "é".repeat(40)]) == 200
   })
 }
 
@@ -140,7 +226,7 @@ test "a technician can't change a valve, and a stranger can't see one" with scen
     tab = ann.open_tab("/valves")
     expect not tab.is_visible("Add a valve")
     tab.click("Cafe V-1")
-    expect tab.is_visible("2.00 psi")
+    expect tab.is_visible("At least 2.00 psi")
       and not tab.is_visible("Edit")
       and not tab.is_visible("Retire")
 

@@ -65,7 +65,7 @@ def typed(reading):
 
 def add_valve(n, gauges):
     details = {"serial": f"V-{n}", "customer": f"Cafe {n}", "address": f"{n} Mill Road"}
-    valve = call("valves/add", details={**details, "kind": "double_check", "minimum": 1})
+    valve = call("valves/add", details={**details, "kind": "double_check", "parts": [{"name": "Reading", "minimum": 1}]})
     for year in range(YEARS):
         day, reading = days_ago(365 * year + 10 + n % 350), (10 + margin_in_tenths(n)) / 10
         entry = {"gauge_id": gauges[n % GAUGES], "day": day}

@@ -1,7 +1,6 @@
 // The form that a technician fills in at the valve.
 import editing { Draft }
 import router
-import ../../share/readings { Part }
 import ../../src/account
 import ../../src/gauges { ShownGauge }
 import ../../src/valve_tests { NewTest }
@@ -37,7 +36,7 @@ view RecordScreen(id: Text) at "/valves/{id}/record" in Shell {
       router.replace("/tests/{number}")
     }
   >
-    <ReadingFields parts={[Part { name: "Reading", minimum: @valve.details.minimum }]}/>
+    <ReadingFields parts={@valve.details.parts}/>
     <div>
       <label>
         "Gauge"

@@ -111,7 +111,8 @@ view FirstSteps() {
   <ol class="card first-steps">
     <li><a href="/gauges">"Add your gauges"</a>", and record each one's last check."</li>
     <li>
-      <a href="/valves">"Add your customers' valves"</a>", with the minimum that each must hold."
+      <a href="/valves">"Add your customers' valves"</a>
+      ", with the minimum that each part must hold."
     </li>
     <li><a href="/people">"Invite your technicians"</a>", who record their own tests."</li>
   </ol>

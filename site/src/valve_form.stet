@@ -4,11 +4,12 @@ import router
 import ../../share/valve_kinds { ValveKind }
 import ../../src/valves { ValveDetails }
 import ./layout { Field, FormButtons, FormDialog }
+import ./part_fields { PartFields }
 
 pub view NewValveDialog(on.close) {
   var draft = Draft<ValveDetails>.blank().preset((edit new) => {
     new.kind.set(:reduced_pressure)
-    new.minimum.set(ValveKind.reduced_pressure.usual_minimum)
+    new.parts.set(ValveKind.reduced_pressure.usual_parts())
   })
 
   <FormDialog title="Add a valve" on.close={on.close()}>
@@ -20,7 +21,7 @@ pub view NewValveDialog(on.close) {
         router.push("/valves/{id}")
       }
     >
-      <ValveFields valve={edit @draft} suggests_minimum={true}/>
+      <ValveFields valve={edit @draft} is_new={true}/>
       <FormButtons save="Add valve" on.cancel={on.close()}/>
     </form>
   </FormDialog>
@@ -38,20 +39,20 @@ pub view EditValveDialog(id: Text, details: ValveDetails, on.close) {
         on.close()
       }
     >
-      <ValveFields valve={edit @draft} suggests_minimum={false}/>
-      <p class="muted">"Tests that are already recorded keep the minimum that they had."</p>
+      <ValveFields valve={edit @draft} is_new={false}/>
+      <p class="muted">
+        "Tests that are already recorded keep the parts and minimums that they had."
+      </p>
       <FormButtons save="Save" on.cancel={on.close()}/>
     </form>
   </FormDialog>
 }
 
-view ValveFields(edit valve: Draft<ValveDetails>, suggests_minimum: Bool) {
-  var has_typed_minimum = false
+view ValveFields(edit valve: Draft<ValveDetails>, is_new: Bool) {
+  var has_edited_parts = false
 
-  fn suggest_minimum() {
-    if suggests_minimum and not @has_typed_minimum and @valve.kind.value() is some(kind) {
-      @valve.minimum.set(kind.usual_minimum)
-    }
+  fn use_usual_parts() {
+    if @valve.kind.value() is some(kind) { @valve.parts.set(kind.usual_parts()) }
   }
 
   <div class="field-pair">
@@ -64,16 +65,17 @@ view ValveFields(edit valve: Draft<ValveDetails>, suggests_minimum: Bool) {
     <Field label="Where on the site" value={edit @valve.location}/>
     <label>
       "Kind"
-      <select value={edit @valve.kind} on.change={suggest_minimum()}>
+      <select
+        value={edit @valve.kind}
+        on.change={if is_new and not @has_edited_parts { use_usual_parts() }}
+      >
         for kind in ValveKind.all { <option value={kind.name}>{kind.label}</option> }
       </select>
     </label>
-    <Field
-      label="Minimum (psi)"
-      inputmode="decimal"
-      value={edit @valve.minimum}
-      required
-      on.input={@has_typed_minimum = true}
-    />
   </div>
+  <PartFields parts={edit @valve.parts} on.edit={@has_edited_parts = true}>
+    if not is_new {
+      <button type="button" on.click={use_usual_parts()}>"Use its kind's usual parts"</button>
+    }
+  </PartFields>
 }

@@ -1,4 +1,5 @@
 import ../../share/results { Status }
+import ../../share/valve_kinds { ValveKind }
 import ../../src/valves { ValveDetails }
 
 // These are small, so that a serial number is often part of another, or of an address.
@@ -12,7 +13,7 @@ fn valve_numbered(number: Int, status: Status, house: Int) -> ListedValve {
       customer: "Hospital",
       address: "{house} Mill Road",
       kind: :double_check,
-      minimum: 1.0,
+      parts: ValveKind.double_check.usual_parts(),
     },
     status,
     tested_on: none,

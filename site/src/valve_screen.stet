@@ -64,7 +64,9 @@ view ValveFacts(valve: ListedValve) {
     <Fact label="Status"><Badge label={valve.status.label} tone={valve.status.tone}/></Fact>
     <Fact label="Next test">{due_text(valve)}</Fact>
     <Fact label="Kind">{details.kind.label}</Fact>
-    <Fact label="Minimum">"{details.minimum} psi"</Fact>
+    for part in details.parts key part.name {
+      <Fact label={part.name}>"At least {part.minimum} psi"</Fact>
+    }
     if not details.location.is_blank() { <Fact label="Where on the site">{details.location}</Fact> }
     if not details.phone.is_blank() {
       <Fact label="Phone">
