@@ -12,7 +12,7 @@ main > :is(.alert, .lead, .facts, .tallies) + :is(dl, p, ul) { margin-block-star
 .short-form { max-width: 28rem }
 dialog.form-dialog { width: 34rem }
 .field-pair { display: grid; grid-template-columns: repeat(auto-fit, minmax(12rem, 1fr)); gap: 1rem; align-items: start }
-.part-row { flex: 1; display: grid; grid-template-columns: minmax(0, 1fr) 5.5rem auto; gap: 0.5rem; align-items: start }
+.part-row { flex: 1; display: grid; grid-template-columns: minmax(0, 1fr) 4.75rem auto; gap: 0.5rem; align-items: start }
 .part-row input { width: 100% }
 .choices { display: flex; gap: 1.5rem }
 .in-pane td { white-space: normal; overflow-wrap: break-word }

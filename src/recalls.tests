@@ -16,7 +16,7 @@ import ./valves { add_valve }
 import ./retests
 
 // A day of 2026, such as "07-01".
-fn date(month_and_day: Str) -> Day {
+pub fn date(month_and_day: Str) -> Day {
   time.Date.parse("2026-{month_and_day}") else panic("that's a date")
 }
 
@@ -25,7 +25,7 @@ fn record(by: TestClient, valve: Str, gauge_id: Str, on: Str, reading: Pressure)
 }
 
 // The check is a good one unless it has an error.
-fn check(by: TestClient, gauge: Str, on: Str, error: Pressure? = none) -> Int {
+pub fn check(by: TestClient, gauge: Str, on: Str, error: Pressure? = none) -> Int {
   entry = NewCheck { day: date(on), result: if error is none { :good } else { :failed }, error }
   by.send(Server.checks.record(gauge, entry))
 }
@@ -68,7 +68,7 @@ fn Recall.verdict(self, number: Int) -> Verdict {
 
 // ## Late passes
 
-const retest_first =
+pub const retest_first =
   "This valve needs a retest with a sound gauge. This paperwork can be entered afterwards."
 
 test "nobody's late pass with the failed gauge takes a valve off the list" with scenarios {

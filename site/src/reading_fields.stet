@@ -1,4 +1,5 @@
 // A field for each of a valve's parts, in the form that records a test.
+import fnv
 import ../../share/pressure { Pressure }
 import ../../share/readings { Part }
 import ./layout { Field }
@@ -20,18 +21,20 @@ pub view ReadingFields(parts: List<Part>) {
     }
   }
 
-  for row, part in @rows key part.name_key() {
+  for at, part in @rows key part.name_key() {
     <ReadingField
       part={part}
-      row={row}
-      has_gone={row >= parts.size}
+      has_gone={at >= parts.size}
       is_first={part.is_named(@seen[0].name)}
     />
   }
 }
 
-view ReadingField(part: Part, row: Int, has_gone: Bool, is_first: Bool) {
+view ReadingField(part: Part, has_gone: Bool, is_first: Bool) {
   var typed = ""
+
+  // After a reload, typing only goes back to a field with the same name, so that can't be by place.
+  row = Int(fnv.hash_64(part.name_key().bytes) >> 14)
 
   if not has_gone {
     <div class="reading-field">

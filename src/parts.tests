@@ -1,0 +1,329 @@
+// Valves that are tested in several places. Each scene starts from `three_valves`.
+import calls { Edit, ExportCall, Seen }
+import tasks
+import test_tabs { BrowserTab, css }
+import time
+import server/scenarios { TestClient, becomes_true, move_clock, wait }
+import ../share/pressure { Pressure }
+import ../share/readings { Part, Parts, usual_parts }
+import ../share/results { Status }
+import ./account { joined }
+import ./entries { NewReading }
+import ./gauges { add_gauge }
+import ./main { play }
+import ./people { invited }
+import ./recalls { check, date, retest_first }
+import ./valve_tests { NewTest, Report }
+import ./valves { ValveDetails, details_of }
+import ./corrections
+import ./retests
+import ./reviews
+import ./checks
+
+data Yard { olga: TestClient, ann: TestClient, a: Text, b: Text, c: Text, g: Text, h: Text }
+
+// It's October 1, and gauges G and H had good checks on June 1. Valves A, B and C have a reduced
+// pressure valve's usual parts.
+fn three_valves() -> Yard {
+  move_clock(date("10-01").start_of_day() - time.date(Clock.now()).start_of_day())
+  (olga, _) = invited("olga", :office)
+  ids = ["A", "B", "C"].map(serial => olga.send(Server.valves.add(ValveDetails {
+    ..details_of(serial),
+    parts: usual_parts,
+  })))
+
+  (g, h) = (add_gauge(olga, "G"), add_gauge(olga, "H"))
+  _ = (check(olga, g, "06-01"), check(olga, h, "06-01"))
+  Yard { olga, ann: joined("ann"), a: ids[0], b: ids[1], c: ids[2], g, h }
+}
+
+// These are the records' numbers.
+const test_of_a = 3
+const test_of_b = 4
+const test_of_c = 5
+const failure_of_g = 6
+
+fn three_passes() -> Yard {
+  yard = three_valves()
+  expect yard.record(yard.a, yard.g, "07-01", [5.3, 2.0, 3.0]) == test_of_a
+  expect yard.record(yard.b, yard.g, "07-01", [5.31, 1.31, 2.31]) == test_of_b
+  expect yard.record(yard.c, yard.g, "07-01", [8.0, 1.2, 2.1]) == test_of_c
+  yard
+}
+
+fn after_the_failure() -> Yard {
+  yard = three_passes()
+  expect check(yard.olga, yard.g, "09-01", error: 0.3) == failure_of_g
+  yard
+}
+
+// Names each pressure after the usual part in its place.
+pub fn named(pressures: [Pressure?]) -> List<NewReading> {
+  List.filled_by(pressures.size, i => NewReading { part: usual_parts[i].name, psi: pressures[i] })
+}
+
+fn Yard.record(self, valve: Str, gauge_id: Str, on: Str, pressures: [Pressure?]) -> Int {
+  @ann.send(Server.valve_tests.record(valve, NewTest { gauge_id, day: date(on) }, named(pressures)))
+}
+
+fn Yard.report(self, number: Int) -> Report { @olga.send(Server.valve_tests.report(number)) }
+
+fn Yard.pressures(self, number: Int) -> List<Pressure?> {
+  readings.pressures(@report(number).readings)
+}
+
+fn Yard.correcting(self, number: Int, pressures: [Pressure?]) -> ExportCall<()> {
+  Server.corrections.correct(number, Seen.of(@pressures(number)), named(pressures), "A slip")
+}
+
+fn Yard.setting_parts(self, valve: Str, parts: Parts) -> ExportCall<ValveDetails> {
+  details = @olga.send(Server.valves.one(valve)).details
+  Server.valves.update(valve, Edit.of(details, ValveDetails { ..details, parts }))
+}
+
+fn Yard.set_parts(self, valve: Str, parts: Parts) { _ = @olga.send(@setting_parts(valve, parts)) }
+
+fn Yard.status(self, valve: Str) -> Status { @olga.send(Server.valves.one(valve)).status }
+
+fn Yard.retest_list(self) -> List<Text> {
+  @olga.send(Server.retests.list()).map(it => it.test.valve)
+}
+
+// A test's result, its margin and the part with its closest reading.
+fn Yard.summary(self, number: Int) -> Text {
+  test = @report(number).test
+  "{test.verdict.label} {test.margin} {test.part}"
+}
+
+// ## Results
+
+test "a test passes only if every reading meets its minimum" with scenarios {
+  play(() => {
+    yard = three_valves()
+    expect yard.summary(yard.record(yard.a, yard.g, "07-01", [5.0, 1.0, 2.0]))
+      == "Pass 0.00 Check 1"
+    expect yard.summary(yard.record(yard.b, yard.g, "07-01", [9.0, 0.99, 4.0]))
+      == "Fail -0.01 Check 2"
+  })
+}
+
+test "a failure recalls a pass by its closest reading, and counts tests and valves" with scenarios {
+  play(() => {
+    yard = three_passes()
+    impact = yard.olga.send(Server.reviews.preview(yard.g, date("09-01"), 0.3))
+    expect impact.tests == 3 and impact.valves_to_retest == 2
+    _ = check(yard.olga, yard.g, "09-01", error: 0.3)
+    expect yard.summary(test_of_b) == "Pass stands 0.31 Check 1"
+    expect yard.retest_list() == ["A", "C"]
+  })
+}
+
+test "late passes and gauges that are out of use go by the whole test" with scenarios {
+  play(() => {
+    yard = after_the_failure()
+    expect yard.record(yard.a, yard.g, "08-01", [9.0, 3.0, 4.0]) fails e
+      and e.message == retest_first
+    expect yard.record(yard.b, yard.g, "09-02", [9.0, 3.0, 4.0]) fails e
+      and e.message.contains("had failed its check")
+
+    number = yard.record(yard.b, yard.g, "09-02", [9.0, 0.5, none])
+    expect yard.status(yard.b) is :failed
+    expect yard.ann.send(yard.correcting(number, [9.0, 0.5, each(4.0, 0.0)])) fails e
+      and e.message.contains("no blank can be filled")
+    _ = yard.record(yard.a, yard.g, "08-01", [9.0, 3.0, 1.99])
+    expect yard.status(yard.a) is :failed
+  })
+}
+
+// ## Corrections
+
+test "no reading of a locked test can be raised, even while another is lowered" with scenarios {
+  play(() => {
+    yard = after_the_failure()
+    raising = yard.correcting(test_of_a, [each(5.3, 5.2), 2.5, 3.0])
+    expect yard.ann.send(raising) fails e and e.message.contains("can only be lowered")
+    expect joined("bo").send(yard.correcting(test_of_a, [5.2, 1.9, 2.9])) fails e
+      and e.kind is :forbidden
+    expect yard.pressures(test_of_a) == [some(5.3), some(2.0), some(3.0)]
+    expect yard.report(test_of_a).corrections.is_empty()
+
+    yard.ann.send(yard.correcting(test_of_b, [5.31, 1.31, 2.3]))
+    expect yard.retest_list() == ["A", "B", "C"]
+    yard.olga.send(Server.checks.withdraw(failure_of_g, "Wrong gauge"))
+    expect yard.retest_list().is_empty()
+    expect yard.ann.send(raising) fails e and e.message.contains("can only be lowered")
+  })
+}
+
+test "only a failed test has blanks, and one correction fills them" with scenarios, test_tabs {
+  play(() => {
+    yard = three_valves()
+    expect yard.record(yard.a, yard.h, "07-01", [6.0, none, 3.0]) fails e
+      and e.message.starts_with("Enter a reading for Check 2.")
+    expect yard.record(yard.a, yard.h, "07-01", [none, none, none]) fails e
+      and e.message.starts_with("Enter a reading for Check 1, Check 2, Relief valve.")
+    number = yard.record(yard.a, yard.h, "07-01", [4.0, none, none])
+    expect yard.status(yard.a) is :failed
+
+    tab = yard.ann.open_tab("/tests/{number}")
+    tab.click("Correct the readings")
+    tab.type("Check 1 (psi)", "6.00")
+    tab.type("Reason", "Wrong line of my notes")
+    tab.click("Save correction")
+    expect tab.has_text(css("form"), "Enter a reading for Check 2, Relief valve.")
+    tab.type("Check 2 (psi)", "1.50")
+    tab.type("Relief valve (psi)", "2.50")
+    tab.click("Save correction")
+    expect yard.status(yard.a) is :in_date and yard.summary(number) == "Pass 0.50 Check 2"
+
+    // This is refused even though the test would then have a failing reading.
+    expect yard.ann.send(yard.correcting(number, [each(6.0, 4.0), 1.5, none])) fails e
+      and e.message == "A correction can't blank a reading."
+    tab.click("Correct the readings")
+    tab.type("Relief valve (psi)", "2.60")
+    tab.type("Reason", "A slip")
+    tab.click("Save correction")
+    expect tab.texts(css(".corrections span")) == [
+      "Check 1: 4.00 psi → 6.00 psi",
+      "Check 2: Not taken → 1.50 psi",
+      "Relief valve: Not taken → 2.50 psi",
+      "Check 1: 6.00 psi, unchanged",
+      "Check 2: 1.50 psi, unchanged",
+      "Relief valve: 2.50 psi → 2.60 psi",
+    ]
+  })
+}
+
+test "a correction doesn't undo another to a reading that isn't the closest" with scenarios {
+  play(() => {
+    yard = three_passes()
+    behind = yard.correcting(test_of_a, [5.4, 2.0, 3.0])
+    yard.ann.send(yard.correcting(test_of_a, [5.3, 2.0, 2.9]))
+    expect yard.ann.send(behind) fails e and e.code == "changed_elsewhere"
+  })
+}
+
+// ## Changing parts
+
+const bypass = Part { name: "Bypass", minimum: 1.0 }
+
+fn with_bypass() -> Parts { [usual_parts[1], usual_parts[0], usual_parts[2], bypass] }
+
+// Has Ann fill in A's form, with H for today, without saving it.
+fn Yard.type_test(self) -> BrowserTab {
+  tab = @ann.open_tab("/valves/{@a}/record")
+  tab.type("Check 1 (psi)", "6.00")
+  tab.type("Check 2 (psi)", "1.50")
+  tab.type("Relief valve (psi)", "2.50")
+  tab.type("Gauge", "H")
+  tab
+}
+
+fn Yard.saved_readings(self, number: Int) -> List<Text> {
+  @report(number).readings.map(it => "{it.part.name} {it.psi else 0} of {it.part.minimum}")
+}
+
+test "what was typed stays with its part when the office changes the parts"
+    with scenarios, test_tabs {
+  play(() => {
+    yard = three_valves()
+    tab = yard.type_test()
+    expect tab.texts(css(".hint"))
+      == ["1.00", "0.50", "0.50"].map(it => "Passes, with a margin of {it} psi.")
+    yard.set_parts(yard.a, with_bypass())
+
+    // She may save before her page has heard of the change, or after it has, or reload first.
+    step = each(0..3)
+    if step == 1 { wait(5s) }
+    if step == 2 { tab.reload() }
+    tab.click("Record test")
+    expect tab.has_text(css("form"), "Enter a reading for Bypass.")
+    expect becomes_true(15s, () => tab.is_visible("Bypass (psi)"))
+    tab.type("Bypass (psi)", "1.40")
+    tab.click("Record test")
+    expect yard.summary(3) == "Pass 0.40 Bypass"
+    expect yard.saved_readings(3) == [
+      "Check 2 1.50 of 1.00",
+      "Check 1 6.00 of 5.00",
+      "Relief valve 2.50 of 2.00",
+      "Bypass 1.40 of 1.00",
+    ]
+  })
+}
+
+test "a reading waits for its own part, and isn't given to one that takes its place"
+    with scenarios, test_tabs {
+  play(() => {
+    yard = three_valves()
+    tab = yard.type_test()
+    yard.set_parts(yard.a, [bypass, Part { name: " CHECK 2", minimum: 1.6 }, usual_parts[2]])
+    expect becomes_true(
+      15s,
+      () => tab.is_visible(
+        "The office has removed Check 1, so its reading of 6.00 won't be saved."
+      ),
+    )
+    expect tab.value("Bypass (psi)") == "" and tab.value("CHECK 2 (psi)") == "1.50"
+    expect tab.is_visible("Fails, 0.10 psi below the minimum.")
+
+    is_put_back = each(false, true)
+    if is_put_back {
+      yard.set_parts(yard.a, usual_parts)
+      expect becomes_true(15s, () => tab.is_visible("Check 1 (psi)"))
+    }
+
+    tab.click("Record test")
+    expect yard.pressures(3) == [if is_put_back { some(6.0) } else { none }, some(1.5), some(2.5)]
+  })
+}
+
+test "a test that's sent with a part that has gone, or with one twice, is refused" with scenarios {
+  play(() => {
+    yard = three_valves()
+    yard.set_parts(yard.a, [usual_parts[1], usual_parts[2]])
+    expect yard.record(yard.a, yard.h, "07-01", [4.0, 1.5, 2.5]) fails e
+      and e.message.starts_with("The office has changed this valve's parts.")
+
+    twice = named([6.0, 1.5, 2.5]) + [NewReading { part: "check 1", psi: 4.0 }]
+    expect yard.ann.send(
+      Server.valve_tests.record(yard.b, NewTest { gauge_id: yard.h, day: date("07-01") }, twice)
+    ) fails e and e.kind is :invalid
+  })
+}
+
+test "tests that are sent just as the parts change keep each reading with its part" with scenarios {
+  play(() => {
+    yard = three_valves()
+    change = yard.setting_parts(yard.a, with_bypass())
+    entry = NewTest { gauge_id: yard.h, day: date("07-01") }
+    call = Server.valve_tests.record(yard.a, entry, named([6.0, 0.5, 2.5]))
+    replies = tasks.map_index(5, i => if i == 2 {
+      yard.olga.post_call(change)
+    } else {
+      yard.ann.post_call(call)
+    })
+
+    expect replies.all(it => it.status() == 200)
+    for number in 3..7 {
+      expect yard.saved_readings(number)[..3].sorted()
+        == ["Check 1 6.00 of 5.00", "Check 2 0.50 of 1.00", "Relief valve 2.50 of 2.00"]
+    }
+  })
+}
+
+test "changing a valve's parts changes no saved test, and only the office may" with scenarios {
+  play(() => {
+    yard = after_the_failure()
+    removal = yard.setting_parts(yard.a, [usual_parts[1], usual_parts[2]])
+    expect yard.ann.send(removal) fails e and e.kind is :forbidden
+    _ = yard.olga.send(removal)
+    yard.set_parts(yard.c, [Part { name: "Relief valve", minimum: 0.0 }])
+    expect yard.retest_list() == ["A", "C"]
+    expect yard.saved_readings(test_of_a)
+      == ["Check 1 5.30 of 5.00", "Check 2 2.00 of 1.00", "Relief valve 3.00 of 2.00"]
+
+    // A correction goes by the test's own parts.
+    yard.ann.send(yard.correcting(test_of_a, [4.9, 2.0, 3.0]))
+    expect yard.summary(test_of_a) == "Fail -0.10 Check 1"
+  })
+}
