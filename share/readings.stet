@@ -33,6 +33,22 @@ pub fn Reading.is_failing(self) -> Bool {
   @psi is some(psi) and not pressure.passes(psi, @part.minimum)
 }
 
+// How a report marks a reading.
+pub table Mark | label: Str  | tone: Literal {
+  failed       | "Failed"    | "warning"
+  too_close    | "Too close" | "danger"
+}
+
+// `error` is none unless the reading's test has been reexamined.
+pub fn Reading.mark(self, error: Pressure?) -> Mark? {
+  claim (result is some(:failed)) == (@psi is some(psi) and psi < @part.minimum)
+  claim (result is some(:too_close))
+    == (@psi is some(psi) and error is some(off) and @part.minimum <= psi <= @part.minimum + off)
+
+  if @is_failing() { return :failed }
+  if pressure.survives(try @psi, @part.minimum, try error) { none } else { :too_close }
+}
+
 // Technicians often stop at the first failure, so only then may a part be left out.
 pub fn are_enough(readings: [Reading]) -> Bool {
   readings.all(it => it.psi is not none) or readings.any(it => it.is_failing())

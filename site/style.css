@@ -5,7 +5,7 @@
 
 :root { --radius: 0.5rem }
 
-h1, h2, hgroup, .gauge-notices a { overflow-wrap: anywhere }
+h1, h2, hgroup, label, .alert, .stats dt, .form-error, .gauge-notices a { overflow-wrap: anywhere }
 .account-link { color: inherit; text-decoration: none }
 main > :is(.alert, .lead) { max-width: none }
 main > :is(.alert, .lead, .facts, .tallies) + :is(dl, p, ul) { margin-block-start: 1.5rem }
@@ -20,6 +20,7 @@ dialog.form-dialog { width: 34rem }
 .two-lines { display: grid; grid-template-columns: minmax(0, 1fr); justify-items: start; min-width: 0; white-space: normal; overflow-wrap: break-word }
 .two-lines > * { max-width: 100% }
 .two-lines small { color: var(--muted-foreground) }
+.closest { justify-items: stretch }
 .cards { display: grid; grid-template-columns: repeat(auto-fill, minmax(18rem, 1fr)); gap: 1rem }
 .cards .facts { grid-template-columns: 1fr 1fr }
 a.card { color: inherit; text-decoration: none }

@@ -16,10 +16,14 @@ fn wide_shop() -> Shop {
   Shop { ..shop, gauge, valve }
 }
 
-fn expect_to_fit(tab: BrowserTab) {
+pub fn expect_to_fit(tab: BrowserTab) {
   // A table clips a cell that's too wide, so nothing around it overflows.
   expect tab.bounding_boxes(css("h1, tbody td, tbody a")).all(box => box.x + box.width <= 390.0)
-  for part in ["html", "main", "h1, h2, hgroup, hgroup p, .facts dd, .card, dialog[open]"] {
+  for part in [
+    "html",
+    "main",
+    "h1, h2, hgroup, hgroup p, .facts dd, .stats dt, label, .alert, .card, dialog[open]",
+  ] {
     expect (tab.address(), part, tab.overflows_horizontally(css(part)))
       == (tab.address(), part, false)
   }

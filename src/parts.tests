@@ -8,12 +8,13 @@ import ../share/pressure { Pressure }
 import ../share/readings { Part, Parts, usual_parts }
 import ../share/results { Status }
 import ./account { joined }
+import ./headings { expect_to_fit }
 import ./entries { NewReading }
 import ./gauges { add_gauge }
 import ./main { play }
 import ./people { invited }
 import ./recalls { check, date, retest_first }
-import ./valve_tests { NewTest, Report }
+import ./valve_tests { NewTest, Report, cells }
 import ./valves { ValveDetails, details_of }
 import ./corrections
 import ./retests
@@ -325,5 +326,122 @@ test "changing a valve's parts changes no saved test, and only the office may" w
     // A correction goes by the test's own parts.
     yard.ann.send(yard.correcting(test_of_a, [4.9, 2.0, 3.0]))
     expect yard.summary(test_of_a) == "Fail -0.10 Check 1"
+  })
+}
+
+// ## What's shown
+
+// The report's rows, each as its part, reading, minimum, margin and mark.
+fn Yard.report_rows(self, number: Int) -> List<Text> {
+  tab = @ann.open_tab("/tests/{number}")
+  columns = [1, 2, 3, 4, 5].map(n => cells(tab, n, within: "#readings"))
+  List.filled_by(
+    columns[0].size,
+    row => columns.map(it => it[row]).filter(it => it != "").join(", "),
+  )
+}
+
+test "a report lists every part, and marks each that failed" with scenarios, test_tabs {
+  play(() => {
+    yard = three_valves()
+    expect yard.report_rows(yard.record(yard.b, yard.g, "07-01", [9.0, 0.99, 4.0])) == [
+      "Check 1, 9.00 psi, 5.00 psi, +4.00 psi",
+      "Check 2, 0.99 psi, 1.00 psi, −0.01 psi, Failed",
+      "Relief valve, 4.00 psi, 2.00 psi, +2.00 psi",
+    ]
+
+    stopped = yard.record(yard.a, yard.g, "07-01", [5.0, 0.5, none])
+    _ = check(yard.olga, yard.g, "09-01", error: 0.3)
+    expect yard.report_rows(stopped) == [
+      "Check 1, 5.00 psi, 5.00 psi, +0.00 psi, Too close",
+      "Check 2, 0.50 psi, 1.00 psi, −0.50 psi, Failed",
+      "Relief valve, Not taken, 2.00 psi, —",
+    ]
+  })
+}
+
+test "a report marks each part that's too close for the error, whatever the parts are today"
+    with scenarios, test_tabs {
+  play(() => {
+    yard = after_the_failure()
+    yard.set_parts(yard.a, [usual_parts[1], usual_parts[2]])
+    expect yard.report_rows(test_of_a) == [
+      "Check 1, 5.30 psi, 5.00 psi, +0.30 psi, Too close",
+      "Check 2, 2.00 psi, 1.00 psi, +1.00 psi",
+      "Relief valve, 3.00 psi, 2.00 psi, +1.00 psi",
+    ]
+    expect yard.report_rows(test_of_b).map(it => it.ends_with("+0.31 psi")) == [true, true, true]
+    expect yard.report_rows(test_of_c).map(it => it.ends_with("Too close")) == [false, true, true]
+
+    yard.olga.send(
+      Server.corrections.withdraw(test_of_c, Seen.of(yard.pressures(test_of_c)), "Wrong valve")
+    )
+    expect yard.report_rows(test_of_c).map(it => it.ends_with("Too close")) == [false, false, false]
+  })
+}
+
+test "the tables, the chart and the retest list use the closest reading, and name its part"
+    with scenarios, test_tabs {
+  play(() => {
+    yard = after_the_failure()
+    tab = yard.ann.open_tab("/tests?sort=reading")
+    expect tab.texts(css(".closest > *"))
+      == ["2.10", "Relief valve", "5.30", "Check 1", "5.31", "Check 1"]
+    tab.visit("/tests?sort=-margin")
+    expect cells(tab, 6) == ["+0.31", "+0.30", "+0.10"]
+    tab.visit("/tests/{test_of_c}")
+    expect tab.texts(css(".stats :is(dt, dd)"))[..2]
+      == ["Closest reading (Relief valve)", "2.10 psi"]
+
+    tab.visit("/checks/{failure_of_g}")
+    expect tab.texts(css(".stats dd")) == ["3", "1", "2", "2"]
+    expect tab.name_of(css(".margin-chart circle:nth-of-type(2)"))
+      == "Cafe C, Jul 1, 2026: +0.10 psi at Relief valve"
+    tab.visit("/retests")
+    expect tab.texts(css("tbody td:nth-child(5) span"))
+      == ["Check 1: margin 0.30, error 0.30 psi", "Relief valve: margin 0.10, error 0.30 psi"]
+  })
+}
+
+test "the spreadsheet has the closest reading, and ends with its part" with scenarios {
+  play(() => {
+    lines = after_the_failure().ann.get("/retests.csv").body.lines().map(line => Text(line))
+    expect lines.size == 3 and lines[0].ends_with(",reading,minimum,gauge_error,part")
+    expect lines[1].ends_with(",5.30,5.00,0.30,Check 1")
+    expect lines[2].ends_with(",2.10,2.00,0.30,Relief valve")
+  })
+}
+
+test "a part's name of 40 W's is shown whole, on a phone and on a desk" with scenarios, test_tabs {
+  set_time_limit(2m)
+  play(() => {
+    (yard, name) = (three_valves(), "W".repeat(40))
+    yard.set_parts(yard.a, [usual_parts[0], Part { name, minimum: 1.0 }])
+    tab = yard.ann.open_tab("/valves/{yard.a}/record")
+    tab.resize(390, 800)
+    tab.type("Check 1 (psi)", "6")
+    tab.type("Gauge", "G")
+    tab.click("Record test")
+    expect tab.has_text(css(".form-error"), name)
+    expect_to_fit(tab)
+
+    tab.type("{name} (psi)", "1.2")
+    tab.click("Record test")
+    tab.click("Correct the readings")
+    expect_to_fit(tab)
+    tab.type("{name} (psi)", "1.1")
+    tab.type("Reason", "A slip")
+    tab.click("Save correction")
+
+    failure = check(yard.olga, yard.g, "10-01", error: 0.3)
+    for path in ["/tests/3", "/retests", "/", "/tests", "/valves/{yard.a}", "/checks/{failure}"] {
+      tab.visit(path)
+      for width in [1280, 390] {
+        tab.resize(width, 800)
+        expect tab.has_text(css("main"), name) and not tab.overflows_horizontally(css("tbody td"))
+      }
+
+      expect_to_fit(tab)
+    }
   })
 }

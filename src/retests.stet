@@ -90,6 +90,7 @@ data SheetRow {
   reading: Pressure,
   minimum: Pressure,
   gauge_error: Pressure,
+  part: Text,
 }
 
 SheetRow is csv.Csv
@@ -124,5 +125,6 @@ fn sheet_row(retest: Retest) -> SheetRow {
     reading: test.reading,
     minimum: test.minimum,
     gauge_error: error,
+    part: test.part,
   }
 }

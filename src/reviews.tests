@@ -28,7 +28,7 @@ pub fn busy_shop() -> Shop {
 }
 
 fn valves_in(tab: BrowserTab, section: Str) -> List<Text> {
-  tab.texts(css("{section} tbody small"))
+  tab.texts(css("{section} tbody td:nth-child(2) small"))
 }
 
 test "a failure lists which results stand and which valves need retesting"

@@ -15,14 +15,16 @@ test "the log has the newest test first, and a gauge links to its own" with scen
     shop = busy_shop()
     _ = fail_gauge(shop.olga, shop.gauge, 50, 0.3)
     tab = shop.olga.open_tab("/tests")
-    expect tab.texts(css("tbody small")) == ["V-1", "V-4", "V-2", "V-7", "V-6", "V-3", "V-1", "V-5"]
+    expect tab.texts(css("tbody td:nth-child(2) small"))
+      == ["V-1", "V-4", "V-2", "V-7", "V-6", "V-3", "V-1", "V-5"]
     expect cells(tab, 7)[..6]
       == ["Pass recalled", "Fail", "Pass recalled", "Withdrawn", "Pass", "Pass stands"]
-    expect cells(tab, 5)[..3] == ["2.00", "1.00", "2.30"]
+    expect tab.texts(css(".closest span"))[..3] == ["2.00", "1.00", "2.30"]
 
     tab.visit("/gauges/{shop.gauge}")
     tab.click("See its tests")
-    expect tab.texts(css("tbody small")) == ["V-1", "V-4", "V-2", "V-7", "V-3", "V-1", "V-5"]
+    expect tab.texts(css("tbody td:nth-child(2) small"))
+      == ["V-1", "V-4", "V-2", "V-7", "V-3", "V-1", "V-5"]
   })
 }
 

@@ -186,7 +186,7 @@ test "a gauge that fails while the form is open is refused, and the reading stay
     tab.type("Gauge", "G-2 (Never checked)")
     expect tab.has_text(css("form"), "This gauge has no good check in the last year.")
     tab.click("Record test")
-    expect tab.is_visible("Pass") and tab.is_visible("2.40 psi")
+    expect tab.is_visible("Pass") and cells(tab, 2) == ["2.40 psi"]
   })
 }
 

@@ -5,11 +5,13 @@ import ../../src/valve_tests { Report }
 import ./correcting { CorrectionButtons, CorrectionList }
 import ./layout { Shell }
 import ./parts { Fact, PrintButton, signed }
+import ./reading_table { ReadingTable }
 import ./withdrawing { withdrawal_text }
 
 view ReportScreen(number: Int) at "/tests/{number}" in Shell {
   live report = await Server.valve_tests.report(number)
   live test = @report.test
+  live error = if @test.verdict is :withdrawn { none } else { @report.failure?.error }
 
   <title>"Test report {number}"</title>
   <header>
@@ -31,10 +33,11 @@ view ReportScreen(number: Int) at "/tests/{number}" in Shell {
   }
   <Outcome report={@report}/>
   <dl class="stats">
-    <Fact label="Reading">"{@test.reading} psi"</Fact>
+    <Fact label="Closest reading ({@test.part})">"{@test.reading} psi"</Fact>
     <Fact label="Minimum">"{@test.minimum} psi"</Fact>
     <Fact label="Margin">"{signed(@test.margin)} psi"</Fact>
   </dl>
+  <section id="readings"><h2>"Readings"</h2><ReadingTable taken={@report.readings} error={@error}/></section>
   <section><h2>"The test"</h2><TestFacts report={@report}/></section>
   <section><h2>"The valve"</h2><SiteFacts report={@report}/></section>
   if not @report.corrections.is_empty() { <CorrectionList corrections={@report.corrections}/> }
@@ -55,7 +58,7 @@ view Outcome(report: Report) {
         match @test.verdict {
           :passed | :stands => "Good through {locale.date(report.good_through)}."
           :recalled => "This test no longer shows that the valve is sound."
-          :failed => "The reading was below the minimum, so the valve needed repair."
+          :failed => "A reading was below its minimum, so the valve needed repair."
           :withdrawn => if report.withdrawal is some(withdrawal) { "{withdrawal_text(withdrawal)}" }
         }
       </p>

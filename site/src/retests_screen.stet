@@ -56,7 +56,7 @@ view RetestCell(retest: Retest, field: Text) {
       <span>{locale.date(test.day)}</span><small>{test.technician}</small>
     </div>
     else => <div class="two-lines">
-      <span>"Margin {test.margin}, error {retest.error} psi"</span>
+      <span>"{test.part}: margin {test.margin}, error {retest.error} psi"</span>
       <small>
         <a href="/checks/{retest.check_number}">
           "{test.gauge} failed on {locale.date(retest.failed_on)}"

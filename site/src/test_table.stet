@@ -21,7 +21,7 @@ pub view TestCell(test: ListedTest, field: Text) {
     </div>
     "gauge" => "{test.gauge}"
     "technician" => "{test.technician}"
-    "reading" => "{test.reading}"
+    "reading" => <div class="two-lines closest"><span>"{test.reading}"</span><small>{test.part}</small></div>
     "margin" => "{signed(test.margin)}"
     else => <Badge label={test.verdict.label} tone={test.verdict.tone}/>
   }
@@ -33,7 +33,7 @@ pub fn test_columns(except: Str = "") -> List<Column> {
     column("customer", "Valve", also_shows: ["valve"]),
     column("technician", "Technician", width: 160),
     column("gauge", "Gauge", width: 140),
-    column("reading", "Reading (psi)", width: 120, numeric: true),
+    column("reading", "Closest reading (psi)", width: 170, numeric: true),
     column("margin", "Margin", width: 96, numeric: true),
     column("verdict", "Result", width: 136, cell_class: "card-top"),
   ]
