@@ -33,6 +33,7 @@ test "each route keeps users apart" with scenarios {
     :shared("/_calls/valve_tests/of_valve"),
     :shared("/_calls/valve_tests/record"),
     :shared("/_calls/valve_tests/report"),
+    :shared("/_calls/valves/gaps"),
     :shared("/_calls/valves/list"),
     :shared("/_calls/valves/one"),
   ])
@@ -106,7 +107,7 @@ fn set_up_users(name: Str) -> Customer {
       "/_calls/checks/* except /_calls/checks/of_gauge /_calls/checks/one",
       "/_calls/gauges/* except /_calls/gauges/list /_calls/gauges/one",
       "/_calls/reviews/preview",
-      "/_calls/valves/* except /_calls/valves/list /_calls/valves/one",
+      "/_calls/valves/* except /_calls/valves/gaps /_calls/valves/list /_calls/valves/one",
     ],
     refused: [(signed_out, "/_calls/account/my_name"), (clerk, only_for_admins)],
     leavers: [(leaver, admin.new_call(Server.people.set_disabled(leaver_id, true)))],

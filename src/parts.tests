@@ -329,6 +329,46 @@ test "changing a valve's parts changes no saved test, and only the office may" w
   })
 }
 
+test "a valve's screen warns of each of today's parts that its pass doesn't vouch for"
+    with scenarios, test_tabs {
+  play(() => {
+    yard = after_the_failure()
+    tab = yard.ann.open_tab("/valves/{yard.b}")
+    expect tab.count(css(".gap")) == 0
+
+    yard.set_parts(yard.b, [Part { name: "Check 1", minimum: 6.0 }, usual_parts[1], usual_parts[2]])
+    tab.reload()
+    expect tab.texts(css(".gap"))
+      == ["Check 1 read 5.31 psi in the latest test, which is below today's minimum of 6.00 psi."]
+    expect tab.is_visible("In date") and yard.summary(test_of_b) == "Pass stands 0.31 Check 1"
+
+    yard.set_parts(yard.b, [
+      Part { name: " relief VALVE", minimum: 2.31 },
+      bypass,
+      Part { name: "Check 2", minimum: 1.32 },
+    ])
+    tab.reload()
+    expect tab.texts(css(".gap")) == [
+      "The latest test has no reading for Bypass.",
+      "Check 2 read 1.31 psi in the latest test, which is below today's minimum of 1.32 psi.",
+    ]
+  })
+}
+
+test "a valve that's untested, failed or recalled has no warning about its parts" with scenarios {
+  play(() => {
+    yard = three_valves()
+    _ = yard.record(yard.a, yard.g, "07-01", [5.3, 2.0, 3.0])
+    _ = yard.record(yard.b, yard.h, "07-01", [9.0, 3.0, 4.0])
+    _ = yard.record(yard.b, yard.h, "07-02", [4.0, none, none])
+    _ = check(yard.olga, yard.g, "09-01", error: 0.3)
+    for valve in [copy yard.a, copy yard.b, copy yard.c] {
+      yard.set_parts(valve, with_bypass())
+      expect yard.ann.send(Server.valves.gaps(valve)).is_empty()
+    }
+  })
+}
+
 // ## What's shown
 
 // The report's rows, each as its part, reading, minimum, margin and mark.
@@ -432,6 +472,11 @@ test "a part's name of 40 W's is shown whole, on a phone and on a desk" with sce
     tab.type("{name} (psi)", "1.1")
     tab.type("Reason", "A slip")
     tab.click("Save correction")
+
+    yard.set_parts(yard.a, [Part { name, minimum: 2.0 }])
+    tab.visit("/valves/{yard.a}")
+    expect tab.has_text(css(".gap"), name)
+    expect_to_fit(tab)
 
     failure = check(yard.olga, yard.g, "10-01", error: 0.3)
     for path in ["/tests/3", "/retests", "/", "/tests", "/valves/{yard.a}", "/checks/{failure}"] {

@@ -6,10 +6,12 @@
 // Ann recorded the tests, and Olga is in the office. It was written in a scene, so its passwords
 // only work in one.
 import test_tabs { css }
-import server/scenarios { kill, start }
+import time
+import server/scenarios { kill, move_clock, start }
 import ./account { signed_in }
 import ./corrections { correcting }
 import ./main { play_with }
+import ./recalls { date }
 import ./valves { details_of }
 import ./retests
 import ./valve_tests
@@ -63,5 +65,30 @@ test "an old recalled pass is on the list, locked, and has its correction on sho
     expect tab.texts(css(".corrections span"))
       == ["Reading: 2.20 psi → 2.10 psi", "Reading: 2.10 psi → 2.05 psi"]
     expect tab.is_visible("Seat cleaned")
+  })
+}
+
+test "an old valve that's given the usual parts stays on the list until it's retested"
+    with scenarios, test_tabs {
+  play_on_old_data(() => {
+    move_clock(date("10-02").start_of_day() - time.date(Clock.now()).start_of_day())
+    (olga, ann) = (signed_in("olga"), signed_in("ann"))
+    office = olga.open_tab("/retests")
+    office.click("Cafe D")
+    office.click("Edit")
+    office.click("Use its kind's usual parts")
+    office.click("Save")
+    expect office.texts(css(".facts dt"))[3..] == ["Check 1", "Check 2", "Relief valve"]
+    expect ann.send(Server.retests.list()).map(it => it.test.valve) == ["D"]
+
+    tab = ann.open_tab("{office.address()}/record")
+    tab.type("Check 1 (psi)", "6.00")
+    tab.type("Check 2 (psi)", "1.50")
+    tab.type("Relief valve (psi)", "2.50")
+    tab.type("Gauge", "H")
+    tab.type("Date of the test", "2026-09-02")
+    tab.click("Record test")
+    office.reload()
+    expect office.is_visible("In date") and office.count(css("main .alert")) == 0
   })
 }

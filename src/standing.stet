@@ -1,6 +1,7 @@
 // Where each valve stands, and which need retesting. Only a valve's latest test decides that.
 import time { Date }
-import ../share/readings
+import ../share/pressure { Pressure }
+import ../share/readings { Part }
 import ../share/results { Status }
 import ./calendar
 import ./records { Check, Test }
@@ -95,6 +96,39 @@ pub fn status(latest: Test?, checks: [Check], today: Date) -> Status {
       :overdue => :overdue
     }
   }
+}
+
+// One of a valve's parts today that its latest pass doesn't vouch for. `psi` is what that test read
+// there, which is none if it lacks the part.
+pub data Gap { part: Part, psi: Pressure? }
+
+pub fn gaps(parts: [Part], latest: Test?, checks: [Check]) -> List<Gap> {
+  claim if latest is some(test) and verdicts.verdict(test, checks) is :passed | :stands {
+    every part in parts {
+      spec is_met = any it in test.readings {
+        part.is_named(it.part.name) and it.psi is some(psi) and psi >= part.minimum
+      }
+
+      is_met == not any gap in result { gap.part == part }
+    }
+  } else {
+    result.is_empty()
+  }
+
+  test = latest else return []
+  if verdicts.verdict(test, checks) is not :passed | :stands { return [] }
+  parts
+    .filter(
+      part => not test.readings.any(
+        it => part.is_named(it.part.name)
+          and it.psi is some(psi)
+          and pressure.passes(psi, part.minimum)
+      )
+    )
+    .map(part => Gap {
+      part,
+      psi: test.readings.first_where(it => part.is_named(it.part.name))?.psi,
+    })
 }
 
 // Whether a new test has to wait for its valve's retest. `tests` are those that are saved already.

@@ -8,7 +8,7 @@ import ../share/results { Status }
 import ./access
 import ./calendar
 import ./records { Check, Test, Valve }
-import ./standing
+import ./standing { Gap }
 import ./state { State }
 import ./verdicts
 
@@ -69,6 +69,11 @@ export query one(user: User, db: State, now: Now, zone: ServerZone, id: Text) ->
   latest = standing.latest_tests(access.tests_of_valve(db, user, id))
   today = calendar.today(now, zone)
   listed(id, access.valve(db, user, id), latest.get(id), access.checks(db, user), today)
+}
+
+export query gaps(user: User, db: State, id: Text) -> List<Gap> {
+  latest = standing.latest_tests(access.tests_of_valve(db, user, id))
+  standing.gaps(access.valve(db, user, id).details.parts, latest.get(id), access.checks(db, user))
 }
 
 export mutation add(user: User, edit db: State, edit tx: Tx, details: ValveDetails) -> Text {

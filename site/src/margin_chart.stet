@@ -41,7 +41,9 @@ pub view MarginChart(tests: List<ListedTest>, error: Pressure) {
           cx="{from_left(test.day, first, last)}%"
           cy="{from_top(test.margin, error)}%"
         >
-          <title>"{test.customer}, {locale.date(test.day)}: {signed(test.margin)} psi at {test.part}"</title>
+          <title>
+            "{test.customer}, {locale.date(test.day)}: {signed(test.margin)} psi at {test.part}"
+          </title>
         </circle>
       }
     </svg>

@@ -22,11 +22,7 @@ pub view ReadingFields(parts: List<Part>) {
   }
 
   for at, part in @rows key part.name_key() {
-    <ReadingField
-      part={part}
-      has_gone={at >= parts.size}
-      is_first={part.is_named(@seen[0].name)}
-    />
+    <ReadingField part={part} has_gone={at >= parts.size} is_first={part.is_named(@seen[0].name)}/>
   }
 }
 

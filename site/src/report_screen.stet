@@ -37,7 +37,9 @@ view ReportScreen(number: Int) at "/tests/{number}" in Shell {
     <Fact label="Minimum">"{@test.minimum} psi"</Fact>
     <Fact label="Margin">"{signed(@test.margin)} psi"</Fact>
   </dl>
-  <section id="readings"><h2>"Readings"</h2><ReadingTable taken={@report.readings} error={@error}/></section>
+  <section id="readings">
+    <h2>"Readings"</h2><ReadingTable taken={@report.readings} error={@error}/>
+  </section>
   <section><h2>"The test"</h2><TestFacts report={@report}/></section>
   <section><h2>"The valve"</h2><SiteFacts report={@report}/></section>
   if not @report.corrections.is_empty() { <CorrectionList corrections={@report.corrections}/> }

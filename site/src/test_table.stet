@@ -21,7 +21,9 @@ pub view TestCell(test: ListedTest, field: Text) {
     </div>
     "gauge" => "{test.gauge}"
     "technician" => "{test.technician}"
-    "reading" => <div class="two-lines closest"><span>"{test.reading}"</span><small>{test.part}</small></div>
+    "reading" => <div class="two-lines closest">
+      <span>"{test.reading}"</span><small>{test.part}</small>
+    </div>
     "margin" => "{signed(test.margin)}"
     else => <Badge label={test.verdict.label} tone={test.verdict.tone}/>
   }

@@ -12,6 +12,7 @@ import ./valve_table { due_text }
 view ValveScreen(id: Text) at "/valves/{id}" in Shell {
   live valve = await Server.valves.one(id)
   live its_tests = await Server.valve_tests.of_valve(id)
+  live gaps = await Server.valves.gaps(id)
   live allowed = await Server.account.allowed()
   live details = @valve.details
   var is_editing = false
@@ -40,6 +41,15 @@ view ValveScreen(id: Text) at "/valves/{id}" in Shell {
   if @valve.status is :retest {
     <p class="alert danger">
       "The gauge that last passed this valve has failed a check, and the pass was too close to the minimum to stand. Test it again with a good gauge."
+    </p>
+  }
+  for gap in @gaps key gap.part.name {
+    <p class="alert warning gap">
+      if gap.psi is some(psi) {
+        "{gap.part.name} read {psi} psi in the latest test, which is below today's minimum of {gap.part.minimum} psi."
+      } else {
+        "The latest test has no reading for {gap.part.name}."
+      }
     </p>
   }
   <ValveFacts valve={@valve}/>
