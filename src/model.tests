@@ -1,18 +1,21 @@
 // Runs random days' work on both the server and a plain model of NOTES.md, and compares all that
 // they say after each step. The model uses none of the server's code, so keep it that way.
+import calls { Edit, Seen }
 import random { Rng }
 import server/scenarios { TestClient, kill, start }
 import ../share/pressure { Pressure, Psi }
+import ../share/readings { Part, Parts }
 import ../share/results { Status, Verdict }
 import ./account { joined }
 import ./checks { fail_gauge, pass_gauge }
-import ./corrections { correcting, withdrawing }
+import ./entries { NewReading }
 import ./gauges { add_gauge }
 import ./main { play }
 import ./people { invited }
-import ./valve_tests { recording }
-import ./valves { add_valve }
+import ./valve_tests { NewTest }
+import ./valves { ValveDetails, add_valve }
 import ./verdicts { day }
+import ./corrections
 import ./overview
 import ./retests
 import ./reviews
@@ -21,9 +24,11 @@ import ./reviews
 // Days are counted as `day` counts them, and pressures are in tenths of a psi.
 
 const today = 60
-const minimum = 20
 
 type Person = ann | bo | olga
+
+// A part of a valve, or of a test, where it has `tenths` unless it's blank.
+data Spot { name: Text, minimum: Int, tenths: Int? = none }
 
 data Reading {
   number: Int,
@@ -31,8 +36,20 @@ data Reading {
   valve: Int,
   gauge: Int,
   by: Person,
-  tenths: Int,
+  spots: List<Spot>,
   counts: Bool = true,
+}
+
+fn Reading.margins(self) -> List<Int> {
+  @spots.filter_map(it => it.tenths.map(tenths => tenths - it.minimum))
+}
+
+fn Reading.has_failed(self) -> Bool { @margins().any(it => it < 0) }
+fn Reading.is_whole(self) -> Bool { @has_failed() or @margins().size == @spots.size }
+
+fn Reading.closest(self) -> Spot {
+  lowest = @margins().min() else panic("a saved test has a reading")
+  copy @spots.filter(it => it.tenths == it.minimum + lowest)[0]
 }
 
 // A good check has an error of 0.
@@ -48,6 +65,7 @@ data Certificate {
 data Model {
   readings: List<Reading> = [],
   certificates: List<Certificate> = [],
+  parts: List<List<Spot>> = [[], [], []],  // by valve
   retired_valves: List<Bool> = [false, false, false],
   retired_gauges: List<Bool> = [false, false],
 }
@@ -98,10 +116,10 @@ fn Model.is_locked(self, reading: Reading) -> Bool {
 
 fn Model.verdict(self, reading: Reading) -> Verdict {
   if not reading.counts { return :withdrawn }
-  if reading.tenths < minimum { return :failed }
+  if reading.has_failed() { return :failed }
   error = @worst_error(reading)
   if error == 0 { return :passed }
-  if reading.tenths > minimum + error { :stands } else { :recalled }
+  if reading.margins().all(it => it > error) { :stands } else { :recalled }
 }
 
 fn Model.latest(self, valve: Int) -> Reading? {
@@ -121,11 +139,21 @@ fn Model.needs_retest(self, reading: Reading) -> Bool {
   @status(reading.valve) is :retest and @latest(reading.valve) == reading
 }
 
+// The names of the parts that the valve's screen warns of.
+fn Model.warnings(self, valve: Int) -> List<Text> {
+  reading = @latest(valve) else return []
+  if @verdict(reading) is :failed | :recalled { return [] }
+  found = Map.of(reading.spots, it => (it.name.lower_ascii(), it.tenths else 0))
+  @parts[valve]
+    .filter(it => (found.get(it.name.lower_ascii()) else -1) < it.minimum)
+    .map(it => it.name)
+}
+
 fn Model.has_to_wait(self, new: Reading) -> Bool {
   if_saved = Model { ..self, readings: @readings + [new] }
   later_failures = @history(new.gauge).filter(it => it.error > 0 and it.day > new.day)
   @status(new.valve) is :retest | :failed
-    and new.tenths >= minimum
+    and not new.has_failed()
     and if_saved.latest(new.valve) == new
     and later_failures.any(it => if_saved.reexamined_by(it).has(new))
 }
@@ -146,28 +174,64 @@ const days: List<Int> = [-306, -305, -275, -274, 59, 60, 61]
 
 fn pick<T: Copy>(edit rng: Rng, choices: [T]) -> T { choices[rng.below(choices.size)] }
 
+// Most readings pass, so that a test of four parts often does too.
+fn read_at(spot: Spot, edit rng: Rng) -> Spot {
+  margin: Int? = if rng.below(8) == 0 {
+    pick(edit rng, [none, some(-1), some(-1)])
+  } else {
+    rng.below(6)
+  }
+
+  Spot { ..spot, tenths: margin.map(it => spot.minimum + it) }
+}
+
+// The readings are sent in any order, since they go by their names.
+fn typed(reading: Reading, edit rng: Rng) -> List<NewReading> {
+  var sent = reading.spots.map(it => NewReading { part: name_of(it), psi: it.tenths.map(psi) })
+  rng.shuffle(edit sent)
+  sent
+}
+
+fn name_of(spot: Spot) -> readings.PartName {
+  readings.PartName.of(spot.name) else panic("that's a name")
+}
+
+fn set_parts(office: Office, edit model: Model, edit rng: Rng, valve: Int, by: Person) {
+  var names: List<Text> = ["One", "Two", "Three", "Four"]
+  rng.shuffle(edit names)
+  spots = names[..1 + rng.below(4)].map(name => Spot {
+    name: if rng.below(4) == 0 { name.upper_ascii() } else { copy name },
+    minimum: pick(edit rng, [10, 20, 22]),
+  })
+
+  parts = Parts.of(spots.map(it => Part { name: name_of(it), minimum: psi(it.minimum) }))
+    else panic("there are one to four")
+  was = office.client(by).send(Server.valves.one(office.valves[valve])).details
+  call = Server.valves.update(office.valves[valve], Edit.of(was, ValveDetails { ..was, parts }))
+  expect_answer(office.client(by).post_call(call), by is :olga)
+  if by is :olga { model.parts[valve] = spots }
+}
+
 fn record_test(office: Office, edit model: Model, edit rng: Rng) {
+  valve = rng.below(3)
   reading = Reading {
     number: model.next_number(),
     day: pick(edit rng, days),
-    valve: rng.below(3),
+    valve,
     gauge: rng.below(2),
     by: pick(edit rng, [Person.ann, :ann, :bo, :bo, :olga]),
-    tenths: 19 + rng.below(6),
+    spots: model.parts[valve].map(it => read_at(it, edit rng)),
   }
 
   is_valid = reading.by is not :olga
     and reading.day <= today
     and not model.retired_valves[reading.valve]
     and not model.retired_gauges[reading.gauge]
-    and (reading.tenths < minimum or not model.is_out_of_use(reading.gauge, reading.day))
+    and reading.is_whole()
+    and (reading.has_failed() or not model.is_out_of_use(reading.gauge, reading.day))
     and not model.has_to_wait(reading)
-  call = recording(
-    office.valves[reading.valve],
-    office.gauges[reading.gauge],
-    day(reading.day),
-    psi(reading.tenths),
-  )
+  entry = NewTest { gauge_id: office.gauges[reading.gauge], day: day(reading.day) }
+  call = Server.valve_tests.record(office.valves[valve], entry, typed(reading, edit rng))
   expect_answer(office.client(reading.by).post_call(call), is_valid)
   if is_valid { model.readings.push(reading) }
 }
@@ -208,19 +272,36 @@ fn withdraw_check(office: Office, edit model: Model, edit rng: Rng) {
 
 fn change_test(office: Office, edit model: Model, edit rng: Rng) {
   if model.readings.is_empty() { return }
-  (at, by, tenths) = (rng.below(model.readings.size), pick(edit rng, Person.all), 19 + rng.below(6))
+  (at, by) = (rng.below(model.readings.size), pick(edit rng, Person.all))
   was = copy model.readings[at]
+  seen = Seen.of(was.spots.map(it => it.tenths.map(psi)))
   is_free = by == was.by and not model.is_locked(was)
   if rng.below(3) == 0 {
     is_valid = was.counts and (by is :olga or is_free)
-    expect_answer(office.client(by).post_call(withdrawing(was.number, psi(was.tenths))), is_valid)
+    expect_answer(
+      office.client(by).post_call(Server.corrections.withdraw(was.number, seen, "Wrong valve")),
+      is_valid,
+    )
     if is_valid { model.readings[at].counts = false }
   } else {
-    is_valid =
-      was.counts and by == was.by and (tenths < was.tenths or (tenths > was.tenths and is_free))
-    call = correcting(was.number, psi(was.tenths), psi(tenths))
+    now = Reading {
+      ..was,
+      spots: was.spots.map(it => if rng.below(3) == 0 { copy it } else { read_at(it, edit rng) }),
+    }
+
+    // A blank counts as less than any reading.
+    steps = List.filled_by(
+      was.spots.size,
+      i => (was.spots[i].tenths else -1, now.spots[i].tenths else -1),
+    )
+    is_valid = was.counts
+      and by == was.by
+      and now != was
+      and now.is_whole()
+      and steps.all(((from, to)) => (to >= 0 or from < 0) and (to <= from or is_free))
+    call = Server.corrections.correct(was.number, seen, typed(now, edit rng), "A slip")
     expect_answer(office.client(by).post_call(call), is_valid)
-    if is_valid { model.readings[at].tenths = tenths }
+    if is_valid { model.readings[at] = now }
   }
 }
 
@@ -246,8 +327,12 @@ fn compare_valves(office: Office, model: Model) {
   for valve, id in office.valves {
     expect ann.send(Server.valves.one(id)).status == statuses[valve]
     its_own = model.readings.filter(it => it.valve == valve).sorted_by(it => (-it.day, -it.number))
-    expect ann.send(Server.valve_tests.of_valve(id)).map(it => (it.number, it.reading, it.verdict))
-      == its_own.map(it => (it.number, psi(it.tenths), model.verdict(it)))
+    expect ann.send(Server.valve_tests.of_valve(id))
+        .map(it => (it.number, it.part, some(it.reading), it.verdict))
+      == its_own.map(
+        it => (it.number, it.closest().name, it.closest().tenths.map(psi), model.verdict(it))
+      )
+    expect ann.send(Server.valves.gaps(id)).map(it => Text(it.part.name)) == model.warnings(valve)
   }
 
   retests = model.readings.filter(it => model.needs_retest(it)).sorted_by(it => (it.day, it.number))
@@ -294,13 +379,18 @@ test "the server agrees with a plain model of the rules" (seed: u64) with scenar
     }
 
     var model = Model {}, rng = random.new(seed)
-    for _ in 0..40 {
-      match rng.below(20) {
+    for valve in 0..3 { set_parts(office, edit model, edit rng, valve, :olga) }
+    for _ in 0..44 {
+      match rng.below(22) {
         0..=8 => record_test(office, edit model, edit rng)
         9..=12 => record_check(office, edit model, edit rng)
         13..=16 => change_test(office, edit model, edit rng)
         17 => withdraw_check(office, edit model, edit rng)
         18 => set_retired(office, edit model, edit rng)
+        19 | 20 => {
+          (valve, by) = (rng.below(3), pick(edit rng, [Person.ann, :olga, :olga, :olga]))
+          set_parts(office, edit model, edit rng, valve, by)
+        }
         else => {
           kill()
           start([])
