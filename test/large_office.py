@@ -12,6 +12,7 @@ import time
 from concurrent.futures import ThreadPoolExecutor
 
 VALVES, GAUGES, YEARS = 3000, 20, 5
+PARTS = [f"Part {n} ".ljust(40, "W") for n in range(4)]
 MOST_SECONDS = 5  # This is far more than they take, since the machine may be busy.
 PORT = int(os.environ["PORT"])
 ADMIN = {"email": "admin@example.com", "password": "a-long-password"}
@@ -59,13 +60,15 @@ def margin_in_tenths(n):
     return n % 7
 
 
-def typed(reading):
-    return [{"part": "Reading", "psi": reading}]
+def typed(closest):
+    """Each valve has as many parts as it can, with the longest names, and the third is the closest."""
+    return [{"part": name, "psi": closest if name == PARTS[2] else 9} for name in PARTS]
 
 
 def add_valve(n, gauges):
     details = {"serial": f"V-{n}", "customer": f"Cafe {n}", "address": f"{n} Mill Road"}
-    valve = call("valves/add", details={**details, "kind": "double_check", "parts": [{"name": "Reading", "minimum": 1}]})
+    parts = [{"name": name, "minimum": 1} for name in PARTS]
+    valve = call("valves/add", details={**details, "kind": "double_check", "parts": parts})
     for year in range(YEARS):
         day, reading = days_ago(365 * year + 10 + n % 350), (10 + margin_in_tenths(n)) / 10
         entry = {"gauge_id": gauges[n % GAUGES], "day": day}
@@ -96,9 +99,17 @@ def try_long_queries(gauges):
 def try_late_changes(gauge, failure):
     """Each of these looks through the record before it answers."""
     test = call("retests/list")[0]["test"]
+    assert test["part"] == PARTS[2]
+    valve = {"valve_id": test["valve_id"]}
     for age, reading, status in [(3, 5, 400), (1, 5, 400), (1, 0.5, 200)]:
         entry = {"gauge_id": gauge, "day": days_ago(age)}
-        timed("valve_tests/record", status, valve_id=test["valve_id"], entry=entry, typed=typed(reading))
+        timed("valve_tests/record", status, **valve, entry=entry, typed=typed(reading))
+    timed("valve_tests/record", 400, **valve, entry=entry, typed=typed(1) * 7_000)
+    assert timed("valves/gaps", id=test["valve_id"]) == []
+
+    correction = {"number": test["number"], "seen": [9, 9, test["reading"], 9], "reason": "A slip"}
+    for readings, status in [(typed(1) * 7_000, 400), (typed(5), 403), (typed(0.5), 200)]:
+        timed("corrections/correct", status, **correction, typed=readings)
     timed("checks/withdraw", number=failure, reason="Mistyped")
     assert timed("valve_tests/report", number=test["number"])["lock"] == "withdrawn_failure"
 
