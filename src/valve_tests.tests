@@ -1,5 +1,5 @@
 import calls { ExportCall }
-import test_tabs { BrowserTab, css }
+import test_tabs { BrowserTab, css, open_blank_tab }
 import server/scenarios { TestClient, anonymous, kill, start, wait }
 import ./account { joined }
 import ./checks { fail_gauge, pass_gauge }
@@ -88,6 +88,19 @@ test "a blank or unreadable reading is refused, and what was typed lasts through
     tab.reload()
     expect tab.value("Reading (psi)") == "2.4"
       and tab.is_visible("Passes, with a margin of 0.40 psi.")
+  })
+}
+
+test "a reading is judged as it's typed, even where decimals have a comma"
+    with scenarios, test_tabs {
+  play(() => {
+    shop = open_shop()
+    _ = shop.ann.open_tab("/", browser: "phone")
+    tab = open_blank_tab(browser: "phone")
+    tab.set_language("de")
+    tab.visit("/valves/{shop.valve}/record")
+    tab.type("Reading (psi)", "2,4")
+    expect tab.is_visible("Passes, with a margin of 0.40 psi.")
   })
 }
 

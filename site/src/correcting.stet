@@ -46,7 +46,7 @@ pub view CorrectionButtons(report: Report) {
           <Field
             label="{reading.part.name} (psi)"
             name="typed[{i}].psi"
-            value={reading.psi.map(it => "{it}") else ""}
+            value={reading.psi}
             placeholder="Not taken"
             inputmode="decimal"
           />

@@ -27,7 +27,7 @@ pub view ReadingFields(parts: List<Part>) {
 }
 
 view ReadingField(part: Part, has_gone: Bool, is_first: Bool) {
-  var typed = ""
+  var psi: Pressure? = none
 
   // After a reload, typing only goes back to a field with the same name, so that can't be by place.
   row = Int(fnv.hash_64(part.name_key().bytes) >> 14)
@@ -40,19 +40,17 @@ view ReadingField(part: Part, has_gone: Bool, is_first: Bool) {
         name="typed[{row}].psi"
         inputmode="decimal"
         autocomplete="off"
-        value={edit @typed}
+        value={edit @psi}
         autofocus={is_first}
       />
-      <ReadingHint reading={read_pressure(@typed)} minimum={part.minimum}/>
+      <ReadingHint reading={@psi} minimum={part.minimum}/>
     </div>
-  } else if not @typed.is_blank() {
+  } else if @psi is some(typed) {
     <p class="alert warning" role="status">
-      "The office has removed {part.name}, so its reading of {@typed} won't be saved."
+      "The office has removed {part.name}, so its reading of {typed} won't be saved."
     </p>
   }
 }
-
-fn read_pressure(text: Str) -> Pressure? { Pressure.of(try pressure.Psi.read(text.trim())) }
 
 // Says what a reading would mean, as it's typed.
 view ReadingHint(reading: Pressure?, minimum: Pressure) {
