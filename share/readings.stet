@@ -18,7 +18,13 @@ pub fn Part.name_key(self) -> Text { unicode.name_key(@name) }
 pub fn Part.is_named(self, name: Str) -> Bool { @name_key() == unicode.name_key(name) }
 
 pub fn are_named_apart(parts: [Part]) -> Bool {
-  parts.all(part => parts.count(other => part.is_named(other.name)) == 1)
+  claim result == parts.all_distinct(part => unicode.name_key(part.name))
+
+  for i, part in parts {
+    if parts[..i].any(earlier => earlier.is_named(part.name)) { return false }
+  }
+
+  true
 }
 
 // `part` is as the valve had it when the test was recorded. `psi` is none if it wasn't taken.
@@ -83,6 +89,10 @@ pub fn closest(readings: Readings) -> (Part, Pressure) {
 
 // Whether any reading is higher than it was, or was blank and has been filled in.
 pub fn are_raised(was: [Reading], now: [Reading]) -> Bool {
+  claim result == any i, it in now {
+    it.psi is some(psi) and not (was.get(i)?.psi is some(earlier) and psi <= earlier)
+  }
+
   for i, reading in now {
     psi = reading.psi else continue
     if psi > (was.get(i)?.psi else return true) { return true }
@@ -93,6 +103,8 @@ pub fn are_raised(was: [Reading], now: [Reading]) -> Bool {
 
 // Whether any reading that had been taken is now blank.
 pub fn are_blanked(was: [Reading], now: [Reading]) -> Bool {
+  claim result == any i, it in was { it.psi is not none and now.get(i)?.psi is none }
+
   for i, reading in was {
     if reading.psi is not none and now.get(i)?.psi is none { return true }
   }

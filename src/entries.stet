@@ -39,6 +39,25 @@ pub fn fit(typed: [NewReading], parts: [Part]) -> Bool {
 
 // A part that isn't named is blank.
 pub fn place(typed: [NewReading], parts: [Part]) -> List<Reading> {
+  claim if fit(typed, parts) { are_saved_as(typed, result) }
+  claim if fit(typed, parts) {
+    has_a_failure(typed, parts) == result.any(it => it.is_failing())
+  }
+
+  claim if fit(typed, parts) {
+    has_every_part(typed, parts) == result.all(it => it.psi is not none)
+  }
+
+  prove every part in parts {
+    if typed.count(it => part.is_named(it.part)) <= 1 {
+      every new in typed {
+        if part.is_named(new.part) {
+          typed.first_where(it => part.is_named(it.part))?.psi == new.psi
+        }
+      }
+    }
+  }
+
   parts.map(part => Reading { part, psi: typed.first_where(it => part.is_named(it.part))?.psi })
 }
 

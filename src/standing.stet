@@ -41,6 +41,7 @@ pub fn retest_list(tests: [Test], checks: [Check], retired: Set<Text>) -> List<T
   // Nobody is sent to a valve that doesn't need it.
   claim every test in result {
     is_latest(test, tests)
+      and latest_tests(tests).get(test.valve_id) == test
       and verdicts.verdict(test, checks) is :recalled
       and not retired.has(test.valve_id)
   }
@@ -179,5 +180,20 @@ pub proof fn late_paperwork_clears_no_valve(
 
   claim if is_recalled_or_failed(test.valve_id, before, checks) {
     is_recalled_or_failed(test.valve_id, after, checks)
+  }
+}
+
+// The retest list takes nothing from a valve but whether it's retired, so no edit of its parts can
+// take it off.
+pub proof fn only_retiring_a_valve_unlists_it(
+  tests: [Test],
+  checks: [Check],
+  before: Set<Text>,
+  after: Set<Text>,
+) {
+  claim every test in retest_list(tests, checks, before) {
+    if latest_tests(tests) returns _ and retest_list(tests, checks, after) returns listed {
+      after.has(test.valve_id) or listed.has(test)
+    }
   }
 }

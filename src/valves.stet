@@ -89,6 +89,14 @@ export mutation update(
   id: Text,
   change: Edit<ValveDetails>,
 ) -> ValveDetails {
+  // Verdicts and the retest list are worked out from just these three, so changing a valve's parts
+  // changes no saved test's result, and takes no valve off the list.
+  claim identical(db.tests, (old db).tests) and identical(db.checks, (old db).checks)
+  claim every valve_id: Text {
+    access.retired_valves(db, user).has(valve_id)
+      == access.retired_valves(old db, user).has(valve_id)
+  }
+
   access.permit(user, :keep_valves)
   var valve = access.valve(db, user, id)
   valve.details = change.over(valve.details)
