@@ -278,6 +278,21 @@ test "a reading waits for its own part, and isn't given to one that takes its pl
   })
 }
 
+test "an unreadable reading stops the form, and isn't taken for a blank" with scenarios, test_tabs {
+  play(() => {
+    yard = three_valves()
+    (tab, slip) = (yard.type_test(), each("6.0x", "600"))
+    tab.type("Check 1 (psi)", slip)
+    yard.set_parts(yard.a, with_bypass())
+    expect becomes_true(15s, () => tab.is_visible("Bypass (psi)"))
+    tab.type("Bypass (psi)", "0.5")
+    expect tab.value("Check 1 (psi)") == slip
+      and tab.is_visible("This part passes at 5.00 psi or more.")
+    tab.click("Record test")
+    expect tab.count(css(".field-error")) == 1 and yard.status(yard.a) is :untested
+  })
+}
+
 test "a test that's sent with a part that has gone, or with one twice, is refused" with scenarios {
   play(() => {
     yard = three_valves()
