@@ -1,7 +1,8 @@
 # Notes
 
 ## Open questions
-There are none.
+- **Should someone be able to move a locked test to a sound gauge?** The ticket for "Correct the gauge" doesn't mention locked tests. A technician could then get a valve off the retest list alone, or move the test, raise a reading and move it back, so the lock wins and that's refused. The cure is still for the office to withdraw the test, which gives it a new number.
+- **Should a pass be moved to a gauge that couldn't have recorded it?** The ticket doesn't say, so the rules on gauges that are out of use and on late passes win, and that's refused. The pass then counts under its old gauge until it's withdrawn, which the refusal asks for.
 
 ## Rules that always hold
 ### Who may do what
@@ -10,14 +11,14 @@ Nobody joins without an invitation. Everyone who is signed in sees all the valve
 | | Technician | Office | Admin |
 |-|-|-|-|
 | Record a test, in their own name | yes | no | yes |
-| Correct a test's readings | their own | no | their own |
+| Correct a test's readings or gauge | their own | no | their own |
 | Withdraw a test | their own | any | any |
 | Record or withdraw a gauge check | no | yes | yes |
 | Add, edit or retire valves and gauges, and set a valve's parts | no | yes | yes |
 | See email addresses, and invite, rename or disable technicians | no | yes | yes |
 | Give roles | no | no | yes |
 
-This goes by someone's role today, so a technician who moves to the office can't correct their old readings.
+This goes by someone's role today, so a technician who moves to the office can't correct their old tests.
 
 ### The record
 - Only the office records gauge checks.
@@ -25,6 +26,8 @@ This goes by someone's role today, so a technician who moves to the office can't
 - No invitation or renaming gives someone another person's name, whatever the capitals or the spaces at its ends. Invited and disabled people count, and the refusal suggests adding an initial.
 - No test or check is ever deleted. A mistake is corrected or withdrawn, with a reason, and what it said before stays on show.
 - A correction is saved whole or not at all. It can't blank a reading, or leave a blank in a test with no failing reading.
+- Correcting a test's gauge never changes its number, date, valve, technician, parts or readings.
+- Every gauge that a test has named stays on its report, with the reason for each change.
 - A check or a withdrawal names whoever made it.
 - Nothing is dated in the future.
 
@@ -50,6 +53,10 @@ This goes by someone's role today, so a technician who moves to the office can't
 - A gauge that has failed is out of use until it has a good check. No pass is accepted from it for those days, and no test with a failing reading is refused for that reason. It's a failed test like any other, and is reexamined.
 - Nobody gets a valve off the retest list by raising a reading. A reexamined test is *locked*: none of its readings can be raised, even one that isn't the closest, no blank can be filled, and only the office or an admin can withdraw it.
 - Withdrawing a failure never lets anyone raise or fill in a reading that it had locked. It still locks the tests that it reaches, apart from those recorded after the withdrawal.
+- Correcting a gauge is no way around these rules:
+  - A locked test can only move to a gauge with which it's still locked, and a recalled pass to one with which it's still recalled.
+  - A pass can't move to a gauge that was out of use on its day. A test with a failing reading can.
+  - A valve's latest test can't move to a gauge with which it would stand, if it would have had to wait for a retest had it been recorded with that gauge. It can once the valve has been retested. A failure that was entered after the test doesn't hold it up.
 
 ## Other rules that a user would notice
 - Pressures are in psi, to two decimal places, from 0 to 200. Dates begin in 2000.
@@ -75,8 +82,10 @@ This goes by someone's role today, so a technician who moves to the office can't
 - A withdrawn test or check counts toward no result, and can't be brought back. Withdrawing a failed check restores the passes that it recalled.
 - A withdrawn failure reaches as far as it would if it still counted, so a good check that's entered or withdrawn later moves its lock too.
 - Where only a withdrawn failure locks a test, the app doesn't say that its gauge has failed, but that the office can withdraw the test so that it can be recorded again. That's so even if the failure was entered for the wrong gauge.
-- A correction changes only the readings, with one reason for them all. For the wrong valve, gauge or date, withdraw the test and record it again.
-- A report shows the valve's details and the technician's name as they are today, and says so if a later test has replaced it.
+- A correction changes either the readings, with one reason for them all, or the gauge. For the wrong valve or date, withdraw the test and record it again. A report has both kinds in one list, in the order that they were made.
+- A test's gauge is corrected to another that's in service, even if its valve or its old gauge is retired. The test is then the new gauge's everywhere, so a failure that's already saved reexamines it at once. If it's the last that its technician recorded, their next form starts with the new gauge.
+- A gauge's correction is refused if the gauge was corrected elsewhere after the dialog opened, even if it was changed back, until the dialog is opened again. A correction of the readings doesn't stop it.
+- A report shows the valve's details, the gauges' serial numbers and the technician's name as they are today, and says so if a later test has replaced it.
 - Technicians can't set their own names. Someone in the office can, and only an admin renames anyone else who isn't a technician.
 - Names that are already shared stay, and block nothing else, such as sending an invitation again. Adding an admin at start-up is never refused over a name. Withdrawing an invitation frees its name.
 - The office decides from the certificate whether a gauge has failed. The app has no tolerance of its own, and a small error noted on a good check recalls nothing.
