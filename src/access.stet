@@ -115,13 +115,14 @@ pub fn test(db: State, _user: User, number: Int) -> Test {
 }
 
 // To raise a test is to correct any of its readings upward, or to fill a blank.
-pub type TestAction = correct | raise | withdraw
+pub type TestAction = correct | raise | correct_gauge | withdraw
 
 // The first row that matches wins.
 table test_rules(action: TestAction, is_own: Bool, is_office: Bool, lock: Lock) -> Str? {
   :correct or :raise | false | _     | _                  => "Only the technician who took a reading can correct it."
   :raise             | _     | _     | :failure           => "Its gauge has failed, so its readings can only be lowered, and no blank can be filled."
   :raise             | _     | _     | :withdrawn_failure => "A withdrawn check still locks these readings, so they can only be lowered, and no blank can be filled. The office can withdraw the test, so that it can be recorded again."
+  :correct_gauge     | false | _     | _                  => "Only the technician who recorded a test can correct its gauge."
   :withdraw          | false | false | _                  => "Only its technician or the office can withdraw a test."
   :withdraw          | _     | false | :failure           => "Its gauge has failed, so only the office can withdraw this test."
   :withdraw          | _     | false | :withdrawn_failure => "A withdrawn check still locks these readings. The office can withdraw the test, so that it can be recorded again."

@@ -3,7 +3,7 @@ import server/scenarios { anonymous }
 import server/two_worlds
 import ./account { joined, signed_in }
 import ./checks { fail_gauge }
-import ./corrections { correcting, withdrawing }
+import ./corrections { correcting, correcting_gauge, withdrawing }
 import ./gauges { add_gauge }
 import ./main { play }
 import ./people { invited }
@@ -23,6 +23,7 @@ test "each route keeps users apart" with scenarios {
     :shared("/_calls/account/today"),
     :shared("/_calls/checks/of_gauge"),
     :shared("/_calls/checks/one"),
+    :shared_input("POST /_calls/corrections/correct_gauge", "gauge_id"),
     :shared("/_calls/gauges/list"),
     :shared("/_calls/gauges/one"),
     :shared("/_calls/overview/get"),
@@ -98,6 +99,7 @@ fn set_up_users(name: Str) -> Customer {
   }
 
   user.send(correcting(shop.record(55, 3.0), 3.0, 3.5))
+  user.send(correcting_gauge(shop.record(55, 3.0), add_gauge(clerk, "spare-{name}")))
   user.send(withdrawing(shop.record(56, 3.0), 3.0))
   Customer {
     people: [user],

@@ -5,7 +5,7 @@ import ../share/pressure { Pressure }
 import ../share/readings
 import ./access
 import ./entries { NewReading }
-import ./records { Correction, Reason, Withdrawal }
+import ./records { Correction, Reason, Test, Withdrawal }
 import ./state { State }
 
 // `seen` has the readings that were on the screen, which may since have been corrected elsewhere.
@@ -44,6 +44,41 @@ export mutation correct(
   test.corrections.push(Correction { was: test.readings, reason, at: now })
   test.readings = entries.whole_test(placed)
   db.tests.put(number, test)
+}
+
+// `seen` is how many times the gauge had been corrected when the dialog opened. The gauge itself
+// wouldn't show that it had been changed and changed back.
+export mutation correct_gauge(
+  user: User,
+  edit db: State,
+  now: Now,
+  number: Int,
+  seen: Seen<Int>,
+  gauge_id: Text,
+  reason: Reason,
+) {
+  test = access.test_to_change(db, user, number, :correct_gauge)
+  seen.check_unchanged(
+    test.gauge_correction_count(),
+    message: "This test's gauge was corrected elsewhere. Press Cancel, and check the report.",
+  )
+  if gauge_id == test.gauge_id {
+    fail calls.invalid("That's this test's gauge already.", field: "gauge_id")
+  }
+
+  if access.gauge(db, user, gauge_id).is_retired {
+    fail calls.invalid("The office has retired that gauge.", field: "gauge_id")
+  }
+
+  var moved = Test { ..test, gauge_id }
+  moved.corrections.push(Correction {
+    was: test.readings,
+    reason,
+    at: now,
+    old_gauge_id: test.gauge_id,
+  })
+
+  db.tests.put(number, moved)
 }
 
 export mutation withdraw(

@@ -18,6 +18,16 @@ pub fn correcting(number: Int, seen: Pressure, reading: Pressure) -> ExportCall<
   )
 }
 
+// `seen` is how many times its gauge has been corrected before.
+pub fn correcting_gauge(
+  number: Int,
+  gauge_id: Str,
+  seen: Int = 0,
+  reason: Reason = "Borrowed Bo's gauge",
+) -> ExportCall<()> {
+  Server.corrections.correct_gauge(number, Seen.of(seen), gauge_id, reason)
+}
+
 pub fn withdrawing(number: Int, seen: Pressure) -> ExportCall<()> {
   Server.corrections.withdraw(number, Seen.of([some(seen)]), "Wrong valve")
 }

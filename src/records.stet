@@ -62,8 +62,17 @@ pub data Test {
   withdrawal: Withdrawal? = none,
 }
 
-// `was` has all of the test's readings as they were before the correction.
-pub data Correction { was: Readings, reason: Reason, at: Moment }
+// A correction changes either the readings or the gauge.
+pub data Correction {
+  was: Readings,  // all of the test's readings, as they were before
+  reason: Reason,
+  at: Moment,
+  old_gauge_id: Text? = none,  // none unless it changed the gauge
+}
+
+pub fn Test.gauge_correction_count(self) -> Int {
+  @corrections.count(it => it.old_gauge_id is not none)
+}
 
 // `error` is how far off the gauge was, in either direction.
 pub data Check {

@@ -27,12 +27,16 @@ pub fn is_only_withdrawn(was: Test, after: Test?) -> Bool {
 
 fn is_only_corrected(was: Test, after: Test?) -> Bool {
   test = after else return false
-  test == Test { ..was, readings: test.readings, corrections: test.corrections }
-    and readings.parts_of(test.readings) == readings.parts_of(was.readings)
-    and not readings.are_blanked(was.readings, test.readings)
-    and test.corrections.last() is some(latest)
-    and latest.was == was.readings
+  latest = test.corrections.last() else return false
+  is_noted = latest.was == was.readings
     and test.corrections[..test.corrections.size - 1] == was.corrections
+  is_noted and match latest.old_gauge_id {
+    some(old_gauge_id) => old_gauge_id == was.gauge_id
+      and test == Test { ..was, gauge_id: test.gauge_id, corrections: test.corrections }
+    none => test == Test { ..was, readings: test.readings, corrections: test.corrections }
+      and readings.parts_of(test.readings) == readings.parts_of(was.readings)
+      and not readings.are_blanked(was.readings, test.readings)
+  }
 }
 
 // A name that's shared already may stay so. An admin who is added at start-up sets their own first
@@ -115,15 +119,17 @@ pub fn passes_had_fit_gauges(before: State, after: State) -> Bool {
   )
 }
 
-// This looks only at new tests, so an old one can still be corrected or withdrawn.
+// This looks only at a valve or a gauge that a test newly names, so an old test can still be
+// corrected or withdrawn.
 pub fn nothing_retired_is_used(before: State, after: State) -> Bool {
   after.tests.all_new_values(
     before.tests,
-    test => (test.valve_id, test.gauge_id),
-    ((valve_id, gauge_id)) => {
-      valve(after, valve_id)?.is_retired == false
-        and after.gauges.get(gauge_id)?.is_retired == false
-    },
+    test => test.valve_id,
+    id => valve(after, id)?.is_retired == false,
+  ) and after.tests.all_new_values(
+    before.tests,
+    test => test.gauge_id,
+    id => after.gauges.get(id)?.is_retired == false,
   )
 }
 

@@ -145,7 +145,7 @@ pub State is saved_state.Stored {
 
     tests_stay = tests.all_changes(before.tests, (_, was, now) => rules.is_test_kept(was, now))
     kept_old_tests =
-      tx.keeps_rule("a test isn't deleted, and keeps its earlier readings", tests_stay)
+      tx.keeps_rule("a test isn't deleted, and keeps its earlier readings and gauges", tests_stay)
     proved require kept_old_tests
 
     kept_signed = tx.keeps_rule(

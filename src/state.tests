@@ -33,6 +33,7 @@ fn sample_state() -> State {
   sample.valves.insert("v", sample_valve("V-1"))
   sample.gauges.insert("g", sample_gauge("G-1"))
   sample.gauges.insert("sound", sample_gauge("G-9"))
+  sample.gauges.insert("spare", sample_gauge("G-7"))
   sample.valves.insert("retired", for_company(Valve {
     details: details_of("V-8"),
     is_retired: true,
@@ -246,6 +247,53 @@ test "a test isn't deleted, and keeps its earlier readings" {
   once = corrected(sound_test(), 3.0)
   expect not rules.is_test_kept(once, corrected(once, 4.0))
   expect not rules.is_test_kept(Test { ..once, withdrawal: withdrawn }, once)
+}
+
+fn moved(test: Test, gauge_id: Str) -> Test {
+  correction = Correction {
+    was: test.readings,
+    reason: "Borrowed",
+    at: Moment.epoch(),
+    old_gauge_id: test.gauge_id,
+  }
+
+  Test { ..test, gauge_id, corrections: test.corrections + [correction] }
+}
+
+test "only its technician corrects a test's gauge, and not once they're in the office" {
+  test = moved(sound_test(), "spare")
+  expect may_save("ann", test) and not may_save(each("bo", "olga", "ada"), test)
+  expect not is_allowed_as(:office, "ann", current => current.tests.put(3, test))
+}
+
+test "a gauge's correction changes nothing else" {
+  test = moved(sound_test(), "spare")
+  expect not rules.is_test_kept(
+    sound_test(),
+    each(
+      Test { ..test, number: 9 },
+      Test { ..test, day: day(11) },
+      Test { ..test, valve_id: "retired" },
+      Test { ..test, technician_id: "bo" },
+      Test { ..test, readings: only_reading(2.1) },
+      Test { ..test, readings: only_reading(2.2, minimum: 1.0) },
+    ),
+  )
+}
+
+test "a test keeps every gauge that it has named" {
+  expect not may_save("ann", Test { ..sound_test(), gauge_id: "spare" })
+  expect not may_save("ann", Test { ..corrected(sound_test(), 2.2), gauge_id: "spare" })
+  expect not may_save("ann", moved(Test { ..sound_test(), gauge_id: "g" }, "spare"))
+
+  once = moved(sound_test(), "spare")
+  expect rules.is_test_kept(once, moved(once, "sound"))
+  expect not rules.is_test_kept(once, moved(Test { ..once, corrections: [] }, "sound"))
+}
+
+test "a test can move from a retired gauge, even on a retired valve, but not to one" {
+  expect may_save("ann", moved(retired_test(), "spare"))
+  expect not may_save("ann", moved(sound_test(), each("retired", "x")))
 }
 
 test "a reexamined reading isn't raised, and only the office withdraws it" {

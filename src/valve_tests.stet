@@ -55,7 +55,10 @@ pub data Report {
   allowed: List<TestAction>,
 }
 
-pub data ShownCorrection { was: Readings, became: Readings, reason: Text, at: Moment }
+pub data ShownCorrection { change: Change, reason: Text, at: Moment }
+
+// A gauge is given by its serial number.
+pub type Change = readings(was: Readings, became: Readings) | gauge(was: Text, became: Text)
 
 pub fn listed(db: State, user: User, test: Test, all_checks: [Check]) -> ListedTest {
   valve = access.valve(db, user, test.valve_id).details
@@ -67,7 +70,7 @@ pub fn listed(db: State, user: User, test: Test, all_checks: [Check]) -> ListedT
     valve: valve.serial,
     customer: valve.customer,
     gauge_id: test.gauge_id,
-    gauge: access.gauge(db, user, test.gauge_id).details.serial,
+    gauge: serial_of(db, user, test.gauge_id),
     technician: account.name_of(db, test.technician_id),
     part: part.name,
     reading,
@@ -97,7 +100,7 @@ export query report(user: User, db: State, number: Int) -> Report {
     gauge_checked_on: verdicts.checked_on(test, all_checks),
     failure: verdicts.worst_failure(test, all_checks).map(check => checks.shown(db, user, check)),
     later_test: later_test(db, user, test).map(later => listed(db, user, later, all_checks)),
-    corrections: shown_corrections(test),
+    corrections: shown_corrections(db, user, test),
     withdrawal: test.withdrawal.map(it => checks.shown_withdrawal(db, it)),
     lock: verdicts.lock(test, all_checks),
     allowed: access.allowed_on_test(db, user, test),
@@ -110,19 +113,26 @@ fn later_test(db: State, user: User, test: Test) -> Test? {
   if latest.place() > test.place() { latest } else { none }
 }
 
-fn shown_corrections(test: Test) -> List<ShownCorrection> {
+fn shown_corrections(db: State, user: User, test: Test) -> List<ShownCorrection> {
   var shown = List<ShownCorrection>()
   for i, correction in test.corrections {
-    became = test.corrections.get(i + 1)?.was else test.readings
-    shown.push(ShownCorrection {
-      was: correction.was,
-      became,
-      reason: correction.reason,
-      at: correction.at,
-    })
+    later = test.corrections[i + 1..]
+    change: Change = match correction.old_gauge_id {
+      some(was) => {
+        became = later.first_where(it => it.old_gauge_id is not none)?.old_gauge_id else test.gauge_id
+        :gauge(was: serial_of(db, user, was), became: serial_of(db, user, became))
+      }
+      none => :readings(was: correction.was, became: later.first()?.was else test.readings)
+    }
+
+    shown.push(ShownCorrection { change, reason: correction.reason, at: correction.at })
   }
 
   shown
+}
+
+fn serial_of(db: State, user: User, gauge_id: Str) -> Text {
+  access.gauge(db, user, gauge_id).details.serial
 }
 
 // A technician mostly carries one gauge, so the form starts with the one that they used last.

@@ -65,8 +65,11 @@ pub view CorrectionList(corrections: List<ShownCorrection>) {
       for i, correction in corrections key i {
         <li>
           <div>
-            for at, was in correction.was key at {
-              <span>{change_text(was, correction.became[at])}</span>
+            match correction.change {
+              :readings(was, became) => for at, reading in was key at {
+                <span>{change_text(reading, became[at])}</span>
+              }
+              :gauge(was, became) => <span>"Gauge: {was} → {became}"</span>
             }
             <small>"{locale.moment_date(correction.at)} · {correction.reason}"</small>
           </div>

@@ -1,0 +1,2 @@
+
+896208818 15079 25 2 5158
