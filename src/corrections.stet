@@ -7,6 +7,7 @@ import ./access
 import ./entries { NewReading }
 import ./records { Correction, Reason, Test, Withdrawal }
 import ./state { State }
+import ./verdicts
 
 // `seen` has the readings that were on the screen, which may since have been corrected elsewhere.
 // `typed` has all of them, even those that stay as they are.
@@ -78,7 +79,25 @@ export mutation correct_gauge(
     old_gauge_id: test.gauge_id,
   })
 
+  check_recalls_hold(db, user, test, moved)
   db.tests.put(number, moved)
+}
+
+// Naming another gauge mustn't be a way around what a failed check means for a test.
+fn check_recalls_hold(db: State, user: User, test: Test, moved: Test) {
+  checks = access.checks(db, user)
+  if verdicts.is_freed(test, moved, checks) {
+    fail calls.forbidden(
+      "This test is locked, so it can't move to a gauge that would unlock it or restore its pass. The office can withdraw the test, so that it can be recorded again."
+    )
+  }
+
+  if readings.pass(moved.readings) and verdicts.had_failed(moved.gauge_id, checks, moved.day) {
+    fail calls.invalid(
+      "That gauge had failed its check by then, so it can't pass a valve. Have this test withdrawn, and test the valve again with another.",
+      field: "gauge_id",
+    )
+  }
 }
 
 export mutation withdraw(

@@ -18,6 +18,7 @@ import ./recalls { check, date }
 import ./records { Reason }
 import ./valve_tests { NewTest, Report }
 import ./valves { ValveDetails, details_of }
+import ./checks
 import ./retests
 import ./reviews
 import ./test_log
@@ -272,5 +273,59 @@ test "of several gauges sent at once one is saved, and so is a reading" with sce
     report = van.report()
     expect report.test.gauge == if are_saved[0] { "H" } else { "K" }
     expect report.test.reading == 5.4 and report.corrections.size == 2
+  })
+}
+
+// ## Gauges that have failed
+
+test "a failure that's already saved reexamines a test as soon as it's moved" with scenarios {
+  play(() => {
+    van = one_test()
+    failure = check(van.olga, van.h, "09-01", error: 0.3)
+    van.ann.send(correcting_gauge(test_of_a, van.h))
+    expect van.status(van.a) is :retest and van.report().lock is :failure
+    expect van.olga.send(Server.reviews.of_check(failure))?.to_retest.size == 1
+    expect van.ann.send(correcting_gauge(test_of_a, van.g, seen: 1)) fails e
+      and e.message.contains("This test is locked")
+  })
+}
+
+test "no locked test moves to a sound gauge, even if the failure is withdrawn" with scenarios {
+  play(() => {
+    van = one_test()
+    van.correct_check_1(each(4.0, 5.1, 9.0))  // It fails, is recalled or stands.
+    failure = check(van.olga, van.g, "09-01", error: 0.3)
+    if each(false, true) { van.olga.send(Server.checks.withdraw(failure, "Mistyped")) }
+    before = van.report()
+    expect van.ann.send(correcting_gauge(test_of_a, van.h)) fails e
+      and e.message.contains("The office can withdraw the test")
+    expect van.report() == before
+  })
+}
+
+test "a recalled pass moves to another failed gauge just if it stays recalled" with scenarios {
+  play(() => {
+    van = one_test()
+    _ = check(van.olga, van.g, "09-01", error: 0.3)
+    _ = (check(van.olga, van.h, "09-01", error: 0.19), check(van.olga, van.k, "09-01", error: 0.2))
+    expect van.ann.send(correcting_gauge(test_of_a, van.h)) fails e and e.kind is :forbidden
+    van.ann.send(correcting_gauge(test_of_a, van.k))
+    expect van.status(van.a) is :retest and van.report().test.gauge == "K"
+  })
+}
+
+test "only a test with a failing reading moves to a gauge that was out of use on its day"
+    with scenarios {
+  play(() => {
+    van = one_test()
+    _ = check(van.olga, van.h, each("06-20", "07-01"), error: 0.1)
+    _ = check(van.olga, van.h, "07-02")
+    expect van.ann.send(correcting_gauge(test_of_a, van.h)) fails e
+      and e.message.contains("had failed its check by then")
+    van.expect_no_correction()
+
+    failed = van.record(van.b, van.g, "07-01", [4.0, none, none])
+    van.ann.send(correcting_gauge(failed, van.h))
+    expect van.report(failed).lock is :failure and van.status(van.b) is :failed
   })
 }

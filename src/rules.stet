@@ -92,6 +92,13 @@ pub fn recalls_are_not_dodged(before: State, after: State, is_office: Bool) -> B
   })
 }
 
+pub fn new_gauges_free_no_test(before: State, after: State) -> Bool {
+  after.tests.all_changes(before.tests, (_, old_test, new_test) => {
+    (some(was), some(test)) = (old_test, new_test) else return true
+    test.gauge_id == was.gauge_id or not verdicts.is_freed(was, test, before.checks.all().values())
+  })
+}
+
 pub fn late_passes_wait(before: State, after: State) -> Bool {
   after.tests.all_changes(before.tests, (_, old_test, new_test) => {
     (none, some(test)) = (old_test, new_test) else return true
@@ -108,7 +115,8 @@ pub fn days_have_come(before: State, after: State, now: Moment) -> Bool {
     and after.tests.all_new_values(before.tests, test => test.day, day => day <= latest)
 }
 
-// This covers a failing reading that's corrected to a pass, as well as a new pass.
+// Besides a new pass, this covers a failing reading that's corrected to one, and a pass whose gauge
+// is corrected.
 pub fn passes_had_fit_gauges(before: State, after: State) -> Bool {
   after.tests.all_new_values(
     before.tests,

@@ -171,6 +171,12 @@ pub State is saved_state.Stored {
     )
     proved require kept_recalls
 
+    kept_held = tx.keeps_rule(
+      "correcting its gauge unlocks no test, and restores no recalled pass",
+      rules.new_gauges_free_no_test(before, after),
+    )
+    proved require kept_held
+
     kept_waiting = tx.keeps_rule(
       "a pass that a later day's failure reexamines clears no recalled or failed valve",
       rules.late_passes_wait(before, after),

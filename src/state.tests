@@ -296,6 +296,30 @@ test "a test can move from a retired gauge, even on a retired valve, but not to 
   expect not may_save("ann", moved(sound_test(), each("retired", "x")))
 }
 
+test "correcting its gauge unlocks no test, and restores no recalled pass" {
+  var before = sample_state()
+  error: Pressure = each(0.19, 0.2)
+  before.checks.insert(5, Check { ..failed_on(20, error, number: 5), gauge_id: "spare" })
+  test = test_on(10, each(1.9, 2.2, 9.0), number: 1)
+  before.tests.put(1, test)
+  expect not is_allowed_from(
+    before,
+    :technician,
+    "ann",
+    it => it.tests.put(1, moved(test, "sound")),
+  )
+  expect is_allowed_from(before, :technician, "ann", it => it.tests.put(1, moved(test, "spare")))
+    == (test.readings[0].psi != 2.2 or error == 0.2)
+}
+
+test "a pass doesn't move to a gauge that was out of use, but a failed test does" {
+  var before = sample_state()
+  test = Test { ..test_on(each(19, 20), each(1.99, 2.0), number: 3), gauge_id: "sound" }
+  before.tests.put(3, test)
+  expect is_allowed_from(before, :technician, "ann", it => it.tests.put(3, moved(test, "g")))
+    == (test.day == day(19) or test.readings[0].psi == 1.99)
+}
+
 test "a reexamined reading isn't raised, and only the office withdraws it" {
   test = test_on(10, 2.2, number: 1)
   expect may_save("ann", corrected(test, 2.1)) and not may_save("ann", corrected(test, 3.0))

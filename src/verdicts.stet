@@ -243,6 +243,13 @@ fn was_withdrawn_after(check: Check, test: Test) -> Bool {
   }
 }
 
+// Whether a test would slip out of its lock or its recall by becoming `moved`, which names another
+// gauge.
+pub fn is_freed(test: Test, moved: Test, checks: [Check]) -> Bool {
+  (lock(test, checks) is not :unlocked and lock(moved, checks) is :unlocked)
+    or (verdict(test, checks) is :recalled and verdict(moved, checks) is not :recalled)
+}
+
 // ## The harm that must never happen
 
 // If a gauge is found to be off, and no good check is known to have come between a test and that,
