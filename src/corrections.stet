@@ -6,6 +6,7 @@ import ../share/readings
 import ./access
 import ./entries { NewReading }
 import ./records { Correction, Reason, Test, Withdrawal }
+import ./standing
 import ./state { State }
 import ./verdicts
 
@@ -95,6 +96,13 @@ fn check_recalls_hold(db: State, user: User, test: Test, moved: Test) {
   if readings.pass(moved.readings) and verdicts.had_failed(moved.gauge_id, checks, moved.day) {
     fail calls.invalid(
       "That gauge had failed its check by then, so it can't pass a valve. Have this test withdrawn, and test the valve again with another.",
+      field: "gauge_id",
+    )
+  }
+
+  if standing.skips_a_retest(moved, access.tests_of_valve(db, user, moved.valve_id), checks) {
+    fail calls.invalid(
+      "That gauge has failed since, so this valve needs a retest with a sound gauge. Have this test withdrawn, or correct it after the retest.",
       field: "gauge_id",
     )
   }

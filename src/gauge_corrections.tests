@@ -329,3 +329,38 @@ test "only a test with a failing reading moves to a gauge that was out of use on
     expect van.report(failed).lock is :failure and van.status(van.b) is :failed
   })
 }
+
+test "a late pass doesn't get past a retest by being recorded with another gauge" with scenarios {
+  play(() => {
+    van = one_test()
+    _ = check(van.olga, van.g, "09-01", error: 0.3)
+    late = van.record(van.a, van.h, "08-01", [9.0, 3.0, 4.0])
+    expect van.ann.send(correcting_gauge(late, van.g)) fails e
+      and e.message.contains("needs a retest with a sound gauge")
+
+    _ = van.record(van.a, van.h, "10-01", [9.0, 3.0, 4.0])
+    van.ann.send(correcting_gauge(late, van.g))
+    expect van.report(late).test.verdict is :stands
+  })
+}
+
+test "a late pass moves to a gauge that recalls it, and its valve is back on the list"
+    with scenarios {
+  play(() => {
+    van = one_test()
+    _ = check(van.olga, van.g, "09-01", error: 0.3)
+    van.ann.send(correcting_gauge(van.record(van.a, van.h, "08-01", [5.3, 3.0, 4.0]), van.g))
+    expect van.status(van.a) is :retest
+  })
+}
+
+test "a repaired valve's pass isn't held up by a failure that was entered after it" with scenarios {
+  play(() => {
+    van = one_test()
+    _ = van.record(van.b, van.g, "07-01", [4.0, none, none])
+    repaired = van.record(van.b, van.g, "07-01", [6.0, 1.5, 2.5])
+    _ = check(van.olga, van.h, "09-01", error: 0.3)
+    van.ann.send(correcting_gauge(repaired, van.h))
+    expect van.report(repaired).test.verdict is :stands and van.status(van.b) is :in_date
+  })
+}

@@ -107,6 +107,15 @@ pub fn late_passes_wait(before: State, after: State) -> Bool {
   })
 }
 
+pub fn new_gauges_skip_no_retest(before: State, after: State) -> Bool {
+  after.tests.all_changes(before.tests, (_, old_test, new_test) => {
+    (some(was), some(test)) = (old_test, new_test) else return true
+    if test.gauge_id == was.gauge_id { return true }
+    saved = before.tests.all_with_key(it => it.valve, test.valve_id).values()
+    not standing.skips_a_retest(test, saved, before.checks.all().values())
+  })
+}
+
 // A rule can't know the server's time zone, so this goes by the one that's furthest ahead. The
 // mutations use the office's own date.
 pub fn days_have_come(before: State, after: State, now: Moment) -> Bool {

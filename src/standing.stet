@@ -153,6 +153,19 @@ pub fn must_wait_for_retest(test: Test, tests: [Test], checks: [Check]) -> Bool 
     and checks.any(failure => failure.day > test.day and verdicts.reaches(failure, test, checks))
 }
 
+// Whether a saved test that's `moved` to another gauge would clear its valve, though it would have
+// had to wait if it had been recorded with that gauge. `tests` has it as it's saved. A pass that the
+// new gauge recalls clears nothing, and refusing that would keep its valve in date.
+pub fn skips_a_retest(moved: Test, tests: [Test], checks: [Check]) -> Bool {
+  verdicts.verdict(moved, checks) is :stands
+    and latest_tests(tests).get(moved.valve_id)?.number == moved.number
+    and must_wait_for_retest(
+      moved,
+      tests.filter(it => it.number < moved.number),
+      checks.filter(it => it.number < moved.number),
+    )
+}
+
 spec fn is_recalled_or_failed(valve_id: Str, tests: [Test], checks: [Check]) -> Bool {
   latest_tests(tests).get(valve_id) is some(latest)
     and verdicts.verdict(latest, checks) is :recalled | :failed

@@ -183,6 +183,12 @@ pub State is saved_state.Stored {
     )
     proved require kept_waiting
 
+    kept_unskipped = tx.keeps_rule(
+      "correcting its gauge lets in no pass that had to wait for a retest",
+      rules.new_gauges_skip_no_retest(before, after),
+    )
+    proved require kept_unskipped
+
     kept_fit = tx.keeps_rule(
       "a gauge that has failed passes no valve",
       rules.passes_had_fit_gauges(before, after),

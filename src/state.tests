@@ -352,6 +352,17 @@ test "a pass that a later day's failure reexamines clears no recalled or failed 
     == (latest.readings[0].psi == 2.6 or late.day == day(11) or late.readings[0].psi == 1.9)
 }
 
+test "correcting its gauge lets in no pass that had to wait for a retest" {
+  var before = sample_state()
+  before.tests.insert(5, test_on(12, each(1.9, 2.5, 2.6), number: 5))
+  late = Test { ..test_on(each(11, 12), each(2.5, 2.6), number: 6), gauge_id: "sound" }
+  before.tests.insert(6, late)
+  before.last_number = 6
+  was_sound = before.tests.get(5)?.readings == only_reading(2.6)
+  expect is_allowed_from(before, :technician, "ann", it => it.tests.put(6, moved(late, "g")))
+    == (was_sound or late.day == day(11) or late.readings[0].psi == 2.5)
+}
+
 test "a retired valve or gauge takes no new tests, but its record can still be kept" {
   expect not may_save("ann", Test { ..test_on(15, 3.0), valve_id: "retired" })
   expect not may_save("ann", Test { ..test_on(15, 3.0), gauge_id: "retired" })
