@@ -55,7 +55,7 @@ a.card:hover { border-color: var(--primary) }
 /* Recording a test, and its report */
 .reading-field { display: grid; gap: 0.5rem }
 .reading-field input { height: 3.5rem; font-size: 1.75rem; font-variant-numeric: tabular-nums }
-.corrections span { display: block; overflow-wrap: anywhere }
+.corrections :is(span, small) { display: block; white-space: normal; overflow-wrap: anywhere }
 .outcome > svg { width: 1.75rem; height: 1.75rem; margin: 0 }
 .outcome strong { font-size: 1.25rem }
 .outcome p { max-width: none; margin-block: 0.25rem 0 }

@@ -4,13 +4,14 @@ import tasks
 import test_tabs { BrowserTab, css }
 import time
 import extra/data_table { Query }
-import server/scenarios { TestClient, kill, move_clock, start }
+import server/scenarios { TestClient, kill, move_clock, start, wait }
 import ../share/pressure { Pressure }
 import ../share/readings { Part, usual_parts }
 import ../share/results { Status }
 import ./account { joined, signed_in }
 import ./corrections { correcting_gauge }
 import ./gauges { add_gauge }
+import ./headings { expect_to_fit }
 import ./main { play, play_with }
 import ./parts { named }
 import ./people { invited }
@@ -362,5 +363,150 @@ test "a repaired valve's pass isn't held up by a failure that was entered after 
     _ = check(van.olga, van.h, "09-01", error: 0.3)
     van.ann.send(correcting_gauge(repaired, van.h))
     expect van.report(repaired).test.verdict is :stands and van.status(van.b) is :in_date
+  })
+}
+
+// ## The dialog
+
+fn Van.open_dialog(self) -> BrowserTab {
+  tab = @ann.open_tab("/tests/{test_of_a}")
+  tab.click("Correct the gauge")
+  tab
+}
+
+fn save(tab: BrowserTab, gauge: Str, reason: Str = "Borrowed Bo's gauge") {
+  tab.type("Gauge", gauge)
+  tab.type("Reason", reason)
+  tab.click("Save correction")
+}
+
+test "a technician chooses another gauge that's in service, and gives a reason"
+    with scenarios, test_tabs {
+  play(() => {
+    van = one_test()
+    van.olga.send(Server.gauges.set_retired(van.k, true))
+    tab = van.open_dialog()
+    expect tab.texts(css("option")) == ["Choose a gauge", "H"]
+    save(tab, "H", reason: " ".repeat(2))
+    expect tab.is_visible("Say why, in up to 200 characters.")
+    expect tab.count(css("form .alert")) == 0
+    van.expect_no_correction()
+
+    save(tab, "H")
+    expect tab.count(css("dialog[open]")) == 0 and facts(tab)[2..] == ["H", "Jun 15, 2026"]
+    tab.click("Correct the gauge")
+    save(tab, "G", reason: "It was mine")
+    expect changes(tab) == [
+      "Gauge: G → H",
+      "Oct 1, 2026 · Borrowed Bo's gauge",
+      "Gauge: H → G",
+      "Oct 1, 2026 · It was mine",
+    ]
+  })
+}
+
+test "only its technician is offered the correction, until the test is withdrawn"
+    with scenarios, test_tabs {
+  play(() => {
+    van = one_test()
+    for other in [joined("bo"), copy van.olga, signed_in("admin")] {
+      tab = other.open_tab("/tests/{test_of_a}")
+      expect facts(tab)[2] == "G" and not tab.is_visible("Correct the gauge")
+    }
+
+    tab = van.ann.open_tab("/tests/{test_of_a}")
+    tab.click("Withdraw")
+    tab.type("Reason", "Wrong valve")
+    tab.click("Withdraw test")
+    expect tab.is_visible("Withdrawn") and not tab.is_visible("Correct the gauge")
+  })
+}
+
+test "a dialog is refused once the gauge is corrected elsewhere, until it's opened again"
+    with scenarios, test_tabs {
+  play(() => {
+    van = one_test()
+    (first, second) = (van.open_dialog(), van.open_dialog())
+    save(first, "H")
+    is_changed_back = each(false, true)
+    if is_changed_back { van.ann.send(correcting_gauge(test_of_a, van.g, seen: 1)) }
+    before = van.report()
+    expect (before.test.gauge, before.corrections.size)
+      == if is_changed_back { ("G", 2) } else { ("H", 1) }
+
+    for _ in 0..2 {
+      save(second, "K")
+      expect second.has_text(css("form"), "was corrected elsewhere") and van.report() == before
+      wait(5s)  // By now the page has heard of the change.
+    }
+
+    second.click("Cancel")
+    second.click("Correct the gauge")
+    save(second, "K")
+    expect facts(second)[2] == "K"
+  })
+}
+
+test "a dialog saves once, despite a lost reply or a reading that's corrected elsewhere"
+    with scenarios, test_tabs {
+  play(() => {
+    van = one_test()
+    tab = van.open_dialog()
+    van.correct_check_1(5.4)
+    wait(5s)
+    tab.set_network(:lost_reply(1))
+    save(tab, "H")
+    wait(45s)
+    expect tab.count(css("dialog[open]")) == 0 and van.report().corrections.size == 2
+    expect facts(tab)[2] == "H" and van.report().test.reading == 5.4
+  })
+}
+
+test "a gauge that's retired while it's chosen saves nothing" with scenarios, test_tabs {
+  play(() => {
+    van = one_test()
+    tab = van.open_dialog()
+    tab.type("Gauge", "K")
+    tab.type("Reason", "Borrowed Bo's gauge")
+    van.olga.send(Server.gauges.set_retired(van.k, true))
+    wait(each(0s, 5s))
+    tab.click("Save correction")
+    expect tab.count(css("dialog[open]")) == 1
+    van.expect_no_correction()
+  })
+}
+
+test "the dialog says so if the test is locked, or there's no other gauge"
+    with scenarios, test_tabs {
+  play(() => {
+    van = one_test()
+    tab = van.open_dialog()
+    expect not tab.has_text(css("form"), "locked")
+      and not tab.has_text(css("form"), "No other gauge")
+    _ = check(van.olga, van.g, "09-01", error: 0.3)
+    for gauge in [copy van.h, copy van.k] { van.olga.send(Server.gauges.set_retired(gauge, true)) }
+    wait(5s)
+    expect tab.has_text(css("form"), "The test is locked")
+      and tab.has_text(css("form"), "No other gauge is in service.")
+  })
+}
+
+test "a gauge that was never checked gets a warning, and its long serial number fits on a phone"
+    with scenarios, test_tabs {
+  play(() => {
+    (van, serial) = (one_test(), "W".repeat(40))
+    _ = add_gauge(van.olga, serial)
+    tab = van.open_dialog()
+    tab.resize(390, 800)
+    tab.type("Gauge", "{serial} (Never checked)")
+    expect tab.is_visible("This gauge has no good check in the last year. Tell the office.")
+    expect_to_fit(tab)
+
+    save(tab, "{serial} (Never checked)", reason: "W".repeat(200))
+    expect facts(tab)[2..] == [serial, "None"] and changes(tab)[0] == "Gauge: G → {serial}"
+    expect_to_fit(tab)
+    expect not tab.overflows_horizontally(css(".corrections, .corrections :is(span, small)"))
+    tab.click("Correct the gauge")
+    expect_to_fit(tab)
   })
 }

@@ -28,8 +28,8 @@ pub fn is_only_withdrawn(was: Test, after: Test?) -> Bool {
 fn is_only_corrected(was: Test, after: Test?) -> Bool {
   test = after else return false
   latest = test.corrections.last() else return false
-  is_noted = latest.was == was.readings
-    and test.corrections[..test.corrections.size - 1] == was.corrections
+  is_noted =
+    latest.was == was.readings and test.corrections[..test.corrections.size - 1] == was.corrections
   is_noted and match latest.old_gauge_id {
     some(old_gauge_id) => old_gauge_id == was.gauge_id
       and test == Test { ..was, gauge_id: test.gauge_id, corrections: test.corrections }
@@ -143,11 +143,12 @@ pub fn nothing_retired_is_used(before: State, after: State) -> Bool {
     before.tests,
     test => test.valve_id,
     id => valve(after, id)?.is_retired == false,
-  ) and after.tests.all_new_values(
-    before.tests,
-    test => test.gauge_id,
-    id => after.gauges.get(id)?.is_retired == false,
   )
+    and after.tests.all_new_values(
+      before.tests,
+      test => test.gauge_id,
+      id => after.gauges.get(id)?.is_retired == false,
+    )
 }
 
 pub fn parts_are_copied(before: State, after: State) -> Bool {

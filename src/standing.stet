@@ -154,8 +154,8 @@ pub fn must_wait_for_retest(test: Test, tests: [Test], checks: [Check]) -> Bool 
 }
 
 // Whether a saved test that's `moved` to another gauge would clear its valve, though it would have
-// had to wait if it had been recorded with that gauge. `tests` has it as it's saved. A pass that the
-// new gauge recalls clears nothing, and refusing that would keep its valve in date.
+// had to wait if it had been recorded with that gauge. `tests` has it as it's saved. A pass that
+// the new gauge recalls clears nothing, and refusing that would keep its valve in date.
 pub fn skips_a_retest(moved: Test, tests: [Test], checks: [Check]) -> Bool {
   verdicts.verdict(moved, checks) is :stands
     and latest_tests(tests).get(moved.valve_id)?.number == moved.number

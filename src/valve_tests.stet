@@ -119,7 +119,8 @@ fn shown_corrections(db: State, user: User, test: Test) -> List<ShownCorrection>
     later = test.corrections[i + 1..]
     change: Change = match correction.old_gauge_id {
       some(was) => {
-        became = later.first_where(it => it.old_gauge_id is not none)?.old_gauge_id else test.gauge_id
+        became =
+          later.first_where(it => it.old_gauge_id is not none)?.old_gauge_id else test.gauge_id
         :gauge(was: serial_of(db, user, was), became: serial_of(db, user, became))
       }
       none => :readings(was: correction.was, became: later.first()?.was else test.readings)

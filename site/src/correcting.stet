@@ -1,9 +1,11 @@
 // Correcting or withdrawing a test, from its report.
-import calls
+import calls { Seen }
 import locale
 import ../../share/readings { Reading }
 import ../../src/corrections
+import ../../src/gauges
 import ../../src/valve_tests { Report, ShownCorrection }
+import ./gauge_choice { GaugeOptions, GaugeWarning }
 import ./layout { Field, FormButtons, FormDialog }
 import ./parts { reading_text }
 import ./withdrawing { WithdrawButton }
@@ -12,6 +14,7 @@ pub view CorrectionButtons(report: Report) {
   live number = report.test.number
   live decision = calls.deciding_on(readings.pressures(report.readings))
   var is_correcting = false
+  var is_correcting_gauge = false
 
   if report.allowed.has(:withdraw) {
     <WithdrawButton
@@ -22,6 +25,12 @@ pub view CorrectionButtons(report: Report) {
   }
   if report.allowed.has(:correct) {
     <button on.click={@is_correcting = true}>"Correct the readings"</button>
+  }
+  if report.allowed.has(:correct_gauge) {
+    <button on.click={@is_correcting_gauge = true}>"Correct the gauge"</button>
+  }
+  if @is_correcting_gauge {
+    <GaugeCorrectionDialog report={report} on.close={@is_correcting_gauge = false}/>
   }
   if @is_correcting {
     <FormDialog title="Correct the readings" on.close={@is_correcting = false}>
@@ -56,6 +65,50 @@ pub view CorrectionButtons(report: Report) {
       </form>
     </FormDialog>
   }
+}
+
+view GaugeCorrectionDialog(report: Report, on.close) {
+  // The report follows corrections that are made elsewhere, so this keeps it as it was on opening.
+  var opened = report
+  var gauge_id = ""
+
+  // allow(unchecked-edit): no refresh changes `opened`, and `deciding_on` would let a second press through.
+  live seen = Seen.of(@opened.corrections.count(it => it.change is :gauge(..)))
+  live all_gauges = Server.gauges.list()
+  live offered = (@all_gauges else []).filter(
+    it => it.condition is not :retired and it.id != @opened.test.gauge_id
+  )
+
+  <FormDialog title="Correct the gauge" on.close={on.close()}>
+    <form
+      on.submit={
+        await Server.corrections.correct_gauge(report.test.number, @seen, form)
+        await on.close()
+      }
+    >
+      <p class="note">
+        "This test names {report.test.gauge} now. The report will show the change."
+        if report.lock is not :unlocked and report.withdrawal is none {
+          " The test is locked, so it can't move to a gauge that would unlock it or restore its pass."
+          " The office can withdraw it, so that it can be recorded again."
+        }
+      </p>
+      <div>
+        <label>
+          "Gauge"
+          <select name="gauge_id" value={edit @gauge_id} required>
+            <GaugeOptions offered={@offered}/>
+          </select>
+        </label>
+      </div>
+      if @all_gauges is not none and @offered.is_empty() {
+        <p class="muted">"No other gauge is in service. The office can add one."</p>
+      }
+      <GaugeWarning chosen={@offered.first_where(it => it.id == @gauge_id)}/>
+      <Field label="Reason" name="reason" required autocomplete="off"/>
+      <FormButtons save="Save correction" on.cancel={on.close()}/>
+    </form>
+  </FormDialog>
 }
 
 pub view CorrectionList(corrections: List<ShownCorrection>) {

@@ -2,9 +2,10 @@
 import editing { Draft }
 import router
 import ../../src/account
-import ../../src/gauges { ShownGauge }
+import ../../src/gauges
 import ../../src/valve_tests { NewTest }
 import ../../src/valves
+import ./gauge_choice { GaugeOptions, GaugeWarning }
 import ./layout { Field, FormButtons, Shell }
 import ./reading_fields { ReadingFields }
 
@@ -41,25 +42,13 @@ view RecordScreen(id: Text) at "/valves/{id}/record" in Shell {
       <label>
         "Gauge"
         <select value={edit @draft.gauge_id} required>
-          <option value="">"Choose a gauge"</option>
-          for gauge in @offered { <option value={gauge.id}>{option_label(gauge)}</option> }
+          <GaugeOptions offered={@offered}/>
         </select>
       </label>
     </div>
-    if @chosen is some(gauge) and gauge.condition is :overdue | :unchecked {
-      <p class="alert warning">"This gauge has no good check in the last year. Tell the office."</p>
-    }
+    <GaugeWarning chosen={@chosen}/>
     <Field label="Date of the test" type="date" value={edit @draft.day} required/>
     <div><label>"Note" <textarea value={edit @draft.note}></textarea></label></div>
     <FormButtons save="Record test" on.cancel={router.push("/valves/{id}")}/>
   </form>
-}
-
-fn option_label(gauge: ShownGauge) -> Text {
-  serial = gauge.details.serial
-  if gauge.condition is :accurate | :due_soon {
-    "{serial}"
-  } else {
-    "{serial} ({gauge.condition.label})"
-  }
 }
