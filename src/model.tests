@@ -38,6 +38,7 @@ data Reading {
   by: Person,
   spots: List<Spot>,
   counts: Bool = true,
+  moves: List<(Int, Int)> = [],  // from one gauge to another, oldest first
 }
 
 fn Reading.margins(self) -> List<Int> {
@@ -156,6 +157,31 @@ fn Model.has_to_wait(self, new: Reading) -> Bool {
     and not new.has_failed()
     and if_saved.latest(new.valve) == new
     and later_failures.any(it => if_saved.reexamined_by(it).has(new))
+}
+
+fn Model.with_changed(self, now: Reading) -> Model {
+  Model {
+    ..self,
+    readings: @readings.map(it => if it.number == now.number { copy now } else { copy it }),
+  }
+}
+
+// Whether correcting a test's gauge would get around a rule about failures.
+fn Model.is_a_way_around(self, was: Reading, now: Reading) -> Bool {
+  after = @with_changed(now)
+  if @is_locked(was) and not after.is_locked(now) { return true }
+  if @verdict(was) is :recalled and after.verdict(now) is not :recalled { return true }
+  if not now.has_failed() and @is_out_of_use(now.gauge, now.day) { return true }
+
+  // A valve takes no tests while it's retired, so it was in service then.
+  when_recorded = Model {
+    readings: @readings.filter(it => it.number < now.number),
+    certificates: @certificates.filter(it => it.number < now.number),
+  }
+
+  after.latest(now.valve) == now
+    and after.verdict(now) is :stands
+    and when_recorded.has_to_wait(now)
 }
 
 // ## The steps
@@ -305,6 +331,33 @@ fn change_test(office: Office, edit model: Model, edit rng: Rng) {
   }
 }
 
+fn correct_gauge(office: Office, edit model: Model, edit rng: Rng) {
+  if model.readings.is_empty() { return }
+  was = pick(edit rng, model.readings)
+
+  // Most of these are fair, so that the rules about failures get to decide.
+  by = if rng.below(8) == 0 { pick(edit rng, Person.all) } else { was.by }
+  gauge = if rng.below(8) == 0 { was.gauge } else { 1 - was.gauge }
+  seen = if rng.below(8) == 0 { rng.below(was.moves.size + 1) } else { was.moves.size }
+  now = Reading { ..was, gauge, moves: was.moves + [(was.gauge, gauge)] }
+  is_valid = was.counts
+    and by == was.by
+    and gauge != was.gauge
+    and not model.retired_gauges[gauge]
+    and not model.is_a_way_around(was, now)
+  call =
+    Server.corrections.correct_gauge(was.number, Seen.of(seen), office.gauges[gauge], "Borrowed")
+  if was.counts and by == was.by and seen != was.moves.size {
+    expect office.client(by).send(call) fails e and e.code == "changed_elsewhere"
+  } else {
+    expect_answer(office.client(by).post_call(call), is_valid)
+    if is_valid { model = model.with_changed(now) }
+  }
+
+  saved = model.readings.first_where(it => it.number == was.number) else panic("none is deleted")
+  compare_report(office, model, saved)
+}
+
 fn set_retired(office: Office, edit model: Model, edit rng: Rng) {
   (valve, gauge) = (rng.below(3), rng.below(2))
   model.retired_valves[valve] = rng.below(2) == 0
@@ -366,6 +419,20 @@ fn compare_gauge(office: Office, model: Model, gauge: Int) {
   }
 }
 
+fn compare_report(office: Office, model: Model, reading: Reading) {
+  report = office.client(:ann).send(Server.valve_tests.report(reading.number))
+  expect report.test.gauge == "G-{reading.gauge}"
+  moves = report.corrections.filter_map(it => {
+    :gauge(was, became) = it.change else return none
+    some("{was} {became}")
+  })
+
+  expect moves == reading.moves.map(((from, to)) => "G-{from} G-{to}")
+  if reading.counts {
+    expect (report.lock is not :unlocked) == model.is_locked(reading)
+  }
+}
+
 fn numbers(readings: [Reading]) -> List<Int> { readings.map(it => it.number) }
 
 test "the server agrees with a plain model of the rules" (seed: u64) with scenarios {
@@ -380,8 +447,8 @@ test "the server agrees with a plain model of the rules" (seed: u64) with scenar
 
     var model = Model {}, rng = random.new(seed)
     for valve in 0..3 { set_parts(office, edit model, edit rng, valve, :olga) }
-    for _ in 0..44 {
-      match rng.below(22) {
+    for _ in 0..54 {
+      match rng.below(27) {
         0..=8 => record_test(office, edit model, edit rng)
         9..=12 => record_check(office, edit model, edit rng)
         13..=16 => change_test(office, edit model, edit rng)
@@ -391,6 +458,7 @@ test "the server agrees with a plain model of the rules" (seed: u64) with scenar
           (valve, by) = (rng.below(3), pick(edit rng, [Person.ann, :olga, :olga, :olga]))
           set_parts(office, edit model, edit rng, valve, by)
         }
+        21..=25 => correct_gauge(office, edit model, edit rng)
         else => {
           kill()
           start([])

@@ -11,7 +11,7 @@ import subprocess
 import time
 from concurrent.futures import ThreadPoolExecutor
 
-VALVES, GAUGES, YEARS = 3000, 20, 5
+VALVES, GAUGES, YEARS, MOVES = 3000, 20, 5, 200
 PARTS = [f"Part {n} ".ljust(40, "W") for n in range(4)]
 MOST_SECONDS = 5  # This is far more than they take, since the machine may be busy.
 PORT = int(os.environ["PORT"])
@@ -114,6 +114,19 @@ def try_late_changes(gauge, failure):
     assert timed("valve_tests/report", number=test["number"])["lock"] == "withdrawn_failure"
 
 
+def try_gauge_corrections(gauges):
+    """One test is moved again and again, with the longest reason each time."""
+    locked = call("retests/list")[0]["test"]["number"]
+    timed("corrections/correct_gauge", 403, number=locked, seen=0, gauge_id=gauges[1], reason="A slip")
+
+    number = call("test_log/page", query={"filter": f"gauge:{gauges[1]}"})["rows"][0]["number"]
+    for seen in range(MOVES):
+        move = timed if seen in (0, MOVES - 1) else call
+        gauge = gauges[2 + seen % 2]
+        move("corrections/correct_gauge", number=number, seen=seen, gauge_id=gauge, reason="W" * 200)
+    assert len(timed("valve_tests/report", number=number)["corrections"]) == MOVES
+
+
 def play():
     sign_in()
     gauges = [add_gauge(n) for n in range(GAUGES)]
@@ -134,6 +147,7 @@ def play():
     assert timed("test_log/page", query={})["total"] == VALVES * YEARS
     assert timed("test_log/page", query={"search": "v-2999", "sort": "customer"})["total"] == YEARS
     try_long_queries(gauges)
+    try_gauge_corrections(gauges)
     try_late_changes(gauges[0], number)
 
 
