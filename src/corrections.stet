@@ -6,6 +6,7 @@ import ../share/readings
 import ./access
 import ./entries { NewReading }
 import ./records { Correction, Reason, Test, Withdrawal }
+import ./roles { Role }
 import ./standing
 import ./state { State }
 import ./verdicts
@@ -59,6 +60,42 @@ export mutation correct_gauge(
   gauge_id: Text,
   reason: Reason,
 ) {
+  spec checks = access.checks(old db, user)
+
+  claim if (old db).tests.row(number) is some(was)
+      and (user.role == Role.technician.rank() or user.role == Role.admin.rank()) {
+    spec moved = Test { ..was, gauge_id }
+    spec is_fair = was.technician_id == user.id
+      and was.withdrawal is none
+      and seen.value == was.gauge_correction_count()
+      and gauge_id != was.gauge_id
+      and (old db).gauges.row(gauge_id)?.is_retired == false
+    spec is_held_back = verdicts.is_freed(was, moved, checks)
+      or (readings.pass(was.readings) and verdicts.had_failed(gauge_id, checks, was.day))
+      or standing.skips_a_retest(moved, access.tests_of_valve(old db, user, was.valve_id), checks)
+    succeeds == (is_fair and not is_held_back)
+  }
+
+  claim if succeeds {
+    (old db).tests.row(number) is some(was)
+      and db.tests.row(number) is some(saved)
+      and saved == Test { ..was, gauge_id, corrections: saved.corrections }
+      and saved.corrections.last() is some(latest)
+      and latest.old_gauge_id == was.gauge_id
+      and latest.reason == reason
+      and db.tests.differs_only_at((old db).tests, number)
+  }
+
+  // Nobody gets a valve off the retest list this way, or a test out of its lock.
+  claim if (old db).tests.row(number) is some(was) and db.tests.row(number) is some(saved) {
+    (verdicts.verdict(was, checks) is not :recalled or verdicts.verdict(saved, checks) is :recalled)
+      and (verdicts.lock(was, checks) is :unlocked or verdicts.lock(saved, checks) is not :unlocked)
+  }
+
+  claim if succeeds and db.tests.row(number) is some(saved) {
+    not standing.skips_a_retest(saved, access.tests_of_valve(old db, user, saved.valve_id), checks)
+  }
+
   test = access.test_to_change(db, user, number, :correct_gauge)
   seen.check_unchanged(
     test.gauge_correction_count(),

@@ -157,6 +157,15 @@ pub fn must_wait_for_retest(test: Test, tests: [Test], checks: [Check]) -> Bool 
 // had to wait if it had been recorded with that gauge. `tests` has it as it's saved. A pass that
 // the new gauge recalls clears nothing, and refusing that would keep its valve in date.
 pub fn skips_a_retest(moved: Test, tests: [Test], checks: [Check]) -> Bool {
+  // Only a failure that was entered before the test can hold it up, and never from being recalled.
+  claim if result {
+    verdicts.verdict(moved, checks) is not :recalled and any failure in checks {
+      failure.is_failure_of(moved.gauge_id)
+        and failure.number < moved.number
+        and failure.day > moved.day
+    }
+  }
+
   verdicts.verdict(moved, checks) is :stands
     and latest_tests(tests).get(moved.valve_id)?.number == moved.number
     and must_wait_for_retest(

@@ -89,6 +89,11 @@ export query of_valve(user: User, db: State, valve_id: Text) -> List<ListedTest>
 }
 
 export query report(user: User, db: State, number: Int) -> Report {
+  claim if succeeds and db.tests.row(number) is some(saved) {
+    db.gauges.row(saved.gauge_id)?.details.serial == result.test.gauge
+      and shows_every_gauge(db, saved, result.corrections)
+  }
+
   (test, all_checks) = (access.test(db, user, number), access.checks(db, user))
   Report {
     test: listed(db, user, test, all_checks),
@@ -113,7 +118,21 @@ fn later_test(db: State, user: User, test: Test) -> Test? {
   if latest.place() > test.place() { latest } else { none }
 }
 
+// Whether each correction is listed in its place with its reason, and with any gauge that it
+// replaced.
+spec fn shows_every_gauge(db: State, test: Test, shown: [ShownCorrection]) -> Bool {
+  shown.size == test.corrections.size and every i, correction in test.corrections {
+    shown[i].reason == correction.reason
+      and shown[i].at == correction.at
+      and if correction.old_gauge_id is some(id) {
+        shown[i].change is :gauge(was, _) and db.gauges.row(id)?.details.serial == was
+      }
+  }
+}
+
 fn shown_corrections(db: State, user: User, test: Test) -> List<ShownCorrection> {
+  claim if succeeds { shows_every_gauge(db, test, result) }
+
   var shown = List<ShownCorrection>()
   for i, correction in test.corrections {
     later = test.corrections[i + 1..]
