@@ -1,5 +1,32 @@
 # Reviews
 
+## 2027-01-09, a second look at the same code (5b62b97)
+I looked where the review below didn't, in scenes and with the built program in Chromium. I didn't try its three bugs again, and the code hasn't changed since. I found one more, which spoils a printout but gives no wrong answer. These showed nothing wrong:
+- Data written by two earlier builds (395955d and 9698f3a), and going back to them; a journal cut short; a second server on the same folder through a link; and odd values of TZ, SITE_URL and ADMIN_EMAIL.
+- Invitations that have expired, are disabled, or are sent again in other capitals.
+- A test's form that's left open overnight or offline, or whose session, role, valve or gauge changes under it. Cancel and Back carried no reading to another valve.
+- Two people editing one valve's parts, and dragging, adding and removing them; and correcting readings in German, French and Arabic browsers.
+- Sorting and searching the valves and the log, control characters in the spreadsheet, and 200 random steps from each of seven screens.
+- 30,000 tests with 2,800 checks, of which 400 were failures. The log took 1.7 s, and the other queries that I timed took 0.2 s or less.
+
+I didn't try `stet release`, backups or a real mail relay.
+
+### Bug
+1. **A printed review breaks each customer's name and serial number into scraps of up to five letters.**
+   - Input: a gauge passes 20 valves with names such as "Oakwood Elementary School" and serial numbers such as RP-2024-00872, and then fails. Print that check's screen from Chromium, on upright Letter or A4 paper with the default margins.
+   - Right answer: the lists say readably which valves to retest, as they do on sideways paper. They're what SPEC.md asks of a failure, the screen has a Print button, and README.md says that they have to print together.
+   - What happened: the Valve column is about 1 cm wide, beside a mostly empty Technician column. That valve takes 12 lines, "Oak / woo / d / Ele / ment / ary / Sch / ool / RP- / 2024 / -008 / 72", and is split across two pages. The 20 tests take six pages.
+   - The log of tests prints in the same way. It also does this on screen in a window 1,100 to 1,200 pixels wide, such as a tablet on its side: "Oakwo / od / Elemen / tary".
+
+### For the owner to decide
+I saw each of these, and none is in the review below. Each starts afresh from that review's setup. The first three follow from NOTES.md's rules, but no page spells them out.
+- **A misdated good check empties the retest list with no warning.** G has failed. The office enters its repair as August 5 in place of September 5, and A is in date at once. The form gives counts only for a failure. The test is unlocked too, so if Ann then raises it to 6.00, withdrawing the mistaken check doesn't put A back. Should the form say how many valves a good check would take off the list?
+- **A recalled pass can escape through another gauge's mistaken failure.** G has failed, and the office also enters a failure of H on September 2 by 0.30. Ann moves her pass to H, and the office withdraws H's failure. A is in date, though G's failure was never withdrawn.
+- **Entering a repair's check again recalls that day's retests.** G has failed, and passes on September 5. Ann then retests A with it that day, at 5.20. To fix the certificate's number, the office enters that check again and withdraws the first. A is back on the retest list.
+- **A failed valve can be in date again with no retest.** Ann fails A on August 1, and Bo then enters his pass from earlier that day, which counts as the later one. Or Ann withdraws her own failed test, and July's pass counts again. The office isn't told of either.
+- **A minimum that was set too low leaves its passes in date.** The office corrects A's minimum to 6.00. A stays in date on 5.20, and isn't under "Due for a test". Only its own screen has a warning.
+- **Old reports can be changed without a trace.** In three renamings, the office swaps Ann's and Bo's names, and her report then names Bo as its technician. If it gives A the serial number of a replacement valve, the old report names the new valve, which is in date untested. Neither is listed as a correction.
+
 ## 2027-01-09, after "Correct the gauge" (726f850)
 I read the server and the page, and tried them in scenes and with the built program in Chromium. The bugs are below. These showed nothing wrong:
 - Strangers, each role and a disabled account; eight corrections at once; a killed server; lost replies; and stale dialogs for readings and gauges.
