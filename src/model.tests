@@ -159,6 +159,24 @@ fn Model.has_to_wait(self, new: Reading) -> Bool {
     and later_failures.any(it => if_saved.reexamined_by(it).has(new))
 }
 
+fn Model.is_late(self, reading: Reading) -> Bool {
+  @verdict(reading) is :stands and @certificates.any(it => {
+    it.error > 0
+      and it.day > reading.day
+      and it.number < reading.number
+      and @reexamined_by(it).has(reading)
+  })
+}
+
+fn Model.rests_on_late_passes(self, valve: Int) -> Bool {
+  history =
+    @readings.filter(it => it.counts and it.valve == valve).sorted_by(it => (it.day, it.number))
+  history.last() is some(latest)
+    and @is_late(latest)
+    and history.last_where(it => not @is_late(it)) is some(other)
+    and @verdict(other) is :recalled | :failed
+}
+
 fn Model.with_changed(self, now: Reading) -> Model {
   Model {
     ..self,
@@ -172,16 +190,7 @@ fn Model.is_a_way_around(self, was: Reading, now: Reading) -> Bool {
   if @is_locked(was) and not after.is_locked(now) { return true }
   if @verdict(was) is :recalled and after.verdict(now) is not :recalled { return true }
   if not now.has_failed() and @is_out_of_use(now.gauge, now.day) { return true }
-
-  // A valve takes no tests while it's retired, so it was in service then.
-  when_recorded = Model {
-    readings: @readings.filter(it => it.number < now.number),
-    certificates: @certificates.filter(it => it.number < now.number),
-  }
-
-  after.latest(now.valve) == now
-    and after.verdict(now) is :stands
-    and when_recorded.has_to_wait(now)
+  after.rests_on_late_passes(now.valve) and not @rests_on_late_passes(now.valve)
 }
 
 // ## The steps
@@ -249,6 +258,10 @@ fn record_test(office: Office, edit model: Model, edit rng: Rng) {
     spots: model.parts[valve].map(it => read_at(it, edit rng)),
   }
 
+  send_test(office, edit model, edit rng, reading)
+}
+
+fn send_test(office: Office, edit model: Model, edit rng: Rng, reading: Reading) {
   is_valid = reading.by is not :olga
     and reading.day <= today
     and not model.retired_valves[reading.valve]
@@ -257,7 +270,7 @@ fn record_test(office: Office, edit model: Model, edit rng: Rng) {
     and (reading.has_failed() or not model.is_out_of_use(reading.gauge, reading.day))
     and not model.has_to_wait(reading)
   entry = NewTest { gauge_id: office.gauges[reading.gauge], day: day(reading.day) }
-  call = Server.valve_tests.record(office.valves[valve], entry, typed(reading, edit rng))
+  call = Server.valve_tests.record(office.valves[reading.valve], entry, typed(reading, edit rng))
   expect_answer(office.client(reading.by).post_call(call), is_valid)
   if is_valid { model.readings.push(reading) }
 }
@@ -269,6 +282,10 @@ fn expect_answer(reply: scenarios.Reply, is_valid: Bool) {
 
 fn record_check(office: Office, edit model: Model, edit rng: Rng) {
   (gauge, on, error) = (rng.below(2), pick(edit rng, days[..6]), pick(edit rng, [0, 0, 0, 1, 2, 3]))
+  send_check(office, edit model, gauge, on, error)
+}
+
+fn send_check(office: Office, edit model: Model, gauge: Int, on: Int, error: Int) {
   (olga, id) = (office.client(:olga), office.gauges[gauge])
   certificate = Certificate { number: model.next_number(), day: on, gauge, error }
   model.certificates.push(certificate)
@@ -435,16 +452,19 @@ fn compare_report(office: Office, model: Model, reading: Reading) {
 
 fn numbers(readings: [Reading]) -> List<Int> { readings.map(it => it.number) }
 
+fn open_office() -> Office {
+  (olga, _) = invited("olga", :office)
+  Office {
+    valves: ["V-0", "V-1", "V-2"].map(serial => add_valve(olga, serial)),
+    gauges: ["G-0", "G-1"].map(serial => add_gauge(olga, serial)),
+    people: [joined("ann"), joined("bo"), olga],
+  }
+}
+
 test "the server agrees with a plain model of the rules" (seed: u64) with scenarios {
   set_time_limit(5m)
   play(() => {
-    (olga, _) = invited("olga", :office)
-    office = Office {
-      valves: ["V-0", "V-1", "V-2"].map(serial => add_valve(olga, serial)),
-      gauges: ["G-0", "G-1"].map(serial => add_gauge(olga, serial)),
-      people: [joined("ann"), joined("bo"), olga],
-    }
-
+    office = open_office()
     var model = Model {}, rng = random.new(seed)
     for valve in 0..3 { set_parts(office, edit model, edit rng, valve, :olga) }
     for _ in 0..54 {
@@ -469,4 +489,51 @@ test "the server agrees with a plain model of the rules" (seed: u64) with scenar
       for gauge in 0..2 { compare_gauge(office, model, gauge) }
     }
   })
+}
+
+// Work that's spread as widely as the above seldom puts two late passes on a valve. Here G-0 has
+// failed, and nearly all that follows is paperwork from before that, and corrections of its gauges.
+test "the server agrees with the model on late paperwork" (seed: u64) with scenarios {
+  set_time_limit(5m)
+  play(() => {
+    office = open_office()
+    var rng = random.new(seed)
+    var model = Model { parts: List.filled(3, [Spot { name: "Reading", minimum: 20 }]) }
+    for valve in 0..3 {
+      record_paperwork(office, edit model, edit rng, valve, gauge: 0, on: 10, margin: 1)
+    }
+
+    send_check(office, edit model, gauge: 0, on: 50, error: 2)
+    for _ in 0..40 {
+      match rng.below(16) {
+        0..=5 => {
+          (valve, gauge, on) = (rng.below(3), rng.below(2), pick(edit rng, [20, 20, 30, 50]))
+          margin = pick(edit rng, [-1, 2, 9, 9, 9])
+          record_paperwork(office, edit model, edit rng, valve, gauge, on, margin)
+        }
+        6 | 7 => {
+          (gauge, on) = (pick(edit rng, [0, 0, 0, 1]), pick(edit rng, [25, 50, 50, 51]))
+          send_check(office, edit model, gauge, on, error: pick(edit rng, [0, 2, 3, 3]))
+        }
+        8 | 9 => withdraw_check(office, edit model, edit rng)
+        else => correct_gauge(office, edit model, edit rng)
+      }
+    }
+
+    compare_valves(office, model)
+  })
+}
+
+fn record_paperwork(
+  office: Office,
+  edit model: Model,
+  edit rng: Rng,
+  valve: Int,
+  gauge: Int,
+  on: Int,
+  margin: Int,
+) {
+  spots = model.parts[valve].map(it => Spot { ..it, tenths: it.minimum + margin })
+  reading = Reading { number: model.next_number(), day: on, valve, gauge, by: :ann, spots }
+  send_test(office, edit model, edit rng, reading)
 }

@@ -110,10 +110,15 @@ pub fn late_passes_wait(before: State, after: State) -> Bool {
 pub fn new_gauges_skip_no_retest(before: State, after: State) -> Bool {
   after.tests.all_changes(before.tests, (_, old_test, new_test) => {
     (some(was), some(test)) = (old_test, new_test) else return true
-    if test.gauge_id == was.gauge_id { return true }
-    saved = before.tests.all_with_key(it => it.valve, test.valve_id).values()
-    not standing.skips_a_retest(test, saved, before.checks.all().values())
+    test.gauge_id == was.gauge_id
+      or not rests_on_late_passes(after, test.valve_id)
+      or rests_on_late_passes(before, test.valve_id)
   })
+}
+
+fn rests_on_late_passes(db: State, valve_id: Str) -> Bool {
+  tests = db.tests.all_with_key(it => it.valve, valve_id).values()
+  standing.rests_on_late_passes(valve_id, tests, db.checks.all().values())
 }
 
 // A rule can't know the server's time zone, so this goes by the one that's furthest ahead. The

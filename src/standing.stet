@@ -175,7 +175,14 @@ pub fn skips_a_retest(moved: Test, tests: [Test], checks: [Check]) -> Bool {
     )
 }
 
-spec fn is_recalled_or_failed(valve_id: Str, tests: [Test], checks: [Check]) -> Bool {
+// Whether nothing but late passes keeps the valve from being recalled or failed.
+pub fn rests_on_late_passes(valve_id: Str, tests: [Test], checks: [Check]) -> Bool {
+  latest_tests(tests).get(valve_id) is some(latest)
+    and verdicts.is_late_pass(latest, checks)
+    and is_recalled_or_failed(valve_id, tests.filter(it => not verdicts.is_late_pass(it, checks)), checks)
+}
+
+fn is_recalled_or_failed(valve_id: Str, tests: [Test], checks: [Check]) -> Bool {
   latest_tests(tests).get(valve_id) is some(latest)
     and verdicts.verdict(latest, checks) is :recalled | :failed
 }
@@ -203,6 +210,20 @@ pub proof fn late_paperwork_clears_no_valve(
   claim if is_recalled_or_failed(test.valve_id, before, checks) {
     is_recalled_or_failed(test.valve_id, after, checks)
   }
+}
+
+// However many late passes follow a recalled or failed test, none counts as its retest.
+pub proof fn late_passes_are_no_retest(doubtful: Test, tests: [Test], checks: [Check]) {
+  spec since = tests.filter(it => {
+    it.valve_id == doubtful.valve_id and it.withdrawal is none and it.place() > doubtful.place()
+  })
+
+  require tests.has(doubtful) and tests.all_distinct(test => test.number)
+  require verdicts.verdict(doubtful, checks) is :recalled | :failed
+
+  claim rests_on_late_passes(doubtful.valve_id, tests, checks)
+    or since.is_empty()
+    or any test in since { not verdicts.is_late_pass(test, checks) }
 }
 
 // The retest list takes nothing from a valve but whether it's retired, so no edit of its parts can

@@ -184,7 +184,7 @@ pub State is saved_state.Stored {
     proved require kept_waiting
 
     kept_unskipped = tx.keeps_rule(
-      "correcting its gauge lets in no pass that had to wait for a retest",
+      "no correction of a gauge brings a valve to rest on late passes",
       rules.new_gauges_skip_no_retest(before, after),
     )
     proved require kept_unskipped

@@ -352,15 +352,30 @@ test "a pass that a later day's failure reexamines clears no recalled or failed 
     == (latest.readings[0].psi == 2.6 or late.day == day(11) or late.readings[0].psi == 1.9)
 }
 
-test "correcting its gauge lets in no pass that had to wait for a retest" {
+test "no correction of a gauge brings a valve to rest on late passes" {
   var before = sample_state()
   before.tests.insert(5, test_on(12, each(1.9, 2.5, 2.6), number: 5))
   late = Test { ..test_on(each(11, 12), each(2.5, 2.6), number: 6), gauge_id: "sound" }
   before.tests.insert(6, late)
   before.last_number = 6
-  was_sound = before.tests.get(5)?.readings == only_reading(2.6)
+
+  // With "g", a reading of 2.60 is a late pass, and a lower one is recalled or failed.
+  history = before.tests.all_with_key(it => it.valve, "v").values().sorted_by(it => it.place())
+  are_late = history[2..].map(it => it.readings == only_reading(2.6))
   expect is_allowed_from(before, :technician, "ann", it => it.tests.put(6, moved(late, "g")))
-    == (was_sound or late.day == day(11) or late.readings[0].psi == 2.5)
+    == (are_late != [false, true])
+}
+
+test "nor does a correction of the test before a late pass, unless the valve rests on that already" {
+  var before = sample_state()
+  earlier = Test { ..test_on(12, each(1.9, 2.5, 2.6), number: 5), gauge_id: "sound" }
+  before.tests.insert(5, earlier)
+  before.tests.insert(6, test_on(13, 9.0, number: 6))
+  before.last_number = 6
+  has_failed = earlier.readings == only_reading(1.9)
+  before.tests.remove(3)  // so that the valve's first test, which is recalled, comes just before
+  expect is_allowed_from(before, :technician, "ann", it => it.tests.put(5, moved(earlier, "g")))
+    == has_failed
 }
 
 test "a retired valve or gauge takes no new tests, but its record can still be kept" {
