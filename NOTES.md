@@ -1,8 +1,7 @@
 # Notes
 
 ## Open questions
-- **Should someone be able to move a locked test to a sound gauge?** The ticket for "Correct the gauge" doesn't mention locked tests. A technician could then get a valve off the retest list alone, or move the test, raise a reading and move it back, so the lock wins and that's refused. The cure is still for the office to withdraw the test, which gives it a new number.
-- **Should a pass be moved to a gauge that couldn't have recorded it?** The ticket doesn't say, so the rules on gauges that are out of use and on late passes win, and that's refused. The pass then counts under its old gauge until it's withdrawn, which the refusal asks for.
+- **Does a failure make a pass late if it was withdrawn before that pass was recorded?** The rule counts a failure that was entered before the test, "even if it has since been withdrawn". That's read as withdrawn at any time, so a pass that's recorded between a failure's withdrawal and its being entered again is late too. It only matters while another failure that counts reexamines the pass.
 
 ## Rules that always hold
 ### Who may do what
@@ -54,9 +53,11 @@ This goes by someone's role today, so a technician who moves to the office can't
 - Nobody gets a valve off the retest list by raising a reading. A reexamined test is *locked*: none of its readings can be raised, even one that isn't the closest, no blank can be filled, and only the office or an admin can withdraw it.
 - Withdrawing a failure never lets anyone raise or fill in a reading that it had locked. It still locks the tests that it reaches, apart from those recorded after the withdrawal.
 - Correcting a gauge is no way around these rules:
-  - A locked test can only move to a gauge with which it's still locked, and a recalled pass to one with which it's still recalled.
-  - A pass can't move to a gauge that was out of use on its day. A test with a failing reading can.
-  - A valve's latest test can't move to a gauge with which it would stand, if it would have had to wait for a retest had it been recorded with that gauge. It can once the valve has been retested. A failure that was entered after the test doesn't hold it up.
+  - A locked test can only move to a gauge with which it's still locked, and a recalled pass to one with which it's still recalled. For a sound gauge, the office withdraws the test, and it's recorded again.
+  - A pass can't move to a gauge that was out of use on its day. It counts under its old gauge until it's withdrawn, which the refusal asks for. A test with a failing reading can move.
+  - No correction of a gauge brings a valve to rest on late passes. It's refused, on any of the valve's tests and for admins too, if the valve would then rest on them and doesn't already.
+    - A pass is *late* if it stands, and is reached by a failure that's dated after its day and was entered before the test. That failure counts even if it has since been withdrawn.
+    - A valve *rests on late passes* if its latest test is a late pass, and its latest test that isn't one is recalled or failed.
 
 ## Other rules that a user would notice
 - Pressures are in psi, to two decimal places, from 0 to 200. Dates begin in 2000.

@@ -72,8 +72,10 @@ export mutation correct_gauge(
       and (old db).gauges.row(gauge_id)?.is_retired == false
     spec is_held_back = verdicts.is_freed(was, moved, checks)
       or (readings.pass(was.readings) and verdicts.had_failed(gauge_id, checks, was.day))
-      or standing.skips_a_retest(moved, access.tests_of_valve(old db, user, was.valve_id), checks)
-    succeeds == (is_fair and not is_held_back)
+    succeeds
+      == (is_fair
+        and not is_held_back
+        and not would_bring_to_rest(old db, user, number, with_gauge(was, gauge_id, reason, now)))
   }
 
   claim if succeeds {
@@ -92,10 +94,6 @@ export mutation correct_gauge(
       and (verdicts.lock(was, checks) is :unlocked or verdicts.lock(saved, checks) is not :unlocked)
   }
 
-  claim if succeeds and db.tests.row(number) is some(saved) {
-    not standing.skips_a_retest(saved, access.tests_of_valve(old db, user, saved.valve_id), checks)
-  }
-
   test = access.test_to_change(db, user, number, :correct_gauge)
   seen.check_unchanged(
     test.gauge_correction_count(),
@@ -109,16 +107,38 @@ export mutation correct_gauge(
     fail calls.invalid("The office has retired that gauge.", field: "gauge_id")
   }
 
-  var moved = Test { ..test, gauge_id }
-  moved.corrections.push(Correction {
-    was: test.readings,
-    reason,
-    at: now,
-    old_gauge_id: test.gauge_id,
-  })
-
+  moved = with_gauge(test, gauge_id, reason, now)
   check_recalls_hold(db, user, test, moved)
+
+  // Moving any of a valve's tests can do this, so it's judged by what the valve is left with. A
+  // refusal saves nothing.
+  was_resting = rests_on_late_passes(db, user, test.valve_id)
   db.tests.put(number, moved)
+  if rests_on_late_passes(db, user, test.valve_id) and not was_resting {
+    fail calls.invalid(
+      "That gauge has failed since, so this valve needs a retest with a sound gauge. Have this test withdrawn, or correct it after the retest.",
+      field: "gauge_id",
+    )
+  }
+}
+
+fn with_gauge(test: Test, gauge_id: Str, reason: Reason, at: Moment) -> Test {
+  var moved = Test { ..test, gauge_id }
+  moved.corrections.push(Correction { was: test.readings, reason, at, old_gauge_id: test.gauge_id })
+  moved
+}
+
+// Whether saving `moved` would bring its valve to rest on late passes.
+spec fn would_bring_to_rest(db: State, user: User, number: Int, moved: Test) -> Bool {
+  var after = copy db
+  after.tests.put(number, moved)
+  rests_on_late_passes(after, user, moved.valve_id)
+    and not rests_on_late_passes(db, user, moved.valve_id)
+}
+
+fn rests_on_late_passes(db: State, user: User, valve_id: Str) -> Bool {
+  tests = access.tests_of_valve(db, user, valve_id)
+  standing.rests_on_late_passes(valve_id, tests, access.checks(db, user))
 }
 
 // Naming another gauge mustn't be a way around what a failed check means for a test.
@@ -133,13 +153,6 @@ fn check_recalls_hold(db: State, user: User, test: Test, moved: Test) {
   if readings.pass(moved.readings) and verdicts.had_failed(moved.gauge_id, checks, moved.day) {
     fail calls.invalid(
       "That gauge had failed its check by then, so it can't pass a valve. Have this test withdrawn, and test the valve again with another.",
-      field: "gauge_id",
-    )
-  }
-
-  if standing.skips_a_retest(moved, access.tests_of_valve(db, user, moved.valve_id), checks) {
-    fail calls.invalid(
-      "That gauge has failed since, so this valve needs a retest with a sound gauge. Have this test withdrawn, or correct it after the retest.",
       field: "gauge_id",
     )
   }

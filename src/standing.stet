@@ -153,33 +153,15 @@ pub fn must_wait_for_retest(test: Test, tests: [Test], checks: [Check]) -> Bool 
     and checks.any(failure => failure.day > test.day and verdicts.reaches(failure, test, checks))
 }
 
-// Whether a saved test that's `moved` to another gauge would clear its valve, though it would have
-// had to wait if it had been recorded with that gauge. `tests` has it as it's saved. A pass that
-// the new gauge recalls clears nothing, and refusing that would keep its valve in date.
-pub fn skips_a_retest(moved: Test, tests: [Test], checks: [Check]) -> Bool {
-  // Only a failure that was entered before the test can hold it up, and never from being recalled.
-  claim if result {
-    verdicts.verdict(moved, checks) is not :recalled and any failure in checks {
-      failure.is_failure_of(moved.gauge_id)
-        and failure.number < moved.number
-        and failure.day > moved.day
-    }
-  }
-
-  verdicts.verdict(moved, checks) is :stands
-    and latest_tests(tests).get(moved.valve_id)?.number == moved.number
-    and must_wait_for_retest(
-      moved,
-      tests.filter(it => it.number < moved.number),
-      checks.filter(it => it.number < moved.number),
-    )
-}
-
 // Whether nothing but late passes keeps the valve from being recalled or failed.
 pub fn rests_on_late_passes(valve_id: Str, tests: [Test], checks: [Check]) -> Bool {
   latest_tests(tests).get(valve_id) is some(latest)
     and verdicts.is_late_pass(latest, checks)
-    and is_recalled_or_failed(valve_id, tests.filter(it => not verdicts.is_late_pass(it, checks)), checks)
+    and is_recalled_or_failed(
+      valve_id,
+      tests.filter(it => not verdicts.is_late_pass(it, checks)),
+      checks,
+    )
 }
 
 fn is_recalled_or_failed(valve_id: Str, tests: [Test], checks: [Check]) -> Bool {
@@ -214,9 +196,7 @@ pub proof fn late_paperwork_clears_no_valve(
 
 // However many late passes follow a recalled or failed test, none counts as its retest.
 pub proof fn late_passes_are_no_retest(doubtful: Test, tests: [Test], checks: [Check]) {
-  spec since = tests.filter(it => {
-    it.valve_id == doubtful.valve_id and it.withdrawal is none and it.place() > doubtful.place()
-  })
+  spec since = tests_since(doubtful, tests)
 
   require tests.has(doubtful) and tests.all_distinct(test => test.number)
   require verdicts.verdict(doubtful, checks) is :recalled | :failed
@@ -224,6 +204,32 @@ pub proof fn late_passes_are_no_retest(doubtful: Test, tests: [Test], checks: [C
   claim rests_on_late_passes(doubtful.valve_id, tests, checks)
     or since.is_empty()
     or any test in since { not verdicts.is_late_pass(test, checks) }
+
+  prove tests.filter(it => not verdicts.is_late_pass(it, checks)).has(doubtful)
+}
+
+// No valve's corrections are held up unless a recalled or failed test has only late passes after
+// it.
+pub proof fn only_late_passes_are_rested_on(valve_id: Str, tests: [Test], checks: [Check]) {
+  require tests.all_distinct(test => test.number) and rests_on_late_passes(valve_id, tests, checks)
+
+  claim any doubtful in tests {
+    doubtful.valve_id == valve_id
+      and verdicts.verdict(doubtful, checks) is :recalled | :failed
+      and not is_latest(doubtful, tests)
+      and every test in tests_since(doubtful, tests) { verdicts.is_late_pass(test, checks) }
+  }
+
+  spec others = latest_tests(tests.filter(it => not verdicts.is_late_pass(it, checks)))
+  spec doubtful = others.get(valve_id) else never
+  prove tests.has(doubtful) and not is_latest(doubtful, tests)
+  prove every test in tests_since(doubtful, tests) { verdicts.is_late_pass(test, checks) }
+}
+
+spec fn tests_since(test: Test, tests: [Test]) -> [Test] {
+  tests.filter(
+    it => it.valve_id == test.valve_id and it.withdrawal is none and it.place() > test.place()
+  )
 }
 
 // The retest list takes nothing from a valve but whether it's retired, so no edit of its parts can

@@ -253,15 +253,16 @@ pub fn is_freed(test: Test, moved: Test, checks: [Check]) -> Bool {
 // Whether `test` stands, though a later day's failure that reaches it had been entered before it.
 // That failure counts even once it's withdrawn, since that's how one is put right.
 pub fn is_late_pass(test: Test, checks: [Check]) -> Bool {
-  claim result == (verdict(test, checks) is :stands and any failure in checks {
-    failure.gauge_id == test.gauge_id
-      and failure.result is :failed
-      and failure.day > test.day
-      and failure.number < test.number
-      and not any good in checks {
-        good.is_good_for(test.gauge_id) and test.day < good.day < failure.day
-      }
-  })
+  claim result
+    == (verdict(test, checks) is :stands and any failure in checks {
+      failure.gauge_id == test.gauge_id
+        and failure.result is :failed
+        and failure.day > test.day
+        and failure.number < test.number
+        and not any good in checks {
+          good.is_good_for(test.gauge_id) and test.day < good.day < failure.day
+        }
+    })
 
   verdict(test, checks) is :stands and checks.any(failure => {
     failure.day > test.day
