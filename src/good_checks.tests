@@ -1,0 +1,70 @@
+// The form warns of the valves that a good check would take off the retest list.
+import test_tabs { BrowserTab, css }
+import server/scenarios { wait }
+import ./main { play }
+import ./summer { Summer, after_summer }
+
+// G has failed, and recalled A's pass of July 1 and B's of August 10. C's stands.
+fn two_to_retest() -> Summer {
+  shop = after_summer()
+  _ = shop.fail_g()
+  _ = (shop.record(shop.b, shop.g, "08-10", 5.1), shop.record(shop.c, shop.g, "07-01", 9.0))
+  expect shop.retest_list() == ["A", "B"]
+  shop
+}
+
+fn open_good_check(shop: Summer, gauge: Str) -> BrowserTab {
+  tab = shop.olga.open_tab("/gauges/{gauge}")
+  tab.click("Record a check")
+  tab.click("Good")
+  tab
+}
+
+fn warnings(tab: BrowserTab) -> List<Text> {
+  wait(1s)
+  tab.texts(css("form .alert"))
+}
+
+fn warnings_for(tab: BrowserTab, month_and_day: Str) -> List<Text> {
+  tab.type("Date of the check", "2026-{month_and_day}")
+  warnings(tab)
+}
+
+fn warning_of(valves: Str) -> List<Text> {
+  ["Saving this would take {valves} off the retest list. Check the date and the gauge."]
+}
+
+test "the form counts the valves that a good check would clear, and still saves it"
+    with scenarios, test_tabs {
+  play(() => {
+    shop = two_to_retest()
+    expect warnings_for(open_good_check(shop, shop.h), "08-11") == []
+
+    tab = open_good_check(shop, shop.g)
+    for day in ["07-02", "08-10"] { expect warnings_for(tab, day) == warning_of("1 valve") }
+    expect warnings_for(tab, "08-11") == warning_of("2 valves")
+    for day in ["07-01", "09-01", "09-05"] { expect warnings_for(tab, day) == [] }
+
+    expect warnings_for(tab, "08-05") == warning_of("1 valve")
+    tab.click("Record check")
+    expect shop.retest_list() == ["B"]
+  })
+}
+
+test "the count follows a retest, and goes with the date or the result" with scenarios, test_tabs {
+  play(() => {
+    shop = two_to_retest()
+    tab = open_good_check(shop, shop.g)
+    expect warnings_for(tab, "08-11") == warning_of("2 valves")
+    _ = shop.record(shop.b, shop.h, "10-01", 9.0)
+    wait(5s)
+    expect warnings(tab) == warning_of("1 valve")
+
+    tab.type("Date of the check", "")
+    expect warnings(tab) == []
+    tab.click("Failed")
+    expect warnings_for(tab, "08-11") == []
+    tab.type("Error found (psi)", "0.3")
+    expect warnings(tab) == ["This reexamines 3 tests, and leaves 1 valve to retest."]
+  })
+}
