@@ -1,8 +1,13 @@
 // The form warns of the valves that a good check would take off the retest list.
+import random { Rng }
 import test_tabs { BrowserTab, css }
 import server/scenarios { wait }
+import ../share/pressure { Pressure }
 import ./main { play }
+import ./recalls { check }
 import ./summer { Summer, after_summer }
+import ./checks
+import ./valves
 
 // G has failed, and recalled A's pass of July 1 and B's of August 10. C's stands.
 fn two_to_retest() -> Summer {
@@ -66,5 +71,48 @@ test "the count follows a retest, and goes with the date or the result" with sce
     expect warnings_for(tab, "08-11") == []
     tab.type("Error found (psi)", "0.3")
     expect warnings(tab) == ["This reexamines 3 tests, and leaves 1 valve to retest."]
+  })
+}
+
+// The days are few, so that a test, a failure and the good check often share one.
+const days: List<Text> = ["07-01", "08-01", "09-01", "09-05", "10-01"]
+
+fn pick<T: Copy>(edit rng: Rng, choices: [T]) -> T { choices[rng.below(choices.size)] }
+
+test "whatever is saved already, the form warns of just as many valves as then leave the list" (
+  seed: u64,
+) with scenarios, test_tabs {
+  set_time_limit(5m)
+  play(() => {
+    shop = after_summer()
+    var rng = random.new(seed)
+    (valves, gauges) =
+      ([copy shop.a, copy shop.b, copy shop.c], [copy shop.g, copy shop.g, copy shop.h])
+    for _ in 0..5 {
+      _ = shop.record(
+        pick(edit rng, valves),
+        pick(edit rng, gauges),
+        pick(edit rng, days),
+        pick(edit rng, [5.1, 5.1, 5.3]),
+      )
+    }
+
+    for _ in 0..3 {
+      error: Pressure = pick(edit rng, [0.1, 0.3, 0.3])
+      failure = check(shop.olga, pick(edit rng, gauges), pick(edit rng, days), error: error)
+      if rng.below(5) == 0 {
+        shop.olga.send(Server.checks.withdraw(failure, "Wrong gauge"))
+      }
+    }
+
+    shop.olga.send(Server.valves.set_retired(shop.c, rng.below(3) == 0))
+    for _ in 0..3 {
+      (before, tab) = (shop.retest_list(), open_good_check(shop, pick(edit rng, gauges)))
+      shown = warnings_for(tab, pick(edit rng, days))
+      tab.click("Record check")
+      after = shop.retest_list()
+      left = before.count(valve => not after.has(valve))
+      expect shown == if left == 0 { [] } else { warning_of(left.with_noun("valve", "valves")) }
+    }
   })
 }
