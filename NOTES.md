@@ -48,6 +48,7 @@ This goes by someone's role today, so a technician who moves to the office can't
 - The error counts against every pass, whether the gauge read high or low. The office enters its size.
 - A failed test never becomes a pass because of a gauge's error.
 - A valve is on the retest list if its latest test is a recalled pass, and it's on that list once. An earlier pass doesn't cover it, since the recalled reading may really have been a failure.
+- The count before saving a good check is how many valves then leave the retest list, if nothing else is saved in between.
 - While a valve needs a retest or is failed, a pass that would become its latest test is refused if a failure dated after that pass's day would reexamine it. This binds admins too. The paperwork can be entered once the valve has been retested.
 - A gauge that has failed is out of use until it has a good check. No pass is accepted from it for those days, and no test with a failing reading is refused for that reason. It's a failed test like any other, and is reexamined.
 - Nobody gets a valve off the retest list by raising a reading. A reexamined test is *locked*: none of its readings can be raised, even one that isn't the closest, no blank can be filled, and only the office or an admin can withdraw it.
@@ -91,6 +92,7 @@ This goes by someone's role today, so a technician who moves to the office can't
 - Names that are already shared stay, and block nothing else, such as sending an invitation again. Adding an admin at start-up is never refused over a name. Withdrawing an invitation frees its name.
 - The office decides from the certificate whether a gauge has failed. The app has no tolerance of its own, and a small error noted on a good check recalls nothing.
 - A failed check needs an error above zero.
+- Once a good check has its date, its form warns how many valves saving it would take off the retest list, if any, and asks for the date and the gauge to be checked. It can still be saved, since certificates arrive late.
 - A gauge whose yearly check is overdue, or that has never had one, may be used, with a warning. If it later fails, those tests are reexamined.
 - No two valves share a serial number, and nor do two gauges, whatever the capitals.
 - "Which valve?" offers eight at most: one whose whole serial number was typed, and then the most urgent.

@@ -108,7 +108,7 @@ fn set_up_users(name: Str) -> Customer {
       "/_calls/people/*",
       "/_calls/checks/* except /_calls/checks/of_gauge /_calls/checks/one",
       "/_calls/gauges/* except /_calls/gauges/list /_calls/gauges/one",
-      "/_calls/reviews/preview",
+      "/_calls/reviews/* except /_calls/reviews/of_check",
       "/_calls/valves/* except /_calls/valves/gaps /_calls/valves/list /_calls/valves/one",
     ],
     refused: [(signed_out, "/_calls/account/my_name"), (clerk, only_for_admins)],

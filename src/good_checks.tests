@@ -4,10 +4,11 @@ import test_tabs { BrowserTab, css }
 import server/scenarios { wait }
 import ../share/pressure { Pressure }
 import ./main { play }
-import ./recalls { check }
+import ./recalls { check, date }
 import ./summer { Summer, after_summer }
 import ./checks
 import ./valves
+import ./reviews
 
 // G has failed, and recalled A's pass of July 1 and B's of August 10. C's stands.
 fn two_to_retest() -> Summer {
@@ -53,6 +54,14 @@ test "the form counts the valves that a good check would clear, and still saves 
     expect warnings_for(tab, "08-05") == warning_of("1 valve")
     tab.click("Record check")
     expect shop.retest_list() == ["B"]
+  })
+}
+
+test "only the office is given the count" with scenarios {
+  play(() => {
+    shop = two_to_retest()
+    expect shop.ann.send(Server.reviews.preview_good(shop.g, date("08-11"))) fails e
+      and e.kind is :forbidden
   })
 }
 

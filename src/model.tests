@@ -288,8 +288,11 @@ fn record_check(office: Office, edit model: Model, edit rng: Rng) {
 fn send_check(office: Office, edit model: Model, gauge: Int, on: Int, error: Int) {
   (olga, id) = (office.client(:olga), office.gauges[gauge])
   certificate = Certificate { number: model.next_number(), day: on, gauge, error }
+  listed = [0, 1, 2].filter(valve => model.status(valve) is :retest)
   model.certificates.push(certificate)
   if error == 0 {
+    expect olga.send(Server.reviews.preview_good(id, day(on)))
+      == listed.count(valve => model.status(valve) is not :retest)
     expect pass_gauge(olga, id, on) == certificate.number
     return
   }

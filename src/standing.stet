@@ -64,6 +64,17 @@ pub fn retest_list(tests: [Test], checks: [Check], retired: Set<Text>) -> List<T
   list
 }
 
+// How many valves leave the retest list when the checks go from `before` to `after`.
+pub fn count_leaving(tests: [Test], before: [Check], after: [Check], retired: Set<Text>) -> Int {
+  spec listed_after = retest_list(tests, after, retired)
+
+  claim result == retest_list(tests, before, retired)
+    .count(test => not listed_after.any(it => it.valve_id == test.valve_id))
+
+  staying = Set.of(retest_list(tests, after, retired).map(test => test.valve_id))
+  retest_list(tests, before, retired).count(test => not staying.has(test.valve_id))
+}
+
 // The status of a valve that's in service.
 pub fn status(latest: Test?, checks: [Check], today: Date) -> Status {
   claim (result is :untested) == (latest is none or latest?.withdrawal is not none)

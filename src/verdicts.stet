@@ -309,6 +309,24 @@ pub proof fn order_of_entry_changes_no_earlier_test(test: Test, checks: [Check],
   claim verdict(test, checks) == verdict(test, others)
 }
 
+// Whether each of `checks` is among `others`, though a good one may have another error or note.
+spec fn are_alike(checks: [Check], others: [Check]) -> Bool {
+  every check in checks {
+    others.has(check) or any other in others {
+      check.is_good_for(other.gauge_id)
+        and other.is_good_for(check.gauge_id)
+        and other.place() == check.place()
+    }
+  }
+}
+
+// The error or the note on a good check changes no result.
+pub proof fn only_a_good_checks_place_counts(test: Test, checks: [Check], others: [Check]) {
+  require are_alike(checks, others) and are_alike(others, checks)
+
+  claim verdict(test, checks) == verdict(test, others)
+}
+
 // Withdrawing a failure, and entering it again with as large an error, restores no pass.
 pub proof fn a_larger_error_clears_no_valve(
   test: Test,

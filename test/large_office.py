@@ -146,6 +146,7 @@ def play():
     assert len(timed("valves/list")) == VALVES
     assert timed("test_log/page", query={})["total"] == VALVES * YEARS
     assert timed("test_log/page", query={"search": "v-2999", "sort": "customer"})["total"] == YEARS
+    assert timed("reviews/preview_good", gauge_id=gauges[0], day=days_ago(3)) == len(expected)
     try_long_queries(gauges)
     try_gauge_corrections(gauges)
     try_late_changes(gauges[0], number)

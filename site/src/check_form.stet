@@ -46,6 +46,9 @@ pub view CheckDialog(gauge: ShownGauge, its_checks: List<ShownCheck>, today: Dat
           and error > 0 {
         <ImpactNotice gauge_id={gauge.id} day={day} error={error}/>
       }
+      if @draft.result.value() is some(:good) and @draft.day.value() is some(day) {
+        <ClearedValvesNotice gauge_id={gauge.id} day={day}/>
+      }
       if @has_failed and @has_good_check_that_day {
         <p class="alert warning" role="status">
           "This gauge already has a good check on that day. If it came after the repair, record it again after this failure."
@@ -69,4 +72,18 @@ view ImpactNotice(gauge_id: Text, day: Date, error: Pressure) {
       "Looking at its tests…"
     }
   </p>
+}
+
+view ClearedValvesNotice(gauge_id: Text, day: Date) {
+  live count = Server.reviews.preview_good(gauge_id, day)
+
+  match @count {
+    none => <p class="muted">"Looking at the retest list…"</p>
+    some(count) => if count > 0 {
+      valves = count.with_noun("valve", "valves")
+      <p class="alert warning" role="status">
+        "Saving this would take {valves} off the retest list. Check the date and the gauge."
+      </p>
+    }
+  }
 }
