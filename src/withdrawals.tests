@@ -1,0 +1,40 @@
+// No test is withdrawn over a correction that whoever withdraws it hasn't been shown.
+import test_tabs { BrowserTab, css }
+import server/scenarios { wait }
+import ./corrections { correcting_gauge }
+import ./main { play }
+import ./summer { Summer, after_summer, july_pass }
+
+fn open_withdrawal(shop: Summer) -> BrowserTab {
+  tab = shop.olga.open_tab("/tests/{july_pass}")
+  tab.click("Withdraw")
+  tab.type("Reason", "Wrong gauge")
+  tab
+}
+
+fn expect_to_be_stopped(shop: Summer, tab: BrowserTab) {
+  tab.click("Withdraw test")
+  expect shop.status(shop.a) is :in_date
+  expect tab.has_text(css("form"), "has changed since you opened it")
+  wait(5s)  // By now the page has heard of the change.
+}
+
+fn expect_to_withdraw(shop: Summer, tab: BrowserTab) {
+  tab.click("Withdraw test")
+  expect shop.report(july_pass).withdrawal?.reason == "Wrong gauge"
+  expect shop.status(shop.a) is :untested
+}
+
+test "a withdrawal is stopped once if the gauge has been corrected, even to what it was"
+    with scenarios, test_tabs {
+  play(() => {
+    shop = after_summer()
+    tab = open_withdrawal(shop)
+    shop.ann.send(correcting_gauge(july_pass, shop.h))
+    if each(false, true) { shop.ann.send(correcting_gauge(july_pass, shop.g, seen: 1)) }
+    wait(each(0s, 5s))
+    expect_to_be_stopped(shop, tab)
+    expect tab.has_text(css(".corrections"), "Gauge: G → H")
+    expect_to_withdraw(shop, tab)
+  })
+}
