@@ -1,7 +1,7 @@
 // No test is withdrawn over a correction that whoever withdraws it hasn't been shown.
 import test_tabs { BrowserTab, css }
 import server/scenarios { wait }
-import ./corrections { correcting_gauge }
+import ./corrections { correcting, correcting_gauge }
 import ./main { play }
 import ./summer { Summer, after_summer, july_pass }
 
@@ -35,6 +35,44 @@ test "a withdrawal is stopped once if the gauge has been corrected, even to what
     wait(each(0s, 5s))
     expect_to_be_stopped(shop, tab)
     expect tab.has_text(css(".corrections"), "Gauge: G → H")
+    expect_to_withdraw(shop, tab)
+  })
+}
+
+// A correction of either kind undoes the last of its kind, so a test often ends as it began.
+type Step = correct_reading | correct_gauge | catch_up | press
+
+test "a press withdraws a test just if nothing was corrected since the last press" (
+  steps: [Step; 6],
+) with scenarios, test_tabs {
+  set_time_limit(5m)
+  play(() => {
+    shop = after_summer()
+    tab = open_withdrawal(shop)
+    var moves = 0, is_shown = true
+    for step in steps {
+      match step {
+        :correct_reading => {
+          psi = shop.report(july_pass).test.reading
+          shop.ann.send(correcting(july_pass, psi, if psi == 5.2 { 5.4 } else { 5.2 }))
+          is_shown = false
+        }
+        :correct_gauge => {
+          shop.ann.send(
+            correcting_gauge(july_pass, if moves % 2 == 0 { shop.h } else { shop.g }, seen: moves)
+          )
+          moves += 1
+          is_shown = false
+        }
+        :catch_up => wait(5s)
+        :press => if not is_shown {
+          expect_to_be_stopped(shop, tab)
+          is_shown = true
+        }
+      }
+    }
+
+    if not is_shown { expect_to_be_stopped(shop, tab) }
     expect_to_withdraw(shop, tab)
   })
 }
