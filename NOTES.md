@@ -27,6 +27,7 @@ This goes by someone's role today, so a technician who moves to the office can't
 - A correction is saved whole or not at all. It can't blank a reading, or leave a blank in a test with no failing reading.
 - Correcting a test's gauge never changes its number, date, valve, technician, parts or readings.
 - Every gauge that a test has named stays on its report, with the reason for each change.
+- No test is withdrawn over a correction that whoever withdraws it hasn't been shown. Any correction stops the next press, even one that's changed back, and they can then press again.
 - A check or a withdrawal names whoever made it.
 - Nothing is dated in the future.
 

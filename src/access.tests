@@ -100,7 +100,7 @@ fn set_up_users(name: Str) -> Customer {
 
   user.send(correcting(shop.record(55, 3.0), 3.0, 3.5))
   user.send(correcting_gauge(shop.record(55, 3.0), add_gauge(clerk, "spare-{name}")))
-  user.send(withdrawing(shop.record(56, 3.0), 3.0))
+  user.send(withdrawing(shop.record(56, 3.0)))
   Customer {
     people: [user],
     staff: [copy admin, copy clerk],  // They may see every user's data.

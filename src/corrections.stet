@@ -158,16 +158,27 @@ fn check_recalls_hold(db: State, user: User, test: Test, moved: Test) {
   }
 }
 
+// `seen` is how many corrections of either kind the report had. The readings and the gauge wouldn't
+// show one that had been changed and changed back.
 export mutation withdraw(
   user: User,
   edit db: State,
   now: Now,
   number: Int,
-  seen: Seen<List<Pressure?>>,
+  seen: Seen<Int>,
   reason: Reason,
 ) {
+  claim if succeeds {
+    (old db).tests.row(number) is some(was) and was.corrections.size == seen.value
+  }
+
   var test = access.test_to_change(db, user, number, :withdraw)
-  seen.check_unchanged(readings.pressures(test.readings))
+
+  // These are the page's own words for a change that it has already heard of.
+  seen.check_unchanged(
+    test.corrections.size,
+    message: "That wasn't saved, because this has changed since you opened it. Please check it and try again.",
+  )
   test.withdrawal = Withdrawal { reason, by_id: user.id, at: now, last_number: db.last_number }
   db.tests.put(number, test)
 }

@@ -8,7 +8,7 @@ import ./main { play }
 import ./people { invited }
 import ./valve_tests { Shop, open_shop }
 
-// These two are for a test whose only part is named "Reading".
+// This is for a test whose only part is named "Reading".
 pub fn correcting(number: Int, seen: Pressure, reading: Pressure) -> ExportCall<()> {
   Server.corrections.correct(
     number,
@@ -28,8 +28,9 @@ pub fn correcting_gauge(
   Server.corrections.correct_gauge(number, Seen.of(seen), gauge_id, reason)
 }
 
-pub fn withdrawing(number: Int, seen: Pressure) -> ExportCall<()> {
-  Server.corrections.withdraw(number, Seen.of([some(seen)]), "Wrong valve")
+// `seen` is how many times it has been corrected, in either way.
+pub fn withdrawing(number: Int, seen: Int = 0) -> ExportCall<()> {
+  Server.corrections.withdraw(number, Seen.of(seen), "Wrong valve")
 }
 
 test "a technician corrects their reading, and the report keeps each one"
@@ -89,7 +90,7 @@ test "nobody else can alter a reading, not even an admin" with scenarios, test_t
     }
 
     expect not bo.open_tab("/tests/{number}").is_visible("Withdraw")
-    expect bo.send(withdrawing(number, 1.2)) fails e and e.kind is :forbidden
+    expect bo.send(withdrawing(number)) fails e and e.kind is :forbidden
     expect shop.verdict(number) is :failed
   })
 }
@@ -104,7 +105,7 @@ test "a technician who has moved to the office can withdraw their old test, but 
     expect bo.send(correcting(number, 1.2, each(2.5, 1.0))) fails e and e.kind is :forbidden
     expect not bo.open_tab("/tests/{number}").is_visible("Correct the readings")
     expect shop.verdict(number) is :failed
-    bo.send(withdrawing(number, 1.2))
+    bo.send(withdrawing(number))
   })
 }
 
@@ -121,7 +122,7 @@ test "its technician or the office withdraws a test, which is then closed"
     expect not tab.is_visible("Withdraw") and not tab.is_visible("Correct the readings")
     expect shop.ann.send(correcting(number, 2.5, 3.0)) fails e
       and e.message == "That test has been withdrawn."
-    expect shop.olga.send(withdrawing(number, 2.5)) fails e
+    expect shop.olga.send(withdrawing(number)) fails e
       and e.message == "That test has been withdrawn."
   })
 }
@@ -149,10 +150,10 @@ test "a technician can't raise or withdraw a reading once its gauge has failed" 
     _ = fail_gauge(shop.olga, shop.gauge, 50, 0.5)
     expect shop.ann.send(correcting(close, 2.2, 3.0)) fails e
       and e.message.contains("can only be lowered")
-    expect shop.ann.send(withdrawing(close, 2.2)) fails e and e.message.contains("only the office")
+    expect shop.ann.send(withdrawing(close)) fails e and e.message.contains("only the office")
 
     shop.ann.send(correcting(clear, 8.0, 2.3))
-    shop.olga.send(withdrawing(close, 2.2))
+    shop.olga.send(withdrawing(close))
     expect shop.verdict(clear) is :recalled and shop.verdict(close) is :withdrawn
   })
 }
@@ -164,7 +165,7 @@ test "an open correction doesn't blame the gauge when the test is withdrawn"
     number = shop.record(40, 2.5)
     tab = shop.ann.open_tab("/tests/{number}")
     tab.click("Correct the readings")
-    shop.olga.send(withdrawing(number, 2.5))
+    shop.olga.send(withdrawing(number))
     wait(3s)
     expect tab.has_text(css("main"), "olga withdrew this")
     expect not tab.has_text(css("form"), "Its gauge has failed")
@@ -185,7 +186,7 @@ test "whatever happens while a correction is open, it says that the gauge failed
       signed_in("admin").send(Server.people.set_role(bo_id, :office))
     }
 
-    if each(false, true) { shop.olga.send(withdrawing(number, 2.5)) }
+    if each(false, true) { shop.olga.send(withdrawing(number)) }
     if has_failed { _ = fail_gauge(shop.olga, shop.gauge, 50, 0.3) }
     wait(3s)
     expect tab.has_text(css("form"), "Its gauge has failed") == has_failed
@@ -200,6 +201,6 @@ test "of several corrections made at once from one reading, one is saved" with s
     replies = tasks.map_index(3, i => shop.ann.post_call(correcting(number, 2.5, readings[i])))
     expect replies.count(reply => reply.status() == 200) == 1
     expect shop.ann.send(Server.valve_tests.report(number)).corrections.size == 1
-    expect shop.olga.send(withdrawing(number, 2.5)) fails e and e.code == "changed_elsewhere"
+    expect shop.olga.send(withdrawing(number)) fails e and e.code == "changed_elsewhere"
   })
 }

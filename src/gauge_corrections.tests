@@ -9,7 +9,7 @@ import ../share/pressure { Pressure }
 import ../share/readings { Part, usual_parts }
 import ../share/results { Status }
 import ./account { joined, signed_in }
-import ./corrections { correcting_gauge }
+import ./corrections { correcting_gauge, withdrawing }
 import ./gauges { add_gauge }
 import ./headings { expect_to_fit }
 import ./main { play, play_with }
@@ -234,8 +234,7 @@ test "the same gauge, a retired or unknown one, and a withdrawn test are refused
       and e.message == "The office has retired that gauge."
     expect van.ann.send(correcting_gauge(test_of_a, "x")) fails e and e.kind is :not_found
 
-    seen = Seen.of(readings.pressures(van.report().readings))
-    van.ann.send(Server.corrections.withdraw(test_of_a, seen, "Wrong valve"))
+    van.ann.send(withdrawing(test_of_a))
     expect van.ann.send(correcting_gauge(test_of_a, van.h)) fails e
       and e.message == "That test has been withdrawn."
     van.expect_no_correction()

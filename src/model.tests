@@ -39,6 +39,7 @@ data Reading {
   spots: List<Spot>,
   counts: Bool = true,
   moves: List<(Int, Int)> = [],  // from one gauge to another, oldest first
+  corrections: Int = 0,          // of either kind
 }
 
 fn Reading.margins(self) -> List<Int> {
@@ -320,15 +321,17 @@ fn change_test(office: Office, edit model: Model, edit rng: Rng) {
   if model.readings.is_empty() { return }
   (at, by) = (rng.below(model.readings.size), pick(edit rng, Person.all))
   was = copy model.readings[at]
-  seen = Seen.of(was.spots.map(it => it.tenths.map(psi)))
   is_free = by == was.by and not model.is_locked(was)
   if rng.below(3) == 0 {
     is_valid = was.counts and (by is :olga or is_free)
-    expect_answer(
-      office.client(by).post_call(Server.corrections.withdraw(was.number, seen, "Wrong valve")),
-      is_valid,
-    )
-    if is_valid { model.readings[at].counts = false }
+    shown = if rng.below(4) == 0 { rng.below(was.corrections + 1) } else { was.corrections }
+    call = Server.corrections.withdraw(was.number, Seen.of(shown), "Wrong valve")
+    if is_valid and shown < was.corrections {
+      expect office.client(by).send(call) fails e and e.code == "changed_elsewhere"
+    } else {
+      expect_answer(office.client(by).post_call(call), is_valid)
+      if is_valid { model.readings[at].counts = false }
+    }
   } else {
     now = Reading {
       ..was,
@@ -345,9 +348,12 @@ fn change_test(office: Office, edit model: Model, edit rng: Rng) {
       and now != was
       and now.is_whole()
       and steps.all(((from, to)) => (to >= 0 or from < 0) and (to <= from or is_free))
+    seen = Seen.of(was.spots.map(it => it.tenths.map(psi)))
     call = Server.corrections.correct(was.number, seen, typed(now, edit rng), "A slip")
     expect_answer(office.client(by).post_call(call), is_valid)
-    if is_valid { model.readings[at] = now }
+    if is_valid {
+      model.readings[at] = Reading { ..now, corrections: was.corrections + 1 }
+    }
   }
 }
 
@@ -359,7 +365,13 @@ fn correct_gauge(office: Office, edit model: Model, edit rng: Rng) {
   by = if rng.below(8) == 0 { pick(edit rng, Person.all) } else { was.by }
   gauge = if rng.below(8) == 0 { was.gauge } else { 1 - was.gauge }
   seen = if rng.below(8) == 0 { rng.below(was.moves.size + 1) } else { was.moves.size }
-  now = Reading { ..was, gauge, moves: was.moves + [(was.gauge, gauge)] }
+  now = Reading {
+    ..was,
+    gauge,
+    moves: was.moves + [(was.gauge, gauge)],
+    corrections: was.corrections + 1,
+  }
+
   is_valid = was.counts
     and by == was.by
     and gauge != was.gauge

@@ -428,9 +428,7 @@ test "a report marks each part that's too close for the error, whatever the part
     expect yard.report_rows(test_of_b).map(it => it.ends_with("+0.31 psi")) == [true, true, true]
     expect yard.report_rows(test_of_c).map(it => it.ends_with("Too close")) == [false, true, true]
 
-    yard.olga.send(
-      Server.corrections.withdraw(test_of_c, Seen.of(yard.pressures(test_of_c)), "Wrong valve")
-    )
+    yard.olga.send(Server.corrections.withdraw(test_of_c, Seen.of(0), "Wrong valve"))
     expect yard.report_rows(test_of_c).map(it => it.ends_with("Too close")) == [false, false, false]
   })
 }

@@ -162,7 +162,7 @@ test "withdrawing a failure restores its passes, and keeps them locked" with sce
     shop = recall()
     shop.withdraw_failure()
     expect shop.status(shop.a) is :in_date
-    for call in [correcting(shop.recalled, 2.1, 3.0), withdrawing(shop.recalled, 2.1)] {
+    for call in [correcting(shop.recalled, 2.1, 3.0), withdrawing(shop.recalled)] {
       expect shop.ann.send(call) fails e
         and e.message.contains(record_again)
         and not e.message.contains("fail")
@@ -185,7 +185,7 @@ test "a correction says how to get past a withdrawn failure's lock, and that wor
     tab.click("Correct the readings")
     expect tab.has_text(css("form"), record_again) and not tab.screen().contains("fail")
 
-    each(shop.olga, signed_in("admin")).send(withdrawing(shop.recalled, 2.1))
+    each(shop.olga, signed_in("admin")).send(withdrawing(shop.recalled))
     expect shop.verdict(record(shop.ann, shop.a, shop.g, "07-01", 3.0)) is :passed
   })
 }
@@ -248,7 +248,7 @@ test "a gauge that's out of use can fail a valve, but not pass it" with scenario
     expect tab.is_visible("Failed, don't use")
 
     number = shop.ann.send(Server.valve_tests.of_valve(shop.b))[0].number
-    for call in [correcting(number, 1.99, 3.0), withdrawing(number, 1.99)] {
+    for call in [correcting(number, 1.99, 3.0), withdrawing(number)] {
       expect shop.ann.send(call) fails e and e.message.starts_with("Its gauge has failed")
     }
 

@@ -23,7 +23,7 @@ pub fn busy_shop() -> Shop {
   _ = shop.record(27, 1.0, valve: ids[2])
   _ = shop.record(9, 2.1, valve: ids[3])
   _ = shop.record(20, 2.1, valve: ids[4], gauge: add_gauge(shop.olga, "G-2"))
-  shop.ann.send(withdrawing(shop.record(20, 2.1, valve: ids[5]), 2.1))
+  shop.ann.send(withdrawing(shop.record(20, 2.1, valve: ids[5])))
   shop
 }
 

@@ -1,7 +1,8 @@
 // No test is withdrawn over a correction that whoever withdraws it hasn't been shown.
+import tasks
 import test_tabs { BrowserTab, css }
 import server/scenarios { wait }
-import ./corrections { correcting, correcting_gauge }
+import ./corrections { correcting, correcting_gauge, withdrawing }
 import ./main { play }
 import ./summer { Summer, after_summer, july_pass }
 
@@ -39,18 +40,55 @@ test "a withdrawal is stopped once if the gauge has been corrected, even to what
   })
 }
 
+test "a technician's own corrections on that screen don't stop their withdrawal"
+    with scenarios, test_tabs {
+  play(() => {
+    shop = after_summer()
+    tab = shop.ann.open_tab("/tests/{july_pass}")
+    for (button, field, value) in [
+      ("Correct the gauge", "Gauge", "H"),
+      ("Correct the readings", "Reading (psi)", "5.4"),
+    ] {
+      tab.click(button)
+      tab.type(field, value)
+      tab.type("Reason", "A slip")
+      tab.click("Save correction")
+      wait(5s)
+    }
+
+    expect shop.report(july_pass).corrections.size == 2
+    tab.click("Withdraw")
+    tab.type("Reason", "Wrong gauge")
+    expect_to_withdraw(shop, tab)
+  })
+}
+
+test "of a withdrawal and a gauge's correction that are sent at once, one is saved" with scenarios {
+  play(() => {
+    shop = after_summer()
+    var sent = [
+      (copy shop.olga, withdrawing(july_pass)),
+      (copy shop.ann, correcting_gauge(july_pass, shop.h)),
+    ]
+    if each(false, true) { sent.reverse() }
+    replies = tasks.map_index(2, i => sent[i].0.post_call(sent[i].1))
+    expect replies.count(it => it.status() == 200) == 1
+    report = shop.report(july_pass)
+    expect report.corrections.is_empty() == (report.withdrawal is not none)
+  })
+}
+
 // A correction of either kind undoes the last of its kind, so a test often ends as it began.
 type Step = correct_reading | correct_gauge | catch_up | press
 
-test "a press withdraws a test just if nothing was corrected since the last press" (
-  steps: [Step; 6],
-) with scenarios, test_tabs {
+test "a press withdraws a test just if nothing was corrected since the last press"
+    with scenarios, test_tabs {
   set_time_limit(5m)
   play(() => {
     shop = after_summer()
     tab = open_withdrawal(shop)
     var moves = 0, is_shown = true
-    for step in steps {
+    for step in [each(Step.correct_reading, :correct_gauge), each(Step.all), each(Step.all)] {
       match step {
         :correct_reading => {
           psi = shop.report(july_pass).test.reading

@@ -12,7 +12,8 @@ import ./withdrawing { WithdrawButton }
 
 pub view CorrectionButtons(report: Report) {
   live number = report.test.number
-  live decision = calls.deciding_on(readings.pressures(report.readings))
+  live correction = calls.deciding_on(readings.pressures(report.readings))
+  live withdrawal = calls.deciding_on(report.corrections.size)
   var is_correcting = false
   var is_correcting_gauge = false
 
@@ -20,7 +21,7 @@ pub view CorrectionButtons(report: Report) {
     <WithdrawButton
       noun="test"
       detail="It stays in the valve's history, but counts for nothing."
-      on.withdraw={await Server.corrections.withdraw(@number, @decision.seen, value)}
+      on.withdraw={await Server.corrections.withdraw(@number, @withdrawal.seen, value)}
     />
   }
   if report.allowed.has(:correct) {
@@ -36,7 +37,7 @@ pub view CorrectionButtons(report: Report) {
     <FormDialog title="Correct the readings" on.close={@is_correcting = false}>
       <form
         on.submit={
-          await Server.corrections.correct(@number, @decision.seen, form)
+          await Server.corrections.correct(@number, @correction.seen, form)
           @is_correcting = false
         }
       >
