@@ -3,50 +3,14 @@
 
 The retest list has to match one that's worked out here, and each screen's query has to be quick.
 """
-import datetime
-import http.client
-import json
-import os
-import subprocess
 import time
 from concurrent.futures import ThreadPoolExecutor
+
+from support.server import call, days_ago, running, send
 
 VALVES, GAUGES, YEARS, MOVES = 3000, 20, 5, 200
 PARTS = [f"Part {n} ".ljust(40, "W") for n in range(4)]
 MOST_SECONDS = 5  # This is far more than they take, since the machine may be busy.
-PORT = int(os.environ["PORT"])
-ADMIN = {"email": "admin@example.com", "password": "a-long-password"}
-cookie = ""
-
-
-def send(path, arguments, status=200):
-    connection = http.client.HTTPConnection("127.0.0.1", PORT, timeout=60)
-    headers = {"content-type": "application/json", "cookie": cookie}
-    connection.request("POST", f"/_calls/{path}", json.dumps(arguments), headers)
-    reply = connection.getresponse()
-    body = reply.read()
-    connection.close()
-    assert reply.status == status, (path, reply.status, body)
-    return reply, json.loads(body)
-
-
-def call(path, **arguments):
-    return send(path, arguments)[1]
-
-
-def sign_in():
-    global cookie
-    for _ in range(300):
-        try:
-            cookie = send("account/sign_in", ADMIN)[0].getheader("set-cookie").split(";")[0]
-            return
-        except ConnectionError:
-            time.sleep(0.1)
-    raise SystemExit("the server didn't start")
-
-
-def days_ago(count):
-    return str(datetime.date.today() - datetime.timedelta(days=count))
 
 
 def add_gauge(n):
@@ -128,7 +92,6 @@ def try_gauge_corrections(gauges):
 
 
 def play():
-    sign_in()
     gauges = [add_gauge(n) for n in range(GAUGES)]
     with ThreadPoolExecutor(16) as pool:
         list(pool.map(lambda n: add_valve(n, gauges), range(VALVES)))
@@ -152,11 +115,5 @@ def play():
     try_late_changes(gauges[0], number)
 
 
-settings = {"ADMIN_EMAIL": ADMIN["email"], "ADMIN_PASSWORD": ADMIN["password"], "DATA": "data"}
-with open("server.log", "w") as log:
-    server = subprocess.Popen(os.environ["PROGRAM"], env=os.environ | settings, stdout=log, stderr=log)
-    try:
-        play()
-    finally:
-        server.terminate()
-        server.wait()
+with running():
+    play()
