@@ -75,9 +75,13 @@ def check(tab, paths, widths):
             check_paper(tab, path, paper)
 
 
-def add_pass(gauge, psi, part="Reading", **details):
+def add_valve(part, **details):
     parts = [{"name": part, "minimum": 5}]
-    valve = call("valves/add", details={"kind": "reduced_pressure", "parts": parts, **details})
+    return call("valves/add", details={"kind": "reduced_pressure", "parts": parts, **details})
+
+
+def add_pass(gauge, psi, part="Reading", **details):
+    valve = add_valve(part, **details)
     entry = {"gauge_id": gauge, "day": days_ago(90)}
     return valve, call("valve_tests/record", valve_id=valve, entry=entry, typed=[{"part": part, "psi": psi}])
 
@@ -95,6 +99,30 @@ def check_a_school(tab):
     check(tab, [f"/checks/{fail(gauge)}", "/tests"], [390, 1100, 1150, 1200])
 
 
+def check_every_table(tab, technician, gauge, **texts):
+    """Every column has its text at once, and the valves that are there already stay beside it."""
+    admin = call("people/list")[0]
+    call("people/rename", id=admin["id"], change={"was": admin["name"], "now": technician})
+    gauge = call("gauges/add", details={"serial": gauge})
+    valve, test = add_pass(gauge, 5.2, **texts)
+    add_valve(**texts | {"serial": texts["serial"][:-1] + "1"})  # so that one is due
+    failure = fail(gauge)
+    paths = ["/", "/retests", "/valves", f"/valves/{valve}", "/tests", f"/tests/{test}", f"/checks/{failure}"]
+    check(tab, paths + ["/people"], [*range(320, 1300, 20), 1440, 1920])
+
+
+LONG = {
+    "customer": "Northwestern Telecommunications Company",
+    "address": "12000 Massachusetts Boulevard",
+    "serial": "RPZ-2024-000872-A",
+    "location": "Subbasement mechanical room",
+    "phone": "(555) 010-0100",
+    "part": "Downstream check",
+    "gauge": "MW-2023-044170",
+    "technician": "Christopher Vanlandingham",
+}
+WIDEST = {field: "W" * 39 + "M" for field in LONG}
+
 if not chromium.PROGRAM:
     with open(os.environ["SKIP_FILE"], "w") as reason:
         reason.write("Chromium isn't installed.")
@@ -104,5 +132,7 @@ with server.running(), chromium.open_tab() as tab:
     name, value = server.cookie.split("=", 1)
     tab.send("Network.setCookie", name=name, value=value, url=server.URL)
     check_a_school(tab)
+    check_every_table(tab, **LONG)
+    check_every_table(tab, **WIDEST)
 
 sys.exit("\n".join(problems) or None)
