@@ -98,5 +98,6 @@ This goes by someone's role today, so a technician who moves to the office can't
 - No two valves share a serial number, and nor do two gauges, whatever the capitals.
 - "Which valve?" offers eight at most: one whose whole serial number was typed, and then the most urgent.
 - The log of tests refuses a search and filters of over 30,000 bytes, which is more than 600 ticked boxes.
+- On upright paper and at any width of screen, ordinary words and serial numbers stay whole in every table. Only a far longer one breaks, nothing is cut off, and no printed row is split between pages.
 - A phone number is a link to call, unless it has an extension or other words.
 - A retired valve or gauge keeps its history, and takes no new tests. A retired valve is never due, and isn't on the retest list. A retired gauge can still be checked.

@@ -15,12 +15,9 @@ dialog.form-dialog { width: 34rem }
 .part-row { flex: 1; display: grid; grid-template-columns: minmax(0, 1fr) 4.75rem auto; gap: 0.5rem; align-items: start }
 .part-row input { width: 100% }
 .choices { display: flex; gap: 1.5rem }
-.in-pane td { white-space: normal; overflow-wrap: break-word }
-@media (width < 48rem) { .in-pane td { overflow-wrap: anywhere } }
 .two-lines { display: grid; grid-template-columns: minmax(0, 1fr); justify-items: start; min-width: 0; white-space: normal; overflow-wrap: break-word }
 .two-lines > * { max-width: 100% }
 .two-lines small { color: var(--muted-foreground) }
-.closest { justify-items: stretch }
 .cards { display: grid; grid-template-columns: repeat(auto-fill, minmax(18rem, 1fr)); gap: 1rem }
 .cards .facts { grid-template-columns: 1fr 1fr }
 a.card { color: inherit; text-decoration: none }
@@ -30,6 +27,33 @@ a.card:hover { border-color: var(--primary) }
 .facts dt { color: var(--muted-foreground); font-size: 0.875rem; font-weight: normal; overflow-wrap: anywhere }
 .facts dd { margin: 0; font-weight: 500; overflow-wrap: anywhere }
 .note { white-space: pre-wrap; overflow-wrap: anywhere }
+
+/* Tables. A column makes room for its longest word, up to a limit, and only a longer one breaks.
+   A table's limits have to add up to less than the narrowest pane or paper that shows columns. */
+.data-table td { max-width: 11em; white-space: normal; overflow-wrap: break-word }
+.data-table td.numeric { max-width: 8em }
+.data-table .two-lines { display: flex; flex-direction: column; align-items: start }
+.data-table .closest { align-items: stretch }
+.unbroken { display: inline-block; width: max-content; max-width: 100%; text-decoration: inherit }
+
+/* Each row is a card. */
+@container (width < 48rem) {
+  .data-table :is(td, td.numeric) { min-width: auto; max-width: 100% }
+}
+
+@container (48rem <= width < 58rem) {
+  .data-table table { font-size: 0.8125rem }
+  .data-table :is(th, td) + :is(th, td) { padding-inline: 0.75rem 0 }
+  .data-table .numeric + :not(.numeric) { padding-inline-start: 1.5rem }
+  .data-table th span { white-space: normal; text-align: start }
+}
+
+@media print {
+  .data-table :is(table, small, .badge) { font-size: 0.75rem }
+  .data-table tr { break-inside: avoid }
+  .data-table :is(th, td) { width: auto; padding-inline: 0.25rem }
+  .data-table th svg { display: none }
+}
 
 /* The first screen */
 .tallies { display: grid; grid-template-columns: repeat(6, 1fr); gap: 0.75rem }
@@ -62,6 +86,7 @@ a.card:hover { border-color: var(--primary) }
 
 @media print {
   .account-link, main > header :is(button, .button) { display: none }
+  main { padding-block-end: 0 }
 }
 
 /* Signing in */

@@ -451,7 +451,7 @@ test "the tables, the chart and the retest list use the closest reading, and nam
     expect tab.name_of(css(".margin-chart circle:nth-of-type(2)"))
       == "Cafe C, Jul 1, 2026: +0.10 psi at Relief valve"
     tab.visit("/retests")
-    expect tab.texts(css("tbody td:nth-child(5) span"))
+    expect tab.texts(css("tbody td:nth-child(5) div > span"))
       == ["Check 1: margin 0.30, error 0.30 psi", "Relief valve: margin 0.10, error 0.30 psi"]
   })
 }

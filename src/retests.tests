@@ -19,7 +19,7 @@ test "the list has each valve once, however many failures reach it" with scenari
 
     _ = (fail_gauge(shop.olga, shop.gauge, 50, 0.3), fail_gauge(shop.olga, shop.gauge, 52, 0.2))
     expect becomes_true(15s, () => cells(tab, 2) == ["V-2", "V-1"])
-    expect tab.texts(css("tbody tr > :nth-child(5) :is(span, a)")) == [
+    expect tab.texts(css("tbody tr > :nth-child(5) :is(div > span, a)")) == [
       "Reading: margin 0.30, error 0.30 psi", "G-1 failed on Feb 19, 2027",
       "Reading: margin 0.00, error 0.30 psi", "G-1 failed on Feb 19, 2027",
     ]

@@ -119,7 +119,7 @@ LONG = {
     "phone": "(555) 010-0100",
     "part": "Downstream check",
     "gauge": "MW-2023-044170",
-    "technician": "Christopher Vanlandingham",
+    "technician": "Christopher Featherstonehaugh",
 }
 WIDEST = {field: "W" * 39 + "M" for field in LONG}
 

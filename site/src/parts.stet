@@ -19,6 +19,9 @@ pub view PrintButton() {
 
 pub view Badge(label: Str, tone: Literal) { <span class="badge {tone}">{label}</span> }
 
+// A serial or a phone number, which doesn't break at its hyphens if it can have a line to itself.
+pub view Unbroken(text: Str) { <span class="unbroken">{text}</span> }
+
 // One entry in a `<dl class="facts">`.
 pub view Fact(label: Str, children: view()) { <div><dt>{label}</dt><dd>children()</dd></div> }
 

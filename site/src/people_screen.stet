@@ -14,8 +14,8 @@ view PeopleScreen() at "/people" in Shell {
   live my_role = await Server.account.my_role()
   live columns = [
     column("name", "Name"),
-    column("role", "Role"),
-    column("is_disabled", "Account", sortable: false),
+    column("role", "Role", width: 110),
+    column("is_disabled", "Account", sortable: false, width: 100),
     data_table.actions_column("Actions"),
   ]
   live table = data_table.table(

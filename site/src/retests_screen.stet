@@ -4,7 +4,7 @@ import locale
 import extra/data_table { column }
 import ../../src/retests { Retest }
 import ./layout { Shell }
-import ./parts { PrintButton }
+import ./parts { PrintButton, Unbroken }
 import ./valve_table { CustomerCell, SerialCell }
 
 view RetestsScreen() at "/retests" in Shell {
@@ -31,7 +31,7 @@ pub view RetestTable(retests: List<Retest>) {
     column("valve.customer", "Customer"),
     column("valve.serial", "Valve"),
     column("valve.phone", "Phone", sortable: false, width: 130),
-    column("test.day", "Passed on", width: 130),
+    column("test.day", "Passed on"),
     column("failed_on", "Why it's recalled"),
   ]
   live table = data_table.table(retests, retest => retest.test.valve_id, @columns, is_paged: false)
@@ -51,7 +51,7 @@ view RetestCell(retest: Retest, field: Text) {
   match field {
     "valve.customer" => <CustomerCell id={test.valve_id} details={retest.valve}/>
     "valve.serial" => <SerialCell details={retest.valve}/>
-    "valve.phone" => "{retest.valve.phone}"
+    "valve.phone" => <Unbroken text={retest.valve.phone}/>
     "test.day" => <div class="two-lines">
       <span>{locale.date(test.day)}</span><small>{test.technician}</small>
     </div>
@@ -59,7 +59,7 @@ view RetestCell(retest: Retest, field: Text) {
       <span>"{test.part}: margin {test.margin}, error {retest.error} psi"</span>
       <small>
         <a href="/checks/{retest.check_number}">
-          "{test.gauge} failed on {locale.date(retest.failed_on)}"
+          <Unbroken text={test.gauge}/>" failed on {locale.date(retest.failed_on)}"
         </a>
       </small>
     </div>

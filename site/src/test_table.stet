@@ -2,7 +2,7 @@
 import locale
 import extra/data_table { Column, column }
 import ../../src/valve_tests { ListedTest }
-import ./parts { Badge, signed }
+import ./parts { Badge, Unbroken, signed }
 
 // A whole list of tests, in the order given. `except` is a field that they all share.
 pub view TestTable(tests: List<ListedTest>, except: Str, label: Str, empty: Str = "") {
@@ -17,9 +17,9 @@ pub view TestCell(test: ListedTest, field: Text) {
   match field {
     "day" => <a class="row-link" href="/tests/{test.number}">{locale.date(test.day)}</a>
     "customer" => <div class="two-lines">
-      <span>{test.customer}</span><small>{test.valve}</small>
+      <span>{test.customer}</span><small><Unbroken text={test.valve}/></small>
     </div>
-    "gauge" => "{test.gauge}"
+    "gauge" => <Unbroken text={test.gauge}/>
     "technician" => "{test.technician}"
     "reading" => <div class="two-lines closest">
       <span>"{test.reading}"</span><small>{test.part}</small>
@@ -31,12 +31,12 @@ pub view TestCell(test: ListedTest, field: Text) {
 
 pub fn test_columns(except: Str = "") -> List<Column> {
   columns: List<Column> = [
-    column("day", "Tested on", width: 120),
+    column("day", "Tested on", width: 106),
     column("customer", "Valve", also_shows: ["valve"]),
-    column("technician", "Technician", width: 160),
-    column("gauge", "Gauge", width: 140),
+    column("technician", "Technician"),
+    column("gauge", "Gauge"),
     column("reading", "Closest reading (psi)", width: 170, numeric: true),
-    column("margin", "Margin", width: 96, numeric: true),
+    column("margin", "Margin", width: 84, numeric: true),
     column("verdict", "Result", width: 136, cell_class: "card-top"),
   ]
 

@@ -84,7 +84,7 @@ view DueValves(valves: List<ListedValve>, more: Int) {
     column("details.serial", "Valve"),
     column("tested_on", "Last test", width: 130),
     column("due_on", "Next test", width: 130),
-    column("status", "Status", width: 260, cell_class: "card-top"),
+    column("status", "Status", width: 130, cell_class: "card-top"),
   ]
   live table = data_table.table(valves, valve => valve.id, @columns, is_paged: false)
 

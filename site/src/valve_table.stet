@@ -1,6 +1,6 @@
 // The cells of a table of valves, which several screens have.
 import ../../src/valves { ListedValve, ValveDetails }
-import ./parts { Badge, date_or_dash }
+import ./parts { Badge, Unbroken, date_or_dash }
 
 // Draws the column whose field is `field`.
 pub view ValveCell(valve: ListedValve, field: Text) {
@@ -26,5 +26,5 @@ pub view CustomerCell(id: Text, details: ValveDetails) {
 }
 
 pub view SerialCell(details: ValveDetails) {
-  <div class="two-lines"><span>{details.serial}</span><small>{details.location}</small></div>
+  <div class="two-lines"><Unbroken text={details.serial}/><small>{details.location}</small></div>
 }
