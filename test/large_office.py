@@ -89,6 +89,16 @@ def try_gauge_corrections(gauges):
         gauge = gauges[2 + seen % 2]
         move("corrections/correct_gauge", number=number, seen=seen, gauge_id=gauge, reason="W" * 200)
     assert len(timed("valve_tests/report", number=number)["corrections"]) == MOVES
+    for seen, status in [(MOVES - 1, 400), (MOVES, 200)]:
+        timed("corrections/withdraw", status, number=number, seen=seen, reason="W" * 200)
+
+
+def try_late_passes(failed, sound):
+    """A recalled valve has hundreds of late passes, which all rest on one with a sound gauge."""
+    valve = call("retests/list")[-1]["test"]["valve_id"]
+    entries = [{"gauge_id": gauge, "day": days_ago(3)} for gauge in [sound] + [failed] * MOVES]
+    numbers = [call("valve_tests/record", valve_id=valve, entry=it, typed=typed(9)) for it in entries]
+    timed("corrections/correct_gauge", 400, number=numbers[0], seen=0, gauge_id=failed, reason="A slip")
 
 
 def play():
@@ -112,6 +122,7 @@ def play():
     assert timed("reviews/preview_good", gauge_id=gauges[0], day=days_ago(3)) == len(expected)
     try_long_queries(gauges)
     try_gauge_corrections(gauges)
+    try_late_passes(gauges[0], gauges[1])
     try_late_changes(gauges[0], number)
 
 
