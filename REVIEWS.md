@@ -1,4 +1,5 @@
 # Reviews
+Each describes the code at the commit that it names. Their four bugs have since been fixed, a good check now has its warning, and README.md lists the other gaps as limits.
 
 ## 2027-01-09, a second look at the same code (5b62b97)
 I looked where the review below didn't, in scenes and with the built program in Chromium. I didn't try its three bugs again, and the code hasn't changed since. I found one more, which spoils a printout but gives no wrong answer. These showed nothing wrong:
