@@ -7,7 +7,7 @@ import ./access
 import ./entries { NewReading }
 import ./records { Correction, Reason, Test, Withdrawal }
 import ./roles { Role }
-import ./standing
+import ./rules
 import ./state { State }
 import ./verdicts
 
@@ -75,7 +75,7 @@ export mutation correct_gauge(
     succeeds
       == (is_fair
         and not is_held_back
-        and not would_bring_to_rest(old db, user, number, with_gauge(was, gauge_id, reason, now)))
+        and not would_bring_to_rest(old db, number, with_gauge(was, gauge_id, reason, now)))
   }
 
   claim if succeeds {
@@ -92,6 +92,16 @@ export mutation correct_gauge(
   claim if (old db).tests.row(number) is some(was) and db.tests.row(number) is some(saved) {
     (verdicts.verdict(was, checks) is not :recalled or verdicts.verdict(saved, checks) is :recalled)
       and (verdicts.lock(was, checks) is :unlocked or verdicts.lock(saved, checks) is not :unlocked)
+  }
+
+  // No pass gets a gauge that was out of use, and no valve comes to rest on late passes.
+  claim if succeeds and db.tests.row(number) is some(saved) and readings.pass(saved.readings) {
+    not verdicts.had_failed(saved.gauge_id, db.checks.all().values(), saved.day)
+  }
+
+  claim if succeeds and db.tests.row(number) is some(saved) {
+    not rules.rests_on_late_passes(db, saved.valve_id)
+      or rules.rests_on_late_passes(old db, saved.valve_id)
   }
 
   test = access.test_to_change(db, user, number, :correct_gauge)
@@ -112,9 +122,9 @@ export mutation correct_gauge(
 
   // Moving any of a valve's tests can do this, so it's judged by what the valve is left with. A
   // refusal saves nothing.
-  was_resting = rests_on_late_passes(db, user, test.valve_id)
+  was_resting = rules.rests_on_late_passes(db, test.valve_id)
   db.tests.put(number, moved)
-  if rests_on_late_passes(db, user, test.valve_id) and not was_resting {
+  if rules.rests_on_late_passes(db, test.valve_id) and not was_resting {
     fail calls.invalid(
       "That gauge has failed since, so this valve needs a retest with a sound gauge. Have this test withdrawn, or correct it after the retest.",
       field: "gauge_id",
@@ -129,16 +139,11 @@ fn with_gauge(test: Test, gauge_id: Str, reason: Reason, at: Moment) -> Test {
 }
 
 // Whether saving `moved` would bring its valve to rest on late passes.
-spec fn would_bring_to_rest(db: State, user: User, number: Int, moved: Test) -> Bool {
+spec fn would_bring_to_rest(db: State, number: Int, moved: Test) -> Bool {
   var after = copy db
   after.tests.put(number, moved)
-  rests_on_late_passes(after, user, moved.valve_id)
-    and not rests_on_late_passes(db, user, moved.valve_id)
-}
-
-fn rests_on_late_passes(db: State, user: User, valve_id: Str) -> Bool {
-  tests = access.tests_of_valve(db, user, valve_id)
-  standing.rests_on_late_passes(valve_id, tests, access.checks(db, user))
+  rules.rests_on_late_passes(after, moved.valve_id)
+    and not rules.rests_on_late_passes(db, moved.valve_id)
 }
 
 // Naming another gauge mustn't be a way around what a failed check means for a test.

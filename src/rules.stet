@@ -116,7 +116,7 @@ pub fn new_gauges_skip_no_retest(before: State, after: State) -> Bool {
   })
 }
 
-fn rests_on_late_passes(db: State, valve_id: Str) -> Bool {
+pub fn rests_on_late_passes(db: State, valve_id: Str) -> Bool {
   tests = db.tests.all_with_key(it => it.valve, valve_id).values()
   standing.rests_on_late_passes(valve_id, tests, db.checks.all().values())
 }

@@ -216,7 +216,15 @@ pub proof fn late_passes_are_no_retest(doubtful: Test, tests: [Test], checks: [C
     or since.is_empty()
     or any test in since { not verdicts.is_late_pass(test, checks) }
 
-  prove tests.filter(it => not verdicts.is_late_pass(it, checks)).has(doubtful)
+  spec others = tests.filter(it => not verdicts.is_late_pass(it, checks))
+  prove others.has(doubtful)
+  if since.all(test => verdicts.is_late_pass(test, checks)) {
+    prove latest_tests(others).get(doubtful.valve_id) is some(other)
+      and other.number == doubtful.number
+    prove is_recalled_or_failed(doubtful.valve_id, others, checks)
+    prove since.is_empty()
+      or (latest_tests(tests).get(doubtful.valve_id) is some(latest) and since.has(latest))
+  }
 }
 
 // No valve's corrections are held up unless a recalled or failed test has only late passes after
