@@ -1,8 +1,5 @@
 # Notes
 
-## Open questions
-- **Does a failure make a pass late if it was withdrawn before that pass was recorded?** The rule counts a failure that was entered before the test, "even if it has since been withdrawn". That's read as withdrawn at any time, so a pass that's recorded between a failure's withdrawal and its being entered again is late too. It only matters while another failure that counts reexamines the pass.
-
 ## Rules that always hold
 ### Who may do what
 Nobody joins without an invitation. Everyone who is signed in sees all the valves, gauges, tests and checks, and nobody else sees any.
@@ -58,7 +55,7 @@ This goes by someone's role today, so a technician who moves to the office can't
   - A locked test can only move to a gauge with which it's still locked, and a recalled pass to one with which it's still recalled. For a sound gauge, the office withdraws the test, and it's recorded again.
   - A pass can't move to a gauge that was out of use on its day. It counts under its old gauge until it's withdrawn, which the refusal asks for. A test with a failing reading can move.
   - No correction of a gauge brings a valve to rest on late passes. It's refused, on any of the valve's tests and for admins too, if the valve would then rest on them and doesn't already.
-    - A pass is *late* if it stands, and is reached by a failure that's dated after its day and was entered before the test. That failure counts even if it has since been withdrawn.
+    - A pass is *late* if it stands, and is reached by a failure that's dated after its day and was entered before the test. That failure counts whenever it was withdrawn, even if that was before the pass was recorded.
     - A valve *rests on late passes* if its latest test is a late pass, and its latest test that isn't one is recalled or failed.
 
 ## Other rules that a user would notice
