@@ -1,16 +1,16 @@
 import server/access_test { Customer }
 import server/scenarios { anonymous }
 import server/two_worlds
-import ./account { joined, signed_in }
 import ./checks { fail_gauge }
-import ./corrections { correcting, correcting_gauge, withdrawing }
-import ./gauges { add_gauge }
 import ./main { play }
-import ./people { invited }
-import ./valve_tests { Shop, recording }
-import ./valves { add_valve }
-import ./verdicts { day }
+import ./people
 import ./reviews
+import ./valve_tests { Shop }
+import ./testing/requests {
+  add_gauge, add_valve, correcting, correcting_gauge, recording, withdrawing,
+}
+import ./testing/samples { day }
+import ./testing/users { invited, joined, signed_in }
 
 // This fails if a user can see or change what's another's, or use what's only for staff. It finds
 // each export by itself, so what everyone is meant to see is listed here.

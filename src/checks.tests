@@ -1,10 +1,10 @@
 import test_tabs { BrowserTab, css }
 import server/scenarios { TestClient, becomes_true }
-import ./account { joined }
-import ./gauges { add_gauge }
 import ./main { play }
-import ./people { invited }
-import ./verdicts { day }
+import ./testing/requests { add_gauge }
+import ./testing/samples { day }
+import ./testing/screens { warns_of_good_check }
+import ./testing/users { invited, joined }
 
 // A scene starts on day 60, which is March 1, 2027.
 pub fn pass_gauge(office: TestClient, gauge_id: Str, count: Int) -> Int {
@@ -72,13 +72,6 @@ test "each gauge shows its own checks, and the dates that follow from them"
     tab.click("Gauge G-1")
     expect tab.texts(css(".checks a")) == ["Jan 10, 2027", "Nov 26, 2025"]
   })
-}
-
-pub fn warns_of_good_check(tab: BrowserTab) -> Bool {
-  tab.has_text(
-    css("form"),
-    "already has a good check on that day. If it came after the repair, record it again after this failure.",
-  )
 }
 
 test "the form warns of a good check on a failure's day, if it's that gauge's and it counts"

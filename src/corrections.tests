@@ -1,37 +1,12 @@
-import calls { ExportCall }
 import tasks
 import test_tabs { css }
-import server/scenarios { TestClient, wait }
-import ./account { joined, signed_in }
+import server/scenarios { wait }
 import ./checks { fail_gauge }
 import ./main { play }
-import ./people { invited }
+import ./people
 import ./valve_tests { Shop, open_shop }
-
-// This is for a test whose only part is named "Reading".
-pub fn correcting(number: Int, seen: Pressure, reading: Pressure) -> ExportCall<()> {
-  Server.corrections.correct(
-    number,
-    Seen.of([some(seen)]),
-    [NewReading { part: "Reading", psi: reading }],
-    "A slip",
-  )
-}
-
-// `seen` is how many times its gauge has been corrected before.
-pub fn correcting_gauge(
-  number: Int,
-  gauge_id: Str,
-  seen: Int = 0,
-  reason: Reason = "Borrowed Bo's gauge",
-) -> ExportCall<()> {
-  Server.corrections.correct_gauge(number, Seen.of(seen), gauge_id, reason)
-}
-
-// `seen` is how many times it has been corrected, in either way.
-pub fn withdrawing(number: Int, seen: Int = 0) -> ExportCall<()> {
-  Server.corrections.withdraw(number, Seen.of(seen), "Wrong valve")
-}
+import ./testing/requests { correcting, withdrawing }
+import ./testing/users { invited, joined, signed_in }
 
 test "a technician corrects their reading, and the report keeps each one"
     with scenarios, test_tabs {

@@ -1,4 +1,4 @@
-import ./verdicts { failed_on, good_on, test_on, withdrawn }
+import ./testing/samples { failed_on, good_on, test_on, withdrawn }
 
 fn of_valve(valve_id: Str, take test: Test) -> Test { Test { ..test, valve_id } }
 fn numbers(tests: [Test]) -> List<Int> { tests.map(test => test.number) }

@@ -1,41 +1,36 @@
 // Putting right the gauge on a test. Each scene starts from `one_test`, or from older data.
-import calls { ExportCall, Seen }
+import calls { Seen }
 import tasks
 import test_tabs { BrowserTab, css }
-import time
 import extra/data_table { Query }
-import server/scenarios { TestClient, kill, move_clock, start, wait }
+import server/scenarios { TestClient, kill, start, wait }
 import ../share/pressure { Pressure }
 import ../share/readings { Part, usual_parts }
 import ../share/results { Status }
-import ./account { joined, signed_in }
-import ./corrections { correcting_gauge, withdrawing }
-import ./gauges { add_gauge }
-import ./headings { expect_to_fit }
-import ./main { play, play_with }
-import ./parts { named }
-import ./people { invited }
-import ./recalls { check, date }
-import ./records { Reason }
-import ./valve_tests { NewTest, Report }
-import ./valves { ValveDetails, details_of }
 import ./checks
+import ./corrections
+import ./gauges
+import ./main { play, play_on_data, set_today }
+import ./recalls { check }
+import ./records { Reason }
 import ./retests
 import ./reviews
 import ./test_log
+import ./valve_tests { NewTest, Report }
+import ./valves { ValveDetails }
+import ./testing/requests { add_gauge, correcting_gauge, named, withdrawing }
+import ./testing/samples { date, details_of }
+import ./testing/screens { cells, expect_to_fit }
+import ./testing/users { invited, joined, signed_in }
 
 data Van { olga: TestClient, ann: TestClient, a: Text, b: Text, g: Text, h: Text, k: Text }
 
 const test_of_a = 4  // Its number follows the three checks'.
 
-fn go_to_october() {
-  move_clock(date("10-01").start_of_day() - time.date(Clock.now()).start_of_day())
-}
-
 // It's October 1. Gauges G and K had good checks on June 1, and H on June 15. Valves A and B have
 // the usual parts, and Ann tested A with G on July 1.
 fn one_test() -> Van {
-  go_to_october()
+  set_today("10-01")
   (olga, _) = invited("olga", :office)
   ids = ["A", "B"].map(serial => olga.send(Server.valves.add(ValveDetails {
     ..details_of(serial),
@@ -88,7 +83,7 @@ test "a test keeps its number, date and readings, and becomes the new gauge's"
     tab = van.ann.open_tab("/tests/{test_of_a}")
     expect tab.is_visible("Record 4, entered on Oct 1, 2026")
     expect facts(tab) == ["Jul 1, 2026", "ann", "H", "Jun 15, 2026"]
-    expect valve_tests.cells(tab, 2) == ["5.20 psi", "2.00 psi", "3.00 psi"]
+    expect cells(tab, 2) == ["5.20 psi", "2.00 psi", "3.00 psi"]
     expect changes(tab) == ["Gauge: G → H", "Oct 1, 2026 · Borrowed Bo's gauge"]
     expect tab.is_visible("Good through Jul 1, 2027.") and van.status(van.a) is :in_date
 
@@ -163,7 +158,7 @@ test "an earlier test keeps its parts, its blanks and its place" with scenarios,
 
     tab = van.ann.open_tab("/tests/{first}")
     expect tab.texts(css(".outcome strong")) == ["Fail"] and facts(tab)[2] == "H"
-    expect valve_tests.cells(tab, 2) == ["4.00 psi", "Not taken", "Not taken"]
+    expect cells(tab, 2) == ["4.00 psi", "Not taken", "Not taken"]
     expect van.status(van.b) is :in_date and van.report(first).later_test?.number == second
     expect van.next_gauge() == van.g
   })
@@ -181,26 +176,20 @@ test "a test on a retired valve can move from a retired gauge" with scenarios {
 
 // The last release with no gauge corrections wrote this, in a scene. Its test 3 is as in
 // `one_test`, but its Check 1 was corrected from 5.10 on September 15.
-const header: [u8] = embed "../test/before_gauge_corrections/state.0"
-const journal: [u8] = embed "../test/before_gauge_corrections/state.1"
-const ending: [u8] = embed "../test/before_gauge_corrections/state.end"
+const old_data = embed "../test/before_gauge_corrections/"
 
 test "an old test keeps its correction, and its gauge can be corrected" with scenarios, test_tabs {
-  play_with(
-    "UTC0",
-    [("data/state.0", header), ("data/state.1", journal), ("data/state.end", ending)],
-    () => {
-      go_to_october()
-      ann = signed_in("ann")
-      tab = ann.open_tab("/tests/3")
-      old_lines: List<Text> = ["Check 1: 5.10 psi → 5.20 psi", "Sep 15, 2026 · Misread my notes"]
-      expect changes(tab) == old_lines
+  play_on_data(old_data, () => {
+    set_today("10-01")
+    ann = signed_in("ann")
+    tab = ann.open_tab("/tests/3")
+    old_lines: List<Text> = ["Check 1: 5.10 psi → 5.20 psi", "Sep 15, 2026 · Misread my notes"]
+    expect changes(tab) == old_lines
 
-      ann.send(correcting_gauge(3, ann.send(Server.gauges.list())[1].id))
-      tab.reload()
-      expect changes(tab) == old_lines + ["Gauge: G → H", "Oct 1, 2026 · Borrowed Bo's gauge"]
-    },
-  )
+    ann.send(correcting_gauge(3, ann.send(Server.gauges.list())[1].id))
+    tab.reload()
+    expect changes(tab) == old_lines + ["Gauge: G → H", "Oct 1, 2026 · Borrowed Bo's gauge"]
+  })
 }
 
 // ## What's refused

@@ -1,13 +1,9 @@
 import test_tabs { css }
-import server/scenarios { TestClient, anonymous }
-import ./account { joined }
+import server/scenarios { anonymous }
 import ./main { play }
-import ./people { invited }
-import ./verdicts { day, failed_on, good_on }
-
-pub fn add_gauge(office: TestClient, serial: Str) -> Text {
-  office.send(Server.gauges.add(GaugeDetails { serial }))
-}
+import ./testing/requests { add_gauge }
+import ./testing/samples { day, failed_on, good_on }
+import ./testing/users { invited, joined }
 
 test "a gauge's condition follows its last check" {
   checked = good_on(10)

@@ -1,14 +1,15 @@
 // The form warns of the valves that a good check would take off the retest list.
-import random { Rng }
+import random
 import test_tabs { BrowserTab, css }
 import server/scenarios { wait }
 import ../share/pressure { Pressure }
-import ./main { play }
-import ./recalls { check, date }
-import ./summer { Summer, after_summer }
 import ./checks
-import ./valves
+import ./main { play }
+import ./recalls { check }
 import ./reviews
+import ./summer { Summer, after_summer }
+import ./valves
+import ./testing/samples { date, pick }
 
 // G has failed, and recalled A's pass of July 1 and B's of August 10. C's stands.
 fn two_to_retest() -> Summer {
@@ -85,8 +86,6 @@ test "the count follows a retest, and goes with the date or the result" with sce
 
 // The days are few, so that a test, a failure and the good check often share one.
 const days: List<Text> = ["07-01", "08-01", "09-01", "09-05", "10-01"]
-
-fn pick<T: Copy>(edit rng: Rng, choices: [T]) -> T { choices[rng.below(choices.size)] }
 
 test "whatever is saved already, the form warns of just as many valves as then leave the list" (
   seed: u64,

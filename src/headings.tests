@@ -1,11 +1,11 @@
 // The longest texts that can be typed have to fit on a phone.
-import test_tabs { BrowserTab, css }
+import test_tabs { css }
 import server/scenarios
 import ./checks { fail_gauge }
-import ./gauges { add_gauge }
 import ./main { play }
 import ./valve_tests { Shop, open_shop }
-import ./valves { add_valve }
+import ./testing/requests { add_gauge, add_valve }
+import ./testing/screens { expect_to_fit }
 
 const widest_serial: Text = "W".repeat(40)
 
@@ -14,19 +14,6 @@ fn wide_shop() -> Shop {
   shop = open_shop()
   (gauge, valve) = (add_gauge(shop.olga, widest_serial), add_valve(shop.olga, widest_serial))
   Shop { ..shop, gauge, valve }
-}
-
-pub fn expect_to_fit(tab: BrowserTab) {
-  // A table clips a cell that's too wide, so nothing around it overflows.
-  expect tab.bounding_boxes(css("h1, tbody td, tbody a")).all(box => box.x + box.width <= 390.0)
-  for part in [
-    "html",
-    "main",
-    "h1, h2, hgroup, hgroup p, .facts dd, .stats dt, label, .alert, .card, dialog[open]",
-  ] {
-    expect (tab.address(), part, tab.overflows_horizontally(css(part)))
-      == (tab.address(), part, false)
-  }
 }
 
 test "a valve, a gauge and a report show a long serial number whole" with scenarios, test_tabs {

@@ -1,12 +1,12 @@
 // No correction of a gauge brings a valve to rest on late passes.
 import tasks
 import server/scenarios
-import ./account { signed_in }
-import ./corrections { correcting_gauge }
+import ./checks
 import ./main { play }
 import ./recalls { check }
 import ./summer { Summer, after_summer }
-import ./checks
+import ./testing/requests { correcting_gauge }
+import ./testing/users { signed_in }
 
 // The test was recorded with H.
 fn expect_to_wait(shop: Summer, number: Int) {

@@ -6,19 +6,19 @@ import server/scenarios { TestClient, kill, start }
 import ../share/pressure { Pressure, Psi }
 import ../share/readings { Part, Parts }
 import ../share/results { Status, Verdict }
-import ./account { joined }
 import ./checks { fail_gauge, pass_gauge }
-import ./entries { NewReading }
-import ./gauges { add_gauge }
-import ./main { play }
-import ./people { invited }
-import ./valve_tests { NewTest }
-import ./valves { ValveDetails, add_valve }
-import ./verdicts { day }
 import ./corrections
+import ./entries { NewReading }
+import ./gauges
+import ./main { play }
 import ./overview
 import ./retests
 import ./reviews
+import ./valve_tests { NewTest }
+import ./valves { ValveDetails }
+import ./testing/requests { add_gauge, add_valve }
+import ./testing/samples { day, pick, withdrawn }
+import ./testing/users { invited, joined }
 
 // ## The model
 // Days are counted as `day` counts them, and pressures are in tenths of a psi.
@@ -207,8 +207,6 @@ fn psi(tenths: Int) -> Pressure {
 // The days are few, so that records often share one. The first four are on each side of a pass's
 // last day and of its notice, and the last is tomorrow.
 const days: List<Int> = [-306, -305, -275, -274, 59, 60, 61]
-
-fn pick<T: Copy>(edit rng: Rng, choices: [T]) -> T { choices[rng.below(choices.size)] }
 
 // Most readings pass, so that a test of four parts often does too.
 fn read_at(spot: Spot, edit rng: Rng) -> Spot {

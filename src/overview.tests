@@ -1,9 +1,11 @@
 import test_tabs { css, role }
 import server/scenarios { becomes_true }
-import ./account { joined, signed_in }
 import ./main { play }
-import ./valve_tests { cells, open_shop }
-import ./valves { add_valve, shop_with_every_status }
+import ./valve_tests { open_shop }
+import ./valves { shop_with_every_status }
+import ./testing/requests { add_valve }
+import ./testing/screens { cells }
+import ./testing/users { joined, signed_in }
 
 test "the first screen counts the valves, and lists the most urgent first"
     with scenarios, test_tabs {

@@ -2,31 +2,30 @@
 import calls { Edit, ExportCall, Seen }
 import tasks
 import test_tabs { BrowserTab, css }
-import time
-import server/scenarios { TestClient, becomes_true, move_clock, wait }
+import server/scenarios { TestClient, becomes_true, wait }
 import ../share/pressure { Pressure }
 import ../share/readings { Part, Parts, usual_parts }
 import ../share/results { Status }
-import ./account { joined }
-import ./headings { expect_to_fit }
-import ./entries { NewReading }
-import ./gauges { add_gauge }
-import ./main { play }
-import ./people { invited }
-import ./recalls { check, date, retest_first }
-import ./valve_tests { NewTest, Report, cells }
-import ./valves { ValveDetails, details_of }
+import ./checks
 import ./corrections
+import ./entries { NewReading }
+import ./main { play, set_today }
+import ./recalls { check, retest_first }
 import ./retests
 import ./reviews
-import ./checks
+import ./valve_tests { NewTest, Report }
+import ./valves { ValveDetails }
+import ./testing/requests { add_gauge, named }
+import ./testing/samples { date, details_of }
+import ./testing/screens { cells, expect_to_fit }
+import ./testing/users { invited, joined }
 
 data Yard { olga: TestClient, ann: TestClient, a: Text, b: Text, c: Text, g: Text, h: Text }
 
 // It's October 1, and gauges G and H had good checks on June 1. Valves A, B and C have a reduced
 // pressure valve's usual parts.
 fn three_valves() -> Yard {
-  move_clock(date("10-01").start_of_day() - time.date(Clock.now()).start_of_day())
+  set_today("10-01")
   (olga, _) = invited("olga", :office)
   ids = ["A", "B", "C"].map(serial => olga.send(Server.valves.add(ValveDetails {
     ..details_of(serial),
@@ -56,11 +55,6 @@ fn after_the_failure() -> Yard {
   yard = three_passes()
   expect check(yard.olga, yard.g, "09-01", error: 0.3) == failure_of_g
   yard
-}
-
-// Names each pressure after the usual part in its place.
-pub fn named(pressures: [Pressure?]) -> List<NewReading> {
-  List.filled_by(pressures.size, i => NewReading { part: usual_parts[i].name, psi: pressures[i] })
 }
 
 fn Yard.record(self, valve: Str, gauge_id: Str, on: Str, pressures: [Pressure?]) -> Int {

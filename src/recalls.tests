@@ -1,24 +1,18 @@
 // What can and can't be done to a valve once its gauge has failed. Each scene starts from `recall`.
 import test_tabs { css }
-import time
 import server/scenarios { TestClient, kill, move_clock, start }
 import ../share/pressure { Pressure }
 import ../share/results { Status, Verdict }
-import ./account { joined, signed_in }
+import ./account
 import ./checks { NewCheck }
-import ./corrections { correcting, withdrawing }
-import ./gauges { add_gauge }
-import ./main { play }
-import ./people { invited }
-import ./records { Day }
-import ./valve_tests { recording }
-import ./valves { add_valve }
+import ./gauges
+import ./main { play, set_today }
 import ./retests
-
-// A day of 2026, such as "07-01".
-pub fn date(month_and_day: Str) -> Day {
-  time.Date.parse("2026-{month_and_day}") else panic("that's a date")
-}
+import ./valve_tests
+import ./valves
+import ./testing/requests { add_gauge, add_valve, correcting, recording, withdrawing }
+import ./testing/samples { date }
+import ./testing/users { invited, joined, signed_in }
 
 fn record(by: TestClient, valve: Str, gauge_id: Str, on: Str, reading: Pressure) -> Int {
   by.send(recording(valve, gauge_id, date(on), reading))
@@ -45,7 +39,7 @@ data Recall {
 // It's October 1, and gauges G and H had good checks on June 1. Ann read 2.10 on valve A with G on
 // July 1, and G failed on September 1 by 0.30. Valve B has never been tested. Each minimum is 2.
 fn recall() -> Recall {
-  move_clock(date("10-01").start_of_day() - time.date(Clock.now()).start_of_day())
+  set_today("10-01")
   ((olga, _), ann, bo) = (invited("olga", :office), joined("ann"), joined("bo"))
   (a, b) = (add_valve(olga, "A"), add_valve(olga, "B"))
   (g, h) = (add_gauge(olga, "G"), add_gauge(olga, "H"))

@@ -6,37 +6,26 @@
 // Ann recorded the tests, and Olga is in the office. It was written in a scene, so its passwords
 // only work in one.
 import test_tabs { css }
-import time
-import server/scenarios { kill, move_clock, start }
-import ./account { signed_in }
-import ./corrections { correcting }
-import ./main { play_with }
-import ./recalls { date }
-import ./valves { details_of }
+import server/scenarios { kill, start }
+import ./main { play_on_data, set_today }
 import ./retests
 import ./valve_tests
+import ./valves
+import ./testing/requests { correcting }
+import ./testing/samples { details_of }
+import ./testing/users { signed_in }
 
-const header: [u8] = embed "../test/before_parts/state.0"
-const journal: [u8] = embed "../test/before_parts/state.1"
-const ending: [u8] = embed "../test/before_parts/state.end"
-
-fn play_on_old_data(scene: fn()) {
-  play_with(
-    "UTC0",
-    [("data/state.0", header), ("data/state.1", journal), ("data/state.end", ending)],
-    scene,
-  )
-}
+const old_data = embed "../test/before_parts/"
 
 test "an old valve has one part, with the minimum that it had" with scenarios {
-  play_on_old_data(() => {
+  play_on_data(old_data, () => {
     expect signed_in("ann").send(Server.valves.list()).map(it => it.details)
       == [details_of("D", 2.0), details_of("E", 1.5)]
   })
 }
 
 test "an old test has one part, with the minimum and the result that it had" with scenarios {
-  play_on_old_data(() => {
+  play_on_data(old_data, () => {
     ann = signed_in("ann")
     tests = [3, 5, 6, 7].map(number => ann.send(Server.valve_tests.report(number)).test)
     expect tests.map(
@@ -53,7 +42,7 @@ test "an old test has one part, with the minimum and the result that it had" wit
 
 test "an old recalled pass is on the list, locked, and has its correction on show"
     with scenarios, test_tabs {
-  play_on_old_data(() => {
+  play_on_data(old_data, () => {
     ann = signed_in("ann")
     expect ann.send(Server.retests.list()).map(it => it.test.valve) == ["D"]
     expect ann.send(correcting(3, 2.1, 3.0)) fails e and e.message.contains("can only be lowered")
@@ -70,8 +59,8 @@ test "an old recalled pass is on the list, locked, and has its correction on sho
 
 test "an old valve that's given the usual parts stays on the list until it's retested"
     with scenarios, test_tabs {
-  play_on_old_data(() => {
-    move_clock(date("10-02").start_of_day() - time.date(Clock.now()).start_of_day())
+  play_on_data(old_data, () => {
+    set_today("10-02")
     (olga, ann) = (signed_in("olga"), signed_in("ann"))
     office = olga.open_tab("/retests")
     office.click("Cafe D")

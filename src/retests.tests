@@ -3,13 +3,15 @@ import tasks
 import test_tabs { css }
 import server/scenarios { anonymous, becomes_true, kill, start }
 import ./checks { NewCheck, fail_gauge }
-import ./gauges { add_gauge }
 import ./main { play }
-import ./people { invited }
+import ./people
 import ./reviews { busy_shop }
-import ./valve_tests { Shop, cells, open_shop, recording }
-import ./valves { add_valve, details_of }
-import ./verdicts { day }
+import ./valve_tests { Shop, open_shop }
+import ./valves
+import ./testing/requests { add_gauge, add_valve, recording }
+import ./testing/samples { day, details_of }
+import ./testing/screens { cells }
+import ./testing/users { invited }
 
 test "the list has each valve once, however many failures reach it" with scenarios, test_tabs {
   play(() => {

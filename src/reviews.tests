@@ -1,13 +1,14 @@
 import test_tabs { BrowserTab, css }
 import server/scenarios { becomes_true }
-import ./checks { fail_gauge, pass_gauge, warns_of_good_check }
-import ./corrections { correcting, withdrawing }
-import ./gauges { add_gauge }
+import ./checks { fail_gauge, pass_gauge }
+import ./gauges
 import ./main { play }
-import ./valve_tests { Shop, cells, open_shop }
-import ./valves { add_valve }
-import ./verdicts { day }
 import ./retests
+import ./valve_tests { Shop, open_shop }
+import ./valves
+import ./testing/requests { add_gauge, add_valve, correcting, withdrawing }
+import ./testing/samples { day }
+import ./testing/screens { cells, warns_of_good_check }
 
 // G-1 had its last good check on January 10. If it's then found to be off by 0.3 psi:
 // - V-1 has two close passes, and V-2 has one whose margin is just the error.

@@ -1,5 +1,5 @@
 import time
-import ./verdicts { day, failed_on, test_on, withdrawn }
+import ./testing/samples { day, failed_on, test_on, withdrawn }
 
 fn listed_numbers(tests: [Test], checks: [Check]) -> List<Int> {
   retest_list(tests, checks, Set()).map(test => test.number)

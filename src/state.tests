@@ -3,8 +3,7 @@
 import ../share/pressure { Pressure }
 import ../share/readings { Part, Readings, usual }
 import ./records { Correction, GaugeDetails, ValveDetails, Withdrawal }
-import ./valves { details_of }
-import ./verdicts { day, failed_on, good_on, only_reading, test_on, withdrawn }
+import ./testing/samples { day, details_of, failed_on, good_on, only_reading, test_on, withdrawn }
 
 // Ann and Bo are technicians, Olga is in the office, and Ada is an admin.
 table role_of(user_id: Str) -> Role {

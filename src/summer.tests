@@ -1,15 +1,15 @@
 // An office with one pass from last summer, which scenes in several files start from.
-import time
-import server/scenarios { TestClient, move_clock }
+import server/scenarios { TestClient }
 import ../share/pressure { Pressure }
 import ../share/results { Status }
-import ./account { joined }
-import ./gauges { add_gauge }
-import ./people { invited }
-import ./recalls { check, date }
-import ./valve_tests { Report, recording }
-import ./valves { add_valve }
+import ./main { set_today }
+import ./recalls { check }
 import ./retests
+import ./valve_tests { Report }
+import ./valves
+import ./testing/requests { add_gauge, add_valve, recording }
+import ./testing/samples { date }
+import ./testing/users { invited, joined }
 
 pub data Summer { olga: TestClient, ann: TestClient, a: Text, b: Text, c: Text, g: Text, h: Text }
 
@@ -18,7 +18,7 @@ pub const july_pass = 3  // Its number follows the two checks'.
 // It's October 1, and gauges G and H had good checks on June 1. Valves A, B and C have one part,
 // whose minimum is 5.00. Ann read 5.20 on A with G on July 1.
 pub fn after_summer() -> Summer {
-  move_clock(date("10-01").start_of_day() - time.date(Clock.now()).start_of_day())
+  set_today("10-01")
   (olga, _) = invited("olga", :office)
   ids = ["A", "B", "C"].map(serial => add_valve(olga, serial, 5.0))
   (g, h) = (add_gauge(olga, "G"), add_gauge(olga, "H"))

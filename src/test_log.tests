@@ -2,9 +2,10 @@ import test_tabs { css }
 import server/scenarios { TestClient }
 import ./checks { fail_gauge }
 import ./main { play }
-import ./people { invited }
 import ./reviews { busy_shop }
-import ./valve_tests { Shop, cells, open_shop }
+import ./valve_tests { Shop, open_shop }
+import ./testing/screens { cells }
+import ./testing/users { invited }
 
 fn valves_found(client: TestClient, query: Query) -> List<Text> {
   client.send(Server.test_log.page(query)).rows.map(test => test.valve)

@@ -1,14 +1,15 @@
-import calls { ExportCall }
-import test_tabs { BrowserTab, css, open_blank_tab }
+import calls
+import test_tabs { css, open_blank_tab }
 import server/scenarios { TestClient, anonymous, kill, start, wait }
-import ./account { joined }
 import ./checks { fail_gauge, pass_gauge }
-import ./gauges { add_gauge }
+import ./gauges
 import ./main { play }
-import ./people { invited }
-import ./valves { add_valve, details_of }
-import ./verdicts { day }
 import ./reviews
+import ./valves
+import ./testing/requests { add_gauge, add_valve, recording }
+import ./testing/samples { day, details_of }
+import ./testing/screens { cells }
+import ./testing/users { invited, joined }
 
 // Olga is in the office, and Ann is a technician. There's a gauge G-1, and a valve V-1 whose
 // minimum is 2 psi.
@@ -18,19 +19,6 @@ pub fn open_shop() -> Shop {
   (olga, _) = invited("olga", :office)
   (gauge, valve) = (add_gauge(olga, "G-1"), add_valve(olga, "V-1"))
   Shop { olga, ann: joined("ann"), gauge, valve }
-}
-
-// This is for a valve whose only part is named "Reading".
-pub fn recording(
-  valve: Str,
-  gauge_id: Str,
-  on: Day,
-  psi: Pressure,
-  note: Note = "",
-) -> ExportCall<Int> {
-  Server.valve_tests.record(valve, NewTest { gauge_id, day: on, note }, [
-    NewReading { part: "Reading", psi },
-  ])
 }
 
 // Has Ann test a valve, which is V-1 with G-1 unless another is given.
@@ -46,10 +34,6 @@ pub fn Shop.record(
 
 pub fn Shop.verdict(self, number: Int) -> Verdict {
   @olga.send(Server.valve_tests.report(number)).test.verdict
-}
-
-pub fn cells(tab: BrowserTab, column: Int, within: Str = "main") -> List<Text> {
-  tab.texts(css("{within} tbody tr > :nth-child({column})"))
 }
 
 test "a technician records a test, and gets its report" with scenarios, test_tabs {

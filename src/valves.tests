@@ -1,29 +1,13 @@
 import test_tabs { BrowserTab, css, role }
 import server/scenarios { TestClient, anonymous, wait }
-import ../share/pressure { Pressure }
-import ../share/readings { Part }
 import ../share/valve_kinds { ValveKind }
-import ./account { joined }
 import ./checks { fail_gauge }
-import ./gauges { add_gauge }
 import ./main { play, play_in_zone }
-import ./people { invited }
-import ./valve_tests { Shop, cells, open_shop }
-
-// A valve's customer is named after it, as in "Cafe V-1". It has one part, named "Reading".
-pub fn details_of(serial: Str, minimum: Pressure = 2.0) -> ValveDetails {
-  ValveDetails {
-    serial,
-    customer: "Cafe {serial}",
-    address: "1 Mill Road",
-    kind: :reduced_pressure,
-    parts: [Part { name: "Reading", minimum }],
-  }
-}
-
-pub fn add_valve(office: TestClient, serial: Str, minimum: Pressure = 2.0) -> Text {
-  office.send(Server.valves.add(details_of(serial, minimum)))
-}
+import ./valve_tests { Shop, open_shop }
+import ./testing/requests { add_gauge, add_valve }
+import ./testing/samples { details_of }
+import ./testing/screens { cells }
+import ./testing/users { invited, joined }
 
 // The parts in the valve's form, each as its name and its minimum.
 fn typed_parts(tab: BrowserTab) -> List<Text> {

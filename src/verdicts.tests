@@ -1,47 +1,8 @@
 import time
 import ../share/pressure { Pressure }
-import ../share/readings { Reading, Readings, usual }
-import ./records { Day, Withdrawal }
-
-// Days are counted from New Year's Eve, so day 1 is January 1, 2027.
-pub fn day(count: Int) -> Day {
-  time.Date.of(2026, 12, 31)?.plus_days(count) else panic("that's a date")
-}
-
-pub const withdrawn = Withdrawal { reason: "A mistake", by_id: "olga", at: Moment.epoch() }
-
-pub fn only_reading(psi: Pressure, minimum: Pressure = 2.0) -> Readings {
-  [Reading { part: records.only_part(minimum), psi }]
-}
-
-// A test with gauge "g" of valve "v", which has one part whose minimum is 2.
-pub fn test_on(count: Int, reading: Pressure, number: Int = 50) -> Test {
-  Test {
-    number,
-    day: day(count),
-    valve_id: "v",
-    gauge_id: "g",
-    technician_id: "ann",
-    readings: only_reading(reading),
-    recorded_at: Moment.epoch(),
-  }
-}
-
-pub fn good_on(count: Int, number: Int = 1) -> Check {
-  Check {
-    number,
-    day: day(count),
-    gauge_id: "g",
-    result: :good,
-    error: 0.0,
-    recorder_id: "olga",
-    recorded_at: Moment.epoch(),
-  }
-}
-
-pub fn failed_on(count: Int, error: Pressure, number: Int = 2) -> Check {
-  Check { ..good_on(count, number), result: :failed, error }
-}
+import ../share/readings { Readings, usual }
+import ./records { Withdrawal }
+import ./testing/samples { day, failed_on, good_on, test_on, withdrawn }
 
 test "a reading at the minimum passes, and one just below it fails" {
   expect verdict(test_on(5, 2.0), []) is :passed

@@ -2,9 +2,9 @@
 import tasks
 import test_tabs { BrowserTab, css }
 import server/scenarios { wait }
-import ./corrections { correcting, correcting_gauge, withdrawing }
 import ./main { play }
 import ./summer { Summer, after_summer, july_pass }
+import ./testing/requests { correcting, correcting_gauge, withdrawing }
 
 fn open_withdrawal(shop: Summer) -> BrowserTab {
   tab = shop.olga.open_tab("/tests/{july_pass}")
