@@ -6,9 +6,7 @@ import ./main { play }
 import ./people
 import ./reviews
 import ./valve_tests { Shop }
-import ./testing/requests {
-  add_gauge, add_valve, correcting, correcting_gauge, recording, withdrawing,
-}
+import ./testing/requests { add_gauge, add_valve, correcting, correcting_gauge, recording, withdrawing }
 import ./testing/samples { day }
 import ./testing/users { invited, joined, signed_in }
 

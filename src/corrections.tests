@@ -6,6 +6,7 @@ import ./main { play }
 import ./people
 import ./valve_tests { Shop, open_shop }
 import ./testing/requests { correcting, withdrawing }
+import ./testing/samples { withdrawn }
 import ./testing/users { invited, joined, signed_in }
 
 test "a technician corrects their reading, and the report keeps each one"

@@ -5,23 +5,24 @@ import server/scenarios { wait }
 import ../share/pressure { Pressure }
 import ./checks
 import ./main { play }
-import ./recalls { check }
 import ./reviews
-import ./summer { Summer, after_summer }
 import ./valves
+import ./testing/office { Office, after_july, after_september }
 import ./testing/samples { date, pick }
 
 // G has failed, and recalled A's pass of July 1 and B's of August 10. C's stands.
-fn two_to_retest() -> Summer {
-  shop = after_summer()
-  _ = shop.fail_g()
-  _ = (shop.record(shop.b, shop.g, "08-10", 5.1), shop.record(shop.c, shop.g, "07-01", 9.0))
-  expect shop.retest_list() == ["A", "B"]
-  shop
+fn two_to_retest() -> Office {
+  office = after_september()
+  _ = (
+    office.record(office.b, office.g, "08-10", 5.1),
+    office.record(office.c, office.g, "07-01", 9.0),
+  )
+  expect office.retest_list() == ["A", "B"]
+  office
 }
 
-fn open_good_check(shop: Summer, gauge: Str) -> BrowserTab {
-  tab = shop.olga.open_tab("/gauges/{gauge}")
+fn open_good_check(office: Office, gauge: Str) -> BrowserTab {
+  tab = office.olga.open_tab("/gauges/{gauge}")
   tab.click("Record a check")
   tab.click("Good")
   tab
@@ -44,34 +45,34 @@ fn warning_of(valves: Str) -> List<Text> {
 test "the form counts the valves that a good check would clear, and still saves it"
     with scenarios, test_tabs {
   play(() => {
-    shop = two_to_retest()
-    expect warnings_for(open_good_check(shop, shop.h), "08-11") == []
+    office = two_to_retest()
+    expect warnings_for(open_good_check(office, office.h), "08-11") == []
 
-    tab = open_good_check(shop, shop.g)
+    tab = open_good_check(office, office.g)
     for day in ["07-02", "08-10"] { expect warnings_for(tab, day) == warning_of("1 valve") }
     expect warnings_for(tab, "08-11") == warning_of("2 valves")
     for day in ["07-01", "09-01", "09-05"] { expect warnings_for(tab, day) == [] }
 
     expect warnings_for(tab, "08-05") == warning_of("1 valve")
     tab.click("Record check")
-    expect shop.retest_list() == ["B"]
+    expect office.retest_list() == ["B"]
   })
 }
 
 test "only the office is given the count" with scenarios {
   play(() => {
-    shop = two_to_retest()
-    expect shop.ann.send(Server.reviews.preview_good(shop.g, date("08-11"))) fails e
+    office = two_to_retest()
+    expect office.ann.send(Server.reviews.preview_good(office.g, date("08-11"))) fails e
       and e.kind is :forbidden
   })
 }
 
 test "the count follows a retest, and goes with the date or the result" with scenarios, test_tabs {
   play(() => {
-    shop = two_to_retest()
-    tab = open_good_check(shop, shop.g)
+    office = two_to_retest()
+    tab = open_good_check(office, office.g)
     expect warnings_for(tab, "08-11") == warning_of("2 valves")
-    _ = shop.record(shop.b, shop.h, "10-01", 9.0)
+    _ = office.record(office.b, office.h, "10-01", 9.0)
     wait(5s)
     expect warnings(tab) == warning_of("1 valve")
 
@@ -92,12 +93,12 @@ test "whatever is saved already, the form warns of just as many valves as then l
 ) with scenarios, test_tabs {
   set_time_limit(5m)
   play(() => {
-    shop = after_summer()
+    office = after_july()
     var rng = random.new(seed)
     (valves, gauges) =
-      ([copy shop.a, copy shop.b, copy shop.c], [copy shop.g, copy shop.g, copy shop.h])
+      ([copy office.a, copy office.b, copy office.c], [copy office.g, copy office.g, copy office.h])
     for _ in 0..5 {
-      _ = shop.record(
+      _ = office.record(
         pick(edit rng, valves),
         pick(edit rng, gauges),
         pick(edit rng, days),
@@ -107,18 +108,18 @@ test "whatever is saved already, the form warns of just as many valves as then l
 
     for _ in 0..3 {
       error: Pressure = pick(edit rng, [0.1, 0.3, 0.3])
-      failure = check(shop.olga, pick(edit rng, gauges), pick(edit rng, days), error: error)
+      failure = office.check(pick(edit rng, gauges), pick(edit rng, days), error: error)
       if rng.below(5) == 0 {
-        shop.olga.send(Server.checks.withdraw(failure, "Wrong gauge"))
+        office.olga.send(Server.checks.withdraw(failure, "Wrong gauge"))
       }
     }
 
-    shop.olga.send(Server.valves.set_retired(shop.c, rng.below(3) == 0))
+    office.olga.send(Server.valves.set_retired(office.c, rng.below(3) == 0))
     for _ in 0..3 {
-      (before, tab) = (shop.retest_list(), open_good_check(shop, pick(edit rng, gauges)))
+      (before, tab) = (office.retest_list(), open_good_check(office, pick(edit rng, gauges)))
       shown = warnings_for(tab, pick(edit rng, days))
       tab.click("Record check")
-      after = shop.retest_list()
+      after = office.retest_list()
       left = before.count(valve => not after.has(valve))
       expect shown == if left == 0 { [] } else { warning_of(left.with_noun("valve", "valves")) }
     }

@@ -3,13 +3,15 @@ import calls { ExportCall, Seen }
 import server/scenarios { TestClient }
 import ../../share/pressure { Pressure }
 import ../../share/readings { usual_parts }
+import ../../share/results { CheckResult }
+import ../checks { NewCheck }
 import ../corrections
 import ../entries { NewReading }
 import ../gauges
 import ../records { Day, GaugeDetails, Note, Reason }
 import ../valve_tests { NewTest }
 import ../valves
-import ./samples { details_of }
+import ./samples { date, details_of }
 
 pub fn add_gauge(office: TestClient, serial: Str) -> Text {
   office.send(Server.gauges.add(GaugeDetails { serial }))
@@ -17,6 +19,12 @@ pub fn add_gauge(office: TestClient, serial: Str) -> Text {
 
 pub fn add_valve(office: TestClient, serial: Str, minimum: Pressure = 2.0) -> Text {
   office.send(Server.valves.add(details_of(serial, minimum)))
+}
+
+// The check is a good one unless it has an error.
+pub fn checking(gauge_id: Str, on: Str, error: Pressure? = none) -> ExportCall<Int> {
+  result: CheckResult = if error is none { :good } else { :failed }
+  Server.checks.record(gauge_id, NewCheck { day: date(on), result, error })
 }
 
 // This is for a valve whose only part is named "Reading".
