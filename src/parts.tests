@@ -1,41 +1,24 @@
-// Valves that are tested in several places. Each scene starts from `three_valves`.
-import calls { Edit, ExportCall, Seen }
+// Valves that are tested in several places. In each scene, they have a reduced pressure valve's
+// usual parts.
+import calls { Seen }
 import tasks
 import test_tabs { BrowserTab, css }
-import server/scenarios { TestClient, becomes_true, wait }
-import ../share/pressure { Pressure }
+import server/scenarios { becomes_true, wait }
 import ../share/readings { Part, Parts, usual_parts }
-import ../share/results { Status }
 import ./checks
 import ./corrections
 import ./entries { NewReading }
-import ./main { play, set_today }
-import ./recalls { check, retest_first }
+import ./main { play }
+import ./recalls { retest_first }
 import ./retests
 import ./reviews
-import ./valve_tests { NewTest, Report }
-import ./valves { ValveDetails }
-import ./testing/requests { add_gauge, named }
-import ./testing/samples { date, details_of }
+import ./valve_tests { NewTest }
+import ./valves
+import ./testing/office { Office, after_june }
+import ./testing/requests { named }
+import ./testing/samples { date }
 import ./testing/screens { cells, expect_to_fit }
-import ./testing/users { invited, joined }
-
-data Yard { olga: TestClient, ann: TestClient, a: Text, b: Text, c: Text, g: Text, h: Text }
-
-// It's October 1, and gauges G and H had good checks on June 1. Valves A, B and C have a reduced
-// pressure valve's usual parts.
-fn three_valves() -> Yard {
-  set_today("10-01")
-  (olga, _) = invited("olga", :office)
-  ids = ["A", "B", "C"].map(serial => olga.send(Server.valves.add(ValveDetails {
-    ..details_of(serial),
-    parts: usual_parts,
-  })))
-
-  (g, h) = (add_gauge(olga, "G"), add_gauge(olga, "H"))
-  _ = (check(olga, g, "06-01"), check(olga, h, "06-01"))
-  Yard { olga, ann: joined("ann"), a: ids[0], b: ids[1], c: ids[2], g, h }
-}
+import ./testing/users { joined }
 
 // These are the records' numbers.
 const test_of_a = 3
@@ -43,50 +26,23 @@ const test_of_b = 4
 const test_of_c = 5
 const failure_of_g = 6
 
-fn three_passes() -> Yard {
-  yard = three_valves()
-  expect yard.record(yard.a, yard.g, "07-01", [5.3, 2.0, 3.0]) == test_of_a
-  expect yard.record(yard.b, yard.g, "07-01", [5.31, 1.31, 2.31]) == test_of_b
-  expect yard.record(yard.c, yard.g, "07-01", [8.0, 1.2, 2.1]) == test_of_c
-  yard
+fn three_passes() -> Office {
+  office = after_june(usual_parts)
+  expect office.record_parts(office.a, office.g, "07-01", [5.3, 2.0, 3.0]) == test_of_a
+  expect office.record_parts(office.b, office.g, "07-01", [5.31, 1.31, 2.31]) == test_of_b
+  expect office.record_parts(office.c, office.g, "07-01", [8.0, 1.2, 2.1]) == test_of_c
+  office
 }
 
-fn after_the_failure() -> Yard {
-  yard = three_passes()
-  expect check(yard.olga, yard.g, "09-01", error: 0.3) == failure_of_g
-  yard
-}
-
-fn Yard.record(self, valve: Str, gauge_id: Str, on: Str, pressures: [Pressure?]) -> Int {
-  @ann.send(Server.valve_tests.record(valve, NewTest { gauge_id, day: date(on) }, named(pressures)))
-}
-
-fn Yard.report(self, number: Int) -> Report { @olga.send(Server.valve_tests.report(number)) }
-
-fn Yard.pressures(self, number: Int) -> List<Pressure?> {
-  readings.pressures(@report(number).readings)
-}
-
-fn Yard.correcting(self, number: Int, pressures: [Pressure?]) -> ExportCall<()> {
-  Server.corrections.correct(number, Seen.of(@pressures(number)), named(pressures), "A slip")
-}
-
-fn Yard.setting_parts(self, valve: Str, parts: Parts) -> ExportCall<ValveDetails> {
-  details = @olga.send(Server.valves.one(valve)).details
-  Server.valves.update(valve, Edit.of(details, ValveDetails { ..details, parts }))
-}
-
-fn Yard.set_parts(self, valve: Str, parts: Parts) { _ = @olga.send(@setting_parts(valve, parts)) }
-
-fn Yard.status(self, valve: Str) -> Status { @olga.send(Server.valves.one(valve)).status }
-
-fn Yard.retest_list(self) -> List<Text> {
-  @olga.send(Server.retests.list()).map(it => it.test.valve)
+fn after_the_failure() -> Office {
+  office = three_passes()
+  expect office.fail_g() == failure_of_g
+  office
 }
 
 // A test's result, its margin and the part with its closest reading.
-fn Yard.summary(self, number: Int) -> Text {
-  test = @report(number).test
+fn summary(office: Office, number: Int) -> Text {
+  test = office.report(number).test
   "{test.verdict.label} {test.margin} {test.part}"
 }
 
@@ -94,39 +50,39 @@ fn Yard.summary(self, number: Int) -> Text {
 
 test "a test passes only if every reading meets its minimum" with scenarios {
   play(() => {
-    yard = three_valves()
-    expect yard.summary(yard.record(yard.a, yard.g, "07-01", [5.0, 1.0, 2.0]))
+    office = after_june(usual_parts)
+    expect summary(office, office.record_parts(office.a, office.g, "07-01", [5.0, 1.0, 2.0]))
       == "Pass 0.00 Check 1"
-    expect yard.summary(yard.record(yard.b, yard.g, "07-01", [9.0, 0.99, 4.0]))
+    expect summary(office, office.record_parts(office.b, office.g, "07-01", [9.0, 0.99, 4.0]))
       == "Fail -0.01 Check 2"
   })
 }
 
 test "a failure recalls a pass by its closest reading, and counts tests and valves" with scenarios {
   play(() => {
-    yard = three_passes()
-    impact = yard.olga.send(Server.reviews.preview(yard.g, date("09-01"), 0.3))
+    office = three_passes()
+    impact = office.olga.send(Server.reviews.preview(office.g, date("09-01"), 0.3))
     expect impact.tests == 3 and impact.valves_to_retest == 2
-    _ = check(yard.olga, yard.g, "09-01", error: 0.3)
-    expect yard.summary(test_of_b) == "Pass stands 0.31 Check 1"
-    expect yard.retest_list() == ["A", "C"]
+    _ = office.fail_g()
+    expect summary(office, test_of_b) == "Pass stands 0.31 Check 1"
+    expect office.retest_list() == ["A", "C"]
   })
 }
 
 test "late passes and gauges that are out of use go by the whole test" with scenarios {
   play(() => {
-    yard = after_the_failure()
-    expect yard.record(yard.a, yard.g, "08-01", [9.0, 3.0, 4.0]) fails e
+    office = after_the_failure()
+    expect office.record_parts(office.a, office.g, "08-01", [9.0, 3.0, 4.0]) fails e
       and e.message == retest_first
-    expect yard.record(yard.b, yard.g, "09-02", [9.0, 3.0, 4.0]) fails e
+    expect office.record_parts(office.b, office.g, "09-02", [9.0, 3.0, 4.0]) fails e
       and e.message.contains("had failed its check")
 
-    number = yard.record(yard.b, yard.g, "09-02", [9.0, 0.5, none])
-    expect yard.status(yard.b) is :failed
-    expect yard.ann.send(yard.correcting(number, [9.0, 0.5, each(4.0, 0.0)])) fails e
+    number = office.record_parts(office.b, office.g, "09-02", [9.0, 0.5, none])
+    expect office.status(office.b) is :failed
+    expect office.ann.send(office.correcting_parts(number, [9.0, 0.5, each(4.0, 0.0)])) fails e
       and e.message.contains("no blank can be filled")
-    _ = yard.record(yard.a, yard.g, "08-01", [9.0, 3.0, 1.99])
-    expect yard.status(yard.a) is :failed
+    _ = office.record_parts(office.a, office.g, "08-01", [9.0, 3.0, 1.99])
+    expect office.status(office.a) is :failed
   })
 }
 
@@ -134,33 +90,33 @@ test "late passes and gauges that are out of use go by the whole test" with scen
 
 test "no reading of a locked test can be raised, even while another is lowered" with scenarios {
   play(() => {
-    yard = after_the_failure()
-    raising = yard.correcting(test_of_a, [each(5.3, 5.2), 2.5, 3.0])
-    expect yard.ann.send(raising) fails e and e.message.contains("can only be lowered")
-    expect joined("bo").send(yard.correcting(test_of_a, [5.2, 1.9, 2.9])) fails e
+    office = after_the_failure()
+    raising = office.correcting_parts(test_of_a, [each(5.3, 5.2), 2.5, 3.0])
+    expect office.ann.send(raising) fails e and e.message.contains("can only be lowered")
+    expect joined("bo").send(office.correcting_parts(test_of_a, [5.2, 1.9, 2.9])) fails e
       and e.kind is :forbidden
-    expect yard.pressures(test_of_a) == [some(5.3), some(2.0), some(3.0)]
-    expect yard.report(test_of_a).corrections.is_empty()
+    expect office.pressures(test_of_a) == [some(5.3), some(2.0), some(3.0)]
+    expect office.report(test_of_a).corrections.is_empty()
 
-    yard.ann.send(yard.correcting(test_of_b, [5.31, 1.31, 2.3]))
-    expect yard.retest_list() == ["A", "B", "C"]
-    yard.olga.send(Server.checks.withdraw(failure_of_g, "Wrong gauge"))
-    expect yard.retest_list().is_empty()
-    expect yard.ann.send(raising) fails e and e.message.contains("can only be lowered")
+    office.ann.send(office.correcting_parts(test_of_b, [5.31, 1.31, 2.3]))
+    expect office.retest_list() == ["A", "B", "C"]
+    office.olga.send(Server.checks.withdraw(failure_of_g, "Wrong gauge"))
+    expect office.retest_list().is_empty()
+    expect office.ann.send(raising) fails e and e.message.contains("can only be lowered")
   })
 }
 
 test "only a failed test has blanks, and one correction fills them" with scenarios, test_tabs {
   play(() => {
-    yard = three_valves()
-    expect yard.record(yard.a, yard.h, "07-01", [6.0, none, 3.0]) fails e
+    office = after_june(usual_parts)
+    expect office.record_parts(office.a, office.h, "07-01", [6.0, none, 3.0]) fails e
       and e.message.starts_with("Enter a reading for Check 2.")
-    expect yard.record(yard.a, yard.h, "07-01", [none, none, none]) fails e
+    expect office.record_parts(office.a, office.h, "07-01", [none, none, none]) fails e
       and e.message.starts_with("Enter a reading for Check 1, Check 2, Relief valve.")
-    number = yard.record(yard.a, yard.h, "07-01", [4.0, none, none])
-    expect yard.status(yard.a) is :failed
+    number = office.record_parts(office.a, office.h, "07-01", [4.0, none, none])
+    expect office.status(office.a) is :failed
 
-    tab = yard.ann.open_tab("/tests/{number}")
+    tab = office.ann.open_tab("/tests/{number}")
     tab.click("Correct the readings")
     tab.type("Check 1 (psi)", "6.00")
     tab.type("Reason", "Wrong line of my notes")
@@ -169,10 +125,10 @@ test "only a failed test has blanks, and one correction fills them" with scenari
     tab.type("Check 2 (psi)", "1.50")
     tab.type("Relief valve (psi)", "2.50")
     tab.click("Save correction")
-    expect yard.status(yard.a) is :in_date and yard.summary(number) == "Pass 0.50 Check 2"
+    expect office.status(office.a) is :in_date and summary(office, number) == "Pass 0.50 Check 2"
 
     // This is refused even though the test would then have a failing reading.
-    expect yard.ann.send(yard.correcting(number, [each(6.0, 4.0), 1.5, none])) fails e
+    expect office.ann.send(office.correcting_parts(number, [each(6.0, 4.0), 1.5, none])) fails e
       and e.message == "A correction can't blank a reading."
     tab.click("Correct the readings")
     tab.type("Relief valve (psi)", "2.60")
@@ -191,10 +147,10 @@ test "only a failed test has blanks, and one correction fills them" with scenari
 
 test "a correction doesn't undo another to a reading that isn't the closest" with scenarios {
   play(() => {
-    yard = three_passes()
-    behind = yard.correcting(test_of_a, [5.4, 2.0, 3.0])
-    yard.ann.send(yard.correcting(test_of_a, [5.3, 2.0, 2.9]))
-    expect yard.ann.send(behind) fails e and e.code == "changed_elsewhere"
+    office = three_passes()
+    behind = office.correcting_parts(test_of_a, [5.4, 2.0, 3.0])
+    office.ann.send(office.correcting_parts(test_of_a, [5.3, 2.0, 2.9]))
+    expect office.ann.send(behind) fails e and e.code == "changed_elsewhere"
   })
 }
 
@@ -205,8 +161,8 @@ const bypass = Part { name: "Bypass", minimum: 1.0 }
 fn with_bypass() -> Parts { [usual_parts[1], usual_parts[0], usual_parts[2], bypass] }
 
 // Has Ann fill in A's form, with H for today, without saving it.
-fn Yard.type_test(self) -> BrowserTab {
-  tab = @ann.open_tab("/valves/{@a}/record")
+fn type_test(office: Office) -> BrowserTab {
+  tab = office.ann.open_tab("/valves/{office.a}/record")
   tab.type("Check 1 (psi)", "6.00")
   tab.type("Check 2 (psi)", "1.50")
   tab.type("Relief valve (psi)", "2.50")
@@ -214,18 +170,18 @@ fn Yard.type_test(self) -> BrowserTab {
   tab
 }
 
-fn Yard.saved_readings(self, number: Int) -> List<Text> {
-  @report(number).readings.map(it => "{it.part.name} {it.psi else 0} of {it.part.minimum}")
+fn saved_readings(office: Office, number: Int) -> List<Text> {
+  office.report(number).readings.map(it => "{it.part.name} {it.psi else 0} of {it.part.minimum}")
 }
 
 test "what was typed stays with its part when the office changes the parts"
     with scenarios, test_tabs {
   play(() => {
-    yard = three_valves()
-    tab = yard.type_test()
+    office = after_june(usual_parts)
+    tab = type_test(office)
     expect tab.texts(css(".hint"))
       == ["1.00", "0.50", "0.50"].map(it => "Passes, with a margin of {it} psi.")
-    yard.set_parts(yard.a, with_bypass())
+    office.set_parts(office.a, with_bypass())
 
     // She may save before her page has heard of the change, or after it has, or reload first.
     step = each(0..3)
@@ -236,8 +192,8 @@ test "what was typed stays with its part when the office changes the parts"
     expect becomes_true(15s, () => tab.is_visible("Bypass (psi)"))
     tab.type("Bypass (psi)", "1.40")
     tab.click("Record test")
-    expect yard.summary(3) == "Pass 0.40 Bypass"
-    expect yard.saved_readings(3) == [
+    expect summary(office, 3) == "Pass 0.40 Bypass"
+    expect saved_readings(office, 3) == [
       "Check 2 1.50 of 1.00",
       "Check 1 6.00 of 5.00",
       "Relief valve 2.50 of 2.00",
@@ -249,9 +205,9 @@ test "what was typed stays with its part when the office changes the parts"
 test "a reading waits for its own part, and isn't given to one that takes its place"
     with scenarios, test_tabs {
   play(() => {
-    yard = three_valves()
-    tab = yard.type_test()
-    yard.set_parts(yard.a, [bypass, Part { name: " CHECK 2", minimum: 1.6 }, usual_parts[2]])
+    office = after_june(usual_parts)
+    tab = type_test(office)
+    office.set_parts(office.a, [bypass, Part { name: " CHECK 2", minimum: 1.6 }, usual_parts[2]])
     expect becomes_true(
       15s,
       () => tab.is_visible(
@@ -263,59 +219,59 @@ test "a reading waits for its own part, and isn't given to one that takes its pl
 
     is_put_back = each(false, true)
     if is_put_back {
-      yard.set_parts(yard.a, usual_parts)
+      office.set_parts(office.a, usual_parts)
       expect becomes_true(15s, () => tab.is_visible("Check 1 (psi)"))
     }
 
     tab.click("Record test")
-    expect yard.pressures(3) == [if is_put_back { some(6.0) } else { none }, some(1.5), some(2.5)]
+    expect office.pressures(3) == [if is_put_back { some(6.0) } else { none }, some(1.5), some(2.5)]
   })
 }
 
 test "an unreadable reading stops the form, and isn't taken for a blank" with scenarios, test_tabs {
   play(() => {
-    yard = three_valves()
-    (tab, slip) = (yard.type_test(), each("6.0x", "600"))
+    office = after_june(usual_parts)
+    (tab, slip) = (type_test(office), each("6.0x", "600"))
     tab.type("Check 1 (psi)", slip)
-    yard.set_parts(yard.a, with_bypass())
+    office.set_parts(office.a, with_bypass())
     expect becomes_true(15s, () => tab.is_visible("Bypass (psi)"))
     tab.type("Bypass (psi)", "0.5")
     expect tab.value("Check 1 (psi)") == slip
       and tab.is_visible("This part passes at 5.00 psi or more.")
     tab.click("Record test")
-    expect tab.count(css(".field-error")) == 1 and yard.status(yard.a) is :untested
+    expect tab.count(css(".field-error")) == 1 and office.status(office.a) is :untested
   })
 }
 
 test "a test that's sent with a part that has gone, or with one twice, is refused" with scenarios {
   play(() => {
-    yard = three_valves()
-    yard.set_parts(yard.a, [usual_parts[1], usual_parts[2]])
-    expect yard.record(yard.a, yard.h, "07-01", [4.0, 1.5, 2.5]) fails e
+    office = after_june(usual_parts)
+    office.set_parts(office.a, [usual_parts[1], usual_parts[2]])
+    expect office.record_parts(office.a, office.h, "07-01", [4.0, 1.5, 2.5]) fails e
       and e.message.starts_with("The office has changed this valve's parts.")
 
     twice = named([6.0, 1.5, 2.5]) + [NewReading { part: "check 1", psi: 4.0 }]
-    expect yard.ann.send(
-      Server.valve_tests.record(yard.b, NewTest { gauge_id: yard.h, day: date("07-01") }, twice)
+    expect office.ann.send(
+      Server.valve_tests.record(office.b, NewTest { gauge_id: office.h, day: date("07-01") }, twice)
     ) fails e and e.kind is :invalid
   })
 }
 
 test "tests that are sent just as the parts change keep each reading with its part" with scenarios {
   play(() => {
-    yard = three_valves()
-    change = yard.setting_parts(yard.a, with_bypass())
-    entry = NewTest { gauge_id: yard.h, day: date("07-01") }
-    call = Server.valve_tests.record(yard.a, entry, named([6.0, 0.5, 2.5]))
+    office = after_june(usual_parts)
+    change = office.setting_parts(office.a, with_bypass())
+    entry = NewTest { gauge_id: office.h, day: date("07-01") }
+    call = Server.valve_tests.record(office.a, entry, named([6.0, 0.5, 2.5]))
     replies = tasks.map_index(5, i => if i == 2 {
-      yard.olga.post_call(change)
+      office.olga.post_call(change)
     } else {
-      yard.ann.post_call(call)
+      office.ann.post_call(call)
     })
 
     expect replies.all(it => it.status() == 200)
     for number in 3..7 {
-      expect yard.saved_readings(number)[..3].sorted()
+      expect saved_readings(office, number)[..3].sorted()
         == ["Check 1 6.00 of 5.00", "Check 2 0.50 of 1.00", "Relief valve 2.50 of 2.00"]
     }
   })
@@ -323,35 +279,39 @@ test "tests that are sent just as the parts change keep each reading with its pa
 
 test "changing a valve's parts changes no saved test, and only the office may" with scenarios {
   play(() => {
-    yard = after_the_failure()
-    removal = yard.setting_parts(yard.a, [usual_parts[1], usual_parts[2]])
-    expect yard.ann.send(removal) fails e and e.kind is :forbidden
-    _ = yard.olga.send(removal)
-    yard.set_parts(yard.c, [Part { name: "Relief valve", minimum: 0.0 }])
-    expect yard.retest_list() == ["A", "C"]
-    expect yard.saved_readings(test_of_a)
+    office = after_the_failure()
+    removal = office.setting_parts(office.a, [usual_parts[1], usual_parts[2]])
+    expect office.ann.send(removal) fails e and e.kind is :forbidden
+    _ = office.olga.send(removal)
+    office.set_parts(office.c, [Part { name: "Relief valve", minimum: 0.0 }])
+    expect office.retest_list() == ["A", "C"]
+    expect saved_readings(office, test_of_a)
       == ["Check 1 5.30 of 5.00", "Check 2 2.00 of 1.00", "Relief valve 3.00 of 2.00"]
 
     // A correction goes by the test's own parts.
-    yard.ann.send(yard.correcting(test_of_a, [4.9, 2.0, 3.0]))
-    expect yard.summary(test_of_a) == "Fail -0.10 Check 1"
+    office.ann.send(office.correcting_parts(test_of_a, [4.9, 2.0, 3.0]))
+    expect summary(office, test_of_a) == "Fail -0.10 Check 1"
   })
 }
 
 test "a valve's screen warns of each of today's parts that its pass doesn't vouch for"
     with scenarios, test_tabs {
   play(() => {
-    yard = after_the_failure()
-    tab = yard.ann.open_tab("/valves/{yard.b}")
+    office = after_the_failure()
+    tab = office.ann.open_tab("/valves/{office.b}")
     expect tab.count(css(".gap")) == 0
 
-    yard.set_parts(yard.b, [Part { name: "Check 1", minimum: 6.0 }, usual_parts[1], usual_parts[2]])
+    office.set_parts(office.b, [
+      Part { name: "Check 1", minimum: 6.0 },
+      usual_parts[1],
+      usual_parts[2],
+    ])
     tab.reload()
     expect tab.texts(css(".gap"))
       == ["Check 1 read 5.31 psi in the latest test, which is below today's minimum of 6.00 psi."]
-    expect tab.is_visible("In date") and yard.summary(test_of_b) == "Pass stands 0.31 Check 1"
+    expect tab.is_visible("In date") and summary(office, test_of_b) == "Pass stands 0.31 Check 1"
 
-    yard.set_parts(yard.b, [
+    office.set_parts(office.b, [
       Part { name: " relief VALVE", minimum: 2.31 },
       bypass,
       Part { name: "Check 2", minimum: 1.32 },
@@ -366,14 +326,14 @@ test "a valve's screen warns of each of today's parts that its pass doesn't vouc
 
 test "a valve that's untested, failed or recalled has no warning about its parts" with scenarios {
   play(() => {
-    yard = three_valves()
-    _ = yard.record(yard.a, yard.g, "07-01", [5.3, 2.0, 3.0])
-    _ = yard.record(yard.b, yard.h, "07-01", [9.0, 3.0, 4.0])
-    _ = yard.record(yard.b, yard.h, "07-02", [4.0, none, none])
-    _ = check(yard.olga, yard.g, "09-01", error: 0.3)
-    for valve in [copy yard.a, copy yard.b, copy yard.c] {
-      yard.set_parts(valve, with_bypass())
-      expect yard.ann.send(Server.valves.gaps(valve)).is_empty()
+    office = after_june(usual_parts)
+    _ = office.record_parts(office.a, office.g, "07-01", [5.3, 2.0, 3.0])
+    _ = office.record_parts(office.b, office.h, "07-01", [9.0, 3.0, 4.0])
+    _ = office.record_parts(office.b, office.h, "07-02", [4.0, none, none])
+    _ = office.fail_g()
+    for valve in [copy office.a, copy office.b, copy office.c] {
+      office.set_parts(valve, with_bypass())
+      expect office.ann.send(Server.valves.gaps(valve)).is_empty()
     }
   })
 }
@@ -381,8 +341,8 @@ test "a valve that's untested, failed or recalled has no warning about its parts
 // ## What's shown
 
 // The report's rows, each as its part, reading, minimum, margin and mark.
-fn Yard.report_rows(self, number: Int) -> List<Text> {
-  tab = @ann.open_tab("/tests/{number}")
+fn report_rows(office: Office, number: Int) -> List<Text> {
+  tab = office.ann.open_tab("/tests/{number}")
   columns = [1, 2, 3, 4, 5].map(n => cells(tab, n, within: "#readings"))
   List.filled_by(
     columns[0].size,
@@ -392,16 +352,17 @@ fn Yard.report_rows(self, number: Int) -> List<Text> {
 
 test "a report lists every part, and marks each that failed" with scenarios, test_tabs {
   play(() => {
-    yard = three_valves()
-    expect yard.report_rows(yard.record(yard.b, yard.g, "07-01", [9.0, 0.99, 4.0])) == [
-      "Check 1, 9.00 psi, 5.00 psi, +4.00 psi",
-      "Check 2, 0.99 psi, 1.00 psi, −0.01 psi, Failed",
-      "Relief valve, 4.00 psi, 2.00 psi, +2.00 psi",
-    ]
+    office = after_june(usual_parts)
+    expect report_rows(office, office.record_parts(office.b, office.g, "07-01", [9.0, 0.99, 4.0]))
+      == [
+        "Check 1, 9.00 psi, 5.00 psi, +4.00 psi",
+        "Check 2, 0.99 psi, 1.00 psi, −0.01 psi, Failed",
+        "Relief valve, 4.00 psi, 2.00 psi, +2.00 psi",
+      ]
 
-    stopped = yard.record(yard.a, yard.g, "07-01", [5.0, 0.5, none])
-    _ = check(yard.olga, yard.g, "09-01", error: 0.3)
-    expect yard.report_rows(stopped) == [
+    stopped = office.record_parts(office.a, office.g, "07-01", [5.0, 0.5, none])
+    _ = office.fail_g()
+    expect report_rows(office, stopped) == [
       "Check 1, 5.00 psi, 5.00 psi, +0.00 psi, Too close",
       "Check 2, 0.50 psi, 1.00 psi, −0.50 psi, Failed",
       "Relief valve, Not taken, 2.00 psi, —",
@@ -412,26 +373,28 @@ test "a report lists every part, and marks each that failed" with scenarios, tes
 test "a report marks each part that's too close for the error, whatever the parts are today"
     with scenarios, test_tabs {
   play(() => {
-    yard = after_the_failure()
-    yard.set_parts(yard.a, [usual_parts[1], usual_parts[2]])
-    expect yard.report_rows(test_of_a) == [
+    office = after_the_failure()
+    office.set_parts(office.a, [usual_parts[1], usual_parts[2]])
+    expect report_rows(office, test_of_a) == [
       "Check 1, 5.30 psi, 5.00 psi, +0.30 psi, Too close",
       "Check 2, 2.00 psi, 1.00 psi, +1.00 psi",
       "Relief valve, 3.00 psi, 2.00 psi, +1.00 psi",
     ]
-    expect yard.report_rows(test_of_b).map(it => it.ends_with("+0.31 psi")) == [true, true, true]
-    expect yard.report_rows(test_of_c).map(it => it.ends_with("Too close")) == [false, true, true]
+    expect report_rows(office, test_of_b).map(it => it.ends_with("+0.31 psi")) == [true, true, true]
+    expect report_rows(office, test_of_c).map(it => it.ends_with("Too close"))
+      == [false, true, true]
 
-    yard.olga.send(Server.corrections.withdraw(test_of_c, Seen.of(0), "Wrong valve"))
-    expect yard.report_rows(test_of_c).map(it => it.ends_with("Too close")) == [false, false, false]
+    office.olga.send(Server.corrections.withdraw(test_of_c, Seen.of(0), "Wrong valve"))
+    expect report_rows(office, test_of_c).map(it => it.ends_with("Too close"))
+      == [false, false, false]
   })
 }
 
 test "the tables, the chart and the retest list use the closest reading, and name its part"
     with scenarios, test_tabs {
   play(() => {
-    yard = after_the_failure()
-    tab = yard.ann.open_tab("/tests?sort=reading")
+    office = after_the_failure()
+    tab = office.ann.open_tab("/tests?sort=reading")
     expect tab.texts(css(".closest > *"))
       == ["2.10", "Relief valve", "5.30", "Check 1", "5.31", "Check 1"]
     tab.visit("/tests?sort=-margin")
@@ -462,9 +425,9 @@ test "the spreadsheet has the closest reading, and ends with its part" with scen
 test "a part's name of 40 W's is shown whole, on a phone and on a desk" with scenarios, test_tabs {
   set_time_limit(2m)
   play(() => {
-    (yard, name) = (three_valves(), "W".repeat(40))
-    yard.set_parts(yard.a, [usual_parts[0], Part { name, minimum: 1.0 }])
-    tab = yard.ann.open_tab("/valves/{yard.a}/record")
+    (office, name) = (after_june(usual_parts), "W".repeat(40))
+    office.set_parts(office.a, [usual_parts[0], Part { name, minimum: 1.0 }])
+    tab = office.ann.open_tab("/valves/{office.a}/record")
     tab.resize(390, 800)
     tab.type("Check 1 (psi)", "6")
     tab.type("Gauge", "G")
@@ -480,13 +443,13 @@ test "a part's name of 40 W's is shown whole, on a phone and on a desk" with sce
     tab.type("Reason", "A slip")
     tab.click("Save correction")
 
-    yard.set_parts(yard.a, [Part { name, minimum: 2.0 }])
-    tab.visit("/valves/{yard.a}")
+    office.set_parts(office.a, [Part { name, minimum: 2.0 }])
+    tab.visit("/valves/{office.a}")
     expect tab.has_text(css(".gap"), name)
     expect_to_fit(tab)
 
-    failure = check(yard.olga, yard.g, "10-01", error: 0.3)
-    for path in ["/tests/3", "/retests", "/", "/tests", "/valves/{yard.a}", "/checks/{failure}"] {
+    failure = office.check(office.g, "10-01", error: 0.3)
+    for path in ["/tests/3", "/retests", "/", "/tests", "/valves/{office.a}", "/checks/{failure}"] {
       tab.visit(path)
       for width in [1280, 390] {
         tab.resize(width, 800)

@@ -1,10 +1,10 @@
 // What can and can't be done to a valve once its gauge has failed. Each scene starts from
 // `after_september`.
 import test_tabs { css }
-import server/scenarios { TestClient, kill, move_clock, start }
+import server/scenarios { kill, move_clock, start }
 import ../share/pressure { Pressure }
 import ./account
-import ./checks { NewCheck }
+import ./checks
 import ./gauges
 import ./main { play }
 import ./retests
@@ -12,14 +12,7 @@ import ./valve_tests
 import ./valves
 import ./testing/office { Office, after_september, july_pass, september_failure }
 import ./testing/requests { add_valve, correcting, withdrawing }
-import ./testing/samples { date }
 import ./testing/users { joined, signed_in }
-
-// The check is a good one unless it has an error.
-pub fn check(by: TestClient, gauge: Str, on: Str, error: Pressure? = none) -> Int {
-  entry = NewCheck { day: date(on), result: if error is none { :good } else { :failed }, error }
-  by.send(Server.checks.record(gauge, entry))
-}
 
 // ## Late passes
 

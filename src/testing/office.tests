@@ -5,17 +5,19 @@
 // - `after_june`: G and H had good checks on June 1.
 // - `after_july`: Ann read 5.20 on A with G on July 1.
 // - `after_september`: G failed on September 1 by 0.30, so A needs a retest.
+import calls { Edit, ExportCall, Seen }
 import server/scenarios { TestClient }
 import ../../share/pressure { Pressure }
 import ../../share/readings { Part, Parts }
 import ../../share/results { Status, Verdict }
 import ../account
+import ../corrections
 import ../main { set_today }
-import ../records { ValveDetails }
+import ../records { Reason, ValveDetails }
 import ../retests
-import ../valve_tests { Report }
+import ../valve_tests { NewTest, Report }
 import ../valves
-import ./requests { add_gauge, checking, recording }
+import ./requests { add_gauge, checking, named, recording }
 import ./samples { date, details_of }
 import ./users { invited, joined }
 
@@ -73,6 +75,38 @@ pub fn Office.record(
   (by else @ann).send(recording(valve, gauge, date(on), psi))
 }
 
+// The valve has to have the usual parts, which `pressures` are in the order of.
+pub fn Office.record_parts(
+  self,
+  valve: Str,
+  gauge_id: Str,
+  on: Str,
+  pressures: [Pressure?],
+  by: TestClient? = none,
+) -> Int {
+  entry = NewTest { gauge_id, day: date(on) }
+  (by else @ann).send(Server.valve_tests.record(valve, entry, named(pressures)))
+}
+
+// This corrects a test of the usual parts, going by its readings as they are now.
+pub fn Office.correcting_parts(
+  self,
+  number: Int,
+  pressures: [Pressure?],
+  reason: Reason = "A slip",
+) -> ExportCall<()> {
+  Server.corrections.correct(number, Seen.of(@pressures(number)), named(pressures), reason)
+}
+
+pub fn Office.setting_parts(self, valve: Str, parts: Parts) -> ExportCall<ValveDetails> {
+  details = @olga.send(Server.valves.one(valve)).details
+  Server.valves.update(valve, Edit.of(details, ValveDetails { ..details, parts }))
+}
+
+pub fn Office.set_parts(self, valve: Str, parts: Parts) {
+  _ = @olga.send(@setting_parts(valve, parts))
+}
+
 // The check is a good one unless it has an error.
 pub fn Office.check(self, gauge: Str, on: Str, error: Pressure? = none) -> Int {
   @olga.send(checking(gauge, on, error))
@@ -85,6 +119,10 @@ pub fn Office.fail_g(self) -> Int { @check(@g, "09-01", error: 0.3) }
 pub fn Office.report(self, number: Int) -> Report { @olga.send(Server.valve_tests.report(number)) }
 
 pub fn Office.verdict(self, number: Int) -> Verdict { @report(number).test.verdict }
+
+pub fn Office.pressures(self, number: Int) -> List<Pressure?> {
+  readings.pressures(@report(number).readings)
+}
 
 pub fn Office.status(self, valve: Str) -> Status { @olga.send(Server.valves.one(valve)).status }
 
