@@ -1,13 +1,13 @@
 import server/access_test { Customer }
 import server/scenarios { anonymous }
 import server/two_worlds
-import ./checks { fail_gauge }
 import ./main { play }
 import ./people
 import ./reviews
-import ./valve_tests { Shop }
-import ./testing/requests { add_gauge, add_valve, correcting, correcting_gauge, recording, withdrawing }
-import ./testing/samples { day }
+import ./testing/requests {
+  add_gauge, add_valve, checking, correcting, correcting_gauge, recording, withdrawing,
+}
+import ./testing/samples { date }
 import ./testing/users { invited, joined, signed_in }
 
 // This fails if a user can see or change what's another's, or use what's only for staff. It finds
@@ -52,7 +52,8 @@ test "only the office can tell what a technician's email address is" with scenar
       () => admin.post_call(Server.people.invite("Ann", "amy@example.com", :technician)),
     )
 
-    calls = (recording(valve, gauge, day(40), 2.1), Server.reviews.preview(gauge, day(55), 0.5))
+    calls =
+      (recording(valve, gauge, "09-09", 5.1), Server.reviews.preview(gauge, date("09-24"), 0.5))
     expect bo.post_call(calls.0).status() == 200 and anonymous().post_call(calls.0).status() == 401
     expect bo.post_call(calls.1).status() == 403 and anonymous().post_call(calls.1).status() == 401
   })
@@ -65,11 +66,11 @@ test "neither a stranger nor someone who has left can tell what's in the record"
     admin.send(Server.people.set_disabled(leaver_id, true))
     gauge = add_gauge(admin, "G-1")
     _ = worlds.secretly(owner: admin, outsiders: [leaver, anonymous()], () => {
-      _ = (fail_gauge(admin, gauge, 50, 0.5), add_gauge(admin, "G-2"))
-      admin.post_call(recording(add_valve(admin, "V-1"), gauge, day(40), 2.1))
+      _ = (admin.send(checking(gauge, "09-19", error: 0.5)), add_gauge(admin, "G-2"))
+      admin.post_call(recording(add_valve(admin, "V-1"), gauge, "09-09", 5.1))
     })
 
-    previewing = Server.reviews.preview(gauge, day(55), 0.5)
+    previewing = Server.reviews.preview(gauge, date("09-24"), 0.5)
     expect leaver.post_call(previewing).status() == 401
     expect anonymous().post_call(previewing).status() == 401
   })
@@ -88,17 +89,12 @@ fn set_up_users(name: Str) -> Customer {
   expect signed_out.post("/_calls/sign_out", "").status() == 204
   ((clerk, _), (leaver, leaver_id)) =
     (invited("clerk-{name}", :office), invited("left-{name}", :office))
-  _ = fail_gauge(clerk, add_gauge(clerk, "failed-{name}"), 50, 0.5)
-  shop = Shop {
-    olga: clerk,
-    ann: user,
-    gauge: add_gauge(clerk, name),
-    valve: add_valve(clerk, name),
-  }
-
-  user.send(correcting(shop.record(55, 3.0), 3.0, 3.5))
-  user.send(correcting_gauge(shop.record(55, 3.0), add_gauge(clerk, "spare-{name}")))
-  user.send(withdrawing(shop.record(56, 3.0)))
+  _ = clerk.send(checking(add_gauge(clerk, "failed-{name}"), "09-19", error: 0.5))
+  (gauge, valve) = (add_gauge(clerk, name), add_valve(clerk, name))
+  numbers = ["09-24", "09-24", "09-25"].map(on => user.send(recording(valve, gauge, on, 6.0)))
+  user.send(correcting(numbers[0], 6.0, 6.5))
+  user.send(correcting_gauge(numbers[1], add_gauge(clerk, "spare-{name}")))
+  user.send(withdrawing(numbers[2]))
   Customer {
     people: [user],
     staff: [copy admin, copy clerk],  // They may see every user's data.

@@ -1,36 +1,34 @@
 import tasks
 import test_tabs { css }
 import server/scenarios { wait }
-import ./checks { fail_gauge }
 import ./main { play }
 import ./people
-import ./valve_tests { Shop, open_shop }
+import ./testing/office { open_office }
 import ./testing/requests { correcting, withdrawing }
-import ./testing/samples { withdrawn }
 import ./testing/users { invited, joined, signed_in }
 
 test "a technician corrects their reading, and the report keeps each one"
     with scenarios, test_tabs {
   play(() => {
-    shop = open_shop()
-    tab = shop.ann.open_tab("/tests/{shop.record(50, 1.2)}")
-    for reading in ["2.1", "2.7"] {
+    office = open_office()
+    tab = office.ann.open_tab("/tests/{office.record(office.a, office.g, "09-19", 4.2)}")
+    for reading in ["5.1", "5.7"] {
       tab.click("Correct the readings")
       tab.type("Reading (psi)", reading)
       tab.type("Reason", "Misread my notes")
       tab.click("Save correction")
     }
 
-    expect tab.is_visible("Pass") and tab.texts(css(".stats dd"))[0] == "2.70 psi"
+    expect tab.is_visible("Pass") and tab.texts(css(".stats dd"))[0] == "5.70 psi"
     expect tab.texts(css(".corrections span"))
-      == ["Reading: 1.20 psi → 2.10 psi", "Reading: 2.10 psi → 2.70 psi"]
+      == ["Reading: 4.20 psi → 5.10 psi", "Reading: 5.10 psi → 5.70 psi"]
   })
 }
 
 test "a correction has to change something, and can't blank a reading" with scenarios, test_tabs {
   play(() => {
-    shop = open_shop()
-    tab = shop.ann.open_tab("/tests/{shop.record(50, 1.2)}")
+    office = open_office()
+    tab = office.ann.open_tab("/tests/{office.record(office.a, office.g, "09-19", 4.2)}")
     tab.click("Correct the readings")
     tab.type("Reason", "Misread my notes")
     tab.click("Save correction")
@@ -43,44 +41,43 @@ test "a correction has to change something, and can't blank a reading" with scen
 
 test "a correction names each of its test's parts at most once, and no other" with scenarios {
   play(() => {
-    shop = open_shop()
-    number = shop.record(50, 1.2)
+    office = open_office()
+    number = office.record(office.a, office.g, "09-19", 4.2)
     typed = [
-      NewReading { part: "Reading", psi: 2.5 },
-      NewReading { part: each("Bypass", " reading"), psi: 1.0 },
+      NewReading { part: "Reading", psi: 5.5 },
+      NewReading { part: each("Bypass", " reading"), psi: 4.0 },
     ]
-    expect shop.ann.send(
-      Server.corrections.correct(number, Seen.of([some(1.2)]), typed, "A slip")
+    expect office.ann.send(
+      Server.corrections.correct(number, Seen.of([some(4.2)]), typed, "A slip")
     ) fails e and e.message == "Those aren't this test's parts."
   })
 }
 
 test "nobody else can alter a reading, not even an admin" with scenarios, test_tabs {
   play(() => {
-    (shop, bo) = (open_shop(), joined("bo"))
-    number = shop.record(50, 1.2)
-    for other in [copy bo, copy shop.olga, signed_in("admin")] {
+    (office, bo) = (open_office(), joined("bo"))
+    number = office.record(office.a, office.g, "09-19", 4.2)
+    for other in [copy bo, copy office.olga, signed_in("admin")] {
       expect not other.open_tab("/tests/{number}").is_visible("Correct the readings")
-      expect other.send(correcting(number, 1.2, 2.5)) fails e
+      expect other.send(correcting(number, 4.2, 5.5)) fails e
         and e.message == "Only the technician who took a reading can correct it."
     }
 
     expect not bo.open_tab("/tests/{number}").is_visible("Withdraw")
     expect bo.send(withdrawing(number)) fails e and e.kind is :forbidden
-    expect shop.verdict(number) is :failed
+    expect office.verdict(number) is :failed
   })
 }
 
 test "a technician who has moved to the office can withdraw their old test, but not correct it"
     with scenarios, test_tabs {
   play(() => {
-    (bo, bo_id) = invited("bo")
-    shop = Shop { ..open_shop(), ann: bo }
-    number = shop.record(50, 1.2)
+    (office, (bo, bo_id)) = (open_office(), invited("bo"))
+    number = office.record(office.a, office.g, "09-19", 4.2, by: bo)
     signed_in("admin").send(Server.people.set_role(bo_id, :office))
-    expect bo.send(correcting(number, 1.2, each(2.5, 1.0))) fails e and e.kind is :forbidden
+    expect bo.send(correcting(number, 4.2, each(5.5, 4.0))) fails e and e.kind is :forbidden
     expect not bo.open_tab("/tests/{number}").is_visible("Correct the readings")
-    expect shop.verdict(number) is :failed
+    expect office.verdict(number) is :failed
     bo.send(withdrawing(number))
   })
 }
@@ -88,17 +85,17 @@ test "a technician who has moved to the office can withdraw their old test, but 
 test "its technician or the office withdraws a test, which is then closed"
     with scenarios, test_tabs {
   play(() => {
-    shop = open_shop()
-    number = shop.record(50, 2.5)
-    tab = each(shop.ann, shop.olga).open_tab("/tests/{number}")
+    office = open_office()
+    number = office.record(office.a, office.g, "09-19", 5.5)
+    tab = each(office.ann, office.olga).open_tab("/tests/{number}")
     tab.click("Withdraw")
     tab.type("Reason", "Wrong valve")
     tab.click("Withdraw test")
     expect tab.is_visible("Withdrawn") and tab.has_text(css("main"), "“Wrong valve”")
     expect not tab.is_visible("Withdraw") and not tab.is_visible("Correct the readings")
-    expect shop.ann.send(correcting(number, 2.5, 3.0)) fails e
+    expect office.ann.send(correcting(number, 5.5, 6.0)) fails e
       and e.message == "That test has been withdrawn."
-    expect shop.olga.send(withdrawing(number)) fails e
+    expect office.olga.send(withdrawing(number)) fails e
       and e.message == "That test has been withdrawn."
   })
 }
@@ -106,42 +103,46 @@ test "its technician or the office withdraws a test, which is then closed"
 test "a blank or overlong reason gets a message, and withdraws no test or check"
     with scenarios, test_tabs {
   play(() => {
-    shop = open_shop()
-    (number, failure) = (shop.record(40, 2.5), fail_gauge(shop.olga, shop.gauge, 50, 0.5))
+    office = open_office()
+    (number, failure) =
+      (office.record(office.a, office.g, "09-09", 5.5), office.check(office.g, "09-19", error: 0.5))
     (path, button) =
       each(("/tests/{number}", "Withdraw test"), ("/checks/{failure}", "Withdraw check"))
-    tab = shop.olga.open_tab(path)
+    tab = office.olga.open_tab(path)
     tab.click("Withdraw")
     tab.type("Reason", each(" ".repeat(2), "x".repeat(201)))
     tab.click(button)
     expect tab.is_visible("Say why, in up to 200 characters.")
-    expect shop.verdict(number) is :recalled
+    expect office.verdict(number) is :recalled
   })
 }
 
 test "a technician can't raise or withdraw a reading once its gauge has failed" with scenarios {
   play(() => {
-    shop = open_shop()
-    (close, clear) = (shop.record(40, 2.2), shop.record(41, 8.0))
-    _ = fail_gauge(shop.olga, shop.gauge, 50, 0.5)
-    expect shop.ann.send(correcting(close, 2.2, 3.0)) fails e
+    office = open_office()
+    (close, clear) = (
+      office.record(office.a, office.g, "09-09", 5.2),
+      office.record(office.a, office.g, "09-10", 11.0),
+    )
+    _ = office.check(office.g, "09-19", error: 0.5)
+    expect office.ann.send(correcting(close, 5.2, 6.0)) fails e
       and e.message.contains("can only be lowered")
-    expect shop.ann.send(withdrawing(close)) fails e and e.message.contains("only the office")
+    expect office.ann.send(withdrawing(close)) fails e and e.message.contains("only the office")
 
-    shop.ann.send(correcting(clear, 8.0, 2.3))
-    shop.olga.send(withdrawing(close))
-    expect shop.verdict(clear) is :recalled and shop.verdict(close) is :withdrawn
+    office.ann.send(correcting(clear, 11.0, 5.3))
+    office.olga.send(withdrawing(close))
+    expect office.verdict(clear) is :recalled and office.verdict(close) is :withdrawn
   })
 }
 
 test "an open correction doesn't blame the gauge when the test is withdrawn"
     with scenarios, test_tabs {
   play(() => {
-    shop = open_shop()
-    number = shop.record(40, 2.5)
-    tab = shop.ann.open_tab("/tests/{number}")
+    office = open_office()
+    number = office.record(office.a, office.g, "09-09", 5.5)
+    tab = office.ann.open_tab("/tests/{number}")
     tab.click("Correct the readings")
-    shop.olga.send(withdrawing(number))
+    office.olga.send(withdrawing(number))
     wait(3s)
     expect tab.has_text(css("main"), "olga withdrew this")
     expect not tab.has_text(css("form"), "Its gauge has failed")
@@ -151,9 +152,8 @@ test "an open correction doesn't blame the gauge when the test is withdrawn"
 test "whatever happens while a correction is open, it says that the gauge failed just if it did"
     with scenarios, test_tabs {
   play(() => {
-    (bo, bo_id) = invited("bo")
-    shop = Shop { ..open_shop(), ann: bo }
-    number = shop.record(40, 2.5)
+    (office, (bo, bo_id)) = (open_office(), invited("bo"))
+    number = office.record(office.a, office.g, "09-09", 5.5, by: bo)
     tab = bo.open_tab("/tests/{number}")
     tab.click("Correct the readings")
 
@@ -162,8 +162,8 @@ test "whatever happens while a correction is open, it says that the gauge failed
       signed_in("admin").send(Server.people.set_role(bo_id, :office))
     }
 
-    if each(false, true) { shop.olga.send(withdrawing(number)) }
-    if has_failed { _ = fail_gauge(shop.olga, shop.gauge, 50, 0.3) }
+    if each(false, true) { office.olga.send(withdrawing(number)) }
+    if has_failed { _ = office.check(office.g, "09-19", error: 0.3) }
     wait(3s)
     expect tab.has_text(css("form"), "Its gauge has failed") == has_failed
   })
@@ -171,12 +171,12 @@ test "whatever happens while a correction is open, it says that the gauge failed
 
 test "of several corrections made at once from one reading, one is saved" with scenarios {
   play(() => {
-    shop = open_shop()
-    number = shop.record(50, 2.5)
-    readings: List<Pressure> = [3.0, 4.0, 5.0]
-    replies = tasks.map_index(3, i => shop.ann.post_call(correcting(number, 2.5, readings[i])))
+    office = open_office()
+    number = office.record(office.a, office.g, "09-19", 5.5)
+    readings: List<Pressure> = [6.0, 7.0, 8.0]
+    replies = tasks.map_index(3, i => office.ann.post_call(correcting(number, 5.5, readings[i])))
     expect replies.count(reply => reply.status() == 200) == 1
-    expect shop.ann.send(Server.valve_tests.report(number)).corrections.size == 1
-    expect shop.olga.send(withdrawing(number)) fails e and e.code == "changed_elsewhere"
+    expect office.report(number).corrections.size == 1
+    expect office.olga.send(withdrawing(number)) fails e and e.code == "changed_elsewhere"
   })
 }

@@ -6,11 +6,9 @@ import server/scenarios { kill, start, wait }
 import ../share/pressure { Pressure }
 import ../share/readings { Part, usual_parts }
 import ./checks
-import ./corrections
 import ./gauges
 import ./main { play, play_on_data, set_today }
 import ./records { Reason }
-import ./retests
 import ./reviews
 import ./test_log
 import ./valves

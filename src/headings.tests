@@ -1,27 +1,27 @@
 // The longest texts that can be typed have to fit on a phone.
 import test_tabs { css }
 import server/scenarios
-import ./checks { fail_gauge }
 import ./main { play }
-import ./valve_tests { Shop, open_shop }
+import ./testing/office { Office, open_office }
 import ./testing/requests { add_gauge, add_valve }
 import ./testing/screens { expect_to_fit }
 
 const widest_serial: Text = "W".repeat(40)
 
-// Its valve, that valve's customer and its gauge are all named with the widest serial number.
-fn wide_shop() -> Shop {
-  shop = open_shop()
-  (gauge, valve) = (add_gauge(shop.olga, widest_serial), add_valve(shop.olga, widest_serial))
-  Shop { ..shop, gauge, valve }
+// Valve A, its customer and gauge G are replaced by ones that are named with the widest serial
+// number.
+fn wide_office() -> Office {
+  office = open_office()
+  (g, a) = (add_gauge(office.olga, widest_serial), add_valve(office.olga, widest_serial))
+  Office { ..office, g, a }
 }
 
 test "a valve, a gauge and a report show a long serial number whole" with scenarios, test_tabs {
   play(() => {
-    shop = wide_shop()
-    (number, tab) = (shop.record(20, 2.1), shop.ann.open_tab("/"))
+    office = wide_office()
+    (number, tab) = (office.record(office.a, office.g, "08-20", 5.1), office.ann.open_tab("/"))
     tab.resize(390, 800)
-    for path in ["/valves/{shop.valve}", "/gauges/{shop.gauge}", "/tests/{number}"] {
+    for path in ["/valves/{office.a}", "/gauges/{office.g}", "/tests/{number}"] {
       tab.visit(path)
       expect tab.has_text(css("main"), widest_serial)
       expect_to_fit(tab)
@@ -33,10 +33,11 @@ test "no screen or dialog that names a valve or a gauge runs off a phone"
     with scenarios, test_tabs {
   set_time_limit(2m)
   play(() => {
-    shop = wide_shop()
-    (number, failure) = (shop.record(20, 2.1), fail_gauge(shop.olga, shop.gauge, 50, 0.3))
-    (valve, gauge) = ("/valves/{shop.valve}", "/gauges/{shop.gauge}")
-    tab = shop.olga.open_tab("/")
+    office = wide_office()
+    (number, failure) =
+      (office.record(office.a, office.g, "08-20", 5.1), office.check(office.g, "09-19", error: 0.3))
+    (valve, gauge) = ("/valves/{office.a}", "/gauges/{office.g}")
+    tab = office.olga.open_tab("/")
     tab.resize(390, 800)
     for path in [
       "{valve}/record",

@@ -6,7 +6,7 @@ import server/scenarios { TestClient, kill, start }
 import ../share/pressure { Pressure, Psi }
 import ../share/readings { Part, Parts }
 import ../share/results { Status, Verdict }
-import ./checks { fail_gauge, pass_gauge }
+import ./checks
 import ./corrections
 import ./entries { NewReading }
 import ./gauges
@@ -16,7 +16,7 @@ import ./retests
 import ./reviews
 import ./valve_tests { NewTest }
 import ./valves { ValveDetails }
-import ./testing/requests { add_gauge, add_valve }
+import ./testing/requests { add_gauge, add_valve, checking }
 import ./testing/samples { day, pick, withdrawn }
 import ./testing/users { invited, joined }
 
@@ -292,7 +292,7 @@ fn send_check(office: Office, edit model: Model, gauge: Int, on: Int, error: Int
   if error == 0 {
     expect olga.send(Server.reviews.preview_good(id, day(on)))
       == listed.count(valve => model.status(valve) is not :retest)
-    expect pass_gauge(olga, id, on) == certificate.number
+    expect olga.send(checking(id, "{day(on)}")) == certificate.number
     return
   }
 
@@ -300,7 +300,7 @@ fn send_check(office: Office, edit model: Model, gauge: Int, on: Int, error: Int
   expect impact.tests == model.reexamined_by(certificate).size
   expect impact.valves_to_retest
     == model.reexamined_by(certificate).count(it => model.needs_retest(it))
-  expect fail_gauge(olga, id, on, psi(error)) == certificate.number
+  expect olga.send(checking(id, "{day(on)}", error: psi(error))) == certificate.number
 }
 
 fn withdraw_check(office: Office, edit model: Model, edit rng: Rng) {
@@ -468,7 +468,7 @@ fn numbers(readings: [Reading]) -> List<Int> { readings.map(it => it.number) }
 fn open_office() -> Office {
   (olga, _) = invited("olga", :office)
   Office {
-    valves: ["V-0", "V-1", "V-2"].map(serial => add_valve(olga, serial)),
+    valves: ["V-0", "V-1", "V-2"].map(serial => add_valve(olga, serial, 2.0)),
     gauges: ["G-0", "G-1"].map(serial => add_gauge(olga, serial)),
     people: [joined("ann"), joined("bo"), olga],
   }

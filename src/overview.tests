@@ -1,8 +1,8 @@
 import test_tabs { css, role }
 import server/scenarios { becomes_true }
 import ./main { play }
-import ./valve_tests { open_shop }
-import ./valves { shop_with_every_status }
+import ./testing/histories { office_with_every_status }
+import ./testing/office { open_office }
 import ./testing/requests { add_valve }
 import ./testing/screens { cells }
 import ./testing/users { joined, signed_in }
@@ -10,28 +10,28 @@ import ./testing/users { joined, signed_in }
 test "the first screen counts the valves, and lists the most urgent first"
     with scenarios, test_tabs {
   play(() => {
-    shop = shop_with_every_status()
-    _ = shop.record(-320, 3.0, valve: add_valve(shop.olga, "V-8"))
-    tab = shop.olga.open_tab("/")
+    office = office_with_every_status()
+    _ = office.record(add_valve(office.olga, "J"), office.g, "2025-09-16", 6.0)
+    tab = office.olga.open_tab("/")
     expect tab.texts(css(".tallies dt"))
       == ["Needs retest", "Failed", "Overdue", "Never tested", "Due soon", "In date"]
     expect tab.texts(css(".tallies dd")) == ["1", "1", "2", "1", "1", "1"]
     expect tab.texts(css(".gauge-notices .badge")) == ["Never checked", "Failed, don't use"]
-    expect cells(tab, 2, within: "#retests") == ["V-5"]
-    expect cells(tab, 2, within: "#due") == ["V-4", "V-8", "V-3", "V-6", "V-2"]
+    expect cells(tab, 2, within: "#retests") == ["E"]
+    expect cells(tab, 2, within: "#due") == ["D", "J", "C", "F", "B"]
     expect not tab.is_visible("Record a test")
 
     tab.click(role(:link, "Overdue"))
-    expect cells(tab, 2) == ["V-3", "V-8"]
+    expect cells(tab, 2) == ["C", "J"]
   })
 }
 
 test "a long list of due valves is cut short, with a link to all of it" with scenarios, test_tabs {
   play(() => {
-    shop = open_shop()
-    _ = shop.record(50, 3.0)
-    for n in 2..=13 { _ = add_valve(shop.olga, "V-{n}") }
-    tab = shop.ann.open_tab("/")
+    office = open_office()
+    _ = office.record(office.a, office.g, "09-19", 6.0)
+    for n in 1..=10 { _ = add_valve(office.olga, "V-{n}") }
+    tab = office.ann.open_tab("/")
     expect cells(tab, 2, within: "#due").size == 10
     tab.click("See all 12")
     expect cells(tab, 2).size == 12
@@ -41,23 +41,23 @@ test "a long list of due valves is cut short, with a link to all of it" with sce
 test "a technician finds a valve in service by typing, to record its test"
     with scenarios, test_tabs {
   play(() => {
-    tab = shop_with_every_status().ann.open_tab("/")
+    tab = office_with_every_status().ann.open_tab("/")
     tab.click("Record a test")
     expect becomes_true(5s, () => tab.count(role(:option)) == 6)
-    expect tab.texts(css("[role=option] .two-lines span"))[0] == "Cafe V-5"
-    tab.type("Customer, address or serial number", "mill v-3")
+    expect tab.texts(css("[role=option] .two-lines span"))[0] == "Cafe E"
+    tab.type("Customer, address or serial number", "mill b")
     tab.press("enter")
-    expect tab.is_visible("Cafe V-3 · Valve V-3 · 1 Mill Road")
+    expect tab.is_visible("Cafe B · Valve B · 1 Mill Road")
   })
 }
 
 test "typing a whole serial number picks that valve, though others begin with it"
     with scenarios, test_tabs {
   play(() => {
-    shop = open_shop()
-    _ = shop.record(20, 3.0)
-    for n in 10..20 { _ = add_valve(shop.olga, "V-{n}") }
-    tab = shop.ann.open_tab("/")
+    office = open_office()
+    _ = office.record(add_valve(office.olga, "V-1"), office.g, "08-20", 6.0)
+    for n in 10..20 { _ = add_valve(office.olga, "V-{n}") }
+    tab = office.ann.open_tab("/")
     tab.click("Record a test")
     expect becomes_true(5s, () => tab.count(role(:option)) == 8)
     tab.type("Customer, address or serial number", "V-1")

@@ -10,7 +10,6 @@ import ./corrections
 import ./entries { NewReading }
 import ./main { play }
 import ./recalls { retest_first }
-import ./retests
 import ./reviews
 import ./valve_tests { NewTest }
 import ./valves

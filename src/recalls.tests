@@ -3,11 +3,9 @@
 import test_tabs { css }
 import server/scenarios { kill, move_clock, start }
 import ../share/pressure { Pressure }
-import ./account
 import ./checks
 import ./gauges
 import ./main { play }
-import ./retests
 import ./valve_tests
 import ./valves
 import ./testing/office { Office, after_september, july_pass, september_failure }

@@ -13,7 +13,7 @@ table role_of(user_id: Str) -> Role {
 }
 
 fn sample_valve(serial: Str) -> Private<Valve> {
-  for_company(Valve { details: details_of(serial) })
+  for_company(Valve { details: details_of(serial, 2.0) })
 }
 
 fn sample_gauge(serial: Str) -> Gauge { Gauge { details: GaugeDetails { serial } } }
@@ -34,7 +34,7 @@ fn sample_state() -> State {
   sample.gauges.insert("sound", sample_gauge("G-9"))
   sample.gauges.insert("spare", sample_gauge("G-7"))
   sample.valves.insert("retired", for_company(Valve {
-    details: details_of("V-8"),
+    details: details_of("V-8", 2.0),
     is_retired: true,
   }))
 

@@ -1,10 +1,10 @@
 import test_tabs { BrowserTab, css, role }
 import server/scenarios { TestClient, anonymous, wait }
 import ../share/valve_kinds { ValveKind }
-import ./checks { fail_gauge }
 import ./main { play, play_in_zone }
-import ./valve_tests { Shop, open_shop }
-import ./testing/requests { add_gauge, add_valve }
+import ./testing/histories { office_with_every_status }
+import ./testing/office { open_office }
+import ./testing/requests { add_valve }
 import ./testing/samples { details_of }
 import ./testing/screens { cells }
 import ./testing/users { invited, joined }
@@ -58,12 +58,12 @@ fn move_first_part_down(tab: BrowserTab) {
 test "the office adds, removes and moves parts, up to four and down to one"
     with scenarios, test_tabs {
   play(() => {
-    shop = open_shop()
-    tab = shop.olga.open_tab("/valves/{shop.valve}")
+    office = open_office()
+    tab = office.olga.open_tab("/valves/{office.a}")
     tab.click("Edit")
     tab.type("Kind", "Double check")
     tab.type("Kind", "Reduced pressure")
-    expect typed_parts(tab) == ["Reading 2.00"] and tab.is_disabled("Remove part 1")
+    expect typed_parts(tab) == ["Reading 5.00"] and tab.is_disabled("Remove part 1")
     tab.click("Use its kind's usual parts")
     expect typed_parts(tab) == usual_texts(:reduced_pressure)
 
@@ -78,7 +78,7 @@ test "the office adds, removes and moves parts, up to four and down to one"
     move_first_part_down(tab)
     tab.double_click("Remove part 3")
     tab.click("Save")
-    expect shop.ann.send(Server.valves.one(shop.valve)).details.parts
+    expect office.ann.send(Server.valves.one(office.a)).details.parts
         .map(it => "{it.name} {it.minimum}")
       == ["Check 2 1.00", "Check 1 5.00", "Bypass 1.25"]
   })
@@ -195,12 +195,10 @@ test "a phone number is a link just when a phone can dial it as it is" with scen
 
 test "editing a retired valve leaves it retired" with scenarios {
   play(() => {
-    shop = open_shop()
-    shop.olga.send(Server.valves.set_retired(shop.valve, true))
-    _ = shop.olga.send(
-      Server.valves.update(shop.valve, Edit.of(details_of("V-1"), details_of("V-2")))
-    )
-    expect shop.ann.send(Server.valves.one(shop.valve)).status is :retired
+    office = open_office()
+    office.olga.send(Server.valves.set_retired(office.a, true))
+    _ = office.olga.send(Server.valves.update(office.a, Edit.of(details_of("A"), details_of("D"))))
+    expect office.status(office.a) is :retired
   })
 }
 
@@ -210,7 +208,7 @@ test "a technician can't change a valve, and a stranger can't see one" with scen
     tab = ann.open_tab("/valves")
     expect not tab.is_visible("Add a valve")
     tab.click("Cafe V-1")
-    expect tab.is_visible("At least 2.00 psi")
+    expect tab.is_visible("At least 5.00 psi")
       and not tab.is_visible("Edit")
       and not tab.is_visible("Retire")
 
@@ -222,34 +220,18 @@ test "a technician can't change a valve, and a stranger can't see one" with scen
   })
 }
 
-// V-1 to V-7 are in date, due soon, overdue, failed, recalled, untested and retired.
-pub fn shop_with_every_status() -> Shop {
-  shop = open_shop()
-  ids = [2, 3, 4, 5, 6, 7].map(n => add_valve(shop.olga, "V-{n}"))
-  drifting = add_gauge(shop.olga, "G-2")
-  _ = shop.record(30, 2.0)
-  _ = shop.record(-305, 3.0, valve: ids[0])
-  _ = shop.record(-306, 3.0, valve: ids[1])
-  _ = (shop.record(5, 3.0, valve: ids[2]), shop.record(40, 1.0, valve: ids[2]))
-  _ = shop.record(45, 2.2, valve: ids[3], gauge: drifting)
-  _ = shop.record(45, 2.2, valve: ids[5], gauge: drifting)
-  shop.olga.send(Server.valves.set_retired(ids[5], true))
-  _ = fail_gauge(shop.olga, drifting, 50, 0.2)
-  shop
-}
-
 test "the list has each valve's status and dates, and can be narrowed" with scenarios, test_tabs {
   play(() => {
-    tab = shop_with_every_status().ann.open_tab("/valves")
+    tab = office_with_every_status().ann.open_tab("/valves")
     expect cells(tab, 6)
       == ["In date", "Due soon", "Overdue", "Failed", "Needs retest", "Never tested", "Retired"]
     expect cells(tab, 5)
-      == ["Jan 30, 2028", "Mar 1, 2027", "Feb 28, 2027", "Now", "Now", "Now", "—"]
-    expect cells(tab, 4)[3..6] == ["Feb 9, 2027", "Feb 14, 2027", "—"]
+      == ["Aug 30, 2027", "Oct 1, 2026", "Sep 30, 2026", "Now", "Now", "Now", "—"]
+    expect cells(tab, 4)[3..6] == ["Sep 9, 2026", "Sep 14, 2026", "—"]
 
     tab.visit("/valves?filter=status:retest")
-    expect cells(tab, 2) == ["V-5"]
-    tab.click("Cafe V-5")
+    expect cells(tab, 2) == ["E"]
+    tab.click("Cafe E")
     expect tab.has_text(css(".alert"), "Test it again with a good gauge.")
   })
 }
@@ -257,21 +239,22 @@ test "the list has each valve's status and dates, and can be narrowed" with scen
 test "sorted by the next test, those that are due now come before those in date"
     with scenarios, test_tabs {
   play(() => {
-    shop = shop_with_every_status()
-    _ = shop.record(-300, 3.0, valve: shop.olga.send(Server.valves.list())[1].id)
-    expect cells(shop.ann.open_tab("/valves?sort=due_on"), 5)
-      == ["Feb 28, 2027", "Now", "Now", "Now", "Mar 6, 2027", "Jan 30, 2028", "—"]
+    office = office_with_every_status()
+    _ = office.record(office.b, office.g, "2025-10-06", 6.0)
+    expect cells(office.ann.open_tab("/valves?sort=due_on"), 5)
+      == ["Sep 30, 2026", "Now", "Now", "Now", "Oct 6, 2026", "Aug 30, 2027", "—"]
   })
 }
 
 test "a valve becomes overdue at midnight in the office's time zone" with scenarios {
   play_in_zone("PST8", () => {
-    shop = open_shop()
-    _ = shop.record(-305, 3.0)
-    wait(22h)  // It's now March 2 in UTC, and 11 p.m. on March 1 in the office.
-    expect shop.ann.send(Server.valves.one(shop.valve)).status is :due_soon
-    expect shop.record(61, 3.0) fails e and e.message == "That date is in the future."
+    office = open_office()
+    _ = office.record(office.a, office.g, "2025-10-01", 6.0)
+    wait(22h)  // It's now October 2 in UTC, and 11 p.m. on October 1 in the office.
+    expect office.status(office.a) is :due_soon
+    expect office.record(office.a, office.g, "10-02", 6.0) fails e
+      and e.message == "That date is in the future."
     wait(1h)
-    expect shop.ann.send(Server.valves.one(shop.valve)).status is :overdue
+    expect office.status(office.a) is :overdue
   })
 }

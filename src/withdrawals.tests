@@ -32,7 +32,10 @@ test "a withdrawal is stopped once if the gauge has been corrected, even to what
     office = after_july()
     tab = open_withdrawal(office)
     office.ann.send(correcting_gauge(july_pass, office.h))
-    if each(false, true) { office.ann.send(correcting_gauge(july_pass, office.g, seen: 1)) }
+    if each(false, true) {
+      office.ann.send(correcting_gauge(july_pass, office.g, seen: 1))
+    }
+
     wait(each(0s, 5s))
     expect_to_be_stopped(office, tab)
     expect tab.has_text(css(".corrections"), "Gauge: G → H")
@@ -97,7 +100,11 @@ test "a press withdraws a test just if nothing was corrected since the last pres
         }
         :correct_gauge => {
           office.ann.send(
-            correcting_gauge(july_pass, if moves % 2 == 0 { office.h } else { office.g }, seen: moves)
+            correcting_gauge(
+              july_pass,
+              if moves % 2 == 0 { office.h } else { office.g },
+              seen: moves,
+            )
           )
           moves += 1
           is_shown = false

@@ -72,7 +72,7 @@ pub fn Office.record(
   psi: Pressure,
   by: TestClient? = none,
 ) -> Int {
-  (by else @ann).send(recording(valve, gauge, date(on), psi))
+  (by else @ann).send(recording(valve, gauge, on, psi))
 }
 
 // The valve has to have the usual parts, which `pressures` are in the order of.

@@ -8,7 +8,7 @@ import ../checks { NewCheck }
 import ../corrections
 import ../entries { NewReading }
 import ../gauges
-import ../records { Day, GaugeDetails, Note, Reason }
+import ../records { GaugeDetails, Note, Reason }
 import ../valve_tests { NewTest }
 import ../valves
 import ./samples { date, details_of }
@@ -17,7 +17,7 @@ pub fn add_gauge(office: TestClient, serial: Str) -> Text {
   office.send(Server.gauges.add(GaugeDetails { serial }))
 }
 
-pub fn add_valve(office: TestClient, serial: Str, minimum: Pressure = 2.0) -> Text {
+pub fn add_valve(office: TestClient, serial: Str, minimum: Pressure = 5.0) -> Text {
   office.send(Server.valves.add(details_of(serial, minimum)))
 }
 
@@ -31,11 +31,11 @@ pub fn checking(gauge_id: Str, on: Str, error: Pressure? = none) -> ExportCall<I
 pub fn recording(
   valve: Str,
   gauge_id: Str,
-  on: Day,
+  on: Str,
   psi: Pressure,
   note: Note = "",
 ) -> ExportCall<Int> {
-  Server.valve_tests.record(valve, NewTest { gauge_id, day: on, note }, [
+  Server.valve_tests.record(valve, NewTest { gauge_id, day: date(on), note }, [
     NewReading { part: "Reading", psi },
   ])
 }

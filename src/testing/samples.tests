@@ -5,12 +5,12 @@ import ../../share/pressure { Pressure }
 import ../../share/readings { Part, Reading, Readings }
 import ../records { Check, Day, Test, ValveDetails, Withdrawal }
 
-// A day of 2026, such as "07-01".
-pub fn date(month_and_day: Str) -> Day {
-  time.Date.parse("2026-{month_and_day}") else panic("that's a date")
+// A scene's day, such as "07-01", which is in 2026 unless it's given in full, as "2025-07-01" is.
+pub fn date(text: Str) -> Day {
+  time.Date.parse(if text.size == 5 { "2026-{text}" } else { text }) else panic("that's a date")
 }
 
-// Days are counted from New Year's Eve, so day 1 is January 1, 2027.
+// A plain row's day is counted from New Year's Eve, so day 1 is January 1, 2027.
 pub fn day(count: Int) -> Day {
   time.Date.of(2026, 12, 31)?.plus_days(count) else panic("that's a date")
 }
@@ -51,7 +51,7 @@ pub fn failed_on(count: Int, error: Pressure, number: Int = 2) -> Check {
 }
 
 // A valve's customer is named after it, as in "Cafe V-1". It has one part, named "Reading".
-pub fn details_of(serial: Str, minimum: Pressure = 2.0) -> ValveDetails {
+pub fn details_of(serial: Str, minimum: Pressure = 5.0) -> ValveDetails {
   ValveDetails {
     serial,
     customer: "Cafe {serial}",
