@@ -1,11 +1,7 @@
-import test_tabs { open_tab }
-import server/scenarios { Reply, anonymous, checkpoint }
+import test_tabs { css, open_tab }
+import server/scenarios { anonymous, checkpoint, wait }
 import ./main { play }
-import ./testing/users { joined, mailed_code, sign_in_by_form }
-
-fn post_join(name: Str, code: Text?) -> Reply {
-  anonymous().post_call(Server.account.join(name, "{name}@example.com", "a-password", code))
-}
+import ./testing/users { joined, sign_in_by_form }
 
 test "signing in takes the right password, which its owner can change" with scenarios, test_tabs {
   play(() => {
@@ -21,13 +17,23 @@ test "signing in takes the right password, which its owner can change" with scen
   })
 }
 
-test "nobody joins without the code that was mailed to their address" with scenarios {
+test "a stranger is offered no way to join" with scenarios, test_tabs {
+  play(() => {
+    tab = open_tab("/retests")
+    expect tab.is_visible("New here? Ask the office to invite you.")
+    expect tab.texts(css("button")) == ["Sign in"]
+  })
+}
+
+test "a request to join is refused, with a code or without, and mails nothing" with scenarios {
   play(() => {
     since = checkpoint()
-    _ = post_join("ann", none)
-    code = if anyone_may_join { mailed_code("ann", since) } else { "" }
-    refusal = if anyone_may_join { "That code is wrong" } else { "You need an invitation" }
-    expect post_join("bo", code).contains(refusal)
+    code: Text? = each(none, "", "123456")
+    expect anonymous().send(Server.account.join("bo", "bo@example.com", "a-password", code)) fails e
+      and e.kind is :forbidden
+      and e.message == "You need an invitation to join."
+    wait(1m)
+    expect since.outgoing_calls("MAIL bo@example.com").is_empty()
     expect anonymous().send(Server.account.sign_in("bo@example.com", "a-password")) fails _
   })
 }

@@ -1,8 +1,8 @@
 import test_tabs { BrowserTab, css }
 import server/scenarios { becomes_true }
 import ./main { play }
-import ./testing/office { open_office }
-import ./testing/requests { checking }
+import ./testing/office { after_july, july_pass, open_office }
+import ./testing/requests { checking, correcting }
 import ./testing/screens { warns_of_good_check }
 import ./testing/users { invited }
 
@@ -40,6 +40,23 @@ test "the office records a good check and a failure, and withdraws that" with sc
     tab.click("G")
     expect gauge_facts(tab) == ["Accurate", "Aug 10, 2026", "Aug 10, 2027"]
     expect tab.texts(css(".checks .badge")) == ["Withdrawn", "Good"]
+  })
+}
+
+test "an error on a good check is shown, but recalls and locks nothing" with scenarios, test_tabs {
+  play(() => {
+    office = after_july()
+    tab = office.olga.open_tab("/gauges/{office.g}")
+    tab.click("Record a check")
+    tab.click("Good")
+    tab.type("Date of the check", "2026-09-01")
+    tab.type("Error found (psi)", "0.50")
+    tab.click("Record check")
+    expect tab.texts(css(".checks .badge")) == ["Good, within 0.50 psi", "Good"]
+    expect office.verdict(july_pass) is :passed and office.retest_list().is_empty()
+
+    office.ann.send(correcting(july_pass, 5.2, 5.4))
+    expect office.report(july_pass).test.reading == 5.4
   })
 }
 

@@ -5,7 +5,6 @@ import ./main { play }
 import ./people
 import ./testing/office { open_office }
 import ./testing/requests { correcting, withdrawing }
-import ./testing/samples { withdrawn }
 import ./testing/users { invited, joined, signed_in }
 
 test "a technician corrects their reading, and the report keeps each one"

@@ -68,6 +68,20 @@ test "a late pass still waits once its failure has been entered again" with scen
   })
 }
 
+test "a failure makes a pass late even if it was withdrawn before that was recorded"
+    with scenarios {
+  play(() => {
+    office = after_september()
+    office.olga.send(Server.checks.withdraw(september_failure, "It says 0.40"))
+    late = office.record(office.a, office.h, "08-01", 9.0)
+    _ = office.check(office.g, "09-01", error: 0.4)
+    expect_to_wait(office, late)
+
+    _ = office.record(office.a, office.h, "10-01", 9.0)
+    move_to_g(office, late)
+  })
+}
+
 test "a failure that's only withdrawn holds up no pass" with scenarios {
   play(() => {
     office = after_september()

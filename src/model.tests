@@ -19,7 +19,7 @@ import ./valve_tests { NewTest }
 import ./valves { ValveDetails }
 import ./testing/office { Office, open_office }
 import ./testing/requests { checking }
-import ./testing/samples { date, pick, withdrawn }
+import ./testing/samples { date, pick }
 import ./testing/users { joined }
 
 // ## The model

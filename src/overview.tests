@@ -2,7 +2,7 @@ import test_tabs { css, role }
 import server/scenarios { becomes_true }
 import ./main { play }
 import ./testing/histories { office_with_every_status }
-import ./testing/office { open_office }
+import ./testing/office { after_july, open_office }
 import ./testing/requests { add_valve }
 import ./testing/screens { cells }
 import ./testing/users { joined, signed_in }
@@ -35,6 +35,21 @@ test "a long list of due valves is cut short, with a link to all of it" with sce
     expect cells(tab, 2, within: "#due").size == 10
     tab.click("See all 12")
     expect cells(tab, 2).size == 12
+  })
+}
+
+test "the five oldest retests are shown, with a link to all of them" with scenarios, test_tabs {
+  play(() => {
+    office = after_july()
+    for n in 1..=6 {
+      _ = office.record(add_valve(office.olga, "V{n}"), office.g, "07-0{8 - n}", 5.1)
+    }
+
+    _ = office.fail_g()
+    tab = office.ann.open_tab("/")
+    expect cells(tab, 2, within: "#retests") == ["A", "V6", "V5", "V4", "V3"]
+    tab.click("See all 7")
+    expect cells(tab, 2) == ["A", "V6", "V5", "V4", "V3", "V2", "V1"]
   })
 }
 

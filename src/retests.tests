@@ -7,7 +7,7 @@ import ./main { play }
 import ./people
 import ./valves
 import ./testing/histories { busy_office }
-import ./testing/office { open_office }
+import ./testing/office { after_july, open_office }
 import ./testing/requests { add_gauge, add_valve, checking, recording }
 import ./testing/samples { details_of }
 import ./testing/screens { cells }
@@ -66,6 +66,18 @@ test "the spreadsheet has the list, and isn't for strangers" with scenarios {
       row => "{row.customer} {row.tested_on} {row.reading} {row.minimum} {row.gauge_error}"
     ) == ["Cafe B 2026-08-22 5.30 5.00 0.30", "Cafe A 2026-09-01 5.00 5.00 0.30"]
     expect anonymous().get("/retests.csv").status() == 401
+  })
+}
+
+test "the spreadsheet makes no formula of a name, and keeps an address in one cell" with scenarios {
+  play(() => {
+    office = after_july()
+    details = ValveDetails { ..details_of("A"), customer: "=1+1", address: "1 Mill Road, Unit 2" }
+    _ = office.olga.send(Server.valves.update(office.a, Edit.of(details_of("A"), details)))
+    _ = office.fail_g()
+    lines = office.olga.get("/retests.csv").body.lines().map(line => Text(line))
+    expect lines[1..]
+      == [`"'=1+1","1 Mill Road, Unit 2","","A","","2026-07-01","G","5.20","5.00","0.30","Reading"`]
   })
 }
 

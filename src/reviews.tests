@@ -4,8 +4,9 @@ import ./checks
 import ./gauges
 import ./main { play }
 import ./valve_tests
+import ./valves
 import ./testing/histories { busy_office }
-import ./testing/office { Office, open_office }
+import ./testing/office { Office, after_july, open_office }
 import ./testing/requests { add_valve, correcting }
 import ./testing/samples { date }
 import ./testing/screens { cells, warns_of_good_check }
@@ -98,6 +99,25 @@ test "withdrawing a failure restores the passes that it recalled" with scenarios
     office.olga.send(Server.checks.withdraw(failure, "Wrong gauge"))
     expect office.status(office.a) is :in_date
     expect office.ann.send(Server.reviews.of_check(failure)) is none
+  })
+}
+
+test "a retired valve's recalled pass is only to retest once it's back in service"
+    with scenarios, test_tabs {
+  play(() => {
+    office = after_july()
+    office.olga.send(Server.gauges.set_retired(office.g, true))
+    office.olga.send(Server.valves.set_retired(office.a, true))
+    tab = office.olga.open_tab("/checks/{office.fail_g()}")
+    expect office.retest_list().is_empty() and valves_in(tab, "main") == ["A"]
+    expect valves_in(tab, "#closed") == ["A"]
+      and tab.has_text(css("#closed"), "Other recalled passes")
+
+    office.olga.send(Server.valves.set_retired(office.a, false))
+    tab.reload()
+    expect office.retest_list() == ["A"] and valves_in(tab, "main") == ["A"]
+    expect valves_in(tab, "#to-retest") == ["A"]
+      and tab.has_text(css("#to-retest"), "Valves to retest")
   })
 }
 

@@ -2,9 +2,10 @@ import test_tabs { css }
 import server/scenarios { TestClient }
 import ./main { play }
 import ./testing/histories { busy_office }
-import ./testing/office { open_office }
+import ./testing/office { after_july, open_office }
+import ./testing/requests { add_valve }
 import ./testing/screens { cells }
-import ./testing/users { invited }
+import ./testing/users { invited, joined }
 
 fn valves_found(client: TestClient, query: Query) -> List<Text> {
   client.send(Server.test_log.page(query)).rows.map(test => test.valve)
@@ -37,6 +38,20 @@ test "the log can be searched, filtered and sorted" with scenarios {
       == ["A", "B", "A"]
     expect valves_found(office.ann, Query { sort: "-margin" })[..3] == ["A", "C", "B"]
     expect office.ann.send(Server.test_log.technicians()).map(it => it.label) == ["ann", "bo"]
+  })
+}
+
+test "the log sorts by technician, gauge or result, and then by date" with scenarios {
+  play(() => {
+    (office, bo) = (after_july(), joined("bo"))
+    _ = office.record(office.b, office.h, "07-02", 4.0)
+    _ = office.record(office.c, office.g, "07-03", 9.0, by: bo)
+    _ = office.record(add_valve(office.olga, "D"), office.h, "06-30", 9.0, by: bo)
+    _ = office.fail_g()
+    expect valves_found(office.ann, Query { sort: "technician" }) == ["A", "B", "D", "C"]
+    expect valves_found(office.ann, Query { sort: "-technician" }) == ["C", "D", "B", "A"]
+    expect valves_found(office.ann, Query { sort: "gauge" }) == ["A", "C", "D", "B"]
+    expect valves_found(office.ann, Query { sort: "verdict" }) == ["D", "C", "A", "B"]
   })
 }
 
