@@ -4,7 +4,9 @@ import server/two_worlds
 import ./main { play }
 import ./people
 import ./reviews
-import ./testing/requests { add_gauge, add_valve, checking, correcting, correcting_gauge, recording, withdrawing }
+import ./testing/requests {
+  add_gauge, add_valve, checking, correcting, correcting_gauge, recording, withdrawing,
+}
 import ./testing/samples { date }
 import ./testing/users { invited, joined, signed_in }
 

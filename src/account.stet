@@ -1,12 +1,9 @@
-// Joining, signing in, and a user's own account.
+// Signing in, and a user's own account.
 import calls
-import error
 import time { Date }
 import server/backend { Now, Password, ServerZone, Session, User }
-import ../share/joining { anyone_may_join }
 import ./access
 import ./access { Action }
-import ./account_mail
 import ./calendar
 import ./records
 import ./roles
@@ -25,12 +22,10 @@ export query allowed(user: User) -> List<Action> { access.allowed(user) }
 // The office's date, which may not be the device's.
 export query today(_user: User, now: Now, zone: ServerZone) -> Date { calendar.today(now, zone) }
 
-// The page calls this twice: the first call mails a code, and the second brings it. Without that, a
-// stranger could take someone's address, and be given their records by staff who go by it. The
-// function that's passed last runs in the transaction that adds the user. It can refuse them or
-// save rows.
+// Nobody joins without an invitation. The page never calls this, but whoever does is told why. A
+// request that didn't fit these parameters would be refused for that instead.
 export mutation join(
-  edit session: Session,
+  edit _session: Session,
   name: UserName,
   email: Text,
   password: Password,
@@ -38,13 +33,8 @@ export mutation join(
 ) by anyone {
   safe to repeat
 
-  if not anyone_may_join { fail calls.forbidden("You need an invitation to join.") }
-  account_mail.check_can_send()
-  backend.sign_up_with_code(edit session, email, password, code, database, (draft, user) => {
-    // The proof of the rule on names sees only what's tested inside the transaction.
-    if not anyone_may_join or user.id != draft.tx.user_id { fail error.forbidden() }
-    draft.state.names.insert(user.id, name)
-  })
+  _ = (name, email, password, code)
+  fail calls.forbidden("You need an invitation to join.")
 }
 
 export mutation sign_in(edit session: Session, email: Text, password: Password) by anyone {

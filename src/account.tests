@@ -25,13 +25,13 @@ test "a stranger is offered no way to join" with scenarios, test_tabs {
   })
 }
 
+// The page doesn't make this call, so it's written out as a stranger would send it.
 test "a request to join is refused, with a code or without, and mails nothing" with scenarios {
   play(() => {
-    since = checkpoint()
-    code: Text? = each(none, "", "123456")
-    expect anonymous().send(Server.account.join("bo", "bo@example.com", "a-password", code)) fails e
-      and e.kind is :forbidden
-      and e.message == "You need an invitation to join."
+    (since, code) = (checkpoint(), each("null", `""`, `"123456"`))
+    details = `"name":"bo","email":"bo@example.com","password":"a-password"`
+    reply = anonymous().post("/_calls/account/join", "\{{details},\"code\":{code}}")
+    expect reply.status() == 403 and reply.text_at("message") == "You need an invitation to join."
     wait(1m)
     expect since.outgoing_calls("MAIL bo@example.com").is_empty()
     expect anonymous().send(Server.account.sign_in("bo@example.com", "a-password")) fails _

@@ -39,7 +39,6 @@ pub fn add(edit router: backend.Router) {
   valve_tests.add_routes(edit router)
   valves.add_routes(edit router)
   backend.add_sign_out(edit router, database)
-  router.background(() => account_mail.send_codes(database))
   router.background(() => account_mail.send_links(database))
 }
 

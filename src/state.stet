@@ -5,7 +5,6 @@ import server/members
 import server/private_rows { Private }
 import server/saved_state
 import server/store
-import ../share/joining { anyone_may_join }
 import ./records { Check, Gauge, Test, UserName, Valve }
 import ./roles { Role }
 import ./rules
@@ -83,11 +82,8 @@ pub State is saved_state.Stored {
     State { names, valves, gauges, checks, tests, last_number: _ } = after
     is_office = tx.role >= Role.office.rank()
 
-    // Reports are signed with these names. Where people may join uninvited, they bring their first.
-    office_keeps_names = names.all_changes(before.names, (id, was, _) => {
-      is_office or (anyone_may_join and id == tx.user_id and was is none)
-    })
-
+    // Reports are signed with these names.
+    office_keeps_names = names.all_changes(before.names, (_, _, _) => is_office)
     kept_names = tx.keeps_rule("only the office sets a name", office_keeps_names)
     proved require kept_names
 
