@@ -4,11 +4,11 @@
 import calls
 import server/backend { User }
 import server/private_rows { Private }
+import ./locks { Lock }
 import ./records { Check, Gauge, Test, Valve }
 import ./roles
 import ./roles { Role }
 import ./state { State }
-import ./verdicts { Lock }
 
 pub type Action = record_tests | keep_valves | keep_gauges | record_checks | manage_people
 
@@ -138,7 +138,7 @@ fn test_refusal(db: State, user: User, saved: Test, action: TestAction) -> Str? 
     action,
     is_own: saved.technician_id == user.id and may_record,
     is_office: user.role >= Role.office.rank(),
-    lock: verdicts.lock(saved, checks(db, user)),
+    lock: locks.lock(saved, checks(db, user)),
   )
 }
 

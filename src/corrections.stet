@@ -5,6 +5,8 @@ import ../share/pressure { Pressure }
 import ../share/readings
 import ./access
 import ./entries { NewReading }
+import ./gauge_use
+import ./locks
 import ./records { Correction, Reason, Test, Withdrawal }
 import ./roles { Role }
 import ./rules
@@ -70,8 +72,8 @@ export mutation correct_gauge(
       and seen.value == was.gauge_correction_count()
       and gauge_id != was.gauge_id
       and (old db).gauges.row(gauge_id)?.is_retired == false
-    spec is_held_back = verdicts.is_freed(was, moved, checks)
-      or (readings.pass(was.readings) and verdicts.had_failed(gauge_id, checks, was.day))
+    spec is_held_back = locks.is_freed(was, moved, checks)
+      or (readings.pass(was.readings) and gauge_use.had_failed(gauge_id, checks, was.day))
     succeeds
       == (is_fair
         and not is_held_back
@@ -91,12 +93,12 @@ export mutation correct_gauge(
   // Nobody gets a valve off the retest list this way, or a test out of its lock.
   claim if (old db).tests.row(number) is some(was) and db.tests.row(number) is some(saved) {
     (verdicts.verdict(was, checks) is not :recalled or verdicts.verdict(saved, checks) is :recalled)
-      and (verdicts.lock(was, checks) is :unlocked or verdicts.lock(saved, checks) is not :unlocked)
+      and (locks.lock(was, checks) is :unlocked or locks.lock(saved, checks) is not :unlocked)
   }
 
   // No pass gets a gauge that was out of use, and no valve comes to rest on late passes.
   claim if succeeds and db.tests.row(number) is some(saved) and readings.pass(saved.readings) {
-    not verdicts.had_failed(saved.gauge_id, db.checks.all().values(), saved.day)
+    not gauge_use.had_failed(saved.gauge_id, db.checks.all().values(), saved.day)
   }
 
   claim if succeeds and db.tests.row(number) is some(saved) {
@@ -149,13 +151,13 @@ spec fn would_bring_to_rest(db: State, number: Int, moved: Test) -> Bool {
 // Naming another gauge mustn't be a way around what a failed check means for a test.
 fn check_recalls_hold(db: State, user: User, test: Test, moved: Test) {
   checks = access.checks(db, user)
-  if verdicts.is_freed(test, moved, checks) {
+  if locks.is_freed(test, moved, checks) {
     fail calls.forbidden(
       "This test is locked, so it can't move to a gauge that would unlock it or restore its pass. The office can withdraw the test, so that it can be recorded again."
     )
   }
 
-  if readings.pass(moved.readings) and verdicts.had_failed(moved.gauge_id, checks, moved.day) {
+  if readings.pass(moved.readings) and gauge_use.had_failed(moved.gauge_id, checks, moved.day) {
     fail calls.invalid(
       "That gauge had failed its check by then, so it can't pass a valve. Have this test withdrawn, and test the valve again with another.",
       field: "gauge_id",

@@ -5,9 +5,9 @@ import server/backend { Now, ServerZone, Tx, User }
 import ../share/results { Condition }
 import ./access
 import ./calendar
+import ./gauge_use
 import ./records { Check, Gauge }
 import ./state { State }
-import ./verdicts
 
 pub type GaugeDetails = records.GaugeDetails
 
@@ -23,10 +23,10 @@ fn shown(id: Str, gauge: Gauge, checks: [Check], today: Date) -> ShownGauge {
   // A gauge in service is shown as failed just when today's passes with it would be refused.
   claim (result.condition is :retired) == gauge.is_retired
   claim if not gauge.is_retired {
-    (result.condition is :failed) == verdicts.had_failed(id, checks, today)
+    (result.condition is :failed) == gauge_use.had_failed(id, checks, today)
   }
 
-  last = verdicts.last_check(id, checks, today)
+  last = gauge_use.last_check(id, checks, today)
   ShownGauge {
     id,
     details: gauge.details,

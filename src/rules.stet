@@ -3,10 +3,11 @@ import time
 import unicode
 import server/private_rows
 import ../share/readings
+import ./gauge_use
+import ./locks
 import ./records { Check, Test, Valve, Withdrawal }
 import ./standing
 import ./state { State }
-import ./verdicts
 
 // `before` is none for a row that's being added, and `after` for one that's being deleted.
 pub fn is_check_kept(before: Check?, after: Check?) -> Bool {
@@ -86,7 +87,7 @@ pub fn withdrawals_are_placed(before: State, after: State) -> Bool {
 pub fn recalls_are_not_dodged(before: State, after: State, is_office: Bool) -> Bool {
   after.tests.all_changes(before.tests, (_, old_test, new_test) => {
     (some(was), some(test)) = (old_test, new_test) else return true
-    verdicts.lock(was, before.checks.all().values()) is :unlocked
+    locks.lock(was, before.checks.all().values()) is :unlocked
       or (not readings.are_raised(was.readings, test.readings)
         and (is_office or test.withdrawal == was.withdrawal))
   })
@@ -95,7 +96,7 @@ pub fn recalls_are_not_dodged(before: State, after: State, is_office: Bool) -> B
 pub fn new_gauges_free_no_test(before: State, after: State) -> Bool {
   after.tests.all_changes(before.tests, (_, old_test, new_test) => {
     (some(was), some(test)) = (old_test, new_test) else return true
-    test.gauge_id == was.gauge_id or not verdicts.is_freed(was, test, before.checks.all().values())
+    test.gauge_id == was.gauge_id or not locks.is_freed(was, test, before.checks.all().values())
   })
 }
 
@@ -136,7 +137,7 @@ pub fn passes_had_fit_gauges(before: State, after: State) -> Bool {
     before.tests,
     test => (test.gauge_id, test.day, not readings.pass(test.readings)),
     ((gauge_id, day, is_failing)) => {
-      is_failing or not verdicts.had_failed(gauge_id, after.checks.all().values(), day)
+      is_failing or not gauge_use.had_failed(gauge_id, after.checks.all().values(), day)
     },
   )
 }

@@ -12,12 +12,14 @@ import ./account
 import ./calendar
 import ./checks { ShownCheck, ShownWithdrawal }
 import ./entries { NewReading }
+import ./gauge_use
+import ./locks { Lock }
 import ./records { Check, Day, Note, Test }
 import ./roles { Role }
 import ./standing
 import ./state { State }
 import ./valves { ValveDetails }
-import ./verdicts { Lock }
+import ./verdicts
 
 pub data NewTest { gauge_id: Text, day: Day, note: Note = "" }
 
@@ -107,7 +109,7 @@ export query report(user: User, db: State, number: Int) -> Report {
     later_test: later_test(db, user, test).map(later => listed(db, user, later, all_checks)),
     corrections: shown_corrections(db, user, test),
     withdrawal: test.withdrawal.map(it => checks.shown_withdrawal(db, it)),
-    lock: verdicts.lock(test, all_checks),
+    lock: locks.lock(test, all_checks),
     allowed: access.allowed_on_test(db, user, test),
   }
 }
@@ -243,7 +245,7 @@ spec fn refuses_a_pass(valve_id: Str, entry: NewTest, tests: [Test], all_checks:
       }
   }
 
-  was_out_of_use = verdicts.had_failed(entry.gauge_id, all_checks, entry.day)
+  was_out_of_use = gauge_use.had_failed(entry.gauge_id, all_checks, entry.day)
   was_out_of_use or (would_clear_valve and is_reexamined_later)
 }
 
@@ -259,7 +261,7 @@ fn check_gauge_was_fit(db: State, user: User, test: Test) {
 
   // Refusing a failing reading would leave its valve in date.
   is_pass = readings.pass(test.readings)
-  if is_pass and verdicts.had_failed(test.gauge_id, access.checks(db, user), test.day) {
+  if is_pass and gauge_use.had_failed(test.gauge_id, access.checks(db, user), test.day) {
     fail calls.invalid(
       "That gauge had failed its check by then. Test the valve again with another.",
       field: "gauge_id",

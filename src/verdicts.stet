@@ -46,6 +46,11 @@ fn separates(good: Check, test: Test, failure: Check) -> Bool {
   }
 }
 
+// Whether `failure` would reach `test` if it counted, as it does unless it's withdrawn.
+pub fn would_reach(failure: Check, test: Test, checks: [Check]) -> Bool {
+  reaches(Check { ..failure, withdrawal: none }, test, checks)
+}
+
 // The day that `failure` reaches back to, or none if it reaches its gauge's first test.
 pub fn reaches_back_to(failure: Check, checks: [Check]) -> Date? {
   claim if result is some(since) {
@@ -131,37 +136,6 @@ pub fn verdict(test: Test, checks: [Check]) -> Verdict {
   if pressure.survives(psi, part.minimum, failure.error) { :stands } else { :recalled }
 }
 
-spec fn counts_by(check: Check, gauge_id: Str, day: Date) -> Bool {
-  check.gauge_id == gauge_id and check.withdrawal is none and check.day <= day
-}
-
-// Whether `last` is the last word on the gauge by `day`. Of one day's checks, that's the one that
-// was entered last.
-pub spec fn is_last_check(last: Check, gauge_id: Str, checks: [Check], day: Date) -> Bool {
-  checks.has(last) and counts_by(last, gauge_id, day) and every other in checks {
-    if counts_by(other, gauge_id, day) {
-      other.day < last.day or (other.day == last.day and other.number <= last.number)
-    }
-  }
-}
-
-// This is true of the saved checks, since each is saved under its own number.
-pub spec fn are_numbered_apart(checks: [Check]) -> Bool {
-  every check in checks {
-    every other in checks { check.number != other.number or check == other }
-  }
-}
-
-// The gauge's latest check on or before `day`, leaving out any that's withdrawn.
-pub fn last_check(gauge_id: Str, checks: [Check], day: Date) -> Check? {
-  claim if result is some(last) { is_last_check(last, gauge_id, checks, day) }
-  claim (result is none) == (not any check in checks { counts_by(check, gauge_id, day) })
-
-  checks
-    .filter(check => check.gauge_id == gauge_id and check.withdrawal is none and check.day <= day)
-    .max_by(check => check.place())
-}
-
 // The day of the gauge's last good check before `test`, which its report gives.
 pub fn checked_on(test: Test, checks: [Check]) -> Date? {
   // A check that's no earlier than a failure vouches for none of the tests that it reexamines.
@@ -184,72 +158,6 @@ pub fn checked_on(test: Test, checks: [Check]) -> Date? {
     .max()
 }
 
-// Whether the gauge had failed by `day`, and hadn't passed again.
-pub fn had_failed(gauge_id: Str, checks: [Check], day: Date) -> Bool {
-  claim if result {
-    any failure in checks { failure.is_failure_of(gauge_id) and failure.day <= day }
-  }
-
-  claim every failure in checks {
-    spec is_unrepaired = every good in checks {
-      not good.is_good_for(gauge_id) or good.place() < failure.place() or good.day > day
-    }
-
-    if failure.is_failure_of(gauge_id) and failure.day <= day and is_unrepaired { result }
-  }
-
-  // The last check decides, so a repair clears the gauge even on the day that it failed.
-  claim if are_numbered_apart(checks) {
-    every last in checks {
-      if is_last_check(last, gauge_id, checks, day) { result == (last.result is :failed) }
-    }
-  }
-
-  last_check(gauge_id, checks, day)?.result == :failed
-}
-
-// What locks a test, so that no reading can be raised or filled in, and only the office can
-// withdraw it.
-pub type Lock = unlocked | failure | withdrawn_failure
-
-pub fn lock(test: Test, checks: [Check]) -> Lock {
-  claim (result is :failure) == (any failure in checks { reaches(failure, test, checks) })
-
-  // So a failing reading from a gauge that was out of use can't be raised to a pass.
-  claim if had_failed(test.gauge_id, checks, test.day) { result is :failure }
-
-  // A withdrawn failure locks no test that it never reached, or that was recorded afterwards.
-  claim if result is :withdrawn_failure {
-    any failure in checks {
-      failure.withdrawal is some(withdrawal)
-        and test.number <= (withdrawal.last_number else test.number)
-        and reaches(Check { ..failure, withdrawal: none }, test, checks)
-    }
-  }
-
-  if worst_failure(test, checks) is not none { return :failure }
-  is_still_locked = checks.any(check => {
-    was_withdrawn_after(check, test) and reaches(Check { ..check, withdrawal: none }, test, checks)
-  })
-
-  if is_still_locked { :withdrawn_failure } else { :unlocked }
-}
-
-fn was_withdrawn_after(check: Check, test: Test) -> Bool {
-  withdrawal = check.withdrawal else return false
-  match withdrawal.last_number {
-    some(last) => test.number <= last
-    none => test.number < check.number or test.recorded_at <= withdrawal.at
-  }
-}
-
-// Whether a test would slip out of its lock or its recall by becoming `moved`, which names another
-// gauge.
-pub fn is_freed(test: Test, moved: Test, checks: [Check]) -> Bool {
-  (lock(test, checks) is not :unlocked and lock(moved, checks) is :unlocked)
-    or (verdict(test, checks) is :recalled and verdict(moved, checks) is not :recalled)
-}
-
 // Whether `test` stands, though a later day's failure that reaches it had been entered before it.
 // That failure counts even once it's withdrawn, since that's how one is put right.
 pub fn is_late_pass(test: Test, checks: [Check]) -> Bool {
@@ -265,9 +173,7 @@ pub fn is_late_pass(test: Test, checks: [Check]) -> Bool {
     })
 
   verdict(test, checks) is :stands and checks.any(failure => {
-    failure.day > test.day
-      and failure.number < test.number
-      and reaches(Check { ..failure, withdrawal: none }, test, checks)
+    failure.day > test.day and failure.number < test.number and would_reach(failure, test, checks)
   })
 }
 
@@ -343,40 +249,6 @@ pub proof fn a_larger_error_clears_no_valve(
   }
 
   claim if verdict(test, before) is :recalled { verdict(test, after) is :recalled }
-}
-
-// Withdrawing a check unlocks no test that had been recorded by then.
-pub proof fn a_withdrawal_unlocks_nothing(
-  test: Test,
-  before: [Check],
-  after: [Check],
-  was: Check,
-  withdrawal: Withdrawal,
-) {
-  require was.withdrawal is none and withdrawal.last_number is some(last) and test.number <= last
-  require after.has(Check { ..was, withdrawal })
-  require every check in before { check == was or after.has(check) }
-  require every check in after { check == Check { ..was, withdrawal } or before.has(check) }
-
-  claim if lock(test, before) is not :unlocked { lock(test, after) is not :unlocked }
-}
-
-// No pass that's dated while its gauge was out of use escapes reexamination, however it came to be
-// saved: before the office heard of the failure, or after a good check that was then withdrawn.
-pub proof fn a_failed_gauge_passes_nothing_unexamined(test: Test, checks: [Check]) {
-  require had_failed(test.gauge_id, checks, test.day)
-
-  claim verdict(test, checks) is not :passed
-}
-
-// If a gauge may be used, then no failure on an earlier day recalls the test that's recorded next.
-pub proof fn a_repair_ends_the_recalls(test: Test, checks: [Check]) {
-  require are_numbered_apart(checks) and not had_failed(test.gauge_id, checks, test.day)
-  require every check in checks { check.number < test.number }
-
-  claim every failure in checks {
-    failure.day >= test.day or not reaches(failure, test, checks)
-  }
 }
 
 // Nobody is sent back to a customer over some other gauge's failure.

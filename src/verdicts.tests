@@ -1,7 +1,6 @@
 import time
 import ../share/pressure { Pressure }
 import ../share/readings { Readings, usual }
-import ./records { Withdrawal }
 import ./testing/samples { day, failed_on, good_on, test_on, withdrawn }
 
 test "a reading at the minimum passes, and one just below it fails" {
@@ -85,32 +84,6 @@ test "a withdrawn check, or one of another gauge, counts for nothing" {
   expect verdict(close_pass, [Check { ..failure, gauge_id: "other" }]) is :passed
   expect verdict(close_pass, [Check { ..good, withdrawal: withdrawn }, failure]) is :recalled
   expect verdict(close_pass, [Check { ..good, gauge_id: "other" }, failure]) is :recalled
-}
-
-test "of one day's checks, the one that's entered last decides whether the gauge may be used" {
-  (failure, repair) = (failed_on(20, 0.5, number: 2), good_on(20, number: 3))
-  expect not had_failed("g", [repair, failure], day(each(19, 20, 21)))
-  expect had_failed("g", [repair, Check { ..failure, number: 4 }], day(each(20, 9_000)))
-  expect had_failed("g", [Check { ..repair, withdrawal: withdrawn }, failure], day(20))
-  expect not had_failed("g", [], day(20)) and not had_failed("other", [failure], day(20))
-}
-
-test "a withdrawn failure locks only the tests that it would have reexamined" {
-  failure = Check { ..failed_on(20, 0.5), withdrawal: Withdrawal { ..withdrawn, last_number: 50 } }
-  checks = [good_on(10), failure, good_on(30, number: 3)]
-  expect lock(test_on(each(10, 20, 29), each(1.0, 2.1, 9.0)), checks) is :withdrawn_failure
-  expect lock(test_on(each(9, 30), 2.1), checks) is :unlocked
-  expect lock(test_on(15, 2.1), [Check { ..failure, gauge_id: "other" }]) is :unlocked
-  expect lock(test_on(15, 2.1), [Check { ..failure, result: :good }]) is :unlocked
-}
-
-test "a failure that an earlier release withdrew locks the tests recorded up to that moment" {
-  checks = [Check { ..failed_on(20, 0.5), withdrawal: withdrawn }]
-  (number, later_by) = (each(1, 3), each(-1ms, 0s, 1ms))
-  test = Test { ..test_on(10, 2.1, number), recorded_at: withdrawn.at + later_by }
-
-  // Test 1 was recorded before the failure itself, whatever the clock said.
-  expect (lock(test, checks) is :unlocked) == (number == 3 and later_by == 1ms)
 }
 
 // The days are few, so that records often share one.
