@@ -102,8 +102,7 @@ export mutation correct_gauge(
   }
 
   claim if succeeds and db.tests.row(number) is some(saved) {
-    not rules.rests_on_late_passes(db, saved.valve_id)
-      or rules.rests_on_late_passes(old db, saved.valve_id)
+    not rules.is_resting(db, saved.valve_id) or rules.is_resting(old db, saved.valve_id)
   }
 
   test = access.test_to_change(db, user, number, :correct_gauge)
@@ -119,19 +118,7 @@ export mutation correct_gauge(
     fail calls.invalid("The office has retired that gauge.", field: "gauge_id")
   }
 
-  moved = with_gauge(test, gauge_id, reason, now)
-  check_recalls_hold(db, user, test, moved)
-
-  // Moving any of a valve's tests can do this, so it's judged by what the valve is left with. A
-  // refusal saves nothing.
-  was_resting = rules.rests_on_late_passes(db, test.valve_id)
-  db.tests.put(number, moved)
-  if rules.rests_on_late_passes(db, test.valve_id) and not was_resting {
-    fail calls.invalid(
-      "That gauge has failed since, so this valve needs a retest with a sound gauge. Have this test withdrawn, or correct it after the retest.",
-      field: "gauge_id",
-    )
-  }
+  move_if_recalls_hold(edit db, user, number, test, with_gauge(test, gauge_id, reason, now))
 }
 
 fn with_gauge(test: Test, gauge_id: Str, reason: Reason, at: Moment) -> Test {
@@ -144,12 +131,11 @@ fn with_gauge(test: Test, gauge_id: Str, reason: Reason, at: Moment) -> Test {
 spec fn would_bring_to_rest(db: State, number: Int, moved: Test) -> Bool {
   var after = copy db
   after.tests.put(number, moved)
-  rules.rests_on_late_passes(after, moved.valve_id)
-    and not rules.rests_on_late_passes(db, moved.valve_id)
+  rules.is_resting(after, moved.valve_id) and not rules.is_resting(db, moved.valve_id)
 }
 
-// Naming another gauge mustn't be a way around what a failed check means for a test.
-fn check_recalls_hold(db: State, user: User, test: Test, moved: Test) {
+// Saves `moved` in place of `test`, unless that would be a way around what a failed check means.
+fn move_if_recalls_hold(edit db: State, user: User, number: Int, test: Test, moved: Test) {
   checks = access.checks(db, user)
   if locks.is_freed(test, moved, checks) {
     fail calls.forbidden(
@@ -160,6 +146,17 @@ fn check_recalls_hold(db: State, user: User, test: Test, moved: Test) {
   if readings.pass(moved.readings) and gauge_use.had_failed(moved.gauge_id, checks, moved.day) {
     fail calls.invalid(
       "That gauge had failed its check by then, so it can't pass a valve. Have this test withdrawn, and test the valve again with another.",
+      field: "gauge_id",
+    )
+  }
+
+  // Moving any of a valve's tests can bring it to rest on late passes, so it's judged by what the
+  // valve is left with. A refusal saves nothing.
+  was_resting = rules.is_resting(db, test.valve_id)
+  db.tests.put(number, moved)
+  if rules.is_resting(db, test.valve_id) and not was_resting {
+    fail calls.invalid(
+      "That gauge has failed since, so this valve needs a retest with a sound gauge. Have this test withdrawn, or correct it after the retest.",
       field: "gauge_id",
     )
   }

@@ -302,43 +302,6 @@ test "only a test with a failing reading moves to a gauge that was out of use on
   })
 }
 
-test "a late pass doesn't get past a retest by being recorded with another gauge" with scenarios {
-  play(() => {
-    office = one_test()
-    _ = office.fail_g()
-    late = office.record_parts(office.a, office.h, "08-01", [9.0, 3.0, 4.0])
-    expect office.ann.send(correcting_gauge(late, office.g)) fails e
-      and e.message.contains("needs a retest with a sound gauge")
-
-    _ = office.record_parts(office.a, office.h, "10-01", [9.0, 3.0, 4.0])
-    office.ann.send(correcting_gauge(late, office.g))
-    expect office.verdict(late) is :stands
-  })
-}
-
-test "a late pass moves to a gauge that recalls it, and its valve is back on the list"
-    with scenarios {
-  play(() => {
-    office = one_test()
-    _ = office.fail_g()
-    office.ann.send(
-      correcting_gauge(office.record_parts(office.a, office.h, "08-01", [5.3, 3.0, 4.0]), office.g)
-    )
-    expect office.status(office.a) is :retest
-  })
-}
-
-test "a repaired valve's pass isn't held up by a failure that was entered after it" with scenarios {
-  play(() => {
-    office = one_test()
-    _ = office.record_parts(office.b, office.g, "07-01", [4.0, none, none])
-    repaired = office.record_parts(office.b, office.g, "07-01", [6.0, 1.5, 2.5])
-    _ = office.check(office.h, "09-01", error: 0.3)
-    office.ann.send(correcting_gauge(repaired, office.h))
-    expect office.verdict(repaired) is :stands and office.status(office.b) is :in_date
-  })
-}
-
 // ## The dialog
 
 fn open_dialog(office: Office) -> BrowserTab {

@@ -156,7 +156,7 @@ fn Model.warnings(self, valve: Int) -> List<Text> {
     .map(it => it.name)
 }
 
-fn Model.has_to_wait(self, new: Test) -> Bool {
+fn Model.is_paperwork_that_waits(self, new: Test) -> Bool {
   if_saved = Model { ..self, tests: @tests + [new] }
   later_failures = @history(new.gauge).filter(it => it.error > 0 and it.day > new.day)
   @status(new.valve) is :retest | :failed
@@ -277,7 +277,7 @@ fn send_test(roster: Roster, edit model: Model, edit rng: Rng, test: Test) {
     and not model.retired_gauges[test.gauge]
     and test.is_whole()
     and (test.has_failed() or not model.is_out_of_use(test.gauge, test.day))
-    and not model.has_to_wait(test)
+    and not model.is_paperwork_that_waits(test)
   entry = NewTest { gauge_id: roster.gauges[test.gauge], day: date_of(test.day) }
   call = Server.valve_tests.record(roster.valves[test.valve], entry, typed(test, edit rng))
   expect_answer(roster.client(test.by).post_call(call), is_valid)
@@ -511,7 +511,7 @@ test "the server agrees with a plain model of the rules" (seed: u64) with scenar
 
 // Work that's spread as widely as the above seldom puts two late passes on a valve. Here G has
 // failed, and nearly all that follows is paperwork from before that, and corrections of its gauges.
-test "the server agrees with the model on late paperwork" (seed: u64) with scenarios {
+test "the server agrees with the model on paperwork and late passes" (seed: u64) with scenarios {
   set_time_limit(5m)
   play(() => {
     roster = open_roster()

@@ -9,7 +9,6 @@ import ./checks
 import ./corrections
 import ./entries { NewReading }
 import ./main { play }
-import ./recalls { retest_first }
 import ./reviews
 import ./valve_tests { NewTest }
 import ./valves
@@ -68,11 +67,9 @@ test "a failure recalls a pass by its closest reading, and counts tests and valv
   })
 }
 
-test "late passes and gauges that are out of use go by the whole test" with scenarios {
+test "a gauge that's out of use goes by the whole test" with scenarios {
   play(() => {
     office = after_the_failure()
-    expect office.record_parts(office.a, office.g, "08-01", [9.0, 3.0, 4.0]) fails e
-      and e.message == retest_first
     expect office.record_parts(office.b, office.g, "09-02", [9.0, 3.0, 4.0]) fails e
       and e.message.contains("had failed its check")
 
@@ -80,8 +77,6 @@ test "late passes and gauges that are out of use go by the whole test" with scen
     expect office.status(office.b) is :failed
     expect office.ann.send(office.correcting_parts(number, [9.0, 0.5, each(4.0, 0.0)])) fails e
       and e.message.contains("no blank can be filled")
-    _ = office.record_parts(office.a, office.g, "08-01", [9.0, 3.0, 1.99])
-    expect office.status(office.a) is :failed
   })
 }
 

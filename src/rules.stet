@@ -4,9 +4,10 @@ import unicode
 import server/private_rows
 import ../share/readings
 import ./gauge_use
+import ./late_passes
 import ./locks
+import ./paperwork
 import ./records { Check, Test, Valve, Withdrawal }
-import ./standing
 import ./state { State }
 
 // `before` is none for a row that's being added, and `after` for one that's being deleted.
@@ -100,26 +101,27 @@ pub fn new_gauges_free_no_test(before: State, after: State) -> Bool {
   })
 }
 
-pub fn late_passes_wait(before: State, after: State) -> Bool {
+pub fn paperwork_waits(before: State, after: State) -> Bool {
   after.tests.all_changes(before.tests, (_, old_test, new_test) => {
     (none, some(test)) = (old_test, new_test) else return true
     saved = before.tests.all_with_key(it => it.valve, test.valve_id).values()
-    not standing.must_wait_for_retest(test, saved, before.checks.all().values())
+    not paperwork.must_wait(test, saved, before.checks.all().values())
   })
 }
 
-pub fn new_gauges_skip_no_retest(before: State, after: State) -> Bool {
+pub fn no_move_rests_on_late_passes(before: State, after: State) -> Bool {
   after.tests.all_changes(before.tests, (_, old_test, new_test) => {
     (some(was), some(test)) = (old_test, new_test) else return true
     test.gauge_id == was.gauge_id
-      or not rests_on_late_passes(after, test.valve_id)
-      or rests_on_late_passes(before, test.valve_id)
+      or not is_resting(after, test.valve_id)
+      or is_resting(before, test.valve_id)
   })
 }
 
-pub fn rests_on_late_passes(db: State, valve_id: Str) -> Bool {
+// Whether the valve rests on late passes, going by all that `db` holds.
+pub fn is_resting(db: State, valve_id: Str) -> Bool {
   tests = db.tests.all_with_key(it => it.valve, valve_id).values()
-  standing.rests_on_late_passes(valve_id, tests, db.checks.all().values())
+  late_passes.rests_on_late_passes(valve_id, tests, db.checks.all().values())
 }
 
 // A rule can't know the server's time zone, so this goes by the one that's furthest ahead. The

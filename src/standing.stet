@@ -8,7 +8,7 @@ import ./records { Check, Test }
 import ./verdicts
 
 // Whether `test` is the last word on its valve.
-spec fn is_latest(test: Test, tests: [Test]) -> Bool {
+pub spec fn is_latest(test: Test, tests: [Test]) -> Bool {
   tests.has(test) and test.withdrawal is none and every other in tests {
     if other.valve_id == test.valve_id and other.withdrawal is none {
       other.day < test.day or (other.day == test.day and other.number <= test.number)
@@ -143,113 +143,13 @@ pub fn gaps(parts: [Part], latest: Test?, checks: [Check]) -> List<Gap> {
     })
 }
 
-// Whether a new test has to wait for its valve's retest. `tests` are those that are saved already.
-// A failure on the test's own day doesn't hold it up, since the gauge may have been repaired first.
-pub fn must_wait_for_retest(test: Test, tests: [Test], checks: [Check]) -> Bool {
-  // No other late paperwork is held up.
-  claim if result {
-    readings.pass(test.readings)
-      and is_recalled_or_failed(test.valve_id, tests, checks)
-      and is_reexamined_by_a_later_day(test, checks)
-      and every saved in tests {
-        saved.valve_id != test.valve_id or saved.withdrawal is not none or saved.day <= test.day
-      }
-  }
-
-  latest_by_valve = latest_tests(tests)
-  latest = latest_by_valve.get(test.valve_id) else return false
-  readings.pass(test.readings)
-    and latest.day <= test.day
-    and verdicts.verdict(latest, checks) is :recalled | :failed
-    and checks.any(failure => failure.day > test.day and verdicts.reaches(failure, test, checks))
-}
-
-// Whether nothing but late passes keeps the valve from being recalled or failed.
-pub fn rests_on_late_passes(valve_id: Str, tests: [Test], checks: [Check]) -> Bool {
-  latest_tests(tests).get(valve_id) is some(latest)
-    and verdicts.is_late_pass(latest, checks)
-    and is_recalled_or_failed(
-      valve_id,
-      tests.filter(it => not verdicts.is_late_pass(it, checks)),
-      checks,
-    )
-}
-
-fn is_recalled_or_failed(valve_id: Str, tests: [Test], checks: [Check]) -> Bool {
+// Whether the valve's latest test is a recalled pass or a failed test.
+pub fn is_recalled_or_failed(valve_id: Str, tests: [Test], checks: [Check]) -> Bool {
   latest_tests(tests).get(valve_id) is some(latest)
     and verdicts.verdict(latest, checks) is :recalled | :failed
-}
-
-spec fn is_reexamined_by_a_later_day(test: Test, checks: [Check]) -> Bool {
-  any failure in checks {
-    test.day < failure.day and verdicts.reaches(failure, test, checks)
-  }
 }
 
 // ## The harm that must never happen
-
-// No test that a later day's failure already reexamines is let in to clear a recalled or failed
-// valve, whatever its day and its readings.
-pub proof fn late_paperwork_clears_no_valve(
-  test: Test,
-  before: [Test],
-  after: [Test],
-  checks: [Check],
-) {
-  require after == before + [test] and before.all_distinct(saved => saved.number)
-  require test.withdrawal is none and is_reexamined_by_a_later_day(test, checks)
-  require not must_wait_for_retest(test, before, checks)
-
-  claim if is_recalled_or_failed(test.valve_id, before, checks) {
-    is_recalled_or_failed(test.valve_id, after, checks)
-  }
-}
-
-// However many late passes follow a recalled or failed test, none counts as its retest.
-pub proof fn late_passes_are_no_retest(doubtful: Test, tests: [Test], checks: [Check]) {
-  spec since = tests_since(doubtful, tests)
-
-  require tests.has(doubtful) and tests.all_distinct(test => test.number)
-  require verdicts.verdict(doubtful, checks) is :recalled | :failed
-
-  claim rests_on_late_passes(doubtful.valve_id, tests, checks)
-    or since.is_empty()
-    or any test in since { not verdicts.is_late_pass(test, checks) }
-
-  spec others = tests.filter(it => not verdicts.is_late_pass(it, checks))
-  prove others.has(doubtful)
-  if since.all(test => verdicts.is_late_pass(test, checks)) {
-    prove latest_tests(others).get(doubtful.valve_id) is some(other)
-      and other.number == doubtful.number
-    prove is_recalled_or_failed(doubtful.valve_id, others, checks)
-    prove since.is_empty()
-      or (latest_tests(tests).get(doubtful.valve_id) is some(latest) and since.has(latest))
-  }
-}
-
-// No valve's corrections are held up unless a recalled or failed test has only late passes after
-// it.
-pub proof fn only_late_passes_are_rested_on(valve_id: Str, tests: [Test], checks: [Check]) {
-  require tests.all_distinct(test => test.number) and rests_on_late_passes(valve_id, tests, checks)
-
-  claim any doubtful in tests {
-    doubtful.valve_id == valve_id
-      and verdicts.verdict(doubtful, checks) is :recalled | :failed
-      and not is_latest(doubtful, tests)
-      and every test in tests_since(doubtful, tests) { verdicts.is_late_pass(test, checks) }
-  }
-
-  spec others = latest_tests(tests.filter(it => not verdicts.is_late_pass(it, checks)))
-  spec doubtful = others.get(valve_id) else never
-  prove tests.has(doubtful) and not is_latest(doubtful, tests)
-  prove every test in tests_since(doubtful, tests) { verdicts.is_late_pass(test, checks) }
-}
-
-spec fn tests_since(test: Test, tests: [Test]) -> [Test] {
-  tests.filter(
-    it => it.valve_id == test.valve_id and it.withdrawal is none and it.place() > test.place()
-  )
-}
 
 // The retest list takes nothing from a valve but whether it's retired, so no edit of its parts can
 // take it off.

@@ -175,13 +175,13 @@ pub State is saved_state.Stored {
 
     kept_waiting = tx.keeps_rule(
       "a pass that a later day's failure reexamines clears no recalled or failed valve",
-      rules.late_passes_wait(before, after),
+      rules.paperwork_waits(before, after),
     )
     proved require kept_waiting
 
     kept_unskipped = tx.keeps_rule(
       "no correction of a gauge brings a valve to rest on late passes",
-      rules.new_gauges_skip_no_retest(before, after),
+      rules.no_move_rests_on_late_passes(before, after),
     )
     proved require kept_unskipped
 

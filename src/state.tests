@@ -346,9 +346,9 @@ test "a pass that a later day's failure reexamines clears no recalled or failed 
   var before = sample_state()
   latest = test_on(12, each(1.9, 2.5, 2.6), number: 5)
   before.tests.insert(5, latest)
-  late = test_on(each(11, 12, 19), each(1.9, 2.0, 3.0))
-  expect is_allowed_from(before, :technician, "ann", current => current.tests.put(50, late))
-    == (latest.readings[0].psi == 2.6 or late.day == day(11) or late.readings[0].psi == 1.9)
+  new = test_on(each(11, 12, 19), each(1.9, 2.0, 3.0))
+  expect is_allowed_from(before, :technician, "ann", current => current.tests.put(50, new))
+    == (latest.readings[0].psi == 2.6 or new.day == day(11) or new.readings[0].psi == 1.9)
 }
 
 test "no correction of a gauge brings a valve to rest on late passes" {

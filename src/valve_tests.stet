@@ -14,6 +14,7 @@ import ./checks { ShownCheck, ShownWithdrawal }
 import ./entries { NewReading }
 import ./gauge_use
 import ./locks { Lock }
+import ./paperwork
 import ./records { Check, Day, Note, Test }
 import ./roles { Role }
 import ./standing
@@ -223,12 +224,7 @@ export mutation record(
   }
 
   check_gauge_was_fit(db, user, test)
-  if must_wait_for_retest(db, user, test) {
-    fail calls.invalid(
-      "This valve needs a retest with a sound gauge. This paperwork can be entered afterwards."
-    )
-  }
-
+  check_need_not_wait(db, user, test)
   db.tests.insert(number, test)
   number
 }
@@ -249,11 +245,6 @@ spec fn refuses_a_pass(valve_id: Str, entry: NewTest, tests: [Test], all_checks:
   was_out_of_use or (would_clear_valve and is_reexamined_later)
 }
 
-fn must_wait_for_retest(db: State, user: User, test: Test) -> Bool {
-  saved = access.tests_of_valve(db, user, test.valve_id)
-  standing.must_wait_for_retest(test, saved, access.checks(db, user))
-}
-
 fn check_gauge_was_fit(db: State, user: User, test: Test) {
   if access.gauge(db, user, test.gauge_id).is_retired {
     fail calls.invalid("The office has retired that gauge.", field: "gauge_id")
@@ -265,6 +256,15 @@ fn check_gauge_was_fit(db: State, user: User, test: Test) {
     fail calls.invalid(
       "That gauge had failed its check by then. Test the valve again with another.",
       field: "gauge_id",
+    )
+  }
+}
+
+fn check_need_not_wait(db: State, user: User, test: Test) {
+  saved = access.tests_of_valve(db, user, test.valve_id)
+  if paperwork.must_wait(test, saved, access.checks(db, user)) {
+    fail calls.invalid(
+      "This valve needs a retest with a sound gauge. This paperwork can be entered afterwards."
     )
   }
 }

@@ -165,7 +165,7 @@ test "a gauge that fails while the form is open is refused, and the reading stay
   })
 }
 
-test "a failed gauge takes late paperwork, and new tests once it's repaired" with scenarios {
+test "a failed gauge takes paperwork from before, and new tests once it's repaired" with scenarios {
   play(() => {
     office = open_office()
     _ = (office.check(office.g, "09-09", error: 0.5), office.check(office.g, "09-19"))

@@ -158,25 +158,6 @@ pub fn checked_on(test: Test, checks: [Check]) -> Date? {
     .max()
 }
 
-// Whether `test` stands, though a later day's failure that reaches it had been entered before it.
-// That failure counts even once it's withdrawn, since that's how one is put right.
-pub fn is_late_pass(test: Test, checks: [Check]) -> Bool {
-  claim result
-    == (verdict(test, checks) is :stands and any failure in checks {
-      failure.gauge_id == test.gauge_id
-        and failure.result is :failed
-        and failure.day > test.day
-        and failure.number < test.number
-        and not any good in checks {
-          good.is_good_for(test.gauge_id) and test.day < good.day < failure.day
-        }
-    })
-
-  verdict(test, checks) is :stands and checks.any(failure => {
-    failure.day > test.day and failure.number < test.number and would_reach(failure, test, checks)
-  })
-}
-
 // ## The harm that must never happen
 
 // If a gauge is found to be off, and no good check is known to have come between a test and that,
