@@ -31,7 +31,7 @@ export query list(user: User, db: State) -> List<Retest> { all(db, user) }
 
 export query count(user: User, db: State) -> Int { recalled_tests(db, user).size }
 
-fn recalled_tests(db: State, user: User) -> List<Test> {
+pub fn recalled_tests(db: State, user: User) -> List<Test> {
   standing.retest_list(
     access.tests(db, user),
     access.checks(db, user),

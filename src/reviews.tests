@@ -8,7 +8,6 @@ import ./valves
 import ./testing/histories { busy_office }
 import ./testing/office { Office, after_july, open_office }
 import ./testing/requests { add_valve, correcting }
-import ./testing/samples { date }
 import ./testing/screens { cells, warns_of_good_check }
 
 fn valves_in(tab: BrowserTab, section: Str) -> List<Text> {
@@ -66,28 +65,6 @@ test "an open review follows a repair, a retest and a worse failure" with scenar
     _ = office.check(office.g, "09-21", error: 0.4)
     expect becomes_true(15s, () => valves_in(tab, "#to-retest") == ["C", "B"])
     expect tab.has_text(css(".alert"), "Another check found this gauge off by 0.40 psi")
-  })
-}
-
-test "the office is told what a failure would do before recording it" with scenarios, test_tabs {
-  play(() => {
-    office = busy_office()
-    tab = office.olga.open_tab("/gauges/{office.g}")
-    tab.click("Record a check")
-    tab.click("Failed")
-    tab.type("Error found (psi)", "0.05")
-    expect becomes_true(
-      5s,
-      () => tab.is_visible("This reexamines 5 tests, and leaves 1 valve to retest."),
-    )
-    tab.type("Error found (psi)", "0.3")
-    expect becomes_true(
-      5s,
-      () => tab.is_visible("This reexamines 5 tests, and leaves 2 valves to retest."),
-    )
-    expect office.status(office.a) is :in_date
-    expect office.ann.send(Server.reviews.preview(office.g, date("10-01"), 0.3)) fails e
-      and e.kind is :forbidden
   })
 }
 

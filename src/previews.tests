@@ -1,14 +1,39 @@
-// The form warns of the valves that a good check would take off the retest list.
 import random
 import test_tabs { BrowserTab, css }
-import server/scenarios { wait }
+import server/scenarios { becomes_true, wait }
 import ../share/pressure { Pressure }
 import ./checks
 import ./main { play }
-import ./reviews
 import ./valves
+import ./testing/histories { busy_office }
 import ./testing/office { Office, after_july, after_september }
 import ./testing/samples { date, pick }
+
+// ## A failure
+
+test "the office is told what a failure would do before recording it" with scenarios, test_tabs {
+  play(() => {
+    office = busy_office()
+    tab = office.olga.open_tab("/gauges/{office.g}")
+    tab.click("Record a check")
+    tab.click("Failed")
+    tab.type("Error found (psi)", "0.05")
+    expect becomes_true(
+      5s,
+      () => tab.is_visible("This reexamines 5 tests, and leaves 1 valve to retest."),
+    )
+    tab.type("Error found (psi)", "0.3")
+    expect becomes_true(
+      5s,
+      () => tab.is_visible("This reexamines 5 tests, and leaves 2 valves to retest."),
+    )
+    expect office.status(office.a) is :in_date
+    expect office.ann.send(Server.reviews.preview(office.g, date("10-01"), 0.3)) fails e
+      and e.kind is :forbidden
+  })
+}
+
+// ## A good check
 
 // G has failed, and recalled A's pass of July 1 and B's of August 10. C's stands.
 fn two_to_retest() -> Office {
