@@ -76,134 +76,135 @@ pub State is saved_state.Stored {
   keeps_jobs = true
   staff_role = Role.office.rank()  // The lowest rank for an export that takes `Staff`.
 
-  // This runs after every change, and nothing is saved if a rule is broken. A rule that's followed
-  // by `proved require` is also proved for every mutation. state.tests breaks each on purpose.
+  // This runs after every change, and nothing is saved if a rule is broken. The rules are grouped
+  // as in NOTES.md. Each one's condition is the function of its name in rules.stet, and state.tests
+  // breaks it on purpose. A `proved require` proves it for every mutation, but only from this
+  // function, so the groups can't move to helpers.
   fn rules(before: State, after: State, edit tx: saved_state.Tx) {
-    State { names, valves, gauges, checks, tests, last_number: _ } = after
-    is_office = tx.role >= Role.office.rank()
+    // A new table won't compile until it's listed here, as a reminder to give it rules.
+    State { names: _, valves: _, gauges: _, checks: _, tests: _, last_number: _ } = after
 
-    // Reports are signed with these names.
-    office_keeps_names = names.all_changes(before.names, (_, _, _) => is_office)
-    kept_names = tx.keeps_rule("only the office sets a name", office_keeps_names)
-    proved require kept_names
+    // ## Who may do what
 
-    kept_apart = tx.keeps_rule(
-      "nobody is given another's name",
-      rules.names_stay_apart(before, after, tx.user_id),
-    )
-    proved require kept_apart
+    office_sets_names =
+      tx.keeps_rule("only the office sets a name", rules.office_sets_names(before, after, tx))
+    proved require office_sets_names
 
-    office_keeps_stock = valves.all_changes(
-      before.valves,
-      (id, _, _) => is_office and valves.has(id),
-    ) and gauges.all_changes(before.gauges, (id, _, _) => is_office and gauges.has(id))
-    kept_stock = tx.keeps_rule(
+    office_keeps_stock = tx.keeps_rule(
       "only the office adds or edits a valve or a gauge, and nobody deletes one",
-      office_keeps_stock,
+      rules.office_keeps_stock(before, after, tx),
     )
-    proved require kept_stock
+    proved require office_keeps_stock
 
-    office_keeps_checks = checks.all_changes(before.checks, (_, _, _) => is_office)
-    kept_checks = tx.keeps_rule("only the office records gauge checks", office_keeps_checks)
-    proved require kept_checks
-
-    checks_stay = checks.all_changes(before.checks, (_, was, now) => rules.is_check_kept(was, now))
-    kept_old_checks =
-      tx.keeps_rule("a check can be withdrawn, but not deleted or rewritten", checks_stay)
-    proved require kept_old_checks
-
-    in_own_name = tests.all_new_values(
-      before.tests,
-      test => test.technician_id,
-      id => id == tx.user_id and tx.role != Role.office.rank(),
+    office_records_checks = tx.keeps_rule(
+      "only the office records gauge checks",
+      rules.office_records_checks(before, after, tx),
     )
-    kept_own_name = tx.keeps_rule("a test is recorded by its own technician", in_own_name)
-    proved require kept_own_name
+    proved require office_records_checks
 
-    // This goes by the role that someone has now, and not the one they had when they took a
-    // reading.
-    may_set_readings = tests.all_new_values(
-      before.tests,
-      test => (test.readings, test.corrections.size),
-      _ => tx.role != Role.office.rank(),
+    new_tests_are_own = tx.keeps_rule(
+      "a test is recorded by its own technician",
+      rules.new_tests_are_own(before, after, tx),
     )
-    kept_from_office = tx.keeps_rule("the office sets no reading", may_set_readings)
-    proved require kept_from_office
+    proved require new_tests_are_own
 
-    // All that the office can do to someone else's test is withdraw it.
-    own_readings = tests.all_changes(before.tests, (_, was, now) => {
-      test = was else return true
-      test.technician_id == tx.user_id or (is_office and rules.is_only_withdrawn(test, now))
-    })
+    office_sets_no_reading =
+      tx.keeps_rule("the office sets no reading", rules.office_sets_no_reading(before, after, tx))
+    proved require office_sets_no_reading
 
-    kept_readings = tx.keeps_rule("nobody alters another's reading", own_readings)
-    proved require kept_readings
+    altered_tests_are_own = tx.keeps_rule(
+      "nobody alters another's reading",
+      rules.altered_tests_are_own(before, after, tx),
+    )
+    proved require altered_tests_are_own
 
-    tests_stay = tests.all_changes(before.tests, (_, was, now) => rules.is_test_kept(was, now))
-    kept_old_tests =
-      tx.keeps_rule("a test isn't deleted, and keeps its earlier readings and gauges", tests_stay)
-    proved require kept_old_tests
+    // ## The record
 
-    kept_signed = tx.keeps_rule(
+    names_stay_apart =
+      tx.keeps_rule("nobody is given another's name", rules.names_stay_apart(before, after, tx))
+    proved require names_stay_apart
+
+    checks_are_kept = tx.keeps_rule(
+      "a check can be withdrawn, but not deleted or rewritten",
+      rules.checks_are_kept(before, after),
+    )
+    proved require checks_are_kept
+
+    tests_are_kept = tx.keeps_rule(
+      "a test isn't deleted, and keeps its earlier readings and gauges",
+      rules.tests_are_kept(before, after),
+    )
+    proved require tests_are_kept
+
+    records_are_signed = tx.keeps_rule(
       "a check or a withdrawal names whoever made it",
-      rules.are_signed(before, after, tx.user_id),
+      rules.records_are_signed(before, after, tx),
     )
-    proved require kept_signed
+    proved require records_are_signed
 
-    kept_order =
+    numbers_rise =
       tx.keeps_rule("records are numbered in the order of entry", rules.numbers_rise(before, after))
-    proved require kept_order
+    proved require numbers_rise
 
-    kept_placed = tx.keeps_rule(
-      "a check's withdrawal says which records came before it",
-      rules.withdrawals_are_placed(before, after),
+    nothing_retired_is_used = tx.keeps_rule(
+      "a retired valve or gauge takes no new tests",
+      rules.nothing_retired_is_used(before, after),
     )
-    proved require kept_placed
+    proved require nothing_retired_is_used
 
-    not_dodged = rules.recalls_are_not_dodged(before, after, is_office)
-    kept_recalls = tx.keeps_rule(
-      "a locked reading isn't raised or filled in, and only the office withdraws it",
-      not_dodged,
+    tx.guard_rule("nothing is dated in the future", rules.days_have_come(before, after, tx.now))
+
+    // ## Parts
+
+    parts_are_named_apart = tx.keeps_rule(
+      "no two of a valve's parts share a name",
+      rules.parts_are_named_apart(before, after),
     )
-    proved require kept_recalls
+    proved require parts_are_named_apart
 
-    kept_held = tx.keeps_rule(
-      "correcting its gauge unlocks no test, and restores no recalled pass",
-      rules.new_gauges_free_no_test(before, after),
+    parts_are_copied = tx.keeps_rule(
+      "a test is held to its valve's parts and their minimums",
+      rules.parts_are_copied(before, after),
     )
-    proved require kept_held
+    proved require parts_are_copied
 
-    kept_waiting = tx.keeps_rule(
-      "a pass that a later day's failure reexamines clears no recalled or failed valve",
-      rules.paperwork_waits(before, after),
-    )
-    proved require kept_waiting
+    // ## After a gauge fails
 
-    kept_unskipped = tx.keeps_rule(
-      "no correction of a gauge brings a valve to rest on late passes",
-      rules.no_move_rests_on_late_passes(before, after),
-    )
-    proved require kept_unskipped
-
-    kept_fit = tx.keeps_rule(
+    passes_had_fit_gauges = tx.keeps_rule(
       "a gauge that has failed passes no valve",
       rules.passes_had_fit_gauges(before, after),
     )
-    proved require kept_fit
+    proved require passes_had_fit_gauges
 
-    in_service = rules.nothing_retired_is_used(before, after)
-    kept_in_service = tx.keeps_rule("a retired valve or gauge takes no new tests", in_service)
-    proved require kept_in_service
+    locks_hold = tx.keeps_rule(
+      "a locked reading isn't raised or filled in, and only the office withdraws it",
+      rules.locks_hold(before, after, tx),
+    )
+    proved require locks_hold
 
-    has_parts = rules.parts_are_copied(before, after)
-    kept_parts = tx.keeps_rule("a test is held to its valve's parts and their minimums", has_parts)
-    proved require kept_parts
+    withdrawals_are_placed = tx.keeps_rule(
+      "a check's withdrawal says which records came before it",
+      rules.withdrawals_are_placed(before, after),
+    )
+    proved require withdrawals_are_placed
 
-    named_apart = rules.parts_are_named_apart(before, after)
-    kept_part_names = tx.keeps_rule("no two of a valve's parts share a name", named_apart)
-    proved require kept_part_names
+    paperwork_waits = tx.keeps_rule(
+      "a pass that a later day's failure reexamines clears no recalled or failed valve",
+      rules.paperwork_waits(before, after),
+    )
+    proved require paperwork_waits
 
-    tx.guard_rule("nothing is dated in the future", rules.days_have_come(before, after, tx.now))
+    no_move_frees_a_test = tx.keeps_rule(
+      "correcting its gauge unlocks no test, and restores no recalled pass",
+      rules.no_move_frees_a_test(before, after),
+    )
+    proved require no_move_frees_a_test
+
+    no_move_rests_on_late_passes = tx.keeps_rule(
+      "no correction of a gauge brings a valve to rest on late passes",
+      rules.no_move_rests_on_late_passes(before, after),
+    )
+    proved require no_move_rests_on_late_passes
   }
 
   // These also run on all of the saved rows when a new release starts.
