@@ -127,12 +127,14 @@ fn record_last(
 ) -> Int {
   proved require are_numbers_taken(db)
 
-  before = access.checks(db, user)
+  claim if succeeds {
+    db.checks.row(result) is some(saved)
+      and identical(access.checks(db, user), access.checks(old db, user) + [saved])
+  }
+
   spec entries = db.checks.entries()
   number = checks.record(user, edit db, now, zone, gauge_id, entry)
   check = access.check(db, user, number)
   proof same_members_sorted(db.checks.entries(), entries + [(number, check)], (a, b) => a.0 < b.0)
-  after = access.checks(db, user)
-  prove identical(after, before + [check])
   number
 }
