@@ -3,7 +3,7 @@ import test_tabs { css }
 import server/scenarios { wait }
 import ./main { play }
 import ./people
-import ./testing/office { open_office }
+import ./testing/office { after_july, july_pass, open_office }
 import ./testing/requests { correcting, withdrawing }
 import ./testing/users { invited, joined, signed_in }
 
@@ -166,6 +166,26 @@ test "whatever happens while a correction is open, it says that the gauge failed
     if has_failed { _ = office.check(office.g, "09-19", error: 0.3) }
     wait(3s)
     expect tab.has_text(css("form"), "Its gauge has failed") == has_failed
+  })
+}
+
+test "a correction is stopped once by another that's made after the report opened"
+    with scenarios, test_tabs {
+  play(() => {
+    office = after_july()
+    (tab, is_open_first) = (office.ann.open_tab("/tests/{july_pass}"), each(true, false))
+    if is_open_first { tab.click("Correct the readings") }
+    office.ann.send(correcting(july_pass, 5.2, 5.4))
+    wait(each(0s, 5s))
+    if not is_open_first { tab.click("Correct the readings") }
+    tab.type("Reading (psi)", "5.6")
+    tab.type("Reason", "Misread my notes")
+    tab.click("Save correction")
+    expect tab.count(css("form .form-error")) == 1 and office.report(july_pass).test.reading == 5.4
+
+    wait(5s)
+    tab.click("Save correction")
+    expect tab.count(css("dialog[open]")) == 0 and office.report(july_pass).test.reading == 5.6
   })
 }
 
