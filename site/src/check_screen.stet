@@ -4,7 +4,7 @@ import ../../src/account
 import ../../src/checks { ShownCheck }
 import ../../src/reviews
 import ./layout { Shell }
-import ./parts { Fact, PrintButton }
+import ./pieces { Fact, PrintButton }
 import ./review { Reexamination }
 import ./withdrawing { WithdrawButton, withdrawal_text }
 

@@ -1,31 +1,31 @@
 // Correcting or withdrawing a test, from its report.
 import calls { Seen }
 import locale
+import ../../share/pressure { Pressure }
 import ../../share/readings { Reading }
 import ../../src/corrections
 import ../../src/gauges
 import ../../src/valve_tests { Report, ShownCorrection }
-import ./gauge_choice { GaugeOptions, GaugeWarning }
+import ./gauge_field { GaugeField }
 import ./layout { Field, FormButtons, FormDialog }
-import ./parts { reading_text }
+import ./pieces { reading_text }
 import ./withdrawing { WithdrawButton }
 
 pub view CorrectionButtons(report: Report) {
-  live number = report.test.number
   live correction = calls.deciding_on(readings.pressures(report.readings))
   live withdrawal = calls.deciding_on(report.corrections.size)
-  var is_correcting = false
+  var is_correcting_readings = false
   var is_correcting_gauge = false
 
   if report.allowed.has(:withdraw) {
     <WithdrawButton
       noun="test"
       detail="It stays in the valve's history, but counts for nothing."
-      on.withdraw={await Server.corrections.withdraw(@number, @withdrawal.seen, value)}
+      on.withdraw={await Server.corrections.withdraw(report.test.number, @withdrawal.seen, value)}
     />
   }
   if report.allowed.has(:correct) {
-    <button on.click={@is_correcting = true}>"Correct the readings"</button>
+    <button on.click={@is_correcting_readings = true}>"Correct the readings"</button>
   }
   if report.allowed.has(:correct_gauge) {
     <button on.click={@is_correcting_gauge = true}>"Correct the gauge"</button>
@@ -33,39 +33,48 @@ pub view CorrectionButtons(report: Report) {
   if @is_correcting_gauge {
     <GaugeCorrectionDialog report={report} on.close={@is_correcting_gauge = false}/>
   }
-  if @is_correcting {
-    <FormDialog title="Correct the readings" on.close={@is_correcting = false}>
-      <form
-        on.submit={
-          await Server.corrections.correct(@number, @correction.seen, form)
-          @is_correcting = false
-        }
-      >
-        <p>
-          "What each part says now will stay on the report."
-          if report.lock is :failure {
-            " Its gauge has failed, so its readings can only be lowered, and no blank can be filled."
-          }
-          if report.lock is :withdrawn_failure and report.withdrawal is none {
-            " A withdrawn check still locks its readings, so they can only be lowered, and no blank can be filled."
-            " The office can withdraw the test, so that it can be recorded again."
-          }
-        </p>
-        for i, reading in report.readings key i {
-          <input type="hidden" name="typed[{i}].part" value={reading.part.name}/>
-          <Field
-            label="{reading.part.name} (psi)"
-            name="typed[{i}].psi"
-            value={reading.psi}
-            placeholder="Not taken"
-            inputmode="decimal"
-          />
-        }
-        <Field label="Reason" name="reason" required autocomplete="off"/>
-        <FormButtons save="Save correction" on.cancel={@is_correcting = false}/>
-      </form>
-    </FormDialog>
+  if @is_correcting_readings {
+    <ReadingsCorrectionDialog
+      report={report}
+      seen={@correction.seen}
+      on.close={@is_correcting_readings = false}
+    />
   }
+}
+
+// `seen` comes from the report's own view, which also knows of changes from before this opened.
+view ReadingsCorrectionDialog(report: Report, seen: Seen<List<Pressure?>>, on.close) {
+  <FormDialog title="Correct the readings" on.close={on.close()}>
+    <form
+      on.submit={
+        await Server.corrections.correct(report.test.number, seen, form)
+        await on.close()
+      }
+    >
+      <p>
+        "What each part says now will stay on the report."
+        if report.lock is :failure {
+          " Its gauge has failed, so its readings can only be lowered, and no blank can be filled."
+        }
+        if report.lock is :withdrawn_failure and report.withdrawal is none {
+          " A withdrawn check still locks its readings, so they can only be lowered, and no blank can be filled."
+          " The office can withdraw the test, so that it can be recorded again."
+        }
+      </p>
+      for i, reading in report.readings key i {
+        <input type="hidden" name="typed[{i}].part" value={reading.part.name}/>
+        <Field
+          label="{reading.part.name} (psi)"
+          name="typed[{i}].psi"
+          value={reading.psi}
+          placeholder="Not taken"
+          inputmode="decimal"
+        />
+      }
+      <Field label="Reason" name="reason" required autocomplete="off"/>
+      <FormButtons save="Save correction" on.cancel={on.close()}/>
+    </form>
+  </FormDialog>
 }
 
 view GaugeCorrectionDialog(report: Report, on.close) {
@@ -94,18 +103,10 @@ view GaugeCorrectionDialog(report: Report, on.close) {
           " The office can withdraw it, so that it can be recorded again."
         }
       </p>
-      <div>
-        <label>
-          "Gauge"
-          <select name="gauge_id" value={edit @gauge_id} required>
-            <GaugeOptions offered={@offered}/>
-          </select>
-        </label>
-      </div>
+      <GaugeField offered={@offered} chosen_id={@gauge_id} name="gauge_id" value={edit @gauge_id}/>
       if @all_gauges is not none and @offered.is_empty() {
         <p class="muted">"No other gauge is in service. The office can add one."</p>
       }
-      <GaugeWarning chosen={@offered.first_where(it => it.id == @gauge_id)}/>
       <Field label="Reason" name="reason" required autocomplete="off"/>
       <FormButtons save="Save correction" on.cancel={on.close()}/>
     </form>

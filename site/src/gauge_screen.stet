@@ -7,7 +7,7 @@ import ../../src/gauges
 import ./check_form { CheckDialog }
 import ./gauge_form { EditGaugeDialog }
 import ./layout { Shell }
-import ./parts { Badge, Fact, RetireButton, date_or_dash }
+import ./pieces { Badge, Fact, RetireButton, date_or_dash }
 
 view GaugeScreen(id: Text) at "/gauges/{id}" in Shell {
   live gauge = await Server.gauges.one(id)

@@ -4,7 +4,7 @@ import ../../src/account
 import ../../src/gauges { ShownGauge }
 import ./gauge_form { NewGaugeDialog }
 import ./layout { Shell }
-import ./parts { Badge, Fact, date_or_dash }
+import ./pieces { Badge, Fact, date_or_dash }
 
 view GaugesScreen() at "/gauges" in Shell {
   live all_gauges = await Server.gauges.list()

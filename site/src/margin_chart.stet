@@ -3,7 +3,7 @@ import locale
 import time
 import ../../share/pressure { Pressure, Psi }
 import ../../src/valve_tests { ListedTest }
-import ./parts { signed }
+import ./pieces { signed }
 
 // The chart shows margins from one error below the minimum to this many above. A test that's
 // further off is drawn at the edge, so that it doesn't squash the close ones.

@@ -6,7 +6,7 @@ import ../../src/account
 import ../../src/people { Person }
 import ../../src/roles { Role }
 import ./layout { Shell }
-import ./parts { Badge }
+import ./pieces { Badge }
 import ./people_forms { InviteDialog, RenameDialog, role_label }
 
 view PeopleScreen() at "/people" in Shell {

@@ -3,7 +3,7 @@ import fields
 import extra/data_table { column }
 import ../../share/pressure { Pressure, Psi }
 import ../../share/readings { Mark, Readings }
-import ./parts { Badge, reading_text, signed }
+import ./pieces { Badge, reading_text, signed }
 
 data Row { part: Text, reading: Pressure?, minimum: Pressure, margin: Psi?, mark: Mark? }
 

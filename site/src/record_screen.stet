@@ -5,7 +5,7 @@ import ../../src/account
 import ../../src/gauges
 import ../../src/valve_tests { NewTest }
 import ../../src/valves
-import ./gauge_choice { GaugeOptions, GaugeWarning }
+import ./gauge_field { GaugeField }
 import ./layout { Field, FormButtons, Shell }
 import ./reading_fields { ReadingFields }
 
@@ -20,8 +20,6 @@ view RecordScreen(id: Text) at "/valves/{id}/record" in Shell {
     new.day.set(@today)
     if @usual is some(gauge) { new.gauge_id.set(gauge.id) }
   })
-
-  live chosen = @offered.first_where(gauge => gauge.id == @draft.gauge_id.text())
 
   <title>"Record a test"</title>
   <hgroup>
@@ -38,15 +36,7 @@ view RecordScreen(id: Text) at "/valves/{id}/record" in Shell {
     }
   >
     <ReadingFields parts={@valve.details.parts}/>
-    <div>
-      <label>
-        "Gauge"
-        <select value={edit @draft.gauge_id} required>
-          <GaugeOptions offered={@offered}/>
-        </select>
-      </label>
-    </div>
-    <GaugeWarning chosen={@chosen}/>
+    <GaugeField offered={@offered} chosen_id={@draft.gauge_id.text()} value={edit @draft.gauge_id}/>
     <Field label="Date of the test" type="date" value={edit @draft.day} required/>
     <div><label>"Note" <textarea value={edit @draft.note}></textarea></label></div>
     <FormButtons save="Record test" on.cancel={router.push("/valves/{id}")}/>

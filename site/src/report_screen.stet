@@ -4,7 +4,7 @@ import locale
 import ../../src/valve_tests { Report }
 import ./correcting { CorrectionButtons, CorrectionList }
 import ./layout { Shell }
-import ./parts { Fact, PrintButton, signed }
+import ./pieces { Fact, PrintButton, signed }
 import ./reading_table { ReadingTable }
 import ./withdrawing { withdrawal_text }
 

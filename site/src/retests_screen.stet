@@ -4,7 +4,7 @@ import locale
 import extra/data_table { column }
 import ../../src/retests { Retest }
 import ./layout { Shell }
-import ./parts { PrintButton, Unbroken }
+import ./pieces { PrintButton, Unbroken }
 import ./valve_table { CustomerCell, SerialCell }
 
 view RetestsScreen() at "/retests" in Shell {

@@ -3,7 +3,7 @@ import locale
 import ../../share/pressure { Pressure }
 import ../../src/reviews { Review }
 import ./margin_chart { MarginChart }
-import ./parts { Fact }
+import ./pieces { Fact }
 import ./test_table { TestTable }
 
 pub view Reexamination(review: Review, error: Pressure) {

@@ -2,7 +2,7 @@
 import locale
 import extra/data_table { Column, column }
 import ../../src/valve_tests { ListedTest }
-import ./parts { Badge, Unbroken, signed }
+import ./pieces { Badge, Unbroken, signed }
 
 // A whole list of tests, in the order given. `except` is a field that they all share.
 pub view TestTable(tests: List<ListedTest>, except: Str, label: Str, empty: Str = "") {

@@ -8,7 +8,7 @@ import ../../src/overview { Tally }
 import ../../src/retests { Retest }
 import ../../src/valves { ListedValve }
 import ./layout { Shell }
-import ./parts { Badge }
+import ./pieces { Badge }
 import ./retests_screen { RetestTable }
 import ./valve_picker { RecordButton }
 import ./valve_table { ValveCell }

@@ -5,7 +5,7 @@ import text_search
 import widgets/combobox
 import widgets/dialog
 import ../../src/valves { ListedValve }
-import ./parts { Badge }
+import ./pieces { Badge }
 
 const most_offered = 8
 

@@ -4,7 +4,7 @@ import ../../src/account
 import ../../src/valve_tests
 import ../../src/valves { ListedValve }
 import ./layout { Shell }
-import ./parts { Badge, Fact, RetireButton }
+import ./pieces { Badge, Fact, RetireButton }
 import ./test_table { TestTable }
 import ./valve_form { EditValveDialog }
 import ./valve_table { due_text }

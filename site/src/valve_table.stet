@@ -1,6 +1,6 @@
 // The cells of a table of valves, which several screens have.
 import ../../src/valves { ListedValve, ValveDetails }
-import ./parts { Badge, Unbroken, date_or_dash }
+import ./pieces { Badge, Unbroken, date_or_dash }
 
 // Draws the column whose field is `field`.
 pub view ValveCell(valve: ListedValve, field: Text) {
