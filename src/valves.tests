@@ -141,11 +141,11 @@ test "a new valve's parts are as they were last typed, or else its kind's usual 
 }
 
 // The page's types can't hold the bad lists, so these calls are written out.
-fn status_of_adding(office: TestClient, serial: Str, names: [Text]) -> Int {
+fn status_of_adding(by: TestClient, serial: Str, names: [Text]) -> Int {
   parts = names.map(name => "\{\"name\":\"{name}\",\"minimum\":1}").join(",")
   others = `"customer":"Cafe","address":"1 Mill Road","kind":"double_check"`
   body = "\{\"details\":\{\"serial\":\"{serial}\",{others},\"parts\":[{parts}]}}"
-  office.post("/_calls/valves/add", body).status()
+  by.post("/_calls/valves/add", body).status()
 }
 
 test "a valve has one to four parts, each with its own name of 1 to 40 characters" with scenarios {

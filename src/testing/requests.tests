@@ -13,12 +13,12 @@ import ../valve_tests { NewTest }
 import ../valves
 import ./samples { date, details_of }
 
-pub fn add_gauge(office: TestClient, serial: Str) -> Text {
-  office.send(Server.gauges.add(GaugeDetails { serial }))
+pub fn add_gauge(by: TestClient, serial: Str) -> Text {
+  by.send(Server.gauges.add(GaugeDetails { serial }))
 }
 
-pub fn add_valve(office: TestClient, serial: Str, minimum: Pressure = 5.0) -> Text {
-  office.send(Server.valves.add(details_of(serial, minimum)))
+pub fn add_valve(by: TestClient, serial: Str, minimum: Pressure = 5.0) -> Text {
+  by.send(Server.valves.add(details_of(serial, minimum)))
 }
 
 // The check is a good one unless it has an error.
